@@ -6,7 +6,9 @@ pub module
 import ./src/grid
 import ./src/problem
 import ./src/sum
+import ./src/value
 
 pub type Grid = grid.Grid
 pub type Problem = problem.Problem
 pub type Sum = sum.Sum
+pub type Value = value.Value

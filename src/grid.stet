@@ -1,6 +1,8 @@
 // The name and shape of an array of floats. The cells themselves live in a machine.
 
 import ./problem { Problem }
+import ./sum { Sum }
+import ./value { Value }
 
 // Cells are stored row by row, so neighbors in the last subscript are neighbors in memory. A grid
 // with no extents is a single cell.
@@ -14,6 +16,9 @@ pub fn Grid.new(name: Str, extents: [Int]) -> Grid fails Problem {
   size = size_of_product(extents) else fail :grid_too_large(name)
   Grid { name, extents: extents.map(extent => Size(extent)), size }
 }
+
+// Reads a cell, as a part of a formula.
+pub fn Grid.at(self, subscripts: [Sum]) -> Value { Value.cell(self, subscripts) }
 
 // Multiplies counts that aren't negative. Returns none if those that aren't 0 come to more than a
 // Size holds, so that any part of an accepted product fits too.
