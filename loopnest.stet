@@ -4,11 +4,13 @@
 pub module
 
 import ./src/grid
+import ./src/nest
 import ./src/problem
 import ./src/sum
 import ./src/value
 
 pub type Grid = grid.Grid
+pub type Nest = nest.Nest
 pub type Problem = problem.Problem
 pub type Sum = sum.Sum
 pub type Value = value.Value

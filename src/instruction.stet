@@ -1,6 +1,8 @@
 // The instructions that make up the body of a loop. The machine has one accumulator, and each
 // instruction combines it with one operand.
 
+import ./linear { Linear }
+
 // A load sets the accumulator from the operand alone, and `store` copies it to the operand. The
 // rest have the accumulator on their left and the operand on their right.
 internal table Operation | opcode: u8 {
@@ -21,3 +23,6 @@ internal table Operation | opcode: u8 {
 internal type Operand<Cell: Owned> = cell(Cell) | constant(F64) | register(Size)
 
 internal data Instruction<Cell: Owned> { operation: Operation, operand: Operand<Cell> }
+
+// A grid's number, and a position among its cells.
+internal data Address { grid: Size, cell: Linear }

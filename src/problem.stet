@@ -1,13 +1,31 @@
 // The ways in which a caller's grids, loops or bytecode can be refused.
 
-pub type Problem = negative_extent(Text) | grid_too_large(Text) | subscript_overflow
+pub type Problem =
+  | negative_extent(grid: Text)
+  | grid_too_large(grid: Text)
+  | grid_mismatch(grid: Text)
+  | duplicate_counter(counter: Text)
+  | unknown_counter(counter: Text)
+  | loop_after_statement(counter: Text)
+  | too_many_iterations
+  | subscript_overflow
+  | wrong_rank(access: Text)
+  | outside_grid(access: Text, subscript: Int)
 
 pub Problem is Shown {
   fn text(self) -> Text {
     match self {
       :negative_extent(grid) => "the grid {grid} has a negative extent"
       :grid_too_large(grid) => "the grid {grid} has more than 2^56 cells"
+      :grid_mismatch(grid) => "two grids of different shapes are both named {grid}"
+      :duplicate_counter(counter) => "two loops both have the counter {counter}"
+      :unknown_counter(counter) => "no loop of this nest has the counter {counter}"
+      :loop_after_statement(counter) => "the loop over {counter} has to come before any statement"
+      :too_many_iterations => "the nest has more than 2^56 iterations"
       :subscript_overflow => "a number in a subscript doesn't fit in 64 bits"
+      :wrong_rank(access) => "{access} doesn't have one subscript for each extent of its grid"
+      :outside_grid(access, subscript) =>
+        "{access} leaves its grid: a subscript reaches {subscript}"
     }
   }
 }

@@ -1,0 +1,28 @@
+// Subscripts and addresses inside the pass, where every loop counts its trips from 0.
+
+// The number `start + steps[0] * n0 + steps[1] * n1 + …`, where n0 is the first loop's count.
+internal data Linear { start: Int, steps: List<Int> }
+
+// The whole numbers from low to high, including both.
+internal data Span { low: Int, high: Int }
+
+internal fn Linear.at(self, counts: [Int]) -> Int {
+  var total = @start
+  for i, step in @steps { total += step * counts[i] }
+  total
+}
+
+// Returns the least and greatest values over loops that make the given numbers of trips, or none if
+// either would overflow.
+internal fn Linear.reach(self, trips: [Size]) -> Span? {
+  require trips.size == @steps.size, not trips.has(0)
+
+  var low = @start, high = @start
+  for i, step in @steps {
+    travel = try step.checked_mul(trips[i] - 1)
+    low = try low.checked_add(min(travel, 0))
+    high = try high.checked_add(max(travel, 0))
+  }
+
+  Span { low, high }
+}
