@@ -6,6 +6,8 @@ internal data Linear { start: Int, steps: List<Int> }
 // The whole numbers from low to high, including both.
 internal data Span { low: Int, high: Int }
 
+internal fn Span.width(self) -> Int { @high - @low + 1 }
+
 internal fn Linear.at(self, counts: [Int]) -> Int {
   var total = @start
   for i, step in @steps { total += step * counts[i] }

@@ -1,0 +1,79 @@
+// A nest with its schedule, as the machine runs it. Bytecode is this in bytes.
+
+import ./grid { Grid }
+import ./instruction { Address, Instruction, Operand }
+import ./nest { Nest }
+import ./schedule { Level, each_piece, whole_box }
+import ./sum { Sum, Term }
+
+// Each counter's last level has a step of 1, so the body always sees a single iteration.
+internal data Program {
+  grids: List<Grid>,
+  counters: List<Counter>,
+  levels: List<Level>,
+  body: List<Instruction<Address>>,
+}
+
+// A counter takes the values in 0..trips.
+internal data Counter { name: Text, trips: Size }
+
+internal fn Program.new(nest: Nest, take levels: List<Level>) -> Program {
+  counters = nest.loops.map(each => Counter { name: each.name, trips: each.trips })
+  Program { grids: nest.grids, counters, levels, body: nest.body }
+}
+
+internal fn Program.trips(self) -> List<Size> { @counters.map(counter => counter.trips) }
+
+// Visits each run of the innermost loop, in order, with the counts at its start and its length.
+internal fn Program.each_row(self, visit: fn([Int], Int)) {
+  if @trips().has(0) { return }
+
+  innermost = @levels.last() else return visit([], 1)
+  var box = whole_box(@trips()), counts = List.filled(box.size, 0)
+  each_piece(@levels[..@levels.size - 1], edit box, row => {
+    for i, span in row { counts[i] = span.low }
+    visit(counts, row[innermost.counter].width())
+  })
+}
+
+// Returns how many cells an address moves with each trip of the innermost loop.
+internal fn Program.row_stride(self, address: Address) -> Int {
+  if @levels.last() is some(innermost) { address.cell.steps[innermost.counter] } else { 0 }
+}
+
+// Returns the program as text, with a line for each instruction of its bytecode.
+internal fn Program.listing(self) -> Text {
+  var lines = List<Text>()
+  for grid in @grids {
+    lines.push("grid {grid.name}" + grid.extents.map(extent => "[{extent}]").join(""))
+  }
+
+  for counter in @counters { lines.push("counter {counter.name} in 0..{counter.trips}") }
+  for depth, level in @levels {
+    tiles = if level.step > 1 { " in tiles of {level.step}" } else { "" }
+    lines.push("  ".repeat(depth) + "loop {@counters[level.counter].name}{tiles}")
+  }
+
+  indent = "  ".repeat(@levels.size)
+  for instruction in @body {
+    lines.push("{indent}{instruction.operation.name} {@operand_text(instruction.operand)}")
+  }
+
+  lines.push("end")
+  lines.join("\n")
+}
+
+fn Program.operand_text(self, operand: Operand<Address>) -> Text {
+  match operand {
+    :constant(number) => "{number}"
+    :register(number) => "r{number}"
+    :cell(address) => {
+      var terms = List<Term>()
+      for i, factor in address.cell.steps {
+        if factor != 0 { terms.push(Term { counter: @counters[i].name, factor }) }
+      }
+
+      "{@grids[address.grid].name}[{Sum { terms, offset: address.cell.start }}]"
+    }
+  }
+}
