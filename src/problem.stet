@@ -11,6 +11,7 @@ pub type Problem =
   | subscript_overflow
   | wrong_rank(access: Text)
   | outside_grid(access: Text, subscript: Int)
+  | bad_bytecode(offset: Size, reason: Text)
 
 pub Problem is Shown {
   fn text(self) -> Text {
@@ -26,6 +27,7 @@ pub Problem is Shown {
       :wrong_rank(access) => "{access} doesn't have one subscript for each extent of its grid"
       :outside_grid(access, subscript) =>
         "{access} leaves its grid: a subscript reaches {subscript}"
+      :bad_bytecode(offset, reason) => "the bytecode is refused at byte {offset}: {reason}"
     }
   }
 }

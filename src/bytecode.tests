@@ -1,0 +1,87 @@
+import ./nest { Nest }
+import ./schedule { untiled }
+import ./sum { Sum }
+import ./value { Value }
+
+// h[2 - x] = 2 / sqrt(h[x]), for x in 0..3, in tiles of 2.
+fn sample() -> Program {
+  h = Grid("h", [3])
+  var nest = Nest()
+  x = nest.add_loop("x", 0, 3)
+  nest.assign(h, [Sum.fixed(2).minus(x)], Value.constant(2.0).divided_by(h.at([x]).sqrt()))
+  Program(nest, [Level { counter: 0, step: 2 }] + untiled([0]))
+}
+
+const sample_code: List<u8> = [
+  'L', 'O', 'O', 'P', 1,
+  1, 1, 'h', 1, 3,                     // 5: grid h[3]
+  2, 1, 'x', 3,                        // 10: counter x in 0..3
+  3, 0, 2,                             // 14: loop x in tiles of 2
+  3, 0, 1,                             // 17: loop x
+  0x1a, 0, 0, 0, 1,                    // 20: load_sqrt h[x]
+  0x11, 2, 0,                          // 25: store r0
+  0x10, 1, 0, 0, 0, 0, 0, 0, 0, 0x40,  // 28: load 2
+  0x15, 2, 0,                          // 38: divide r0
+  0x11, 0, 0, 2, 0x7f,                 // 41: store h[-x + 2]
+  0,
+]
+
+test "a program has the bytes that the README describes, and reads back" {
+  expect encode(sample()) == sample_code
+  expect decode(sample_code) == sample()
+}
+
+fn refusal(code: [u8]) -> Text {
+  _ = decode(code) catch e {
+    return if e is :bad_bytecode(_, reason) { reason } else { "{e}" }
+  }
+
+  "accepted"
+}
+
+fn refusal_with(at: Size, byte: u8) -> Text {
+  var code = sample_code
+  code[at] = byte
+  refusal(code)
+}
+
+test refusal_with {
+  4, 2     => "it doesn't begin with LOOP and version 1"
+  7, 0xff  => "a name isn't UTF-8"
+  9, 2     => "an address leaves its grid"
+  13, 4    => "an address leaves its grid"
+  44, 1    => "an address leaves its grid"
+  15, 1    => "a loop's counter isn't declared"
+  16, 0    => "a loop's step is 0"
+  16, 1    => "a loop is inside one that already steps its counter by 1"
+  19, 2    => "a counter has no loop that steps it by 1"
+  20, 1    => "an opcode is unknown or out of place"
+  21, 3    => "an operand's tag is unknown"
+  22, 1    => "an address's grid isn't declared"
+  28, 0x11 => "it stores to a constant"
+  41, 0    => "bytes follow its end"
+}
+
+test "bytecode that's cut short is refused" {
+  expect decode(sample_code[..each(0..sample_code.size)]) fails :bad_bytecode(_, _)
+}
+
+test "no change to one byte makes the reader panic" {
+  for at in 0..sample_code.size {
+    for byte in 0..256 { expect not refusal_with(at, u8(byte)).is_empty() }
+  }
+}
+
+test "loops can't be deep enough to overflow the stack" {
+  var program = sample()
+  program.levels = List.filled(max_levels - 1, Level { counter: 0, step: 2 }) + untiled([0])
+  expect refusal(encode(program)) == "accepted"
+  program.levels.insert(0, Level { counter: 0, step: 2 })
+  expect refusal(encode(program)) == "its loops are more than 1024 deep"
+}
+
+test "the count of iterations has to fit" {
+  var program = sample()
+  program.counters = List.filled(2, Counter { name: "x", trips: 1 << 40 })
+  expect refusal(encode(program)) == "it has more than 2^56 iterations"
+}
