@@ -3,14 +3,24 @@
 
 pub module
 
+import ./src/bytecode
 import ./src/grid
+import ./src/machine
 import ./src/nest
+import ./src/plan
 import ./src/problem
 import ./src/sum
 import ./src/value
 
 pub type Grid = grid.Grid
+pub type Machine = machine.Machine
 pub type Nest = nest.Nest
 pub type Problem = problem.Problem
 pub type Sum = sum.Sum
 pub type Value = value.Value
+
+// Returns bytecode that runs the loops in the order that they were added, with no tiles.
+pub fn as_written(loops: Nest) -> List<u8> { plan.as_written(loops) }
+
+// Returns bytecode as text, with a line for each instruction.
+pub fn listing(code: [u8]) -> Text fails Problem { bytecode.listing(code) }

@@ -92,6 +92,8 @@ internal fn decode(code: [u8]) -> Program fails Problem {
   }
 }
 
+pub fn listing(code: [u8]) -> Text fails Problem { decode(code).listing() }
+
 type Flaw { reason: Text }
 
 fn check(condition: Bool, reason: Str) {

@@ -4,6 +4,7 @@ pub type Problem =
   | negative_extent(grid: Text)
   | grid_too_large(grid: Text)
   | grid_mismatch(grid: Text)
+  | unknown_grid(grid: Text)
   | duplicate_counter(counter: Text)
   | unknown_counter(counter: Text)
   | loop_after_statement(counter: Text)
@@ -19,6 +20,7 @@ pub Problem is Shown {
       :negative_extent(grid) => "the grid {grid} has a negative extent"
       :grid_too_large(grid) => "the grid {grid} has more than 2^56 cells"
       :grid_mismatch(grid) => "two grids of different shapes are both named {grid}"
+      :unknown_grid(grid) => "the machine has no grid named {grid}"
       :duplicate_counter(counter) => "two loops both have the counter {counter}"
       :unknown_counter(counter) => "no loop of this nest has the counter {counter}"
       :loop_after_statement(counter) => "the loop over {counter} has to come before any statement"

@@ -1,0 +1,98 @@
+// The invented machine: it holds the cells of some grids, and runs bytecode on them.
+
+import ./bytecode
+import ./grid { Grid }
+import ./instruction { Operation }
+import ./problem { Problem }
+import ./program { Program }
+
+// Bank 0 holds the running program's constants and registers, and bank i + 1 the cells of grid i.
+// So every operand is fetched in the same way, and the hot loop needn't ask what kind it is.
+pub type Machine { grids: List<Grid>, banks: List<List<F64>> }
+
+// An instruction that's tied to a machine. In trip k of a row, its operand is the cell
+// `at + k * stride` of its bank.
+type Linked { operation: Operation, bank: Size, at: Int, stride: Int }
+
+// Returns a machine in which every cell of the grids is 0.
+pub fn Machine.new(grids: [Grid]) -> Machine fails Problem {
+  var machine = Machine { grids: [], banks: [[]] }
+  for grid in grids {
+    if machine.grids.has(grid) { continue }
+    if machine.grids.any(known => known.name == grid.name) { fail :grid_mismatch(grid.name) }
+
+    machine.grids.push(grid)
+    machine.banks.push(List.filled(grid.size, 0.0))
+  }
+
+  machine
+}
+
+// Returns a grid's cells, row by row. They can be changed in place.
+pub fn Machine.cells(self, grid: Grid) -> edit [F64] fails Problem { @banks[@bank_of(grid)][..] }
+
+fn Machine.bank_of(self, grid: Grid) -> Size fails Problem {
+  index = @grids.find_where(known => known.name == grid.name) else fail :unknown_grid(grid.name)
+  if @grids[index] != grid { fail :grid_mismatch(grid.name) }
+  index + 1
+}
+
+// Runs bytecode to its end. If that fails, no cell has changed.
+pub fn Machine.run(edit self, code: [u8]) fails Problem {
+  program = bytecode.decode(code)
+  var body = @link(program)
+  program.each_row((counts, length) => {
+    for i, instruction in program.body {
+      if instruction.operand is :cell(address) { body[i].at = address.cell.at(counts) }
+    }
+
+    run_row(body, length, edit @banks)
+  })
+}
+
+// Finds each operand's bank, and fills bank 0 for this program.
+fn Machine.link(edit self, program: Program) -> List<Linked> fails Problem {
+  grid_banks = program.grids.map(grid => @bank_of(grid))
+  var body = List<Linked>(), scratch = List<F64>(), register_cells = Map<Size, Size>()
+  for instruction in program.body {
+    var linked = Linked { operation: instruction.operation, bank: 0, at: scratch.size, stride: 0 }
+    match instruction.operand {
+      :cell(address) => {
+        linked.bank = grid_banks[address.grid]
+        linked.stride = program.row_stride(address)
+      }
+      :constant(number) => scratch.push(number)
+      :register(number) => {
+        linked.at = register_cells.get_or_insert(number, scratch.size)
+        if linked.at == scratch.size { scratch.push(0.0) }
+      }
+    }
+
+    body.push(linked)
+  }
+
+  @banks[0] = scratch
+  body
+}
+
+fn run_row(body: [Linked], length: Int, edit banks: [List<F64>]) {
+  for trip in 0..length {
+    var accumulator = 0.0
+    for linked in body {
+      edit operand = banks[linked.bank][linked.at + trip * linked.stride]
+      match linked.operation {
+        :load => accumulator = operand
+        :store => operand = accumulator
+        :add => accumulator += operand
+        :subtract => accumulator -= operand
+        :multiply => accumulator *= operand
+        :divide => accumulator /= operand
+        :min => accumulator = min(accumulator, operand)
+        :max => accumulator = max(accumulator, operand)
+        :load_negated => accumulator = -operand
+        :load_abs => accumulator = operand.abs()
+        :load_sqrt => accumulator = operand.sqrt()
+      }
+    }
+  }
+}

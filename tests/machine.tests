@@ -1,0 +1,42 @@
+import loopnest { Grid, Machine, Nest, Sum, Value, as_written }
+
+// sums[x] = sums[x - 1] + rain[x]
+fn running_sum(sums: Grid, rain: Grid) -> List<u8> {
+  var nest = Nest()
+  x = nest.add_loop("x", 1, 4)
+  nest.assign(sums, [x], sums.at([x.shift(-1)]).plus(rain.at([x])))
+  as_written(nest)
+}
+
+test "a machine keeps its cells from one run to the next" {
+  (sums, rain) = (Grid("sums", [4]), Grid("rain", [4]))
+  var machine = Machine([sums, rain])
+  machine.cells(rain).copy_from([9.0, 1.0, 2.0, 4.0])
+  machine.run(running_sum(sums, rain))
+  expect machine.cells(sums) == [0.0, 1.0, 3.0, 7.0]
+  machine.run(running_sum(rain, sums))
+  expect machine.cells(rain) == [9.0, 10.0, 13.0, 20.0]
+}
+
+test "bytecode for other grids is refused before it changes anything" {
+  (sums, rain) = (Grid("sums", [4]), Grid("rain", [4]))
+  var machine = Machine([sums, rain, sums])
+  machine.cells(sums)[0] = 1.0
+  expect machine.run(running_sum(sums, Grid("snow", [4]))) fails :unknown_grid("snow")
+  expect machine.run(running_sum(sums, Grid("rain", [5]))) fails :grid_mismatch("rain")
+  expect machine.cells(sums) == [1.0, 0.0, 0.0, 0.0]
+  expect Machine([rain, Grid("rain", [2, 2])]) fails :grid_mismatch("rain")
+}
+
+fn result_of(value: Value) -> F64 {
+  answer = Grid("answer", [])
+  var nest = Nest(), machine = Machine([answer])
+  nest.assign(answer, [], value)
+  machine.run(as_written(nest))
+  machine.cells(answer)[0]
+}
+
+test "the smaller or larger of a NaN and a number is a NaN" {
+  (nan, one) = (Value.constant(F64.nan()), Value.constant(1.0))
+  expect [nan.min(one), one.min(nan), nan.max(one), one.max(nan)].all(v => result_of(v).is_nan())
+}
