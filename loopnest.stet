@@ -10,6 +10,7 @@ import ./src/nest
 import ./src/plan
 import ./src/problem
 import ./src/sum
+import ./src/trace
 import ./src/value
 
 pub type Grid = grid.Grid
@@ -17,6 +18,7 @@ pub type Machine = machine.Machine
 pub type Nest = nest.Nest
 pub type Problem = problem.Problem
 pub type Sum = sum.Sum
+pub type Touch = trace.Touch
 pub type Value = value.Value
 
 // Returns bytecode that runs the loops in the order that they were added, with no tiles.
@@ -24,3 +26,6 @@ pub fn as_written(loops: Nest) -> List<u8> { plan.as_written(loops) }
 
 // Returns bytecode as text, with a line for each instruction.
 pub fn listing(code: [u8]) -> Text fails Problem { bytecode.listing(code) }
+
+// Visits every read and write that bytecode would make, in order, without running it.
+pub fn each_touch(code: [u8], visit: fn(Touch)) fails Problem { trace.each_touch(code, visit) }

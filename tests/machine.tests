@@ -1,4 +1,5 @@
-import loopnest { Grid, Machine, Nest, Sum, Value, as_written }
+import loopnest { Grid, Machine, Nest, Value, as_written, each_touch }
+import ./model { random_sketch }
 
 // sums[x] = sums[x - 1] + rain[x]
 fn running_sum(sums: Grid, rain: Grid) -> List<u8> {
@@ -39,4 +40,21 @@ fn result_of(value: Value) -> F64 {
 test "the smaller or larger of a NaN and a number is a NaN" {
   (nan, one) = (Value.constant(F64.nan()), Value.constant(1.0))
   expect [nan.min(one), one.min(nan), nan.max(one), one.max(nan)].all(v => result_of(v).is_nan())
+}
+
+test "the machine gives the plain model's bits" (seed: u64) {
+  sketch = random_sketch(seed, 4, 4)
+  expect sketch.run_on_machine(as_written(sketch.build())) == sketch.run_plainly()
+}
+
+test "bytecode's reads and writes can be followed without running it" {
+  var seen = List<Text>()
+  each_touch(running_sum(Grid("sums", [4]), Grid("rain", [4])), touch => {
+    seen.push(
+      "{touch.counts}: {if touch.is_write { "write" } else { "read" }} {touch.grid} {touch.cell}"
+    )
+  })
+
+  expect seen.size == 9
+  expect seen[6..] == ["[2]: read sums 2", "[2]: read rain 3", "[2]: write sums 3"]
 }

@@ -1,0 +1,234 @@
+// A plain model of a nest, and random nests to try it on. Only `build` and `run_on_machine` call
+// the package.
+
+import loopnest { Grid, Machine, Nest, Sum, Value }
+import random { Rng }
+
+pub data Sketch { loops: List<Bounds>, shapes: List<List<Int>>, statements: List<Statement> }
+pub data Bounds { from: Int, to: Int }
+pub data Statement { target: Place, formula: Formula }
+pub data Place { grid: Int, subscripts: List<Subscript> }
+pub data Subscript { offset: Int, factors: List<Int> }
+
+pub type Formula =
+  | number(F64)
+  | cell(Place)
+  | unary(Unary, Formula)
+  | binary(Binary, Formula, Formula)
+
+pub type Unary = negated | abs | sqrt
+pub type Binary = plus | minus | times | divided_by | min | max
+
+// Returns the counters' values in each iteration, in the order that the loops were written.
+pub fn Sketch.iterations(self) -> List<List<Int>> {
+  var all: List<List<Int>> = [[]]
+  for bounds in @loops {
+    var longer = List<List<Int>>()
+    for outer in all {
+      for value in bounds.from..bounds.to { longer.push(outer + [value]) }
+    }
+
+    all = longer
+  }
+
+  all
+}
+
+pub fn Sketch.position(self, place: Place, counters: [Int]) -> Int {
+  var position = 0
+  for dimension, subscript in place.subscripts {
+    position = position * @shapes[place.grid][dimension] + subscript.offset
+    for i, factor in subscript.factors { position += factor * counters[i] }
+  }
+
+  position
+}
+
+// Every cell starts with a different number, so that a wrong address changes the result.
+fn Sketch.starting_cells(self) -> List<List<F64>> {
+  var rng = random.new(1), grids = List<List<F64>>()
+  for shape in @shapes {
+    var size = 1
+    for extent in shape { size *= extent }
+    grids.push(List.filled_by(size, _ => 0.5 + rng.float()))
+  }
+
+  grids
+}
+
+fn Sketch.evaluate(self, formula: Formula, counters: [Int], grids: [List<F64>]) -> F64 {
+  match formula {
+    :number(number) => number
+    :cell(place) => grids[place.grid][@position(place, counters)]
+    :unary(operator, inner) => {
+      a = @evaluate(inner, counters, grids)
+      match operator {
+        :negated => -a
+        :abs => a.abs()
+        :sqrt => a.sqrt()
+      }
+    }
+    :binary(operator, left, right) => {
+      (a, b) = (@evaluate(left, counters, grids), @evaluate(right, counters, grids))
+      match operator {
+        :plus => a + b
+        :minus => a - b
+        :times => a * b
+        :divided_by => a / b
+        :min => min(a, b)
+        :max => max(a, b)
+      }
+    }
+  }
+}
+
+// Runs the loops as written, and returns the bits of every cell.
+pub fn Sketch.run_plainly(self) -> List<List<u64>> {
+  var grids = @starting_cells()
+  for counters in @iterations() {
+    for statement in @statements {
+      value = @evaluate(statement.formula, counters, grids)
+      grids[statement.target.grid][@position(statement.target, counters)] = value
+    }
+  }
+
+  grids.map(cells => bits_of(cells))
+}
+
+pub fn Sketch.run_on_machine(self, code: [u8]) -> List<List<u64>> {
+  grids = List.filled_by(@shapes.size, i => @grid(i))
+  var machine = Machine(grids)
+  for i, cells in @starting_cells() { machine.cells(grids[i]).copy_from(cells) }
+  machine.run(code)
+  grids.map(grid => bits_of(machine.cells(grid)))
+}
+
+// A processor may give a NaN either sign, so all of them count as one.
+fn bits_of(cells: [F64]) -> List<u64> {
+  cells.map(cell => if cell.is_nan() { F64.nan().bits() } else { cell.bits() })
+}
+
+// Loop i is named "c{i}", and grid i is named "g{i}".
+pub fn Sketch.build(self) -> Nest {
+  var nest = Nest(), counters = List<Sum>()
+  for i, bounds in @loops { counters.push(nest.add_loop("c{i}", bounds.from, bounds.to)) }
+  for statement in @statements {
+    value = @value(statement.formula, counters)
+    nest.assign(@grid(statement.target.grid), sums(statement.target, counters), value)
+  }
+
+  nest
+}
+
+fn Sketch.grid(self, index: Int) -> Grid { Grid("g{index}", @shapes[index]) }
+
+fn sums(place: Place, counters: [Sum]) -> List<Sum> {
+  place.subscripts.map(subscript => {
+    var sum = Sum.fixed(subscript.offset)
+    for i, factor in subscript.factors { sum = sum.plus(counters[i].times(factor)) }
+    sum
+  })
+}
+
+fn Sketch.value(self, formula: Formula, counters: [Sum]) -> Value {
+  match formula {
+    :number(number) => Value.constant(number)
+    :cell(place) => @grid(place.grid).at(sums(place, counters))
+    :unary(operator, inner) => {
+      a = @value(inner, counters)
+      match operator {
+        :negated => a.negated()
+        :abs => a.abs()
+        :sqrt => a.sqrt()
+      }
+    }
+    :binary(operator, left, right) => {
+      (a, b) = (@value(left, counters), @value(right, counters))
+      match operator {
+        :plus => a.plus(b)
+        :minus => a.minus(b)
+        :times => a.times(b)
+        :divided_by => a.divided_by(b)
+        :min => a.min(b)
+        :max => a.max(b)
+      }
+    }
+  }
+}
+
+// Makes up a nest of at most `max_loops` loops, each of at most `max_trips` trips. Most accesses to
+// a grid are shifts of one pattern, as in a stencil, and the rest are any sums.
+pub fn random_sketch(seed: u64, max_loops: Int, max_trips: Int) -> Sketch {
+  var maker = Maker {
+    rng: random.new(seed),
+    sketch: Sketch { loops: [], shapes: [], statements: [] },
+  }
+
+  for _ in 0..maker.mostly(2, max_loops) {
+    from = maker.rng.between(-2, 2)
+    trips = maker.mostly(2, max_trips)
+    maker.sketch.loops.push(Bounds { from, to: from + trips })
+  }
+
+  for _ in 0..maker.rng.between(1, 3) {
+    rank = maker.mostly(1, 3)
+    pattern = List.filled_by(rank, _ => maker.factors())
+    maker.patterns.push(pattern)
+    maker.sketch.shapes.push(List.filled(rank, 1))
+  }
+
+  for _ in 0..maker.rng.between(1, 2) {
+    statement = Statement { target: maker.place(), formula: maker.formula(3) }
+    maker.sketch.statements.push(statement)
+  }
+
+  maker.sketch
+}
+
+type Maker { rng: Rng, sketch: Sketch, patterns: List<List<List<Int>>> = [] }
+
+// Returns a number from `low` to `high`, or now and then a smaller one.
+fn Maker.mostly(edit self, low: Int, high: Int) -> Int {
+  if @rng.chance(0.06) { @rng.below(low) } else { @rng.between(low, high) }
+}
+
+fn Maker.factors(edit self) -> List<Int> {
+  loops = @sketch.loops.size
+  if @rng.chance(0.25) { return List.filled_by(loops, _ => @rng.between(-2, 2)) }
+
+  chosen = @rng.below(max(loops, 1))
+  List.filled_by(loops, i => Int(i == chosen))
+}
+
+// Returns a place near the low corner of a grid, and grows the grid to hold it.
+fn Maker.place(edit self) -> Place {
+  grid = @rng.below(@patterns.size)
+  is_regular = @rng.chance(0.85)
+  var subscripts = List<Subscript>()
+  for dimension in 0..@patterns[grid].size {
+    factors = if is_regular { copy @patterns[grid][dimension] } else { @factors() }
+    var low = 0, high = 0
+    for i, bounds in @sketch.loops {
+      low += min(factors[i] * bounds.from, factors[i] * (bounds.to - 1))
+      high += max(factors[i] * bounds.from, factors[i] * (bounds.to - 1))
+    }
+
+    offset = @rng.below(3) - low
+    @sketch.shapes[grid][dimension] = max(@sketch.shapes[grid][dimension], offset + high + 1)
+    subscripts.push(Subscript { offset, factors })
+  }
+
+  Place { grid, subscripts }
+}
+
+fn Maker.formula(edit self, depth: Int) -> Formula {
+  if depth == 0 or @rng.chance(0.3) {
+    return if @rng.chance(0.2) { :number(0.5 + @rng.float()) } else { :cell(@place()) }
+  }
+
+  first = @formula(depth - 1)
+  if @rng.chance(0.15) { return :unary(Unary.all[@rng.below(Unary.all.size)], first) }
+
+  second = @formula(depth - 1)
+  :binary(Binary.all[@rng.below(Binary.all.size)], first, second)
+}
