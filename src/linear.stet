@@ -8,6 +8,15 @@ internal data Span { low: Int, high: Int }
 
 internal fn Span.width(self) -> Int { @high - @low + 1 }
 
+internal fn Span.nearest_zero(self) -> Int { min(max(@low, 0), @high) }
+
+// The half that's nearer to zero comes first.
+internal fn Span.halves(self) -> [Span; 2] {
+  middle = @low + (@high - @low) / 2
+  (lower, upper) = (Span { low: @low, high: middle }, Span { low: middle + 1, high: @high })
+  if middle < 0 { [upper, lower] } else { [lower, upper] }
+}
+
 internal fn Linear.at(self, counts: [Int]) -> Int {
   var total = @start
   for i, step in @steps { total += step * counts[i] }

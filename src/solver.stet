@@ -1,0 +1,99 @@
+// Looks for whole numbers in a box that satisfy some linear constraints.
+//
+// The two classic dependence tests, Banerjee's bounds and the GCD test, can rule a box out but
+// never confirm it. So a box that survives them is halved until a solution turns up or every part
+// is ruled out. That's exact, but can be slow, so the search has a budget.
+
+import ./linear { Linear, Span }
+
+internal data Constraint { sum: Linear, allowed: Span }
+
+internal type Answer = found(List<Int>) | impossible | undecided
+
+// The most times that one search halves a box. Running out only costs precision. Pinning every
+// variable of the largest nest to a single value takes about 120 halvings.
+const max_splits = 1000
+
+internal fn solve(constraints: [Constraint], box: [Span]) -> Answer {
+  if is_ruled_out(constraints, box) { return :impossible }
+
+  var part = copy box, splits_left = max_splits
+  search(constraints, edit part, edit splits_left)
+}
+
+// Returns true only if nothing in the box can be a solution.
+internal fn is_ruled_out(constraints: [Constraint], box: [Span]) -> Bool {
+  box.any(span => span.low > span.high) or constraints.any(each => each.rules_out(box))
+}
+
+fn Constraint.rules_out(self, box: [Span]) -> Bool {
+  // Every value of the sum is from least to most, and is least plus a multiple of spacing.
+  var least = @sum.start, most = @sum.start, spacing = 0
+  for i, step in @sum.steps {
+    span = box[i]
+    least += step * if step < 0 { span.high } else { span.low }
+    most += step * if step < 0 { span.low } else { span.high }
+    if span.low < span.high { spacing = spacing.gcd(step) }
+  }
+
+  if most < @allowed.low or least > @allowed.high { return true }
+  spacing > 0 and (@allowed.high - least) % spacing > @allowed.high - @allowed.low
+}
+
+fn Constraint.holds(self, point: [Int]) -> Bool { @allowed.low <= @sum.at(point) <= @allowed.high }
+
+// Searches a box that hasn't been ruled out, and leaves it as it was. Small numbers are tried
+// first, since they make the clearest examples.
+fn search(constraints: [Constraint], edit box: [Span], edit splits_left: Int) -> Answer {
+  point = box.map(span => span.nearest_zero())
+  broken = most_urgent(constraints, point, box) else return :found(point)
+  if splits_left == 0 { return :undecided }
+  splits_left -= 1
+
+  variable = constraints[broken].strongest_variable(box)
+  whole = box[variable]
+  for half in whole.halves() {
+    box[variable] = half
+    answer: Answer = if is_ruled_out(constraints, box) {
+      :impossible
+    } else {
+      search(constraints, edit box, edit splits_left)
+    }
+
+    box[variable] = whole
+    if answer is not :impossible { return answer }
+  }
+
+  :impossible
+}
+
+// Picks one of the constraints that the point breaks. The tightest, with the fewest variables left,
+// is the likeliest to rule a box out, and settling it first saves doing so again in every part.
+fn most_urgent(constraints: [Constraint], point: [Int], box: [Span]) -> Size? {
+  var best: Size? = none, best_rank = (0, 0)
+  for i, constraint in constraints {
+    if constraint.holds(point) { continue }
+
+    rank = (constraint.allowed.width(), constraint.free_variables(box))
+    if best is none or rank < best_rank { (best, best_rank) = (i, rank) }
+  }
+
+  best
+}
+
+fn Constraint.free_variables(self, box: [Span]) -> Int {
+  var count = 0
+  for i, step in @sum.steps { count += Int(step != 0 and box[i].low < box[i].high) }
+  count
+}
+
+// Returns the variable that can move the sum furthest.
+fn Constraint.strongest_variable(self, box: [Span]) -> Size {
+  var best: Size? = none, furthest = 0
+  for i, step in @sum.steps {
+    travel = step.abs() * (box[i].high - box[i].low)
+    if travel > furthest { (best, furthest) = (i, travel) }
+  }
+
+  best else panic("a broken constraint whose sum can't move would have ruled the box out")
+}
