@@ -4,6 +4,7 @@
 pub module
 
 import ./src/bytecode
+import ./src/dependence
 import ./src/grid
 import ./src/machine
 import ./src/nest
@@ -13,9 +14,14 @@ import ./src/sum
 import ./src/trace
 import ./src/value
 
+pub type Dependence = dependence.Dependence
+pub type Direction = dependence.Direction
+pub type Example = dependence.Example
 pub type Grid = grid.Grid
+pub type Hazard = dependence.Hazard
 pub type Machine = machine.Machine
 pub type Nest = nest.Nest
+pub type Plan = plan.Plan
 pub type Problem = problem.Problem
 pub type Sum = sum.Sum
 pub type Touch = trace.Touch

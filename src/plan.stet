@@ -1,6 +1,7 @@
 // The pass itself, from a nest to bytecode.
 
 import ./bytecode
+import ./dependence { Dependence, find_dependences }
 import ./nest { Nest }
 import ./program { Program }
 import ./schedule { untiled }
@@ -9,3 +10,8 @@ import ./schedule { untiled }
 pub fn as_written(nest: Nest) -> List<u8> {
   bytecode.encode(Program(nest, untiled(List.filled_by(nest.loops.size, i => Size(i)))))
 }
+
+// What the pass found out about a nest.
+pub type Plan { pub readonly dependences: List<Dependence> }
+
+pub fn Plan.new(nest: Nest) -> Plan { Plan { dependences: find_dependences(nest) } }

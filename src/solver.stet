@@ -8,6 +8,12 @@ import ./linear { Linear, Span }
 
 internal data Constraint { sum: Linear, allowed: Span }
 
+internal fn Constraint.equation(take sum: Linear) -> Constraint {
+  Constraint { sum, allowed: Span { low: 0, high: 0 } }
+}
+
+internal fn Constraint.is_equation(self) -> Bool { @allowed.low == 0 and @allowed.high == 0 }
+
 internal type Answer = found(List<Int>) | impossible | undecided
 
 // The most times that one search halves a box. Running out only costs precision. Pinning every

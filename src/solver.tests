@@ -1,7 +1,7 @@
 import random
 
 fn equation(start: Int, take steps: List<Int>) -> Constraint {
-  Constraint { sum: Linear { start, steps }, allowed: Span { low: 0, high: 0 } }
+  Constraint.equation(Linear { start, steps })
 }
 
 const huge = Span { low: -1_000_000_000, high: 1_000_000_000 }

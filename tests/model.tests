@@ -44,6 +44,50 @@ pub fn Sketch.position(self, place: Place, counters: [Int]) -> Int {
   position
 }
 
+// One read or write of a cell, by the iteration with these values of the counters.
+data Use { counters: List<Int>, is_write: Bool }
+
+// Returns the uses of each (grid, position), in the order that the loops were written.
+fn Sketch.uses_by_cell(self) -> Map<(Int, Int), List<Use>> {
+  var by_cell = Map<(Int, Int), List<Use>>()
+  for counters in @iterations() {
+    for statement in @statements {
+      places = places_in(statement.formula) + [statement.target]
+      for i, place in places {
+        cell = (place.grid, @position(place, counters))
+        by_cell.get_or_insert(cell, []).push(Use { counters, is_write: i == places.size - 1 })
+      }
+    }
+  }
+
+  by_cell
+}
+
+fn places_in(formula: Formula) -> List<Place> {
+  match formula {
+    :number(_) => []
+    :cell(place) => [place]
+    :unary(_, inner) => places_in(inner)
+    :binary(_, left, right) => places_in(left) + places_in(right)
+  }
+}
+
+// Returns every pair of iterations that use the same cell, with at least one of them writing it.
+pub fn Sketch.conflicts(self) -> Set<(List<Int>, List<Int>)> {
+  var pairs = Set<(List<Int>, List<Int>)>()
+  for _, cell_uses in @uses_by_cell() {
+    for i, later in cell_uses {
+      for earlier in cell_uses[..i] {
+        if (earlier.is_write or later.is_write) and earlier.counters != later.counters {
+          pairs.add((earlier.counters, later.counters))
+        }
+      }
+    }
+  }
+
+  pairs
+}
+
 // Every cell starts with a different number, so that a wrong address changes the result.
 fn Sketch.starting_cells(self) -> List<List<F64>> {
   var rng = random.new(1), grids = List<List<F64>>()
