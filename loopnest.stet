@@ -4,6 +4,7 @@
 pub module
 
 import ./src/bytecode
+import ./src/cache
 import ./src/dependence
 import ./src/grid
 import ./src/machine
@@ -14,6 +15,7 @@ import ./src/sum
 import ./src/trace
 import ./src/value
 
+pub type Cache = cache.Cache
 pub type Dependence = dependence.Dependence
 pub type Direction = dependence.Direction
 pub type Example = dependence.Example
@@ -23,6 +25,7 @@ pub type Machine = machine.Machine
 pub type Nest = nest.Nest
 pub type Plan = plan.Plan
 pub type Problem = problem.Problem
+pub type Rejection = plan.Rejection
 pub type Sum = sum.Sum
 pub type Touch = trace.Touch
 pub type Value = value.Value

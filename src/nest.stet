@@ -53,6 +53,8 @@ pub fn Nest.assign(edit self, grid: Grid, subscripts: [Sum], take value: Value) 
 
 internal fn Nest.trips(self) -> List<Size> { @loops.map(each => each.trips) }
 
+internal fn Nest.names(self, order: [Size]) -> List<Text> { order.map(i => @loops[i].name) }
+
 internal fn Nest.is_empty(self) -> Bool { @loops.any(each => each.trips == 0) }
 
 fn Nest.add_instruction(edit self, instruction: Instruction<Reference>) fails Problem {

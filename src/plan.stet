@@ -1,17 +1,56 @@
 // The pass itself, from a nest to bytecode.
 
 import ./bytecode
+import ./cache { Cache }
 import ./dependence { Dependence, find_dependences }
 import ./nest { Nest }
+import ./order { choose_order, written_order }
+import ./problem { Problem }
 import ./program { Program }
 import ./schedule { untiled }
+import ./stride { score, strides }
+
+// How to run a nest, and why. An order names the loops from the outermost in.
+pub type Plan {
+  pub readonly dependences: List<Dependence>,
+  pub readonly order: List<Text>,
+  pub readonly score: i128,
+  pub readonly written_score: i128,
+  // Every order that scores better than the chosen one, best first.
+  pub readonly rejected: List<Rejection>,
+  program: Program,
+}
+
+// An order that would be faster, and a dependence that it would break.
+pub data Rejection { order: List<Text>, score: i128, dependence: Dependence }
+
+// All the orders are scored, and n loops have n! of them. So a nest that's deeper than `max_loops`
+// is refused, where it could otherwise use up the memory.
+pub fn Plan.new(nest: Nest, cache: Cache, max_loops: Int = 8) -> Plan fails Problem {
+  if nest.loops.size > max_loops { fail :too_many_loops(max_loops) }
+
+  dependences = find_dependences(nest)
+  loops = strides(nest, cache)
+  choice = choose_order(loops, dependences)
+  rejected = choice.refused.map(refusal => Rejection {
+    order: nest.names(refusal.order),
+    score: refusal.score,
+    dependence: dependences[refusal.dependence],
+  })
+
+  Plan {
+    dependences,
+    order: nest.names(choice.order),
+    score: score(choice.order, loops),
+    written_score: score(written_order(loops.size), loops),
+    rejected,
+    program: Program(nest, untiled(choice.order)),
+  }
+}
+
+pub fn Plan.bytecode(self) -> List<u8> { bytecode.encode(@program) }
 
 // Returns bytecode that runs the loops in the order that they were added, with no tiles.
 pub fn as_written(nest: Nest) -> List<u8> {
-  bytecode.encode(Program(nest, untiled(List.filled_by(nest.loops.size, i => Size(i)))))
+  bytecode.encode(Program(nest, untiled(written_order(nest.loops.size))))
 }
-
-// What the pass found out about a nest.
-pub type Plan { pub readonly dependences: List<Dependence> }
-
-pub fn Plan.new(nest: Nest) -> Plan { Plan { dependences: find_dependences(nest) } }

@@ -12,6 +12,8 @@ pub type Problem =
   | subscript_overflow
   | wrong_rank(access: Text)
   | outside_grid(access: Text, subscript: Int)
+  | bad_cache(bytes: Int, line_bytes: Int)
+  | too_many_loops(max_loops: Int)
   | bad_bytecode(offset: Size, reason: Text)
 
 pub Problem is Shown {
@@ -29,6 +31,9 @@ pub Problem is Shown {
       :wrong_rank(access) => "{access} doesn't have one subscript for each extent of its grid"
       :outside_grid(access, subscript) =>
         "{access} leaves its grid: a subscript reaches {subscript}"
+      :bad_cache(bytes, line_bytes) =>
+        "a cache of {bytes} bytes can't hold 8-byte cells in lines of {line_bytes}"
+      :too_many_loops(max_loops) => "the nest has more loops than max_loops, which is {max_loops}"
       :bad_bytecode(offset, reason) => "the bytecode is refused at byte {offset}: {reason}"
     }
   }

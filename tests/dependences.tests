@@ -1,4 +1,4 @@
-import loopnest { Direction, Grid, Nest, Plan, Problem, Sum }
+import loopnest { Cache, Direction, Grid, Nest, Plan, Problem, Sum }
 import ./model { random_sketch }
 
 // Lists the dependences of `sea[target] = sea[source]`, in loops over x and then y.
@@ -11,7 +11,7 @@ fn dependences_of(
   x = nest.add_loop("x", 10, 10_000)
   y = nest.add_loop("y", 10, 10_000)
   nest.assign(sea, target(x, y), sea.at(source(x, y)))
-  Plan(nest).dependences.map(each => {
+  Plan(nest, Cache()).dependences.map(each => {
     doubt = if each.example is none { "?" } else { "" }
     "{each.hazard.name} {each.directions.map(direction => direction.symbol).join("")}{doubt}"
   })
@@ -59,7 +59,7 @@ test "in small nests, the directions are exactly those of the real conflicts" {
   for seed in 0..400 {
     sketch = random_sketch(u64(seed), 3, 4)
     conflicts = sketch.conflicts()
-    found = Plan(sketch.build()).dependences
+    found = Plan(sketch.build(), Cache()).dependences
     expect Set.of(found.map(each => each.directions))
       == Set.of(conflicts.map(((earlier, later)) => directions_between(earlier, later)))
 
@@ -79,7 +79,7 @@ test "a transposed read conflicts only across the diagonal" {
 test "in large nests, almost every dependence comes with an example" {
   var total = 0, doubtful = 0
   for seed in 0..300 {
-    found = Plan(random_sketch(u64(seed), 3, 10_000).build()).dependences
+    found = Plan(random_sketch(u64(seed), 3, 10_000).build(), Cache()).dependences
     total += found.size
     doubtful += found.count(each => each.example is none)
   }

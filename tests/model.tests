@@ -63,7 +63,7 @@ fn Sketch.uses_by_cell(self) -> Map<(Int, Int), List<Use>> {
   by_cell
 }
 
-fn places_in(formula: Formula) -> List<Place> {
+pub fn places_in(formula: Formula) -> List<Place> {
   match formula {
     :number(_) => []
     :cell(place) => [place]

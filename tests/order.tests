@@ -1,0 +1,108 @@
+import loopnest { Cache, Grid, Nest, Plan, Sum, Value }
+import ./model { Place, Sketch, places_in, random_sketch }
+import ./samples { matrix_product, sweep }
+
+test "loops are swapped into memory order where that's safe" {
+  plan = Plan(sweep(1000, -1, each(-1, 0)), Cache())
+  expect plan.order == ["y", "x"] and plan.rejected.is_empty()
+  expect plan.score < plan.written_score
+  expect Plan(matrix_product(500), Cache()).order == ["i", "k", "j"]
+}
+
+test "a swap that would read a cell too early is rejected" {
+  plan = Plan(sweep(1000, 1, -1), Cache())
+  expect plan.order == ["x", "y"] and plan.score == plan.written_score
+  expect plan.rejected.map(each => each.order) == [["y", "x"]]
+  expect plan.rejected[0].dependence.sink == "sea[y + 1][x - 1]"
+}
+
+test "a sum of floats keeps its order" {
+  (total, sea) = (Grid("total", []), Grid("sea", [100, 100]))
+  var nest = Nest()
+  x = nest.add_loop("x", 0, 100)
+  y = nest.add_loop("y", 0, 100)
+  nest.assign(total, [], total.at([]).plus(sea.at([y, x])))
+  expect Plan(nest, Cache()).order == ["x", "y"]
+}
+
+// Fills a grid whose subscripts are in the opposite order to its loops.
+fn backward_fill(loops: Size) -> Nest {
+  var nest = Nest(), subscripts = List<Sum>()
+  for i in 0..loops { subscripts.insert(0, nest.add_loop("c{i}", 0, 2)) }
+  nest.assign(Grid("field", List.filled(loops, 2)), subscripts, Value.constant(1.0))
+  nest
+}
+
+test "even the outer loops of a deep nest are put in memory order" {
+  expect Plan(backward_fill(8), Cache()).order.join(" ") == "c7 c6 c5 c4 c3 c2 c1 c0"
+}
+
+test "the limit on depth is the caller's to change" {
+  expect Plan(backward_fill(9), Cache()) fails :too_many_loops(8)
+  expect Plan(backward_fill(3), Cache(), max_loops: 2) fails :too_many_loops(2)
+}
+
+test "a cache has to hold a line of whole cells" {
+  (bytes, line_bytes) = each((32, 64), (64, 0), (64, 12), (-64, -8))
+  expect Cache(bytes, line_bytes) fails :bad_cache(_, _)
+}
+
+// The score as the README defines it, found by taking each step in turn.
+fn plain_score(sketch: Sketch, order: [Int], line: Int) -> Int {
+  var accesses = List<(Place, Bool)>()
+  for statement in sketch.statements {
+    accesses.push_unique((statement.target, true))
+    for place in places_in(statement.formula) { accesses.push_unique((place, false)) }
+  }
+
+  run = sketch.iterations().sorted_by(counters => order.map(i => counters[i]))
+  var total = 0
+  for n in 1..run.size {
+    stepped = order.first_where(i => run[n][i] != run[n - 1][i]) else panic("iterations differ")
+    var moved = copy run[n - 1]
+    moved[stepped] += 1
+    for (place, _) in accesses {
+      var jump = (sketch.position(place, moved) - sketch.position(place, run[n - 1])).abs()
+      while jump >= 2 * line { (jump, total) = (jump / 2, total + 1) }
+      total += min(jump, line)
+    }
+  }
+
+  total
+}
+
+fn all_orders(loops: Int) -> List<List<Int>> {
+  List
+    .filled_by(loops.pow(loops), n => List.filled_by(loops, i => n / loops.pow(i) % loops))
+    .filter(order => Set.of(order).size == loops)
+}
+
+test "the best of the safe orders is chosen, and exactly the better ones are rejected" {
+  var swaps = 0, rejections = 0
+  for seed in 0..300 {
+    sketch = random_sketch(u64(seed), 4, 3)
+    plan = Plan(sketch.build(), Cache(1 << 20, 16))
+    conflicts = sketch.conflicts()
+    var better = Set<List<Text>>(), is_known = false
+    for order in all_orders(sketch.loops.size) {
+      names = order.map(i => "c{i}")
+      score = plain_score(sketch, order, 2)
+      is_safe = conflicts.all(((a, b)) => order.map(i => a[i]) < order.map(i => b[i]))
+      if names == plan.order {
+        expect is_safe and score == plan.score
+        is_known = true
+      } else if score < plan.score {
+        expect not is_safe
+        better.add(names)
+      }
+    }
+
+    expect is_known and Set.of(plan.rejected.map(each => each.order)) == better
+    expect plan.rejected.size == better.size and plan.rejected.map(each => each.score).is_sorted()
+    expect plan.score < plan.written_score or plan.order.is_sorted()
+    swaps += Int(not plan.order.is_sorted())
+    rejections += Int(not better.is_empty())
+  }
+
+  expect swaps > 50 and rejections > 50
+}

@@ -1,0 +1,24 @@
+// Nests that several tests use. Each has its loops in the order of its equation.
+
+import loopnest { Grid, Nest, Value }
+
+// sea[y][x] = sea[y + dy][x + dx] / 2
+pub fn sweep(size: Int, dy: Int, dx: Int) -> Nest {
+  sea = Grid("sea", [size, size])
+  var nest = Nest()
+  x = nest.add_loop("x", 1, size - 1)
+  y = nest.add_loop("y", 1, size - 1)
+  nest.assign(sea, [y, x], sea.at([y.shift(dy), x.shift(dx)]).divided_by(Value.constant(2.0)))
+  nest
+}
+
+// c[i][j] += a[i][k] * b[k][j]
+pub fn matrix_product(size: Int) -> Nest {
+  (a, b, c) = (Grid("a", [size, size]), Grid("b", [size, size]), Grid("c", [size, size]))
+  var nest = Nest()
+  i = nest.add_loop("i", 0, size)
+  j = nest.add_loop("j", 0, size)
+  k = nest.add_loop("k", 0, size)
+  nest.assign(c, [i, j], a.at([i, k]).times(b.at([k, j])).plus(c.at([i, j])))
+  nest
+}
