@@ -8,6 +8,10 @@ internal data Span { low: Int, high: Int }
 
 internal fn Span.width(self) -> Int { @high - @low + 1 }
 
+internal fn Span.including(self, number: Int) -> Span {
+  Span { low: min(@low, number), high: max(@high, number) }
+}
+
 internal fn Span.nearest_zero(self) -> Int { min(max(@low, 0), @high) }
 
 // The half that's nearer to zero comes first.
