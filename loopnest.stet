@@ -25,7 +25,8 @@ pub type Machine = machine.Machine
 pub type Nest = nest.Nest
 pub type Plan = plan.Plan
 pub type Problem = problem.Problem
-pub type Rejection = plan.Rejection
+pub type RejectedOrder = plan.RejectedOrder
+pub type RejectedTile = plan.RejectedTile
 pub type Sum = sum.Sum
 pub type Touch = trace.Touch
 pub type Value = value.Value

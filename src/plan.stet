@@ -9,6 +9,7 @@ import ./problem { Problem }
 import ./program { Program }
 import ./schedule { untiled }
 import ./stride { score, strides }
+import ./tiling { choose_tiling }
 
 // How to run a nest, and why. An order names the loops from the outermost in.
 pub type Plan {
@@ -17,12 +18,18 @@ pub type Plan {
   pub readonly score: i128,
   pub readonly written_score: i128,
   // Every order that scores better than the chosen one, best first.
-  pub readonly rejected: List<Rejection>,
+  pub readonly rejected: List<RejectedOrder>,
+  // A tile's number of trips in each loop of `order`, or none if the loops aren't cut.
+  pub readonly tile: List<Size>?,
+  pub readonly rejected_tile: RejectedTile?,
   program: Program,
 }
 
 // An order that would be faster, and a dependence that it would break.
-pub data Rejection { order: List<Text>, score: i128, dependence: Dependence }
+pub data RejectedOrder { order: List<Text>, score: i128, dependence: Dependence }
+
+// A tile that would save more cache misses, and a dependence that it would break.
+pub data RejectedTile { tile: List<Size>, dependence: Dependence }
 
 // All the orders are scored, and n loops have n! of them. So a nest that's deeper than `max_loops`
 // is refused, where it could otherwise use up the memory.
@@ -32,10 +39,16 @@ pub fn Plan.new(nest: Nest, cache: Cache, max_loops: Int = 8) -> Plan fails Prob
   dependences = find_dependences(nest)
   loops = strides(nest, cache)
   choice = choose_order(loops, dependences)
-  rejected = choice.refused.map(refusal => Rejection {
+  rejected = choice.refused.map(refusal => RejectedOrder {
     order: nest.names(refusal.order),
     score: refusal.score,
     dependence: dependences[refusal.dependence],
+  })
+
+  tiling = choose_tiling(nest, cache, choice.order, dependences)
+  rejected_tile = tiling.refused.map(((tile, dependence)) => RejectedTile {
+    tile: choice.order.map(i => tile[i]),
+    dependence: dependences[dependence],
   })
 
   Plan {
@@ -44,7 +57,9 @@ pub fn Plan.new(nest: Nest, cache: Cache, max_loops: Int = 8) -> Plan fails Prob
     score: score(choice.order, loops),
     written_score: score(written_order(loops.size), loops),
     rejected,
-    program: Program(nest, untiled(choice.order)),
+    tile: tiling.tile.map(tile => choice.order.map(i => tile[i])),
+    rejected_tile,
+    program: Program(nest, tiling.levels),
   }
 }
 

@@ -22,3 +22,13 @@ pub fn matrix_product(size: Int) -> Nest {
   nest.assign(c, [i, j], a.at([i, k]).times(b.at([k, j])).plus(c.at([i, j])))
   nest
 }
+
+// turned[y][x] = sea[x][y]
+pub fn transpose(size: Int) -> Nest {
+  (sea, turned) = (Grid("sea", [size, size]), Grid("turned", [size, size]))
+  var nest = Nest()
+  x = nest.add_loop("x", 0, size)
+  y = nest.add_loop("y", 0, size)
+  nest.assign(turned, [y, x], sea.at([x, y]))
+  nest
+}

@@ -1,0 +1,100 @@
+// Cuts the innermost loops of an order into tiles that fit the cache.
+
+import ./cache { Cache }
+import ./dependence { Dependence }
+import ./footprint { Footprint }
+import ./legality { find_broken }
+import ./nest { Nest }
+import ./schedule { Level, untiled }
+
+// A tile is its number of trips in each loop. `refused` is the best tile that wasn't legal, if it
+// would have beaten the chosen schedule, along with the index of a dependence that it breaks.
+internal data Tiling { levels: List<Level>, tile: List<Size>?, refused: (List<Size>, Size)? }
+
+// Misses are only estimated, and tiles interrupt the processor's prefetching. So a tiling has to
+// get the misses below this share of the best so far.
+const worthwhile_share = 0.9
+
+internal fn choose_tiling(
+  nest: Nest,
+  cache: Cache,
+  order: [Size],
+  dependences: [Dependence],
+) -> Tiling {
+  var best = Tiling { levels: untiled(order), tile: none, refused: none }
+  if nest.is_empty() { return best }
+
+  model = Model { trips: nest.trips(), footprint: Footprint(nest, cache.cells_per_line), cache }
+  var best_misses = model.misses(best.levels), refused_misses = best_misses
+
+  // The loops from `start` inward are tiled together, and those outside them are left alone.
+  for start in reverse 0..order.size {
+    tile = model.grow_tile(order[start..]) else break
+    levels = tiled(order, start, tile, model.trips)
+    misses = model.misses(levels)
+    if misses >= worthwhile_share * best_misses { continue }
+
+    if find_broken(levels, dependences) is some(dependence) {
+      if misses < refused_misses {
+        (best.refused, refused_misses) = ((tile, dependence), misses)
+      }
+    } else {
+      (best.levels, best.tile, best_misses) = (levels, tile, misses)
+    }
+  }
+
+  if refused_misses >= worthwhile_share * best_misses { best.refused = none }
+  best
+}
+
+// Inside a tile, the loops keep their order. One that fits in the tile whole isn't cut.
+fn tiled(order: [Size], start: Size, tile: [Size], trips: [Size]) -> List<Level> {
+  cut = order[start..].filter(counter => tile[counter] < trips[counter])
+  over_tiles = cut.map(counter => Level { counter, step: tile[counter] })
+  untiled(order[..start]) + over_tiles + untiled(order[start..])
+}
+
+// How a nest uses a cache that keeps its most recently used lines.
+type Model { trips: List<Size>, footprint: Footprint, cache: Cache }
+
+fn Model.fits(self, tile: [Size]) -> Bool { @footprint.lines(tile) <= @cache.lines }
+
+fn Model.lines_per_iteration(self, tile: [Size]) -> F64 {
+  var lines = F64(@footprint.lines(tile))
+  for trips in tile { lines /= F64(trips) }
+  lines
+}
+
+// Estimates the misses per iteration. Once a level's pieces fit in the cache, each finds what it
+// shares with the one before, so the box that they were cut from misses each of its lines once.
+fn Model.misses(self, levels: [Level]) -> F64 {
+  var box = @trips
+  for level in levels {
+    var piece = box
+    piece[level.counter] = min(level.step, box[level.counter])
+    if @fits(piece) { break }
+    box = piece
+  }
+
+  @lines_per_iteration(box)
+}
+
+// Starts with two trips of each of the loops, and keeps doubling the side that saves the most, or
+// the innermost of those that tie. Returns none if even the first tile doesn't fit.
+fn Model.grow_tile(self, loops: [Size]) -> List<Size>? {
+  var tile = List.filled(@trips.size, Size(1))
+  for counter in loops { tile = @doubled(tile, counter) }
+  if not @fits(tile) { return none }
+
+  loop {
+    larger = loops.reversed().map(counter => @doubled(tile, counter))
+    fitting = larger.filter(each => each != tile and @fits(each))
+    tile = fitting.min_by(each => @lines_per_iteration(each)) else return tile
+  }
+}
+
+fn Model.doubled(self, tile: [Size], counter: Size) -> List<Size> {
+  var larger = copy tile
+  larger[counter] = min(2 * tile[counter], @trips[counter])
+  larger
+}

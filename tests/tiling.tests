@@ -1,0 +1,122 @@
+import loopnest { Cache, Grid, Machine, Nest, Plan, as_written, each_touch }
+import lru { Lru }
+import ./model { Sketch, random_sketch }
+import ./samples { matrix_product, sweep, transpose }
+
+// Caches that are small enough to cut up the small nests that the model can run.
+fn tiny_cache(seed: Int) -> Cache {
+  line_bytes = 8 << (seed % 2)
+  Cache(line_bytes * (8 + seed % 37), line_bytes)
+}
+
+// Returns the counters' values in each iteration of the bytecode, in the order that they run.
+fn iterations_run(sketch: Sketch, code: [u8]) -> List<List<Int>> {
+  var writes = List<List<Int>>()
+  each_touch(code, touch => if touch.is_write {
+    writes.push(List.filled_by(touch.counts.size, i => sketch.loops[i].from + touch.counts[i]))
+  })
+
+  writes.chunks(sketch.statements.size).map(iteration => copy iteration[0])
+}
+
+test "a planned nest runs each iteration once, keeps conflicts in order, and gives the same bits" {
+  set_time_limit(120s)
+  var ragged = 0
+  for seed in 0..6000 {
+    sketch = random_sketch(u64(seed), 3, 11)
+    plan = Plan(sketch.build(), tiny_cache(seed))
+
+    // Few random nests can be tiled, so all of those are run, and a sample of the rest.
+    if plan.tile is none and seed % 30 != 0 { continue }
+
+    run = iterations_run(sketch, plan.bytecode())
+    expect run.sorted() == sketch.iterations()
+
+    times = Map.of_pairs(List.filled_by(run.size, i => (copy run[i], i)))
+    expect sketch.conflicts().all(((earlier, later)) => times[earlier] < times[later])
+    expect sketch.run_on_machine(plan.bytecode()) == sketch.run_plainly()
+    if plan.tile is some(tile) { ragged += Int(tile.any(side => run.size % side != 0)) }
+  }
+
+  expect ragged >= 30
+}
+
+test "every cell is reached, whatever is left over at the edges" {
+  size = each(20..53)
+  (sea, turned) = (Grid("sea", [size, size]), Grid("turned", [size, size]))
+  var machine = Machine([sea, turned])
+  for i, edit cell in machine.cells(sea) { cell = F64(i + 1) }
+
+  plan = Plan(transpose(size), Cache(1024, 64))
+  machine.run(plan.bytecode())
+  expect plan.tile is not none
+  expect machine.cells(turned)
+    == List.filled_by(size * size, i => F64(i % size * size + i / size + 1))
+}
+
+test "no tile touches more lines than the cache has" {
+  var tiled = 0
+  for seed in 0..4000 {
+    cache = tiny_cache(seed)
+    plan = Plan(random_sketch(u64(seed), 3, 12).build(), cache)
+    tile = plan.tile else continue
+    tiled += 1
+
+    var lines_by_tile = Map<List<Int>, Set<(Text, Int)>>()
+    each_touch(plan.bytecode(), touch => {
+      corner = List.filled_by(tile.size, i => touch.counts[plan.order[i][1] - '0'] / tile[i])
+      lines_by_tile.get_or_insert(corner, Set())
+        .add((touch.grid, touch.cell / cache.cells_per_line))
+    })
+
+    expect lines_by_tile.all((_, lines) => lines.size <= cache.lines)
+  }
+
+  expect tiled >= 100
+}
+
+fn misses(code: [u8], cache: Cache) -> Int {
+  var held = Lru<(Text, Int), Bool>.new(cache.lines, cache.lines), count = 0
+  each_touch(code, touch => {
+    line = (Text(touch.grid), touch.cell / cache.cells_per_line)
+    if held.get(line) is none {
+      count += 1
+      _ = held.put(line, true, 1)
+    }
+  })
+
+  count
+}
+
+test "plans miss a simulated cache far less often" {
+  cache = Cache(4096, 64)
+  nest = each(sweep(120, -1, 0), transpose(120), matrix_product(64))
+  expect misses(Plan(nest, cache).bytecode(), cache) * 3 < misses(as_written(nest), cache)
+}
+
+test "a nest that gains nothing from tiles isn't cut" {
+  expect Plan(sweep(1000, 0, -1), Cache()).tile is none
+  expect Plan(transpose(20), Cache()).tile is none
+  expect Plan(transpose(1000), Cache(64, 64)).tile is none
+}
+
+test "tiles that would break a dependence are rejected" {
+  plan = Plan(sweep(5000, 1, -1), Cache())
+  expect plan.tile is none
+  expect plan.rejected_tile?.dependence.sink == "sea[y + 1][x - 1]"
+}
+
+test "a time loop stays outside the tiles of its sweep" {
+  (sea, turned) = (Grid("sea", [2000, 2000]), Grid("turned", [2000, 2000]))
+  var nest = Nest()
+  _ = nest.add_loop("t", 0, 10)
+  x = nest.add_loop("x", 1, 1999)
+  y = nest.add_loop("y", 1, 1999)
+  nest.assign(sea, [y, x], sea.at([y.shift(1), x])
+    .plus(sea.at([y, x.shift(1)]))
+    .plus(turned.at([x, y])))
+  plan = Plan(nest, Cache())
+  expect plan.order == ["t", "y", "x"]
+  expect plan.tile is some([1, rows, columns]) and 1 < rows < 1998 and 1 < columns < 1998
+  expect plan.rejected_tile is some(rejected) and rejected.tile[0] > 1
+}
