@@ -3,6 +3,7 @@
 import ./bytecode
 import ./cache { Cache }
 import ./dependence { Dependence, find_dependences }
+import ./explain
 import ./nest { Nest }
 import ./order { choose_order, written_order }
 import ./problem { Problem }
@@ -64,6 +65,11 @@ pub fn Plan.new(nest: Nest, cache: Cache, max_loops: Int = 8) -> Plan fails Prob
 }
 
 pub fn Plan.bytecode(self) -> List<u8> { bytecode.encode(@program) }
+
+// Says what was chosen, and why each faster order was rejected.
+pub fn Plan.explanation(self) -> Text {
+  explain.explain(self, @program.counters.map(counter => counter.name))
+}
 
 // Returns bytecode that runs the loops in the order that they were added, with no tiles.
 pub fn as_written(nest: Nest) -> List<u8> {

@@ -1,0 +1,45 @@
+import loopnest { Cache, Nest, Plan }
+import ./model { random_sketch }
+import ./samples { matrix_product, sweep }
+
+test "a rejection names two iterations that would be reversed" {
+  expect Plan(sweep(1000, 1, -1), Cache()).explanation() == """
+    Kept the order x, y (stride score 27,862,162).
+    No legal tiles were found that would save cache misses.
+    Rejected the order y, x (stride score 2,017,928):
+      Iteration (x=1, y=2) writes sea[y][x],
+      and then (x=2, y=1) reads that cell as sea[y + 1][x - 1].
+      The second has a lower y, so this order would run it first.
+    Rejected tiles of 128 x by 16 y:
+      Iteration (x=1, y=2) writes sea[y][x],
+      and then (x=2, y=1) reads that cell as sea[y + 1][x - 1].
+      A tile's edge between two such iterations could reverse them.
+    """
+}
+
+test "a swap is reported with both scores, and the tile" {
+  expect Plan(matrix_product(1000), Cache()).explanation() == """
+    Chose the order i, k, j (stride score 3,012,026,958) over i, j, k (stride score 14,988,038,958).
+    Cut into tiles of 32 i by 32 k by 32 j.
+    """
+}
+
+test "every rejected order is explained, and a doubt is never given as a fact" {
+  var all_doubts = 0
+  for seed in 0..100 {
+    plan = Plan(random_sketch(u64(seed), 3, 10_000).build(), Cache())
+    text = plan.explanation()
+    expect plan.rejected.all(each => text.contains("Rejected the order {each.order.join(", ")} ("))
+
+    var doubts = plan.rejected.count(each => each.dependence.example is none)
+    doubts += Int(plan.rejected_tile is some(each) and each.dependence.example is none)
+    expect text.count("It couldn't be proved that those are never the same cell.") == doubts
+    all_doubts += doubts
+  }
+
+  expect all_doubts > 0
+}
+
+test "a nest with no loops has no order to explain" {
+  expect Plan(Nest(), Cache()).explanation().lines()[0] == "There are no loops to order."
+}
