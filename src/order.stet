@@ -35,10 +35,13 @@ internal fn choose_order(loops: [Stride], dependences: [Dependence]) -> Choice {
 
 // Returns every arrangement of the items, in dictionary order if they're sorted.
 fn permutations(items: [Size]) -> List<List<Size>> {
+  claim terminates
+
   if items.is_empty() { return [[]] }
 
   var all = List<List<Size>>()
   for i, first in items {
+    // allow(deep-input): a plan's max_loops limits the number of items.
     for rest in permutations(items[..i] + items[i + 1..]) { all.push([first] + rest) }
   }
 

@@ -28,8 +28,8 @@ internal fn Program.trips(self) -> List<Size> { @counters.map(counter => counter
 internal fn Program.each_row(self, visit: fn([Int], Int)) {
   if @trips().has(0) { return }
 
-  innermost = @levels.last() else return visit([], 1)
   var box = whole_box(@trips()), counts = List.filled(box.size, 0)
+  innermost = @levels.last() else return visit(counts, 1)
   each_piece(@levels[..@levels.size - 1], edit box, row => {
     for i, span in row { counts[i] = span.low }
     visit(counts, row[innermost.counter].width())

@@ -20,6 +20,8 @@ internal fn whole_box(trips: [Size]) -> List<Span> {
 
 // Visits the pieces that the levels cut the box into, in order, and leaves the box as it was.
 internal fn each_piece(levels: [Level], edit box: [Span], visit: fn([Span])) {
+  claim terminates
+
   [level, ..] = levels else return visit(box)
 
   whole = box[level.counter]
@@ -28,6 +30,8 @@ internal fn each_piece(levels: [Level], edit box: [Span], visit: fn([Span])) {
     // The last piece is cut short at the edge of the box.
     high = min(low + level.step - 1, whole.high)
     box[level.counter] = Span { low, high }
+
+    // allow(deep-input): reading bytecode limits the number of levels.
     each_piece(levels[1..], edit box, visit)
     low = high + 1
   }

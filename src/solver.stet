@@ -63,6 +63,7 @@ fn search(constraints: [Constraint], edit box: [Span], edit splits_left: Int) ->
     answer: Answer = if is_ruled_out(constraints, box) {
       :impossible
     } else {
+      // allow(may-not-terminate): each level uses up one of the max_splits.
       search(constraints, edit box, edit splits_left)
     }
 
