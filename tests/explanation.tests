@@ -3,7 +3,7 @@ import ./model { random_sketch }
 import ./samples { matrix_product, sweep }
 
 test "a rejection names two iterations that would be reversed" {
-  expect Plan(sweep(1000, 1, -1), Cache()).explanation() == """
+  expect Plan(sweep(1000, 1, -1), Cache(32 * 1024)).explanation() == """
     Kept the order x, y (stride score 27,862,162).
     No legal tiles were found that would save cache misses.
     Rejected the order y, x (stride score 2,017,928):
@@ -18,7 +18,7 @@ test "a rejection names two iterations that would be reversed" {
 }
 
 test "a swap is reported with both scores, and the tile" {
-  expect Plan(matrix_product(1000), Cache()).explanation() == """
+  expect Plan(matrix_product(1000), Cache(32 * 1024)).explanation() == """
     Chose the order i, k, j (stride score 3,012,026,958) over i, j, k (stride score 14,988,038,958).
     Cut into tiles of 32 i by 32 k by 32 j.
     """

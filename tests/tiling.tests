@@ -115,7 +115,7 @@ test "a time loop stays outside the tiles of its sweep" {
   nest.assign(sea, [y, x], sea.at([y.shift(1), x])
     .plus(sea.at([y, x.shift(1)]))
     .plus(turned.at([x, y])))
-  plan = Plan(nest, Cache())
+  plan = Plan(nest, Cache(32 * 1024))
   expect plan.order == ["t", "y", "x"]
   expect plan.tile is some([1, rows, columns]) and 1 < rows < 1998 and 1 < columns < 1998
   expect plan.rejected_tile is some(rejected) and rejected.tile[0] > 1
