@@ -41,3 +41,20 @@ internal fn Linear.reach(self, trips: [Size]) -> Span? {
 
   Span { low, high }
 }
+
+// Any list of whole numbers, for claims about every iteration or every solution.
+internal spec data Point { at: List<Int> }
+
+internal spec fn is_inside(point: [Int], box: [Span]) -> Bool {
+  point.size == box.size and every i in 0..box.size { box[i].low <= point[i] <= box[i].high }
+}
+
+// The sum of the first n products.
+internal spec fn dot(steps: [Int], point: [Int], n: Int) -> Int {
+  if n <= 0 or n > steps.size or n > point.size { return 0 }
+  dot(steps, point, n - 1) + steps[n - 1] * point[n - 1]
+}
+
+internal spec fn value_at(sum: Linear, point: [Int]) -> Int {
+  sum.start + dot(sum.steps, point, sum.steps.size)
+}

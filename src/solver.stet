@@ -4,7 +4,9 @@
 // never confirm it. So a box that survives them is halved until a solution turns up or every part
 // is ruled out. That's exact, but can be slow, so the search has a budget.
 
-import ./linear { Linear, Span }
+part proofs/solver
+
+import ./linear { Linear, Point, Span, dot, is_inside, value_at }
 
 internal data Constraint { sum: Linear, allowed: Span }
 
@@ -14,6 +16,20 @@ internal fn Constraint.equation(take sum: Linear) -> Constraint {
 
 internal fn Constraint.is_equation(self) -> Bool { @allowed.low == 0 and @allowed.high == 0 }
 
+internal spec fn satisfies(point: [Int], constraint: Constraint) -> Bool {
+  constraint.allowed.low <= value_at(constraint.sum, point) <= constraint.allowed.high
+}
+
+internal spec fn solves(point: [Int], constraints: [Constraint]) -> Bool {
+  every constraint in constraints { satisfies(point, constraint) }
+}
+
+internal spec fn has_no_solution(constraints: [Constraint], box: [Span]) -> Bool {
+  every point: Point {
+    not (is_inside(point.at, box) and solves(point.at, constraints))
+  }
+}
+
 internal type Answer = found(List<Int>) | impossible | undecided
 
 // The most times that one search halves a box. Running out only costs precision. Pinning every
@@ -21,6 +37,8 @@ internal type Answer = found(List<Int>) | impossible | undecided
 const max_splits = 1000
 
 internal fn solve(constraints: [Constraint], box: [Span]) -> Answer {
+  claim if result is :impossible { has_no_solution(constraints, box) }
+
   if is_ruled_out(constraints, box) { return :impossible }
 
   var part = copy box, splits_left = max_splits
@@ -29,20 +47,58 @@ internal fn solve(constraints: [Constraint], box: [Span]) -> Answer {
 
 // Returns true only if nothing in the box can be a solution.
 internal fn is_ruled_out(constraints: [Constraint], box: [Span]) -> Bool {
+  claim if result { has_no_solution(constraints, box) }
+
   box.any(span => span.low > span.high) or constraints.any(each => each.rules_out(box))
 }
 
 fn Constraint.rules_out(self, box: [Span]) -> Bool {
+  claim if result {
+    every point: Point { not (is_inside(point.at, box) and satisfies(point.at, self)) }
+  }
+
   // Every value of the sum is from least to most, and is least plus a multiple of spacing.
   var least = @sum.start, most = @sum.start, spacing = 0
   for i, step in @sum.steps {
+    invariant spacing >= 0 and i <= box.size
+    invariant every point: Point {
+      if is_inside(point.at, box) {
+        is_among(@sum.start + dot(@sum.steps, point.at, i), least, most, spacing)
+      }
+    }
+
+    spec before = (least, most, spacing)
     span = box[i]
     least += step * if step < 0 { span.high } else { span.low }
     most += step * if step < 0 { span.low } else { span.high }
     if span.low < span.high { spacing = spacing.gcd(step) }
+    prove every point: Point {
+      if is_inside(point.at, box) {
+        is_among(@sum.start + dot(@sum.steps, point.at, i + 1), least, most, spacing)
+      }
+    } by {
+      adding_a_term(
+        @sum.start + dot(@sum.steps, point.at, i),
+        before.0,
+        before.1,
+        before.2,
+        step,
+        point.at[i],
+        span,
+        spacing,
+      )
+    }
   }
 
   if most < @allowed.low or least > @allowed.high { return true }
+  prove every point: Point {
+    if is_inside(point.at, box) and satisfies(point.at, self) and spacing > 0 {
+      (@allowed.high - least) % spacing <= @allowed.high - value_at(@sum, point.at)
+    }
+  } by {
+    remainder_is_the_least_gap(value_at(@sum, point.at) - least, @allowed.high - least, spacing)
+  }
+
   spacing > 0 and (@allowed.high - least) % spacing > @allowed.high - @allowed.low
 }
 
@@ -51,6 +107,9 @@ fn Constraint.holds(self, point: [Int]) -> Bool { @allowed.low <= @sum.at(point)
 // Searches a box that hasn't been ruled out, and leaves it as it was. Small numbers are tried
 // first, since they make the clearest examples.
 fn search(constraints: [Constraint], edit box: [Span], edit splits_left: Int) -> Answer {
+  claim box == old box
+  claim if result is :impossible { has_no_solution(constraints, box) }
+
   point = box.map(span => span.nearest_zero())
   broken = most_urgent(constraints, point, box) else return :found(point)
   if splits_left == 0 { return :undecided }
@@ -58,13 +117,27 @@ fn search(constraints: [Constraint], edit box: [Span], edit splits_left: Int) ->
 
   variable = constraints[broken].strongest_variable(box)
   whole = box[variable]
-  for half in whole.halves() {
+  halves = whole.halves()
+  for i, half in halves {
+    invariant box == old box
+    invariant every other: Point {
+      if is_inside(other.at, box) and solves(other.at, constraints) {
+        every j in 0..i { not halves[j].low <= other.at[variable] <= halves[j].high }
+      }
+    }
+
     box[variable] = half
     answer: Answer = if is_ruled_out(constraints, box) {
       :impossible
     } else {
       // allow(may-not-terminate): each level uses up one of the max_splits.
       search(constraints, edit box, edit splits_left)
+    }
+
+    prove every other: Point {
+      if is_inside(other.at, old box) and half.low <= other.at[variable] <= half.high {
+        is_inside(other.at, box)
+      }
     }
 
     box[variable] = whole
