@@ -1,21 +1,33 @@
 // Combines constraints, so that the solver's tests, which look at one at a time, can see how they
 // conflict. Neither x - y = 1 nor y - x = 1 rules out a large box, but their sum does.
 
-import ./linear { Linear, Span }
-import ./solver { Constraint }
+import ./linear { Linear, Point, Span, dot, dot_of_combination, value_at }
+import ./solver { Constraint, satisfies, solves }
 
 // The solver adds and subtracts a few numbers of this size, which leaves them within an Int.
 const max_magnitude = 1 << 60
 
+spec fn follows(consequences: [Constraint], constraints: [Constraint]) -> Bool {
+  every point: Point {
+    if solves(point.at, constraints) { solves(point.at, consequences) }
+  }
+}
+
 // Returns the constraints along with others that follow from them, by Gauss-Jordan elimination.
 internal fn with_consequences(constraints: [Constraint], box: [Span]) -> List<Constraint> {
+  claim follows(result, constraints)
+
   var reduced = copy constraints
   for i in 0..reduced.size {
+    invariant follows(reduced, constraints)
+
     equation = copy reduced[i]
     if not equation.is_equation() { continue }
     pivot = equation.sum.steps.find_where(step => step != 0) else continue
 
     for j in 0..reduced.size {
+      invariant follows(reduced, constraints)
+
       if j != i and eliminate(pivot, reduced[j], equation, box) is some(simpler) {
         reduced[j] = simpler
       }
@@ -33,6 +45,15 @@ fn eliminate(
   equation: Constraint,
   box: [Span],
 ) -> Constraint? {
+  require equation.is_equation()
+  claim if result is some(simpler) {
+    every point: Point {
+      if satisfies(point.at, constraint) and satisfies(point.at, equation) {
+        satisfies(point.at, simpler)
+      }
+    }
+  }
+
   (unwanted, pivot) = (constraint.sum.steps[variable], equation.sum.steps[variable])
   if unwanted == 0 { return none }
 
@@ -47,7 +68,19 @@ fn eliminate(
 }
 
 fn combination(a: Int, first: Linear, b: Int, second: Linear) -> Linear {
+  require first.steps.size == second.steps.size
+  claim every point: Point {
+    value_at(result, point.at) == a * value_at(first, point.at) + b * value_at(second, point.at)
+  }
+
   steps = List.filled_by(first.steps.size, i => a * first.steps[i] + b * second.steps[i])
+  prove every point: Point {
+    dot(steps, point.at, steps.size)
+      == a * dot(first.steps, point.at, steps.size) + b * dot(second.steps, point.at, steps.size)
+  } by {
+    dot_of_combination(steps, a, first.steps, b, second.steps, point.at, steps.size)
+  }
+
   Linear { start: a * first.start + b * second.start, steps }
 }
 

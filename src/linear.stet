@@ -58,3 +58,19 @@ internal spec fn dot(steps: [Int], point: [Int], n: Int) -> Int {
 internal spec fn value_at(sum: Linear, point: [Int]) -> Int {
   sum.start + dot(sum.steps, point, sum.steps.size)
 }
+
+internal proof fn dot_of_combination(
+  steps: [Int],
+  a: Int,
+  first: [Int],
+  b: Int,
+  second: [Int],
+  point: [Int],
+  n: Int,
+) {
+  require first.size == steps.size, second.size == steps.size
+  require every i in 0..steps.size { steps[i] == a * first[i] + b * second[i] }
+  claim dot(steps, point, n) == a * dot(first, point, n) + b * dot(second, point, n)
+
+  if n > 0 { dot_of_combination(steps, a, first, b, second, point, n - 1) }
+}

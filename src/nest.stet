@@ -3,7 +3,7 @@
 
 import ./grid { Grid, size_of_product }
 import ./instruction { Address, Instruction, Operand }
-import ./linear { Linear }
+import ./linear { Linear, value_at }
 import ./problem { Problem }
 import ./sum { Sum, multiply_add }
 import ./value { Reference, Value }
@@ -20,6 +20,37 @@ internal data Loop { name: Text, first: Int, trips: Size }
 
 // A read or a write in the body. One that's repeated is listed once.
 internal data Access { grid: Size, subscripts: List<Linear>, is_write: Bool, text: Text }
+
+// Two iterations, each given as the number of trips that every loop has made before it.
+internal spec data Pair { earlier: List<Int>, later: List<Int> }
+
+internal spec fn is_iteration(counts: [Int], trips: [Size]) -> Bool {
+  counts.size == trips.size and every i in 0..trips.size { 0 <= counts[i] < trips[i] }
+}
+
+// Both iterations exist, and the loops as written reach the earlier one first.
+internal spec fn is_in_order(pair: Pair, trips: [Size]) -> Bool {
+  is_iteration(pair.earlier, trips) and is_iteration(pair.later, trips) and any i in 0..trips.size {
+    pair.earlier[i] < pair.later[i]
+      and every outer in 0..i { pair.earlier[outer] == pair.later[outer] }
+  }
+}
+
+// The source touches a cell in the earlier iteration that the sink touches in the later one.
+internal spec fn meet(source: Access, sink: Access, pair: Pair) -> Bool {
+  source.grid == sink.grid and every i in 0..min(source.subscripts.size, sink.subscripts.size) {
+    value_at(source.subscripts[i], pair.earlier) == value_at(sink.subscripts[i], pair.later)
+  }
+}
+
+// The two iterations touch the same cell, and at least one of them writes it.
+internal spec fn is_conflict(pair: Pair, accesses: [Access], trips: [Size]) -> Bool {
+  is_in_order(pair, trips) and any source in accesses {
+    any sink in accesses {
+      (source.is_write or sink.is_write) and meet(source, sink, pair)
+    }
+  }
+}
 
 pub fn Nest.new() -> Nest { Nest {} }
 
