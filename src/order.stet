@@ -1,7 +1,7 @@
 // Chooses the order of the loops, by scoring every one.
 
 import ./dependence { Dependence }
-import ./legality { find_broken }
+import ./legality { find_broken, keeps_all }
 import ./schedule { untiled }
 import ./stride { Stride, score }
 
@@ -15,9 +15,13 @@ internal fn written_order(loops: Size) -> List<Size> { List.filled_by(loops, i =
 
 // Of orders with equal scores, the first wins, so loops aren't moved for nothing.
 internal fn choose_order(loops: [Stride], dependences: [Dependence]) -> Choice {
+  claim result.order == written_order(loops.size) or keeps_all(untiled(result.order), dependences)
+
   // The written order needs no test, since it's what defines the dependences.
   var best = written_order(loops.size), best_score = score(best, loops), refused = List<Refusal>()
   for order in permutations(written_order(loops.size)) {
+    invariant best == written_order(loops.size) or keeps_all(untiled(best), dependences)
+
     order_score = score(order, loops)
     if order_score >= best_score { continue }
 

@@ -4,11 +4,11 @@ import ./bytecode
 import ./cache { Cache }
 import ./dependence { Dependence, find_dependences }
 import ./explain
-import ./nest { Nest }
+import ./nest { Nest, Pair, is_conflict, is_in_order }
 import ./order { choose_order, written_order }
 import ./problem { Problem }
 import ./program { Program }
-import ./schedule { untiled }
+import ./schedule { Level, stays_ahead, untiled }
 import ./stride { score, strides }
 import ./tiling { choose_tiling }
 
@@ -35,6 +35,13 @@ pub data RejectedTile { tile: List<Size>, dependence: Dependence }
 // All the orders are scored, and n loops have n! of them. So a nest that's deeper than `max_loops`
 // is refused, where it could otherwise use up the memory.
 pub fn Plan.new(nest: Nest, cache: Cache, max_loops: Int = 8) -> Plan fails Problem {
+  // A write never changes order with another access to its cell.
+  claim if succeeds {
+    every pair: Pair {
+      if is_conflict(pair, nest.accesses, nest.trips()) { stays_ahead(pair, result.program.levels) }
+    }
+  }
+
   if nest.loops.size > max_loops { fail :too_many_loops(max_loops) }
 
   dependences = find_dependences(nest)
@@ -51,6 +58,13 @@ pub fn Plan.new(nest: Nest, cache: Cache, max_loops: Int = 8) -> Plan fails Prob
     tile: choice.order.map(i => tile[i]),
     dependence: dependences[dependence],
   })
+
+  spec written = untiled(written_order(loops.size))
+  prove every pair: Pair {
+    if is_in_order(pair, nest.trips()) { stays_ahead(pair, written) }
+  } by {
+    written_order_is_safe(pair, written, 0)
+  }
 
   Plan {
     dependences,
@@ -74,4 +88,18 @@ pub fn Plan.explanation(self) -> Text {
 // Returns bytecode that runs the loops in the order that they were added, with no tiles.
 pub fn as_written(nest: Nest) -> List<u8> {
   bytecode.encode(Program(nest, untiled(written_order(nest.loops.size))))
+}
+
+proof fn written_order_is_safe(pair: Pair, levels: [Level], from: Int) {
+  require pair.earlier.size == levels.size, pair.later.size == levels.size, 0 <= from <= levels.size
+  require every i, level in levels { level.counter == i and level.step == 1 }
+  require any i in from..levels.size {
+    pair.earlier[i] < pair.later[i]
+      and every outer in 0..i { pair.earlier[outer] == pair.later[outer] }
+  }
+
+  claim stays_ahead(pair, levels[from..])
+  decreases levels.size - from
+
+  if pair.earlier[from] == pair.later[from] { written_order_is_safe(pair, levels, from + 1) }
 }

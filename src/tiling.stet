@@ -3,7 +3,7 @@
 import ./cache { Cache }
 import ./dependence { Dependence }
 import ./footprint { Footprint }
-import ./legality { find_broken }
+import ./legality { find_broken, keeps_all }
 import ./nest { Nest }
 import ./schedule { Level, untiled }
 
@@ -21,6 +21,8 @@ internal fn choose_tiling(
   order: [Size],
   dependences: [Dependence],
 ) -> Tiling {
+  claim result.levels == untiled(order) or keeps_all(result.levels, dependences)
+
   var best = Tiling { levels: untiled(order), tile: none, refused: none }
   if nest.is_empty() { return best }
 
@@ -29,6 +31,8 @@ internal fn choose_tiling(
 
   // The loops from `start` inward are tiled together, and those outside them are left alone.
   for start in reverse 0..order.size {
+    invariant best.levels == untiled(order) or keeps_all(best.levels, dependences)
+
     tile = model.grow_tile(order[start..]) else break
     levels = tiled(order, start, tile, model.trips)
     misses = model.misses(levels)
