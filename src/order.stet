@@ -1,7 +1,7 @@
 // Chooses the order of the loops, by scoring every one.
 
 import ./dependence { Dependence }
-import ./legality { find_broken, keeps_all }
+import ./legality { find_broken, is_legal, keeps_all, keeps_order }
 import ./schedule { untiled }
 import ./stride { Stride, score }
 
@@ -16,10 +16,30 @@ internal fn written_order(loops: Size) -> List<Size> { List.filled_by(loops, i =
 // Of orders with equal scores, the first wins, so loops aren't moved for nothing.
 internal fn choose_order(loops: [Stride], dependences: [Dependence]) -> Choice {
   claim result.order == written_order(loops.size) or keeps_all(untiled(result.order), dependences)
+  claim is_permutation(result.order, written_order(loops.size))
+
+  // Every order that scores better is illegal, and is among those refused.
+  claim every order: List<Size> {
+    if is_permutation(order, written_order(loops.size))
+        and score(order, loops) < score(result.order, loops) {
+      not is_legal(untiled(order), dependences)
+        and result.refused.any(refusal => refusal.order == order)
+    }
+  }
 
   // The written order needs no test, since it's what defines the dependences.
   var best = written_order(loops.size), best_score = score(best, loops), refused = List<Refusal>()
-  for order in permutations(written_order(loops.size)) {
+  orders = permutations(written_order(loops.size))
+  for i, order in orders {
+    invariant is_permutation(best, written_order(loops.size)) and best_score == score(best, loops)
+    invariant every done in orders[..i] {
+      if score(done, loops) < best_score {
+        not is_legal(untiled(done), dependences) and any refusal in refused {
+          refusal.order == done and refusal.score == score(done, loops)
+        }
+      }
+    }
+
     invariant best == written_order(loops.size) or keeps_all(untiled(best), dependences)
 
     order_score = score(order, loops)
@@ -40,13 +60,32 @@ internal fn choose_order(loops: [Stride], dependences: [Dependence]) -> Choice {
 // Returns every arrangement of the items, in dictionary order if they're sorted.
 fn permutations(items: [Size]) -> List<List<Size>> {
   claim terminates
+  claim every order in result { is_permutation(order, items) }
+  claim every order: List<Size> {
+    if is_permutation(order, items) { result.has(order) }
+  }
 
   if items.is_empty() { return [[]] }
 
   var all = List<List<Size>>()
   for i, first in items {
+    invariant every order in all { is_permutation(order, items) }
+    invariant every order: List<Size> {
+      if is_permutation(order, items) and items[..i].has(order[0]) { all.has(order) }
+    }
+
+    others = items[..i] + items[i + 1..]
+
     // allow(deep-input): a plan's max_loops limits the number of items.
-    for rest in permutations(items[..i] + items[i + 1..]) { all.push([first] + rest) }
+    rests = permutations(others)
+    all.append(rests.map(rest => [first] + rest))
+    prove every order: List<Size> {
+      if is_permutation(order, items) and order[0] == first { all.has(order) }
+    } by {
+      prove order == [first] + order[1..]
+      prove is_permutation(order[1..], others)
+      prove rests.has(order[1..])
+    }
   }
 
   all
