@@ -30,7 +30,7 @@ internal fn Program.each_row(self, visit: fn([Int], Int)) {
 
   var box = whole_box(@trips()), counts = List.filled(box.size, 0)
   innermost = @levels.last() else return visit(counts, 1)
-  each_piece(@levels[..@levels.size - 1], edit box, row => {
+  _ = each_piece(@levels[..@levels.size - 1], edit box, row => {
     for i, span in row { counts[i] = span.low }
     visit(counts, row[innermost.counter].width())
   })

@@ -4,7 +4,9 @@
 // the box that it's given along one loop, and hands the pieces in turn to the next level. So a
 // level with a step of 1 is a plain loop, and one with a larger step is a loop over tiles.
 
-import ./linear { Span }
+part proofs/schedule
+
+import ./linear { Point, Span, is_inside }
 import ./nest { Pair }
 
 internal data Level { counter: Size, step: Int } where step >= 1
@@ -30,23 +32,79 @@ internal spec fn stays_ahead(pair: Pair, levels: [Level]) -> Bool {
   earlier <= later and ((earlier < later and level.step == 1) or stays_ahead(pair, levels[1..]))
 }
 
-// Visits the pieces that the levels cut the box into, in order, and leaves the box as it was.
-internal fn each_piece(levels: [Level], edit box: [Span], visit: fn([Span])) {
-  claim terminates
+// The pieces that have been visited, in order. Only proofs keep this.
+internal spec data Visits { pieces: List<List<Span>> }
 
-  [level, ..] = levels else return visit(box)
+spec fn times_visited(point: [Int], pieces: [List<Span>]) -> Int {
+  pieces.count(piece => is_inside(point, piece))
+}
+
+// Some piece that holds the later iteration comes before one that holds the earlier.
+spec fn is_reversed(pair: Pair, pieces: [List<Span>]) -> Bool {
+  last = pieces.last() else return false
+  before = pieces[..pieces.size - 1]
+  is_reversed(pair, before)
+    or (is_inside(pair.earlier, last) and times_visited(pair.later, before) > 0)
+}
+
+// Visits the pieces that the levels cut the box into, in order, and leaves the box as it was.
+internal fn each_piece(levels: [Level], edit box: [Span], visit: fn([Span])) -> ProofOnly<Visits> {
+  claim terminates
+  claim box == old box
+
+  // Each iteration is in exactly one piece, and nothing else is in any.
+  claim every point: Point {
+    times_visited(point.at, result.pieces) == if is_inside(point.at, box) { 1 } else { 0 }
+  }
+
+  claim every pair: Pair {
+    if stays_ahead(pair, levels) { not is_reversed(pair, result.pieces) }
+  }
+
+  [level, ..] = levels else {
+    visit(box)
+    return proof_only(Visits { pieces: [box] })
+  }
 
   whole = box[level.counter]
   var low = whole.low
+  spec var visits = Visits { pieces: [] }
   while low <= whole.high {
+    invariant low >= whole.low and box == (old box).with_item_at(level.counter, box[level.counter])
+    invariant every point: Point {
+      times_visited(point.at, visits.pieces)
+        == if is_inside(point.at, old box) and point.at[level.counter] < low { 1 } else { 0 }
+    }
+
+    invariant every pair: Pair {
+      if stays_ahead(pair, levels) { not is_reversed(pair, visits.pieces) }
+    }
+
     // The last piece is cut short at the edge of the box.
     high = min(low + level.step - 1, whole.high)
     box[level.counter] = Span { low, high }
 
     // allow(deep-input): reading bytecode limits the number of levels.
-    each_piece(levels[1..], edit box, visit)
+    inner = each_piece(levels[1..], edit box, visit)
+    prove every point: Point {
+      is_inside(point.at, box)
+        == (is_inside(point.at, old box) and low <= point.at[level.counter] <= high)
+    }
+
+    prove every pair: Pair {
+      if stays_ahead(pair, levels) { not is_reversed(pair, visits.pieces + inner.pieces) }
+    } by {
+      prove times_visited(Point { at: pair.earlier }.at, inner.pieces) <= 1
+      prove times_visited(Point { at: pair.later }.at, inner.pieces) <= 1
+      prove times_visited(Point { at: pair.later }.at, visits.pieces) <= 1
+      reversal_needs_both(pair, inner.pieces)
+      reversal_in_join(pair, visits.pieces, inner.pieces)
+    }
+
+    spec visits = Visits { pieces: visits.pieces + inner.pieces }
     low = high + 1
   }
 
   box[level.counter] = whole
+  proof_only(visits)
 }

@@ -1,6 +1,6 @@
 fn corners(levels: [Level], trips: [Size]) -> List<List<Int>> {
   var box = whole_box(trips), visited = List<List<Int>>()
-  each_piece(levels, edit box, piece => visited.push(piece.map(span => span.low)))
+  _ = each_piece(levels, edit box, piece => visited.push(piece.map(span => span.low)))
   visited
 }
 

@@ -1,0 +1,24 @@
+// How the order of visits follows from the order within each part of them.
+
+part of schedule
+
+proof fn reversal_needs_both(pair: Pair, pieces: [List<Span>]) {
+  claim if is_reversed(pair, pieces) {
+    times_visited(pair.earlier, pieces) > 0 and times_visited(pair.later, pieces) > 0
+  }
+
+  if pieces.size > 0 { reversal_needs_both(pair, pieces[..pieces.size - 1]) }
+}
+
+proof fn reversal_in_join(pair: Pair, first: [List<Span>], second: [List<Span>]) {
+  claim if is_reversed(pair, first + second) {
+    is_reversed(pair, first)
+      or is_reversed(pair, second)
+      or (times_visited(pair.later, first) > 0 and times_visited(pair.earlier, second) > 0)
+  }
+
+  if second.size > 0 {
+    reversal_in_join(pair, first, second[..second.size - 1])
+    prove (first + second)[..first.size + second.size - 1] == first + second[..second.size - 1]
+  }
+}
