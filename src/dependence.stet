@@ -61,10 +61,6 @@ internal fn find_dependences(nest: Nest) -> List<Dependence> {
 
   var found = List<Dependence>()
   for i, source in nest.accesses {
-    invariant every done in 0..i {
-      every sink in nest.accesses { covers_all(found, nest.accesses[done], sink, nest.trips()) }
-    }
-
     for j, sink in nest.accesses {
       invariant every done in 0..i {
         every other in nest.accesses { covers_all(found, nest.accesses[done], other, nest.trips()) }

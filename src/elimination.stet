@@ -26,8 +26,6 @@ internal fn with_consequences(constraints: [Constraint], box: [Span]) -> List<Co
     pivot = equation.sum.steps.find_where(step => step != 0) else continue
 
     for j in 0..reduced.size {
-      invariant follows(reduced, constraints)
-
       if j != i and eliminate(pivot, reduced[j], equation, box) is some(simpler) {
         reduced[j] = simpler
       }

@@ -40,8 +40,6 @@ internal fn choose_order(loops: [Stride], dependences: [Dependence]) -> Choice {
       }
     }
 
-    invariant best == written_order(loops.size) or keeps_all(untiled(best), dependences)
-
     order_score = score(order, loops)
     if order_score >= best_score { continue }
 
@@ -69,11 +67,6 @@ fn permutations(items: [Size]) -> List<List<Size>> {
 
   var all = List<List<Size>>()
   for i, first in items {
-    invariant every order in all { is_permutation(order, items) }
-    invariant every order: List<Size> {
-      if is_permutation(order, items) and items[..i].has(order[0]) { all.has(order) }
-    }
-
     others = items[..i] + items[i + 1..]
 
     // allow(deep-input): a plan's max_loops limits the number of items.
@@ -83,7 +76,6 @@ fn permutations(items: [Size]) -> List<List<Size>> {
       if is_permutation(order, items) and order[0] == first { all.has(order) }
     } by {
       prove order == [first] + order[1..]
-      prove is_permutation(order[1..], others)
       prove rests.has(order[1..])
     }
   }

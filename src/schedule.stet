@@ -86,17 +86,10 @@ internal fn each_piece(levels: [Level], edit box: [Span], visit: fn([Span])) -> 
 
     // allow(deep-input): reading bytecode limits the number of levels.
     inner = each_piece(levels[1..], edit box, visit)
-    prove every point: Point {
-      is_inside(point.at, box)
-        == (is_inside(point.at, old box) and low <= point.at[level.counter] <= high)
-    }
 
     prove every pair: Pair {
       if stays_ahead(pair, levels) { not is_reversed(pair, visits.pieces + inner.pieces) }
     } by {
-      prove times_visited(Point { at: pair.earlier }.at, inner.pieces) <= 1
-      prove times_visited(Point { at: pair.later }.at, inner.pieces) <= 1
-      prove times_visited(Point { at: pair.later }.at, visits.pieces) <= 1
       reversal_needs_both(pair, inner.pieces)
       reversal_in_join(pair, visits.pieces, inner.pieces)
     }

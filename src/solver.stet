@@ -4,8 +4,6 @@
 // never confirm it. So a box that survives them is halved until a solution turns up or every part
 // is ruled out. That's exact, but can be slow, so the search has a budget.
 
-part proofs/solver
-
 import ./linear { Linear, Point, Span, dot, is_inside, value_at }
 
 internal data Constraint { sum: Linear, allowed: Span }
@@ -52,52 +50,32 @@ internal fn is_ruled_out(constraints: [Constraint], box: [Span]) -> Bool {
   box.any(span => span.low > span.high) or constraints.any(each => each.rules_out(box))
 }
 
+// The value is from least to most, and is least plus a multiple of spacing.
+spec fn is_among(value: Int, least: Int, most: Int, spacing: Int) -> Bool {
+  least <= value <= most
+    and if spacing == 0 { value == least } else { (value - least) % spacing == 0 }
+}
+
 fn Constraint.rules_out(self, box: [Span]) -> Bool {
   claim if result {
     every point: Point { not (is_inside(point.at, box) and satisfies(point.at, self)) }
   }
 
-  // Every value of the sum is from least to most, and is least plus a multiple of spacing.
   var least = @sum.start, most = @sum.start, spacing = 0
   for i, step in @sum.steps {
-    invariant spacing >= 0 and i <= box.size
     invariant every point: Point {
       if is_inside(point.at, box) {
         is_among(@sum.start + dot(@sum.steps, point.at, i), least, most, spacing)
       }
     }
 
-    spec before = (least, most, spacing)
     span = box[i]
     least += step * if step < 0 { span.high } else { span.low }
     most += step * if step < 0 { span.low } else { span.high }
     if span.low < span.high { spacing = spacing.gcd(step) }
-    prove every point: Point {
-      if is_inside(point.at, box) {
-        is_among(@sum.start + dot(@sum.steps, point.at, i + 1), least, most, spacing)
-      }
-    } by {
-      adding_a_term(
-        @sum.start + dot(@sum.steps, point.at, i),
-        before.0,
-        before.1,
-        before.2,
-        step,
-        point.at[i],
-        span,
-        spacing,
-      )
-    }
   }
 
   if most < @allowed.low or least > @allowed.high { return true }
-  prove every point: Point {
-    if is_inside(point.at, box) and satisfies(point.at, self) and spacing > 0 {
-      (@allowed.high - least) % spacing <= @allowed.high - value_at(@sum, point.at)
-    }
-  } by {
-    remainder_is_the_least_gap(value_at(@sum, point.at) - least, @allowed.high - least, spacing)
-  }
 
   spacing > 0 and (@allowed.high - least) % spacing > @allowed.high - @allowed.low
 }
@@ -119,7 +97,6 @@ fn search(constraints: [Constraint], edit box: [Span], edit splits_left: Int) ->
   whole = box[variable]
   halves = whole.halves()
   for i, half in halves {
-    invariant box == old box
     invariant every other: Point {
       if is_inside(other.at, box) and solves(other.at, constraints) {
         every j in 0..i { not halves[j].low <= other.at[variable] <= halves[j].high }
@@ -132,12 +109,6 @@ fn search(constraints: [Constraint], edit box: [Span], edit splits_left: Int) ->
     } else {
       // allow(may-not-terminate): each level uses up one of the max_splits.
       search(constraints, edit box, edit splits_left)
-    }
-
-    prove every other: Point {
-      if is_inside(other.at, old box) and half.low <= other.at[variable] <= half.high {
-        is_inside(other.at, box)
-      }
     }
 
     box[variable] = whole

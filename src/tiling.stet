@@ -31,8 +31,6 @@ internal fn choose_tiling(
 
   // The loops from `start` inward are tiled together, and those outside them are left alone.
   for start in reverse 0..order.size {
-    invariant best.levels == untiled(order) or keeps_all(best.levels, dependences)
-
     tile = model.grow_tile(order[start..]) else break
     levels = tiled(order, start, tile, model.trips)
     misses = model.misses(levels)

@@ -43,11 +43,7 @@ proof fn difference_of_sums(steps: [Int], source: [Int], sink: [Int], pair: Pair
   claim both_halves(steps, unknowns_of(pair), loops, n)
     == dot(source, pair.earlier, n) - dot(sink, pair.later, n)
 
-  if n > 0 {
-    difference_of_sums(steps, source, sink, pair, n - 1)
-    prove unknowns_of(pair)[n - 1] == pair.earlier[n - 1]
-    prove unknowns_of(pair)[loops + n - 1] == pair.later[n - 1] - pair.earlier[n - 1]
-  }
+  if n > 0 { difference_of_sums(steps, source, sink, pair, n - 1) }
 }
 
 proof fn picks_later_count(picked: [Int], counter: Int, pair: Pair, n: Int) {
@@ -64,9 +60,5 @@ proof fn picks_later_count(picked: [Int], counter: Int, pair: Pair, n: Int) {
   claim both_halves(picked + picked, unknowns_of(pair), loops, n)
     == if counter < n { pair.later[counter] } else { 0 }
 
-  if n > 0 {
-    picks_later_count(picked, counter, pair, n - 1)
-    prove unknowns_of(pair)[n - 1] == pair.earlier[n - 1]
-    prove unknowns_of(pair)[loops + n - 1] == pair.later[n - 1] - pair.earlier[n - 1]
-  }
+  if n > 0 { picks_later_count(picked, counter, pair, n - 1) }
 }

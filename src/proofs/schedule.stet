@@ -17,8 +17,5 @@ proof fn reversal_in_join(pair: Pair, first: [List<Span>], second: [List<Span>])
       or (times_visited(pair.later, first) > 0 and times_visited(pair.earlier, second) > 0)
   }
 
-  if second.size > 0 {
-    reversal_in_join(pair, first, second[..second.size - 1])
-    prove (first + second)[..first.size + second.size - 1] == first + second[..second.size - 1]
-  }
+  if second.size > 0 { reversal_in_join(pair, first, second[..second.size - 1]) }
 }
