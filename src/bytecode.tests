@@ -62,6 +62,13 @@ test refusal_with {
   41, 0    => "bytes follow its end"
 }
 
+test "a number or a grid that's too large is refused" {
+  expect refusal(sample_code[..9] + List.filled(11, u8(0xff))) == "a number is too large"
+  extent: List<u8> = [0x80, 0x80, 0x80, 0x80, 0x01]
+  expect refusal(sample_code[..8] + [3] + extent + extent + [2])
+    == "the grid h has more than 2^56 cells"
+}
+
 test "bytecode that's cut short is refused" {
   expect decode(sample_code[..each(0..sample_code.size)]) fails :bad_bytecode(_, _)
 }

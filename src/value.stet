@@ -48,7 +48,7 @@ fn Value.combine(take self, operation: Operation, take right: Value) -> Value {
   // The right side goes first, and waits in a register that the left side leaves alone.
   spare = @registers
   right.code.push(Instruction { operation: :store, operand: :register(spare) })
-  right.code.extend(@code)
+  right.code.append(take @code)
   right.code.push(Instruction { operation, operand: :register(spare) })
   right.registers = max(right.registers, spare + 1)
   right
