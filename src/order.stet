@@ -11,6 +11,11 @@ internal data Choice { order: List<Size>, refused: List<Refusal> }
 // An order that scores better than the chosen one, and the index of a dependence that it breaks.
 internal data Refusal { order: List<Size>, score: i128, dependence: Size }
 
+spec fn is_blocked(refusal: Refusal, dependences: [Dependence]) -> Bool {
+  refusal.dependence < dependences.size
+    and not keeps_order(untiled(refusal.order), dependences[refusal.dependence].directions)
+}
+
 internal fn written_order(loops: Size) -> List<Size> { List.filled_by(loops, i => Size(i)) }
 
 // Of orders with equal scores, the first wins, so loops aren't moved for nothing.
@@ -27,11 +32,15 @@ internal fn choose_order(loops: [Stride], dependences: [Dependence]) -> Choice {
     }
   }
 
+  // Nothing is refused for a dependence that it was proved to keep.
+  claim every refusal in result.refused { is_blocked(refusal, dependences) }
+
   // The written order needs no test, since it's what defines the dependences.
   var best = written_order(loops.size), best_score = score(best, loops), refused = List<Refusal>()
   orders = permutations(written_order(loops.size))
   for i, order in orders {
     invariant is_permutation(best, written_order(loops.size)) and best_score == score(best, loops)
+    invariant every refusal in refused { is_blocked(refusal, dependences) }
     invariant every done in orders[..i] {
       if score(done, loops) < best_score {
         not is_legal(untiled(done), dependences) and any refusal in refused {

@@ -99,6 +99,12 @@ test "the best of the safe orders is chosen, and exactly the better ones are rej
 
     expect is_known and Set.of(plan.rejected.map(each => each.order)) == better
     expect plan.rejected.size == better.size and plan.rejected.map(each => each.score).is_sorted()
+    for rejected in plan.rejected {
+      example = rejected.dependence.example else panic("a small nest is within the budget")
+      order = rejected.order.map(name => name[1] - '0')
+      expect order.map(i => example.later[i]) < order.map(i => example.earlier[i])
+    }
+
     expect plan.score < plan.written_score or plan.order.is_sorted()
     swaps += Int(not plan.order.is_sorted())
     rejections += Int(not better.is_empty())
