@@ -14,3 +14,10 @@
 6. No access lands outside its grid.
 
 ## Other rules
+- Of orders with equal scores, the written one wins, and then the one that's first by the loops' written positions.
+- Floats are never regrouped, so a sum into one cell keeps its order even where a swap would only change its last bits.
+- Grids and counters are known by name. Grids with different names never share cells, and two with one name must have one shape.
+- A loop whose `to` isn't above its `from` makes no trips. Its nest does nothing, and its subscripts aren't checked against their grids.
+- A call that fails changes nothing, in a nest or in a machine.
+- `min` and `max` give NaN if either side is NaN.
+- So that addresses fit in 64 bits, a grid has at most 2^56 cells and a nest at most 2^56 iterations. The machine refuses bytecode whose loops are more than 1024 deep.

@@ -1,2 +1,102 @@
 # loopnest
-Swaps and tiles nested loops so that large grids are walked in memory order, without changing their results.
+Write your grid loops in the order of your equations. This package works out which iterations must precede others, swaps the loops into the best order that keeps them so, cuts them into tiles that fit the cache, and emits bytecode for a small machine that comes with it. If a faster order would change your results, it shows you why.
+
+Add it to a Stet program with `stet add DIR waves/loopnest`, where DIR is this folder.
+
+```stet
+import waves/loopnest { Cache, Grid, Machine, Nest, Plan, Value }
+
+fn main() {
+  sea = Grid("sea", [2000, 2000])
+
+  // for x in 1..2000 { for y in 0..2000 { sea[y][x] = sea[y][x - 1] + 1 } }
+  var nest = Nest()
+  x = nest.add_loop("x", 1, 2000)
+  y = nest.add_loop("y", 0, 2000)
+  nest.assign(sea, [y, x], sea.at([y, x.shift(-1)]).plus(Value.constant(1.0)))
+
+  plan = Plan(nest, Cache())
+  Console.print(plan.explanation())
+
+  var machine = Machine([sea])
+  machine.cells(sea)[0] = 0.5
+  machine.run(plan.bytecode())
+  Console.print("The first row ends with {machine.cells(sea)[1999]}.")
+}
+```
+```text
+Chose the order y, x (stride score 8,051,970) over x, y (stride score 119,884,026).
+No legal tiles were found that would save cache misses.
+The first row ends with 1999.5.
+```
+If y stopped at 1999 and the statement read `sea[y + 1][x - 1]`, the swap would be wrong, and you'd be told:
+```text
+Rejected the order y, x (stride score 8,047,944):
+  Iteration (x=1, y=1) writes sea[y][x],
+  and then (x=2, y=0) reads that cell as sea[y + 1][x - 1].
+  The second has a lower y, so this order would run it first.
+```
+demo/main.stet is a small tsunami model, with tiles and a bytecode listing. To see it, run `stet build demo/main.stet -o tmp/demo && tmp/demo`.
+
+## The calls
+| Call | What it does |
+|-|-|
+| `Grid(name, extents)` | Describes an array of 64-bit floats, stored row by row. With no extents, it's one cell. |
+| `nest.add_loop(name, from, to)` | Adds `for name in from..to` inside the loops so far, and returns its counter as a `Sum`. |
+| `shift`, `plus`, `minus`, `times`, `Sum.fixed(n)` | Make subscripts. To count down or by twos, write `Sum.fixed(n).minus(x)` or `x.times(2)`. |
+| `grid.at(subscripts)`, `Value.constant(n)` | Start a formula. A `Value` has `plus`, `minus`, `times`, `divided_by`, `min`, `max`, `negated`, `abs` and `sqrt`. |
+| `nest.assign(grid, subscripts, value)` | Adds a statement to the innermost loop. It fails if a subscript would ever leave its grid. |
+| `Cache(bytes, line_bytes)` | Describes the cache. The defaults are 256 KiB and 64 bytes. |
+| `Plan(nest, cache)` | Runs the pass. It scores all n! orders, so it refuses more than 8 loops unless you raise `max_loops`. |
+| `plan.bytecode()`, `as_written(nest)` | Return the bytecode, with or without the pass. |
+| `plan.explanation()` | Puts the plan into words. The same facts are in its fields: `dependences`, `order`, `score`, `written_score`, `rejected`, `tile` and `rejected_tile`. |
+| `Machine(grids)`, `cells(grid)`, `run(code)` | Hold the cells, which start at 0, and run bytecode on them. Several nests can share one machine. |
+| `listing(code)`, `each_touch(code, visit)` | Show bytecode as text, and visit its reads and writes in order, as for a cache simulator. |
+
+Every failure is a `Problem`, which prints as a sentence.
+
+## How it decides
+**Dependences.** For each write and each access to the same grid, it asks in which directions the counters can differ between two iterations that touch one cell. It uses elimination, Banerjee's bounds and the GCD test, and then halves the ranges until it finds two such iterations or rules them all out. If that takes too long, it assumes that the dependence is real, and says that it's unsure.
+
+**The stride score** is the total cost of every step that a counter takes in the whole run, and lower is better. A step costs the sum of the jumps that it causes, one for each different read and write in the body. A jump of up to a cache line costs its length in cells, and a longer one costs a line, plus 1 for each doubling beyond that.
+
+**Tiles.** It tries tiling the innermost two loops, then three, and so on. Each tile grows until doubling any side might overflow the cache. It keeps a legal tiling if that's expected to save a tenth of the misses. The estimate takes the cache to be fully associative, so it doesn't see conflicts between rows whose length is a power of two.
+
+## The bytecode
+It begins with `LOOP` and the byte 1, and has these instructions in this order. Numbers are LEB128, and a name is its length and its UTF-8.
+
+| Opcode | Operands | Meaning |
+|-|-|-|
+| 1 | name, rank, extents | Declares the next grid. |
+| 2 | name, trips | Declares the next counter, whose range is `0..trips`. A loop's `from` is folded into the addresses. |
+| 3 | counter, step | Cuts the counter's range into pieces of `step`, the last of which may be short, and runs all that follows once for each, with that piece as the range. A counter's last loop has a step of 1. |
+| 0x10, 0x11 | operand | `load` sets the accumulator, and `store` writes it. |
+| 0x12 to 0x17 | operand | `add`, `subtract`, `multiply`, `divide`, `min` and `max`, with the accumulator on the left. |
+| 0x18 to 0x1a | operand | `load_negated`, `load_abs` and `load_sqrt`. |
+| 0 | | Ends all the loops. |
+
+An operand is the byte 0 and a cell (a grid, a signed start, and a signed factor for each counter), or 1 and a constant (a little-endian float), or 2 and a register's number. The accumulator is 0 at the start of each iteration, and the registers at the start of a run.
+
+## Speed
+These are from bench/main.stet, on one core of a server. The machine is an interpreter that takes about a nanosecond for each instruction, which limits what better use of the cache can gain. Each plan took under 0.1 ms, and a nest of 8 loops with 40,319 rejected orders took 150 ms.
+
+| Nest | As written | As planned |
+|-|-:|-:|
+| Stencil, 8000 × 8000 | 1270 ms | 460 ms |
+| Stencil, 400 × 400 × 400 | 1450 ms | 440 ms |
+| Matrix product, 1000 × 1000 | 5660 ms | 4610 ms |
+| Transpose, 8000 × 8000 | 230 ms | 220 ms |
+
+## What's proved
+These hold for every nest and every call that returns.
+- If two iterations reach one cell through the nest's recorded accesses, and either writes it, a dependence is found for them, and the plan's loops and tiles never put the later one ahead.
+- The walk through the loops and tiles puts every iteration in exactly one run of the innermost loop, ragged edges included, and never starts the later iteration's run before the earlier one's.
+- Every order that scores better than the chosen one fails the legality test. It's kept as rejected, along with a dependence on which it fails.
+
+## What's only tested
+Random nests are compared with a plain model that runs the loops as written, lists every conflict and tries every order.
+- The steps around the proofs: recording your statements' accesses, building the loops from the chosen order and tile, writing and reading bytecode, and running the innermost loop and its body. End to end, every iteration runs once and the cells get the model's bits.
+- That the score is the one described above, and that safe orders pass the legality test. In small nests they all do. In large ones with tangled subscripts, about 3% of the dependences are assumed.
+- That the examples in an explanation are real, that a tile fits the cache, and that plans miss a simulated cache less often.
+
+Subscripts are checked against their grids as you add them, and all of a piece of bytecode is checked before the machine runs any of it.
