@@ -41,7 +41,7 @@ fn Machine.bank_of(self, grid: Grid) -> Size fails Problem {
 pub fn Machine.run(edit self, code: [u8]) fails Problem {
   program = bytecode.decode(code)
   var body = @link(program)
-  program.each_row((counts, length) => {
+  _ = program.each_row((counts, length) => {
     for i, instruction in program.body {
       if instruction.operand is :cell(address) { body[i].at = address.cell.at(counts) }
     }

@@ -2,8 +2,12 @@
 
 import ./grid { Grid }
 import ./instruction { Address, Instruction, Operand }
-import ./nest { Nest }
-import ./schedule { Level, each_piece, whole_box }
+import ./linear { Point }
+import ./nest { Nest, Pair, is_iteration }
+import ./schedule {
+  Level, Visits, each_piece, is_reversed, stays_ahead, stays_ahead_in_outer_levels, times_visited,
+  whole_box,
+}
 import ./sum { Sum, Term }
 
 // Each counter's last level has a step of 1, so the body always sees a single iteration.
@@ -25,14 +29,33 @@ internal fn Program.new(nest: Nest, take levels: List<Level>) -> Program {
 internal fn Program.trips(self) -> List<Size> { @counters.map(counter => counter.trips) }
 
 // Visits each run of the innermost loop, in order, with the counts at its start and its length.
-internal fn Program.each_row(self, visit: fn([Int], Int)) {
-  if @trips().has(0) { return }
+internal fn Program.each_row(self, visit: fn([Int], Int)) -> ProofOnly<Visits> {
+  // Each iteration is in exactly one row, and rows keep any order that the levels keep.
+  claim every point: Point {
+    times_visited(point.at, result.pieces) == if is_iteration(point.at, @trips()) { 1 } else { 0 }
+  }
+
+  claim every pair: Pair {
+    if stays_ahead(pair, @levels) { not is_reversed(pair, result.pieces) }
+  }
+
+  // The outer loops may be very long, so an empty nest is caught here.
+  if @trips().has(0) { return proof_only(Visits { pieces: [] }) }
+
+  outer_levels = @levels.first_items(max(@levels.size - 1, 0))
+  prove every pair: Pair {
+    if stays_ahead(pair, @levels) { stays_ahead(pair, outer_levels) }
+  } by {
+    stays_ahead_in_outer_levels(pair, @levels, outer_levels.size)
+  }
 
   var box = whole_box(@trips()), counts = List.filled(box.size, 0)
-  innermost = @levels.last() else return visit(counts, 1)
-  _ = each_piece(@levels[..@levels.size - 1], edit box, row => {
+  each_piece(outer_levels, edit box, row => {
     for i, span in row { counts[i] = span.low }
-    visit(counts, row[innermost.counter].width())
+    visit(
+      counts,
+      if @levels.last() is some(innermost) { row[innermost.counter].width() } else { 1 },
+    )
   })
 }
 

@@ -27,7 +27,7 @@ test "a listing shows the loops and the flat addresses" {
 
 fn rows_of(program: Program) -> List<Text> {
   var rows = List<Text>()
-  program.each_row((counts, length) => rows.push("{length} from {counts}"))
+  _ = program.each_row((counts, length) => rows.push("{length} from {counts}"))
   rows
 }
 

@@ -35,12 +35,12 @@ internal spec fn stays_ahead(pair: Pair, levels: [Level]) -> Bool {
 // The pieces that have been visited, in order. Only proofs keep this.
 internal spec data Visits { pieces: List<List<Span>> }
 
-spec fn times_visited(point: [Int], pieces: [List<Span>]) -> Int {
+internal spec fn times_visited(point: [Int], pieces: [List<Span>]) -> Int {
   pieces.count(piece => is_inside(point, piece))
 }
 
 // Some piece that holds the later iteration comes before one that holds the earlier.
-spec fn is_reversed(pair: Pair, pieces: [List<Span>]) -> Bool {
+internal spec fn is_reversed(pair: Pair, pieces: [List<Span>]) -> Bool {
   last = pieces.last() else return false
   before = pieces[..pieces.size - 1]
   is_reversed(pair, before)

@@ -9,7 +9,7 @@ pub data Touch { counts: [Int], grid: Str, cell: Int, is_write: Bool }
 
 pub fn each_touch(code: [u8], visit: fn(Touch)) fails Problem {
   program = bytecode.decode(code)
-  program.each_row((start, length) => {
+  _ = program.each_row((start, length) => {
     var counts = copy start
     for _ in 0..length {
       for instruction in program.body {

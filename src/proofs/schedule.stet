@@ -19,3 +19,10 @@ proof fn reversal_in_join(pair: Pair, first: [List<Span>], second: [List<Span>])
 
   if second.size > 0 { reversal_in_join(pair, first, second[..second.size - 1]) }
 }
+
+internal proof fn stays_ahead_in_outer_levels(pair: Pair, levels: [Level], count: Int) {
+  require 0 <= count <= levels.size
+  claim if stays_ahead(pair, levels) { stays_ahead(pair, levels[..count]) }
+
+  if count > 0 { stays_ahead_in_outer_levels(pair, levels[1..], count - 1) }
+}
