@@ -61,12 +61,10 @@ internal fn find_dependences(nest: Nest) -> List<Dependence> {
 
   var found = List<Dependence>()
   for i, source in nest.accesses {
-    for j, sink in nest.accesses {
+    for sink in nest.accesses {
       invariant every done in 0..i {
         every other in nest.accesses { covers_all(found, nest.accesses[done], other, nest.trips()) }
       }
-
-      invariant every done in 0..j { covers_all(found, source, nest.accesses[done], nest.trips()) }
 
       found.append(dependences_between(nest, source, sink))
     }

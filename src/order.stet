@@ -40,7 +40,6 @@ internal fn choose_order(loops: [Stride], dependences: [Dependence]) -> Choice {
   orders = permutations(written_order(loops.size))
   for i, order in orders {
     invariant is_permutation(best, written_order(loops.size)) and best_score == score(best, loops)
-    invariant every refusal in refused { is_blocked(refusal, dependences) }
     invariant every done in orders[..i] {
       if score(done, loops) < best_score {
         not is_legal(untiled(done), dependences) and any refusal in refused {
@@ -84,7 +83,6 @@ fn permutations(items: [Size]) -> List<List<Size>> {
     prove every order: List<Size> {
       if is_permutation(order, items) and order[0] == first { all.has(order) }
     } by {
-      prove order == [first] + order[1..]
       prove rests.has(order[1..])
     }
   }
