@@ -5,6 +5,8 @@ import ./grid { Grid }
 import ./instruction { Operation }
 import ./problem { Problem }
 import ./program { Program }
+import ./route { Thresholds, choose_route }
+import ./sweep { sweep }
 
 // Bank 0 holds the running program's constants and registers, and bank i + 1 the cells of grid i.
 // So every operand is fetched in the same way, and the hot loop needn't ask what kind it is.
@@ -39,7 +41,34 @@ fn Machine.bank_of(self, grid: Grid) -> Size fails Problem {
 
 // Runs bytecode to its end. If that fails, no cell has changed.
 pub fn Machine.run(edit self, code: [u8]) fails Problem {
-  program = bytecode.decode(code)
+  @run_program(bytecode.decode(code), Thresholds {})
+}
+
+fn Machine.run_program(edit self, take program: Program, thresholds: Thresholds) fails Problem {
+  @adopt(edit program)
+  if choose_route(program, thresholds) is some(route) {
+    sweep(program, route, edit @banks)
+  } else {
+    @run_singly(program)
+  }
+}
+
+// Numbers the program's grids by their banks, since bytecode may declare one grid twice. A factor
+// that never takes effect becomes 0, since no grid's extent limits it.
+fn Machine.adopt(self, edit program: Program) fails Problem {
+  banks = program.grids.map(grid => @bank_of(grid))
+  for edit instruction in program.body {
+    if edit instruction.operand is :cell(address) {
+      address.grid = banks[address.grid]
+      for i, counter in program.counters {
+        if counter.trips == 1 { address.cell.steps[i] = 0 }
+      }
+    }
+  }
+}
+
+// Runs the iterations one at a time, in the program's order.
+fn Machine.run_singly(edit self, program: Program) {
   var body = @link(program)
   _ = program.each_row((counts, length) => {
     for i, instruction in program.body {
@@ -51,14 +80,13 @@ pub fn Machine.run(edit self, code: [u8]) fails Problem {
 }
 
 // Finds each operand's bank, and fills bank 0 for this program.
-fn Machine.link(edit self, program: Program) -> List<Linked> fails Problem {
-  grid_banks = program.grids.map(grid => @bank_of(grid))
+fn Machine.link(edit self, program: Program) -> List<Linked> {
   var body = List<Linked>(), scratch = List<F64>(), register_cells = Map<Size, Size>()
   for instruction in program.body {
     var linked = Linked { operation: instruction.operation, bank: 0, at: scratch.size, stride: 0 }
     match instruction.operand {
       :cell(address) => {
-        linked.bank = grid_banks[address.grid]
+        linked.bank = address.grid
         linked.stride = program.row_stride(address)
       }
       :constant(number) => scratch.push(number)

@@ -1,0 +1,97 @@
+// Runs a loop's body for many iterations at once, one in each lane of a vector. An instruction is
+// then decoded once for all of them, and the accumulators stay in the processor's registers.
+
+import ./instruction { Operation }
+import ./linear { Span }
+
+// With fewer, decoding takes longer than memory does. With more, they don't fit in the registers.
+internal const lane_count = 64
+
+type Vector = [F64; lane_count]
+
+// Where an operand is: among the constants and registers, or in one of the machine's grids.
+internal type Home = scratch | grid(Size)
+
+// An instruction whose operand, for a lane in a turn, is the cell
+// `at + lane * across + turn * along`.
+internal data Step { operation: Operation, home: Home, at: Int, across: Int, along: Int }
+
+// The iterations in these lanes of these turns.
+internal data Patch { lanes: Span, turns: Span }
+
+internal simd fn run_patch(
+  body: [Step],
+  patch: Patch,
+  edit scratch: [F64],
+  edit grids: [List<F64>],
+) {
+  var spare: Vector = [0.0; lane_count]
+  lanes = patch.lanes.width()
+  for turn in patch.turns.low..=patch.turns.high {
+    var accumulator: Vector = [0.0; lane_count]
+    for step in body {
+      at = step.at + turn * step.along
+      match step.home {
+        // Idle lanes do no harm here, so the scratch is always used whole.
+        :scratch => run_dense(step.operation, edit accumulator, edit scratch[at..at + lane_count])
+        :grid(grid) => {
+          first = at + patch.lanes.low * step.across
+          run_step(step, first, lanes, edit accumulator, edit spare, edit grids[grid])
+        }
+      }
+    }
+  }
+}
+
+inline fn run_step(
+  step: Step,
+  at: Int,
+  lanes: Int,
+  edit accumulator: Vector,
+  edit spare: Vector,
+  edit cells: [F64],
+) {
+  if step.across == 1 and lanes == lane_count {
+    run_dense(step.operation, edit accumulator, edit cells[at..at + lane_count])
+  } else if step.operation is :store {
+    for lane in 0..lane_count { spare[lane] = accumulator[lane] }
+    for lane in 0..lanes { cells[at + lane * step.across] = spare[lane] }
+  } else {
+    for lane in 0..lanes { spare[lane] = cells[at + lane * step.across] }
+    combine(step.operation, edit accumulator, spare)
+  }
+}
+
+inline fn run_dense(operation: Operation, edit accumulator: Vector, edit operand: [F64]) {
+  require operand.size == lane_count
+
+  if operation is :store {
+    for lane in 0..lane_count { operand[lane] = accumulator[lane] }
+  } else {
+    combine(operation, edit accumulator, operand)
+  }
+}
+
+inline fn combine(operation: Operation, edit accumulator: Vector, operand: [F64]) {
+  require operand.size == lane_count
+
+  match operation {
+    :load => each_lane(edit accumulator, operand, (_, b) => b)
+    :store => panic("a store doesn't change the accumulator")
+    :add => each_lane(edit accumulator, operand, (a, b) => a + b)
+    :subtract => each_lane(edit accumulator, operand, (a, b) => a - b)
+    :multiply => each_lane(edit accumulator, operand, (a, b) => a * b)
+    :divide => each_lane(edit accumulator, operand, (a, b) => a / b)
+    :min => each_lane(edit accumulator, operand, (a, b) => min(a, b))
+    :max => each_lane(edit accumulator, operand, (a, b) => max(a, b))
+    :load_negated => each_lane(edit accumulator, operand, (_, b) => -b)
+    :load_abs => each_lane(edit accumulator, operand, (_, b) => b.abs())
+    :load_sqrt => each_lane(edit accumulator, operand, (_, b) => b.sqrt())
+  }
+}
+
+inline fn each_lane(edit accumulator: Vector, operand: [F64], f: fn(F64, F64) -> F64) {
+  require operand.size == lane_count
+
+  for lane in 0..lane_count { accumulator[lane] = f(accumulator[lane], operand[lane]) }
+}

@@ -1,0 +1,234 @@
+// Compares the machine with a plain interpreter, on bytecode that no plan need have made.
+
+import random { Rng }
+import ./instruction { Address, Instruction, Operand }
+import ./linear { Linear }
+import ./program { Counter }
+import ./schedule { Level, each_piece, untiled, whole_box }
+
+// Runs one iteration at a time, and knows grids by name.
+fn run_plainly(program: Program, edit grids: Map<Text, List<F64>>) {
+  var box = whole_box(program.trips()), registers = Map<Size, F64>()
+  _ = each_piece(program.levels, edit box, point => {
+    counts = point.map(span => span.low)
+    var total = 0.0
+    for instruction in program.body {
+      var value = match instruction.operand {
+        :cell(address) => grids[program.grids[address.grid].name][address.cell.at(counts)]
+        :constant(number) => number
+        :register(number) => registers.get(number) else 0.0
+      }
+
+      total = match instruction.operation {
+        :load => value
+        :store => total
+        :add => total + value
+        :subtract => total - value
+        :multiply => total * value
+        :divide => total / value
+        :min => min(total, value)
+        :max => max(total, value)
+        :load_negated => -value
+        :load_abs => value.abs()
+        :load_sqrt => value.sqrt()
+      }
+
+      if instruction.operation is not :store { continue }
+      match instruction.operand {
+        :cell(address) => grids[program.grids[address.grid].name][address.cell.at(counts)] = total
+        :constant(_) => panic("bytecode can't store to a constant")
+        :register(number) => registers[number] = total
+      }
+    }
+  })
+}
+
+// With these, even the smallest nest takes any route that's safe.
+const eager = Thresholds { iterations: 0, lanes: 2 }
+
+// `bits` is the same for every NaN, whose sign is up to the processor.
+fn gives_plain_bits(program: Program, thresholds: Thresholds = eager) -> Bool {
+  var machine = Machine(program.grids), plain = Map<Text, List<F64>>(), rng = random.new(1)
+  for grid in program.grids {
+    plain[grid.name] = List.filled_by(grid.size, _ => 0.5 + rng.float())
+    machine.cells(grid).copy_from(plain[grid.name])
+  }
+
+  machine.run_program(bytecode.decode(bytecode.encode(program)), thresholds)
+  run_plainly(program, edit plain)
+  program.grids.all(grid => {
+    machine.cells(grid).map(cell => cell.bits()) == plain[grid.name].map(cell => cell.bits())
+  })
+}
+
+fn route_of(take program: Program) -> route.Route? {
+  Machine(program.grids).adopt(edit program)
+  choose_route(program, eager)
+}
+
+// Makes up a program. Most of its addresses are small shifts of their grid's layout, as in a
+// stencil.
+type Maker { rng: Rng, trips: List<Size> = [], layouts: List<List<Int>> = [] }
+
+fn random_program(seed: u64) -> Program {
+  var maker = Maker { rng: random.new(seed) }
+  maker.trips = maker.random_trips()
+  for _ in 0..maker.rng.between(1, 6) { maker.layouts.push(maker.layout()) }
+
+  var body = List<Instruction<Address>>()
+  for _ in 0..(if maker.rng.chance(0.1) { 8 } else { maker.rng.between(1, 2) }) {
+    body.append(maker.statement())
+  }
+
+  var grids = List.filled_by(maker.layouts.size, i => fitted_grid(i, maker.trips, edit body))
+
+  // Bytecode may declare one grid twice.
+  if grids.size > 1 and maker.rng.chance(0.1) {
+    grids[0] = Grid("g0", [max(grids[0].size, grids[1].size)])
+    grids[1] = grids[0]
+  }
+
+  counters = maker.trips.map(trips => Counter { name: "c", trips })
+  Program { grids, counters, levels: maker.levels(), body }
+}
+
+// Up to two loops are long enough to fill the lanes.
+fn Maker.random_trips(edit self) -> List<Size> {
+  loops = @rng.between(1, 4)
+  var trips = List.filled_by(loops, _ => Size(@rng.between(1, 5)))
+  if @rng.chance(0.6) { trips[@rng.below(loops)] = @rng.between(6, 150) }
+  if loops == 2 and @rng.chance(0.3) { trips = [@rng.between(60, 70), @rng.between(60, 100)] }
+  trips
+}
+
+fn Maker.order(edit self) -> List<Size> {
+  var order = List.filled_by(@trips.size, i => Size(i))
+  if @rng.chance(0.3) { @rng.shuffle(edit order) }
+  order
+}
+
+fn Maker.levels(edit self) -> List<Level> {
+  var levels = untiled(@order())
+  while @rng.chance(0.3) {
+    inner = @rng.below(levels.size)
+    step = if @rng.chance(0.5) { @rng.between(2, 4) } else { @rng.between(5, 80) }
+    levels.insert(@rng.below(inner + 1), Level { counter: levels[inner].counter, step })
+  }
+
+  levels
+}
+
+// Returns how far each loop moves in a grid. Some skip cells, go backward, or don't move at all.
+fn Maker.layout(edit self) -> List<Int> {
+  var steps = List.filled(@trips.size, 0), span = if @rng.chance(0.1) { 3 } else { 1 }
+  for counter in reverse @order() {
+    if @rng.chance(0.1) { continue }
+    steps[counter] = if @rng.chance(0.05) { -span } else { span }
+    span *= @trips[counter] + @rng.below(5)
+  }
+
+  steps
+}
+
+fn Maker.cell(edit self) -> Operand<Address> {
+  grid = @rng.below(@layouts.size)
+  steps = if @rng.chance(0.05) { @layout() } else { copy @layouts[grid] }
+  var start = 0
+  for step in steps {
+    if @rng.chance(0.3) { start += step * @rng.between(-2, 2) }
+  }
+
+  :cell(Address { grid, cell: Linear { start, steps } })
+}
+
+fn Maker.statement(edit self) -> List<Instruction<Address>> {
+  var code = List<Instruction<Address>>(), has_register = @rng.chance(0.02)
+  for _ in 0..@rng.between(1, 4) {
+    // Most are sums, which never hide a wrong operand.
+    operation = if @rng.chance(0.6) { Operation.add } else { Operation.all[@rng.below(11)] }
+    operand: Operand<Address> = if operation is :store or (has_register and @rng.chance(0.4)) {
+      has_register = true
+      :register(7)
+    } else if @rng.chance(0.15) {
+      :constant(@rng.float())
+    } else {
+      @cell()
+    }
+
+    code.push(Instruction { operation, operand })
+  }
+
+  // This keeps a long chain of sums from reaching infinity.
+  code.push(Instruction { operation: :multiply, operand: :constant(0.25) })
+  code.push(Instruction { operation: :store, operand: @cell() })
+  code
+}
+
+// Returns a grid with not a cell to spare, and moves its addresses into it.
+fn fitted_grid(grid: Size, trips: [Size], edit body: [Instruction<Address>]) -> Grid {
+  reaches = body.filter_map(instruction => {
+    if instruction.operand is :cell(address) and address.grid == grid {
+      address.cell.reach(trips)
+    } else {
+      none
+    }
+  })
+
+  low = reaches.map(reach => reach.low).min() else 0
+  high = reaches.map(reach => reach.high).max() else 0
+  for edit instruction in body {
+    if edit instruction.operand is :cell(address) and address.grid == grid {
+      address.cell.start -= low
+    }
+  }
+
+  Grid("g{grid}", [high - low + 1])
+}
+
+test "any bytecode gives the plain interpreter's bits" (seed: u64) {
+  expect gives_plain_bits(random_program(seed))
+}
+
+test "many programs take each kind of route, and give the plain bits" {
+  set_time_limit(120s)
+  var routed = 0
+  for seed in 0..600 {
+    program = random_program(u64(seed))
+    _ = route_of(program) else continue
+    expect gives_plain_bits(program)
+    routed += 1
+  }
+
+  expect routed >= 100
+}
+
+// line[x + to] = line[x + from] / 2, in which each trip has an idle loop with a huge factor.
+fn shifted_copy(from: Int, to: Int) -> Program {
+  at: List<Operand<Address>> = [from, to].map(start => {
+    Operand<Address>.cell(Address { grid: 0, cell: Linear { start, steps: [1, Int.min_value()] } })
+  })
+
+  Program {
+    grids: [Grid("line", [300])],
+    counters: [Counter { name: "x", trips: 200 }, Counter { name: "idle", trips: 1 }],
+    levels: untiled([0, 1]),
+    body: [
+      Instruction { operation: :load, operand: at[0] },
+      Instruction { operation: :divide, operand: :constant(2.0) },
+      Instruction { operation: :store, operand: at[1] },
+    ],
+  }
+}
+
+test "trips share a vector unless one needs what another of them writes" {
+  (from, to) = (each(0, 1), each(0, 1, 2, 63, 64, 65))
+  expect gives_plain_bits(shifted_copy(from, to))
+  expect (route_of(shifted_copy(from, to)) is none) == (0 < to - from < 64)
+}
+
+test "a register that's read before it's written keeps its value from one iteration to the next" {
+  var program = shifted_copy(0, 0)
+  program.body.insert(2, Instruction { operation: :add, operand: :register(0) })
+  program.body.push(Instruction { operation: :store, operand: :register(0) })
+  expect gives_plain_bits(program)
+}
