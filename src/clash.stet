@@ -24,8 +24,21 @@ internal fn Clashes.new(program: Program) -> Clashes {
   Clashes { uses: found.values(), trips: program.trips() }
 }
 
+internal fn Clashes.written_grids(self) -> List<Size> {
+  Set.of(@uses.filter_map(use => if use.is_write { use.grid } else { none })).keys()
+}
+
+internal fn Clashes.uses_of(self, grid: Size) -> List<Use> { @uses.filter(use => use.grid == grid) }
+
+// Whether a loop's trips can run in any order, while the fixed counters stay as they are.
+internal fn Clashes.is_free(self, counter: Size, fixed: [Size]) -> Bool {
+  var apart = @distances(fixed)
+  apart[counter].low = 1
+  not @may_clash(apart, (_, _) => true)
+}
+
 // Returns how far each count of one iteration can be from another's, if they share the fixed ones.
-internal fn Clashes.distances(self, fixed: [Size]) -> List<Span> {
+fn Clashes.distances(self, fixed: [Size]) -> List<Span> {
   var spans = @trips.map(count => Span { low: 1 - count, high: count - 1 })
   for counter in fixed { spans[counter] = Span { low: 0, high: 0 } }
   spans

@@ -9,8 +9,9 @@ internal const lane_count = 64
 
 type Vector = [F64; lane_count]
 
-// Where an operand is: among the constants and registers, or in one of the machine's grids.
-internal type Home = scratch | grid(Size)
+// The scratch holds constants and registers. A core that runs alone owns all the grids, and one of
+// several has a window into each grid that's written, and shares the rest.
+internal type Home = scratch | own(Size) | shared(Size) | window_0 | window_1 | window_2 | window_3
 
 // An instruction whose operand, for a lane in a turn, is the cell
 // `at + lane * across + turn * along`.
@@ -23,7 +24,12 @@ internal simd fn run_patch(
   body: [Step],
   patch: Patch,
   edit scratch: [F64],
-  edit grids: [List<F64>],
+  edit own: [List<F64>],
+  shared: [List<F64>],
+  edit window_0: [F64],
+  edit window_1: [F64],
+  edit window_2: [F64],
+  edit window_3: [F64],
 ) {
   var spare: Vector = [0.0; lane_count]
   lanes = patch.lanes.width()
@@ -31,13 +37,21 @@ internal simd fn run_patch(
     var accumulator: Vector = [0.0; lane_count]
     for step in body {
       at = step.at + turn * step.along
-      match step.home {
+      if step.home is :scratch {
         // Idle lanes do no harm here, so the scratch is always used whole.
-        :scratch => run_dense(step.operation, edit accumulator, edit scratch[at..at + lane_count])
-        :grid(grid) => {
-          first = at + patch.lanes.low * step.across
-          run_step(step, first, lanes, edit accumulator, edit spare, edit grids[grid])
-        }
+        run_dense(step.operation, edit accumulator, edit scratch[at..at + lane_count])
+        continue
+      }
+
+      first = at + patch.lanes.low * step.across
+      match step.home {
+        :scratch => {}
+        :own(grid) => run_step(step, first, lanes, edit accumulator, edit spare, edit own[grid])
+        :shared(grid) => run_read(step, first, lanes, edit accumulator, edit spare, shared[grid])
+        :window_0 => run_step(step, first, lanes, edit accumulator, edit spare, edit window_0)
+        :window_1 => run_step(step, first, lanes, edit accumulator, edit spare, edit window_1)
+        :window_2 => run_step(step, first, lanes, edit accumulator, edit spare, edit window_2)
+        :window_3 => run_step(step, first, lanes, edit accumulator, edit spare, edit window_3)
       }
     }
   }
@@ -51,11 +65,26 @@ inline fn run_step(
   edit spare: Vector,
   edit cells: [F64],
 ) {
-  if step.across == 1 and lanes == lane_count {
-    run_dense(step.operation, edit accumulator, edit cells[at..at + lane_count])
-  } else if step.operation is :store {
-    for lane in 0..lane_count { spare[lane] = accumulator[lane] }
+  if step.operation is not :store {
+    run_read(step, at, lanes, edit accumulator, edit spare, cells)
+  } else if step.across == 1 and lanes == lane_count {
+    run_dense(:store, edit accumulator, edit cells[at..at + lane_count])
+  } else {
+    run_dense(:store, edit accumulator, edit spare)
     for lane in 0..lanes { cells[at + lane * step.across] = spare[lane] }
+  }
+}
+
+inline fn run_read(
+  step: Step,
+  at: Int,
+  lanes: Int,
+  edit accumulator: Vector,
+  edit spare: Vector,
+  cells: [F64],
+) {
+  if step.across == 1 and lanes == lane_count {
+    combine(step.operation, edit accumulator, cells[at..at + lane_count])
   } else {
     for lane in 0..lanes { spare[lane] = cells[at + lane * step.across] }
     combine(step.operation, edit accumulator, spare)

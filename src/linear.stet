@@ -27,6 +27,17 @@ internal fn Linear.at(self, counts: [Int]) -> Int {
   total
 }
 
+// Returns the least and greatest values in a box.
+internal fn Linear.over(self, box: [Span]) -> Span {
+  var low = @start, high = @start
+  for i, step in @steps {
+    low += min(step * box[i].low, step * box[i].high)
+    high += max(step * box[i].low, step * box[i].high)
+  }
+
+  Span { low, high }
+}
+
 // Returns the least and greatest values over loops that make the given numbers of trips, or none if
 // either would overflow.
 internal fn Linear.reach(self, trips: [Size]) -> Span? {

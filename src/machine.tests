@@ -4,6 +4,7 @@ import random { Rng }
 import ./instruction { Address, Instruction, Operand }
 import ./linear { Linear }
 import ./program { Counter }
+import ./route { Route }
 import ./schedule { Level, each_piece, untiled, whole_box }
 
 // Runs one iteration at a time, and knows grids by name.
@@ -44,7 +45,7 @@ fn run_plainly(program: Program, edit grids: Map<Text, List<F64>>) {
 }
 
 // With these, even the smallest nest takes any route that's safe.
-const eager = Thresholds { iterations: 0, lanes: 2 }
+const eager = Thresholds { iterations: 0, lanes: 2, band: 1 }
 
 // `bits` is the same for every NaN, whose sign is up to the processor.
 fn gives_plain_bits(program: Program, thresholds: Thresholds = eager) -> Bool {
@@ -61,7 +62,7 @@ fn gives_plain_bits(program: Program, thresholds: Thresholds = eager) -> Bool {
   })
 }
 
-fn route_of(take program: Program) -> route.Route? {
+fn route_of(take program: Program) -> Route? {
   Machine(program.grids).adopt(edit program)
   choose_route(program, eager)
 }
@@ -73,14 +74,21 @@ type Maker { rng: Rng, trips: List<Size> = [], layouts: List<List<Int>> = [] }
 fn random_program(seed: u64) -> Program {
   var maker = Maker { rng: random.new(seed) }
   maker.trips = maker.random_trips()
-  for _ in 0..maker.rng.between(1, 6) { maker.layouts.push(maker.layout()) }
+  is_fanned_out = maker.rng.chance(0.2)
+  layouts = if is_fanned_out { maker.rng.between(4, 6) } else { maker.rng.between(1, 3) }
+  for _ in 0..layouts { maker.layouts.push(maker.layout()) }
 
   var body = List<Instruction<Address>>()
-  for _ in 0..(if maker.rng.chance(0.1) { 8 } else { maker.rng.between(1, 2) }) {
-    body.append(maker.statement())
+  if is_fanned_out {
+    // Every grid but the first is worked out from the first.
+    for grid in 1..layouts { body.append(maker.statement(1, grid)) }
+  } else {
+    for _ in 0..maker.rng.between(1, 3) {
+      body.append(maker.statement(layouts, maker.rng.below(layouts)))
+    }
   }
 
-  var grids = List.filled_by(maker.layouts.size, i => fitted_grid(i, maker.trips, edit body))
+  var grids = List.filled_by(layouts, i => fitted_grid(i, maker.trips, edit body))
 
   // Bytecode may declare one grid twice.
   if grids.size > 1 and maker.rng.chance(0.1) {
@@ -130,8 +138,7 @@ fn Maker.layout(edit self) -> List<Int> {
   steps
 }
 
-fn Maker.cell(edit self) -> Operand<Address> {
-  grid = @rng.below(@layouts.size)
+fn Maker.cell(edit self, grid: Size) -> Operand<Address> {
   steps = if @rng.chance(0.05) { @layout() } else { copy @layouts[grid] }
   var start = 0
   for step in steps {
@@ -141,7 +148,8 @@ fn Maker.cell(edit self) -> Operand<Address> {
   :cell(Address { grid, cell: Linear { start, steps } })
 }
 
-fn Maker.statement(edit self) -> List<Instruction<Address>> {
+// Reads from the first few grids, and writes to the target.
+fn Maker.statement(edit self, sources: Int, target: Size) -> List<Instruction<Address>> {
   var code = List<Instruction<Address>>(), has_register = @rng.chance(0.02)
   for _ in 0..@rng.between(1, 4) {
     // Most are sums, which never hide a wrong operand.
@@ -152,7 +160,7 @@ fn Maker.statement(edit self) -> List<Instruction<Address>> {
     } else if @rng.chance(0.15) {
       :constant(@rng.float())
     } else {
-      @cell()
+      @cell(@rng.below(sources))
     }
 
     code.push(Instruction { operation, operand })
@@ -160,7 +168,7 @@ fn Maker.statement(edit self) -> List<Instruction<Address>> {
 
   // This keeps a long chain of sums from reaching infinity.
   code.push(Instruction { operation: :multiply, operand: :constant(0.25) })
-  code.push(Instruction { operation: :store, operand: @cell() })
+  code.push(Instruction { operation: :store, operand: @cell(target) })
   code
 }
 
@@ -191,15 +199,25 @@ test "any bytecode gives the plain interpreter's bits" (seed: u64) {
 
 test "many programs take each kind of route, and give the plain bits" {
   set_time_limit(120s)
-  var routed = 0
-  for seed in 0..600 {
+  var kinds = Map<Text, Int>()
+  for seed in 0..1000 {
     program = random_program(u64(seed))
-    _ = route_of(program) else continue
+    route = route_of(program) else continue
     expect gives_plain_bits(program)
-    routed += 1
+    for kind in kinds_of(route) { kinds.increment(kind) }
   }
 
-  expect routed >= 100
+  for kind in ["one core", "bands", "rounds", "bands in a loop", "four windows"] {
+    expect (kinds.get(kind) else 0) >= 3
+  }
+}
+
+fn kinds_of(route: Route) -> List<Text> {
+  bands = route.bands else return ["one core"]
+  var kinds: List<Text> = [if bands.gap > 1 { "rounds" } else { "bands" }]
+  if not route.outer.is_empty() { kinds.push("bands in a loop") }
+  if route.clashes.written_grids().size == 4 { kinds.push("four windows") }
+  kinds
 }
 
 // line[x + to] = line[x + from] / 2, in which each trip has an idle loop with a huge factor.

@@ -1,6 +1,8 @@
-// Decides how the machine spreads a program's iterations over vector lanes. It only changes the
-// order of iterations that don't clash, so the cells get the bits that the bytecode asks for.
+// Decides how the machine spreads a program's iterations over vector lanes and cores. It only
+// changes the order of iterations that don't clash, so the cells get the bits that the bytecode
+// asks for.
 
+import ./bands { Bands }
 import ./clash { Clashes }
 import ./lanes { lane_count }
 import ./program { Program }
@@ -11,10 +13,23 @@ internal data Thresholds {
   // Looking for clashes takes as long as this many iterations, for each store and each loop.
   iterations: Int = 128,
   lanes: Int = 8,
+  // The fewest iterations that are worth handing to a core.
+  band: Int = 32_768,
 }
 
-// The loop over `lanes` runs inside the levels, with a trip in each lane.
-internal data Route { levels: List<Level>, lanes: Size }
+// Each piece of the outer levels is cut into any bands, and each of those by the inner levels. The
+// loop over `lanes` is inside them all, with a trip in each lane.
+internal data Route {
+  clashes: Clashes,
+  outer: List<Level> = [],
+  bands: Bands? = none,
+  inner: List<Level>,
+  lanes: Size,
+}
+
+// This many bands share out evenly among most numbers of cores. Fewer are used to keep tiles whole.
+const most_bands = 48
+const fewest_bands = 12
 
 // Returns none if the iterations have to run one at a time, or that would be as fast.
 internal fn choose_route(program: Program, thresholds: Thresholds) -> Route? {
@@ -23,11 +38,48 @@ internal fn choose_route(program: Program, thresholds: Thresholds) -> Route? {
   clashes = Clashes(program)
   levels = program.levels.filter(level => clashes.trips[level.counter] > 1)
   counter = (try levels.last()).counter
-  outer = levels[..levels.size - 1]
-  if longest_run(counter, outer, clashes.trips) < thresholds.lanes { return none }
+  inner = levels[..levels.size - 1]
+  if longest_run(counter, inner, clashes.trips) < thresholds.lanes { return none }
   if not clashes.allows_lanes(counter, lane_count) { return none }
 
-  Route { levels: outer, lanes: counter }
+  var route = Route { clashes, inner, lanes: counter }
+  route.add_bands(thresholds)
+  route
+}
+
+// Cuts a free loop into bands, inside as few of the plain loops that begin the route as it can.
+fn Route.add_bands(edit self, thresholds: Thresholds) {
+  var fixed = List<Size>()
+  loop {
+    for counter in Set.of(@inner[fixed.size..].map(level => level.counter) + [@lanes]) {
+      size = @band_size(counter, fixed, thresholds)
+      bands = Bands.of(@clashes, fixed, counter, size) else continue
+      if size * bands.gap >= @clashes.trips[counter] { continue }
+      if not @clashes.is_free(counter, fixed) { continue }
+
+      @bands = bands
+      @outer = @inner[..fixed.size]
+      @inner.remove_range(0, fixed.size)
+      return
+    }
+
+    next = @inner.get(fixed.size) else return
+    if next.step > 1 { return }
+    fixed.push(next.counter)
+  }
+}
+
+fn Route.band_size(self, counter: Size, fixed: [Size], thresholds: Thresholds) -> Int {
+  var iterations_per_trip = 1
+  for other, trips in @clashes.trips {
+    if other != counter and not fixed.has(other) { iterations_per_trip *= trips }
+  }
+
+  trips = @clashes.trips[counter]
+  tile = @inner.first_where(level => level.counter == counter)?.step else 1
+  fair = max(trips.ceil_div(most_bands), min(tile, trips.ceil_div(fewest_bands)))
+  size = max(fair, thresholds.band.ceil_div(iterations_per_trip))
+  if counter == @lanes { size.round_up(lane_count) } else { size }
 }
 
 fn is_worth_routing(program: Program, thresholds: Thresholds) -> Bool {

@@ -1,37 +1,101 @@
 // Takes a program along its route, a patch of lanes at a time.
 
-import ./lanes { Patch, Step, lane_count, run_patch }
+import ./bands { Bands, Window, each_task }
+import ./lanes { Home, Patch, Step, lane_count, run_patch }
 import ./linear { Span }
 import ./program { Program }
 import ./route { Route }
 import ./schedule { each_piece, whole_box }
 
 internal fn sweep(program: Program, route: Route, edit grids: [List<F64>]) {
-  var (body, scratch) = link(program, route)
-  var box = whole_box(program.trips()), counts = List.filled(box.size, 0)
-  _ = each_piece(route.levels, edit box, row => {
-    for i, span in row { counts[i] = span.low }
-    for i, instruction in program.body {
-      if instruction.operand is :cell(address) { body[i].at = address.cell.at(counts) }
+  var whole = whole_box(program.trips())
+  _ = each_piece(route.outer, edit whole, box => {
+    if route.bands is some(bands) {
+      run_bands(program, route, bands, box, edit grids)
+    } else {
+      run_alone(program, route, box, edit grids)
     }
-
-    each_patch_of_row(row[route.lanes].width(), patch => {
-      run_patch(body, patch, edit scratch, edit grids)
-    })
   })
 }
 
-// Returns the body's steps, and scratch with a copy for each lane of each constant and register.
-fn link(program: Program, route: Route) -> (List<Step>, List<F64>) {
+fn run_alone(program: Program, route: Route, box: [Span], edit grids: [List<F64>]) {
+  var a = List<F64>(), b = List<F64>(), c = List<F64>(), d = List<F64>()
+  each_patch(
+    program,
+    route,
+    box,
+    grid => (:own(grid), 0),
+    (body, patch, edit scratch) => {
+      run_patch(body, patch, edit scratch, edit grids, [], edit a, edit b, edit c, edit d)
+    },
+  )
+}
+
+// Bands that are too close to have separate windows run in different rounds.
+fn run_bands(program: Program, route: Route, bands: Bands, box: [Span], edit grids: [List<F64>]) {
+  for round in 0..bands.gap {
+    windows = bands.windows(route.clashes, box, round)
+    count = (bands.count(box) - round).ceil_div(bands.gap)
+    each_task(count, windows, edit grids, (k, shared, edit a, edit b, edit c, edit d) => {
+      var own = List<List<F64>>()
+      part = bands.part(box, round + k * bands.gap)
+      each_patch(
+        program,
+        route,
+        part,
+        grid => locate(grid, windows, k),
+        (body, patch, edit scratch) => {
+          run_patch(body, patch, edit scratch, edit own, shared, edit a, edit b, edit c, edit d)
+        },
+      )
+    })
+  }
+}
+
+// Returns where a task finds a grid, and which of the grid's cells is the first one there.
+fn locate(grid: Size, windows: [Window], task: Int) -> (Home, Int) {
+  i = windows.find_where(window => window.grid == grid) else return (:shared(grid), 0)
+  homes: [Home; 4] = [:window_0, :window_1, :window_2, :window_3]
+  (homes[i], windows[i].start + task * windows[i].size)
+}
+
+// Visits the patches of a box in order, each with the steps and the scratch to run it with.
+fn each_patch(
+  program: Program,
+  route: Route,
+  box: [Span],
+  home_of: fn(Size) -> (Home, Int),
+  visit: fn([Step], Patch, edit [F64]),
+) {
+  var (body, scratch) = link(program, route, home_of)
+  origins = body.map(step => step.at)
+  var piece = copy box, counts = List.filled(box.size, 0)
+  _ = each_piece(route.inner, edit piece, row => {
+    for i, span in row { counts[i] = span.low }
+    for i, instruction in program.body {
+      if instruction.operand is :cell(address) { body[i].at = origins[i] + address.cell.at(counts) }
+    }
+
+    each_patch_of_row(row[route.lanes].width(), patch => visit(body, patch, edit scratch))
+  })
+}
+
+// Returns the body's steps, with each cell's at the start of its grid, and scratch that has a copy
+// for each lane of each constant and register.
+fn link(
+  program: Program,
+  route: Route,
+  home_of: fn(Size) -> (Home, Int),
+) -> (List<Step>, List<F64>) {
   var body = List<Step>(), scratch = List<F64>(), registers = Map<Size, Size>()
   for instruction in program.body {
     operation = instruction.operation
     var step = Step { operation, home: :scratch, at: scratch.size, across: 1, along: 0 }
     match instruction.operand {
       :cell(address) => {
-        step.home = :grid(address.grid)
-        step.across = address.cell.steps[route.lanes]
-        step.along = step.across * lane_count
+        (home, first_cell) = home_of(address.grid)
+        across = address.cell.steps[route.lanes]
+        step = Step { operation, home, at: -first_cell, across, along: across * lane_count }
       }
       :constant(number) => scratch.grow_by(lane_count, number)
       :register(number) => {
