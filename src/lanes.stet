@@ -7,6 +7,8 @@ import ./linear { Span }
 // With fewer, decoding takes longer than memory does. With more, they don't fit in the registers.
 internal const lane_count = 64
 
+internal const cells_per_line = 8
+
 type Vector = [F64; lane_count]
 
 // The scratch holds constants and registers. A core that runs alone owns all the grids, and one of
@@ -15,7 +17,15 @@ internal type Home = scratch | own(Size) | shared(Size) | window_0 | window_1 | 
 
 // An instruction whose operand, for a lane in a turn, is the cell
 // `at + lane * across + turn * along`.
-internal data Step { operation: Operation, home: Home, at: Int, across: Int, along: Int }
+// Unless `ahead` is 0, the cells that far beyond the operand are fetched into the cache meanwhile.
+internal data Step {
+  operation: Operation,
+  home: Home,
+  at: Int,
+  across: Int,
+  along: Int,
+  ahead: Int = 0,
+}
 
 // The iterations in these lanes of these turns.
 internal data Patch { lanes: Span, turns: Span }
@@ -67,7 +77,11 @@ inline fn run_step(
 ) {
   if step.operation is not :store {
     run_read(step, at, lanes, edit accumulator, edit spare, cells)
-  } else if step.across == 1 and lanes == lane_count {
+    return
+  }
+
+  fetch_ahead(step, at, cells)
+  if step.across == 1 and lanes == lane_count {
     run_dense(:store, edit accumulator, edit cells[at..at + lane_count])
   } else {
     run_dense(:store, edit accumulator, edit spare)
@@ -83,11 +97,23 @@ inline fn run_read(
   edit spare: Vector,
   cells: [F64],
 ) {
+  fetch_ahead(step, at, cells)
   if step.across == 1 and lanes == lane_count {
     combine(step.operation, edit accumulator, cells[at..at + lane_count])
   } else {
     for lane in 0..lanes { spare[lane] = cells[at + lane * step.across] }
     combine(step.operation, edit accumulator, spare)
+  }
+}
+
+inline fn fetch_ahead(step: Step, at: Int, cells: [F64]) {
+  if step.ahead == 0 { return }
+
+  from = at + step.ahead
+  if step.across == 1 {
+    for i in 0..lane_count by cells_per_line { cells.prefetch(from + i) }
+  } else {
+    for i in 0..lane_count * step.across by cells_per_line { cells.prefetch(from + i) }
   }
 }
 

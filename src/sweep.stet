@@ -1,11 +1,14 @@
 // Takes a program along its route, a patch of lanes at a time.
 
 import ./bands { Bands, Window, each_task }
-import ./lanes { Home, Patch, Step, lane_count, run_patch }
+import ./lanes { Home, Patch, Step, cells_per_line, lane_count, run_patch }
 import ./linear { Span }
 import ./program { Program }
 import ./route { Route }
 import ./schedule { each_piece, whole_box }
+
+// A turn takes about as long as a read from memory does, but the processor queues its prefetches.
+const turns_ahead = 4
 
 internal fn sweep(program: Program, route: Route, edit grids: [List<F64>]) {
   var whole = whole_box(program.trips())
@@ -88,6 +91,7 @@ fn link(
   home_of: fn(Size) -> (Home, Int),
 ) -> (List<Step>, List<F64>) {
   var body = List<Step>(), scratch = List<F64>(), registers = Map<Size, Size>()
+  var streams = Set<(Size, List<Int>, Int)>()
   for instruction in program.body {
     operation = instruction.operation
     var step = Step { operation, home: :scratch, at: scratch.size, across: 1, along: 0 }
@@ -96,6 +100,12 @@ fn link(
         (home, first_cell) = home_of(address.grid)
         across = address.cell.steps[route.lanes]
         step = Step { operation, home, at: -first_cell, across, along: across * lane_count }
+
+        // Neighbors in a row come in the same lines, so only the first of them is fetched ahead.
+        (steps, near) = (address.cell.steps, address.cell.start / lane_count)
+        if 0 < across <= cells_per_line and streams.add((address.grid, steps, near)) {
+          step.ahead = turns_ahead * step.along
+        }
       }
       :constant(number) => scratch.grow_by(lane_count, number)
       :register(number) => {
