@@ -45,7 +45,7 @@ fn run_plainly(program: Program, edit grids: Map<Text, List<F64>>) {
 }
 
 // With these, even the smallest nest takes any route that's safe.
-const eager = Thresholds { iterations: 0, lanes: 2, band: 1 }
+const eager = Thresholds { iterations: 0, lanes: 2, run: 70, band: 1 }
 
 // `bits` is the same for every NaN, whose sign is up to the processor.
 fn gives_plain_bits(program: Program, thresholds: Thresholds = eager) -> Bool {
@@ -207,14 +207,19 @@ test "many programs take each kind of route, and give the plain bits" {
     for kind in kinds_of(route) { kinds.increment(kind) }
   }
 
-  for kind in ["one core", "bands", "rounds", "bands in a loop", "four windows"] {
+  for kind in ["one core", "lanes moved in", "bands", "rounds", "bands in a loop", "four windows"] {
     expect (kinds.get(kind) else 0) >= 3
   }
 }
 
 fn kinds_of(route: Route) -> List<Text> {
-  bands = route.bands else return ["one core"]
-  var kinds: List<Text> = [if bands.gap > 1 { "rounds" } else { "bands" }]
+  var kinds = List<Text>()
+  if route.inner.any(level => level.counter == route.lanes and level.step == eager.run) {
+    kinds.push("lanes moved in")
+  }
+
+  bands = route.bands else return kinds + ["one core"]
+  kinds.push(if bands.gap > 1 { "rounds" } else { "bands" })
   if not route.outer.is_empty() { kinds.push("bands in a loop") }
   if route.clashes.written_grids().size == 4 { kinds.push("four windows") }
   kinds

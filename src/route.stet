@@ -4,7 +4,7 @@
 
 import ./bands { Bands }
 import ./clash { Clashes }
-import ./lanes { lane_count }
+import ./lanes { cells_per_line, lane_count }
 import ./program { Program }
 import ./schedule { Level }
 
@@ -13,6 +13,8 @@ internal data Thresholds {
   // Looking for clashes takes as long as this many iterations, for each store and each loop.
   iterations: Int = 128,
   lanes: Int = 8,
+  // The processor only streams from memory at full speed in runs of about this many cells.
+  run: Int = 1024,
   // The fewest iterations that are worth handing to a core.
   band: Int = 32_768,
 }
@@ -37,14 +39,60 @@ internal fn choose_route(program: Program, thresholds: Thresholds) -> Route? {
 
   clashes = Clashes(program)
   levels = program.levels.filter(level => clashes.trips[level.counter] > 1)
-  counter = (try levels.last()).counter
-  inner = levels[..levels.size - 1]
-  if longest_run(counter, inner, clashes.trips) < thresholds.lanes { return none }
-  if not clashes.allows_lanes(counter, lane_count) { return none }
-
-  var route = Route { clashes, inner, lanes: counter }
+  var route = try choose_lanes(clashes, levels, thresholds)
   route.add_bands(thresholds)
   route
+}
+
+// Gives the lanes to the cheapest loop that can have them, or the innermost of those that tie.
+fn choose_lanes(clashes: Clashes, levels: [Level], thresholds: Thresholds) -> Route? {
+  loops = plain_loops(levels).reversed()
+  for counter in loops.sorted_by(counter => lane_cost(clashes, counter)) {
+    if clashes.trips[counter] < thresholds.lanes { continue }
+
+    start = levels.find_where(level => level.counter == counter) else panic("it has a level")
+    if clashes.is_free(counter, plain_loops(levels[..start])) {
+      return Route {
+        clashes,
+        inner: make_room_for_lanes(levels, counter, thresholds.run),
+        lanes: counter,
+      }
+    }
+
+    inner = levels[..levels.size - 1]
+    if counter == loops[0] and longest_run(counter, inner, clashes.trips) >= thresholds.lanes {
+      if clashes.allows_lanes(counter, lane_count) {
+        return Route { clashes, inner, lanes: counter }
+      }
+    }
+  }
+
+  none
+}
+
+fn plain_loops(levels: [Level]) -> List<Size> {
+  levels.filter_map(level => if level.step == 1 { level.counter } else { none })
+}
+
+// Estimates the time for a turn's reads and writes, for each lane that's in use.
+fn lane_cost(clashes: Clashes, counter: Size) -> Int {
+  cost = clashes.uses.sum(use => {
+    across = use.cell.steps[counter]
+    reach = if across == 1 { 1 } else if across.abs() <= cells_per_line { 2 } else { 4 }
+    if use.is_write { 2 * reach } else { reach }
+  })
+
+  cost * lane_count / min(clashes.trips[counter], lane_count)
+}
+
+// Has a free loop's own level hand out a run of trips at a time, and lengthens its tiles to match.
+fn make_room_for_lanes(levels: [Level], counter: Size, run: Int) -> List<Level> {
+  var widened = levels.map(level => {
+    if level.counter == counter { Level { counter, step: max(level.step, run) } } else { level }
+  })
+
+  if widened.last()?.counter == counter { widened.pop() }
+  widened
 }
 
 // Cuts a free loop into bands, inside as few of the plain loops that begin the route as it can.
