@@ -37,6 +37,21 @@ internal fn Clashes.is_free(self, counter: Size, fixed: [Size]) -> Bool {
   not @may_clash(apart, (_, _) => true)
 }
 
+// Whether no clash is with a later trip of `rows` and a trip of `columns` that's `back` or more
+// earlier, while the fixed counters stay as they are.
+internal fn Clashes.never_goes_back(
+  self,
+  rows: Size,
+  columns: Size,
+  back: Int,
+  fixed: [Size],
+) -> Bool {
+  var apart = @distances(fixed)
+  apart[rows].low = 1
+  apart[columns].high = -back
+  not @may_clash(apart, (_, _) => true)
+}
+
 // Returns how far each count of one iteration can be from another's, if they share the fixed ones.
 fn Clashes.distances(self, fixed: [Size]) -> List<Span> {
   var spans = @trips.map(count => Span { low: 1 - count, high: count - 1 })

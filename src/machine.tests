@@ -207,7 +207,10 @@ test "many programs take each kind of route, and give the plain bits" {
     for kind in kinds_of(route) { kinds.increment(kind) }
   }
 
-  for kind in ["one core", "lanes moved in", "bands", "rounds", "bands in a loop", "four windows"] {
+  for kind in [
+    "one core", "lanes moved in", "bands", "rounds", "bands in a loop",
+    "four windows",
+  ] {
     expect (kinds.get(kind) else 0) >= 3
   }
 }
@@ -223,6 +226,63 @@ fn kinds_of(route: Route) -> List<Text> {
   if not route.outer.is_empty() { kinds.push("bands in a loop") }
   if route.clashes.written_grids().size == 4 { kinds.push("four windows") }
   kinds
+}
+
+// Makes up a sweep over rows and columns, and perhaps layers, that updates a grid in place from
+// cells near the one that it writes. A second grid may be read, or updated along with it.
+fn random_sweep(seed: u64) -> Program {
+  var maker = Maker { rng: random.new(seed) }
+  rows = if maker.rng.chance(0.5) { maker.rng.between(4, 30) } else { maker.rng.between(60, 200) }
+  maker.trips = [rows, maker.rng.between(4, 9000 / rows + 70)]
+  if rows < 80 and maker.rng.chance(0.3) { maker.trips.insert(0, 2) }
+
+  for _ in 0..maker.rng.between(1, 2) {
+    var steps = List.filled(maker.trips.size, 0), span = 1
+    for counter in reverse 0..steps.size {
+      steps[counter] = span
+      span *= maker.trips[counter] + maker.rng.between(2, 6)
+    }
+
+    maker.layouts.push(if maker.rng.chance(0.1) { maker.layout() } else { steps })
+  }
+
+  // Needing the cells to the west and north leaves neither loop free.
+  steps = copy maker.layouts[0]
+  var body = [0, -steps[steps.size - 1], -steps[steps.size - 2]].map(start => {
+    Instruction {
+      operation: :add,
+      operand: :cell(Address { grid: 0, cell: Linear { start, steps } }),
+    }
+  })
+
+  body.push(Instruction { operation: :multiply, operand: :constant(0.3) })
+  body.push(Instruction { operation: :store, operand: body[0].operand })
+  if maker.rng.chance(0.7) {
+    body.append(maker.statement(maker.layouts.size, maker.rng.below(maker.layouts.size)))
+  }
+
+  grids = List.filled_by(maker.layouts.size, i => fitted_grid(i, maker.trips, edit body))
+  in_order = untiled(List.filled_by(steps.size, i => Size(i)))
+  levels = if maker.rng.chance(0.3) { maker.levels() } else { in_order }
+  Program { grids, counters: maker.trips.map(trips => Counter { name: "c", trips }), levels, body }
+}
+
+test "any sweep in place gives the plain interpreter's bits" (seed: u64) {
+  set_time_limit(120s)
+  expect gives_plain_bits(random_sweep(seed))
+}
+
+test "many sweeps in place run as wavefronts, and give the plain bits" {
+  set_time_limit(120s)
+  var lags = Set<Int>()
+  for seed in 0..100 {
+    program = random_sweep(u64(seed))
+    wavefront = route_of(program)?.wavefront else continue
+    expect gives_plain_bits(program)
+    lags.add(wavefront.lag)
+  }
+
+  expect lags.has(1) and lags.has(2) and lags.has(3)
 }
 
 // line[x + to] = line[x + from] / 2, in which each trip has an idle loop with a huge factor.

@@ -5,8 +5,10 @@
 import ./bands { Bands }
 import ./clash { Clashes }
 import ./lanes { cells_per_line, lane_count }
+import ./linear { Linear }
 import ./program { Program }
-import ./schedule { Level }
+import ./schedule { Level, untiled }
+import ./wavefront { Wavefront }
 
 // The sizes at which each way of running starts to pay. Tests lower them, to try it on small nests.
 internal data Thresholds {
@@ -20,18 +22,22 @@ internal data Thresholds {
 }
 
 // Each piece of the outer levels is cut into any bands, and each of those by the inner levels. The
-// loop over `lanes` is inside them all, with a trip in each lane.
+// loop over `lanes` is inside them all, with a trip in each lane. In a wavefront, so is a second.
 internal data Route {
   clashes: Clashes,
   outer: List<Level> = [],
   bands: Bands? = none,
   inner: List<Level>,
   lanes: Size,
+  wavefront: Wavefront? = none,
 }
 
 // This many bands share out evenly among most numbers of cores. Fewer are used to keep tiles whole.
 const most_bands = 48
 const fewest_bands = 12
+
+// Each lag takes a search to try. This one serves a stencil that reaches seven cells diagonally.
+const longest_lag = 8
 
 // Returns none if the iterations have to run one at a time, or that would be as fast.
 internal fn choose_route(program: Program, thresholds: Thresholds) -> Route? {
@@ -39,9 +45,18 @@ internal fn choose_route(program: Program, thresholds: Thresholds) -> Route? {
 
   clashes = Clashes(program)
   levels = program.levels.filter(level => clashes.trips[level.counter] > 1)
-  var route = try choose_lanes(clashes, levels, thresholds)
+  var route = choose_lanes(clashes, levels, thresholds)
+    else (try choose_wavefront(clashes, levels, thresholds))
   route.add_bands(thresholds)
   route
+}
+
+// Returns how far an address moves from one lane to the next, and from one turn to the next.
+internal fn Route.strides(self, cell: Linear) -> (Int, Int) {
+  down = cell.steps[@lanes]
+  wavefront = @wavefront else return (down, down * lane_count)
+  along = cell.steps[wavefront.columns]
+  (down - wavefront.lag * along, along)
 }
 
 // Gives the lanes to the cheapest loop that can have them, or the innermost of those that tie.
@@ -68,6 +83,43 @@ fn choose_lanes(clashes: Clashes, levels: [Level], thresholds: Thresholds) -> Ro
   }
 
   none
+}
+
+// Gives the lanes to the second innermost loop, with the least lag that keeps its clashes in order.
+fn choose_wavefront(clashes: Clashes, levels: [Level], thresholds: Thresholds) -> Route? {
+  whole = without_tiles(clashes, levels)
+  [.., rows, columns] = whole else return none
+  if rows.step > 1 { return none }
+
+  inner = whole[..whole.size - 2]
+  shortest = min(
+    longest_run(rows.counter, inner, clashes.trips),
+    longest_run(columns.counter, inner, clashes.trips),
+  )
+
+  for lag in 1..=shortest / (2 * thresholds.lanes) {
+    if lag > longest_lag { break }
+    if clashes.never_goes_back(rows.counter, columns.counter, lag, plain_loops(inner)) {
+      wavefront = Wavefront { columns: columns.counter, lag }
+      return Route { clashes, inner, lanes: rows.counter, wavefront }
+    }
+  }
+
+  none
+}
+
+// A wavefront has idle lanes at both ends of a row, so it does best with no tiles. They can go if
+// no clash runs forward in one of their loops and backward in another.
+fn without_tiles(clashes: Clashes, levels: [Level]) -> List<Level> {
+  start = levels.find_where(level => level.step > 1) else return levels
+  (fixed, loops) = (plain_loops(levels[..start]), plain_loops(levels[start..]))
+  for i, outer in loops {
+    if not loops[i + 1..].all(inner => clashes.never_goes_back(outer, inner, 1, fixed)) {
+      return levels
+    }
+  }
+
+  untiled(fixed + loops)
 }
 
 fn plain_loops(levels: [Level]) -> List<Size> {

@@ -79,7 +79,25 @@ fn each_patch(
       if instruction.operand is :cell(address) { body[i].at = origins[i] + address.cell.at(counts) }
     }
 
-    each_patch_of_row(row[route.lanes].width(), patch => visit(body, patch, edit scratch))
+    trips = row[route.lanes].width()
+    wavefront = route.wavefront else {
+      each_patch_of_row(trips, patch => visit(body, patch, edit scratch))
+      return
+    }
+
+    for top in 0..trips by lane_count {
+      rows = min(lane_count, trips - top)
+      wavefront.each_patch(
+        rows,
+        row[wavefront.columns].width(),
+        patch => visit(body, patch, edit scratch),
+      )
+      for edit step in body {
+        if step.home is not :scratch {
+          step.at += lane_count * (step.across + wavefront.lag * step.along)
+        }
+      }
+    }
   })
 }
 
@@ -98,8 +116,8 @@ fn link(
     match instruction.operand {
       :cell(address) => {
         (home, first_cell) = home_of(address.grid)
-        across = address.cell.steps[route.lanes]
-        step = Step { operation, home, at: -first_cell, across, along: across * lane_count }
+        (across, along) = route.strides(address.cell)
+        step = Step { operation, home, at: -first_cell, across, along }
 
         // Neighbors in a row come in the same lines, so only the first of them is fetched ahead.
         (steps, near) = (address.cell.steps, address.cell.start / lane_count)
