@@ -1,7 +1,7 @@
 // Bounds the number of cache lines that a tile touches, wherever the tile lies.
 
 import ./instruction { Address }
-import ./linear { Span }
+import ./linear { Span, nearest_quotient }
 import ./nest { Nest }
 
 internal type Footprint { groups: List<Group>, cells_per_line: Int }
@@ -80,10 +80,6 @@ fn Group.admit(edit self, address: Address, trips: [Size], cells_per_line: Int) 
   @halo = halo
   @slack = @slack.including(cells)
   true
-}
-
-fn nearest_quotient(a: Int, b: Int) -> Int {
-  a.sign() * b.sign() * ((a.abs() + b.abs() / 2) / b.abs())
 }
 
 // Bounds the lines under `width` adjacent cells as they move with the leader. A loop whose steps

@@ -11,15 +11,23 @@ internal const cells_per_line = 8
 
 type Vector = [F64; lane_count]
 
-// The scratch holds constants and registers. A core that runs alone owns all the grids, and one of
-// several has a window into each grid that's written, and shares the rest.
-internal type Home = scratch | own(Size) | shared(Size) | window_0 | window_1 | window_2 | window_3
+// The scratch holds constants and registers, and the stage is its copies of some cells. A core that
+// runs alone owns all the grids. One of several has a window into each that's written, and shares
+// the rest.
+internal type Home =
+  | scratch
+  | stage
+  | own(Size)
+  | shared(Size)
+  | window_0
+  | window_1
+  | window_2
+  | window_3
 
-// An instruction whose operand, for a lane in a turn, is the cell
-// `at + lane * across + turn * along`.
-// Unless `ahead` is 0, the cells that far beyond the operand are fetched into the cache meanwhile.
+// An instruction whose operand, for a lane in a turn, is at `at + lane * across + turn * along`.
+// Unless `ahead` is 0, it prefetches the cells that far on. With no operation, that's all it does.
 internal data Step {
-  operation: Operation,
+  operation: Operation?,
   home: Home,
   at: Int,
   across: Int,
@@ -47,15 +55,11 @@ internal simd fn run_patch(
     var accumulator: Vector = [0.0; lane_count]
     for step in body {
       at = step.at + turn * step.along
-      if step.home is :scratch {
-        // Idle lanes do no harm here, so the scratch is always used whole.
-        run_dense(step.operation, edit accumulator, edit scratch[at..at + lane_count])
-        continue
-      }
-
       first = at + patch.lanes.low * step.across
       match step.home {
-        :scratch => {}
+        // Idle lanes do no harm here, so the scratch is always used whole.
+        :scratch => run_step(step, at, lane_count, edit accumulator, edit spare, edit scratch)
+        :stage => run_step(step, first, lanes, edit accumulator, edit spare, edit scratch)
         :own(grid) => run_step(step, first, lanes, edit accumulator, edit spare, edit own[grid])
         :shared(grid) => run_read(step, first, lanes, edit accumulator, edit spare, shared[grid])
         :window_0 => run_step(step, first, lanes, edit accumulator, edit spare, edit window_0)
@@ -75,16 +79,16 @@ inline fn run_step(
   edit spare: Vector,
   edit cells: [F64],
 ) {
-  if step.operation is not :store {
+  if step.operation is not some(:store) {
     run_read(step, at, lanes, edit accumulator, edit spare, cells)
     return
   }
 
   fetch_ahead(step, at, cells)
   if step.across == 1 and lanes == lane_count {
-    run_dense(:store, edit accumulator, edit cells[at..at + lane_count])
+    store(accumulator, edit cells[at..at + lane_count])
   } else {
-    run_dense(:store, edit accumulator, edit spare)
+    store(accumulator, edit spare)
     for lane in 0..lanes { cells[at + lane * step.across] = spare[lane] }
   }
 }
@@ -98,11 +102,12 @@ inline fn run_read(
   cells: [F64],
 ) {
   fetch_ahead(step, at, cells)
+  operation = step.operation else return
   if step.across == 1 and lanes == lane_count {
-    combine(step.operation, edit accumulator, cells[at..at + lane_count])
+    combine(operation, edit accumulator, cells[at..at + lane_count])
   } else {
     for lane in 0..lanes { spare[lane] = cells[at + lane * step.across] }
-    combine(step.operation, edit accumulator, spare)
+    combine(operation, edit accumulator, spare)
   }
 }
 
@@ -117,14 +122,10 @@ inline fn fetch_ahead(step: Step, at: Int, cells: [F64]) {
   }
 }
 
-inline fn run_dense(operation: Operation, edit accumulator: Vector, edit operand: [F64]) {
+inline fn store(accumulator: Vector, edit operand: [F64]) {
   require operand.size == lane_count
 
-  if operation is :store {
-    for lane in 0..lane_count { operand[lane] = accumulator[lane] }
-  } else {
-    combine(operation, edit accumulator, operand)
-  }
+  for lane in 0..lane_count { operand[lane] = accumulator[lane] }
 }
 
 inline fn combine(operation: Operation, edit accumulator: Vector, operand: [F64]) {

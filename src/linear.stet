@@ -21,6 +21,10 @@ internal fn Span.halves(self) -> [Span; 2] {
   if middle < 0 { [upper, lower] } else { [lower, upper] }
 }
 
+internal fn nearest_quotient(a: Int, b: Int) -> Int {
+  a.sign() * b.sign() * ((a.abs() + b.abs() / 2) / b.abs())
+}
+
 internal fn Linear.at(self, counts: [Int]) -> Int {
   var total = @start
   for i, step in @steps { total += step * counts[i] }
