@@ -11,6 +11,14 @@ const max_windows = 4
 // Bands of `size` trips of a loop. Those that are `gap` or more apart have no window in common.
 internal data Bands { counter: Size, size: Int, gap: Int }
 
+// Bands that run side by side, at intervals of `gap` from the first. In a wavefront, the first
+// takes only the given turns, and each of the others is `behind` the last by that many.
+internal data Round { first: Int, count: Size, turns: Span? = none, behind: Int = 0 }
+
+internal fn Round.turns_of(self, task: Int) -> Span? {
+  @turns.map(span => Span { low: span.low - task * @behind, high: span.high - task * @behind })
+}
+
 // The kth of the bands that run together has `size` cells of the grid, from `start + k * size`.
 internal data Window { grid: Size, start: Size, size: Size }
 
@@ -44,6 +52,13 @@ fn cells_used(uses: [Use], box: [Span]) -> Span {
 }
 
 internal fn Bands.count(self, box: [Span]) -> Int { box[@counter].width().ceil_div(@size) }
+
+// Visits rounds in which every band of a free loop runs whole.
+internal fn Bands.each_round(self, box: [Span], visit: fn(Round)) {
+  for first in 0..@gap {
+    visit(Round { first, count: (@count(box) - first).ceil_div(@gap) })
+  }
+}
 
 // Returns the part of the box that's in a band.
 internal fn Bands.part(self, box: [Span], band: Int) -> List<Span> {

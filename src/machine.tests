@@ -45,7 +45,7 @@ fn run_plainly(program: Program, edit grids: Map<Text, List<F64>>) {
 }
 
 // With these, even the smallest nest takes any route that's safe.
-const eager = Thresholds { iterations: 0, lanes: 2, run: 70, band: 1 }
+const eager = Thresholds { iterations: 0, lanes: 2, run: 70, band: 1, stretch: 20 }
 
 // `bits` is the same for every NaN, whose sign is up to the processor.
 fn gives_plain_bits(program: Program, thresholds: Thresholds = eager) -> Bool {
@@ -234,7 +234,8 @@ fn random_sweep(seed: u64) -> Program {
   var maker = Maker { rng: random.new(seed) }
   rows = if maker.rng.chance(0.5) { maker.rng.between(4, 30) } else { maker.rng.between(60, 200) }
   maker.trips = [rows, maker.rng.between(4, 9000 / rows + 70)]
-  if rows < 80 and maker.rng.chance(0.3) { maker.trips.insert(0, 2) }
+  if rows > 128 and maker.rng.chance(0.5) { maker.trips[1] = maker.rng.between(150, 300) }
+  if rows < 140 and maker.rng.chance(0.3) { maker.trips.insert(0, 2) }
 
   for _ in 0..maker.rng.between(1, 2) {
     var steps = List.filled(maker.trips.size, 0), span = 1
@@ -274,15 +275,16 @@ test "any sweep in place gives the plain interpreter's bits" (seed: u64) {
 
 test "many sweeps in place run as wavefronts, and give the plain bits" {
   set_time_limit(120s)
-  var lags = Set<Int>()
-  for seed in 0..100 {
+  var lags = Set<Int>(), on_cores = 0
+  for seed in 0..150 {
     program = random_sweep(u64(seed))
-    wavefront = route_of(program)?.wavefront else continue
+    route = route_of(program) else continue
     expect gives_plain_bits(program)
-    lags.add(wavefront.lag)
+    lags.add(route.wavefront?.lag else 0)
+    on_cores += Int(route.stretch is not none)
   }
 
-  expect lags.has(1) and lags.has(2) and lags.has(3)
+  expect lags.has(1) and lags.has(2) and lags.has(3) and on_cores >= 3
 }
 
 // line[x + to] = line[x + from] / 2, in which each trip has an idle loop with a huge factor.

@@ -19,6 +19,8 @@ internal data Thresholds {
   run: Int = 1024,
   // The fewest iterations that are worth handing to a core.
   band: Int = 32_768,
+  // The fewest turns of a wavefront that are.
+  stretch: Int = min_stretch,
 }
 
 // Each piece of the outer levels is cut into any bands, and each of those by the inner levels. The
@@ -30,11 +32,16 @@ internal data Route {
   inner: List<Level>,
   lanes: Size,
   wavefront: Wavefront? = none,
+  // If the bands are a wavefront's rows, they need each other, and take this many turns at a time.
+  stretch: Int? = none,
 }
 
 // This many bands share out evenly among most numbers of cores. Fewer are used to keep tiles whole.
 const most_bands = 48
 const fewest_bands = 12
+
+const stretches_in_row = 12
+const min_stretch = 128
 
 // Each lag takes a search to try. This one serves a stencil that reaches seven cells diagonally.
 const longest_lag = 8
@@ -48,6 +55,7 @@ internal fn choose_route(program: Program, thresholds: Thresholds) -> Route? {
   var route = choose_lanes(clashes, levels, thresholds)
     else (try choose_wavefront(clashes, levels, thresholds))
   route.add_bands(thresholds)
+  if route.bands is none { route.add_wavefront_bands(thresholds) }
   route
 }
 
@@ -167,6 +175,21 @@ fn Route.add_bands(edit self, thresholds: Thresholds) {
     if next.step > 1 { return }
     fixed.push(next.counter)
   }
+}
+
+// Makes a band of each vector of rows, if the rows are long enough for several to run at once.
+fn Route.add_wavefront_bands(edit self, thresholds: Thresholds) {
+  wavefront = @wavefront else return
+  if @inner.any(level => level.step > 1) { return }
+
+  bands = Bands.of(@clashes, plain_loops(@inner), @lanes, lane_count) else return
+  columns = @clashes.trips[wavefront.columns]
+  stretch = max(columns / stretches_in_row, thresholds.stretch)
+  if bands.size * bands.gap >= @clashes.trips[@lanes] { return }
+  if columns < stretch + bands.gap * lane_count * wavefront.lag { return }
+
+  (@bands, @stretch) = (bands, stretch)
+  @outer = @inner.take()
 }
 
 fn Route.band_size(self, counter: Size, fixed: [Size], thresholds: Thresholds) -> Int {

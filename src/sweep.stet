@@ -1,6 +1,6 @@
 // Takes a program along its route, a patch of lanes at a time.
 
-import ./bands { Bands, each_task }
+import ./bands { Bands, Round, each_task }
 import ./body { Body }
 import ./lanes { Patch, lane_count }
 import ./linear { Span }
@@ -11,32 +11,44 @@ import ./schedule { each_piece, whole_box }
 internal fn sweep(program: Program, route: Route, edit grids: [List<F64>]) {
   var body = Body(program, route), whole = whole_box(program.trips())
   _ = each_piece(route.outer, edit whole, box => {
-    if route.bands is some(bands) {
-      run_bands(body, route, bands, box, edit grids)
-    } else {
+    bands = route.bands else {
       var a = List<F64>(), b = List<F64>(), c = List<F64>(), d = List<F64>()
-      run_box(edit body, route, box, edit grids, [], edit a, edit b, edit c, edit d)
+      run_box(edit body, route, box, none, edit grids, [], edit a, edit b, edit c, edit d)
+      return
+    }
+
+    if route.wavefront is some(wavefront) and route.stretch is some(stretch) {
+      columns = box[wavefront.columns].width()
+      wavefront.each_round(bands.count(box), bands.gap, columns, stretch, round => {
+        run_round(body, route, bands, box, round, edit grids)
+      })
+    } else {
+      bands.each_round(box, round => run_round(body, route, bands, box, round, edit grids))
     }
   })
 }
 
-// Bands that are too close to have separate windows run in different rounds.
-fn run_bands(body: Body, route: Route, bands: Bands, box: [Span], edit grids: [List<F64>]) {
-  for round in 0..bands.gap {
-    windows = bands.windows(route.clashes, box, round)
-    count = (bands.count(box) - round).ceil_div(bands.gap)
-    each_task(count, windows, edit grids, (k, shared, edit a, edit b, edit c, edit d) => {
-      var own = List<List<F64>>(), own_body = body.for_task(windows, k)
-      part = bands.part(box, round + k * bands.gap)
-      run_box(edit own_body, route, part, edit own, shared, edit a, edit b, edit c, edit d)
-    })
-  }
+fn run_round(
+  body: Body,
+  route: Route,
+  bands: Bands,
+  box: [Span],
+  round: Round,
+  edit grids: [List<F64>],
+) {
+  windows = bands.windows(route.clashes, box, round.first)
+  each_task(round.count, windows, edit grids, (k, shared, edit a, edit b, edit c, edit d) => {
+    var own = List<List<F64>>(), own_body = body.for_task(windows, k)
+    (part, turns) = (bands.part(box, round.first + k * bands.gap), round.turns_of(k))
+    run_box(edit own_body, route, part, turns, edit own, shared, edit a, edit b, edit c, edit d)
+  })
 }
 
 fn run_box(
   edit body: Body,
   route: Route,
   box: [Span],
+  turns: Span?,
   edit own: [List<F64>],
   shared: [List<F64>],
   edit a: [F64],
@@ -53,7 +65,7 @@ fn run_box(
         counts[route.lanes] = top
         body.move_to(counts)
         lanes = min(lane_count, rows.high - top + 1)
-        wavefront.each_patch(lanes, block[wavefront.columns].width(), patch => {
+        wavefront.each_patch(lanes, block[wavefront.columns].width(), turns, patch => {
           body.run(patch, edit own, shared, edit a, edit b, edit c, edit d)
         })
       }
