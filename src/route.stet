@@ -20,7 +20,7 @@ internal data Thresholds {
   // The fewest iterations that are worth handing to a core.
   band: Int = 32_768,
   // The fewest turns of a wavefront that are.
-  stretch: Int = min_stretch,
+  stretch: Int = 256,
 }
 
 // Each piece of the outer levels is cut into any bands, and each of those by the inner levels. The
@@ -40,8 +40,8 @@ internal data Route {
 const most_bands = 48
 const fewest_bands = 12
 
-const stretches_in_row = 12
-const min_stretch = 128
+// More stretches would keep more cores busy, but each begins with none of its cells in the cache.
+const stretches_in_row = 6
 
 // Each lag takes a search to try. This one serves a stencil that reaches seven cells diagonally.
 const longest_lag = 8

@@ -7,8 +7,9 @@ import ./linear { Span, nearest_quotient }
 import ./program { Program }
 import ./transpose { Rows }
 
-// The most turns that are run on one copy. A block has to fit the first-level cache.
-internal const stage_turns = 32
+// The most turns that are run on one copy. The block, the lines that it came from and the next ones
+// all have to fit the first-level cache.
+internal const stage_turns = 16
 
 // The most lanes or turns that a block has beyond those that are run, for their neighbors.
 internal const max_halo = 8
