@@ -13,7 +13,7 @@ import ./wavefront { Wavefront }
 // The sizes at which each way of running starts to pay. Tests lower them, to try it on small nests.
 internal data Thresholds {
   // Looking for clashes takes as long as this many iterations, for each store and each loop.
-  iterations: Int = 128,
+  iterations: Int = 400,
   lanes: Int = 8,
   // The processor only streams from memory at full speed in runs of about this many cells.
   run: Int = 1024,
@@ -54,6 +54,14 @@ internal fn choose_route(program: Program, thresholds: Thresholds) -> Route? {
   levels = program.levels.filter(level => clashes.trips[level.counter] > 1)
   var route = choose_lanes(clashes, levels, thresholds)
     else (try choose_wavefront(clashes, levels, thresholds))
+
+  // Even where it needs no lag, a wavefront's staging beats gathering every operand.
+  innermost = levels[levels.size - 1].counter
+  if route.wavefront is none
+      and lane_cost(clashes, route.lanes) > 3 * lane_cost(clashes, innermost) {
+    if choose_wavefront(clashes, levels, thresholds) is some(staged) { route = staged }
+  }
+
   route.add_bands(thresholds)
   if route.bands is none { route.add_wavefront_bands(thresholds) }
   route
