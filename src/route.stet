@@ -23,11 +23,11 @@ internal data Thresholds {
   stretch: Int = 256,
 }
 
-// Each piece of the outer levels is cut into any bands, and each of those by the inner levels. The
+// Each trip of the outer loops is cut into any bands, and each of those by the inner levels. The
 // loop over `lanes` is inside them all, with a trip in each lane. In a wavefront, so is a second.
 internal data Route {
   clashes: Clashes,
-  outer: List<Level> = [],
+  outer: List<Size> = [],
   bands: Bands? = none,
   inner: List<Level>,
   lanes: Size,
@@ -174,7 +174,7 @@ fn Route.add_bands(edit self, thresholds: Thresholds) {
       if not @clashes.is_free(counter, fixed) { continue }
 
       @bands = bands
-      @outer = @inner[..fixed.size]
+      @outer = fixed
       @inner.remove_range(0, fixed.size)
       return
     }
@@ -197,7 +197,7 @@ fn Route.add_wavefront_bands(edit self, thresholds: Thresholds) {
   if columns < stretch + bands.gap * lane_count * wavefront.lag { return }
 
   (@bands, @stretch) = (bands, stretch)
-  @outer = @inner.take()
+  @outer = plain_loops(@inner.take())
 }
 
 fn Route.band_size(self, counter: Size, fixed: [Size], thresholds: Thresholds) -> Int {

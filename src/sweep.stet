@@ -9,14 +9,15 @@ import ./route { Route }
 import ./schedule { each_piece, whole_box }
 
 internal fn sweep(program: Program, route: Route, edit grids: [List<F64>]) {
-  var body = Body(program, route), whole = whole_box(program.trips())
-  _ = each_piece(route.outer, edit whole, box => {
-    bands = route.bands else {
-      var a = List<F64>(), b = List<F64>(), c = List<F64>(), d = List<F64>()
-      run_box(edit body, route, box, none, edit grids, [], edit a, edit b, edit c, edit d)
-      return
-    }
+  var body = Body(program, route)
+  bands = route.bands else {
+    var a = List<F64>(), b = List<F64>(), c = List<F64>(), d = List<F64>()
+    box = whole_box(program.trips())
+    run_box(edit body, route, box, none, edit grids, [], edit a, edit b, edit c, edit d)
+    return
+  }
 
+  each_trip(route.outer, program.trips(), box => {
     if route.wavefront is some(wavefront) and route.stretch is some(stretch) {
       columns = box[wavefront.columns].width()
       wavefront.each_round(bands.count(box), bands.gap, columns, stretch, round => {
@@ -26,6 +27,23 @@ internal fn sweep(program: Program, route: Route, edit grids: [List<F64>]) {
       bands.each_round(box, round => run_round(body, route, bands, box, round, edit grids))
     }
   })
+}
+
+// Visits the box of iterations for each trip of some plain loops. `each_piece` would do the same,
+// but it claims to terminate, which can't be proved around a parallel loop that has guards.
+fn each_trip(loops: [Size], trips: [Size], visit: fn([Span])) {
+  var box = whole_box(trips), total = 1
+  for counter in loops { total *= trips[counter] }
+  for number in 0..total {
+    var rest = number
+    for counter in reverse loops {
+      count = rest % trips[counter]
+      box[counter] = Span { low: count, high: count }
+      rest /= trips[counter]
+    }
+
+    visit(box)
+  }
 }
 
 fn run_round(
