@@ -6,8 +6,8 @@ import ./lanes { Home, Patch, Step, cells_per_line, lane_count, run_patch }
 import ./linear { Span }
 import ./program { Program }
 import ./route { Route }
-import ./stage { Move, Stage, max_halo, pitch, stage_turns }
-import ./transpose { Rows, side, transpose }
+import ./stage { Stage, max_halo, pitch, stage_turns }
+import ./transpose { side }
 
 // A turn takes about as long as a read from memory does, but the processor queues its prefetches.
 const turns_ahead = 4
@@ -75,6 +75,8 @@ internal fn Body.move_to(edit self, counts: [Int]) {
   for (step, address) in @addresses { @steps[step].at = address.cell.at(counts) }
 }
 
+// Runs a patch, on the stage as far as it can. A core has either its own grids, or shared ones and
+// the four windows.
 internal fn Body.run(
   edit self,
   patch: Patch,
@@ -87,11 +89,11 @@ internal fn Body.run(
 ) {
   // A block's corners may be cells that no step uses. If the first lane is running, and is further
   // ahead of the last than a halo is wide, they at least lie between cells that are used.
-  lanes = patch.lanes.width()
-  can_stage = not @stage.loads.is_empty() and patch.lanes.low == 0 and lanes > max_halo
+  can_stage = not @stage.loads.is_empty() and patch.lanes.low == 0 and patch.lanes.high >= max_halo
   var turns = patch.turns
   while can_stage and turns.width() >= side {
-    count = min(turns.width(), stage_turns)
+    last = min(turns.low + stage_turns - 1, turns.high)
+    part = Patch { ..patch, turns: Span { low: turns.low, high: last } }
     for move in @stage.loads {
       step = @steps[move.step]
       cells: [F64] = match step.home {
@@ -104,19 +106,10 @@ internal fn Body.run(
         :scratch | :stage => panic("only grids are staged")
       }
 
-      (rows, columns) = (lanes + move.more_lanes, count + move.more_turns)
-      transpose(
-        cells,
-        move.in_grid(step, turns.low),
-        edit @scratch,
-        move.in_scratch(),
-        rows,
-        columns,
-      )
+      move.load(step, part, cells, edit @scratch)
     }
 
     @restage(turns.low)
-    part = Patch { ..patch, turns: Span { low: turns.low, high: turns.low + count - 1 } }
     run_patch(@staged_steps, part, edit @scratch, edit own, shared, edit a, edit b, edit c, edit d)
     for move in @stage.saves {
       step = @steps[move.step]
@@ -129,17 +122,10 @@ internal fn Body.run(
         :scratch | :stage | :shared(_) => panic("only grids that are written are saved")
       }
 
-      transpose(
-        @scratch,
-        move.in_scratch(),
-        edit cells,
-        move.in_grid(step, turns.low),
-        count,
-        lanes,
-      )
+      move.save(step, part, @scratch, edit cells)
     }
 
-    turns.low += count
+    turns.low = last + 1
   }
 
   if turns.width() > 0 {

@@ -8,8 +8,8 @@ import ./program { Program }
 import ./route { Thresholds, choose_route }
 import ./sweep { sweep }
 
-// Bank 0 holds the running program's constants and registers, and bank i + 1 the cells of grid i.
-// So every operand is fetched in the same way, and the hot loop needn't ask what kind it is.
+// Bank i + 1 holds the cells of grid i. While iterations run singly, bank 0 holds the constants and
+// registers, so that every operand is fetched in the same way.
 pub type Machine { grids: List<Grid>, banks: List<List<F64>> }
 
 // An instruction that's tied to a machine. In trip k of a row, its operand is the cell

@@ -19,7 +19,7 @@ internal data Thresholds {
   run: Int = 1024,
   // The fewest iterations that are worth handing to a core.
   band: Int = 32_768,
-  // The fewest turns of a wavefront that are.
+  // The fewest turns of a wavefront that are worth handing to a core.
   stretch: Int = 256,
 }
 

@@ -2,10 +2,10 @@
 // It's several times faster to copy a block of the grid to the scratch, transposed so that a turn's
 // lanes lie side by side, run some turns there, and copy back what they wrote.
 
-import ./lanes { Step, lane_count }
+import ./lanes { Patch, Step, lane_count }
 import ./linear { Span, nearest_quotient }
 import ./program { Program }
-import ./transpose { Rows }
+import ./transpose { Rows, transpose }
 
 // The most turns that are run on one copy. The block, the lines that it came from and the next ones
 // all have to fit the first-level cache.
@@ -39,7 +39,16 @@ internal fn Move.in_grid(self, step: Step, turn: Int) -> Rows {
   Rows { at: step.at + turn + @shift, pitch: step.across }
 }
 
-internal fn Move.in_scratch(self) -> Rows { Rows { at: @place, pitch } }
+internal fn Move.load(self, step: Step, patch: Patch, cells: [F64], edit scratch: [F64]) {
+  (source, target) = (@in_grid(step, patch.turns.low), Rows { at: @place, pitch })
+  (rows, columns) = (patch.lanes.width() + @more_lanes, patch.turns.width() + @more_turns)
+  transpose(cells, source, edit scratch, target, rows, columns)
+}
+
+internal fn Move.save(self, step: Step, patch: Patch, scratch: [F64], edit cells: [F64]) {
+  (source, target) = (Rows { at: @place, pitch }, @in_grid(step, patch.turns.low))
+  transpose(scratch, source, edit cells, target, patch.turns.width(), patch.lanes.width())
+}
 
 // A step, and how many lanes and turns its operand is from the first of its block's.
 type Member { step: Size, lane: Int, turn: Int }
