@@ -48,6 +48,8 @@ fn run_plainly(program: Program, edit grids: Map<Text, List<F64>>) {
 const eager = Thresholds { iterations: 0, lanes: 2, run: 70, band: 1, stretch: 20 }
 
 // `bits` is the same for every NaN, whose sign is up to the processor.
+fn bits_of(cells: [F64]) -> List<u64> { cells.map(cell => cell.bits()) }
+
 fn gives_plain_bits(program: Program, thresholds: Thresholds = eager) -> Bool {
   var machine = Machine(program.grids), plain = Map<Text, List<F64>>(), rng = random.new(1)
   for grid in program.grids {
@@ -57,9 +59,7 @@ fn gives_plain_bits(program: Program, thresholds: Thresholds = eager) -> Bool {
 
   machine.run_program(bytecode.decode(bytecode.encode(program)), thresholds)
   run_plainly(program, edit plain)
-  program.grids.all(grid => {
-    machine.cells(grid).map(cell => cell.bits()) == plain[grid.name].map(cell => cell.bits())
-  })
+  program.grids.all(grid => bits_of(machine.cells(grid)) == bits_of(plain[grid.name]))
 }
 
 fn route_of(take program: Program) -> Route? {
@@ -309,6 +309,26 @@ test "trips share a vector unless one needs what another of them writes" {
   (from, to) = (each(0, 1), each(0, 1, 2, 63, 64, 65))
   expect gives_plain_bits(shifted_copy(from, to))
   expect (route_of(shifted_copy(from, to)) is none) == (0 < to - from < 64)
+}
+
+test "every lane treats zeros, infinities and NaNs as one iteration would" {
+  odd = [0.0, -0.0, 1.0, -2.0, 5e-324, F64.max_value(), F64.infinity(), -F64.infinity(), F64.nan()]
+  var program = shifted_copy(0, 200)
+  program.counters[0].trips = odd.size * odd.size
+  program.body[1] = Instruction { ..shifted_copy(100, 0).body[0], operation: each(Operation.all) }
+
+  var cells = List.filled(300, 0.0)
+  for i in 0..odd.size * odd.size {
+    (cells[i], cells[100 + i]) = (odd[i / odd.size], odd[i % odd.size])
+  }
+
+  var machine = Machine(program.grids), plain = Map<Text, List<F64>>()
+  plain["line"] = cells
+  machine.cells(program.grids[0]).copy_from(cells)
+  machine.run_program(program, eager)
+  run_plainly(program, edit plain)
+  expect route_of(program) is not none
+  expect bits_of(machine.cells(program.grids[0])) == bits_of(plain["line"])
 }
 
 test "a register that's read before it's written keeps its value from one iteration to the next" {

@@ -1,4 +1,4 @@
-import loopnest { Grid, Machine, Nest, Value, as_written, each_touch }
+import loopnest { Cache, Grid, Machine, Nest, Plan, Value, as_written, each_touch }
 import ./model { random_sketch }
 
 // sums[x] = sums[x - 1] + rain[x]
@@ -45,6 +45,21 @@ test "the smaller or larger of a NaN and a number is a NaN" {
 test "the machine gives the plain model's bits" (seed: u64) {
   sketch = random_sketch(seed, 4, 4)
   expect sketch.run_on_machine(as_written(sketch.build())) == sketch.run_plainly()
+}
+
+test "nests that are long enough for vectors give the plain model's bits" {
+  set_time_limit(120s)
+  var compared = 0
+  for seed in 0..300 {
+    sketch = random_sketch(u64(seed), 2, 100)
+    if sketch.shapes.any(shape => shape.size > 2) { continue }
+
+    expect sketch.run_on_machine(Plan(sketch.build(), Cache(4096)).bytecode())
+      == sketch.run_plainly()
+    compared += 1
+  }
+
+  expect compared >= 50
 }
 
 test "bytecode's reads and writes can be followed without running it" {
