@@ -287,6 +287,39 @@ test "many sweeps in place run as wavefronts, and give the plain bits" {
   expect lags.has(1) and lags.has(2) and lags.has(3) and on_cores >= 3
 }
 
+// sea[y][x] = (sea[y][x - 1] + sea[y - 1][x] + sea[y - up][x + right]) * 0.3
+fn far_reaching_sweep(trips: [Size; 2], up: Int, right: Int) -> Program {
+  steps: List<Int> = [trips[1] + 20, 1]
+  var body = [-1, -steps[0], right - up * steps[0], 0].map(start => {
+    Instruction {
+      operation: :add,
+      operand: :cell(Address { grid: 0, cell: Linear { start, steps } }),
+    }
+  })
+
+  body[3].operation = :store
+  body.insert(3, Instruction { operation: :multiply, operand: :constant(0.3) })
+  Program {
+    grids: [fitted_grid(0, trips, edit body)],
+    counters: trips.map(count => Counter { name: "c", trips: count }),
+    levels: untiled([0, 1]),
+    body,
+  }
+}
+
+test "a sweep may reach further than a block's halo, or than a band" {
+  set_time_limit(120s)
+  (up, right) = (each(-9, 1, 3, 8, 9, 63, 64, 70), each(-12, 0, 7))
+  expect gives_plain_bits(far_reaching_sweep([135, 170], up, right))
+}
+
+test "a wavefront keeps tiles that change its results" {
+  var program = far_reaching_sweep([135, 300], 1, 1)
+  program.levels.insert(0, Level { counter: 1, step: 100 })
+  expect route_of(program)?.wavefront is not none
+  expect gives_plain_bits(program)
+}
+
 // line[x + to] = line[x + from] / 2, in which each trip has an idle loop with a huge factor.
 fn shifted_copy(from: Int, to: Int) -> Program {
   at: List<Operand<Address>> = [from, to].map(start => {
