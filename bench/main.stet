@@ -16,6 +16,17 @@ fn stencil(rows: Int, columns: Int) -> Case {
   Case { title: "stencil {rows} x {columns}", nest, inputs: [sea], output: next }
 }
 
+fn smoothing(size: Int) -> Case {
+  sea = Grid("sea", [size, size])
+  var nest = Nest()
+  x = nest.add_loop("x", 1, size - 1)
+  y = nest.add_loop("y", 1, size - 1)
+  var sum = sea.at([y, x.shift(-1)]).plus(sea.at([y, x.shift(1)]))
+  sum = sum.plus(sea.at([y.shift(-1), x])).plus(sea.at([y.shift(1), x]))
+  nest.assign(sea, [y, x], sum.times(Value.constant(0.25)))
+  Case { title: "stencil in place {size} x {size}", nest, inputs: [], output: sea }
+}
+
 fn transpose(size: Int) -> Case {
   (sea, turned) = (Grid("sea", [size, size]), Grid("turned", [size, size]))
   var nest = Nest()
@@ -72,6 +83,7 @@ fn main() -> u8 {
     stencil(8000, 8000),
     stencil(8192, 8192),
     stencil(1000, 1000),
+    smoothing(8000),
     layers(400),
     transpose(8000),
     product(1000),

@@ -314,7 +314,7 @@ test "a sweep may reach further than a block's halo, or than a band" {
 }
 
 test "a wavefront keeps tiles that change its results" {
-  var program = far_reaching_sweep([135, 300], 1, 1)
+  var program = far_reaching_sweep([135, 400], 1, 1)
   program.levels.insert(0, Level { counter: 1, step: 100 })
   expect route_of(program)?.wavefront is not none
   expect gives_plain_bits(program)
