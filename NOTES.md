@@ -4,6 +4,7 @@
 - **Which nests?** The spec doesn't say. I took perfect nests with fixed bounds: every statement is in the innermost loop, and no bound depends on a counter. A time step with several sweeps is several nests. Triangular bounds can't be written.
 - **What is the stride score?** The spec doesn't define it, so README.md does.
 - **Must every nest be tiled?** I took it that tiles are a means to fewer cache misses. A nest is left uncut when no legal tiling is expected to save any.
+- **Must the machine keep the bytecode's order?** I took it that only the cells matter. It reorders iterations that don't conflict, and may lengthen or drop tiles, so rule 5 is about the plan and its bytecode. `each_touch` shows the bytecode's own order.
 
 ## Rules that must always hold
 1. Every iteration that I wrote runs exactly once, even where a tile is cut short by the edge of the grid.

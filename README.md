@@ -77,25 +77,46 @@ It begins with `LOOP` and the byte 1, and has these instructions in this order. 
 
 An operand is the byte 0 and a cell (a grid, a signed start, and a signed factor for each counter), or 1 and a constant (a little-endian float), or 2 and a register's number. The accumulator is 0 at the start of each iteration, and the registers at the start of a run.
 
+## The machine
+The machine leaves the cells as they'd be if it had run the bytecode's iterations one at a time, in order. To get there sooner, it tests the bytecode's own addresses for iterations that touch one cell, and changes the order of the others.
+- **Vectors.** It runs each instruction for 64 trips of a loop at once. If several loops allow that, it takes the one that's cheapest to read, and lengthens that loop's tiles to at least 1024 trips.
+- **Wavefronts.** If each cell needs its neighbors' new values, it runs 64 rows at once, each a little behind the one above.
+- **Cores.** It cuts a large nest into bands for all the cores, if the nest writes at most four grids and each band has its own part of them. `STET_CORES` limits the cores, and the results are the same on any number.
+
+A small nest runs one iteration at a time, at about 2 ns an instruction. So does one in which none of that is safe, such as a sum into a single cell.
+
 ## Speed
-These are from bench/main.stet, on one core of a server. The machine is an interpreter that takes about a nanosecond for each instruction, which limits what better use of the cache can gain. Each plan took under 0.1 ms, and a nest of 8 loops with 40,319 rejected orders took 150 ms.
+These are from a shared server with four cores, where times vary by a third from run to run. bench/waves.stet is a wave model, which takes about 0.5 s in all, or 1.2 s on one core. Its peak memory is that of its grids.
+
+| Nest | Each run |
+|-|-:|
+| Two flows, 2160 × 4320 | 8 ms |
+| The surface and its highest wave, 2160 × 4320 | 7 ms |
+| Smoothing in place, 2160 × 4320 | 8 ms |
+| Seven-point stencil, 60 × 700 × 900 | 26 ms |
+| Sums of 3 × 3 blocks, 3000 × 6000 | 8 ms |
+| Transpose, 5000 × 5000 | 18 ms |
+
+bench/main.stet compares nests with and without the pass. Where a loop's trips are independent, the machine's choice of a loop for its vectors does what a swap would, so on this machine the pass gains most where they aren't. Each plan took about 0.1 ms, and a nest of 8 loops with 40,319 rejected orders took 300 ms. bench/odd.stet times tiny and awkward nests.
 
 | Nest | As written | As planned |
 |-|-:|-:|
-| Stencil, 8000 × 8000 | 1270 ms | 460 ms |
-| Stencil, 400 × 400 × 400 | 1450 ms | 440 ms |
-| Matrix product, 1000 × 1000 | 5660 ms | 4610 ms |
-| Transpose, 8000 × 8000 | 230 ms | 220 ms |
+| Stencil in place, 8000 × 8000 | 570 ms | 50 ms |
+| Stencil, 8000 × 8000 | 30 ms | 27 ms |
+| Stencil, 400 × 400 × 400 | 28 ms | 27 ms |
+| Matrix product, 1000 × 1000 | 300 ms | 290 ms |
+| Transpose, 8000 × 8000 | 60 ms | 60 ms |
 
 ## What's proved
 These hold for every nest and every call that returns.
 - If two iterations reach one cell through the nest's recorded accesses, and either writes it, a dependence is found for them, and the plan's loops and tiles never put the later one ahead.
-- The walk through the loops and tiles puts every iteration in exactly one run of the innermost loop, ragged edges included, and never starts the later iteration's run before the earlier one's.
+- The walk through the loops and tiles puts every iteration in exactly one run of the innermost loop, ragged edges included, and never starts the later iteration's run before the earlier one's. That's the walk that `each_touch` takes, and the machine when it runs one iteration at a time. Its faster ways are only tested.
 - Every order that scores better than the chosen one fails the legality test. It's kept as rejected, along with a dependence on which it fails.
 
 ## What's only tested
 Random nests are compared with a plain model that runs the loops as written, lists every conflict and tries every order.
 - The steps around the proofs: recording your statements' accesses, building the loops from the chosen order and tile, writing and reading bytecode, and running the innermost loop and its body. End to end, every iteration runs once and the cells get the model's bits.
+- The machine's vectors, wavefronts and bands, and its test of when they're safe. On random bytecode, the cells get the bits that a plain interpreter gives them. Two scripts check large grids on real cores.
 - That the score is the one described above, and that safe orders pass the legality test. In small nests they all do. In large ones with tangled subscripts, about 3% of the dependences are assumed.
 - That the examples in an explanation are real, that a tile fits the cache, and that plans miss a simulated cache less often.
 
