@@ -3,11 +3,11 @@
 import cursor { Cursor }
 import leb128
 import ./grid { Grid, size_of_product }
-import ./instruction { Address, Instruction, Operand, Operation }
+import ./instruction { Address, Instruction, Operand, Operation, stays_inside }
 import ./linear { Linear }
 import ./problem { Problem }
 import ./program { Counter, Program }
-import ./schedule { Level }
+import ./schedule { Level, is_complete, is_nested, pins }
 
 const header = "LOOP\u{1}"
 
@@ -77,6 +77,9 @@ fn put_operand(edit out: List<u8>, operand: Operand<Address>) {
 
 // Checks all that the machine relies on, so a program that's accepted can't stop partway.
 internal fn decode(code: [u8]) -> Program fails Problem {
+  claim terminates
+  claim if succeeds { result.is_valid() }
+
   var input = cursor.new(code)
   read_program(edit input) catch e {
     reason = match e {
@@ -101,11 +104,20 @@ fn check(condition: Bool, reason: Str) {
 }
 
 fn read_program(edit input: Cursor) -> Program {
+  claim if succeeds { result.is_valid() }
+
   check(input.bytes(header.size) == header.bytes, "it doesn't begin with LOOP and version 1")
 
   var program = Program { grids: [], counters: [], levels: [], body: [] }
-  while eat(edit input, grid_opcode) { program.grids.push(read_grid(edit input)) }
+  while eat(edit input, grid_opcode) {
+    decreases input.remaining()
+
+    program.grids.push(read_grid(edit input))
+  }
+
   while eat(edit input, counter_opcode) {
+    decreases input.remaining()
+
     name = read_name(edit input)
     program.counters.push(Counter { name, trips: input.varint_size() })
   }
@@ -113,6 +125,9 @@ fn read_program(edit input: Cursor) -> Program {
   check(size_of_product(program.trips()) is not none, "it has more than 2^56 iterations")
   program.levels = read_levels(edit input, program.counters.size)
   while not eat(edit input, end_opcode) {
+    invariant program.is_valid()
+    decreases input.remaining()
+
     instruction = read_instruction(edit input, program)
     program.body.push(instruction)
   }
@@ -138,8 +153,13 @@ fn read_grid(edit input: Cursor) -> Grid {
 }
 
 fn read_levels(edit input: Cursor, counters: Size) -> List<Level> {
+  claim if succeeds { is_complete(result, counters) }
+
   var levels = List<Level>(), is_single = List.filled(counters, false)
   while eat(edit input, loop_opcode) {
+    invariant is_nested(levels, counters) and is_single.size == counters
+    invariant every counter in 0..counters { is_single[counter] == pins(levels, counter) }
+
     counter = input.varint_size()
     step = input.varint_size()
     check(counter < counters, "a loop's counter isn't declared")
@@ -155,6 +175,11 @@ fn read_levels(edit input: Cursor, counters: Size) -> List<Level> {
 }
 
 fn read_instruction(edit input: Cursor, program: Program) -> Instruction<Address> {
+  claim input.remaining() < old input.remaining() or fails
+  claim if succeeds and result.operand is :cell(address) {
+    address.is_inside(program.trips(), program.sizes())
+  }
+
   opcode = input.u8()
   operation = Operation.all.first_where(each => each.opcode == opcode)
     else fail Flaw { reason: "an opcode is unknown or out of place" }
@@ -174,6 +199,8 @@ fn read_instruction(edit input: Cursor, program: Program) -> Instruction<Address
 }
 
 fn read_address(edit input: Cursor, program: Program) -> Address {
+  claim if succeeds { result.is_inside(program.trips(), program.sizes()) }
+
   grid = input.varint_size()
   check(grid < program.grids.size, "an address's grid isn't declared")
 

@@ -1,7 +1,7 @@
 // The instructions that make up the body of a loop. The machine has one accumulator, and each
 // instruction combines it with one operand.
 
-import ./linear { Linear }
+import ./linear { Linear, Point, is_iteration, value_at }
 
 // A load sets the accumulator from the operand alone, and `store` copies it to the operand. The
 // rest have the accumulator on their left and the operand on their right.
@@ -26,3 +26,16 @@ internal data Instruction<Cell: Owned> { operation: Operation, operand: Operand<
 
 // A grid's number, and a position among its cells.
 internal data Address { grid: Size, cell: Linear }
+
+// In every iteration, the address is a cell of its grid. `sizes` has each grid's number of cells.
+internal spec fn Address.is_inside(self, trips: [Size], sizes: [Size]) -> Bool {
+  @grid < sizes.size and @cell.steps.size == trips.size and every point: Point {
+    if is_iteration(point.at, trips) { 0 <= value_at(@cell, point.at) < sizes[@grid] }
+  }
+}
+
+internal spec fn stays_inside(body: [Instruction<Address>], trips: [Size], sizes: [Size]) -> Bool {
+  every instruction in body {
+    if instruction.operand is :cell(address) { address.is_inside(trips, sizes) }
+  }
+}

@@ -26,8 +26,15 @@ internal fn nearest_quotient(a: Int, b: Int) -> Int {
 }
 
 internal fn Linear.at(self, counts: [Int]) -> Int {
+  claim result == value_at(self, counts)
+
   var total = @start
-  for i, step in @steps { total += step * counts[i] }
+  for i, step in @steps {
+    invariant i <= counts.size and total == @start + dot(@steps, counts, i)
+
+    total += step * counts[i]
+  }
+
   total
 }
 
@@ -46,9 +53,18 @@ internal fn Linear.over(self, box: [Span]) -> Span {
 // either would overflow.
 internal fn Linear.reach(self, trips: [Size]) -> Span? {
   require trips.size == @steps.size, not trips.has(0)
+  claim if result is some(span) {
+    every point: Point {
+      if is_iteration(point.at, trips) { span.has(value_at(self, point.at)) }
+    }
+  }
 
   var low = @start, high = @start
   for i, step in @steps {
+    invariant every point: Point {
+      if is_iteration(point.at, trips) { low <= @start + dot(@steps, point.at, i) <= high }
+    }
+
     travel = try step.checked_mul(trips[i] - 1)
     low = try low.checked_add(min(travel, 0))
     high = try high.checked_add(max(travel, 0))
@@ -60,8 +76,14 @@ internal fn Linear.reach(self, trips: [Size]) -> Span? {
 // Any list of whole numbers, for claims about every iteration or every solution.
 internal spec data Point { at: List<Int> }
 
+internal spec fn Span.has(self, number: Int) -> Bool { @low <= number <= @high }
+
 internal spec fn is_inside(point: [Int], box: [Span]) -> Bool {
   point.size == box.size and every i in 0..box.size { box[i].low <= point[i] <= box[i].high }
+}
+
+internal spec fn is_iteration(counts: [Int], trips: [Size]) -> Bool {
+  counts.size == trips.size and every i in 0..trips.size { 0 <= counts[i] < trips[i] }
 }
 
 // The sum of the first n products.

@@ -3,7 +3,7 @@
 
 import ./grid { Grid, size_of_product }
 import ./instruction { Address, Instruction, Operand }
-import ./linear { Linear, value_at }
+import ./linear { Linear, is_iteration, value_at }
 import ./problem { Problem }
 import ./sum { Sum, multiply_add }
 import ./value { Reference, Value }
@@ -23,10 +23,6 @@ internal data Access { grid: Size, subscripts: List<Linear>, is_write: Bool, tex
 
 // Two iterations, each given as the number of trips that every loop has made before it.
 internal spec data Pair { earlier: List<Int>, later: List<Int> }
-
-internal spec fn is_iteration(counts: [Int], trips: [Size]) -> Bool {
-  counts.size == trips.size and every i in 0..trips.size { 0 <= counts[i] < trips[i] }
-}
 
 // Both iterations exist, and the loops as written reach the earlier one first.
 internal spec fn is_in_order(pair: Pair, trips: [Size]) -> Bool {

@@ -1,16 +1,15 @@
 // A nest with its schedule, as the machine runs it. Bytecode is this in bytes.
 
 import ./grid { Grid }
-import ./instruction { Address, Instruction, Operand }
-import ./linear { Point }
-import ./nest { Nest, Pair, is_iteration }
+import ./instruction { Address, Instruction, Operand, stays_inside }
+import ./linear { Point, is_iteration }
+import ./nest { Nest, Pair }
 import ./schedule {
-  Level, Visits, each_piece, is_reversed, stays_ahead, stays_ahead_in_outer_levels, times_visited,
-  whole_box,
+  Level, Visits, each_piece, is_complete, is_reversed, stays_ahead, stays_ahead_in_outer_levels,
+  times_visited, whole_box,
 }
 import ./sum { Sum, Term }
 
-// Each counter's last level has a step of 1, so the body always sees a single iteration.
 internal data Program {
   grids: List<Grid>,
   counters: List<Counter>,
@@ -27,6 +26,13 @@ internal fn Program.new(nest: Nest, take levels: List<Level>) -> Program {
 }
 
 internal fn Program.trips(self) -> List<Size> { @counters.map(counter => counter.trips) }
+
+internal spec fn Program.sizes(self) -> [Size] { @grids.map(grid => grid.size) }
+
+// The body sees one iteration at a time, and never reaches outside a grid.
+internal spec fn Program.is_valid(self) -> Bool {
+  is_complete(@levels, @counters.size) and stays_inside(@body, @trips(), @sizes())
+}
 
 // Visits each run of the innermost loop, in order, with the counts at its start and its length.
 internal fn Program.each_row(self, visit: fn([Int], Int)) -> ProofOnly<Visits> {

@@ -11,6 +11,24 @@ import ./nest { Pair }
 
 internal data Level { counter: Size, step: Int } where step >= 1
 
+// One of the levels steps the counter by 1, so that it has a single value in each of their pieces.
+internal spec fn pins(levels: [Level], counter: Int) -> Bool {
+  any level in levels { level.counter == counter and level.step == 1 }
+}
+
+// The levels only cut loops that exist, and never one that's already pinned.
+internal spec fn is_nested(levels: [Level], loops: Int) -> Bool {
+  every j, inner in levels {
+    inner.counter < loops
+      and every i in 0..j { levels[i].counter != inner.counter or levels[i].step > 1 }
+  }
+}
+
+// Each counter's last level has a step of 1, so each piece is a single iteration.
+internal spec fn is_complete(levels: [Level], loops: Int) -> Bool {
+  is_nested(levels, loops) and every counter in 0..loops { pins(levels, counter) }
+}
+
 // Returns the schedule that runs the loops in the given order, with no tiles.
 internal fn untiled(order: [Size]) -> List<Level> {
   claim result.size == order.size
