@@ -2,15 +2,27 @@
 
 import random { Rng }
 import ./instruction { Address, Instruction, Operand }
-import ./linear { Linear }
+import ./linear { Linear, Span }
 import ./program { Counter }
 import ./route { Route }
-import ./schedule { Level, each_piece, untiled, whole_box }
+import ./schedule { Level, untiled, whole_box }
+
+// Cuts a box as README.md says that bytecode does, without the machine's own walk.
+fn each_piece(levels: [Level], edit box: [Span], visit: fn([Span])) {
+  [level, ..] = levels else return visit(box)
+  whole = box[level.counter]
+  for low in whole.low..=whole.high by level.step {
+    box[level.counter] = Span { low, high: min(low + level.step - 1, whole.high) }
+    each_piece(levels[1..], edit box, visit)
+  }
+
+  box[level.counter] = whole
+}
 
 // Runs one iteration at a time, and knows grids by name.
 fn run_plainly(program: Program, edit grids: Map<Text, List<F64>>) {
   var box = whole_box(program.trips()), registers = Map<Size, F64>()
-  _ = each_piece(program.levels, edit box, point => {
+  each_piece(program.levels, edit box, point => {
     counts = point.map(span => span.low)
     var total = 0.0
     for instruction in program.body {

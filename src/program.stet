@@ -5,10 +5,11 @@ import ./instruction { Address, Instruction, Operand, stays_inside }
 import ./linear { Point, is_iteration }
 import ./nest { Nest, Pair }
 import ./schedule {
-  Level, Visits, each_piece, is_complete, is_reversed, stays_ahead, stays_ahead_in_outer_levels,
-  times_visited, whole_box,
+  Level, Visits, corner_of, standing, staying_ahead_is_not_behind, is_complete, is_reversed,
+  stays_ahead, stays_ahead_in_outer_levels, times_visited, whole_box,
 }
 import ./sum { Sum, Term }
+import ./walk { Walk }
 
 internal data Program {
   grids: List<Grid>,
@@ -36,6 +37,8 @@ internal spec fn Program.is_valid(self) -> Bool {
 
 // Visits each run of the innermost loop, in order, with the counts at its start and its length.
 internal fn Program.each_row(self, visit: fn([Int], Int)) -> ProofOnly<Visits> {
+  claim terminates
+
   // Each iteration is in exactly one row, and rows keep any order that the levels keep.
   claim every point: Point {
     times_visited(point.at, result.pieces) == if is_iteration(point.at, @trips()) { 1 } else { 0 }
@@ -45,24 +48,33 @@ internal fn Program.each_row(self, visit: fn([Int], Int)) -> ProofOnly<Visits> {
     if stays_ahead(pair, @levels) { not is_reversed(pair, result.pieces) }
   }
 
-  // The outer loops may be very long, so an empty nest is caught here.
-  if @trips().has(0) { return proof_only(Visits { pieces: [] }) }
-
   outer_levels = @levels.first_items(max(@levels.size - 1, 0))
+  box = whole_box(@trips())
   prove every pair: Pair {
-    if stays_ahead(pair, @levels) { stays_ahead(pair, outer_levels) }
+    if stays_ahead(pair, @levels) { standing(pair, outer_levels, corner_of(box)) is not :behind }
   } by {
     stays_ahead_in_outer_levels(pair, @levels, outer_levels.size)
+    staying_ahead_is_not_behind(pair, outer_levels, corner_of(box))
   }
 
-  var box = whole_box(@trips()), counts = List.filled(box.size, 0)
-  each_piece(outer_levels, edit box, row => {
+  var walk = Walk(outer_levels, box), counts = List.filled(box.size, 0)
+  while walk.next() {
+    invariant walk.course.levels == outer_levels and walk.course.box == box
+    invariant every pair: Pair {
+      if stays_ahead(pair, @levels) { not is_reversed(pair, walk.course.visited) }
+    }
+
+    decreases walk.course.pieces_left()
+
+    row = walk.piece
     for i, span in row { counts[i] = span.low }
     visit(
       counts,
       if @levels.last() is some(innermost) { row[innermost.counter].width() } else { 1 },
     )
-  })
+  }
+
+  proof_only(Visits { pieces: walk.course.visited })
 }
 
 // Returns how many cells an address moves with each trip of the innermost loop.

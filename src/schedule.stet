@@ -6,7 +6,7 @@
 
 part proofs/schedule
 
-import ./linear { Point, Span, is_inside }
+import ./linear { Span, is_inside }
 import ./nest { Pair }
 
 internal data Level { counter: Size, step: Int } where step >= 1
@@ -50,6 +50,32 @@ internal spec fn stays_ahead(pair: Pair, levels: [Level]) -> Bool {
   earlier <= later and ((earlier < later and level.step == 1) or stays_ahead(pair, levels[1..]))
 }
 
+// Where a pair's earlier iteration comes, beside the later one. They may be in the same piece.
+internal spec type Standing = ahead | together | behind
+
+// The order that the levels give two iterations of a box, whose lowest counts are `corner`.
+internal spec fn standing(pair: Pair, levels: [Level], corner: [Int]) -> Standing {
+  level = levels.first() else return :together
+  earlier = pair.earlier.get(level.counter) else return :together
+  later = pair.later.get(level.counter) else return :together
+  low = corner.get(level.counter) else return :together
+  start = piece_start(earlier, low, level.step)
+  if start == piece_start(later, low, level.step) {
+    standing(pair, levels[1..], corner.with_item_at(level.counter, start))
+  } else if earlier < later {
+    :ahead
+  } else {
+    :behind
+  }
+}
+
+internal spec fn corner_of(box: [Span]) -> [Int] { box.map(span => span.low) }
+
+// Where the piece that has this count begins, if pieces of `step` are cut from `low`.
+internal spec fn piece_start(count: Int, low: Int, step: Int) -> Int {
+  if step <= 1 { count } else { count - (count - low).floor_mod(step) }
+}
+
 // The pieces that have been visited, in order. Only proofs keep this.
 internal spec data Visits { pieces: List<List<Span>> }
 
@@ -63,59 +89,4 @@ internal spec fn is_reversed(pair: Pair, pieces: [List<Span>]) -> Bool {
   before = pieces[..pieces.size - 1]
   is_reversed(pair, before)
     or (is_inside(pair.earlier, last) and times_visited(pair.later, before) > 0)
-}
-
-// Visits the pieces that the levels cut the box into, in order, and leaves the box as it was.
-internal fn each_piece(levels: [Level], edit box: [Span], visit: fn([Span])) -> ProofOnly<Visits> {
-  claim terminates
-  claim box == old box
-
-  // Each iteration is in exactly one piece, and nothing else is in any.
-  claim every point: Point {
-    times_visited(point.at, result.pieces) == if is_inside(point.at, box) { 1 } else { 0 }
-  }
-
-  claim every pair: Pair {
-    if stays_ahead(pair, levels) { not is_reversed(pair, result.pieces) }
-  }
-
-  [level, ..] = levels else {
-    visit(box)
-    return proof_only(Visits { pieces: [box] })
-  }
-
-  whole = box[level.counter]
-  var low = whole.low
-  spec var visits = Visits { pieces: [] }
-  while low <= whole.high {
-    invariant low >= whole.low and box == (old box).with_item_at(level.counter, box[level.counter])
-    invariant every point: Point {
-      times_visited(point.at, visits.pieces)
-        == if is_inside(point.at, old box) and point.at[level.counter] < low { 1 } else { 0 }
-    }
-
-    invariant every pair: Pair {
-      if stays_ahead(pair, levels) { not is_reversed(pair, visits.pieces) }
-    }
-
-    // The last piece is cut short at the edge of the box.
-    high = min(low + level.step - 1, whole.high)
-    box[level.counter] = Span { low, high }
-
-    // allow(deep-input): reading bytecode limits the number of levels.
-    inner = each_piece(levels[1..], edit box, visit)
-
-    prove every pair: Pair {
-      if stays_ahead(pair, levels) { not is_reversed(pair, visits.pieces + inner.pieces) }
-    } by {
-      reversal_needs_both(pair, inner.pieces)
-      reversal_in_join(pair, visits.pieces, inner.pieces)
-    }
-
-    spec visits = Visits { pieces: visits.pieces + inner.pieces }
-    low = high + 1
-  }
-
-  box[level.counter] = whole
-  proof_only(visits)
 }

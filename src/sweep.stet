@@ -6,7 +6,8 @@ import ./lanes { Patch, lane_count }
 import ./linear { Span }
 import ./program { Program }
 import ./route { Route }
-import ./schedule { each_piece, whole_box }
+import ./schedule { untiled, whole_box }
+import ./walk { Walk }
 
 internal fn sweep(program: Program, route: Route, edit grids: [List<F64>]) {
   var body = Body(program, route)
@@ -17,7 +18,10 @@ internal fn sweep(program: Program, route: Route, edit grids: [List<F64>]) {
     return
   }
 
-  each_trip(route.outer, program.trips(), box => {
+  outer = untiled(route.outer)
+  var walk = Walk(outer, whole_box(program.trips()))
+  while walk.next() {
+    box = walk.piece
     if route.wavefront is some(wavefront) and route.stretch is some(stretch) {
       columns = box[wavefront.columns].width()
       wavefront.each_round(bands.count(box), bands.gap, columns, stretch, round => {
@@ -26,23 +30,6 @@ internal fn sweep(program: Program, route: Route, edit grids: [List<F64>]) {
     } else {
       bands.each_round(box, round => run_round(body, route, bands, box, round, edit grids))
     }
-  })
-}
-
-// Visits the box of iterations for each trip of some plain loops. `each_piece` would do the same,
-// but it claims to terminate, which can't be proved around a parallel loop that has guards.
-fn each_trip(loops: [Size], trips: [Size], visit: fn([Span])) {
-  var box = whole_box(trips), total = 1
-  for counter in loops { total *= trips[counter] }
-  for number in 0..total {
-    var rest = number
-    for counter in reverse loops {
-      count = rest % trips[counter]
-      box[counter] = Span { low: count, high: count }
-      rest /= trips[counter]
-    }
-
-    visit(box)
   }
 }
 
@@ -74,8 +61,9 @@ fn run_box(
   edit c: [F64],
   edit d: [F64],
 ) {
-  var piece = copy box, counts = List.filled(box.size, 0)
-  _ = each_piece(route.inner, edit piece, block => {
+  var walk = Walk(route.inner, box), counts = List.filled(box.size, 0)
+  while walk.next() {
+    block = walk.piece
     for i, span in block { counts[i] = span.low }
     rows = block[route.lanes]
     if route.wavefront is some(wavefront) {
@@ -93,7 +81,7 @@ fn run_box(
         body.run(patch, edit own, shared, edit a, edit b, edit c, edit d)
       })
     }
-  })
+  }
 }
 
 // A row fills every lane in each turn, but for what's left over in the last.

@@ -1,6 +1,9 @@
+import ./schedule { untiled, whole_box }
+
 fn corners(levels: [Level], trips: [Size]) -> List<List<Int>> {
-  var box = whole_box(trips), visited = List<List<Int>>()
-  _ = each_piece(levels, edit box, piece => visited.push(piece.map(span => span.low)))
+  var walk = Walk(levels, whole_box(trips)), visited = List<List<Int>>()
+  while walk.next() { visited.push(walk.piece.map(span => span.low)) }
+  expect not walk.next()
   visited
 }
 
