@@ -2,11 +2,11 @@
 
 import ./grid { Grid }
 import ./instruction { Address, Instruction, Operand, stays_inside }
-import ./linear { Point, is_iteration }
+import ./linear { Point, is_inside, is_iteration }
 import ./nest { Nest, Pair }
 import ./schedule {
-  Level, Visits, corner_of, standing, staying_ahead_is_not_behind, is_complete, is_reversed,
-  stays_ahead, stays_ahead_in_outer_levels, times_visited, whole_box,
+  Level, Visits, copy_corner, corner_of, origin, standing, staying_ahead_is_not_behind, is_complete,
+  is_reversed, stays_ahead, stays_ahead_in_outer_levels, times_visited, whole_box,
 }
 import ./sum { Sum, Term }
 import ./walk { Walk }
@@ -35,6 +35,59 @@ internal spec fn Program.is_valid(self) -> Bool {
   is_complete(@levels, @counters.size) and stays_inside(@body, @trips(), @sizes())
 }
 
+// Both iterations exist, and the program runs the earlier one first.
+internal spec fn Program.runs_in_order(self, pair: Pair) -> Bool {
+  is_iteration(pair.earlier, @trips())
+    and is_iteration(pair.later, @trips())
+    and standing(pair, @levels, origin(@counters.size)) is :ahead
+}
+
+// The counts of the iterations that have been visited, in order. Only proofs keep this.
+internal spec data Iterations { counts: List<List<Int>> }
+
+// Visits the counts of each iteration, in order.
+internal fn Program.each_iteration(self, visit: fn([Int])) -> ProofOnly<Iterations> {
+  proved require is_complete(@levels, @counters.size)
+  claim terminates
+
+  // Each iteration is visited exactly once, and nothing else is.
+  claim every point: Point {
+    result.counts.count_of(point.at) == if is_iteration(point.at, @trips()) { 1 } else { 0 }
+  }
+
+  claim every j, earlier in result.counts {
+    every later in result.counts[..j] { not @runs_in_order(Pair { earlier, later }) }
+  }
+
+  box = whole_box(@trips())
+  var walk = Walk(@levels, box), counts = List.filled(box.size, 0)
+  spec var visited = Iterations { counts: [] }
+  while walk.next() {
+    invariant walk.course.levels == @levels and walk.course.box == box and counts.size == box.size
+    invariant every point: Point {
+      visited.counts.count_of(point.at) == walk.course.times(point.at)
+    }
+
+    invariant every j, earlier in visited.counts {
+      every later in visited.counts[..j] { not @runs_in_order(Pair { earlier, later }) }
+    }
+
+    decreases walk.course.pieces_left()
+
+    copy_corner(walk.piece, edit counts)
+    prove every point: Point { is_inside(point.at, walk.piece) == (point.at == counts) }
+    prove every later in visited.counts { not @runs_in_order(Pair { earlier: counts, later }) } by {
+      prove visited.counts.count_of(Point { at: later }.at) > 0
+      prove is_inside(Pair { earlier: counts, later }.earlier, walk.piece)
+    }
+
+    visit(counts)
+    spec visited = Iterations { counts: visited.counts + [counts] }
+  }
+
+  proof_only(visited)
+}
+
 // Visits each run of the innermost loop, in order, with the counts at its start and its length.
 internal fn Program.each_row(self, visit: fn([Int], Int)) -> ProofOnly<Visits> {
   claim terminates
@@ -59,7 +112,9 @@ internal fn Program.each_row(self, visit: fn([Int], Int)) -> ProofOnly<Visits> {
 
   var walk = Walk(outer_levels, box), counts = List.filled(box.size, 0)
   while walk.next() {
-    invariant walk.course.levels == outer_levels and walk.course.box == box
+    invariant walk.course.levels == outer_levels
+      and walk.course.box == box
+      and counts.size == box.size
     invariant every pair: Pair {
       if stays_ahead(pair, @levels) { not is_reversed(pair, walk.course.visited) }
     }
@@ -67,7 +122,7 @@ internal fn Program.each_row(self, visit: fn([Int], Int)) -> ProofOnly<Visits> {
     decreases walk.course.pieces_left()
 
     row = walk.piece
-    for i, span in row { counts[i] = span.low }
+    copy_corner(row, edit counts)
     visit(
       counts,
       if @levels.last() is some(innermost) { row[innermost.counter].width() } else { 1 },

@@ -39,7 +39,19 @@ internal fn untiled(order: [Size]) -> List<Level> {
 
 // Returns the box of all the iterations of loops that make the given numbers of trips.
 internal fn whole_box(trips: [Size]) -> List<Span> {
+  claim corner_of(result) == origin(trips.size)
+  claim result.size == trips.size
+    and every i, span in result { span.low == 0 and span.high == trips[i] - 1 }
+
   trips.map(count => Span { low: 0, high: count - 1 })
+}
+
+// Sets the counts to those of a box's first iteration.
+internal fn copy_corner(box: [Span], edit counts: [Int]) {
+  require counts.size == box.size
+  claim counts == corner_of(box)
+
+  for i, span in box { counts[i] = span.low }
 }
 
 // The earlier iteration is never behind the later one at any level, up to one that parts them.
@@ -70,6 +82,8 @@ internal spec fn standing(pair: Pair, levels: [Level], corner: [Int]) -> Standin
 }
 
 internal spec fn corner_of(box: [Span]) -> [Int] { box.map(span => span.low) }
+
+internal spec fn origin(loops: Int) -> [Int] { range_list(0, loops).map(_ => 0) }
 
 // Where the piece that has this count begins, if pieces of `step` are cut from `low`.
 internal spec fn piece_start(count: Int, low: Int, step: Int) -> Int {

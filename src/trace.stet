@@ -9,21 +9,16 @@ pub data Touch { counts: [Int], grid: Str, cell: Int, is_write: Bool }
 
 pub fn each_touch(code: [u8], visit: fn(Touch)) fails Problem {
   program = bytecode.decode(code)
-  _ = program.each_row((start, length) => {
-    var counts = copy start
-    for _ in 0..length {
-      for instruction in program.body {
-        :cell(address) = instruction.operand else continue
-        grid = program.grids[address.grid].name
-        visit(Touch {
-          counts,
-          grid,
-          cell: address.cell.at(counts),
-          is_write: instruction.operation is :store,
-        })
-      }
-
-      if program.levels.last() is some(innermost) { counts[innermost.counter] += 1 }
+  _ = program.each_iteration(counts => {
+    for instruction in program.body {
+      :cell(address) = instruction.operand else continue
+      grid = program.grids[address.grid].name
+      visit(Touch {
+        counts,
+        grid,
+        cell: address.cell.at(counts),
+        is_write: instruction.operation is :store,
+      })
     }
   })
 }
