@@ -73,6 +73,25 @@ internal fn Linear.reach(self, trips: [Size]) -> Span? {
   Span { low, high }
 }
 
+// Sets the step to 0 for each loop that makes only one trip.
+internal fn Linear.drop_idle_steps(edit self, trips: [Size]) {
+  require trips.size == @steps.size
+  claim @steps.size == trips.size
+  claim every point: Point {
+    if is_iteration(point.at, trips) { value_at(self, point.at) == value_at(old self, point.at) }
+  }
+
+  for i, count in trips {
+    if count == 1 { @steps[i] = 0 }
+  }
+
+  prove every point: Point {
+    if is_iteration(point.at, trips) { value_at(self, point.at) == value_at(old self, point.at) }
+  } by {
+    dot_of_equal_terms(@steps, (old self).steps, point.at, trips.size)
+  }
+}
+
 // Any list of whole numbers, for claims about every iteration or every solution.
 internal spec data Point { at: List<Int> }
 
@@ -110,4 +129,12 @@ internal proof fn dot_of_combination(
   claim dot(steps, point, n) == a * dot(first, point, n) + b * dot(second, point, n)
 
   if n > 0 { dot_of_combination(steps, a, first, b, second, point, n - 1) }
+}
+
+proof fn dot_of_equal_terms(first: [Int], second: [Int], point: [Int], n: Int) {
+  require first.size == point.size, second.size == point.size
+  require every i in 0..point.size { first[i] == second[i] or point[i] == 0 }
+  claim dot(first, point, n) == dot(second, point, n)
+
+  if n > 0 { dot_of_equal_terms(first, second, point, n - 1) }
 }

@@ -2,7 +2,8 @@
 
 import ./bytecode
 import ./grid { Grid }
-import ./instruction { Operation }
+import ./instruction { Address, Instruction, Operation }
+import ./linear { Point, is_iteration, value_at }
 import ./problem { Problem }
 import ./program { Program }
 import ./route { Thresholds, choose_route }
@@ -45,6 +46,8 @@ pub fn Machine.run(edit self, code: [u8]) fails Problem {
 }
 
 fn Machine.run_program(edit self, take program: Program, thresholds: Thresholds) fails Problem {
+  proved require program.is_valid()
+
   @adopt(edit program)
   if choose_route(program, thresholds) is some(route) {
     sweep(program, route, edit @banks)
@@ -56,15 +59,47 @@ fn Machine.run_program(edit self, take program: Program, thresholds: Thresholds)
 // Numbers the program's grids by their banks, since bytecode may declare one grid twice. A factor
 // that never takes effect becomes 0, since no grid's extent limits it.
 fn Machine.adopt(self, edit program: Program) fails Problem {
+  spec was = old program
+
+  proved require was.is_valid()
+  claim program.counters == was.counters and program.levels == was.levels
+  claim if succeeds {
+    program.body.size == was.body.size
+      and every i, instruction in program.body { @has_adopted(was, was.body[i], instruction) }
+  }
+
   banks = program.grids.map(grid => @bank_of(grid))
-  for edit instruction in program.body {
+  trips = program.trips()
+  for i, edit instruction in program.body {
+    invariant program.body.size == was.body.size
+    invariant every done in 0..i { @has_adopted(was, was.body[done], program.body[done]) }
+    invariant every later in i..was.body.size { identical(program.body[later], was.body[later]) }
+
     if edit instruction.operand is :cell(address) {
       address.grid = banks[address.grid]
-      for i, counter in program.counters {
-        if counter.trips == 1 { address.cell.steps[i] = 0 }
-      }
+      address.cell.drop_idle_steps(trips)
     }
   }
+}
+
+// The instruction does what it did, and to the same cell of the same grid in every iteration.
+spec fn Machine.has_adopted(
+  self,
+  program: Program,
+  was: Instruction<Address>,
+  now: Instruction<Address>,
+) -> Bool {
+  :cell(before) = was.operand else return identical(now, was)
+  now.operation == was.operation
+    and now.operand is :cell(after)
+    and before.grid < program.grids.size
+    and @grids.get(after.grid - 1) == program.grids[before.grid]
+    and after.cell.steps.size == before.cell.steps.size
+    and every point: Point {
+      if is_iteration(point.at, program.trips()) {
+        value_at(after.cell, point.at) == value_at(before.cell, point.at)
+      }
+    }
 }
 
 // Runs the iterations one at a time, in the program's order.

@@ -35,6 +35,13 @@ internal spec fn Program.is_valid(self) -> Bool {
   is_complete(@levels, @counters.size) and stays_inside(@body, @trips(), @sizes())
 }
 
+// Each address has a factor for each counter.
+internal spec fn Program.has_all_factors(self) -> Bool {
+  every instruction in @body {
+    if instruction.operand is :cell(address) { address.cell.steps.size == @counters.size }
+  }
+}
+
 // Both iterations exist, and the program runs the earlier one first.
 internal spec fn Program.runs_in_order(self, pair: Pair) -> Bool {
   is_iteration(pair.earlier, @trips())

@@ -48,6 +48,8 @@ const longest_lag = 8
 
 // Returns none if the iterations have to run one at a time, or that would be as fast.
 internal fn choose_route(program: Program, thresholds: Thresholds) -> Route? {
+  proved require program.has_all_factors()
+
   if not is_worth_routing(program, thresholds) or carries_register(program) { return none }
 
   clashes = Clashes(program)

@@ -35,6 +35,7 @@ internal type Answer = found(List<Int>) | impossible | undecided
 const max_splits = 1000
 
 internal fn solve(constraints: [Constraint], box: [Span]) -> Answer {
+  claim terminates
   claim if result is :impossible { has_no_solution(constraints, box) }
 
   if is_ruled_out(constraints, box) { return :impossible }
@@ -85,8 +86,10 @@ fn Constraint.holds(self, point: [Int]) -> Bool { @allowed.low <= @sum.at(point)
 // Searches a box that hasn't been ruled out, and leaves it as it was. Small numbers are tried
 // first, since they make the clearest examples.
 fn search(constraints: [Constraint], edit box: [Span], edit splits_left: Int) -> Answer {
-  claim box == old box
+  require 0 <= splits_left <= max_splits
+  claim box == old box and 0 <= splits_left <= old splits_left
   claim if result is :impossible { has_no_solution(constraints, box) }
+  decreases splits_left
 
   point = box.map(span => span.nearest_zero())
   broken = most_urgent(constraints, point, box) else return :found(point)
@@ -97,6 +100,7 @@ fn search(constraints: [Constraint], edit box: [Span], edit splits_left: Int) ->
   whole = box[variable]
   halves = whole.halves()
   for i, half in halves {
+    invariant 0 <= splits_left < old splits_left
     invariant every other: Point {
       if is_inside(other.at, box) and solves(other.at, constraints) {
         every j in 0..i { not halves[j].low <= other.at[variable] <= halves[j].high }
@@ -107,7 +111,6 @@ fn search(constraints: [Constraint], edit box: [Span], edit splits_left: Int) ->
     answer: Answer = if is_ruled_out(constraints, box) {
       :impossible
     } else {
-      // allow(may-not-terminate): each level uses up one of the max_splits.
       search(constraints, edit box, edit splits_left)
     }
 
