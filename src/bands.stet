@@ -9,7 +9,7 @@ import ./linear { Span }
 const max_windows = 4
 
 // Bands of `size` trips of a loop. Those that are `gap` or more apart have no window in common.
-internal data Bands { counter: Size, size: Int, gap: Int }
+internal data Bands { counter: Size, size: Int, gap: Int } where size >= 1, gap >= 1
 
 // Bands that run side by side, at intervals of `gap` from the first. In a wavefront, the first
 // takes only the given turns, and each of the others is `behind` the last by that many.
@@ -24,6 +24,8 @@ internal data Window { grid: Size, start: Size, size: Size }
 
 // Returns none if the bands can't be given windows, while the fixed counters stay as they are.
 internal fn Bands.of(clashes: Clashes, fixed: [Size], counter: Size, size: Int) -> Bands? {
+  claim if result is some(bands) { bands.counter == counter and bands.size == size }
+
   grids = clashes.written_grids()
   if grids.size > max_windows { return none }
 

@@ -2,12 +2,19 @@
 // changes the order of iterations that don't clash, so the cells get the bits that the bytecode
 // asks for.
 
+part proofs/route
+
 import ./bands { Bands }
-import ./clash { Clashes }
+import ./clash { Clashes, clash_is_mutual }
 import ./lanes { cells_per_line, lane_count }
-import ./linear { Linear }
+import ./linear { Linear, is_iteration }
+import ./nest { Pair }
 import ./program { Program }
-import ./schedule { Level, untiled }
+import ./schedule {
+  Level, is_complete, is_nested, moving, moving_alike, moving_past, only_moving_levels_matter,
+  Standing, origin, outer_levels_decide, pins, plain_loops_decide, standing,
+  standing_follows_counts, untiled,
+}
 import ./wavefront { Wavefront }
 
 // The sizes at which each way of running starts to pay. Tests lower them, to try it on small nests.
@@ -21,7 +28,7 @@ internal data Thresholds {
   band: Int = 32_768,
   // The fewest turns of a wavefront that are worth handing to a core.
   stretch: Int = 256,
-}
+} where stretch >= 1
 
 // Each trip of the outer loops is cut into any bands, and each of those by the inner levels. The
 // loop over `lanes` is inside them all, with a trip in each lane. In a wavefront, so is a second.
@@ -36,6 +43,76 @@ internal data Route {
   stretch: Int? = none,
 }
 
+// Each loop that makes more than one trip is pinned by the levels, or else spread over the lanes.
+internal spec fn Route.is_valid(self) -> Bool {
+  loops = @clashes.trips.size
+  @lanes < loops
+    and (every counter in @outer { counter < loops })
+    and (every level in @inner { level.counter < loops })
+    and (if @bands is some(bands) { bands.counter < loops } else { @outer.is_empty() })
+    and (if @wavefront is some(wavefront) {
+      wavefront.columns < loops and wavefront.columns != @lanes
+    })
+    and (if @stretch is some(stretch) {
+      stretch >= 1
+        and @wavefront is not none
+        and @inner.is_empty()
+        and @bands is some(bands)
+        and bands.counter == @lanes
+        and bands.size == lane_count
+    })
+    and every counter, trips in @clashes.trips {
+      trips == 1
+        or (trips > 1 and (@spreads(counter) or @outer.has(counter) or pins(@inner, counter)))
+    }
+}
+
+internal spec fn Route.spreads(self, counter: Int) -> Bool {
+  counter == @lanes or (@wavefront is some(wavefront) and counter == wavefront.columns)
+}
+
+// The route has the earlier iteration go first. Bands of a free loop run in no set order, so it
+// only says so of two that have the same trip of that loop.
+internal spec fn Route.keeps(self, pair: Pair) -> Bool {
+  match standing(pair, untiled(@outer), origin(@clashes.trips.size)) {
+    :ahead => true
+    :behind => false
+    :together => @keeps_in_box(pair)
+      and if @bands is some(bands) { @stretch is not none or pair.distance(bands.counter) == 0 }
+  }
+}
+
+// The same, of two iterations in one trip of the outer loops.
+internal spec fn Route.keeps_in_box(self, pair: Pair) -> Bool {
+  match standing(pair, @inner, origin(@clashes.trips.size)) {
+    :ahead => true
+    :behind => false
+    :together => @keeps_in_block(pair)
+  }
+}
+
+// The same, of two in one piece of the inner levels. In a row, they may share a turn if the later
+// one's instruction comes after the earlier one's.
+internal spec fn Route.keeps_in_block(self, pair: Pair) -> Bool {
+  down = pair.distance(@lanes)
+  if @wavefront is some(wavefront) {
+    down >= 0 and pair.distance(wavefront.columns) + down * wavefront.lag > 0
+  } else {
+    down > 0 and (down >= lane_count or not @clashes.needs_own_turn(pair))
+  }
+}
+
+// The two iterations clash, and the levels run the earlier one first.
+internal spec fn must_lead(pair: Pair, levels: [Level], clashes: Clashes) -> Bool {
+  clashes.has(pair) and standing(pair, levels, origin(clashes.trips.size)) is :ahead
+}
+
+internal spec fn keeps_clashes(route: Route, levels: [Level]) -> Bool {
+  every pair: Pair {
+    if must_lead(pair, levels, route.clashes) { route.keeps(pair) }
+  }
+}
+
 // This many bands share out evenly among most numbers of cores. Fewer are used to keep tiles whole.
 const most_bands = 48
 const fewest_bands = 12
@@ -48,12 +125,17 @@ const longest_lag = 8
 
 // Returns none if the iterations have to run one at a time, or that would be as fast.
 internal fn choose_route(program: Program, thresholds: Thresholds) -> Route? {
-  proved require program.has_all_factors()
+  proved require program.has_all_factors() and is_complete(program.levels, program.counters.size)
+  claim terminates
+  claim if result is some(route) { route.is_valid() and route.clashes.describes(program) }
+
+  // Two iterations that clash keep the order that the program gives them.
+  claim if result is some(route) { keeps_clashes(route, program.levels) }
 
   if not is_worth_routing(program, thresholds) or carries_register(program) { return none }
 
   clashes = Clashes(program)
-  levels = program.levels.filter(level => clashes.trips[level.counter] > 1)
+  levels = busy_levels(program.levels, clashes)
   var route = choose_lanes(clashes, levels, thresholds)
     else (try choose_wavefront(clashes, levels, thresholds))
 
@@ -69,6 +151,42 @@ internal fn choose_route(program: Program, thresholds: Thresholds) -> Route? {
   route
 }
 
+// Leaves out the levels of loops that make only one trip.
+fn busy_levels(levels: [Level], clashes: Clashes) -> List<Level> {
+  proved require is_complete(levels, clashes.trips.size) and not clashes.trips.has(0)
+  claim is_busy(result, clashes.trips) and orders_clashes_as(result, levels, clashes)
+
+  var busy = List<Level>()
+  for i, level in levels {
+    invariant is_nested(busy, clashes.trips.size)
+    invariant every kept in busy { clashes.trips[kept.counter] > 1 and levels[..i].has(kept) }
+    invariant every done in 0..i {
+      clashes.trips[levels[done].counter] == 1 or busy.has(levels[done])
+    }
+
+    invariant busy == levels[..i].filter(each => clashes.trips[each.counter] > 1)
+
+    if clashes.trips[level.counter] > 1 { busy.push(level) }
+  }
+
+  prove every pair: Pair {
+    if clashes.has(pair) {
+      order_of(pair, busy, clashes) == order_of(pair, levels, clashes)
+    }
+  } by {
+    idle_levels_never_move(pair, levels, clashes.trips)
+    only_moving_levels_matter(
+      pair,
+      busy,
+      origin(clashes.trips.size),
+      levels,
+      origin(clashes.trips.size),
+    )
+  }
+
+  busy
+}
+
 // Returns how far an address moves from one lane to the next, and from one turn to the next.
 internal fn Route.strides(self, cell: Linear) -> (Int, Int) {
   down = cell.steps[@lanes]
@@ -79,32 +197,66 @@ internal fn Route.strides(self, cell: Linear) -> (Int, Int) {
 
 // Gives the lanes to the cheapest loop that can have them, or the innermost of those that tie.
 fn choose_lanes(clashes: Clashes, levels: [Level], thresholds: Thresholds) -> Route? {
+  proved require is_busy(levels, clashes.trips)
+  claim if result is some(route) { is_sound_start(route, clashes, levels) }
+
   loops = plain_loops(levels).reversed()
   for counter in loops.sorted_by(counter => lane_cost(clashes, counter)) {
     if clashes.trips[counter] < thresholds.lanes { continue }
-
-    start = levels.find_where(level => level.counter == counter) else panic("it has a level")
-    if clashes.is_free(counter, plain_loops(levels[..start])) {
-      return Route {
-        clashes,
-        inner: make_room_for_lanes(levels, counter, thresholds.run),
-        lanes: counter,
-      }
-    }
-
-    inner = levels[..levels.size - 1]
-    if counter == loops[0] and longest_run(counter, inner, clashes.trips) >= thresholds.lanes {
-      if clashes.allows_lanes(counter, lane_count) {
-        return Route { clashes, inner, lanes: counter }
-      }
+    if free_lanes(clashes, levels, counter, thresholds) is some(route) { return route }
+    if counter == loops[0] and innermost_lanes(clashes, levels, thresholds) is some(route) {
+      return route
     }
   }
 
   none
 }
 
+// A free loop can have the lanes wherever its levels are.
+fn free_lanes(clashes: Clashes, levels: [Level], counter: Size, thresholds: Thresholds) -> Route? {
+  proved require is_busy(levels, clashes.trips)
+  claim if result is some(route) { is_sound_start(route, clashes, levels) }
+
+  start = try levels.find_where(level => level.counter == counter)
+  if not clashes.is_free(counter, plain_loops(levels[..start])) { return none }
+
+  inner = make_room_for_lanes(levels, counter, thresholds.run)
+  prove every pair: Pair {
+    if clashes.has(pair) {
+      order_of(pair, inner, clashes) == order_of(pair, levels, clashes)
+    }
+  } by {
+    free_loop_can_be_recut(pair, levels, inner, start, clashes.trips.size)
+  }
+
+  Route { clashes, inner, lanes: counter }
+}
+
+// The innermost loop can have them even if it isn't free, so long as one vector's trips allow it.
+fn innermost_lanes(clashes: Clashes, levels: [Level], thresholds: Thresholds) -> Route? {
+  proved require is_busy(levels, clashes.trips)
+  claim if result is some(route) { is_sound_start(route, clashes, levels) }
+
+  counter = (try levels.last()).counter
+  inner = levels[..levels.size - 1]
+  if longest_run(counter, inner, clashes.trips) < thresholds.lanes { return none }
+  if not clashes.allows_lanes(counter, lane_count) { return none }
+
+  route = Route { clashes, inner, lanes: counter }
+  prove every pair: Pair {
+    if must_lead(pair, levels, clashes) { route.keeps_in_box(pair) }
+  } by {
+    innermost_loops_decide(pair, levels, inner.size, clashes)
+  }
+
+  route
+}
+
 // Gives the lanes to the second innermost loop, with the least lag that keeps its clashes in order.
 fn choose_wavefront(clashes: Clashes, levels: [Level], thresholds: Thresholds) -> Route? {
+  proved require is_busy(levels, clashes.trips)
+  claim if result is some(route) { is_sound_start(route, clashes, levels) }
+
   whole = without_tiles(clashes, levels)
   [.., rows, columns] = whole else return none
   if rows.step > 1 { return none }
@@ -119,7 +271,14 @@ fn choose_wavefront(clashes: Clashes, levels: [Level], thresholds: Thresholds) -
     if lag > longest_lag { break }
     if clashes.never_goes_back(rows.counter, columns.counter, lag, plain_loops(inner)) {
       wavefront = Wavefront { columns: columns.counter, lag }
-      return Route { clashes, inner, lanes: rows.counter, wavefront }
+      route = Route { clashes, inner, lanes: rows.counter, wavefront }
+      prove every pair: Pair {
+        if must_lead(pair, whole, clashes) { route.keeps_in_box(pair) }
+      } by {
+        innermost_loops_decide(pair, whole, inner.size, clashes)
+      }
+
+      return route
     }
   }
 
@@ -129,19 +288,43 @@ fn choose_wavefront(clashes: Clashes, levels: [Level], thresholds: Thresholds) -
 // A wavefront has idle lanes at both ends of a row, so it does best with no tiles. They can go if
 // no clash runs forward in one of their loops and backward in another.
 fn without_tiles(clashes: Clashes, levels: [Level]) -> List<Level> {
+  proved require is_busy(levels, clashes.trips)
+  claim is_busy(result, clashes.trips) and orders_clashes_as(result, levels, clashes)
+
   start = levels.find_where(level => level.step > 1) else return levels
   (fixed, loops) = (plain_loops(levels[..start]), plain_loops(levels[start..]))
   for i, outer in loops {
+    invariant every pair: Pair {
+      if clashes.has(pair) and pair.shares(fixed) { never_zigzags(pair, loops, i) }
+    }
+
     if not loops[i + 1..].all(inner => clashes.never_goes_back(outer, inner, 1, fixed)) {
       return levels
     }
   }
 
-  untiled(fixed + loops)
+  plain = levels[..start] + untiled(loops)
+  proof tiles_can_go(clashes, levels, start, fixed, loops, plain)
+  plain
 }
 
 fn plain_loops(levels: [Level]) -> List<Size> {
-  levels.filter_map(level => if level.step == 1 { level.counter } else { none })
+  claim lists_plain_loops(result, levels)
+  claim if every level in levels { level.step == 1 } {
+    result.size == levels.size and every i, level in levels { result[i] == level.counter }
+  }
+
+  var loops = List<Size>()
+  for i, level in levels {
+    invariant lists_plain_loops(loops, levels[..i])
+    invariant if every each in levels { each.step == 1 } {
+      loops.size == i and every done in 0..i { loops[done] == levels[done].counter }
+    }
+
+    if level.step == 1 { loops.push(level.counter) }
+  }
+
+  loops
 }
 
 // Estimates the time for a turn's reads and writes, for each lane that's in use.
@@ -157,6 +340,8 @@ fn lane_cost(clashes: Clashes, counter: Size) -> Int {
 
 // Has a free loop's own level hand out a run of trips at a time, and lengthens its tiles to match.
 fn make_room_for_lanes(levels: [Level], counter: Size, run: Int) -> List<Level> {
+  claim is_recut(result, levels, counter)
+
   var widened = levels.map(level => {
     if level.counter == counter { Level { counter, step: max(level.step, run) } } else { level }
   })
@@ -167,28 +352,52 @@ fn make_room_for_lanes(levels: [Level], counter: Size, run: Int) -> List<Level> 
 
 // Cuts a free loop into bands, inside as few of the plain loops that begin the route as it can.
 fn Route.add_bands(edit self, thresholds: Thresholds) {
-  var fixed = List<Size>()
-  loop {
-    for counter in Set.of(@inner[fixed.size..].map(level => level.counter) + [@lanes]) {
-      size = @band_size(counter, fixed, thresholds)
-      bands = Bands.of(@clashes, fixed, counter, size) else continue
-      if size * bands.gap >= @clashes.trips[counter] { continue }
-      if not @clashes.is_free(counter, fixed) { continue }
+  proved require @is_valid() and @bands is none
+  claim @is_valid() and is_as_safe(self, old self)
 
+  var depth: Size = 0
+  loop {
+    invariant depth <= @inner.size and every i in 0..depth { @inner[i].step == 1 }
+    decreases @inner.size - depth
+
+    fixed = plain_loops(@inner[..depth])
+    if @free_bands(fixed, thresholds) is some(bands) {
       @bands = bands
       @outer = fixed
-      @inner.remove_range(0, fixed.size)
+      @inner.remove_range(0, depth)
+      proof outer_loops_can_be_split_off(self, old self)
       return
     }
 
-    next = @inner.get(fixed.size) else return
+    next = @inner.get(depth) else return
     if next.step > 1 { return }
-    fixed.push(next.counter)
+    depth += 1
   }
+}
+
+// Returns bands of the outermost loop that's free inside the fixed ones, and long enough to share.
+fn Route.free_bands(self, fixed: [Size], thresholds: Thresholds) -> Bands? {
+  claim if result is some(bands) {
+    bands.counter < @clashes.trips.size and every pair: Pair {
+      if @clashes.has(pair) and pair.shares(fixed) { pair.distance(bands.counter) == 0 }
+    }
+  }
+
+  for counter in Set.of(@inner[fixed.size..].map(level => level.counter) + [@lanes]) {
+    size = @band_size(counter, fixed, thresholds)
+    bands = Bands.of(@clashes, fixed, counter, size) else continue
+    if size * bands.gap >= @clashes.trips[counter] { continue }
+    if @clashes.is_free(counter, fixed) { return bands }
+  }
+
+  none
 }
 
 // Makes a band of each vector of rows, if the rows are long enough for several to run at once.
 fn Route.add_wavefront_bands(edit self, thresholds: Thresholds) {
+  proved require @is_valid() and @bands is none
+  claim @is_valid() and is_as_safe(self, old self)
+
   wavefront = @wavefront else return
   if @inner.any(level => level.step > 1) { return }
 
@@ -200,6 +409,7 @@ fn Route.add_wavefront_bands(edit self, thresholds: Thresholds) {
 
   (@bands, @stretch) = (bands, stretch)
   @outer = plain_loops(@inner.take())
+  proof outer_loops_can_be_split_off(self, old self)
 }
 
 fn Route.band_size(self, counter: Size, fixed: [Size], thresholds: Thresholds) -> Int {
@@ -216,9 +426,16 @@ fn Route.band_size(self, counter: Size, fixed: [Size], thresholds: Thresholds) -
 }
 
 fn is_worth_routing(program: Program, thresholds: Thresholds) -> Bool {
+  claim if result { not program.trips().has(0) }
+
   stores = program.body.count(each => each.operation is :store and each.operand is :cell(_))
   var iterations = 1
-  for counter in program.counters { iterations *= counter.trips }
+  for i, counter in program.counters {
+    invariant iterations == 0 or every done in 0..i { program.counters[done].trips > 0 }
+
+    iterations *= counter.trips
+  }
+
   iterations > 0 and iterations >= i128(stores) * program.counters.size * thresholds.iterations
 }
 

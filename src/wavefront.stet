@@ -6,7 +6,7 @@ import ./lanes { Patch, lane_count }
 import ./linear { Span }
 
 // In turn t, lane k makes trip `t - k * lag` of the loop over `columns`, if there is one.
-internal data Wavefront { columns: Size, lag: Int }
+internal data Wavefront { columns: Size, lag: Int } where lag >= 1
 
 internal fn Wavefront.turns(self, rows: Int, columns: Int) -> Int { columns + (rows - 1) * @lag }
 
