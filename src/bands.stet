@@ -3,7 +3,7 @@
 
 import parallel
 import ./clash { Clashes, Use }
-import ./linear { Span }
+import ./linear { Point, Span, is_inside }
 
 // A core's windows are passed to it one by one. A program that writes more grids gets one core.
 const max_windows = 4
@@ -16,7 +16,32 @@ internal data Bands { counter: Size, size: Int, gap: Int } where size >= 1, gap 
 internal data Round { first: Int, count: Size, turns: Span? = none, behind: Int = 0 }
 
 internal fn Round.turns_of(self, task: Int) -> Span? {
+  claim (result is none) == (@turns is none)
+  claim if result is some(own) and @turns is some(span) {
+    own.low == span.low - task * @behind and own.high == span.high - task * @behind
+  }
+
   @turns.map(span => Span { low: span.low - task * @behind, high: span.high - task * @behind })
+}
+
+// One turn of one band, for claims about all of them.
+internal spec data Shift { band: Int, turn: Int }
+
+// Which task of the round would have the band, if the round has it.
+internal spec fn Round.task_of(self, band: Int, gap: Int) -> Int {
+  (band - @first).floor_div(max(gap, 1))
+}
+
+internal spec fn Round.has(self, shift: Shift, gap: Int) -> Bool {
+  task = @task_of(shift.band, gap)
+  0 <= task < @count
+    and shift.band == @first + task * gap
+    and if @turns is some(span) { span.has(shift.turn + task * @behind) }
+}
+
+// The round has some bands, and they're all among so many.
+internal spec fn Round.is_among(self, bands: Int, gap: Int) -> Bool {
+  @first >= 0 and @count >= 1 and @first + (@count - 1) * gap < bands
 }
 
 // The kth of the bands that run together has `size` cells of the grid, from `start + k * size`.
@@ -53,17 +78,41 @@ fn cells_used(uses: [Use], box: [Span]) -> Span {
   all
 }
 
-internal fn Bands.count(self, box: [Span]) -> Int { box[@counter].width().ceil_div(@size) }
+internal fn Bands.count(self, box: [Span]) -> Int {
+  claim (result - 1) * @size <= box[@counter].high - box[@counter].low < result * @size
 
-// Visits rounds in which every band of a free loop runs whole.
-internal fn Bands.each_round(self, box: [Span], visit: fn(Round)) {
-  for first in 0..@gap {
-    visit(Round { first, count: (@count(box) - first).ceil_div(@gap) })
+  box[@counter].width().ceil_div(@size)
+}
+
+internal spec fn Bands.band_of(self, point: [Int], box: [Span]) -> Int {
+  count = point.get(@counter) else return 0
+  span = box.get(@counter) else return 0
+  (count - span.low).floor_div(@size)
+}
+
+// Returns one of the `gap` rounds in which so many bands of a free loop each run whole.
+internal fn Bands.round(self, bands: Int, time: Int) -> Round {
+  proved require 0 <= time < min(@gap, bands)
+  claim result.turns is none and result.is_among(bands, @gap)
+  claim every shift: Shift {
+    if 0 <= shift.band < bands { result.has(shift, @gap) == (shift.band % @gap == time) }
   }
+
+  Round { first: time, count: (bands - time).ceil_div(@gap) }
 }
 
 // Returns the part of the box that's in a band.
 internal fn Bands.part(self, box: [Span], band: Int) -> List<Span> {
+  spec span = box[@counter]
+
+  proved require @counter < box.size and 0 <= band * @size <= span.high - span.low
+  claim result == box.with_item_at(@counter, result[@counter])
+  claim result[@counter].low == span.low + band * @size
+  claim result[@counter].high == min(span.low + band * @size + @size - 1, span.high)
+  claim every point: Point {
+    is_inside(point.at, result) == (is_inside(point.at, box) and @band_of(point.at, box) == band)
+  }
+
   var part = copy box
   low = box[@counter].low + band * @size
   part[@counter] = Span { low, high: min(low + @size - 1, box[@counter].high) }
@@ -72,6 +121,8 @@ internal fn Bands.part(self, box: [Span], band: Int) -> List<Span> {
 
 // Returns the windows for a band, and for those that follow it at intervals of `gap`.
 internal fn Bands.windows(self, clashes: Clashes, box: [Span], band: Int) -> List<Window> {
+  proved require @counter < box.size and 0 <= band * @size <= box[@counter].high - box[@counter].low
+
   part = @part(box, band)
   clashes.written_grids().map(grid => {
     uses = clashes.uses_of(grid)
@@ -80,13 +131,16 @@ internal fn Bands.windows(self, clashes: Clashes, box: [Span], band: Int) -> Lis
   })
 }
 
-// Runs `count` tasks side by side. Each gets its number, the grids to read, and its windows.
-internal inline fn each_task(
-  count: Size,
+// Runs a task for each result, side by side. Each gets its number, the grids to read, and its
+// windows.
+internal inline fn each_task<R: Owned + Copy>(
   windows: [Window],
   edit grids: [List<F64>],
-  task: pure fn(Int, [List<F64>], edit [F64], edit [F64], edit [F64], edit [F64]),
+  edit results: [R],
+  task: pure fn(Int, [List<F64>], edit [F64], edit [F64], edit [F64], edit [F64]) -> R,
 ) {
+  count = results.size
+
   // Where there are fewer windows than four, the rest are empty ones into a stand-in.
   all = windows + List.filled(max_windows - windows.size, Window { grid: 0, start: 0, size: 0 })
   var lent = List.filled_by(max_windows, i => {
@@ -104,7 +158,7 @@ internal inline fn each_task(
     edit window_1 = second.chunk_up_to(k, size_1)
     edit window_2 = third.chunk_up_to(k, size_2)
     edit window_3 = fourth.chunk_up_to(k, size_3)
-    task(k, grids, edit window_0, edit window_1, edit window_2, edit window_3)
+    results[k] = task(k, grids, edit window_0, edit window_1, edit window_2, edit window_3)
   })
 
   lent = [take a, take b, take c, take d]

@@ -1,11 +1,13 @@
 // A loop's body, ready for one core to run on its lanes.
 
 import ./bands { Window }
+import ./batch { Batch, Log }
 import ./instruction { Address }
 import ./lanes { Home, Patch, Step, cells_per_line, lane_count, run_patch }
 import ./linear { Span }
 import ./program { Program }
 import ./route { Route }
+import ./schedule { copy_corner, corner_of }
 import ./stage { Stage, max_halo, pitch, stage_turns }
 import ./transpose { side }
 
@@ -15,6 +17,7 @@ const turns_ahead = 4
 // The scratch has a copy for each lane of each constant and register, and the stage's blocks.
 // `addresses` has those of the steps that use a cell, counted from the start of the step's home.
 internal type Body {
+  internal readonly counts: List<Int>,
   steps: List<Step> = [],
   addresses: List<(Size, Address)> = [],
   scratch: List<F64> = [],
@@ -24,7 +27,8 @@ internal type Body {
 
 // Returns the body for a core that owns all the grids.
 internal fn Body.new(program: Program, route: Route) -> Body {
-  var body = Body {}, registers = Map<Size, Size>(), streams = Set<(Size, List<Int>, Int)>()
+  var body = Body { counts: List.filled(program.counters.size, 0) }
+  var registers = Map<Size, Size>(), streams = Set<(Size, List<Int>, Int)>()
   for i, instruction in program.body {
     operation = instruction.operation
     var step = Step { operation, home: :scratch, at: body.scratch.size, across: 1, along: 0 }
@@ -70,9 +74,12 @@ internal fn Body.for_task(self, windows: [Window], task: Int) -> Body {
   body
 }
 
-// Puts the first lane of the first turn at the iteration with these counts.
-internal fn Body.move_to(edit self, counts: [Int]) {
-  for (step, address) in @addresses { @steps[step].at = address.cell.at(counts) }
+// Puts the first lane of the first turn at the box's first iteration.
+internal fn Body.move_to(edit self, box: [Span]) {
+  claim @counts == corner_of(box)
+
+  copy_corner(box, edit @counts)
+  for (step, address) in @addresses { @steps[step].at = address.cell.at(@counts) }
 }
 
 // Runs a patch, on the stage as far as it can. A core has either its own grids, or shared ones and
@@ -86,7 +93,9 @@ internal fn Body.run(
   edit b: [F64],
   edit c: [F64],
   edit d: [F64],
-) {
+) -> ProofOnly<Log> {
+  claim @counts == old @counts and result.batches == [Batch { counts: @counts, patch }]
+
   // A block's corners may be cells that no step uses. If the first lane is running, and is further
   // ahead of the last than a halo is wide, they at least lie between cells that are used.
   can_stage = not @stage.loads.is_empty() and patch.lanes.low == 0 and patch.lanes.high >= max_halo
@@ -132,6 +141,8 @@ internal fn Body.run(
     rest = Patch { ..patch, turns }
     run_patch(@steps, rest, edit @scratch, edit own, shared, edit a, edit b, edit c, edit d)
   }
+
+  proof_only(Log { batches: [Batch { counts: @counts, patch }] })
 }
 
 // Sets up the steps for blocks that begin at the given turn.

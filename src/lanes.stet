@@ -38,6 +38,9 @@ internal data Step {
 // The iterations in these lanes of these turns.
 internal data Patch { lanes: Span, turns: Span }
 
+// One lane in one turn, for claims about all of them.
+internal spec data Seat { lane: Int, turn: Int }
+
 internal simd fn run_patch(
   body: [Step],
   patch: Patch,

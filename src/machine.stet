@@ -50,7 +50,7 @@ fn Machine.run_program(edit self, take program: Program, thresholds: Thresholds)
 
   @adopt(edit program)
   if choose_route(program, thresholds) is some(route) {
-    sweep(program, route, edit @banks)
+    _ = sweep(program, route, edit @banks)
   } else {
     @run_singly(program)
   }

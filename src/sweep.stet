@@ -1,38 +1,203 @@
-// Takes a program along its route, a patch of lanes at a time.
+// Takes a program along its route, a round of bands at a time.
 
-import ./bands { Bands, Round, each_task }
+import ./bands { Bands, Round, Shift, each_task }
+import ./batch { Log, turn_of }
+import ./block { is_aligned, is_box, is_due, run_box, run_strip }
 import ./body { Body }
-import ./lanes { Patch, lane_count }
-import ./linear { Span }
+import ./lanes { lane_count }
+import ./linear { Point, Span, is_inside, is_iteration }
+import ./nest { Pair }
 import ./program { Program }
 import ./route { Route }
-import ./schedule { untiled, whole_box }
+import ./schedule { corner_of, origin, standing, standing_follows_counts, untiled, whole_box }
 import ./walk { Walk }
+import ./wavefront { Relay, relay_keeps_order }
 
-internal fn sweep(program: Program, route: Route, edit grids: [List<F64>]) {
+internal fn sweep(program: Program, route: Route, edit grids: [List<F64>]) -> ProofOnly<Log> {
+  proved require route.is_valid() and route.clashes.describes(program)
+
+  // Each iteration runs exactly once, and nothing else runs.
+  claim every point: Point {
+    result.times(point.at, route) == if is_iteration(point.at, program.trips()) { 1 } else { 0 }
+  }
+
+  claim every pair: Pair {
+    if route.keeps(pair) { not result.reverses(pair, route) }
+  }
+
   var body = Body(program, route)
+  whole = whole_box(program.trips())
   bands = route.bands else {
     var a = List<F64>(), b = List<F64>(), c = List<F64>(), d = List<F64>()
-    box = whole_box(program.trips())
-    run_box(edit body, route, box, none, edit grids, [], edit a, edit b, edit c, edit d)
-    return
+    return run_box(edit body, route, whole, edit grids, [], edit a, edit b, edit c, edit d)
   }
 
   outer = untiled(route.outer)
-  var walk = Walk(outer, whole_box(program.trips()))
+  var walk = Walk(outer, whole)
+  spec var log = Log {}
   while walk.next() {
-    box = walk.piece
-    if route.wavefront is some(wavefront) and route.stretch is some(stretch) {
-      columns = box[wavefront.columns].width()
-      wavefront.each_round(bands.count(box), bands.gap, columns, stretch, round => {
-        run_round(body, route, bands, box, round, edit grids)
-      })
-    } else {
-      bands.each_round(box, round => run_round(body, route, bands, box, round, edit grids))
+    invariant walk.course.levels == outer and walk.course.box == whole_box(program.trips())
+    invariant every point: Point { log.times(point.at, route) == walk.course.times(point.at) }
+    invariant every pair: Pair {
+      if route.keeps(pair) { not log.reverses(pair, route) }
     }
+
+    decreases walk.course.pieces_left()
+
+    box = walk.piece
+    done = if route.wavefront is some(wavefront) and route.stretch is some(stretch) {
+      relay = wavefront.relay(bands.count(box), bands.gap, box[wavefront.columns].width(), stretch)
+      run_relay(body, route, bands, relay, box, edit grids)
+    } else {
+      run_free_bands(body, route, bands, box, edit grids)
+    }
+
+    prove every pair: Pair {
+      if route.keeps(pair) and is_inside(pair.earlier, box) and is_inside(pair.later, box) {
+        is_kept_in_bands(pair, route, bands, box)
+      }
+    }
+
+    spec log = log.then(done)
   }
+
+  proof_only(log)
 }
 
+// The route keeps the pair in order, given that both are in the box of one trip of its outer loops.
+spec fn is_kept_in_bands(pair: Pair, route: Route, bands: Bands, box: [Span]) -> Bool {
+  route.keeps_in_box(pair)
+    and is_aligned(pair, box)
+    and (route.stretch is not none or pair.distance(bands.counter) == 0)
+}
+
+// The band that an iteration is in, and its turn there if the bands are a wavefront's.
+spec fn shift_of(point: [Int], route: Route, bands: Bands, box: [Span]) -> Shift {
+  band = bands.band_of(point, box)
+  lag = route.wavefront?.lag else 0
+  Shift { band, turn: turn_of(point, corner_of(box), route) - band * lane_count * lag }
+}
+
+fn run_free_bands(
+  body: Body,
+  route: Route,
+  bands: Bands,
+  box: [Span],
+  edit grids: [List<F64>],
+) -> ProofOnly<Log> {
+  proved require route.is_valid() and route.bands == bands and route.stretch is none
+  proved require is_box(box, route, route.inner)
+  claim result.covers(box, route)
+  claim every pair: Pair {
+    if is_kept_in_bands(pair, route, bands, box) { not result.reverses(pair, route) }
+  }
+
+  count = bands.count(box)
+  prove every point: Point {
+    if is_inside(point.at, box) { 0 <= shift_of(point.at, route, bands, box).band < count }
+  }
+
+  spec var log = Log {}
+  for time in 0..min(bands.gap, count) {
+    invariant every point: Point {
+      log.times(point.at, route)
+        == if is_inside(point.at, box) and bands.band_of(point.at, box) % bands.gap < time {
+          1
+        } else {
+          0
+        }
+    }
+
+    invariant every pair: Pair {
+      if is_kept_in_bands(pair, route, bands, box) { not log.reverses(pair, route) }
+    }
+
+    done = run_round(body, route, bands, box, bands.round(count, time), edit grids)
+    spec log = log.then(done)
+  }
+
+  proof_only(log)
+}
+
+// The relay is that of the route's wavefront, over the box.
+spec fn is_relay_of(relay: Relay, route: Route, bands: Bands, box: [Span]) -> Bool {
+  route.is_valid()
+    and route.bands == bands
+    and route.stretch is not none
+    and is_box(box, route, route.inner)
+    and route.wavefront is some(wavefront)
+    and relay.gap == bands.gap
+    and relay.band_lag == lane_count * wavefront.lag
+    and relay.turns
+      == box[wavefront.columns].high
+        - box[wavefront.columns].low
+        + 1
+        + (lane_count - 1) * wavefront.lag
+    and (relay.bands - 1) * lane_count
+      <= box[route.lanes].high - box[route.lanes].low
+      < relay.bands * lane_count
+}
+
+fn run_relay(
+  body: Body,
+  route: Route,
+  bands: Bands,
+  relay: Relay,
+  box: [Span],
+  edit grids: [List<F64>],
+) -> ProofOnly<Log> {
+  proved require is_relay_of(relay, route, bands, box)
+  claim result.covers(box, route)
+  claim every pair: Pair {
+    if is_kept_in_bands(pair, route, bands, box) { not result.reverses(pair, route) }
+  }
+
+  prove every point: Point {
+    if is_inside(point.at, box) { relay.has(shift_of(point.at, route, bands, box)) }
+  }
+
+  prove every pair: Pair {
+    if is_kept_in_bands(pair, route, bands, box)
+        and is_inside(pair.earlier, box)
+        and is_inside(pair.later, box) {
+      (first, second) =
+        (shift_of(pair.earlier, route, bands, box), shift_of(pair.later, route, bands, box))
+      first.band <= second.band
+        and relay.time_of(first) + second.band - first.band <= relay.time_of(second)
+    }
+  } by {
+    relay_keeps_order(
+      relay,
+      shift_of(pair.earlier, route, bands, box),
+      shift_of(pair.later, route, bands, box),
+    )
+  }
+
+  spec var log = Log {}
+  for time in 0..relay.rounds() {
+    invariant every point: Point {
+      log.times(point.at, route)
+        == if is_inside(point.at, box)
+            and relay.time_of(shift_of(point.at, route, bands, box)) < time {
+              1
+            } else {
+              0
+            }
+    }
+
+    invariant every pair: Pair {
+      if is_kept_in_bands(pair, route, bands, box) { not log.reverses(pair, route) }
+    }
+
+    round = relay.round(time) else continue
+    done = run_round(body, route, bands, box, round, edit grids)
+    spec log = log.then(done)
+  }
+
+  proof_only(log)
+}
+
+// Runs a round's bands side by side. It only keeps the order of two iterations in the same band.
 fn run_round(
   body: Body,
   route: Route,
@@ -40,60 +205,133 @@ fn run_round(
   box: [Span],
   round: Round,
   edit grids: [List<F64>],
-) {
+) -> ProofOnly<Log> {
+  proved require is_round_of(round, route, bands, box)
+  claim every point: Point {
+    result.times(point.at, route)
+      == if is_in_round(point.at, round, route, bands, box) { 1 } else { 0 }
+  }
+
+  claim every pair: Pair {
+    if is_kept_in_bands(pair, route, bands, box)
+        and bands.band_of(pair.earlier, box) == bands.band_of(pair.later, box) {
+      not result.reverses(pair, route)
+    }
+  }
+
   windows = bands.windows(route.clashes, box, round.first)
-  each_task(round.count, windows, edit grids, (k, shared, edit a, edit b, edit c, edit d) => {
-    var own = List<List<F64>>(), own_body = body.for_task(windows, k)
-    (part, turns) = (bands.part(box, round.first + k * bands.gap), round.turns_of(k))
-    run_box(edit own_body, route, part, turns, edit own, shared, edit a, edit b, edit c, edit d)
+  var logs = List.filled<ProofOnly<Log>>(round.count, proof_only(Log {}))
+  each_task(windows, edit grids, edit logs, (k, shared, edit a, edit b, edit c, edit d) => {
+    invariant every task in 0..k { is_task_log(logs[task], task, round, route, bands, box) }
+
+    var own_body = body.for_task(windows, k)
+    run_task(edit own_body, route, bands, box, round, k, shared, edit a, edit b, edit c, edit d)
   })
+
+  spec var log = Log {}
+  for task in 0..round.count {
+    invariant every point: Point {
+      log.times(point.at, route)
+        == if is_in_round(point.at, round, route, bands, box)
+            and round.task_of(bands.band_of(point.at, box), bands.gap) < task {
+              1
+            } else {
+              0
+            }
+    }
+
+    invariant every pair: Pair {
+      if is_kept_in_bands(pair, route, bands, box)
+          and bands.band_of(pair.earlier, box) == bands.band_of(pair.later, box) {
+        not log.reverses(pair, route)
+      }
+    }
+
+    spec log = log.then(logs[task])
+  }
+
+  proof_only(log)
 }
 
-fn run_box(
+spec fn is_round_of(round: Round, route: Route, bands: Bands, box: [Span]) -> Bool {
+  route.is_valid()
+    and route.bands == bands
+    and is_box(box, route, route.inner)
+    and (round.turns is none) == (route.stretch is none)
+    and round.first >= 0
+    and round.count >= 1
+    and (round.first + (round.count - 1) * bands.gap) * bands.size
+      <= box[bands.counter].high - box[bands.counter].low
+}
+
+spec fn is_in_round(point: [Int], round: Round, route: Route, bands: Bands, box: [Span]) -> Bool {
+  is_inside(point, box) and round.has(shift_of(point, route, bands, box), bands.gap)
+}
+
+// The log has the iterations of one of the round's tasks, in order.
+spec fn is_task_log(
+  log: Log,
+  task: Int,
+  round: Round,
+  route: Route,
+  bands: Bands,
+  box: [Span],
+) -> Bool {
+  (every point: Point {
+    log.times(point.at, route)
+      == if is_in_round(point.at, round, route, bands, box)
+          and round.task_of(bands.band_of(point.at, box), bands.gap) == task {
+            1
+          } else {
+            0
+          }
+  })
+    and every pair: Pair {
+      if is_kept_in_bands(pair, route, bands, box) { not log.reverses(pair, route) }
+    }
+}
+
+fn run_task(
   edit body: Body,
   route: Route,
+  bands: Bands,
   box: [Span],
-  turns: Span?,
-  edit own: [List<F64>],
+  round: Round,
+  task: Int,
   shared: [List<F64>],
   edit a: [F64],
   edit b: [F64],
   edit c: [F64],
   edit d: [F64],
-) {
-  var walk = Walk(route.inner, box), counts = List.filled(box.size, 0)
-  while walk.next() {
-    block = walk.piece
-    for i, span in block { counts[i] = span.low }
-    rows = block[route.lanes]
-    if route.wavefront is some(wavefront) {
-      for top in rows.low..=rows.high by lane_count {
-        counts[route.lanes] = top
-        body.move_to(counts)
-        lanes = min(lane_count, rows.high - top + 1)
-        wavefront.each_patch(lanes, block[wavefront.columns].width(), turns, patch => {
-          body.run(patch, edit own, shared, edit a, edit b, edit c, edit d)
-        })
+) -> ProofOnly<Log> {
+  proved require is_round_of(round, route, bands, box) and 0 <= task < round.count
+  claim is_task_log(result, task, round, route, bands, box)
+
+  var own = List<List<F64>>()
+  band = round.first + task * bands.gap
+  prove round.task_of(band, bands.gap) == task
+  part = bands.part(box, band)
+  if route.wavefront is some(wavefront) and round.turns_of(task) is some(turns) {
+    prove every point: Point {
+      if is_inside(point.at, part) {
+        turn_of(point.at, corner_of(part), route) == shift_of(point.at, route, bands, box).turn
       }
-    } else {
-      body.move_to(counts)
-      each_patch_of_row(rows.width(), patch => {
-        body.run(patch, edit own, shared, edit a, edit b, edit c, edit d)
-      })
     }
+
+    run_strip(
+      edit body,
+      route,
+      wavefront,
+      part,
+      turns,
+      edit own,
+      shared,
+      edit a,
+      edit b,
+      edit c,
+      edit d,
+    )
+  } else {
+    run_box(edit body, route, part, edit own, shared, edit a, edit b, edit c, edit d)
   }
 }
-
-// A row fills every lane in each turn, but for what's left over in the last.
-fn each_patch_of_row(trips: Int, visit: fn(Patch)) {
-  (full, rest) = (trips / lane_count, trips % lane_count)
-  if full > 0 {
-    visit(Patch { lanes: first(lane_count), turns: first(full) })
-  }
-
-  if rest > 0 {
-    visit(Patch { lanes: first(rest), turns: Span { low: full, high: full } })
-  }
-}
-
-fn first(count: Int) -> Span { Span { low: 0, high: count - 1 } }

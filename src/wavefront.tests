@@ -1,11 +1,15 @@
 test "each row makes each of its trips once, in order" {
   (rows, columns, lag) = (each(1..6), each(3..9), each(1..4))
   var trips = List.filled(rows, List<Int>())
-  Wavefront { columns: 0, lag }.each_patch(rows, columns, none, patch => {
+  wavefront = Wavefront { columns: 0, lag }
+  var next = 0
+  while next < wavefront.turns(rows, columns) {
+    patch = wavefront.patch_from(next, wavefront.turns(rows, columns) - 1, rows, columns)
+    next = patch.turns.high + 1
     for turn in patch.turns.low..=patch.turns.high {
       for lane in patch.lanes.low..=patch.lanes.high { trips[lane].push(turn - lane * lag) }
     }
-  })
+  }
 
   expect trips == List.filled(rows, List.filled_by(columns, i => i))
 }
@@ -15,7 +19,9 @@ test "each band takes each of its turns once, and stays behind the band above" {
   wavefront = Wavefront { columns: 0, lag: each(1, 3) }
   turns = wavefront.turns(lane_count, columns)
   var done = List.filled(bands, 0)
-  wavefront.each_round(bands, gap, columns, stretch, round => {
+  relay = wavefront.relay(bands, gap, columns, stretch)
+  for time in 0..relay.rounds() {
+    round = relay.round(time) else continue
     before = copy done
     for task in 0..round.count {
       band = round.first + task * gap
@@ -24,7 +30,7 @@ test "each band takes each of its turns once, and stays behind the band above" {
       done[band] = min(span.high + 1, turns)
       expect band == 0 or before[band - 1] >= min(done[band] + lane_count * wavefront.lag, turns)
     }
-  })
+  }
 
   expect done == List.filled(bands, turns)
 }
