@@ -138,3 +138,15 @@ proof fn dot_of_equal_terms(first: [Int], second: [Int], point: [Int], n: Int) {
 
   if n > 0 { dot_of_equal_terms(first, second, point, n - 1) }
 }
+
+// Moving along one loop moves a sum by that loop's step.
+internal proof fn dot_with_item(steps: [Int], point: [Int], i: Int, count: Int, n: Int) {
+  about dot(steps, point.with_item_at(i, count), n)
+
+  require 0 <= i < point.size, steps.size == point.size, n <= point.size
+
+  claim dot(steps, point.with_item_at(i, count), n)
+    == dot(steps, point, n) + if i < n { steps[i] * (count - point[i]) } else { 0 }
+
+  if n > 0 { dot_with_item(steps, point, i, count, n - 1) }
+}

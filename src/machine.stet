@@ -7,15 +7,12 @@ import ./linear { Point, is_iteration, value_at }
 import ./problem { Problem }
 import ./program { Program }
 import ./route { Thresholds, choose_route }
+import ./singly { run_singly }
 import ./sweep { sweep }
 
 // Bank i + 1 holds the cells of grid i. While iterations run singly, bank 0 holds the constants and
 // registers, so that every operand is fetched in the same way.
 pub type Machine { grids: List<Grid>, banks: List<List<F64>> }
-
-// An instruction that's tied to a machine. In trip k of a row, its operand is the cell
-// `at + k * stride` of its bank.
-type Linked { operation: Operation, bank: Size, at: Int, stride: Int }
 
 // Returns a machine in which every cell of the grids is 0.
 pub fn Machine.new(grids: [Grid]) -> Machine fails Problem {
@@ -52,7 +49,7 @@ fn Machine.run_program(edit self, take program: Program, thresholds: Thresholds)
   if choose_route(program, thresholds) is some(route) {
     _ = sweep(program, route, edit @banks)
   } else {
-    @run_singly(program)
+    _ = run_singly(program, edit @banks)
   }
 }
 
@@ -100,62 +97,4 @@ spec fn Machine.has_adopted(
         value_at(after.cell, point.at) == value_at(before.cell, point.at)
       }
     }
-}
-
-// Runs the iterations one at a time, in the program's order.
-fn Machine.run_singly(edit self, program: Program) {
-  var body = @link(program)
-  _ = program.each_row((counts, length) => {
-    for i, instruction in program.body {
-      if instruction.operand is :cell(address) { body[i].at = address.cell.at(counts) }
-    }
-
-    run_row(body, length, edit @banks)
-  })
-}
-
-// Finds each operand's bank, and fills bank 0 for this program.
-fn Machine.link(edit self, program: Program) -> List<Linked> {
-  var body = List<Linked>(), scratch = List<F64>(), register_cells = Map<Size, Size>()
-  for instruction in program.body {
-    var linked = Linked { operation: instruction.operation, bank: 0, at: scratch.size, stride: 0 }
-    match instruction.operand {
-      :cell(address) => {
-        linked.bank = address.grid
-        linked.stride = program.row_stride(address)
-      }
-      :constant(number) => scratch.push(number)
-      :register(number) => {
-        linked.at = register_cells.get_or_insert(number, scratch.size)
-        if linked.at == scratch.size { scratch.push(0.0) }
-      }
-    }
-
-    body.push(linked)
-  }
-
-  @banks[0] = scratch
-  body
-}
-
-fn run_row(body: [Linked], length: Int, edit banks: [List<F64>]) {
-  for trip in 0..length {
-    var accumulator = 0.0
-    for linked in body {
-      edit operand = banks[linked.bank][linked.at + trip * linked.stride]
-      match linked.operation {
-        :load => accumulator = operand
-        :store => operand = accumulator
-        :add => accumulator += operand
-        :subtract => accumulator -= operand
-        :multiply => accumulator *= operand
-        :divide => accumulator /= operand
-        :min => accumulator = min(accumulator, operand)
-        :max => accumulator = max(accumulator, operand)
-        :load_negated => accumulator = -operand
-        :load_abs => accumulator = operand.abs()
-        :load_sqrt => accumulator = operand.sqrt()
-      }
-    }
-  }
 }

@@ -2,14 +2,14 @@
 
 import ./grid { Grid }
 import ./instruction { Address, Instruction, Operand, stays_inside }
-import ./linear { Point, is_inside, is_iteration }
+import ./linear { Point, Span, is_inside, is_iteration, value_at }
 import ./nest { Nest, Pair }
 import ./schedule {
   Level, Visits, copy_corner, corner_of, origin, standing, staying_ahead_is_not_behind, is_complete,
   is_reversed, stays_ahead, stays_ahead_in_outer_levels, times_visited, whole_box,
 }
 import ./sum { Sum, Term }
-import ./walk { Walk }
+import ./walk { Course, Walk }
 
 internal data Program {
   grids: List<Grid>,
@@ -47,6 +47,26 @@ internal spec fn Program.runs_in_order(self, pair: Pair) -> Bool {
   is_iteration(pair.earlier, @trips())
     and is_iteration(pair.later, @trips())
     and standing(pair, @levels, origin(@counters.size)) is :ahead
+}
+
+// An instruction of the earlier iteration and one of the later touch the same cell, and either
+// writes it. Grids are known by name, whatever their numbers.
+internal spec fn Program.collides(self, pair: Pair, first: Int, second: Int) -> Bool {
+  earlier = @body.get(first) else return false
+  later = @body.get(second) else return false
+  earlier.operand is :cell(a)
+    and later.operand is :cell(b)
+    and (earlier.operation is :store or later.operation is :store)
+    and @grids.get(a.grid) is some(one)
+    and @grids.get(b.grid) is some(other)
+    and one.name == other.name
+    and value_at(a.cell, pair.earlier) == value_at(b.cell, pair.later)
+}
+
+internal spec fn Program.has_clash(self, pair: Pair) -> Bool {
+  any first in 0..@body.size {
+    any second in 0..@body.size { @collides(pair, first, second) }
+  }
 }
 
 // The counts of the iterations that have been visited, in order. Only proofs keep this.
@@ -95,48 +115,31 @@ internal fn Program.each_iteration(self, visit: fn([Int])) -> ProofOnly<Iteratio
   proof_only(visited)
 }
 
-// Visits each run of the innermost loop, in order, with the counts at its start and its length.
-internal fn Program.each_row(self, visit: fn([Int], Int)) -> ProofOnly<Visits> {
-  claim terminates
+// Returns a walk through the runs of the innermost loop.
+internal fn Program.rows(self) -> Walk {
+  claim result.course == Course { levels: @outer_levels(), box: whole_box(@trips()), visited: [] }
 
-  // Each iteration is in exactly one row, and rows keep any order that the levels keep.
-  claim every point: Point {
-    times_visited(point.at, result.pieces) == if is_iteration(point.at, @trips()) { 1 } else { 0 }
-  }
+  Walk(@levels.first_items(max(@levels.size - 1, 0)), whole_box(@trips()))
+}
 
-  claim every pair: Pair {
-    if stays_ahead(pair, @levels) { not is_reversed(pair, result.pieces) }
-  }
+internal spec fn Program.outer_levels(self) -> [Level] { @levels[..max(@levels.size - 1, 0)] }
 
-  outer_levels = @levels.first_items(max(@levels.size - 1, 0))
-  box = whole_box(@trips())
-  prove every pair: Pair {
-    if stays_ahead(pair, @levels) { standing(pair, outer_levels, corner_of(box)) is not :behind }
-  } by {
-    stays_ahead_in_outer_levels(pair, @levels, outer_levels.size)
-    staying_ahead_is_not_behind(pair, outer_levels, corner_of(box))
-  }
+// Returns how many trips the innermost loop makes in a row.
+internal fn Program.row_length(self, row: [Span]) -> Int {
+  if @levels.last() is some(innermost) { row[innermost.counter].width() } else { 1 }
+}
 
-  var walk = Walk(outer_levels, box), counts = List.filled(box.size, 0)
-  while walk.next() {
-    invariant walk.course.levels == outer_levels
-      and walk.course.box == box
-      and counts.size == box.size
-    invariant every pair: Pair {
-      if stays_ahead(pair, @levels) { not is_reversed(pair, walk.course.visited) }
-    }
+// The counts of a row's iteration, after so many trips of the innermost loop.
+internal spec fn Program.along_row(self, row: [Span], trips: Int) -> [Int] {
+  innermost = @levels.last() else return corner_of(row)
+  span = row.get(innermost.counter) else return corner_of(row)
+  corner_of(row).with_item_at(innermost.counter, span.low + trips)
+}
 
-    decreases walk.course.pieces_left()
-
-    row = walk.piece
-    copy_corner(row, edit counts)
-    visit(
-      counts,
-      if @levels.last() is some(innermost) { row[innermost.counter].width() } else { 1 },
-    )
-  }
-
-  proof_only(Visits { pieces: walk.course.visited })
+// How many trips of the innermost loop a row makes before an iteration.
+internal spec fn Program.trip_in_row(self, row: [Span], point: [Int]) -> Int {
+  innermost = @levels.last() else return 0
+  Pair { earlier: corner_of(row), later: point }.distance(innermost.counter)
 }
 
 // Returns how many cells an address moves with each trip of the innermost loop.

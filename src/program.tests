@@ -27,7 +27,11 @@ test "a listing shows the loops and the flat addresses" {
 
 fn rows_of(program: Program) -> List<Text> {
   var rows = List<Text>()
-  _ = program.each_row((counts, length) => rows.push("{length} from {counts}"))
+  var walk = program.rows()
+  while walk.next() {
+    rows.push("{program.row_length(walk.piece)} from {walk.piece.map(span => span.low)}")
+  }
+
   rows
 }
 
