@@ -1,12 +1,16 @@
 // The invented machine: it holds the cells of some grids, and runs bytecode on them.
 
+import ./batch { Log }
 import ./bytecode
+import ./clash { Clashes }
 import ./grid { Grid }
 import ./instruction { Address, Instruction, Operation }
-import ./linear { Point, is_iteration, value_at }
+import ./linear { Point, is_inside, is_iteration, value_at }
+import ./nest { Pair }
 import ./problem { Problem }
 import ./program { Program }
-import ./route { Thresholds, choose_route }
+import ./route { Route, Thresholds, choose_route }
+import ./schedule { Visits, is_reversed, times_visited }
 import ./singly { run_singly }
 import ./sweep { sweep }
 
@@ -39,18 +43,104 @@ fn Machine.bank_of(self, grid: Grid) -> Size fails Problem {
 
 // Runs bytecode to its end. If that fails, no cell has changed.
 pub fn Machine.run(edit self, code: [u8]) fails Problem {
-  @run_program(bytecode.decode(code), Thresholds {})
+  _ = @run_program(bytecode.decode(code), Thresholds {})
 }
 
-fn Machine.run_program(edit self, take program: Program, thresholds: Thresholds) fails Problem {
-  proved require program.is_valid()
+// What a run did, as the proofs see it: some rows one at a time, or some batches along a route.
+spec type Run = singly(Visits) | routed(Route, Log)
 
-  @adopt(edit program)
-  if choose_route(program, thresholds) is some(route) {
-    _ = sweep(program, route, edit @banks)
-  } else {
-    _ = run_singly(program, edit @banks)
+spec fn Run.times(self, point: [Int]) -> Int {
+  match self {
+    :singly(rows) => times_visited(point, rows.pieces)
+    :routed(route, log) => log.times(point, route)
   }
+}
+
+// An instruction of the earlier iteration didn't run until after one of the later iteration had.
+spec fn Run.reverses(self, pair: Pair, first: Int, second: Int, program: Program) -> Bool {
+  match self {
+    :singly(rows) => is_reversed(pair, rows.pieces) or any row in rows.pieces {
+      is_inside(pair.earlier, row)
+        and is_inside(pair.later, row)
+        and program.trip_in_row(row, pair.later) <= program.trip_in_row(row, pair.earlier)
+    }
+    // The log only counts a shared turn as a reversal for a pair that needs its own.
+    :routed(route, log) =>
+      log.reverses(pair, route) or (first >= second and not route.clashes.needs_own_turn(pair))
+  }
+}
+
+fn Machine.run_program(edit self, take program: Program, thresholds: Thresholds) -> ProofOnly<Run>
+    fails Problem {
+  proved require program.is_valid()
+  claim if fails { identical(self, old self) }
+
+  // Each iteration runs exactly once, and nothing else runs.
+  claim if succeeds {
+    every point: Point {
+      result.times(point.at) == if is_iteration(point.at, program.trips()) { 1 } else { 0 }
+    }
+  }
+
+  // A write never changes order with another access to its cell.
+  claim if succeeds {
+    every pair: Pair {
+      if program.runs_in_order(pair) {
+        every first in 0..program.body.size {
+          every second in 0..program.body.size {
+            if program.collides(pair, first, second) {
+              not result.reverses(pair, first, second, program)
+            }
+          }
+        }
+      }
+    }
+  }
+
+  spec written = program
+  var adopted = program
+  @adopt(edit adopted)
+  route = choose_route(adopted, thresholds) else {
+    rows = run_singly(adopted, edit @banks)
+    return proof_only(Run.singly(rows))
+  }
+
+  prove every pair: Pair {
+    every first in 0..written.body.size {
+      every second in 0..written.body.size {
+        if written.runs_in_order(pair) and written.collides(pair, first, second) {
+          route.clashes.has(pair) and (first < second or route.clashes.needs_own_turn(pair))
+        }
+      }
+    }
+  } by {
+    collision_is_clash(self, written, adopted, route.clashes, pair, first, second)
+  }
+
+  log = sweep(adopted, route, edit @banks)
+  proof_only(Run.routed(route, log))
+}
+
+proof fn collision_is_clash(
+  machine: Machine,
+  written: Program,
+  adopted: Program,
+  clashes: Clashes,
+  pair: Pair,
+  first: Int,
+  second: Int,
+) {
+  require written.runs_in_order(pair), written.collides(pair, first, second)
+  require adopted.body.size == written.body.size, adopted.counters == written.counters
+  require machine.has_adopted(written, written.body[first], adopted.body[first])
+  require machine.has_adopted(written, written.body[second], adopted.body[second])
+  require clashes.describes(adopted)
+  claim clashes.has(pair) and (first < second or clashes.needs_own_turn(pair))
+
+  prove is_iteration(Point { at: pair.earlier }.at, written.trips())
+    and is_iteration(Point { at: pair.later }.at, written.trips())
+  prove any earlier in clashes.uses { earlier.covers(adopted.body[first], first) }
+  prove any later in clashes.uses { later.covers(adopted.body[second], second) }
 }
 
 // Numbers the program's grids by their banks, since bytecode may declare one grid twice. A factor
@@ -90,6 +180,7 @@ spec fn Machine.has_adopted(
   now.operation == was.operation
     and now.operand is :cell(after)
     and before.grid < program.grids.size
+    and @grids.find_where(known => known.name == program.grids[before.grid].name) == after.grid - 1
     and @grids.get(after.grid - 1) == program.grids[before.grid]
     and after.cell.steps.size == before.cell.steps.size
     and every point: Point {

@@ -69,7 +69,7 @@ fn gives_plain_bits(program: Program, thresholds: Thresholds = eager) -> Bool {
     machine.cells(grid).copy_from(plain[grid.name])
   }
 
-  machine.run_program(bytecode.decode(bytecode.encode(program)), thresholds)
+  _ = machine.run_program(bytecode.decode(bytecode.encode(program)), thresholds)
   run_plainly(program, edit plain)
   program.grids.all(grid => bits_of(machine.cells(grid)) == bits_of(plain[grid.name]))
 }
@@ -370,7 +370,7 @@ test "every lane treats zeros, infinities and NaNs as one iteration would" {
   var machine = Machine(program.grids), plain = Map<Text, List<F64>>()
   plain["line"] = cells
   machine.cells(program.grids[0]).copy_from(cells)
-  machine.run_program(program, eager)
+  _ = machine.run_program(program, eager)
   run_plainly(program, edit plain)
   expect route_of(program) is not none
   expect bits_of(machine.cells(program.grids[0])) == bits_of(plain["line"])

@@ -63,12 +63,6 @@ internal spec fn Program.collides(self, pair: Pair, first: Int, second: Int) -> 
     and value_at(a.cell, pair.earlier) == value_at(b.cell, pair.later)
 }
 
-internal spec fn Program.has_clash(self, pair: Pair) -> Bool {
-  any first in 0..@body.size {
-    any second in 0..@body.size { @collides(pair, first, second) }
-  }
-}
-
 // The counts of the iterations that have been visited, in order. Only proofs keep this.
 internal spec data Iterations { counts: List<List<Int>> }
 
