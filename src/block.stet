@@ -16,6 +16,7 @@ internal spec fn is_box(box: [Span], route: Route, levels: [Level]) -> Bool {
   box.size == route.clashes.trips.size and every counter, span in box {
     0 <= span.low <= span.high < route.clashes.trips[counter]
       and (span.low == span.high or route.spreads(counter) or pins(levels, counter))
+      and (span.low == span.high or not route.outer.has(counter))
   }
 }
 

@@ -95,11 +95,36 @@ internal fn Clashes.new(program: Program) -> Clashes {
   Clashes { uses: found.values(), trips: program.trips() }
 }
 
-internal fn Clashes.written_grids(self) -> List<Size> {
-  Set.of(@uses.filter_map(use => if use.is_write { use.grid } else { none })).keys()
+internal spec fn Clashes.writes(self, grid: Int) -> Bool {
+  any use in @uses { use.is_write and use.grid == grid }
 }
 
-internal fn Clashes.uses_of(self, grid: Size) -> List<Use> { @uses.filter(use => use.grid == grid) }
+// The list has each grid that's written, once.
+internal spec fn Clashes.writes_just(self, grids: [Size]) -> Bool {
+  (every grid in grids { @writes(grid) })
+    and (every use in @uses { not use.is_write or grids.has(use.grid) })
+    and every j in 0..grids.size {
+      every i in 0..j { grids[i] != grids[j] }
+    }
+}
+
+internal fn Clashes.written_grids(self) -> List<Size> {
+  claim @writes_just(result)
+
+  var grids = List<Size>()
+  for use in @uses {
+    if use.is_write { grids.push_unique(use.grid) }
+  }
+
+  grids
+}
+
+internal fn Clashes.uses_of(self, grid: Size) -> List<Use> {
+  claim every use in result { use.grid == grid and @uses.has(use) }
+  claim every use in @uses { use.grid != grid or result.has(use) }
+
+  @uses.filter(use => use.grid == grid)
+}
 
 // Whether a loop's trips can run in any order, while the fixed counters stay as they are.
 internal fn Clashes.is_free(self, counter: Size, fixed: [Size]) -> Bool {

@@ -40,8 +40,36 @@ internal fn Linear.at(self, counts: [Int]) -> Int {
 
 // Returns the least and greatest values in a box.
 internal fn Linear.over(self, box: [Span]) -> Span {
+  proved require box.size == @steps.size and every span in box { span.low <= span.high }
+  claim result.low == value_at(self, lowest(@steps, box))
+  claim every point: Point {
+    if is_inside(point.at, box) { result.has(value_at(self, point.at)) }
+  }
+
+  // It moves no further than that in a box of the same shape anywhere else.
+  claim every one: Point {
+    every other: Point {
+      if fit_together(one.at, other.at, box) {
+        value_at(self, one.at) - value_at(self, other.at) <= result.high - result.low
+      }
+    }
+  }
+
   var low = @start, high = @start
   for i, step in @steps {
+    invariant low == @start + dot(@steps, lowest(@steps, box), i)
+    invariant every point: Point {
+      if is_inside(point.at, box) { low <= @start + dot(@steps, point.at, i) <= high }
+    }
+
+    invariant every one: Point {
+      every other: Point {
+        if fit_together(one.at, other.at, box) {
+          dot(@steps, one.at, i) - dot(@steps, other.at, i) <= high - low
+        }
+      }
+    }
+
     low += min(step * box[i].low, step * box[i].high)
     high += max(step * box[i].low, step * box[i].high)
   }
@@ -103,6 +131,20 @@ internal spec fn is_inside(point: [Int], box: [Span]) -> Bool {
 
 internal spec fn is_iteration(counts: [Int], trips: [Size]) -> Bool {
   counts.size == trips.size and every i in 0..trips.size { 0 <= counts[i] < trips[i] }
+}
+
+// The corner of a box at which a sum with these steps is least.
+internal spec fn lowest(steps: [Int], box: [Span]) -> [Int] {
+  claim if every span in box { span.low <= span.high } { is_inside(result, box) }
+
+  range_list(0, box.size).map(i => if (steps.get(i) else 0) < 0 { box[i].high } else { box[i].low })
+}
+
+// A box of this shape could hold both points.
+internal spec fn fit_together(one: [Int], other: [Int], box: [Span]) -> Bool {
+  one.size == box.size
+    and other.size == box.size
+    and every i, span in box { (one[i] - other[i]).abs() <= span.high - span.low }
 }
 
 // The sum of the first n products.

@@ -49,7 +49,7 @@ internal spec fn Route.is_valid(self) -> Bool {
   @lanes < loops
     and (every counter in @outer { counter < loops })
     and (every level in @inner { level.counter < loops })
-    and (if @bands is some(bands) { bands.counter < loops } else { @outer.is_empty() })
+    and (if @bands is some(bands) { bands.fit(@clashes, @outer) } else { @outer.is_empty() })
     and (if @wavefront is some(wavefront) {
       wavefront.columns < loops and wavefront.columns != @lanes
     })
@@ -377,8 +377,9 @@ fn Route.add_bands(edit self, thresholds: Thresholds) {
 
 // Returns bands of the outermost loop that's free inside the fixed ones, and long enough to share.
 fn Route.free_bands(self, fixed: [Size], thresholds: Thresholds) -> Bands? {
+  proved require @is_valid()
   claim if result is some(bands) {
-    bands.counter < @clashes.trips.size and every pair: Pair {
+    bands.fit(@clashes, fixed) and every pair: Pair {
       if @clashes.has(pair) and pair.shares(fixed) { pair.distance(bands.counter) == 0 }
     }
   }
@@ -401,14 +402,15 @@ fn Route.add_wavefront_bands(edit self, thresholds: Thresholds) {
   wavefront = @wavefront else return
   if @inner.any(level => level.step > 1) { return }
 
-  bands = Bands.of(@clashes, plain_loops(@inner), @lanes, lane_count) else return
+  fixed = plain_loops(@inner)
+  bands = Bands.of(@clashes, fixed, @lanes, lane_count) else return
   columns = @clashes.trips[wavefront.columns]
   stretch = max(columns / stretches_in_row, thresholds.stretch)
   if bands.size * bands.gap >= @clashes.trips[@lanes] { return }
   if columns < stretch + bands.gap * lane_count * wavefront.lag { return }
 
-  (@bands, @stretch) = (bands, stretch)
-  @outer = plain_loops(@inner.take())
+  (@bands, @stretch, @outer) = (bands, stretch, fixed)
+  @inner.clear()
   proof outer_loops_can_be_split_off(self, old self)
 }
 

@@ -219,7 +219,7 @@ fn run_round(
     }
   }
 
-  windows = bands.windows(route.clashes, box, round.first)
+  windows = bands.windows(route.clashes, route.outer, box, round.first)
   var logs = List.filled<ProofOnly<Log>>(round.count, proof_only(Log {}))
   each_task(windows, edit grids, edit logs, (k, shared, edit a, edit b, edit c, edit d) => {
     invariant every task in 0..k { is_task_log(logs[task], task, round, route, bands, box) }
