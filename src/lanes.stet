@@ -41,6 +41,78 @@ internal data Patch { lanes: Span, turns: Span }
 // One lane in one turn, for claims about all of them.
 internal spec data Seat { lane: Int, turn: Int }
 
+internal spec fn Patch.has(self, seat: Seat) -> Bool {
+  @lanes.has(seat.lane) and @turns.has(seat.turn)
+}
+
+internal spec fn Patch.is_valid(self) -> Bool {
+  0 <= @lanes.low <= @lanes.high < lane_count and 0 <= @turns.low <= @turns.high
+}
+
+internal spec fn Step.cell(self, seat: Seat) -> Int {
+  @at + seat.lane * @across + seat.turn * @along
+}
+
+// How many cells each of a core's grids and windows has.
+internal spec data Room { own: List<Int>, shared: List<Int>, a: Int, b: Int, c: Int, d: Int }
+
+internal spec fn sizes_of(grids: [List<F64>]) -> [Int] { grids.map(cells => Int(cells.size)) }
+
+internal spec fn Room.of(
+  own: [List<F64>],
+  shared: [List<F64>],
+  a: [F64],
+  b: [F64],
+  c: [F64],
+  d: [F64],
+) -> Room {
+  Room { own: sizes_of(own), shared: sizes_of(shared), a: a.size, b: b.size, c: c.size, d: d.size }
+}
+
+// Returns how many cells a grid or a window has, or -1 if the core has no such thing.
+internal spec fn Room.size(self, home: Home) -> Int {
+  match home {
+    :scratch | :stage => -1
+    :own(grid) => @own.get(grid) else -1
+    :shared(grid) => @shared.get(grid) else -1
+    :window_0 => @a
+    :window_1 => @b
+    :window_2 => @c
+    :window_3 => @d
+  }
+}
+
+// Its numbers are too small to overflow, as they are for any grid that fits in memory.
+internal spec fn Step.is_modest(self) -> Bool {
+  @at.abs() <= 1 << 60
+    and @across.abs() <= 1 << 53
+    and @along.abs() <= 1 << 55
+    and @ahead.abs() <= 1 << 57
+}
+
+// Throughout the patch, the step stays inside its home, and doesn't write to one that's shared.
+internal spec fn Step.fits(self, patch: Patch, scratch: Int, room: Room) -> Bool {
+  size = if @home is :stage { scratch } else { room.size(@home) }
+  @is_modest()
+    and if @home is :scratch {
+      @across == 1 and @along == 0 and 0 <= @at <= scratch - lane_count
+    } else if @operation is none {
+      size >= 0 and patch.turns.high < lane_count
+    } else {
+      (@operation is not some(:store) or @home is not :shared(_)) and every seat: Seat {
+        if patch.has(seat) { 0 <= @cell(seat) < size }
+      }
+    }
+}
+
+// So many lanes of the step, from `at`, are among the cells.
+spec fn Step.has_cells(self, at: Int, lanes: Int, cells: Int) -> Bool {
+  @is_modest()
+    and at.abs() <= 1 << 62
+    and 1 <= lanes <= lane_count
+    and (@operation is none or (0 <= at < cells and 0 <= at + (lanes - 1) * @across < cells))
+}
+
 internal simd fn run_patch(
   body: [Step],
   patch: Patch,
@@ -52,11 +124,22 @@ internal simd fn run_patch(
   edit window_2: [F64],
   edit window_3: [F64],
 ) {
+  spec room = Room.of(old own, shared, old window_0, old window_1, old window_2, old window_3)
+
+  proved require patch.is_valid() and every step in body { step.fits(patch, scratch.size, room) }
+  claim never panics
+  claim sizes_of(own) == sizes_of(old own)
+
   var spare: Vector = [0.0; lane_count]
   lanes = patch.lanes.width()
   for turn in patch.turns.low..=patch.turns.high {
+    invariant sizes_of(own) == sizes_of(old own)
+
     var accumulator: Vector = [0.0; lane_count]
     for step in body {
+      invariant sizes_of(own) == sizes_of(old own)
+
+      proof step_has_cells(step, patch, turn, scratch.size, room)
       at = step.at + turn * step.along
       first = at + patch.lanes.low * step.across
       match step.home {
@@ -82,6 +165,9 @@ inline fn run_step(
   edit spare: Vector,
   edit cells: [F64],
 ) {
+  proved require step.has_cells(at, lanes, cells.size)
+  claim never panics
+
   if step.operation is not some(:store) {
     run_read(step, at, lanes, edit accumulator, edit spare, cells)
     return
@@ -104,6 +190,9 @@ inline fn run_read(
   edit spare: Vector,
   cells: [F64],
 ) {
+  proved require step.has_cells(at, lanes, cells.size) and step.operation is not some(:store)
+  claim never panics
+
   fetch_ahead(step, at, cells)
   operation = step.operation else return
   if step.across == 1 and lanes == lane_count {
@@ -153,4 +242,18 @@ inline fn each_lane(edit accumulator: Vector, operand: [F64], f: fn(F64, F64) ->
   require operand.size == lane_count
 
   for lane in 0..lane_count { accumulator[lane] = f(accumulator[lane], operand[lane]) }
+}
+
+proof fn step_has_cells(step: Step, patch: Patch, turn: Int, scratch: Int, room: Room) {
+  spec size = if step.home is :stage { scratch } else { room.size(step.home) }
+  spec first = step.at + turn * step.along + patch.lanes.low * step.across
+
+  require patch.is_valid(), step.fits(patch, scratch, room), patch.turns.has(turn), size <= 1 << 56
+
+  claim (turn * step.along).abs() <= 1 << 61 and (patch.lanes.low * step.across).abs() <= 1 << 59
+  claim step.home is :scratch
+    or (size >= 0 and step.has_cells(first, patch.lanes.high - patch.lanes.low + 1, size))
+
+  prove patch.has(Seat { lane: patch.lanes.low, turn })
+    and patch.has(Seat { lane: patch.lanes.high, turn })
 }
