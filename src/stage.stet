@@ -2,10 +2,10 @@
 // It's several times faster to copy a block of the grid to the scratch, transposed so that a turn's
 // lanes lie side by side, run some turns there, and copy back what they wrote.
 
-import ./lanes { Patch, Step, lane_count }
+import ./instruction { Address }
+import ./lanes { Patch, Seat, Step, lane_count }
 import ./linear { Span, nearest_quotient }
-import ./program { Program }
-import ./transpose { Rows, transpose }
+import ./transpose { Rows, is_copied, side, transpose }
 
 // The most turns that are run on one copy. The block, the lines that it came from and the next ones
 // all have to fit the first-level cache.
@@ -17,114 +17,219 @@ internal const max_halo = 8
 // How far apart a block's turns are in the scratch.
 internal const pitch = lane_count + max_halo
 
-const block_size = pitch * (stage_turns + max_halo)
+internal const block_size = pitch * (stage_turns + max_halo)
 
-// `places` says where each staged step's operand is in the scratch, for the first lane and turn.
-internal data Stage {
-  places: List<(Size, Size)> = [],
-  loads: List<Move> = [],
-  saves: List<Move> = [],
-}
+// A step whose operand is this many rows from a block's leader has none of the block's cells.
+const far_rows = lane_count + max_halo + 1
 
-// A copy between `place` in the scratch and the cells that begin `shift` from a step's operand.
-internal data Move {
-  step: Size,
-  shift: Int = 0,
+// The cells of some steps that are near each other, as they're kept at `place` in the scratch. The
+// leader has the lowest address, and the others are up to `more_lanes` and `turns` from it.
+internal data Block {
+  leader: Size,
+  members: List<Member>,
+  more_lanes: Int,
+  turns: Span,
   place: Size,
-  more_lanes: Int = 0,
-  more_turns: Int = 0,
 }
 
-internal fn Move.in_grid(self, step: Step, turn: Int) -> Rows {
-  Rows { at: step.at + turn + @shift, pitch: step.across }
+// A step, and how many lanes and turns its operand is from the leader's.
+internal data Member { step: Size, lane: Int, turn: Int }
+
+// The halo has each member, is no wider than it may be, and goes no lower than it has to.
+internal spec fn Block.is_valid(self) -> Bool {
+  0 <= @more_lanes <= max_halo
+    and @turns.low <= 0 <= @turns.high <= @turns.low + max_halo
+    and (every member in @members { 0 <= member.lane <= @more_lanes and @turns.has(member.turn) })
+    and (@more_lanes == 0 or any member in @members { member.lane == @more_lanes })
 }
 
-internal fn Move.load(self, step: Step, patch: Patch, cells: [F64], edit scratch: [F64]) {
-  (source, target) = (@in_grid(step, patch.turns.low), Rows { at: @place, pitch })
-  (rows, columns) = (patch.lanes.width() + @more_lanes, patch.turns.width() + @more_turns)
-  transpose(cells, source, edit scratch, target, rows, columns)
+// The members are where the block says, if rows are `across` apart. Any other step that uses their
+// grid moves with them, and is far away.
+internal spec fn Block.describes(self, addresses: [Address?], across: Int) -> Bool {
+  @is_valid()
+    and across >= stage_turns + max_halo
+    and addresses.get(@leader) is some(some(first))
+    and (every member in @members { is_offset(member, addresses, first, across) })
+    and every step in 0..addresses.size { @accounts_for(step, addresses, first, across) }
 }
 
-internal fn Move.save(self, step: Step, patch: Patch, scratch: [F64], edit cells: [F64]) {
-  (source, target) = (Rows { at: @place, pitch }, @in_grid(step, patch.turns.low))
-  transpose(scratch, source, edit cells, target, patch.turns.width(), patch.lanes.width())
+spec fn is_offset(member: Member, addresses: [Address?], first: Address, across: Int) -> Bool {
+  addresses.get(member.step) is some(some(address))
+    and address.grid == first.grid
+    and address.cell.steps == first.cell.steps
+    and address.cell.start == first.cell.start + member.lane * across + member.turn
 }
 
-// A step, and how many lanes and turns its operand is from the first of its block's.
-type Member { step: Size, lane: Int, turn: Int }
+spec fn Block.accounts_for(
+  self,
+  step: Int,
+  addresses: [Address?],
+  first: Address,
+  across: Int,
+) -> Bool {
+  if addresses.get(step) is some(some(address)) and address.grid == first.grid {
+    address.cell.steps == first.cell.steps
+      and ((address.cell.start - first.cell.start).abs() >= far_rows * across
+        or any member in @members { member.step == step })
+  }
+}
 
-// Stages each grid whose rows allow it, and adds room for the blocks to the scratch.
-internal fn Stage.new(program: Program, body: [Step], edit scratch: List<F64>) -> Stage {
-  var by_grid = Map<Size, List<(Int, Size)>>(), layouts = Set<(Size, List<Int>)>()
-  for i, instruction in program.body {
-    :cell(address) = instruction.operand else continue
-    by_grid.get_or_insert(address.grid, []).push((address.cell.start, i))
-    layouts.add((address.grid, address.cell.steps))
+// Returns the block of the steps near one, unless another should lead it or they can't be staged.
+internal fn Block.led_by(leader: Size, addresses: [Address?], across: Int, place: Size) -> Block? {
+  claim if result is some(block) {
+    block.leader == leader and block.place == place and block.describes(addresses, across)
   }
 
-  var stage = Stage {}
-  for grid, starts in by_grid {
+  first = try addresses[leader]
+  if across < stage_turns + max_halo { return none }
+
+  var block = Block { leader, members: [], more_lanes: 0, turns: Span { low: 0, high: 0 }, place }
+  for step, slot in addresses {
+    invariant block.leader == leader and block.place == place and block.is_valid()
+    invariant every member in block.members { is_offset(member, addresses, first, across) }
+    invariant every done in 0..step { block.accounts_for(done, addresses, first, across) }
+
+    address = slot else continue
+    if address.grid != first.grid { continue }
+
     // A cell mustn't be in the scratch twice, or there for one step and in the grid for another.
-    first = body[starts[0].1]
-    if layouts.count(((other, _)) => other == grid) > 1 { continue }
-    if first.along != 1 or first.across < stage_turns + max_halo { continue }
+    if address.cell.steps != first.cell.steps { return none }
 
-    blocks = blocks_of(starts.sorted(), first.across) else continue
-    for members in blocks {
-      stage.add_block(members, body, scratch.size)
-      scratch.grow_by(block_size, 0.0)
+    distance = address.cell.start - first.cell.start
+    if distance.abs() >= far_rows * across { continue }
+    if distance < 0 or (distance == 0 and step < leader) { return none }
+
+    lane = nearest_quotient(distance, across)
+    member = Member { step, lane, turn: distance - lane * across }
+    block.members.push(member)
+    block.more_lanes = max(block.more_lanes, lane)
+    block.turns = block.turns.including(member.turn)
+    if max(block.more_lanes, block.turns.width() - 1) > max_halo { return none }
+  }
+
+  block
+}
+
+// Where a member's operand is in the scratch, for the first lane and turn.
+internal fn Block.place_of(self, member: Member) -> Int {
+  @place + (member.turn - @turns.low) * pitch + member.lane
+}
+
+// Where it is for any lane and turn of those that are run on one copy.
+internal spec fn Block.place_at(self, member: Member, seat: Seat) -> Int {
+  @place + (member.turn - @turns.low + seat.turn) * pitch + member.lane + seat.lane
+}
+
+internal spec fn is_staged(seat: Seat, lanes: Int, turns: Int) -> Bool {
+  0 <= seat.lane < lanes and 0 <= seat.turn < turns
+}
+
+// Two members' operands have one place in the scratch just when they're one cell in the grid, and
+// no other step's operand is that cell. So the stage keeps every clash as it is.
+internal proof fn stage_mirrors_grid(
+  block: Block,
+  addresses: [Address?],
+  across: Int,
+  member: Member,
+  seat: Seat,
+  other_seat: Seat,
+) {
+  require block.describes(addresses, across), block.members.has(member)
+  require is_staged(seat, lane_count, stage_turns), is_staged(other_seat, lane_count, stage_turns)
+  claim block.place <= block.place_at(member, seat) < block.place + block_size
+  claim every other in block.members {
+    (block.place_at(member, seat) == block.place_at(other, other_seat))
+      == is_same_cell(addresses, across, member.step, seat, other.step, other_seat)
+  }
+
+  claim every step in 0..addresses.size {
+    if is_same_cell(addresses, across, member.step, seat, step, other_seat) {
+      any other in block.members { other.step == step }
+    }
+  }
+}
+
+// Two steps that move together use the same cell, each in its own lane and turn.
+spec fn is_same_cell(
+  addresses: [Address?],
+  across: Int,
+  step: Int,
+  seat: Seat,
+  other: Int,
+  other_seat: Seat,
+) -> Bool {
+  addresses.get(step) is some(some(a))
+    and addresses.get(other) is some(some(b))
+    and a.grid == b.grid
+    and a.cell.start + seat.lane * across + seat.turn
+      == b.cell.start + other_seat.lane * across + other_seat.turn
+}
+
+// Copies in the cells for so many lanes and turns. `rows` has the leader's, from the first of them.
+internal fn Block.load(
+  self,
+  rows: Rows,
+  lanes: Int,
+  turns: Int,
+  cells: [F64],
+  edit scratch: [F64],
+) {
+  proved require @is_valid()
+    and can_copy(lanes, turns, rows)
+    and @place + block_size <= scratch.size
+  proved require rows.at + @turns.low >= 0
+  proved require rows.at + (lanes - 1 + @more_lanes) * rows.pitch + turns + @turns.high
+    <= cells.size
+  claim never panics
+  claim every cell in 0..scratch.size {
+    @place <= cell < @place + block_size or identical(scratch[cell], (old scratch)[cell])
+  }
+
+  // Each member's place gets its cell.
+  claim every member in @members {
+    every seat: Seat {
+      if is_staged(seat, lanes, turns) {
+        identical(
+          scratch.get(@place_at(member, seat)),
+          cells.get(rows.at + (member.lane + seat.lane) * rows.pitch + member.turn + seat.turn),
+        )
+      }
     }
   }
 
-  stage
+  (source, target) = (Rows { ..rows, at: rows.at + @turns.low }, Rows { at: @place, pitch })
+  transpose(cells, source, edit scratch, target, lanes + @more_lanes, turns + @turns.width() - 1)
 }
 
-// Groups steps by their sorted addresses. Returns none if two are too far apart to share a block,
-// and yet near enough to share a cell.
-fn blocks_of(starts: [(Int, Size)], across: Int) -> List<List<Member>>? {
-  var blocks = List<List<Member>>(), first = 0
-  for i, (start, step) in starts {
-    if i == 0 or start - starts[i - 1].0 >= lane_count * across {
-      blocks.push([])
-      first = start
-    }
+// Copies a member's cells back. `rows` has where they are, from the first lane and turn.
+internal fn Block.save(
+  self,
+  member: Member,
+  rows: Rows,
+  lanes: Int,
+  turns: Int,
+  scratch: [F64],
+  edit cells: [F64],
+) {
+  proved require @is_valid() and @members.has(member) and can_copy(lanes, turns, rows)
+  proved require @place + block_size <= scratch.size and rows.fit(lanes, turns, cells.size)
+  claim never panics
 
-    lane = nearest_quotient(start - first, across)
-    blocks[blocks.size - 1].push(Member { step, lane, turn: start - first - lane * across })
-  }
-
-  fits = blocks.all(members => {
-    (lanes, turns) = extent_of(members)
-    max(lanes.width(), turns.width()) - 1 <= max_halo
-  })
-
-  if fits { blocks } else { none }
-}
-
-fn extent_of(members: [Member]) -> (Span, Span) {
-  var lanes = Span { low: 0, high: 0 }, turns = Span { low: 0, high: 0 }
-  for member in members {
-    (lanes, turns) = (lanes.including(member.lane), turns.including(member.turn))
-  }
-
-  (lanes, turns)
-}
-
-fn Stage.add_block(edit self, members: [Member], body: [Step], start: Size) {
-  (lanes, turns) = extent_of(members)
-  @loads.push(Move {
-    step: members[0].step,
-    shift: turns.low,
-    place: start,
-    more_lanes: lanes.width() - 1,
-    more_turns: turns.width() - 1,
-  })
-
-  for member in members {
-    place = start + (member.turn - turns.low) * pitch + member.lane
-    @places.push((member.step, place))
-    if body[member.step].operation is some(:store) {
-      @saves.push(Move { step: member.step, place })
+  // The member's own cells get what's in their places, and no others change.
+  claim every cell in 0..cells.size {
+    seat = Seat { lane: rows.row_of(cell), turn: rows.column_of(cell) }
+    if rows.has(cell, lanes, turns) {
+      identical(cells.get(cell), scratch.get(@place_at(member, seat)))
+    } else {
+      identical(cells[cell], (old cells)[cell])
     }
   }
+
+  transpose(scratch, Rows { at: @place_of(member), pitch }, edit cells, rows, turns, lanes)
+}
+
+internal spec fn can_copy(lanes: Int, turns: Int, rows: Rows) -> Bool {
+  side <= lanes <= lane_count
+    and side <= turns <= stage_turns
+    and rows.pitch >= stage_turns + max_halo
 }
