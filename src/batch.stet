@@ -1,7 +1,7 @@
 // What a core has run along a route, as the proofs see it. None of this is built.
 
-import ./lanes { Patch, lane_count }
-import ./linear { Point, Span, is_inside }
+import ./lanes { Patch, Seat, lane_count }
+import ./linear { Linear, Point, Span, is_inside, value_at }
 import ./nest { Pair }
 import ./route { Route }
 
@@ -27,6 +27,35 @@ internal spec fn turn_of(point: [Int], counts: [Int], route: Route) -> Int {
   down = beyond(point, counts, route.lanes)
   wavefront = route.wavefront else return down.floor_div(lane_count)
   beyond(point, counts, wavefront.columns) + down * wavefront.lag
+}
+
+// The iteration that a lane runs in a turn.
+internal spec fn iteration_at(seat: Seat, counts: [Int], route: Route) -> [Int] {
+  wavefront =
+    route.wavefront else return moved(counts, route.lanes, seat.lane + seat.turn * lane_count)
+  moved(
+    moved(counts, route.lanes, seat.lane),
+    wavefront.columns,
+    seat.turn - seat.lane * wavefront.lag,
+  )
+}
+
+spec fn moved(counts: [Int], counter: Int, trips: Int) -> [Int] {
+  count = counts.get(counter) else return counts
+  counts.with_item_at(counter, count + trips)
+}
+
+// That iteration is the one that a batch is taken to have there, and the route's strides lead to
+// its cell.
+internal proof fn seat_has_its_iteration(seat: Seat, counts: [Int], route: Route, cell: Linear) {
+  spec point = iteration_at(seat, counts, route)
+
+  require route.is_valid(), counts.size == route.clashes.trips.size, cell.steps.size == counts.size
+  require 0 <= seat.lane < lane_count
+
+  claim lane_of(point, counts, route) == seat.lane and turn_of(point, counts, route) == seat.turn
+  claim value_at(cell, point)
+    == value_at(cell, counts) + seat.lane * route.across(cell) + seat.turn * route.along(cell)
 }
 
 internal spec fn Batch.has(self, point: [Int], route: Route) -> Bool {

@@ -2,7 +2,7 @@
 
 import ./batch { Log, lane_of, turn_of }
 import ./body { Body }
-import ./lanes { Patch, Seat, lane_count }
+import ./lanes { Patch, Room, Seat, lane_count, sizes_of }
 import ./linear { Point, Span, is_inside }
 import ./nest { Pair }
 import ./route { Route }
@@ -36,7 +36,12 @@ internal fn run_box(
   edit c: [F64],
   edit d: [F64],
 ) -> ProofOnly<Log> {
+  spec room = Room.of(old own, shared, old a, old b, old c, old d)
+
   proved require route.is_valid() and is_box(box, route, route.inner)
+  proved require body.setup.route == route and body.setup.stays_in(box, room)
+  claim never panics
+  claim sizes_of(own) == sizes_of(old own) and body.setup == old body.setup
   claim terminates
   claim result.covers(box, route)
   claim every pair: Pair {
@@ -54,6 +59,7 @@ internal fn run_box(
   var walk = Walk(route.inner, box)
   spec var log = Log {}
   while walk.next() {
+    invariant sizes_of(own) == sizes_of(old own) and body.setup == old body.setup
     invariant walk.course.levels == route.inner and walk.course.box == box
     invariant every point: Point {
       log.times(point.at, route) == walk.course.times(point.at)
@@ -101,25 +107,30 @@ fn run_row(
   edit c: [F64],
   edit d: [F64],
 ) -> ProofOnly<Log> {
+  spec room = Room.of(old own, shared, old a, old b, old c, old d)
+
   proved require route.is_valid() and route.wavefront is none and is_box(block, route, [])
+  proved require body.setup.route == route and body.setup.stays_in(block, room)
+  claim never panics
+  claim sizes_of(own) == sizes_of(old own) and body.setup == old body.setup
   claim result.covers(block, route)
   claim every pair: Pair {
     if route.keeps_in_block(pair) { not result.reverses(pair, route) }
   }
 
-  body.move_to(block)
+  body.move_to(block, proof_only(room))
   trips = block[route.lanes].width()
   (full, rest) = (trips / lane_count, trips % lane_count)
   spec var log = Log {}
   if full > 0 {
     patch = Patch { lanes: first(lane_count), turns: first(full) }
-    done = body.run(patch, edit own, shared, edit a, edit b, edit c, edit d)
+    done = body.run(patch, proof_only(block), edit own, shared, edit a, edit b, edit c, edit d)
     spec log = log.then(done)
   }
 
   if rest > 0 {
     patch = Patch { lanes: first(rest), turns: Span { low: full, high: full } }
-    done = body.run(patch, edit own, shared, edit a, edit b, edit c, edit d)
+    done = body.run(patch, proof_only(block), edit own, shared, edit a, edit b, edit c, edit d)
     spec log = log.then(done)
   }
 
@@ -141,7 +152,12 @@ fn run_wavefront(
   edit c: [F64],
   edit d: [F64],
 ) -> ProofOnly<Log> {
+  spec room = Room.of(old own, shared, old a, old b, old c, old d)
+
   proved require route.is_valid() and route.wavefront == wavefront and is_box(block, route, [])
+  proved require body.setup.route == route and body.setup.stays_in(block, room)
+  claim never panics
+  claim sizes_of(own) == sizes_of(old own) and body.setup == old body.setup
   claim result.covers(block, route)
   claim every pair: Pair {
     if route.keeps_in_block(pair) { not result.reverses(pair, route) }
@@ -151,6 +167,7 @@ fn run_wavefront(
   var strip = copy block, top = rows.low
   spec var log = Log {}
   while top <= rows.high {
+    invariant sizes_of(own) == sizes_of(old own) and body.setup == old body.setup
     invariant top >= rows.low and strip == block.with_item_at(route.lanes, strip[route.lanes])
     invariant every point: Point {
       log.times(point.at, route)
@@ -202,8 +219,13 @@ internal fn run_strip(
   edit c: [F64],
   edit d: [F64],
 ) -> ProofOnly<Log> {
+  spec room = Room.of(old own, shared, old a, old b, old c, old d)
+
   proved require route.is_valid() and route.wavefront == wavefront and is_box(strip, route, [])
   proved require strip[route.lanes].high - strip[route.lanes].low < lane_count
+  proved require body.setup.route == route and body.setup.stays_in(strip, room)
+  claim never panics
+  claim sizes_of(own) == sizes_of(old own) and body.setup == old body.setup
   claim every point: Point {
     result.times(point.at, route) == if is_due(point.at, strip, within, route) { 1 } else { 0 }
   }
@@ -212,7 +234,7 @@ internal fn run_strip(
     if route.keeps_in_block(pair) { not result.reverses(pair, route) }
   }
 
-  body.move_to(strip)
+  body.move_to(strip, proof_only(room))
   (rows, columns) = (strip[route.lanes].width(), strip[wavefront.columns].width())
   var turn = 0, last_turn = wavefront.turns(rows, columns) - 1
   if within is some(span) {
@@ -221,7 +243,9 @@ internal fn run_strip(
 
   spec var log = Log {}
   while turn <= last_turn {
-    invariant body.counts == corner_of(strip)
+    invariant sizes_of(own) == sizes_of(old own) and body.setup == old body.setup
+    invariant body.is_placed()
+      and body.counts == corner_of(strip)
       and turn >= 0
       and if within is some(span) { turn >= span.low }
     invariant every point: Point {
@@ -239,7 +263,12 @@ internal fn run_strip(
     }
 
     patch = wavefront.patch_from(turn, last_turn, rows, columns)
-    done = body.run(patch, edit own, shared, edit a, edit b, edit c, edit d)
+    turn = patch.turns.high + 1
+
+    // Where rows are shorter than the lag, some turns have no lanes.
+    if patch.lanes.low > patch.lanes.high { continue }
+
+    done = body.run(patch, proof_only(strip), edit own, shared, edit a, edit b, edit c, edit d)
     prove every point: Point {
       done.times(point.at, route) == if is_due(point.at, strip, patch.turns, route) { 1 } else { 0 }
     } by {
@@ -255,7 +284,6 @@ internal fn run_strip(
     }
 
     spec log = log.then(done)
-    turn = patch.turns.high + 1
   }
 
   proof_only(log)

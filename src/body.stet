@@ -1,14 +1,17 @@
 // A loop's body, ready for one core to run on its lanes.
 
+part proofs/body
+
 import ./bands { Window }
-import ./batch { Batch, Log }
-import ./instruction { Address }
-import ./lanes { Home, Patch, Step, cells_per_line, lane_count, run_patch }
-import ./linear { Span }
+import ./batch { Batch, Log, iteration_at, seat_has_its_iteration }
+import ./clash { Use }
+import ./instruction { Address, Instruction }
+import ./lanes { Home, Patch, Room, Seat, Step, cells_per_line, lane_count, run_patch, sizes_of }
+import ./linear { Linear, Point, Span, is_inside, is_iteration, is_modest, most_cells, value_at }
 import ./program { Program }
 import ./route { Route }
 import ./schedule { copy_corner, corner_of }
-import ./stage { Block, block_size, max_halo, pitch, stage_turns }
+import ./stage { Block, Member, block_size, max_halo, pitch, stage_turns }
 import ./transpose { Rows, side }
 
 // A turn takes about as long as a read from memory does, but the processor queues its prefetches.
@@ -18,20 +21,98 @@ const turns_ahead = 4
 // `addresses` has those of the steps that use a cell, counted from the start of the step's home.
 internal type Body {
   internal readonly counts: List<Int>,
-  steps: List<Step> = [],
-  addresses: List<Address?> = [],
-  scratch: List<F64> = [],
-  blocks: List<Block> = [],
+  steps: List<Step>,
+  addresses: List<Address?>,
+  scratch: List<F64>,
+  blocks: List<Block>,
   staged_steps: List<Step> = [],
+  internal readonly setup: ProofOnly<Setup>,
+}
+  claim @setup.addresses == @addresses
+    and @setup.is_valid(@scratch.size)
+    and @setup.has_steps(@steps)
+  claim @counts.size == @setup.route.clashes.trips.size and @setup.can_stage(@blocks, @scratch.size)
+
+// What stays the same as a body moves from box to box: all but its steps' places in their homes.
+internal spec data Setup { route: Route, addresses: List<Address?>, steps: List<Step> }
+
+// In each of the box's iterations, every operand is inside its home, and no shared one is written.
+internal spec fn Setup.stays_in(self, box: [Span], room: Room) -> Bool {
+  every i, step in @steps {
+    if @addresses.get(i) is some(some(address)) {
+      room.size(step.home) <= most_cells
+        and (step.operation is not some(:store) or step.home is not :shared(_))
+        and every point: Point {
+          if is_inside(point.at, box) {
+            0 <= value_at(address.cell, point.at) < room.size(step.home)
+          }
+        }
+    }
+  }
+}
+
+// Each address is that of one of the route's uses, in a grid that the core owns.
+internal spec fn Setup.owns_all(self) -> Bool {
+  every i, step in @steps {
+    if @addresses.get(i) is some(some(address)) {
+      step.home == :own(address.grid) and any use in @route.clashes.uses {
+        use.grid == address.grid
+          and use.cell == address.cell
+          and use.is_write == (step.operation is some(:store))
+      }
+    }
+  }
+}
+
+// Each step is at its operand for the iteration with the body's counts.
+internal spec fn Body.is_placed(self) -> Bool {
+  every i, step in @steps {
+    if @addresses.get(i) is some(some(address)) { step.at == value_at(address.cell, @counts) }
+  }
 }
 
 // Returns the body for a core that owns all the grids.
 internal fn Body.new(program: Program, route: Route) -> Body {
-  var body = Body { counts: List.filled(program.counters.size, 0) }
-  var registers = Map<Size, Size>(), streams = Set<(Size, List<Int>, Int)>()
-  for instruction in program.body {
+  proved require route.is_valid() and route.clashes.describes(program)
+  proved require every use in route.clashes.uses { is_modest(use.cell.steps, route.clashes.trips) }
+  claim result.setup.route == route and result.setup.owns_all()
+
+  // It has the program's instructions.
+  claim result.setup.steps.size == program.body.size and every i, instruction in program.body {
+    result.setup.steps[i].operation == instruction.operation
+      and result.setup.addresses.get(i) == some(address_of(instruction))
+  }
+
+  addresses = program.body.map(instruction => address_of(instruction))
+  var scratch = List<F64>()
+  steps = link_steps(program.body, route, edit scratch)
+  blocks: List<Block> = if route.wavefront is none {
+    []
+  } else {
+    stage_blocks(addresses, steps, edit scratch)
+  }
+
+  setup: ProofOnly<Setup> = proof_only(Setup { route, addresses, steps })
+  Body { counts: List.filled(program.counters.size, 0), steps, addresses, scratch, blocks, setup }
+}
+
+fn address_of(instruction: Instruction<Address>) -> Address? {
+  if instruction.operand is :cell(address) { address } else { none }
+}
+
+// Returns a step for each instruction, and adds its constants and registers to the scratch.
+fn link_steps(body: [Instruction<Address>], route: Route, edit scratch: List<F64>) -> List<Step> {
+  claim result.size == body.size
+    and every i, step in result { is_linked(step, body[i], route, scratch.size) }
+
+  var steps = List<Step>(), registers = Map<Size, Size>(), streams = Set<(Size, List<Int>, Int)>()
+  for i, instruction in body {
+    invariant steps.size == i
+      and every done, step in steps { is_linked(step, body[done], route, scratch.size) }
+    invariant every _, at in registers { at + lane_count <= scratch.size }
+
     operation = instruction.operation
-    var step = Step { operation, home: :scratch, at: body.scratch.size, across: 1, along: 0 }
+    var step = Step { operation, home: :scratch, at: scratch.size, across: 1, along: 0 }
     match instruction.operand {
       :cell(address) => {
         step.home = :own(address.grid)
@@ -43,28 +124,35 @@ internal fn Body.new(program: Program, route: Route) -> Body {
           step.ahead = turns_ahead * step.along
         }
       }
-      :constant(number) => body.scratch.grow_by(lane_count, number)
+      :constant(number) => scratch.grow_by(lane_count, number)
       :register(number) => {
-        step.at = registers.get_or_insert(number, body.scratch.size)
-        if step.at == body.scratch.size { body.scratch.grow_by(lane_count, 0.0) }
+        step.at = registers.get_or_insert(number, scratch.size)
+        if step.at == scratch.size { scratch.grow_by(lane_count, 0.0) }
       }
     }
 
-    body.steps.push(step)
-    body.addresses.push(if instruction.operand is :cell(address) { address } else { none })
+    steps.push(step)
   }
 
-  if route.wavefront is not none {
-    body.blocks = stage_blocks(body.addresses, body.steps, edit body.scratch)
-  }
-
-  body
+  steps
 }
 
 // Stages each step whose rows allow it, and adds room for the blocks to the scratch.
 fn stage_blocks(addresses: [Address?], steps: [Step], edit scratch: List<F64>) -> List<Block> {
+  claim scratch.size == old scratch.size + result.size * block_size
+
+  // Each block has a part of the scratch to itself.
+  claim every i, block in result {
+    block.place == old scratch.size + i * block_size and is_block_of(block, addresses, steps)
+  }
+
   var blocks = List<Block>()
   for leader, step in steps {
+    invariant scratch.size == old scratch.size + blocks.size * block_size
+    invariant every i, block in blocks {
+      block.place == old scratch.size + i * block_size and is_block_of(block, addresses, steps)
+    }
+
     if step.along != 1 { continue }
 
     blocks.push(Block.led_by(leader, addresses, step.across, scratch.size) else continue)
@@ -76,29 +164,104 @@ fn stage_blocks(addresses: [Address?], steps: [Step], edit scratch: List<F64>) -
 
 // Returns the body for one of several tasks that run side by side.
 internal fn Body.for_task(self, windows: [Window], task: Int) -> Body {
-  homes: [Home; 4] = [:window_0, :window_1, :window_2, :window_3]
-  var body = copy self
-  for step, edit slot in body.addresses {
-    edit address = slot else continue
-    if windows.find_where(window => window.grid == address.grid) is some(i) {
-      body.steps[step].home = homes[i]
-      address.cell.start -= windows[i].start + task * windows[i].size
-    } else {
-      body.steps[step].home = :shared(address.grid)
+  proved require @setup.owns_all() and windows.size <= 4
+  proved require every window in windows { 0 <= task * window.size <= most_cells }
+  proved require every use in @setup.route.clashes.uses { use.cell.start >= 0 }
+  claim never panics
+  claim result.setup.route == @setup.route and result.setup.is_task_of(@setup, windows, task)
+
+  var steps = @steps, addresses = @addresses
+  for i, slot in @addresses {
+    invariant steps.size == @steps.size and addresses.size == @steps.size
+    invariant every j in 0..steps.size {
+      if j < i and @addresses[j] is some(was) {
+        steps[j] == Step { ..@steps[j], home: home_of(was.grid, windows) }
+          and addresses[j] is some(now)
+          and is_in_window(now, was, windows, task)
+      } else {
+        steps[j] == @steps[j] and addresses[j] == @addresses[j]
+      }
+    }
+
+    address = slot else continue
+    steps[i].home = home_of(address.grid, windows)
+    if windows.find_where(window => window.grid == address.grid) is some(at)
+        and edit addresses[i] is some(moved) {
+      moved.cell.start -= windows[at].start + task * windows[at].size
     }
   }
 
-  body
+  setup: ProofOnly<Setup> = proof_only(Setup { route: @setup.route, addresses, steps })
+  proof task_keeps_blocks(setup, @setup, windows, task, @blocks, @scratch.size)
+  Body { counts: @counts, steps, addresses, scratch: @scratch, blocks: @blocks, setup }
+}
+
+// A task has the grids that are written in its windows, and shares the others.
+internal fn home_of(grid: Size, windows: [Window]) -> Home {
+  match windows.find_where(window => window.grid == grid) {
+    none => :shared(grid)
+    some(0) => :window_0
+    some(1) => :window_1
+    some(2) => :window_2
+    some(_) => :window_3
+  }
+}
+
+// The steps are the same, but have their homes and addresses for the task.
+internal spec fn Setup.is_task_of(self, whole: Setup, windows: [Window], task: Int) -> Bool {
+  @steps.size == whole.steps.size
+    and @addresses.size == whole.addresses.size
+    and every i, step in @steps {
+      if whole.addresses.get(i) is some(some(was)) {
+        step == Step { ..whole.steps[i], home: home_of(was.grid, windows), at: step.at }
+          and @addresses[i] is some(now)
+          and is_in_window(now, was, windows, task)
+      } else {
+        step == whole.steps[i] and @addresses.get(i) == whole.addresses.get(i)
+      }
+    }
+}
+
+// The address is the same cell, counted from the start of the task's window if its grid has one.
+internal spec fn is_in_window(now: Address, was: Address, windows: [Window], task: Int) -> Bool {
+  now.grid == was.grid
+    and now.cell.steps == was.cell.steps
+    and now.cell.start == was.cell.start - offset_of(was.grid, windows, task)
+}
+
+internal spec fn offset_of(grid: Int, windows: [Window], task: Int) -> Int {
+  at = windows.find_where(window => window.grid == grid) else return 0
+  windows[at].start + task * windows[at].size
 }
 
 // Puts the first lane of the first turn at the box's first iteration.
-internal fn Body.move_to(edit self, box: [Span]) {
-  claim @counts == corner_of(box)
+internal fn Body.move_to(edit self, box: [Span], room: ProofOnly<Room>) {
+  proved require @setup.route.has_box(box) and @setup.stays_in(box, room)
+  claim never panics
+  claim @counts == corner_of(box) and @is_placed()
 
   copy_corner(box, edit @counts)
-  for step, slot in @addresses {
-    if slot is some(address) { @steps[step].at = address.cell.at(@counts) }
+  prove is_inside(Point { at: @counts }.at, box)
+    and is_iteration(Point { at: @counts }.at, @setup.route.clashes.trips)
+  for i, slot in @addresses {
+    invariant @setup.has_steps(@steps) and every done in 0..i {
+      if @addresses[done] is some(address) { @steps[done].at == value_at(address.cell, @counts) }
+    }
+
+    if slot is some(address) { @steps[i].at = address.cell.at(@counts) }
   }
+}
+
+// The body is at the start of a box that it stays in, and the patch has only that box's iterations.
+internal spec fn Body.can_run(self, patch: Patch, box: [Span], room: Room) -> Bool {
+  @is_placed()
+    and @counts == corner_of(box)
+    and @setup.route.has_box(box)
+    and @setup.stays_in(box, room)
+    and patch.is_valid()
+    and every seat: Seat {
+      if patch.has(seat) { is_inside(iteration_at(seat, @counts, @setup.route), box) }
+    }
 }
 
 // Runs a patch, on the stage as far as it can. A core has either its own grids, or shared ones and
@@ -106,6 +269,7 @@ internal fn Body.move_to(edit self, box: [Span]) {
 internal fn Body.run(
   edit self,
   patch: Patch,
+  box: ProofOnly<List<Span>>,
   edit own: [List<F64>],
   shared: [List<F64>],
   edit a: [F64],
@@ -113,21 +277,33 @@ internal fn Body.run(
   edit c: [F64],
   edit d: [F64],
 ) -> ProofOnly<Log> {
+  spec room = Room.of(old own, shared, old a, old b, old c, old d)
+
+  proved require @can_run(patch, box, room)
+  claim never panics
+  claim sizes_of(own) == sizes_of(old own) and @is_placed()
   claim @counts == old @counts and result.batches == [Batch { counts: @counts, patch }]
+
+  proof steps_fit(self, patch, box, room)
 
   // A block's corners may be cells that no step uses. If the first lane is running, and is further
   // ahead of the last than a halo is wide, they at least lie between cells that are used.
   can_stage = not @blocks.is_empty() and patch.lanes.low == 0 and patch.lanes.high >= max_halo
+  proof if can_stage { blocks_fit(self, patch, box, room) }
+
   var turns = patch.turns
   while can_stage and turns.width() >= side {
+    invariant turns.high == patch.turns.high and patch.turns.low <= turns.low <= turns.high + 1
+    invariant sizes_of(own) == sizes_of(old own) and @scratch.size == old @scratch.size
+
     last = min(turns.low + stage_turns - 1, turns.high)
     part = Patch { ..patch, turns: Span { low: turns.low, high: last } }
+    proof part_can_be_staged(@blocks, @steps, patch, part, @scratch.size, room)
     load_blocks(@blocks, @steps, part, edit @scratch, own, shared, a, b, c, d)
-    restage(@blocks, @steps, turns.low, edit @staged_steps)
-    staged = Patch { ..patch, turns: Span { low: 0, high: last - turns.low } }
+    restage(@blocks, @steps, part, edit @staged_steps, proof_only(@scratch.size), proof_only(room))
     run_patch(
       @staged_steps,
-      staged,
+      from_turn_0(part),
       edit @scratch,
       edit own,
       shared,
@@ -136,7 +312,7 @@ internal fn Body.run(
       edit c,
       edit d,
     )
-    save_blocks(@blocks, @steps, part, @scratch, edit own, edit a, edit b, edit c, edit d)
+    save_blocks(@blocks, @steps, part, @scratch, edit own, shared, edit a, edit b, edit c, edit d)
     turns.low = last + 1
   }
 
@@ -146,6 +322,10 @@ internal fn Body.run(
   }
 
   proof_only(Log { batches: [Batch { counts: @counts, patch }] })
+}
+
+fn from_turn_0(patch: Patch) -> Patch {
+  Patch { ..patch, turns: Span { low: 0, high: patch.turns.high - patch.turns.low } }
 }
 
 // Where a step's cells are in its grid, from the first lane of a turn.
@@ -163,6 +343,10 @@ fn load_blocks(
   c: [F64],
   d: [F64],
 ) {
+  proved require is_one_copy(patch)
+    and can_be_staged(blocks, steps, patch, scratch.size, Room.of(own, shared, a, b, c, d))
+  claim never panics
+
   for block in blocks {
     step = steps[block.leader]
     cells: [F64] = match step.home {
@@ -191,14 +375,26 @@ fn save_blocks(
   patch: Patch,
   scratch: [F64],
   edit own: [List<F64>],
+  _shared: [List<F64>],
   edit a: [F64],
   edit b: [F64],
   edit c: [F64],
   edit d: [F64],
 ) {
+  proved require is_one_copy(patch)
+    and can_be_staged(blocks, steps, patch, scratch.size, Room.of(own, _shared, a, b, c, d))
+  claim never panics
+  claim sizes_of(own) == sizes_of(old own)
+
   for block in blocks {
+    invariant sizes_of(own) == sizes_of(old own)
+
     for member in block.members {
+      invariant sizes_of(own) == sizes_of(old own)
+
       step = steps[member.step]
+      prove patch.has(Seat { lane: 0, turn: patch.turns.low })
+        and patch.has(Seat { lane: patch.lanes.high, turn: patch.turns.high })
       if step.operation is not some(:store) { continue }
 
       edit cells = match step.home {
@@ -222,15 +418,37 @@ fn save_blocks(
   }
 }
 
-// Sets up the steps for blocks that begin at the given turn, which becomes their turn 0.
-fn restage(blocks: [Block], steps: [Step], turn: Int, edit staged: List<Step>) {
+// Sets up the steps for the blocks that hold a patch, whose first turn becomes their turn 0.
+fn restage(
+  blocks: [Block],
+  steps: [Step],
+  patch: Patch,
+  edit staged: List<Step>,
+  scratch: ProofOnly<Size>,
+  room: ProofOnly<Room>,
+) {
+  proved require is_one_copy(patch) and can_be_staged(blocks, steps, patch, scratch, room)
+  claim never panics
+  claim every step in staged { step.fits(from_turn_0(patch), scratch, room) }
+
+  turn = patch.turns.low
   staged.clear()
-  for step in steps {
+  for i, step in steps {
+    invariant staged.size == i
+      and every done in staged { done.fits(from_turn_0(patch), scratch, room) }
+
+    proof step_can_start_over(step, patch, scratch, room)
     staged.push(Step { ..step, at: step.at + turn * step.along })
   }
 
   for block in blocks {
+    invariant staged.size == steps.size
+      and every step in staged { step.fits(from_turn_0(patch), scratch, room) }
+
     for member in block.members {
+      invariant staged.size == steps.size
+        and every step in staged { step.fits(from_turn_0(patch), scratch, room) }
+
       staged[member.step] = Step {
         ..steps[member.step],
         home: :stage,
@@ -244,6 +462,8 @@ fn restage(blocks: [Block], steps: [Step], turn: Int, edit staged: List<Step>) {
   // There are too many rows for the processor to follow, so each turn prefetches one of them.
   first_row = turn / stage_turns * stage_turns % lane_count
   for block in blocks {
+    invariant every step in staged { step.fits(from_turn_0(patch), scratch, room) }
+
     step = steps[block.leader]
     staged.push(Step {
       operation: none,

@@ -6,7 +6,9 @@
 part proofs/clash
 
 import ./instruction { Address, Instruction }
-import ./linear { Linear, Point, Span, dot, is_inside, is_iteration, value_at }
+import ./linear {
+  Linear, Point, Span, dot, is_inside, is_iteration, is_modest, most_cells, value_at,
+}
 import ./nest { Pair }
 import ./program { Program }
 import ./schedule { whole_box }
@@ -36,6 +38,18 @@ internal spec fn Clashes.describes(self, program: Program) -> Bool {
     and every use in @uses {
       use.first < program.body.size and use.covers(program.body[use.first], use.first)
     }
+}
+
+// No use ever leaves its grid. `sizes` has each grid's number of cells.
+internal spec fn Clashes.stay_inside(self, sizes: [Int]) -> Bool {
+  every use in @uses {
+    sizes.get(use.grid) is some(size)
+      and is_modest(use.cell.steps, @trips)
+      and 0 <= use.cell.start < size <= most_cells
+      and every point: Point {
+        if is_iteration(point.at, @trips) { 0 <= value_at(use.cell, point.at) < size }
+      }
+  }
 }
 
 // One use in the earlier iteration and another in the later touch one cell, and either writes it.

@@ -133,6 +133,20 @@ internal spec fn is_iteration(counts: [Int], trips: [Size]) -> Bool {
   counts.size == trips.size and every i in 0..trips.size { 0 <= counts[i] < trips[i] }
 }
 
+// A list has room for this many items, so no bank has more cells.
+internal const most_cells = 1 << 48
+
+// Neither a step, nor a part of the sum in any iteration, is larger than a bank can be.
+internal spec fn is_modest(steps: [Int], trips: [Size]) -> Bool {
+  steps.size == trips.size
+    and (every step in steps { step.abs() <= most_cells })
+    and every point: Point {
+      if is_iteration(point.at, trips) {
+        every n in 0..=steps.size { dot(steps, point.at, n).abs() <= most_cells }
+      }
+    }
+}
+
 // The corner of a box at which a sum with these steps is least.
 internal spec fn lowest(steps: [Int], box: [Span]) -> [Int] {
   claim if every span in box { span.low <= span.high } { is_inside(result, box) }

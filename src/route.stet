@@ -7,7 +7,7 @@ part proofs/route
 import ./bands { Bands }
 import ./clash { Clashes, clash_is_mutual }
 import ./lanes { cells_per_line, lane_count }
-import ./linear { Linear, is_iteration }
+import ./linear { Linear, Span, is_iteration }
 import ./nest { Pair }
 import ./program { Program }
 import ./schedule {
@@ -15,7 +15,7 @@ import ./schedule {
   Standing, origin, outer_levels_decide, pins, plain_loops_decide, standing,
   standing_follows_counts, untiled,
 }
-import ./wavefront { Wavefront }
+import ./wavefront { Wavefront, longest_lag }
 
 // The sizes at which each way of running starts to pay. Tests lower them, to try it on small nests.
 internal data Thresholds {
@@ -65,6 +65,12 @@ internal spec fn Route.is_valid(self) -> Bool {
       trips == 1
         or (trips > 1 and (@spreads(counter) or @outer.has(counter) or pins(@inner, counter)))
     }
+}
+
+// The box has some of the nest's iterations, and no others.
+internal spec fn Route.has_box(self, box: [Span]) -> Bool {
+  box.size == @clashes.trips.size
+    and every counter, span in box { 0 <= span.low <= span.high < @clashes.trips[counter] }
 }
 
 internal spec fn Route.spreads(self, counter: Int) -> Bool {
@@ -119,9 +125,6 @@ const fewest_bands = 12
 
 // More stretches would keep more cores busy, but each begins with none of its cells in the cache.
 const stretches_in_row = 6
-
-// Each lag takes a search to try. This one serves a stencil that reaches seven cells diagonally.
-const longest_lag = 8
 
 // Returns none if the iterations have to run one at a time, or that would be as fast.
 internal fn choose_route(program: Program, thresholds: Thresholds) -> Route? {
@@ -189,10 +192,24 @@ fn busy_levels(levels: [Level], clashes: Clashes) -> List<Level> {
 
 // Returns how far an address moves from one lane to the next, and from one turn to the next.
 internal fn Route.strides(self, cell: Linear) -> (Int, Int) {
+  claim result.0 == @across(cell) and result.1 == @along(cell)
+
   down = cell.steps[@lanes]
   wavefront = @wavefront else return (down, down * lane_count)
   along = cell.steps[wavefront.columns]
   (down - wavefront.lag * along, along)
+}
+
+internal spec fn Route.along(self, cell: Linear) -> Int {
+  if @wavefront is some(wavefront) {
+    cell.steps.get(wavefront.columns) else 0
+  } else {
+    (cell.steps.get(@lanes) else 0) * lane_count
+  }
+}
+
+internal spec fn Route.across(self, cell: Linear) -> Int {
+  (cell.steps.get(@lanes) else 0) - (@wavefront?.lag else 0) * @along(cell)
 }
 
 // Gives the lanes to the cheapest loop that can have them, or the innermost of those that tie.

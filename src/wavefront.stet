@@ -5,8 +5,11 @@ import ./bands { Round, Shift }
 import ./lanes { Patch, Seat, lane_count }
 import ./linear { Span }
 
+// Each lag takes a search to try. This one serves a stencil that reaches seven cells diagonally.
+internal const longest_lag = 8
+
 // In turn t, lane k makes trip `t - k * lag` of the loop over `columns`, if there is one.
-internal data Wavefront { columns: Size, lag: Int } where lag >= 1
+internal data Wavefront { columns: Size, lag: Int } where 1 <= lag <= longest_lag
 
 internal fn Wavefront.turns(self, rows: Int, columns: Int) -> Int { columns + (rows - 1) * @lag }
 
@@ -21,6 +24,7 @@ internal fn Wavefront.patch_from(
 ) -> Patch {
   proved require 0 <= turn <= last_turn < columns + (rows - 1) * @lag and rows >= 1 and columns >= 1
   claim turn == result.turns.low <= result.turns.high <= last_turn
+  claim result.lanes.low >= 0 and result.lanes.high < rows
 
   // In each of its turns, it has just those lanes that have a trip to make.
   claim every seat: Seat {

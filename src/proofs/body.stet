@@ -1,0 +1,278 @@
+// Why a body that stays in its box stays inside its grids, on the stage and off it.
+
+part of body
+
+// The step is in the scratch, or moves as the route moves its address.
+spec fn is_step_of(step: Step, address: Address?, route: Route, scratch: Int) -> Bool {
+  step.operation is not none
+    and (step.ahead == 0 or step.ahead == turns_ahead * step.along)
+    and if address is some(place) {
+      step.home is not :scratch
+        and step.home is not :stage
+        and step.across == route.across(place.cell)
+        and step.along == route.along(place.cell)
+    } else {
+      step.home is :scratch
+        and step.across == 1
+        and step.along == 0
+        and 0 <= step.at <= scratch - lane_count
+    }
+}
+
+spec fn is_linked(
+  step: Step,
+  instruction: Instruction<Address>,
+  route: Route,
+  scratch: Int,
+) -> Bool {
+  step.operation == instruction.operation
+    and is_step_of(step, address_of(instruction), route, scratch)
+    and if instruction.operand is :cell(address) { step.home == :own(address.grid) }
+}
+
+spec fn Setup.is_valid(self, scratch: Int) -> Bool {
+  @route.is_valid()
+    and @addresses.size == @steps.size
+    and (every i, step in @steps { is_step_of(step, @addresses[i], @route, scratch) })
+    and (every slot in @addresses {
+      if slot is some(address) { is_modest(address.cell.steps, @route.clashes.trips) }
+    })
+    and every i, one in @steps {
+      every j, other in @steps {
+        if @addresses[i] is some(a) and @addresses[j] is some(b) and a.grid == b.grid {
+          one.home == other.home
+        }
+      }
+    }
+}
+
+spec fn Setup.has_steps(self, steps: [Step]) -> Bool {
+  steps.size == @steps.size and every i, step in steps {
+    step == Step { ..@steps[i], at: step.at }
+      and (step.home is not :scratch or step.at == @steps[i].at)
+  }
+}
+
+spec fn is_block_of(block: Block, addresses: [Address?], steps: [Step]) -> Bool {
+  steps.get(block.leader) is some(leader)
+    and leader.along == 1
+    and block.describes(addresses, leader.across)
+}
+
+spec fn Setup.can_stage(self, blocks: [Block], scratch: Int) -> Bool {
+  every block in blocks {
+    @route.wavefront is not none
+      and is_block_of(block, @addresses, @steps)
+      and block.place + block_size <= scratch
+  }
+}
+
+// A grid's addresses all move by the same amount, so they stay as far apart as they were.
+proof fn task_keeps_blocks(
+  setup: Setup,
+  whole: Setup,
+  windows: [Window],
+  task: Int,
+  blocks: [Block],
+  scratch: Int,
+) {
+  require whole.is_valid(scratch), whole.can_stage(blocks, scratch)
+  require setup.route == whole.route, setup.is_task_of(whole, windows, task)
+  claim setup.is_valid(scratch) and setup.can_stage(blocks, scratch)
+}
+
+proof fn step_reaches_seat(body: Body, i: Int, seat: Seat, box: [Span], room: Room) {
+  spec route = body.setup.route
+  spec point = Point { at: iteration_at(seat, body.counts, route) }
+
+  require body.is_placed(), body.setup.stays_in(box, room), 0 <= i < body.steps.size
+  require 0 <= seat.lane < lane_count, is_inside(point.at, box)
+
+  claim body.steps[i].home is :scratch
+    or 0 <= body.steps[i].cell(seat) < room.size(body.steps[i].home) <= most_cells
+
+  if body.addresses[i] is some(address) {
+    seat_has_its_iteration(seat, body.counts, route, address.cell)
+  }
+}
+
+proof fn step_fits(body: Body, i: Int, patch: Patch, box: [Span], room: Room) {
+  spec step = body.steps[i]
+
+  require body.can_run(patch, box, room), 0 <= i < body.steps.size, body.scratch.size <= most_cells
+
+  claim is_ready(step, patch, body.scratch.size, room)
+
+  prove is_inside(Point { at: body.counts }.at, box)
+  prove step.is_modest()
+  prove every seat: Seat {
+    if patch.has(seat) {
+      step.home is :scratch or 0 <= step.cell(seat) < room.size(step.home)
+    }
+  } by {
+    step_reaches_seat(body, i, seat, box, room)
+  }
+}
+
+// The step is one of the body's own, and fits the patch.
+spec fn is_ready(step: Step, patch: Patch, scratch: Int, room: Room) -> Bool {
+  step.operation is not none
+    and step.home is not :stage
+    and room.size(step.home) <= most_cells
+    and step.fits(patch, scratch, room)
+}
+
+proof fn steps_fit(body: Body, patch: Patch, box: [Span], room: Room) {
+  require body.can_run(patch, box, room), body.scratch.size <= most_cells
+  claim every step in body.steps { is_ready(step, patch, body.scratch.size, room) }
+  claim patch.turns.high <= 1 << 57
+
+  prove every i in 0..body.steps.size {
+    is_ready(body.steps[i], patch, body.scratch.size, room)
+  } by {
+    step_fits(body, i, patch, box, room)
+  }
+
+  prove patch.has(Seat { lane: patch.lanes.low, turn: patch.turns.high })
+}
+
+// The block's cells for the patch, halo and all, are inside the leader's home.
+spec fn holds_patch(block: Block, steps: [Step], patch: Patch, scratch: Int, room: Room) -> Bool {
+  block.is_valid()
+    and block.place + block_size <= scratch
+    and steps.get(block.leader) is some(leader)
+    and leader.along == 1
+    and leader.across >= stage_turns + max_halo
+    and leader.at + patch.turns.low + block.turns.low >= 0
+    and leader.at
+        + (patch.lanes.high + block.more_lanes) * leader.across
+        + patch.turns.high
+        + block.turns.high
+      < room.size(leader.home)
+    and every member in block.members {
+      steps.get(member.step) is some(step)
+        and step.home == leader.home
+        and step.along == 1
+        and step.across == leader.across
+    }
+}
+
+spec fn can_be_staged(
+  blocks: [Block],
+  steps: [Step],
+  patch: Patch,
+  scratch: Int,
+  room: Room,
+) -> Bool {
+  patch.is_valid()
+    and patch.lanes.low == 0
+    and patch.lanes.high >= max_halo
+    and patch.turns.high <= 1 << 57
+    and (every step in steps { is_ready(step, patch, scratch, room) })
+    and every block in blocks { holds_patch(block, steps, patch, scratch, room) }
+}
+
+spec fn is_one_copy(patch: Patch) -> Bool {
+  side <= patch.turns.high - patch.turns.low + 1 <= stage_turns
+}
+
+// The first lane was in the box a halo's width of turns ago, and the last still will be as many
+// turns on.
+proof fn halo_is_in_box(body: Body, patch: Patch, box: [Span], room: Room) {
+  spec route = body.setup.route
+
+  require body.can_run(patch, box, room), route.wavefront is not none
+  require patch.lanes.low == 0, patch.lanes.high >= max_halo
+
+  claim is_inside(
+    iteration_at(Seat { lane: 0, turn: patch.turns.low - max_halo }, body.counts, route),
+    box,
+  )
+  claim is_inside(
+    iteration_at(
+      Seat { lane: patch.lanes.high, turn: patch.turns.high + max_halo },
+      body.counts,
+      route,
+    ),
+    box,
+  )
+
+  prove is_inside(iteration_at(Seat { lane: 0, turn: patch.turns.high }, body.counts, route), box)
+  prove is_inside(
+    iteration_at(Seat { lane: patch.lanes.high, turn: patch.turns.low }, body.counts, route),
+    box,
+  )
+}
+
+proof fn block_fits(body: Body, block: Block, patch: Patch, box: [Span], room: Room) {
+  require body.can_run(patch, box, room), body.blocks.has(block)
+  require patch.lanes.low == 0, patch.lanes.high >= max_halo
+  claim holds_patch(block, body.steps, patch, body.scratch.size, room)
+
+  leader = body.steps[block.leader]
+  prove every member in block.members {
+    body.steps.get(member.step) is some(step)
+      and step.home == leader.home
+      and step.along == 1
+      and step.across == leader.across
+      and step.at == leader.at + member.lane * leader.across + member.turn
+  }
+
+  halo_is_in_box(body, patch, box, room)
+  last = Seat { lane: patch.lanes.high, turn: patch.turns.high + max_halo }
+  step_reaches_seat(
+    body,
+    block.leader,
+    Seat { lane: 0, turn: patch.turns.low - max_halo },
+    box,
+    room,
+  )
+  step_reaches_seat(body, block.leader, last, box, room)
+  if block.members.first_where(member => member.lane == block.more_lanes) is some(lowest) {
+    step_reaches_seat(body, lowest.step, last, box, room)
+  }
+}
+
+proof fn blocks_fit(body: Body, patch: Patch, box: [Span], room: Room) {
+  require body.can_run(patch, box, room), patch.lanes.low == 0, patch.lanes.high >= max_halo
+  claim every block in body.blocks {
+    holds_patch(block, body.steps, patch, body.scratch.size, room)
+  }
+
+  prove every block in body.blocks {
+    holds_patch(block, body.steps, patch, body.scratch.size, room)
+  } by {
+    block_fits(body, block, patch, box, room)
+  }
+}
+
+proof fn part_can_be_staged(
+  blocks: [Block],
+  steps: [Step],
+  patch: Patch,
+  part: Patch,
+  scratch: Int,
+  room: Room,
+) {
+  require can_be_staged(blocks, steps, patch, scratch, room), part.lanes == patch.lanes
+  require patch.turns.low <= part.turns.low <= part.turns.high <= patch.turns.high
+  claim can_be_staged(blocks, steps, part, scratch, room)
+}
+
+proof fn step_can_start_over(step: Step, patch: Patch, scratch: Int, room: Room) {
+  spec at = step.at + patch.turns.low * step.along
+
+  require patch.is_valid(), patch.lanes.low == 0, is_ready(step, patch, scratch, room)
+
+  claim at.abs() <= 1 << 60 and Step { ..step, at }.fits(from_turn_0(patch), scratch, room)
+
+  prove patch.has(Seat { lane: 0, turn: patch.turns.low })
+  prove every seat: Seat {
+    if from_turn_0(patch).has(seat) {
+      step.home is :scratch
+        or 0 <= at + seat.lane * step.across + seat.turn * step.along < room.size(step.home)
+    }
+  } by {
+    prove patch.has(Seat { lane: seat.lane, turn: seat.turn + patch.turns.low })
+  }
+}
