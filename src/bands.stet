@@ -84,6 +84,13 @@ internal spec fn Round.has(self, shift: Shift, gap: Int) -> Bool {
     and if @turns is some(span) { span.has(shift.turn + task * @behind) }
 }
 
+// Each task's turns can be worked out without overflow.
+internal spec fn Round.is_modest(self) -> Bool {
+  if @turns is some(span) {
+    @behind >= 0 and (@count - 1) * @behind <= span.high and span.high - span.low <= Int.max_value()
+  }
+}
+
 // The round has some bands, and they're all among so many.
 internal spec fn Round.is_among(self, bands: Int, gap: Int) -> Bool {
   @first >= 0 and @count >= 1 and @first + (@count - 1) * gap < bands
@@ -239,7 +246,7 @@ internal fn Bands.part(self, box: [Span], band: Int) -> List<Span> {
 
   var part = copy box
   low = box[@counter].low + band * @size
-  part[@counter] = Span { low, high: min(low + @size - 1, box[@counter].high) }
+  part[@counter] = Span { low, high: low + min(@size - 1, box[@counter].high - low) }
   part
 }
 
@@ -361,12 +368,9 @@ internal inline fn each_task<R: Owned + Copy>(
   count = results.size
 
   // Where there are fewer windows than four, the rest are empty ones into a stand-in.
-  all = windows + List.filled(max_windows - windows.size, Window { grid: 0, start: 0, size: 0 })
-  var lent = List.filled_by(max_windows, i => {
-    if i < windows.size { grids[all[i].grid].take() } else { List.filled(count, 0.0) }
-  })
-
-  var a = lent[0].take(), b = lent[1].take(), c = lent[2].take(), d = lent[3].take()
+  all = List.filled_by(max_windows, i => windows.get(i) else Window { grid: 0, start: 0, size: 0 })
+  var a = lend(windows, 0, count, edit grids), b = lend(windows, 1, count, edit grids)
+  var c = lend(windows, 2, count, edit grids), d = lend(windows, 3, count, edit grids)
   edit first = a[all[0].start..]
   edit second = b[all[1].start..]
   edit third = c[all[2].start..]
@@ -380,6 +384,16 @@ internal inline fn each_task<R: Owned + Copy>(
     results[k] = task(k, grids, edit window_0, edit window_1, edit window_2, edit window_3)
   })
 
-  lent = [take a, take b, take c, take d]
-  for i, window in windows { grids[window.grid] = lent[i].take() }
+  give_back(windows, 0, a, edit grids)
+  give_back(windows, 1, b, edit grids)
+  give_back(windows, 2, c, edit grids)
+  give_back(windows, 3, d, edit grids)
+}
+
+inline fn lend(windows: [Window], i: Size, tasks: Size, edit grids: [List<F64>]) -> List<F64> {
+  if windows.get(i) is some(window) { grids[window.grid].take() } else { List.filled(tasks, 0.0) }
+}
+
+inline fn give_back(windows: [Window], i: Size, take cells: List<F64>, edit grids: [List<F64>]) {
+  if windows.get(i) is some(window) { grids[window.grid] = cells }
 }

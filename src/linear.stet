@@ -104,7 +104,7 @@ internal fn Linear.reach(self, trips: [Size]) -> Span? {
 // Sets the step to 0 for each loop that makes only one trip.
 internal fn Linear.drop_idle_steps(edit self, trips: [Size]) {
   require trips.size == @steps.size
-  claim @steps.size == trips.size
+  claim @steps.size == trips.size and every i, count in trips { count != 1 or @steps[i] == 0 }
   claim every point: Point {
     if is_iteration(point.at, trips) { value_at(self, point.at) == value_at(old self, point.at) }
   }
@@ -205,4 +205,44 @@ internal proof fn dot_with_item(steps: [Int], point: [Int], i: Int, count: Int, 
     == dot(steps, point, n) + if i < n { steps[i] * (count - point[i]) } else { 0 }
 
   if n > 0 { dot_with_item(steps, point, i, count, n - 1) }
+}
+
+// Each part of a sum is the whole of it in some iteration, so none is larger than the sum's range.
+internal proof fn inside_is_modest(sum: Linear, trips: [Size], size: Int) {
+  require sum.steps.size == trips.size, size <= most_cells
+  require every i, count in trips { count > 1 or (count == 1 and sum.steps[i] == 0) }
+  require every point: Point {
+    if is_iteration(point.at, trips) { 0 <= value_at(sum, point.at) < size }
+  }
+
+  claim is_modest(sum.steps, trips) and 0 <= sum.start < size
+
+  first = Point { at: cut_off(trips.map(_ => 0), 0) }
+  dot_of_cut_off(sum.steps, trips.map(_ => 0), 0, trips.size)
+  prove is_iteration(first.at, trips) and value_at(sum, first.at) == sum.start
+  prove every i in 0..trips.size { sum.steps[i].abs() <= most_cells } by {
+    prove is_iteration(Point { at: first.at.with_item_at(i, 1) }.at, trips)
+    dot_with_item(sum.steps, first.at, i, 1, trips.size)
+  }
+
+  prove every point: Point {
+    every n in 0..=trips.size {
+      if is_iteration(point.at, trips) { dot(sum.steps, point.at, n).abs() <= most_cells }
+    }
+  } by {
+    prove is_iteration(Point { at: cut_off(point.at, n) }.at, trips)
+    dot_of_cut_off(sum.steps, point.at, n, trips.size)
+  }
+}
+
+// The point's first few counts, followed by zeros.
+spec fn cut_off(point: [Int], kept: Int) -> [Int] {
+  range_list(0, point.size).map(i => if i < kept { point[i] } else { 0 })
+}
+
+proof fn dot_of_cut_off(steps: [Int], point: [Int], kept: Int, n: Int) {
+  require steps.size == point.size, 0 <= kept, 0 <= n <= point.size
+  claim dot(steps, cut_off(point, kept), n) == dot(steps, point, min(kept, n))
+
+  if n > 0 { dot_of_cut_off(steps, point, kept, n - 1) }
 }

@@ -5,31 +5,34 @@ import ./bytecode
 import ./clash { Clashes }
 import ./grid { Grid }
 import ./instruction { Address, Instruction, Operation }
-import ./linear { Point, is_inside, is_iteration, value_at }
+import ./lanes { sizes_of }
+import ./linear { Point, inside_is_modest, is_inside, is_iteration, value_at }
 import ./nest { Pair }
 import ./problem { Problem }
 import ./program { Program }
 import ./route { Route, Thresholds, choose_route }
 import ./schedule { Visits, is_reversed, times_visited }
-import ./singly { run_singly }
+import ./singly { is_in_bank, run_singly }
 import ./sweep { sweep }
 
 // Bank i + 1 holds the cells of grid i. While iterations run singly, bank 0 holds the constants and
 // registers, so that every operand is fetched in the same way.
 pub type Machine { grids: List<Grid>, banks: List<List<F64>> }
+  claim @banks.size == @grids.size + 1
+    and every i, grid in @grids { @banks[i + 1].size == grid.size }
 
 // Returns a machine in which every cell of the grids is 0.
 pub fn Machine.new(grids: [Grid]) -> Machine fails Problem {
-  var machine = Machine { grids: [], banks: [[]] }
+  var distinct = List<Grid>()
   for grid in grids {
-    if machine.grids.has(grid) { continue }
-    if machine.grids.any(known => known.name == grid.name) { fail :grid_mismatch(grid.name) }
+    if distinct.has(grid) { continue }
+    if distinct.any(known => known.name == grid.name) { fail :grid_mismatch(grid.name) }
 
-    machine.grids.push(grid)
-    machine.banks.push(List.filled(grid.size, 0.0))
+    distinct.push(grid)
   }
 
-  machine
+  banks = List.filled_by(distinct.size + 1, i => List.filled(distinct.get(i - 1)?.size else 0, 0.0))
+  Machine { grids: distinct, banks }
 }
 
 // Returns a grid's cells, row by row. They can be changed in place.
@@ -43,6 +46,9 @@ fn Machine.bank_of(self, grid: Grid) -> Size fails Problem {
 
 // Runs bytecode to its end. If that fails, no cell has changed.
 pub fn Machine.run(edit self, code: [u8]) fails Problem {
+  claim terminates
+  claim if fails { identical(self, old self) }
+
   _ = @run_program(bytecode.decode(code), Thresholds {})
 }
 
@@ -100,6 +106,14 @@ fn Machine.run_program(edit self, take program: Program, thresholds: Thresholds)
   spec written = program
   var adopted = program
   @adopt(edit adopted)
+  prove every i, instruction in adopted.body {
+    if instruction.operand is :cell(address) {
+      is_in_bank(address, adopted.trips(), sizes_of(@banks))
+    }
+  } by {
+    adopted_address_is_in_bank(self, written, written.body[i], instruction)
+  }
+
   route = choose_route(adopted, thresholds) else {
     rows = run_singly(adopted, edit @banks)
     return proof_only(Run.singly(rows))
@@ -119,6 +133,24 @@ fn Machine.run_program(edit self, take program: Program, thresholds: Thresholds)
 
   log = sweep(adopted, route, edit @banks)
   proof_only(Run.routed(route, log))
+}
+
+proof fn adopted_address_is_in_bank(
+  machine: Machine,
+  program: Program,
+  was: Instruction<Address>,
+  now: Instruction<Address>,
+) {
+  require program.is_valid(),
+    program.body.any(each => identical(each, was)),
+    machine.has_adopted(program, was, now)
+  claim if now.operand is :cell(address) {
+    is_in_bank(address, program.trips(), sizes_of(machine.banks))
+  }
+
+  if now.operand is :cell(address) and not program.trips().has(0) {
+    inside_is_modest(address.cell, program.trips(), machine.banks[address.grid].size)
+  }
 }
 
 proof fn collision_is_clash(
@@ -182,7 +214,8 @@ spec fn Machine.has_adopted(
     and before.grid < program.grids.size
     and @grids.find_where(known => known.name == program.grids[before.grid].name) == after.grid - 1
     and @grids.get(after.grid - 1) == program.grids[before.grid]
-    and after.cell.steps.size == before.cell.steps.size
+    and after.cell.steps.size == program.counters.size
+    and (every i, counter in program.counters { counter.trips != 1 or after.cell.steps[i] == 0 })
     and every point: Point {
       if is_iteration(point.at, program.trips()) {
         value_at(after.cell, point.at) == value_at(before.cell, point.at)

@@ -1,7 +1,8 @@
 // Runs a program's iterations one at a time, in its own order.
 
 import ./instruction { Address, Instruction, Operation }
-import ./linear { Point, Span, dot_with_item, is_inside, is_iteration, value_at }
+import ./lanes { sizes_of }
+import ./linear { Point, Span, is_inside, is_iteration, is_modest, most_cells, value_at }
 import ./nest { Pair }
 import ./program { Program }
 import ./schedule {
@@ -15,10 +16,31 @@ import ./walk { is_piece }
 // `at + k * stride` of its bank.
 type Linked { operation: Operation, bank: Size, at: Int, stride: Int }
 
+// In every iteration, the address is a cell of a grid's bank.
+internal spec fn is_in_bank(address: Address, trips: [Size], sizes: [Int]) -> Bool {
+  address.grid >= 1
+    and address.cell.steps.size == trips.size
+    and sizes.get(address.grid) is some(size)
+    and (trips.has(0)
+      or (is_modest(address.cell.steps, trips)
+        and 0 <= address.cell.start < size <= most_cells
+        and every point: Point {
+          if is_iteration(point.at, trips) { 0 <= value_at(address.cell, point.at) < size }
+        }))
+}
+
+spec fn stays_in_banks(program: Program, sizes: [Int]) -> Bool {
+  every instruction in program.body {
+    if instruction.operand is :cell(address) { is_in_bank(address, program.trips(), sizes) }
+  }
+}
+
 // Returns the rows that it ran.
 internal fn run_singly(program: Program, edit banks: [List<F64>]) -> ProofOnly<Visits> {
-  proved require is_complete(program.levels, program.counters.size) and program.has_all_factors()
+  proved require is_complete(program.levels, program.counters.size) and banks.size >= 1
+  proved require stays_in_banks(program, sizes_of(banks))
   claim terminates
+  claim every i in 1..banks.size { banks[i].size == (old banks)[i].size }
 
   // Each iteration is in exactly one row, and rows keep any order that the levels keep.
   claim every point: Point {
@@ -53,11 +75,15 @@ internal fn run_singly(program: Program, edit banks: [List<F64>]) -> ProofOnly<V
   }
 
   var body = link(program, edit banks[0]), counts = List.filled(program.counters.size, 0)
+  spec sizes = sizes_of(banks)
+  prove stays_in_banks(program, sizes)
   var walk = program.rows()
   while walk.next() {
+    invariant sizes_of(banks) == sizes
     invariant walk.course.levels == program.outer_levels()
       and walk.course.box == whole_box(program.trips())
-    invariant is_linked(body, program) and every row in walk.course.visited { is_row(program, row) }
+    invariant is_linked(body, program, sizes[0])
+      and every row in walk.course.visited { is_row(program, row) }
     invariant every pair: Pair {
       if stays_ahead(pair, program.levels) or program.runs_in_order(pair) {
         not is_reversed(pair, walk.course.visited)
@@ -67,8 +93,15 @@ internal fn run_singly(program: Program, edit banks: [List<F64>]) -> ProofOnly<V
     decreases walk.course.pieces_left()
 
     proof piece_is_row(program, walk.piece)
-    move_to(edit body, program, walk.piece, edit counts)
-    run_row(body, program.row_length(walk.piece), edit banks)
+    move_to(edit body, program, walk.piece, edit counts, proof_only(banks[0].size))
+    length = program.row_length(walk.piece)
+    prove every linked in body {
+      every trip in 0..length { 0 <= linked.at + trip * linked.stride < sizes[linked.bank] }
+    } by {
+      prove is_iteration(Point { at: program.along_row(walk.piece, trip) }.at, program.trips())
+    }
+
+    run_row(body, length, edit banks)
   }
 
   proof_only(Visits { pieces: walk.course.visited })
@@ -116,33 +149,37 @@ proof fn piece_is_row(program: Program, row: [Span]) {
 }
 
 // Each instruction has its operation, and if it uses a cell, its bank and its stride.
-spec fn is_linked(body: [Linked], program: Program) -> Bool {
+spec fn is_linked(body: [Linked], program: Program, scratch: Int) -> Bool {
   body.size == program.body.size
-    and every i, linked in body { links(linked, program.body[i], program) }
+    and every i, linked in body { links(linked, program.body[i], program, scratch) }
 }
 
-spec fn links(linked: Linked, instruction: Instruction<Address>, program: Program) -> Bool {
+spec fn links(
+  linked: Linked,
+  instruction: Instruction<Address>,
+  program: Program,
+  scratch: Int,
+) -> Bool {
+  innermost = if program.levels.last() is some(level) { Int(level.counter) } else { -1 }
   linked.operation == instruction.operation
     and if instruction.operand is :cell(address) {
-      linked.bank == address.grid
-        and linked.stride
-          == if program.levels.last() is some(innermost) {
-            address.cell.steps.get(innermost.counter) else 0
-          } else {
-            0
-          }
+      linked.bank == address.grid and linked.stride == (address.cell.steps.get(innermost) else 0)
+    } else {
+      linked.bank == 0 and linked.stride == 0 and 0 <= linked.at < scratch
     }
 }
 
 // Finds each operand's bank, and fills bank 0 for this program.
 fn link(program: Program, edit scratch: List<F64>) -> List<Linked> {
-  claim is_linked(result, program)
+  claim is_linked(result, program, scratch.size)
 
   var body = List<Linked>(), register_cells = Map<Size, Size>()
   scratch.clear()
   for i, instruction in program.body {
     invariant body.size == i
-      and every done, linked in body { links(linked, program.body[done], program) }
+      and every done, linked in body { links(linked, program.body[done], program, scratch.size) }
+
+    invariant every _, at in register_cells { at < scratch.size }
 
     var linked = Linked { operation: instruction.operation, bank: 0, at: scratch.size, stride: 0 }
     match instruction.operand {
@@ -164,11 +201,17 @@ fn link(program: Program, edit scratch: List<F64>) -> List<Linked> {
 }
 
 // Puts trip 0 at the start of a row. `counts` is only room to work in.
-fn move_to(edit body: [Linked], program: Program, row: [Span], edit counts: [Int]) {
-  proved require is_linked(body, program)
+fn move_to(
+  edit body: [Linked],
+  program: Program,
+  row: [Span],
+  edit counts: [Int],
+  scratch: ProofOnly<Int>,
+) {
+  proved require is_linked(body, program, scratch)
     and program.has_all_factors()
     and row.size == program.counters.size
-  claim is_linked(body, program)
+  claim is_linked(body, program, scratch)
 
   // In each trip, an operand is the cell that its address gives in that iteration.
   claim every i, linked in body {
@@ -181,7 +224,7 @@ fn move_to(edit body: [Linked], program: Program, row: [Span], edit counts: [Int
 
   copy_corner(row, edit counts)
   for i, instruction in program.body {
-    invariant is_linked(body, program) and every done in 0..i {
+    invariant is_linked(body, program, scratch) and every done in 0..i {
       if program.body[done].operand is :cell(address) {
         body[done].at == value_at(address.cell, counts)
       }
@@ -192,9 +235,23 @@ fn move_to(edit body: [Linked], program: Program, row: [Span], edit counts: [Int
 }
 
 fn run_row(body: [Linked], length: Int, edit banks: [List<F64>]) {
+  proved require every linked in body {
+    linked.bank < banks.size and every trip in 0..length {
+      0 <= linked.at + trip * linked.stride < banks[linked.bank].size
+    }
+  }
+
+  claim never panics
+  claim sizes_of(banks) == sizes_of(old banks)
+
   for trip in 0..length {
+    invariant sizes_of(banks) == sizes_of(old banks)
+
     var accumulator = 0.0
     for linked in body {
+      invariant sizes_of(banks) == sizes_of(old banks)
+
+      prove 0 <= linked.at + 0 * linked.stride < (old banks)[linked.bank].size
       edit operand = banks[linked.bank][linked.at + trip * linked.stride]
       match linked.operation {
         :load => accumulator = operand

@@ -82,7 +82,10 @@ internal fn Relay.rounds(self) -> Int {
 // Returns none if no band has any turns in the round.
 internal fn Relay.round(self, time: Int) -> Round? {
   proved require time >= 0
-  claim if result is some(round) { round.turns is not none and round.is_among(@bands, @gap) }
+  claim if result is some(round) {
+    round.turns is not none and round.is_modest() and round.is_among(@bands, @gap)
+  }
+
   claim every shift: Shift {
     if @has(shift) {
       (result is some(round) and round.has(shift, @gap)) == (@time_of(shift) == time)
