@@ -2,7 +2,7 @@
 
 import ./dependence { Dependence }
 import ./legality { find_broken, is_legal, keeps_all, keeps_order }
-import ./schedule { untiled }
+import ./schedule { is_order, untiled }
 import ./stride { Stride, score }
 
 // An order lists the loops from the outermost in. `refused` has the best score first.
@@ -22,6 +22,8 @@ internal fn written_order(loops: Size) -> List<Size> { List.filled_by(loops, i =
 internal fn choose_order(loops: [Stride], dependences: [Dependence]) -> Choice {
   claim result.order == written_order(loops.size) or keeps_all(untiled(result.order), dependences)
   claim is_permutation(result.order, written_order(loops.size))
+    and is_order(result.order, loops.size)
+  claim score(result.order, loops) <= score(written_order(loops.size), loops)
 
   // Every order that scores better is illegal, and is among those refused.
   claim every order: List<Size> {
@@ -35,11 +37,26 @@ internal fn choose_order(loops: [Stride], dependences: [Dependence]) -> Choice {
   // Nothing is refused for a dependence that it was proved to keep.
   claim every refusal in result.refused { is_blocked(refusal, dependences) }
 
+  // Only orders that score better are refused, and the best comes first.
+  claim every refusal in result.refused {
+    is_permutation(refusal.order, written_order(loops.size))
+      and refusal.score == score(refusal.order, loops)
+      and refusal.score < score(result.order, loops)
+  }
+
+  claim every i in 1..result.refused.size { result.refused[i - 1].score <= result.refused[i].score }
+
   // The written order needs no test, since it's what defines the dependences.
   var best = written_order(loops.size), best_score = score(best, loops), refused = List<Refusal>()
   orders = permutations(written_order(loops.size))
   for i, order in orders {
     invariant is_permutation(best, written_order(loops.size)) and best_score == score(best, loops)
+    invariant best_score <= score(written_order(loops.size), loops)
+    invariant every refusal in refused {
+      is_permutation(refusal.order, written_order(loops.size))
+        and refusal.score == score(refusal.order, loops)
+    }
+
     invariant every done in orders[..i] {
       if score(done, loops) < best_score {
         not is_legal(untiled(done), dependences) and any refusal in refused {
@@ -60,6 +77,7 @@ internal fn choose_order(loops: [Stride], dependences: [Dependence]) -> Choice {
 
   refused.retain(refusal => refusal.score < best_score)
   refused.sort_by(refusal => refusal.score)
+  proof permutation_is_order(best, written_order(loops.size))
   Choice { order: best, refused }
 }
 
@@ -88,4 +106,11 @@ fn permutations(items: [Size]) -> List<List<Size>> {
   }
 
   all
+}
+
+proof fn permutation_is_order(order: [Size], written: [Size]) {
+  require is_permutation(order, written), every i, counter in written { counter == i }
+  claim is_order(order, written.size)
+
+  prove every counter in 0..written.size { order.has(written[counter]) }
 }

@@ -4,12 +4,13 @@ import ./bytecode
 import ./cache { Cache }
 import ./dependence { Dependence, find_dependences }
 import ./explain
+import ./legality { is_legal, keeps_order }
 import ./nest { Nest, Pair, is_conflict, is_in_order }
 import ./order { choose_order, written_order }
 import ./problem { Problem }
 import ./program { Program }
-import ./schedule { Level, stays_ahead, untiled }
-import ./stride { score, strides }
+import ./schedule { Level, is_complete, loop_order, stays_ahead, untiled }
+import ./stride { Stride, score, strides }
 import ./tiling { choose_tiling }
 
 // How to run a nest, and why. An order names the loops from the outermost in.
@@ -32,9 +33,63 @@ pub data RejectedOrder { order: List<Text>, score: i128, dependence: Dependence 
 // A tile that would save more cache misses, and a dependence that it would break.
 pub data RejectedTile { tile: List<Size>, dependence: Dependence }
 
+// The rejection has the order's names and score, and a dependence that it may break.
+spec fn reports(
+  rejected: RejectedOrder,
+  order: [Size],
+  nest: Nest,
+  loops: [Stride],
+  dependences: [Dependence],
+) -> Bool {
+  rejected.order == nest.names(order)
+    and rejected.score == score(order, loops)
+    and dependences.has(rejected.dependence)
+    and not keeps_order(untiled(order), rejected.dependence.directions)
+}
+
 // All the orders are scored, and n loops have n! of them. So a nest that's deeper than `max_loops`
 // is refused, where it could otherwise use up the memory.
 pub fn Plan.new(nest: Nest, cache: Cache, max_loops: Int = 8) -> Plan fails Problem {
+  spec loops = strides(nest, cache)
+  spec written = written_order(nest.loops.size)
+
+  claim fails == (nest.loops.size > max_loops)
+
+  // The levels end each counter with a plain loop, and the plan reports those loops' order and
+  // score.
+  claim if succeeds {
+    chosen = loop_order(result.program.levels)
+    is_complete(result.program.levels, nest.loops.size)
+      and is_permutation(chosen, written)
+      and result.order == nest.names(chosen)
+      and result.score == score(chosen, loops)
+      and result.written_score == score(written, loops)
+      and result.score <= result.written_score
+  }
+
+  // Every order that scores better is illegal, and is reported with its score.
+  claim if succeeds {
+    every order: List<Size> {
+      if is_permutation(order, written) and score(order, loops) < result.score {
+        not is_legal(untiled(order), result.dependences) and any rejected in result.rejected {
+          reports(rejected, order, nest, loops, result.dependences)
+        }
+      }
+    }
+  }
+
+  // No other order is reported, and the best comes first.
+  claim if succeeds {
+    every i, rejected in result.rejected {
+      rejected.score < result.score
+        and (i == 0 or result.rejected[i - 1].score <= rejected.score)
+        and any order: List<Size> {
+          is_permutation(order, written)
+            and reports(rejected, order, nest, loops, result.dependences)
+        }
+    }
+  }
+
   // A write never changes order with another access to its cell.
   claim if succeeds {
     every pair: Pair {
@@ -45,13 +100,17 @@ pub fn Plan.new(nest: Nest, cache: Cache, max_loops: Int = 8) -> Plan fails Prob
   if nest.loops.size > max_loops { fail :too_many_loops(max_loops) }
 
   dependences = find_dependences(nest)
-  loops = strides(nest, cache)
-  choice = choose_order(loops, dependences)
+  costs = strides(nest, cache)
+  choice = choose_order(costs, dependences)
   rejected = choice.refused.map(refusal => RejectedOrder {
     order: nest.names(refusal.order),
     score: refusal.score,
     dependence: dependences[refusal.dependence],
   })
+
+  prove every i, refusal in choice.refused {
+    reports(rejected[i], refusal.order, nest, costs, dependences)
+  }
 
   tiling = choose_tiling(nest, cache, choice.order, dependences)
   rejected_tile = tiling.refused.map(((tile, dependence)) => RejectedTile {
@@ -59,18 +118,18 @@ pub fn Plan.new(nest: Nest, cache: Cache, max_loops: Int = 8) -> Plan fails Prob
     dependence: dependences[dependence],
   })
 
-  spec written = untiled(written_order(loops.size))
+  spec plain = untiled(written_order(costs.size))
   prove every pair: Pair {
-    if is_in_order(pair, nest.trips()) { stays_ahead(pair, written) }
+    if is_in_order(pair, nest.trips()) { stays_ahead(pair, plain) }
   } by {
-    written_order_is_safe(pair, written, 0)
+    written_order_is_safe(pair, plain, 0)
   }
 
   Plan {
     dependences,
     order: nest.names(choice.order),
-    score: score(choice.order, loops),
-    written_score: score(written_order(loops.size), loops),
+    score: score(choice.order, costs),
+    written_score: score(written_order(costs.size), costs),
     rejected,
     tile: tiling.tile.map(tile => choice.order.map(i => tile[i])),
     rejected_tile,

@@ -29,10 +29,27 @@ internal spec fn is_complete(levels: [Level], loops: Int) -> Bool {
   is_nested(levels, loops) and every counter in 0..loops { pins(levels, counter) }
 }
 
+// The counters of the plain loops, from the outermost in.
+internal spec fn loop_order(levels: [Level]) -> [Size] {
+  levels.filter(level => level.step == 1).map(level => level.counter)
+}
+
+// The order has each of so many loops once.
+internal spec fn is_order(order: [Size], loops: Int) -> Bool {
+  order.size == loops
+    and (every j in 0..order.size {
+      order[j] < loops and every i in 0..j { order[i] != order[j] }
+    })
+    and every counter in 0..loops {
+      any each in order { each == counter }
+    }
+}
+
 // Returns the schedule that runs the loops in the given order, with no tiles.
 internal fn untiled(order: [Size]) -> List<Level> {
   claim result.size == order.size
   claim every i, level in result { level.counter == order[i] and level.step == 1 }
+  claim loop_order(result) == order
 
   order.map(counter => Level { counter, step: 1 })
 }

@@ -5,11 +5,16 @@ import ./dependence { Dependence }
 import ./footprint { Footprint }
 import ./legality { find_broken, keeps_all }
 import ./nest { Nest }
-import ./schedule { Level, untiled }
+import ./schedule { Level, is_complete, is_nested, is_order, loop_order, pins, untiled }
 
 // A tile is its number of trips in each loop. `refused` is the best tile that wasn't legal, if it
 // would have beaten the chosen schedule, along with the index of a dependence that it breaks.
 internal data Tiling { levels: List<Level>, tile: List<Size>?, refused: (List<Size>, Size)? }
+
+// The levels end each counter with a plain loop, and have those in the given order.
+internal spec fn follows(levels: [Level], order: [Size]) -> Bool {
+  is_complete(levels, order.size) and loop_order(levels) == order
+}
 
 // Misses are only estimated, and tiles interrupt the processor's prefetching. So a tiling has to
 // get the misses below this share of the best so far.
@@ -21,7 +26,9 @@ internal fn choose_tiling(
   order: [Size],
   dependences: [Dependence],
 ) -> Tiling {
+  proved require is_order(order, nest.loops.size)
   claim result.levels == untiled(order) or keeps_all(result.levels, dependences)
+  claim follows(result.levels, order)
 
   var best = Tiling { levels: untiled(order), tile: none, refused: none }
   if nest.is_empty() { return best }
@@ -31,6 +38,9 @@ internal fn choose_tiling(
 
   // The loops from `start` inward are tiled together, and those outside them are left alone.
   for start in reverse 0..order.size {
+    invariant follows(best.levels, order)
+    invariant best.levels == untiled(order) or keeps_all(best.levels, dependences)
+
     tile = model.grow_tile(order[start..]) else break
     levels = tiled(order, start, tile, model.trips)
     misses = model.misses(levels)
@@ -51,9 +61,47 @@ internal fn choose_tiling(
 
 // Inside a tile, the loops keep their order. One that fits in the tile whole isn't cut.
 fn tiled(order: [Size], start: Size, tile: [Size], trips: [Size]) -> List<Level> {
+  proved require is_order(order, trips.size)
+    and start <= order.size
+    and is_tile_of(tile, order[start..], trips)
+  claim follows(result, order)
+
   cut = order[start..].filter(counter => tile[counter] < trips[counter])
   over_tiles = cut.map(counter => Level { counter, step: tile[counter] })
+  prove every level in over_tiles { level.step > 1 and order[start..].has(level.counter) }
+  proof tiles_keep_order(order, start, untiled(order[..start]), over_tiles, untiled(order[start..]))
   untiled(order[..start]) + over_tiles + untiled(order[start..])
+}
+
+// The tile has at least two trips of each of the loops that has two, and one trip of the others.
+spec fn is_tile_of(tile: [Size], loops: [Size], trips: [Size]) -> Bool {
+  tile.size == trips.size and every counter, side in tile {
+    if loops.has(counter) { min(2, trips[counter]) <= side <= trips[counter] } else { side == 1 }
+  }
+}
+
+proof fn tiles_keep_order(
+  order: [Size],
+  start: Int,
+  outer: [Level],
+  over_tiles: [Level],
+  inner: [Level],
+) {
+  spec levels = outer + over_tiles + inner
+
+  require is_order(order, order.size), 0 <= start <= order.size
+  require outer == untiled(order[..start]), inner == untiled(order[start..])
+  require every level in over_tiles { level.step > 1 and order[start..].has(level.counter) }
+
+  claim follows(levels, order)
+
+  prove loop_order(over_tiles).is_empty()
+  prove every i in 0..order.size {
+    at = if i < start { i } else { i + over_tiles.size }
+    levels[at].counter == order[i] and levels[at].step == 1
+  }
+
+  prove is_nested(levels, order.size)
 }
 
 // How a nest uses a cache that keeps its most recently used lines.
@@ -84,11 +132,23 @@ fn Model.misses(self, levels: [Level]) -> F64 {
 // Starts with two trips of each of the loops, and keeps doubling the side that saves the most, or
 // the innermost of those that tie. Returns none if even the first tile doesn't fit.
 fn Model.grow_tile(self, loops: [Size]) -> List<Size>? {
+  proved require not @trips.has(0)
+  claim terminates
+  claim if result is some(tile) { is_tile_of(tile, loops, @trips) }
+
   var tile = List.filled(@trips.size, Size(1))
-  for counter in loops { tile = @doubled(tile, counter) }
+  for i, counter in loops {
+    invariant is_tile_of(tile, loops[..i], @trips)
+
+    tile = @doubled(tile, counter)
+  }
+
   if not @fits(tile) { return none }
 
   loop {
+    invariant is_tile_of(tile, loops, @trips)
+    decreases @trips.sum() - tile.sum()
+
     larger = loops.reversed().map(counter => @doubled(tile, counter))
     fitting = larger.filter(each => each != tile and @fits(each))
     tile = fitting.min_by(each => @lines_per_iteration(each)) else return tile
