@@ -1,7 +1,7 @@
 // Combines constraints, so that the solver's tests, which look at one at a time, can see how they
 // conflict. Neither x - y = 1 nor y - x = 1 rules out a large box, but their sum does.
 
-import ./linear { Linear, Point, Span, dot, dot_of_combination, value_at }
+import ./linear { Linear, Point, Span, combination }
 import ./solver { Constraint, satisfies, solves }
 
 // The solver adds and subtracts a few numbers of this size, which leaves them within an Int.
@@ -63,23 +63,6 @@ fn eliminate(
     sum: combination(scale, constraint.sum, multiple, equation.sum),
     allowed: Span { low: scale * constraint.allowed.low, high: scale * constraint.allowed.high },
   }
-}
-
-fn combination(a: Int, first: Linear, b: Int, second: Linear) -> Linear {
-  require first.steps.size == second.steps.size
-  claim every point: Point {
-    value_at(result, point.at) == a * value_at(first, point.at) + b * value_at(second, point.at)
-  }
-
-  steps = List.filled_by(first.steps.size, i => a * first.steps[i] + b * second.steps[i])
-  prove every point: Point {
-    dot(steps, point.at, steps.size)
-      == a * dot(first.steps, point.at, steps.size) + b * dot(second.steps, point.at, steps.size)
-  } by {
-    dot_of_combination(steps, a, first.steps, b, second.steps, point.at, steps.size)
-  }
-
-  Linear { start: a * first.start + b * second.start, steps }
 }
 
 // Returns a bound on every number in the constraint, and on its sum anywhere in the box.

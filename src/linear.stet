@@ -101,6 +101,24 @@ internal fn Linear.reach(self, trips: [Size]) -> Span? {
   Span { low, high }
 }
 
+// Returns a * first + b * second.
+internal fn combination(a: Int, first: Linear, b: Int, second: Linear) -> Linear {
+  require first.steps.size == second.steps.size
+  claim every point: Point {
+    value_at(result, point.at) == a * value_at(first, point.at) + b * value_at(second, point.at)
+  }
+
+  steps = List.filled_by(first.steps.size, i => a * first.steps[i] + b * second.steps[i])
+  prove every point: Point {
+    dot(steps, point.at, steps.size)
+      == a * dot(first.steps, point.at, steps.size) + b * dot(second.steps, point.at, steps.size)
+  } by {
+    dot_of_combination(steps, a, first.steps, b, second.steps, point.at, steps.size)
+  }
+
+  Linear { start: a * first.start + b * second.start, steps }
+}
+
 // Sets the step to 0 for each loop that makes only one trip.
 internal fn Linear.drop_idle_steps(edit self, trips: [Size]) {
   require trips.size == @steps.size

@@ -1,25 +1,90 @@
 // A nest of loops around some assignments. Everything is checked as it's added, so the rest of the
 // pass can rely on every subscript being inside its grid.
 
-import ./grid { Grid, size_of_product }
+part proofs/nest
+
+import ./grid { Grid, cells_from, fits_in_size, size_of_product }
 import ./instruction { Address, Instruction, Operand }
-import ./linear { Linear, is_iteration, value_at }
+import ./linear { Linear, Point, combination, dot_of_combination, is_iteration, value_at }
 import ./problem { Problem }
 import ./sum { Sum, multiply_add }
 import ./value { Reference, Value }
 
 // Loops are listed from the outermost in, and the rest of the pass knows one by its place there.
 pub type Nest {
-  internal loops: List<Loop> = [],
-  internal grids: List<Grid> = [],
-  internal accesses: List<Access> = [],
-  internal body: List<Instruction<Address>> = [],
+  internal readonly loops: List<Loop> = [],
+  internal readonly grids: List<Grid> = [],
+  internal readonly accesses: List<Access> = [],
+  internal readonly body: List<Instruction<Address>> = [],
 }
+  // No subscript ever leaves its grid.
+  claim every access in @accesses { access.is_inside(@grids, trips_of(@loops)) }
+  // Each cell that the body uses is that of a recorded access.
+  claim every instruction in @body { is_recorded(instruction, @accesses, @grids, @loops.size) }
+  claim @accesses.is_empty() or not @body.is_empty()
+  claim has_distinct_names(@grids)
 
 internal data Loop { name: Text, first: Int, trips: Size }
 
 // A read or a write in the body. One that's repeated is listed once.
 internal data Access { grid: Size, subscripts: List<Linear>, is_write: Bool, text: Text }
+
+internal spec fn trips_of(loops: [Loop]) -> [Size] { loops.map(each => each.trips) }
+
+spec fn has_distinct_names(grids: [Grid]) -> Bool {
+  every j, grid in grids {
+    every i in 0..j { grids[i].name != grid.name }
+  }
+}
+
+// It has a subscript for each extent of its grid, which is within that extent in every iteration.
+internal spec fn Access.is_inside(self, grids: [Grid], trips: [Size]) -> Bool {
+  grids.get(@grid) is some(grid) and are_inside(@subscripts, grid.extents, trips)
+}
+
+spec fn are_inside(subscripts: [Linear], extents: [Size], trips: [Size]) -> Bool {
+  subscripts.size == extents.size and every dimension, subscript in subscripts {
+    subscript.steps.size == trips.size and every point: Point {
+      if is_iteration(point.at, trips) { 0 <= value_at(subscript, point.at) < extents[dimension] }
+    }
+  }
+}
+
+// The cell that the first n subscripts lead to, if the others are 0.
+spec fn position(subscripts: [Linear], extents: [Size], point: [Int], n: Int) -> Int {
+  subscript = subscripts.get(n - 1) else return 0
+  position(subscripts, extents, point, n - 1) + value_at(subscript, point) * cells_from(extents, n)
+}
+
+// In every iteration, the address is the cell that the access's subscripts name.
+internal spec fn is_address_of(
+  address: Address,
+  access: Access,
+  grids: [Grid],
+  loops: Int,
+) -> Bool {
+  address.grid == access.grid
+    and address.cell.steps.size == loops
+    and grids.get(access.grid) is some(grid)
+    and every point: Point {
+      value_at(address.cell, point.at)
+        == position(access.subscripts, grid.extents, point.at, access.subscripts.size)
+    }
+}
+
+internal spec fn is_recorded(
+  instruction: Instruction<Address>,
+  accesses: [Access],
+  grids: [Grid],
+  loops: Int,
+) -> Bool {
+  if instruction.operand is :cell(address) {
+    any access in accesses {
+      access.is_write == (instruction.operation is :store)
+        and is_address_of(address, access, grids, loops)
+    }
+  }
+}
 
 // Two iterations, each given as the number of trips that every loop has made before it.
 internal spec data Pair { earlier: List<Int>, later: List<Int> }
@@ -69,6 +134,14 @@ pub fn Nest.new() -> Nest { Nest {} }
 // Adds `for name in from..to` inside the loops so far, and returns its counter. The loop stops
 // before `to`, and makes no trips if `to` isn't above `from`.
 pub fn Nest.add_loop(edit self, name: Str, from: Int, to: Int) -> Sum fails Problem {
+  claim if fails { identical(self, old self) }
+  claim if succeeds {
+    @loops == old @loops + [@loops[@loops.size - 1]]
+      and @loops.last() is some(added)
+      and added.first == from
+      and added.trips == max(to - from, 0)
+  }
+
   if not @body.is_empty() { fail :loop_after_statement(name) }
   if @loops.any(other => other.name == name) { fail :duplicate_counter(name) }
 
@@ -81,10 +154,14 @@ pub fn Nest.add_loop(edit self, name: Str, from: Int, to: Int) -> Sum fails Prob
 
 // Adds `grid[subscripts] = value` to the end of the innermost loop. A failure changes nothing.
 pub fn Nest.assign(edit self, grid: Grid, subscripts: [Sum], take value: Value) fails Problem {
+  claim if fails { identical(self, old self) }
+
   value.code.push(Instruction { operation: :store, operand: :cell(Reference { grid, subscripts }) })
 
   (grids, accesses, instructions) = (@grids.size, @accesses.size, @body.size)
   for instruction in value.code {
+    invariant @extends(old self)
+
     @add_instruction(instruction) catch problem {
       @grids.truncate(grids)
       @accesses.truncate(accesses)
@@ -94,30 +171,66 @@ pub fn Nest.assign(edit self, grid: Grid, subscripts: [Sum], take value: Value) 
   }
 }
 
-internal fn Nest.trips(self) -> List<Size> { @loops.map(each => each.trips) }
+internal fn Nest.trips(self) -> List<Size> {
+  claim result == trips_of(@loops)
+
+  @loops.map(each => each.trips)
+}
 
 internal fn Nest.names(self, order: [Size]) -> List<Text> { order.map(i => @loops[i].name) }
 
 internal fn Nest.is_empty(self) -> Bool { @loops.any(each => each.trips == 0) }
 
+// It has the same loops as an earlier nest, and only adds to the rest.
+spec fn Nest.extends(self, earlier: Nest) -> Bool {
+  @loops == earlier.loops
+    and earlier.grids.is_prefix_of(@grids)
+    and earlier.accesses.is_prefix_of(@accesses)
+    and earlier.body.size <= @body.size
+    and identical(@body[..earlier.body.size], earlier.body[..])
+}
+
 fn Nest.add_instruction(edit self, instruction: Instruction<Reference>) fails Problem {
+  claim @extends(old self)
+
   operation = instruction.operation
   operand: Operand<Address> = match instruction.operand {
     :constant(number) => :constant(number)
     :register(number) => :register(number)
-    :cell(reference) => :cell(@add_access(reference, is_write: operation is :store))
+    :cell(reference) => {
+      text = "{reference}"
+      subscripts = @subscripts(reference, text)
+      access = Access {
+        grid: add_grid(edit @grids, reference.grid),
+        subscripts,
+        is_write: operation is :store,
+        text,
+      }
+
+      address = address_of(access, @grids, @loops.size)
+      @accesses.push_unique(access)
+      :cell(address)
+    }
   }
 
   @body.push(Instruction { operation, operand })
 }
 
-fn Nest.add_access(edit self, reference: Reference, is_write: Bool) -> Address fails Problem {
-  text = "{reference}"
+// Returns a reference's subscripts in terms of trips, if they stay inside its grid.
+fn Nest.subscripts(self, reference: Reference, text: Str) -> List<Linear> fails Problem {
+  claim if succeeds { are_inside(result, reference.grid.extents, trips_of(@loops)) }
+
   if reference.subscripts.size != reference.grid.extents.size { fail :wrong_rank(text) }
 
   subscripts = reference.subscripts.map(subscript => @linear(subscript))
   if not @is_empty() {
     for dimension, subscript in subscripts {
+      invariant are_inside(
+        subscripts[..dimension],
+        reference.grid.extents[..dimension],
+        trips_of(@loops),
+      )
+
       reach = subscript.reach(@trips()) else fail :subscript_overflow
       if reach.low < 0 or reach.high >= reference.grid.extents[dimension] {
         fail :outside_grid(text, if reach.low < 0 { reach.low } else { reach.high })
@@ -125,25 +238,32 @@ fn Nest.add_access(edit self, reference: Reference, is_write: Bool) -> Address f
     }
   }
 
-  access = Access { grid: @add_grid(reference.grid), subscripts, is_write, text }
-  @accesses.push_unique(access)
-  @address(access)
+  subscripts
 }
 
 // Grids are told apart by name, so two with one name have to be the same grid.
-fn Nest.add_grid(edit self, grid: Grid) -> Size fails Problem {
-  if @grids.find_where(known => known.name == grid.name) is some(index) {
-    if @grids[index] != grid { fail :grid_mismatch(grid.name) }
+fn add_grid(edit grids: List<Grid>, grid: Grid) -> Size fails Problem {
+  claim if has_distinct_names(old grids) { has_distinct_names(grids) }
+  claim if succeeds {
+    (old grids).is_prefix_of(grids) and grids.get(result) == grid
+  } else {
+    grids == old grids
+  }
+
+  if grids.find_where(known => known.name == grid.name) is some(index) {
+    if grids[index] != grid { fail :grid_mismatch(grid.name) }
     return index
   }
 
-  @grids.push(grid)
-  @grids.size - 1
+  grids.push(grid)
+  grids.size - 1
 }
 
 // Rewrites a sum of counters in terms of trips. A factor that never takes effect becomes 0, since
 // no grid's extent limits it, and it could overflow later.
 fn Nest.linear(self, sum: Sum) -> Linear fails Problem {
+  claim if succeeds { result.steps.size == @loops.size }
+
   var start = sum.offset, steps = List.filled(@loops.size, 0)
   for term in sum.terms {
     index =
@@ -156,11 +276,24 @@ fn Nest.linear(self, sum: Sum) -> Linear fails Problem {
 }
 
 internal fn Nest.address(self, access: Access) -> Address {
-  var cell = Linear { start: 0, steps: List.filled(@loops.size, 0) }
+  address_of(access, @grids, @loops.size)
+}
+
+fn address_of(access: Access, grids: [Grid], loops: Size) -> Address {
+  claim is_address_of(result, access, grids, loops)
+
+  grid = grids[access.grid]
+  var cell = Linear { start: 0, steps: List.filled(loops, 0) }
+  prove every point: Point { value_at(cell, point.at) == 0 } by {
+    dot_of_combination(cell.steps, 0, cell.steps, 0, cell.steps, point.at, cell.steps.size)
+  }
+
   for dimension, subscript in access.subscripts {
-    stride = @grids[access.grid].stride(dimension)
-    cell.start += subscript.start * stride
-    for i, step in subscript.steps { cell.steps[i] += step * stride }
+    invariant cell.steps.size == loops and every point: Point {
+      value_at(cell, point.at) == position(access.subscripts, grid.extents, point.at, dimension)
+    }
+
+    cell = combination(1, cell, grid.stride(dimension), subscript)
   }
 
   Address { grid: access.grid, cell }

@@ -5,11 +5,14 @@ import ./cache { Cache }
 import ./dependence { Dependence, find_dependences }
 import ./explain
 import ./legality { is_legal, keeps_order }
-import ./nest { Nest, Pair, is_conflict, is_in_order }
+import ./nest { Nest, Pair, is_conflict, is_in_order, trips_of }
 import ./order { choose_order, written_order }
 import ./problem { Problem }
 import ./program { Program }
-import ./schedule { Level, is_complete, loop_order, stays_ahead, untiled }
+import ./schedule {
+  Level, is_complete, loop_order, origin, pins, standing, standing_follows_counts,
+  staying_ahead_is_not_behind, stays_ahead, untiled,
+}
 import ./stride { Stride, score, strides }
 import ./tiling { choose_tiling }
 
@@ -97,6 +100,9 @@ pub fn Plan.new(nest: Nest, cache: Cache, max_loops: Int = 8) -> Plan fails Prob
     }
   }
 
+  // That holds of the addresses in the body that runs, and they stay inside their grids.
+  claim if succeeds { result.program.is_faithful_to(nest) }
+
   if nest.loops.size > max_loops { fail :too_many_loops(max_loops) }
 
   dependences = find_dependences(nest)
@@ -118,13 +124,7 @@ pub fn Plan.new(nest: Nest, cache: Cache, max_loops: Int = 8) -> Plan fails Prob
     dependence: dependences[dependence],
   })
 
-  spec plain = untiled(written_order(costs.size))
-  prove every pair: Pair {
-    if is_in_order(pair, nest.trips()) { stays_ahead(pair, plain) }
-  } by {
-    written_order_is_safe(pair, plain, 0)
-  }
-
+  proof if tiling.levels == untiled(written) { written_levels_are_safe(nest, tiling.levels) }
   Plan {
     dependences,
     order: nest.names(choice.order),
@@ -133,7 +133,7 @@ pub fn Plan.new(nest: Nest, cache: Cache, max_loops: Int = 8) -> Plan fails Prob
     rejected,
     tile: tiling.tile.map(tile => choice.order.map(i => tile[i])),
     rejected_tile,
-    program: Program(nest, tiling.levels),
+    program: safe_program(nest, tiling.levels),
   }
 }
 
@@ -146,7 +146,48 @@ pub fn Plan.explanation(self) -> Text {
 
 // Returns bytecode that runs the loops in the order that they were added, with no tiles.
 pub fn as_written(nest: Nest) -> List<u8> {
-  bytecode.encode(Program(nest, untiled(written_order(nest.loops.size))))
+  levels = untiled(written_order(nest.loops.size))
+  proof written_levels_are_safe(nest, levels)
+  bytecode.encode(safe_program(nest, levels))
+}
+
+fn safe_program(nest: Nest, levels: [Level]) -> Program {
+  proved require is_complete(levels, nest.loops.size)
+  proved require every pair: Pair {
+    if is_conflict(pair, nest.accesses, nest.trips()) { stays_ahead(pair, levels) }
+  }
+
+  claim result.levels == levels and result.is_faithful_to(nest)
+
+  prove every pair: Pair {
+    if is_in_order(pair, nest.trips()) and stays_ahead(pair, levels) {
+      standing(pair, levels, origin(nest.loops.size)) is :ahead
+    }
+  } by {
+    staying_ahead_is_not_behind(pair, levels, origin(nest.loops.size))
+    standing_follows_counts(pair, levels, origin(nest.loops.size))
+  }
+
+  Program(nest, levels)
+}
+
+proof fn written_levels_are_safe(nest: Nest, levels: [Level]) {
+  require levels.size == nest.loops.size,
+    every i, level in levels { level.counter == i and level.step == 1 }
+  claim is_complete(levels, nest.loops.size)
+  claim every pair: Pair {
+    if is_in_order(pair, trips_of(nest.loops)) { stays_ahead(pair, levels) }
+  }
+
+  prove every counter in 0..levels.size {
+    levels[counter].counter == counter and pins(levels, counter)
+  }
+
+  prove every pair: Pair {
+    if is_in_order(pair, trips_of(nest.loops)) { stays_ahead(pair, levels) }
+  } by {
+    written_order_is_safe(pair, levels, 0)
+  }
 }
 
 proof fn written_order_is_safe(pair: Pair, levels: [Level], from: Int) {

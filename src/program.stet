@@ -3,7 +3,10 @@
 import ./grid { Grid }
 import ./instruction { Address, Instruction, Operand, stays_inside }
 import ./linear { Point, Span, is_inside, is_iteration, value_at }
-import ./nest { Nest, Pair }
+import ./nest {
+  Nest, Pair, address_is_inside, addresses_meet, is_address_of, is_conflict, is_in_order, meet,
+  trips_of,
+}
 import ./schedule {
   Level, Visits, copy_corner, corner_of, origin, standing, staying_ahead_is_not_behind, is_complete,
   is_reversed, stays_ahead, stays_ahead_in_outer_levels, times_visited, whole_box,
@@ -22,8 +25,76 @@ internal data Program {
 internal data Counter { name: Text, trips: Size }
 
 internal fn Program.new(nest: Nest, take levels: List<Level>) -> Program {
+  proved require is_complete(levels, nest.loops.size)
+  claim result.is_valid() and result.levels == levels and result.has_body_of(nest)
+
+  // Any two instructions that touch one cell are a conflict of the nest's accesses.
+  claim every pair: Pair {
+    if is_in_order(pair, trips_of(nest.loops)) and result.has_clash(pair) {
+      is_conflict(pair, nest.accesses, trips_of(nest.loops))
+    }
+  }
+
   counters = nest.loops.map(each => Counter { name: each.name, trips: each.trips })
-  Program { grids: nest.grids, counters, levels, body: nest.body }
+  program = Program { grids: nest.grids, counters, levels, body: nest.body }
+  prove program.trips() == trips_of(nest.loops)
+  prove every instruction in nest.body {
+    if instruction.operand is :cell(address) { address.is_inside(program.trips(), program.sizes()) }
+  } by {
+    if instruction.operand is :cell(address)
+        and nest.accesses.first_where(
+          each => is_address_of(address, each, nest.grids, nest.loops.size)
+        ) is some(access) {
+      address_is_inside(nest, address, access)
+    }
+  }
+
+  prove every pair: Pair {
+    every first in 0..nest.body.size {
+      every second in 0..nest.body.size {
+        if is_in_order(pair, trips_of(nest.loops)) and program.collides(pair, first, second) {
+          is_conflict(pair, nest.accesses, trips_of(nest.loops))
+        }
+      }
+    }
+  } by {
+    collision_is_conflict(nest, program, pair, first, second)
+  }
+
+  program
+}
+
+proof fn collision_is_conflict(nest: Nest, program: Program, pair: Pair, first: Int, second: Int) {
+  require program.has_body_of(nest),
+    is_in_order(pair, trips_of(nest.loops)),
+    program.collides(pair, first, second)
+  claim is_conflict(pair, nest.accesses, trips_of(nest.loops))
+
+  if nest.body[first].operand is :cell(a) and nest.body[second].operand is :cell(b) {
+    prove every source in nest.accesses {
+      every sink in nest.accesses {
+        if is_address_of(a, source, nest.grids, nest.loops.size)
+            and is_address_of(b, sink, nest.grids, nest.loops.size) {
+          meet(source, sink, pair)
+        }
+      }
+    } by {
+      addresses_meet(nest, a, source, b, sink, pair)
+    }
+  }
+}
+
+// It has the nest's grids, loops and instructions, whatever its levels are.
+internal spec fn Program.has_body_of(self, nest: Nest) -> Bool {
+  @grids == nest.grids and @trips() == trips_of(nest.loops) and identical(@body, nest.body)
+}
+
+// It runs the nest's body inside its grids, and any two iterations that clash in the order that
+// they were written.
+internal spec fn Program.is_faithful_to(self, nest: Nest) -> Bool {
+  @is_valid() and @has_body_of(nest) and every pair: Pair {
+    if is_in_order(pair, trips_of(nest.loops)) and @has_clash(pair) { @runs_in_order(pair) }
+  }
 }
 
 internal fn Program.trips(self) -> List<Size> { @counters.map(counter => counter.trips) }
@@ -61,6 +132,12 @@ internal spec fn Program.collides(self, pair: Pair, first: Int, second: Int) -> 
     and @grids.get(b.grid) is some(other)
     and one.name == other.name
     and value_at(a.cell, pair.earlier) == value_at(b.cell, pair.later)
+}
+
+internal spec fn Program.has_clash(self, pair: Pair) -> Bool {
+  any first in 0..@body.size {
+    any second in 0..@body.size { @collides(pair, first, second) }
+  }
 }
 
 // The counts of the iterations that have been visited, in order. Only proofs keep this.
