@@ -14,7 +14,7 @@ import ./schedule {
   staying_ahead_is_not_behind, stays_ahead, untiled,
 }
 import ./stride { Stride, score, strides }
-import ./tiling { choose_tiling }
+import ./tiling { choose_tiling, cuts_into, fits_cache }
 
 // How to run a nest, and why. An order names the loops from the outermost in.
 pub type Plan {
@@ -90,6 +90,20 @@ pub fn Plan.new(nest: Nest, cache: Cache, max_loops: Int = 8) -> Plan fails Prob
           is_permutation(order, written)
             and reports(rejected, order, nest, loops, result.dependences)
         }
+    }
+  }
+
+  // The levels cut the nest into the tile that's reported, if any, and that fits in the cache.
+  claim if succeeds {
+    levels = result.program.levels
+    if result.tile is some(sides) {
+      any tile: List<Size> {
+        cuts_into(levels, tile, nest.trips())
+          and sides == loop_order(levels).map(i => tile.get(i) else 0)
+          and fits_cache(nest, tile, cache)
+      }
+    } else {
+      every level in levels { level.step == 1 }
     }
   }
 

@@ -2,9 +2,11 @@
 
 import ./cache { Cache }
 import ./dependence { Dependence }
-import ./footprint { Footprint }
+import ./footprint { Footprint, Lines }
+import ./instruction { Address }
 import ./legality { find_broken, keeps_all }
-import ./nest { Nest }
+import ./linear { Point }
+import ./nest { Nest, is_address_of, trips_of }
 import ./schedule { Level, is_complete, is_nested, is_order, loop_order, pins, untiled }
 
 // A tile is its number of trips in each loop. `refused` is the best tile that wasn't legal, if it
@@ -14,6 +16,45 @@ internal data Tiling { levels: List<Level>, tile: List<Size>?, refused: (List<Si
 // The levels end each counter with a plain loop, and have those in the given order.
 internal spec fn follows(levels: [Level], order: [Size]) -> Bool {
   is_complete(levels, order.size) and loop_order(levels) == order
+}
+
+// If there's a tile, the levels cut the nest into it, and it fits. Otherwise they're all plain.
+internal spec fn Tiling.is_sound(self, nest: Nest, cache: Cache) -> Bool {
+  if @tile is some(tile) {
+    cuts_into(@levels, tile, trips_of(nest.loops)) and fits_cache(nest, tile, cache)
+  } else {
+    every level in @levels { level.step == 1 }
+  }
+}
+
+// The outer levels cut each loop into the tile's trips of it, unless that's all of them, and the
+// other levels are plain loops inside the tile.
+internal spec fn cuts_into(levels: [Level], tile: [Size], trips: [Size]) -> Bool {
+  tile.size == trips.size and any depth in 0..=levels.size {
+    (every i, level in levels {
+      if i < depth { tile.get(level.counter) == level.step } else { level.step == 1 }
+    })
+      and every counter, side in tile {
+        side == trips[counter] or any i in 0..depth { levels[i].counter == counter }
+      }
+  }
+}
+
+// Wherever the tile lies, the cache has room for every line that the body touches in it.
+internal spec fn fits_cache(nest: Nest, tile: [Size], cache: Cache) -> Bool {
+  every corner: Point {
+    any lines: Lines {
+      lines.all.size <= cache.lines and holds_body(lines, nest, tile, corner.at, cache)
+    }
+  }
+}
+
+spec fn holds_body(lines: Lines, nest: Nest, tile: [Size], corner: [Int], cache: Cache) -> Bool {
+  every instruction in nest.body {
+    if instruction.operand is :cell(address) {
+      lines.hold(address, tile, corner, cache.cells_per_line)
+    }
+  }
 }
 
 // Misses are only estimated, and tiles interrupt the processor's prefetching. So a tiling has to
@@ -29,6 +70,7 @@ internal fn choose_tiling(
   proved require is_order(order, nest.loops.size)
   claim result.levels == untiled(order) or keeps_all(result.levels, dependences)
   claim follows(result.levels, order)
+  claim result.is_sound(nest, cache)
 
   var best = Tiling { levels: untiled(order), tile: none, refused: none }
   if nest.is_empty() { return best }
@@ -38,10 +80,11 @@ internal fn choose_tiling(
 
   // The loops from `start` inward are tiled together, and those outside them are left alone.
   for start in reverse 0..order.size {
-    invariant follows(best.levels, order)
+    invariant follows(best.levels, order) and best.is_sound(nest, cache)
     invariant best.levels == untiled(order) or keeps_all(best.levels, dependences)
 
     tile = model.grow_tile(order[start..]) else break
+    proof footprint_has_body(model.footprint, nest, tile, cache)
     levels = tiled(order, start, tile, model.trips)
     misses = model.misses(levels)
     if misses >= worthwhile_share * best_misses { continue }
@@ -64,13 +107,23 @@ fn tiled(order: [Size], start: Size, tile: [Size], trips: [Size]) -> List<Level>
   proved require is_order(order, trips.size)
     and start <= order.size
     and is_tile_of(tile, order[start..], trips)
-  claim follows(result, order)
+  claim follows(result, order) and cuts_into(result, tile, trips)
 
   cut = order[start..].filter(counter => tile[counter] < trips[counter])
   over_tiles = cut.map(counter => Level { counter, step: tile[counter] })
   prove every level in over_tiles { level.step > 1 and order[start..].has(level.counter) }
   proof tiles_keep_order(order, start, untiled(order[..start]), over_tiles, untiled(order[start..]))
-  untiled(order[..start]) + over_tiles + untiled(order[start..])
+  spec depth = start + over_tiles.size
+  levels = untiled(order[..start]) + over_tiles + untiled(order[start..])
+  prove every i, level in levels {
+    if i < depth { tile.get(level.counter) == level.step } else { level.step == 1 }
+  }
+
+  prove every counter, side in tile {
+    side == trips[counter] or any i in 0..depth { levels[i].counter == counter }
+  }
+
+  levels
 }
 
 // The tile has at least two trips of each of the loops that has two, and one trip of the others.
@@ -104,10 +157,25 @@ proof fn tiles_keep_order(
   prove is_nested(levels, order.size)
 }
 
+proof fn footprint_has_body(footprint: Footprint, nest: Nest, tile: [Size], cache: Cache) {
+  require footprint.cells_per_line == cache.cells_per_line, footprint.is_within(tile, cache.lines)
+  require every access in nest.accesses {
+    any address: Address {
+      is_address_of(address, access, nest.grids, nest.loops.size) and footprint.has(address)
+    }
+  }
+
+  claim fits_cache(nest, tile, cache)
+}
+
 // How a nest uses a cache that keeps its most recently used lines.
 type Model { trips: List<Size>, footprint: Footprint, cache: Cache }
 
-fn Model.fits(self, tile: [Size]) -> Bool { @footprint.lines(tile) <= @cache.lines }
+fn Model.fits(self, tile: [Size]) -> Bool {
+  claim if result { @footprint.is_within(tile, @cache.lines) }
+
+  @footprint.lines(tile) <= @cache.lines
+}
 
 fn Model.lines_per_iteration(self, tile: [Size]) -> F64 {
   var lines = F64(@footprint.lines(tile))
@@ -134,7 +202,9 @@ fn Model.misses(self, levels: [Level]) -> F64 {
 fn Model.grow_tile(self, loops: [Size]) -> List<Size>? {
   proved require not @trips.has(0)
   claim terminates
-  claim if result is some(tile) { is_tile_of(tile, loops, @trips) }
+  claim if result is some(tile) {
+    is_tile_of(tile, loops, @trips) and @footprint.is_within(tile, @cache.lines)
+  }
 
   var tile = List.filled(@trips.size, Size(1))
   for i, counter in loops {
@@ -146,7 +216,7 @@ fn Model.grow_tile(self, loops: [Size]) -> List<Size>? {
   if not @fits(tile) { return none }
 
   loop {
-    invariant is_tile_of(tile, loops, @trips)
+    invariant is_tile_of(tile, loops, @trips) and @footprint.is_within(tile, @cache.lines)
     decreases @trips.sum() - tile.sum()
 
     larger = loops.reversed().map(counter => @doubled(tile, counter))

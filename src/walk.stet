@@ -37,13 +37,16 @@ internal spec fn can_cut(levels: [Level], box: [Span]) -> Bool {
     and every span in box { 0 <= span.low <= span.high }
 }
 
-// The piece is a part of the box that isn't empty. It has one trip of each loop that's pinned, and
-// all of each that no level cuts.
+// The piece is a part of the box that isn't empty. It's no longer in any loop than a level's step
+// there, and has all of each loop that no level cuts.
 internal spec fn is_piece(piece: [Span], levels: [Level], box: [Span]) -> Bool {
   piece.size == box.size and every i in 0..box.size {
     box[i].low <= piece[i].low <= piece[i].high <= box[i].high
       and (if pins(levels, i) { piece[i].low == piece[i].high })
       and (piece[i] == box[i] or any level in levels { level.counter == i })
+      and every level in levels {
+        level.counter != i or piece[i].high - piece[i].low < level.step
+      }
   }
 }
 
