@@ -3,7 +3,9 @@
 part proofs/footprint
 
 import ./instruction { Address }
-import ./linear { Linear, Point, Span, dot, is_inside, is_iteration, nearest_quotient, value_at }
+import ./linear {
+  Linear, Point, Span, dot, dot_of_zeros, is_inside, is_iteration, nearest_quotient, value_at,
+}
 import ./nest { Nest, is_address_of, trips_of }
 
 internal type Footprint { groups: List<Group>, internal readonly cells_per_line: Int }

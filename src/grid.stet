@@ -12,6 +12,9 @@ pub type Grid { pub readonly name: Text, pub readonly extents: List<Size>, pub r
 pub Grid is Equal
 
 pub fn Grid.new(name: Str, extents: [Int]) -> Grid fails Problem {
+  claim succeeds == (fits_in_size(extents) and every extent in extents { extent >= 0 })
+  claim if succeeds { result.name == name and result.extents == extents }
+
   if extents.any(extent => extent < 0) { fail :negative_extent(name) }
 
   size = size_of_product(extents) else fail :grid_too_large(name)

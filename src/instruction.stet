@@ -39,3 +39,7 @@ internal spec fn stays_inside(body: [Instruction<Address>], trips: [Size], sizes
     if instruction.operand is :cell(address) { address.is_inside(trips, sizes) }
   }
 }
+
+internal spec fn stores_to_constant<Cell: Owned>(instruction: Instruction<Cell>) -> Bool {
+  instruction.operation is :store and instruction.operand is :constant(_)
+}

@@ -87,18 +87,37 @@ internal fn Linear.reach(self, trips: [Size]) -> Span? {
     }
   }
 
+  // It has an answer whenever the values fit, and the answer is no wider than they are.
+  claim every size: Size {
+    if stays_below(self, trips, size) {
+      result is some(span) and span.low >= 0 and span.high < size
+    }
+  }
+
   var low = @start, high = @start
+  proof extremes_move(self, trips, 0)
   for i, step in @steps {
+    invariant low == value_at(self, extreme(@steps, trips, -1, i).at)
+      and high == value_at(self, extreme(@steps, trips, 1, i).at)
     invariant every point: Point {
       if is_iteration(point.at, trips) { low <= @start + dot(@steps, point.at, i) <= high }
     }
 
+    proof extremes_move(self, trips, i)
+    proof extremes_move(self, trips, i + 1)
     travel = try step.checked_mul(trips[i] - 1)
     low = try low.checked_add(min(travel, 0))
     high = try high.checked_add(max(travel, 0))
   }
 
+  proof extremes_move(self, trips, trips.size)
   Span { low, high }
+}
+
+internal spec fn stays_below(sum: Linear, trips: [Size], size: Int) -> Bool {
+  every point: Point {
+    if is_iteration(point.at, trips) { 0 <= value_at(sum, point.at) < size }
+  }
 }
 
 // Returns a * first + b * second.
@@ -263,4 +282,44 @@ proof fn dot_of_cut_off(steps: [Int], point: [Int], kept: Int, n: Int) {
   claim dot(steps, cut_off(point, kept), n) == dot(steps, point, min(kept, n))
 
   if n > 0 { dot_of_cut_off(steps, point, kept, n - 1) }
+}
+
+// The iteration that takes a sum furthest in one direction, using only the first n loops.
+spec fn extreme(steps: [Int], trips: [Size], sign: Int, n: Int) -> Point {
+  Point {
+    at: range_list(0, trips.size)
+      .map(i => if i < n and sign * (steps.get(i) else 0) > 0 { trips[i] - 1 } else { 0 }),
+  }
+}
+
+proof fn extremes_move(sum: Linear, trips: [Size], n: Int) {
+  spec low = extreme(sum.steps, trips, -1, n).at
+  spec high = extreme(sum.steps, trips, 1, n).at
+  spec travel = sum.steps[n - 1] * (trips[n - 1] - 1)
+
+  require sum.steps.size == trips.size, 0 <= n <= trips.size, every count in trips { count > 0 }
+
+  claim is_iteration(low, trips) and is_iteration(high, trips)
+  claim if n == 0 {
+    value_at(sum, low) == sum.start and value_at(sum, high) == sum.start
+  } else {
+    value_at(sum, low) == value_at(sum, extreme(sum.steps, trips, -1, n - 1).at) + min(travel, 0)
+      and value_at(sum, high)
+        == value_at(sum, extreme(sum.steps, trips, 1, n - 1).at) + max(travel, 0)
+  }
+
+  if n == 0 {
+    dot_of_zeros(sum.steps, low, trips.size)
+    dot_of_zeros(sum.steps, high, trips.size)
+  } else {
+    prove low == extreme(sum.steps, trips, -1, n - 1).at.with_item_at(n - 1, low[n - 1])
+    prove high == extreme(sum.steps, trips, 1, n - 1).at.with_item_at(n - 1, high[n - 1])
+  }
+}
+
+internal proof fn dot_of_zeros(steps: [Int], point: [Int], n: Int) {
+  require every i in 0..min(steps.size, point.size) { steps[i] == 0 or point[i] == 0 }
+  claim dot(steps, point, n) == 0
+
+  if n > 0 { dot_of_zeros(steps, point, n - 1) }
 }

@@ -23,13 +23,6 @@ spec fn contains(outer: [Span], inner: [Span]) -> Bool {
     and every i, span in inner { outer[i].low <= span.low and span.high <= outer[i].high }
 }
 
-proof fn dot_of_zeros(steps: [Int], point: [Int], n: Int) {
-  require every i in 0..min(steps.size, point.size) { steps[i] == 0 or point[i] == 0 }
-  claim dot(steps, point, n) == 0
-
-  if n > 0 { dot_of_zeros(steps, point, n - 1) }
-}
-
 proof fn leader_is_near(leader: Linear, halo: [Span]) {
   require every span in halo { span == no_shift }
   claim is_near(leader.start, leader, halo, no_shift)
