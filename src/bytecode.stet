@@ -24,7 +24,7 @@ const register_tag: u8 = 2
 
 // The machine takes a stack frame for each level, so bytecode mustn't be able to ask for any
 // number.
-const max_levels = 1024
+internal const max_levels = 1024
 
 // The format can say all that's in the program, and the reader's checks allow it.
 internal spec fn can_be_read(program: Program) -> Bool {

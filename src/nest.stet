@@ -4,7 +4,7 @@
 part proofs/nest
 
 import ./grid { Grid, cells_from, fits_in_size, size_of_product }
-import ./instruction { Address, Instruction, Operand }
+import ./instruction { Address, Instruction, Operand, stores_to_constant }
 import ./linear { Linear, Point, combination, dot_of_combination, is_iteration, value_at }
 import ./problem { Problem }
 import ./sum { Sum, multiply_add }
@@ -22,7 +22,8 @@ pub type Nest {
   // Each cell that the body uses is that of a recorded access.
   claim every instruction in @body { is_recorded(instruction, @accesses, @grids, @loops.size) }
   claim @accesses.is_empty() or not @body.is_empty()
-  claim has_distinct_names(@grids)
+  claim has_distinct_names(@grids) and fits_in_size(trips_of(@loops))
+  claim every instruction in @body { not stores_to_constant(instruction) }
 
 internal data Loop { name: Text, first: Int, trips: Size }
 
@@ -149,6 +150,7 @@ pub fn Nest.add_loop(edit self, name: Str, from: Int, to: Int) -> Sum fails Prob
   if size_of_product(@trips() + [trips]) is none { fail :too_many_iterations }
 
   @loops.push(Loop { name, first: from, trips })
+  prove trips_of(@loops) == trips_of(old @loops) + [trips]
   Sum.of_counter(name)
 }
 
@@ -156,10 +158,9 @@ pub fn Nest.add_loop(edit self, name: Str, from: Int, to: Int) -> Sum fails Prob
 pub fn Nest.assign(edit self, grid: Grid, subscripts: [Sum], take value: Value) fails Problem {
   claim if fails { identical(self, old self) }
 
-  value.code.push(Instruction { operation: :store, operand: :cell(Reference { grid, subscripts }) })
-
+  statement = value.stored_in(grid, subscripts)
   (grids, accesses, instructions) = (@grids.size, @accesses.size, @body.size)
-  for instruction in value.code {
+  for instruction in statement.code {
     invariant @extends(old self)
 
     @add_instruction(instruction) catch problem {
@@ -191,6 +192,7 @@ spec fn Nest.extends(self, earlier: Nest) -> Bool {
 }
 
 fn Nest.add_instruction(edit self, instruction: Instruction<Reference>) fails Problem {
+  proved require not stores_to_constant(instruction)
   claim @extends(old self)
 
   operation = instruction.operation

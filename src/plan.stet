@@ -1,6 +1,6 @@
 // The pass itself, from a nest to bytecode.
 
-import ./bytecode
+import ./bytecode { can_be_read, max_levels, program_bytes }
 import ./cache { Cache }
 import ./dependence { Dependence, find_dependences }
 import ./explain
@@ -117,6 +117,8 @@ pub fn Plan.new(nest: Nest, cache: Cache, max_loops: Int = 8) -> Plan fails Prob
   // That holds of the addresses in the body that runs, and they stay inside their grids.
   claim if succeeds { result.program.is_faithful_to(nest) }
 
+  claim if succeeds and 2 * nest.loops.size <= max_levels { can_be_read(result.program) }
+
   if nest.loops.size > max_loops { fail :too_many_loops(max_loops) }
 
   dependences = find_dependences(nest)
@@ -153,6 +155,16 @@ pub fn Plan.new(nest: Nest, cache: Cache, max_loops: Int = 8) -> Plan fails Prob
 
 pub fn Plan.bytecode(self) -> List<u8> { bytecode.encode(@program) }
 
+// The machine accepts a plan's bytecode, and reads it as a program that's faithful to the nest.
+pub proof fn bytecode_is_faithful(nest: Nest, cache: Cache, max_loops: Int) {
+  require 2 * nest.loops.size <= max_levels
+  claim if Plan.new(nest, cache, max_loops) returns plan {
+    if plan.bytecode() returns code { bytecode.decode(code).is_faithful_to(nest) }
+  }
+
+  claim if as_written(nest) returns code { bytecode.decode(code).is_faithful_to(nest) }
+}
+
 // Says what was chosen, and why each faster order was rejected.
 pub fn Plan.explanation(self) -> Text {
   explain.explain(self, @program.counters.map(counter => counter.name))
@@ -160,6 +172,12 @@ pub fn Plan.explanation(self) -> Text {
 
 // Returns bytecode that runs the loops in the order that they were added, with no tiles.
 pub fn as_written(nest: Nest) -> List<u8> {
+  claim any program: Program {
+    result == program_bytes(program)
+      and program.is_faithful_to(nest)
+      and (can_be_read(program) or nest.loops.size > max_levels)
+  }
+
   levels = untiled(written_order(nest.loops.size))
   proof written_levels_are_safe(nest, levels)
   bytecode.encode(safe_program(nest, levels))

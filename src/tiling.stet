@@ -15,7 +15,7 @@ internal data Tiling { levels: List<Level>, tile: List<Size>?, refused: (List<Si
 
 // The levels end each counter with a plain loop, and have those in the given order.
 internal spec fn follows(levels: [Level], order: [Size]) -> Bool {
-  is_complete(levels, order.size) and loop_order(levels) == order
+  is_complete(levels, order.size) and levels.size <= 2 * order.size and loop_order(levels) == order
 }
 
 // If there's a tile, the levels cut the nest into it, and it fits. Otherwise they're all plain.
@@ -142,7 +142,7 @@ proof fn tiles_keep_order(
 ) {
   spec levels = outer + over_tiles + inner
 
-  require is_order(order, order.size), 0 <= start <= order.size
+  require is_order(order, order.size), 0 <= start <= order.size, over_tiles.size <= order.size
   require outer == untiled(order[..start]), inner == untiled(order[start..])
   require every level in over_tiles { level.step > 1 and order[start..].has(level.counter) }
 

@@ -2,11 +2,12 @@
 // formula needs no tree and no recursion.
 
 import ./grid { Grid }
-import ./instruction { Instruction, Operand, Operation }
+import ./instruction { Instruction, Operand, Operation, stores_to_constant }
 import ./sum { Sum }
 
 // The code leaves the value in the accumulator, and may overwrite the first `registers` registers.
-pub type Value { internal code: List<Instruction<Reference>>, registers: Size }
+pub type Value { internal readonly code: List<Instruction<Reference>>, registers: Size }
+  claim every instruction in @code { not stores_to_constant(instruction) }
 
 // A cell as its author names it, such as height[y][x - 1].
 internal data Reference { grid: Grid, subscripts: List<Sum> }
@@ -38,8 +39,16 @@ pub fn Value.negated(take self) -> Value { @apply(:load_negated) }
 pub fn Value.abs(take self) -> Value { @apply(:load_abs) }
 pub fn Value.sqrt(take self) -> Value { @apply(:load_sqrt) }
 
+// Returns the code of a statement that assigns this value to a cell.
+internal fn Value.stored_in(take self, grid: Grid, subscripts: [Sum]) -> Value {
+  @code.push(Instruction { operation: :store, operand: :cell(Reference { grid, subscripts }) })
+  self
+}
+
 // The two sides are never swapped or regrouped, since that could change a float's last bits.
 fn Value.combine(take self, operation: Operation, take right: Value) -> Value {
+  proved require operation is not :store
+
   if right.lone_operand() is some(operand) {
     @code.push(Instruction { operation, operand })
     return self
@@ -55,6 +64,8 @@ fn Value.combine(take self, operation: Operation, take right: Value) -> Value {
 }
 
 fn Value.apply(take self, operation: Operation) -> Value {
+  proved require operation is not :store
+
   if @lone_operand() is some(operand) {
     return Value { code: [Instruction { operation, operand }], registers: 0 }
   }
