@@ -1,14 +1,13 @@
 // Cuts a loop into bands that run on separate cores. Cores may all read a grid that nothing writes,
 // but in any other, each needs a window of cells to itself.
 
-import parallel
 import ./clash { Clashes, Use }
 import ./linear { Point, Span, fit_together, is_inside, is_iteration, lowest, value_at }
 import ./nest { Pair }
 import ./schedule { whole_box }
 
 // A core's windows are passed to it one by one. A program that writes more grids gets one core.
-const max_windows = 4
+internal const max_windows = 4
 
 // Bands of `size` trips of a loop. Those that are `gap` or more apart have no window in common, in
 // any of the grids that are written.
@@ -355,45 +354,4 @@ fn Bands.window(
   }
 
   Window { grid, start, size }
-}
-
-// Runs a task for each result, side by side. Each gets its number, the grids to read, and its
-// windows.
-internal inline fn each_task<R: Owned + Copy>(
-  windows: [Window],
-  edit grids: [List<F64>],
-  edit results: [R],
-  task: pure fn(Int, [List<F64>], edit [F64], edit [F64], edit [F64], edit [F64]) -> R,
-) {
-  count = results.size
-
-  // Where there are fewer windows than four, the rest are empty ones into a stand-in.
-  all = List.filled_by(max_windows, i => windows.get(i) else Window { grid: 0, start: 0, size: 0 })
-  var a = lend(windows, 0, count, edit grids), b = lend(windows, 1, count, edit grids)
-  var c = lend(windows, 2, count, edit grids), d = lend(windows, 3, count, edit grids)
-  edit first = a[all[0].start..]
-  edit second = b[all[1].start..]
-  edit third = c[all[2].start..]
-  edit fourth = d[all[3].start..]
-  (size_0, size_1, size_2, size_3) = (all[0].size, all[1].size, all[2].size, all[3].size)
-  parallel.each_index(count, k => {
-    edit window_0 = first.chunk_up_to(k, size_0)
-    edit window_1 = second.chunk_up_to(k, size_1)
-    edit window_2 = third.chunk_up_to(k, size_2)
-    edit window_3 = fourth.chunk_up_to(k, size_3)
-    results[k] = task(k, grids, edit window_0, edit window_1, edit window_2, edit window_3)
-  })
-
-  give_back(windows, 0, a, edit grids)
-  give_back(windows, 1, b, edit grids)
-  give_back(windows, 2, c, edit grids)
-  give_back(windows, 3, d, edit grids)
-}
-
-inline fn lend(windows: [Window], i: Size, tasks: Size, edit grids: [List<F64>]) -> List<F64> {
-  if windows.get(i) is some(window) { grids[window.grid].take() } else { List.filled(tasks, 0.0) }
-}
-
-inline fn give_back(windows: [Window], i: Size, take cells: List<F64>, edit grids: [List<F64>]) {
-  if windows.get(i) is some(window) { grids[window.grid] = cells }
 }

@@ -262,6 +262,8 @@ internal fn run_strip(
       if route.keeps_in_block(pair) { not log.reverses(pair, route) }
     }
 
+    decreases last_turn - turn
+
     patch = wavefront.patch_from(turn, last_turn, rows, columns)
     turn = patch.turns.high + 1
 

@@ -184,7 +184,7 @@ internal fn Body.for_task(self, windows: [Window], task: Int) -> Body {
     }
 
     address = slot else continue
-    steps[i].home = home_of(address.grid, windows)
+    steps[i].home = find_home(address.grid, windows)
     if windows.find_where(window => window.grid == address.grid) is some(at)
         and edit addresses[i] is some(moved) {
       moved.cell.start -= windows[at].start + task * windows[at].size
@@ -197,13 +197,28 @@ internal fn Body.for_task(self, windows: [Window], task: Int) -> Body {
 }
 
 // A task has the grids that are written in its windows, and shares the others.
-internal fn home_of(grid: Size, windows: [Window]) -> Home {
+fn find_home(grid: Size, windows: [Window]) -> Home {
+  claim result == home_of(grid, windows)
+
   match windows.find_where(window => window.grid == grid) {
     none => :shared(grid)
     some(0) => :window_0
     some(1) => :window_1
     some(2) => :window_2
     some(_) => :window_3
+  }
+}
+
+internal spec fn home_of(grid: Size, windows: [Window]) -> Home {
+  at = windows.find_where(window => window.grid == grid) else return :shared(grid)
+  if at == 0 {
+    :window_0
+  } else if at == 1 {
+    :window_1
+  } else if at == 2 {
+    :window_2
+  } else {
+    :window_3
   }
 }
 

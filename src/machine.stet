@@ -1,5 +1,7 @@
 // The invented machine: it holds the cells of some grids, and runs bytecode on them.
 
+must only panic explicitly
+
 import ./batch { Log }
 import ./bytecode
 import ./clash { Clashes }
@@ -17,9 +19,8 @@ import ./sweep { sweep }
 
 // Bank i + 1 holds the cells of grid i. While iterations run singly, bank 0 holds the constants and
 // registers, so that every operand is fetched in the same way.
-pub type Machine { grids: List<Grid>, banks: List<List<F64>> }
-  claim @banks.size == @grids.size + 1
-    and every i, grid in @grids { @banks[i + 1].size == grid.size }
+pub type Machine { grids: List<Grid>, banks: List<List<F64>> } where banks.size == grids.size + 1
+  claim every i, grid in @grids { @banks[i + 1].size == grid.size }
 
 // Returns a machine in which every cell of the grids is 0.
 pub fn Machine.new(grids: [Grid]) -> Machine fails Problem {
@@ -39,6 +40,8 @@ pub fn Machine.new(grids: [Grid]) -> Machine fails Problem {
 pub fn Machine.cells(self, grid: Grid) -> edit [F64] fails Problem { @banks[@bank_of(grid)][..] }
 
 fn Machine.bank_of(self, grid: Grid) -> Size fails Problem {
+  claim if succeeds { result <= @grids.size }
+
   index = @grids.find_where(known => known.name == grid.name) else fail :unknown_grid(grid.name)
   if @grids[index] != grid { fail :grid_mismatch(grid.name) }
   index + 1

@@ -1,5 +1,7 @@
 // A nest with its schedule, as the machine runs it. Bytecode is this in bytes.
 
+must only panic explicitly
+
 import ./grid { Grid }
 import ./instruction { Address, Instruction, Operand, stays_inside }
 import ./linear { Point, Span, is_inside, is_iteration, value_at }
@@ -188,6 +190,7 @@ internal fn Program.each_iteration(self, visit: fn([Int])) -> ProofOnly<Iteratio
 
 // Returns a walk through the runs of the innermost loop.
 internal fn Program.rows(self) -> Walk {
+  proved require is_complete(@levels, @counters.size)
   claim result.course == Course { levels: @outer_levels(), box: whole_box(@trips()), visited: [] }
 
   Walk(@levels.first_items(max(@levels.size - 1, 0)), whole_box(@trips()))
@@ -197,6 +200,9 @@ internal spec fn Program.outer_levels(self) -> [Level] { @levels[..max(@levels.s
 
 // Returns how many trips the innermost loop makes in a row.
 internal fn Program.row_length(self, row: [Span]) -> Int {
+  proved require is_complete(@levels, row.size)
+    and every span in row { 0 <= span.low <= span.high <= Size.largest() }
+
   if @levels.last() is some(innermost) { row[innermost.counter].width() } else { 1 }
 }
 
@@ -215,11 +221,15 @@ internal spec fn Program.trip_in_row(self, row: [Span], point: [Int]) -> Int {
 
 // Returns how many cells an address moves with each trip of the innermost loop.
 internal fn Program.row_stride(self, address: Address) -> Int {
+  proved require is_complete(@levels, address.cell.steps.size)
+
   if @levels.last() is some(innermost) { address.cell.steps[innermost.counter] } else { 0 }
 }
 
 // Returns the program as text, with a line for each instruction of its bytecode.
 internal fn Program.listing(self) -> Text {
+  proved require @is_valid()
+
   var lines = List<Text>()
   for grid in @grids {
     lines.push("grid {grid.name}" + grid.extents.map(extent => "[{extent}]").join(""))
@@ -241,6 +251,10 @@ internal fn Program.listing(self) -> Text {
 }
 
 fn Program.operand_text(self, operand: Operand<Address>) -> Text {
+  proved require if operand is :cell(address) {
+    address.grid < @grids.size and address.cell.steps.size == @counters.size
+  }
+
   match operand {
     :constant(number) => "{number}"
     :register(number) => "r{number}"

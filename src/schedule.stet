@@ -4,6 +4,8 @@
 // the box that it's given along one loop, and hands the pieces in turn to the next level. So a
 // level with a step of 1 is a plain loop, and one with a larger step is a loop over tiles.
 
+must only panic explicitly
+
 part proofs/schedule
 
 import ./linear { Span, is_inside }

@@ -1,5 +1,7 @@
 // Runs a program's iterations one at a time, in its own order.
 
+must only panic explicitly
+
 import ./instruction { Address, Instruction, Operation }
 import ./lanes { sizes_of }
 import ./linear { Point, Span, is_inside, is_iteration, is_modest, most_cells, value_at }
@@ -79,7 +81,7 @@ internal fn run_singly(program: Program, edit banks: [List<F64>]) -> ProofOnly<V
   prove stays_in_banks(program, sizes)
   var walk = program.rows()
   while walk.next() {
-    invariant sizes_of(banks) == sizes
+    invariant sizes_of(banks) == sizes and counts.size == program.counters.size
     invariant walk.course.levels == program.outer_levels()
       and walk.course.box == whole_box(program.trips())
     invariant is_linked(body, program, sizes[0])
@@ -171,6 +173,7 @@ spec fn links(
 
 // Finds each operand's bank, and fills bank 0 for this program.
 fn link(program: Program, edit scratch: List<F64>) -> List<Linked> {
+  proved require is_complete(program.levels, program.counters.size) and program.has_all_factors()
   claim is_linked(result, program, scratch.size)
 
   var body = List<Linked>(), register_cells = Map<Size, Size>()
@@ -211,6 +214,7 @@ fn move_to(
   proved require is_linked(body, program, scratch)
     and program.has_all_factors()
     and row.size == program.counters.size
+  proved require counts.size == row.size
   claim is_linked(body, program, scratch)
 
   // In each trip, an operand is the cell that its address gives in that iteration.

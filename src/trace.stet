@@ -1,24 +1,35 @@
 // Reports what bytecode would read and write, without needing the cells.
 
+must only panic explicitly
+
 import ./bytecode
+import ./linear { Linear }
 import ./problem { Problem }
 
 // One read or write. `counts` says how many trips each loop has made before this iteration, in the
 // order that the loops were added, and `cell` is a position in `Machine.cells`.
 pub data Touch { counts: [Int], grid: Str, cell: Int, is_write: Bool }
 
+// An instruction that uses a cell, with the name of its grid.
+type Probe { grid: Str, cell: read Linear, is_write: Bool }
+
 pub fn each_touch(code: [u8], visit: fn(Touch)) fails Problem {
   program = bytecode.decode(code)
-  _ = program.each_iteration(counts => {
-    for instruction in program.body {
-      :cell(address) = instruction.operand else continue
-      grid = program.grids[address.grid].name
+  var probes = List<Probe>()
+  for instruction in program.body {
+    :cell(address) = instruction.operand else continue
+    is_write = instruction.operation is :store
+    probes.push(Probe { grid: program.grids[address.grid].name, cell: address.cell, is_write })
+  }
+
+  _ = program.each_iteration(
+    counts => for probe in probes {
       visit(Touch {
         counts,
-        grid,
-        cell: address.cell.at(counts),
-        is_write: instruction.operation is :store,
+        grid: probe.grid,
+        cell: probe.cell.at(counts),
+        is_write: probe.is_write,
       })
     }
-  })
+  )
 }

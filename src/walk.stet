@@ -1,5 +1,7 @@
 // Steps through the pieces that a schedule cuts a box into, as an odometer does.
 
+must only panic explicitly
+
 part proofs/walk
 
 import ./linear { Point, Span, is_inside }
@@ -51,7 +53,8 @@ internal spec fn is_piece(piece: [Span], levels: [Level], box: [Span]) -> Bool {
 }
 
 internal fn Walk.new(levels: [Level], take box: List<Span>) -> Walk {
-  require levels.all(level => level.counter < box.size), box.all(span => span.low >= 0)
+  proved require (every level in levels { level.counter < box.size })
+    and every span in box { span.low >= 0 }
   claim result.course == Course { levels, box, visited: [] }
 
   // The outer loops of an empty box may be very long, so it's caught here.
