@@ -95,6 +95,16 @@ internal spec fn Log.reverses(self, pair: Pair, route: Route) -> Bool {
     or (last.has(pair.earlier, route) and before.times(pair.later, route) > 0)
 }
 
+// The log has the batch's iterations, once each, and only reverses those that the batch does.
+internal spec fn Log.amounts_to(self, batch: Batch, route: Route) -> Bool {
+  (every point: Point {
+    @times(point.at, route) == if batch.has(point.at, route) { 1 } else { 0 }
+  })
+    and every pair: Pair {
+      if @reverses(pair, route) { batch.reverses(pair, route) }
+    }
+}
+
 internal proof fn reversal_needs_both(log: Log, pair: Pair, route: Route) {
   about log.reverses(pair, route)
   claim if log.reverses(pair, route) {

@@ -297,7 +297,7 @@ internal fn Body.run(
   proved require @can_run(patch, box, room)
   claim never panics
   claim sizes_of(own) == sizes_of(old own) and @is_placed()
-  claim @counts == old @counts and result.batches == [Batch { counts: @counts, patch }]
+  claim @counts == old @counts and result.amounts_to(Batch { counts: @counts, patch }, @setup.route)
 
   proof steps_fit(self, patch, box, room)
 
@@ -307,8 +307,16 @@ internal fn Body.run(
   proof if can_stage { blocks_fit(self, patch, box, room) }
 
   var turns = patch.turns
+  spec var log = Log {}
   while can_stage and turns.width() >= side {
     invariant turns.high == patch.turns.high and patch.turns.low <= turns.low <= turns.high + 1
+    invariant log.amounts_to(
+      Batch {
+        counts: @counts,
+        patch: Patch { ..patch, turns: Span { low: patch.turns.low, high: turns.low - 1 } },
+      },
+      @setup.route,
+    )
     invariant sizes_of(own) == sizes_of(old own) and @scratch.size == old @scratch.size
 
     last = min(turns.low + stage_turns - 1, turns.high)
@@ -328,15 +336,17 @@ internal fn Body.run(
       edit d,
     )
     save_blocks(@blocks, @steps, part, @scratch, edit own, shared, edit a, edit b, edit c, edit d)
+    spec log = log.then(Log { batches: [Batch { counts: @counts, patch: part }] })
     turns.low = last + 1
   }
 
   if turns.width() > 0 {
     rest = Patch { ..patch, turns }
     run_patch(@steps, rest, edit @scratch, edit own, shared, edit a, edit b, edit c, edit d)
+    spec log = log.then(Log { batches: [Batch { counts: @counts, patch: rest }] })
   }
 
-  proof_only(Log { batches: [Batch { counts: @counts, patch }] })
+  proof_only(log)
 }
 
 fn from_turn_0(patch: Patch) -> Patch {
@@ -446,9 +456,27 @@ fn restage(
   claim never panics
   claim every step in staged { step.fits(from_turn_0(patch), scratch, room) }
 
+  // Each step keeps its operation, and its operand or that operand's place in a block. The steps
+  // that follow them only prefetch.
+  claim staged.size >= steps.size and every i, step in staged {
+    if i < steps.size {
+      stands_for(step, i, steps, blocks, patch.turns.low)
+    } else {
+      step.operation is none
+    }
+  }
+
   turn = patch.turns.low
   staged.clear()
   for i, step in steps {
+    invariant every at, each in staged {
+      if at < steps.size {
+        stands_for(each, at, steps, blocks, turn)
+      } else {
+        each.operation is none
+      }
+    }
+
     invariant staged.size == i
       and every done in staged { done.fits(from_turn_0(patch), scratch, room) }
 
@@ -457,10 +485,27 @@ fn restage(
   }
 
   for block in blocks {
+    invariant staged.size >= steps.size
+    invariant every at, each in staged {
+      if at < steps.size {
+        stands_for(each, at, steps, blocks, turn)
+      } else {
+        each.operation is none
+      }
+    }
+
     invariant staged.size == steps.size
       and every step in staged { step.fits(from_turn_0(patch), scratch, room) }
 
     for member in block.members {
+      invariant every at, each in staged {
+        if at < steps.size {
+          stands_for(each, at, steps, blocks, turn)
+        } else {
+          each.operation is none
+        }
+      }
+
       invariant staged.size == steps.size
         and every step in staged { step.fits(from_turn_0(patch), scratch, room) }
 
@@ -477,6 +522,15 @@ fn restage(
   // There are too many rows for the processor to follow, so each turn prefetches one of them.
   first_row = turn / stage_turns * stage_turns % lane_count
   for block in blocks {
+    invariant staged.size >= steps.size
+    invariant every at, each in staged {
+      if at < steps.size {
+        stands_for(each, at, steps, blocks, turn)
+      } else {
+        each.operation is none
+      }
+    }
+
     invariant every step in staged { step.fits(from_turn_0(patch), scratch, room) }
 
     step = steps[block.leader]
@@ -489,4 +543,21 @@ fn restage(
       ahead: stage_turns + side,
     })
   }
+}
+
+spec fn stands_for(staged: Step, i: Int, steps: [Step], blocks: [Block], turn: Int) -> Bool {
+  step = steps.get(i) else return false
+  staged.operation == step.operation
+    and if staged.home is :stage {
+      any block in blocks {
+        any member in block.members {
+          member.step == i
+            and every seat: Seat { staged.cell(seat) == block.place_at(member, seat) }
+        }
+      }
+    } else {
+      staged.home == step.home and every seat: Seat {
+        staged.cell(seat) == step.cell(Seat { ..seat, turn: turn + seat.turn })
+      }
+    }
 }
