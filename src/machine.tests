@@ -332,6 +332,67 @@ test "a wavefront keeps tiles that change its results" {
   expect gives_plain_bits(program)
 }
 
+test "a tile at the edge may be narrower than a wavefront's lag" {
+  var program = far_reaching_sweep([70, 100 + each(1..5)], 1, 3)
+  program.levels.insert(0, Level { counter: 1, step: 100 })
+  expect route_of(program)?.wavefront?.lag == 4
+  expect gives_plain_bits(program)
+}
+
+// Updates each of some grids in place, from its own new cells and those of the grid before it.
+// Grid 0 is only read.
+fn chained_sweeps(written: Size) -> Program {
+  (trips, steps): (List<Size>, List<Int>) = ([200, 300], [310, 1])
+  var body = List<Instruction<Address>>()
+  for grid in 1..=written {
+    for (operation, source, start) in [
+      (Operation.load, grid - 1, -1),
+      (Operation.add, grid, -1),
+      (Operation.add, grid, -310),
+      (Operation.store, grid, 0),
+    ] {
+      if operation is :store {
+        body.push(Instruction { operation: :multiply, operand: :constant(0.3) })
+      }
+
+      body.push(Instruction {
+        operation,
+        operand: :cell(Address { grid: source, cell: Linear { start, steps } }),
+      })
+    }
+  }
+
+  grids = List.filled_by(written + 1, i => fitted_grid(i, trips, edit body))
+  Program {
+    grids,
+    counters: trips.map(count => Counter { name: "c", trips: count }),
+    levels: untiled([0, 1]),
+    body,
+  }
+}
+
+test "a wavefront on several cores stages each of its windows, and a fifth grid gets one core" {
+  set_time_limit(120s)
+  written = each(4, 5)
+  route = route_of(chained_sweeps(written)) else panic("it's a wavefront")
+  expect route.wavefront is not none and (route.stretch is not none) == (written == 4)
+  expect gives_plain_bits(chained_sweeps(written))
+}
+
+test "the sizes at which a route pays never change the bits" (seed: u64, sizes: [u8; 4]) {
+  set_time_limit(120s)
+  thresholds = Thresholds {
+    iterations: 0,
+    lanes: 1 + sizes[0] % 9,
+    run: 1 + Int(sizes[1]),
+    band: Int(sizes[2]),
+    stretch: 1 + Int(sizes[3]),
+  }
+
+  expect gives_plain_bits(random_program(seed), thresholds)
+  expect gives_plain_bits(random_sweep(seed), thresholds)
+}
+
 // line[x + to] = line[x + from] / 2, in which each trip has an idle loop with a huge factor.
 fn shifted_copy(from: Int, to: Int) -> Program {
   at: List<Operand<Address>> = [from, to].map(start => {
