@@ -185,7 +185,6 @@ fn cells_used(uses: [Use], box: [Span]) -> Span {
   var all = uses[0].cell.over(box)
   for i in 1..uses.size {
     invariant any use in uses { all.low == value_at(use.cell, lowest(use.cell.steps, box)) }
-    invariant every done in 0..i { is_spanned(uses[done], all, box) }
 
     reach = uses[i].cell.over(box)
     all = Span { low: min(all.low, reach.low), high: max(all.high, reach.high) }
@@ -349,7 +348,6 @@ fn Bands.window(
   } by {
     moves = (@band_of(point.at, box) - band).floor_div(@gap)
     back = Point { at: point.at.with_item_at(@counter, point.at[@counter] - moves * @gap * @size) }
-    prove is_inside(back.at, part)
     prove value_at(use.cell, back.at) == value_at(use.cell, point.at) - moves * size
   }
 

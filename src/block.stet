@@ -60,14 +60,9 @@ internal fn run_box(
   spec var log = Log {}
   while walk.next() {
     invariant sizes_of(own) == sizes_of(old own) and body.setup == old body.setup
-    invariant walk.course.levels == route.inner and walk.course.box == box
     invariant every point: Point {
       log.times(point.at, route) == walk.course.times(point.at)
         and (is_inside(point.at, box) or log.times(point.at, route) == 0)
-    }
-
-    invariant every pair: Pair {
-      if route.keeps_in_box(pair) and is_aligned(pair, box) { not log.reverses(pair, route) }
     }
 
     decreases walk.course.pieces_left()
@@ -167,7 +162,6 @@ fn run_wavefront(
   var strip = copy block, top = rows.low
   spec var log = Log {}
   while top <= rows.high {
-    invariant sizes_of(own) == sizes_of(old own) and body.setup == old body.setup
     invariant top >= rows.low and strip == block.with_item_at(route.lanes, strip[route.lanes])
     invariant every point: Point {
       log.times(point.at, route)
@@ -273,16 +267,6 @@ internal fn run_strip(
     done = body.run(patch, proof_only(strip), edit own, shared, edit a, edit b, edit c, edit d)
     prove every point: Point {
       done.times(point.at, route) == if is_due(point.at, strip, patch.turns, route) { 1 } else { 0 }
-    } by {
-      seat = Seat {
-        lane: lane_of(point.at, body.counts, route),
-        turn: turn_of(point.at, body.counts, route),
-      }
-
-      prove if patch.turns.has(seat.turn) {
-        patch.lanes.has(seat.lane)
-          == (0 <= seat.lane < rows and 0 <= seat.turn - seat.lane * wavefront.lag < columns)
-      }
     }
 
     spec log = log.then(done)

@@ -148,11 +148,6 @@ fn stage_blocks(addresses: [Address?], steps: [Step], edit scratch: List<F64>) -
 
   var blocks = List<Block>()
   for leader, step in steps {
-    invariant scratch.size == old scratch.size + blocks.size * block_size
-    invariant every i, block in blocks {
-      block.place == old scratch.size + i * block_size and is_block_of(block, addresses, steps)
-    }
-
     if step.along != 1 { continue }
 
     blocks.push(Block.led_by(leader, addresses, step.across, scratch.size) else continue)
@@ -321,7 +316,6 @@ internal fn Body.run(
 
     last = min(turns.low + stage_turns - 1, turns.high)
     part = Patch { ..patch, turns: Span { low: turns.low, high: last } }
-    proof part_can_be_staged(@blocks, @steps, patch, part, @scratch.size, room)
     load_blocks(@blocks, @steps, part, edit @scratch, own, shared, a, b, c, d)
     restage(@blocks, @steps, part, edit @staged_steps, proof_only(@scratch.size), proof_only(room))
     run_patch(
@@ -412,11 +406,7 @@ fn save_blocks(
   claim sizes_of(own) == sizes_of(old own)
 
   for block in blocks {
-    invariant sizes_of(own) == sizes_of(old own)
-
     for member in block.members {
-      invariant sizes_of(own) == sizes_of(old own)
-
       step = steps[member.step]
       prove patch.has(Seat { lane: 0, turn: patch.turns.low })
         and patch.has(Seat { lane: patch.lanes.high, turn: patch.turns.high })
@@ -469,14 +459,6 @@ fn restage(
   turn = patch.turns.low
   staged.clear()
   for i, step in steps {
-    invariant every at, each in staged {
-      if at < steps.size {
-        stands_for(each, at, steps, blocks, turn)
-      } else {
-        each.operation is none
-      }
-    }
-
     invariant staged.size == i
       and every done in staged { done.fits(from_turn_0(patch), scratch, room) }
 
@@ -485,30 +467,7 @@ fn restage(
   }
 
   for block in blocks {
-    invariant staged.size >= steps.size
-    invariant every at, each in staged {
-      if at < steps.size {
-        stands_for(each, at, steps, blocks, turn)
-      } else {
-        each.operation is none
-      }
-    }
-
-    invariant staged.size == steps.size
-      and every step in staged { step.fits(from_turn_0(patch), scratch, room) }
-
     for member in block.members {
-      invariant every at, each in staged {
-        if at < steps.size {
-          stands_for(each, at, steps, blocks, turn)
-        } else {
-          each.operation is none
-        }
-      }
-
-      invariant staged.size == steps.size
-        and every step in staged { step.fits(from_turn_0(patch), scratch, room) }
-
       staged[member.step] = Step {
         ..steps[member.step],
         home: :stage,
@@ -522,15 +481,6 @@ fn restage(
   // There are too many rows for the processor to follow, so each turn prefetches one of them.
   first_row = turn / stage_turns * stage_turns % lane_count
   for block in blocks {
-    invariant staged.size >= steps.size
-    invariant every at, each in staged {
-      if at < steps.size {
-        stands_for(each, at, steps, blocks, turn)
-      } else {
-        each.operation is none
-      }
-    }
-
     invariant every step in staged { step.fits(from_turn_0(patch), scratch, room) }
 
     step = steps[block.leader]

@@ -178,36 +178,12 @@ fn read_program(edit input: Cursor) -> Program {
 
   grids = read_grids(edit input)
 
-  prove every written: Program {
-    if code == program_bytes(written) {
-      comes_next(input.rest, counters_bytes(written.counters), counter_opcode)
-        and input.rest == after_grids(written)
-    }
-  } by {
-    sections_end(written)
-  }
-
   counters = read_counters(edit input)
 
   var program = Program { grids, counters, levels: [], body: [] }
   check(size_of_product(program.trips()) is not none, "it has more than 2^56 iterations")
 
-  prove every written: Program {
-    if code == program_bytes(written) {
-      comes_next(input.rest, levels_bytes(written.levels), loop_opcode)
-        and input.rest == after_counters(written)
-    }
-  } by {
-    sections_end(written)
-  }
-
   program.levels = read_levels(edit input, program.counters.size)
-
-  prove every written: Program {
-    if code == program_bytes(written) and can_be_read(written) {
-      input.rest == after_levels(written) and can_read_body(written.body, program)
-    }
-  }
 
   program.body = read_body(edit input, program)
   check(input.is_at_end(), "bytes follow its end")
@@ -252,12 +228,6 @@ fn read_grids(edit input: Cursor) -> List<Grid> {
 
     _ = input.u8()
     found.push(read_grid(edit input))
-  }
-
-  prove every grids: List<Grid> {
-    if comes_next(old input.rest, grids_bytes(grids), grid_opcode) { found.size == grids.size }
-  } by {
-    grid_is_next(grids, found.size)
   }
 
   found
@@ -324,8 +294,6 @@ fn read_counters(edit input: Cursor) -> List<Counter> {
         found.size < counters.size
           and input.rest[1..].starts_with(counter_bytes(counters[found.size]))
       }
-    } by {
-      counter_is_next(counters, found.size)
     }
 
     _ = input.u8()
@@ -365,7 +333,6 @@ fn read_levels(edit input: Cursor, counters: Size) -> List<Level> {
 
   var levels = List<Level>(), is_single = List.filled(counters, false)
   while input.rest.first() == loop_opcode {
-    invariant is_nested(levels, counters) and is_single.size == counters
     invariant every counter in 0..counters { is_single[counter] == pins(levels, counter) }
     invariant every written: List<Level> {
       if has_levels(old input.rest, written, counters) {
@@ -380,8 +347,6 @@ fn read_levels(edit input: Cursor, counters: Size) -> List<Level> {
         levels.size < written.size
           and input.rest[1..].starts_with(level_bytes(written[levels.size]))
       }
-    } by {
-      level_is_next(written, levels.size)
     }
 
     _ = input.u8()
@@ -433,7 +398,6 @@ fn read_body(edit input: Cursor, program: Program) -> List<Instruction<Address>>
 
   var found = List<Instruction<Address>>()
   while input.rest.first() != end_opcode {
-    invariant stays_inside(found, program.trips(), program.sizes())
     invariant every body: List<Instruction<Address>> {
       if has_body(old input.rest, body, program) {
         found.size <= body.size
@@ -461,8 +425,6 @@ fn read_body(edit input: Cursor, program: Program) -> List<Instruction<Address>>
 
   prove every body: List<Instruction<Address>> {
     if has_body(old input.rest, body, program) { found.size == body.size }
-  } by {
-    instruction_is_next(body, found.size)
   }
 
   _ = input.u8()
@@ -557,7 +519,6 @@ fn read_steps(edit input: Cursor, count: Size) -> List<Int> {
 
   var found = List<Int>()
   for i in 0..count {
-    invariant found.size == i and input.remaining() <= old input.remaining()
     invariant every steps: List<Int> {
       if (old input.rest).starts_with(steps_bytes(steps)) and steps.size == count {
         found == steps[..i] and old input.rest == steps_bytes(steps[..i]) + input.rest

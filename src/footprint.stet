@@ -90,13 +90,8 @@ internal fn Footprint.new(nest: Nest, cells_per_line: Int) -> Footprint {
   }
 
   var footprint = Footprint { groups: [], cells_per_line }
-  for i, access in nest.accesses {
+  for access in nest.accesses {
     invariant footprint.cells_per_line == cells_per_line and footprint.has_loops(nest.loops.size)
-    invariant every done in nest.accesses[..i] {
-      any address: Address {
-        is_address_of(address, done, nest.grids, nest.loops.size) and footprint.has(address)
-      }
-    }
 
     footprint.add(nest.address(access), nest.trips())
   }
@@ -112,8 +107,6 @@ fn Footprint.add(edit self, address: Address, trips: [Size]) {
   }
 
   for i in 0..@groups.size {
-    invariant @groups == old @groups
-
     if @groups[i].admit(address, trips, @cells_per_line) { return }
   }
 
@@ -189,7 +182,6 @@ fn Group.admit(edit self, address: Address, trips: [Size], cells_per_line: Int) 
 
   var cells = address.cell.start - @leader.cell.start, halo = @halo
   spec var shifts = Point { at: steps.map(_ => 0) }
-  proof dot_of_zeros(steps, shifts.at, steps.size)
   for at, i in reverse @finest_first {
     invariant is_inside(shifts.at, halo) and contains(halo, @halo)
     invariant every left in @finest_first[..at] { shifts.at[left] == 0 }
@@ -206,8 +198,6 @@ fn Group.admit(edit self, address: Address, trips: [Size], cells_per_line: Int) 
   if cells.abs() >= cells_per_line { return false }
 
   slack = @slack.including(cells)
-  prove is_near(address.cell.start, @leader.cell, halo, slack)
-  prove every start in @starts { is_near(start, @leader.cell, halo, slack) }
   @starts.push(address.cell.start)
   @halo = halo
   @slack = slack

@@ -57,7 +57,6 @@ internal fn Linear.over(self, box: [Span]) -> Span {
 
   var low = @start, high = @start
   for i, step in @steps {
-    invariant low == @start + dot(@steps, lowest(@steps, box), i)
     invariant every point: Point {
       if is_inside(point.at, box) { low <= @start + dot(@steps, point.at, i) <= high }
     }
@@ -95,7 +94,6 @@ internal fn Linear.reach(self, trips: [Size]) -> Span? {
   }
 
   var low = @start, high = @start
-  proof extremes_move(self, trips, 0)
   for i, step in @steps {
     invariant low == value_at(self, extreme(@steps, trips, -1, i).at)
       and high == value_at(self, extreme(@steps, trips, 1, i).at)
@@ -103,14 +101,12 @@ internal fn Linear.reach(self, trips: [Size]) -> Span? {
       if is_iteration(point.at, trips) { low <= @start + dot(@steps, point.at, i) <= high }
     }
 
-    proof extremes_move(self, trips, i)
     proof extremes_move(self, trips, i + 1)
     travel = try step.checked_mul(trips[i] - 1)
     low = try low.checked_add(min(travel, 0))
     high = try high.checked_add(max(travel, 0))
   }
 
-  proof extremes_move(self, trips, trips.size)
   Span { low, high }
 }
 
@@ -148,12 +144,6 @@ internal fn Linear.drop_idle_steps(edit self, trips: [Size]) {
 
   for i, count in trips {
     if count == 1 { @steps[i] = 0 }
-  }
-
-  prove every point: Point {
-    if is_iteration(point.at, trips) { value_at(self, point.at) == value_at(old self, point.at) }
-  } by {
-    dot_of_equal_terms(@steps, (old self).steps, point.at, trips.size)
   }
 }
 
@@ -224,14 +214,6 @@ internal proof fn dot_of_combination(
   if n > 0 { dot_of_combination(steps, a, first, b, second, point, n - 1) }
 }
 
-proof fn dot_of_equal_terms(first: [Int], second: [Int], point: [Int], n: Int) {
-  require first.size == point.size, second.size == point.size
-  require every i in 0..point.size { first[i] == second[i] or point[i] == 0 }
-  claim dot(first, point, n) == dot(second, point, n)
-
-  if n > 0 { dot_of_equal_terms(first, second, point, n - 1) }
-}
-
 // Moving along one loop moves a sum by that loop's step.
 internal proof fn dot_with_item(steps: [Int], point: [Int], i: Int, count: Int, n: Int) {
   about dot(steps, point.with_item_at(i, count), n)
@@ -255,11 +237,9 @@ internal proof fn inside_is_modest(sum: Linear, trips: [Size], size: Int) {
   claim is_modest(sum.steps, trips) and 0 <= sum.start < size
 
   first = Point { at: cut_off(trips.map(_ => 0), 0) }
-  dot_of_cut_off(sum.steps, trips.map(_ => 0), 0, trips.size)
   prove is_iteration(first.at, trips) and value_at(sum, first.at) == sum.start
   prove every i in 0..trips.size { sum.steps[i].abs() <= most_cells } by {
     prove is_iteration(Point { at: first.at.with_item_at(i, 1) }.at, trips)
-    dot_with_item(sum.steps, first.at, i, 1, trips.size)
   }
 
   prove every point: Point {
@@ -310,7 +290,6 @@ proof fn extremes_move(sum: Linear, trips: [Size], n: Int) {
 
   if n == 0 {
     dot_of_zeros(sum.steps, low, trips.size)
-    dot_of_zeros(sum.steps, high, trips.size)
   } else {
     prove low == extreme(sum.steps, trips, -1, n - 1).at.with_item_at(n - 1, low[n - 1])
     prove high == extreme(sum.steps, trips, 1, n - 1).at.with_item_at(n - 1, high[n - 1])

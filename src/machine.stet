@@ -130,8 +130,6 @@ fn Machine.run_program(edit self, take program: Program, thresholds: Thresholds)
         }
       }
     }
-  } by {
-    collision_is_clash(self, written, adopted, route.clashes, pair, first, second)
   }
 
   log = sweep(adopted, route, edit @banks)
@@ -156,28 +154,6 @@ proof fn adopted_address_is_in_bank(
   }
 }
 
-proof fn collision_is_clash(
-  machine: Machine,
-  written: Program,
-  adopted: Program,
-  clashes: Clashes,
-  pair: Pair,
-  first: Int,
-  second: Int,
-) {
-  require written.runs_in_order(pair), written.collides(pair, first, second)
-  require adopted.body.size == written.body.size, adopted.counters == written.counters
-  require machine.has_adopted(written, written.body[first], adopted.body[first])
-  require machine.has_adopted(written, written.body[second], adopted.body[second])
-  require clashes.describes(adopted)
-  claim clashes.has(pair) and (first < second or clashes.needs_own_turn(pair))
-
-  prove is_iteration(Point { at: pair.earlier }.at, written.trips())
-    and is_iteration(Point { at: pair.later }.at, written.trips())
-  prove any earlier in clashes.uses { earlier.covers(adopted.body[first], first) }
-  prove any later in clashes.uses { later.covers(adopted.body[second], second) }
-}
-
 // Numbers the program's grids by their banks, since bytecode may declare one grid twice. A factor
 // that never takes effect becomes 0, since no grid's extent limits it.
 fn Machine.adopt(self, edit program: Program) fails Problem {
@@ -193,7 +169,6 @@ fn Machine.adopt(self, edit program: Program) fails Problem {
   banks = program.grids.map(grid => @bank_of(grid))
   trips = program.trips()
   for i, edit instruction in program.body {
-    invariant program.body.size == was.body.size
     invariant every done in 0..i { @has_adopted(was, was.body[done], program.body[done]) }
     invariant every later in i..was.body.size { identical(program.body[later], was.body[later]) }
 

@@ -150,7 +150,6 @@ pub fn Nest.add_loop(edit self, name: Str, from: Int, to: Int) -> Sum fails Prob
   if size_of_product(@trips() + [trips]) is none { fail :too_many_iterations }
 
   @loops.push(Loop { name, first: from, trips })
-  prove trips_of(@loops) == trips_of(old @loops) + [trips]
   Sum.of_counter(name)
 }
 
@@ -161,8 +160,6 @@ pub fn Nest.assign(edit self, grid: Grid, subscripts: [Sum], take value: Value) 
   statement = value.stored_in(grid, subscripts)
   (grids, accesses, instructions) = (@grids.size, @accesses.size, @body.size)
   for instruction in statement.code {
-    invariant @extends(old self)
-
     @add_instruction(instruction) catch problem {
       @grids.truncate(grids)
       @accesses.truncate(accesses)
@@ -227,12 +224,6 @@ fn Nest.subscripts(self, reference: Reference, text: Str) -> List<Linear> fails 
   subscripts = reference.subscripts.map(subscript => @linear(subscript))
   if not @is_empty() {
     for dimension, subscript in subscripts {
-      invariant are_inside(
-        subscripts[..dimension],
-        reference.grid.extents[..dimension],
-        trips_of(@loops),
-      )
-
       reach = subscript.reach(@trips()) else fail :subscript_overflow
       if reach.low < 0 or reach.high >= reference.grid.extents[dimension] {
         fail :outside_grid(text, if reach.low < 0 { reach.low } else { reach.high })
@@ -286,12 +277,9 @@ fn address_of(access: Access, grids: [Grid], loops: Size) -> Address {
 
   grid = grids[access.grid]
   var cell = Linear { start: 0, steps: List.filled(loops, 0) }
-  prove every point: Point { value_at(cell, point.at) == 0 } by {
-    dot_of_combination(cell.steps, 0, cell.steps, 0, cell.steps, point.at, cell.steps.size)
-  }
-
   for dimension, subscript in access.subscripts {
-    invariant cell.steps.size == loops and every point: Point {
+    // The address so far leads to the cell that the earlier subscripts name.
+    invariant every point: Point {
       value_at(cell, point.at) == position(access.subscripts, grid.extents, point.at, dimension)
     }
 

@@ -51,7 +51,6 @@ internal fn choose_order(loops: [Stride], dependences: [Dependence]) -> Choice {
   orders = permutations(written_order(loops.size))
   for i, order in orders {
     invariant is_permutation(best, written_order(loops.size)) and best_score == score(best, loops)
-    invariant best_score <= score(written_order(loops.size), loops)
     invariant every refusal in refused {
       is_permutation(refusal.order, written_order(loops.size))
         and refusal.score == score(refusal.order, loops)
@@ -111,6 +110,4 @@ fn permutations(items: [Size]) -> List<List<Size>> {
 proof fn permutation_is_order(order: [Size], written: [Size]) {
   require is_permutation(order, written), every i, counter in written { counter == i }
   claim is_order(order, written.size)
-
-  prove every counter in 0..written.size { order.has(written[counter]) }
 }

@@ -211,10 +211,6 @@ proof fn written_levels_are_safe(nest: Nest, levels: [Level]) {
     if is_in_order(pair, trips_of(nest.loops)) { stays_ahead(pair, levels) }
   }
 
-  prove every counter in 0..levels.size {
-    levels[counter].counter == counter and pins(levels, counter)
-  }
-
   prove every pair: Pair {
     if is_in_order(pair, trips_of(nest.loops)) { stays_ahead(pair, levels) }
   } by {

@@ -39,7 +39,6 @@ internal fn Program.new(nest: Nest, take levels: List<Level>) -> Program {
 
   counters = nest.loops.map(each => Counter { name: each.name, trips: each.trips })
   program = Program { grids: nest.grids, counters, levels, body: nest.body }
-  prove program.trips() == trips_of(nest.loops)
   prove every instruction in nest.body {
     if instruction.operand is :cell(address) { address.is_inside(program.trips(), program.sizes()) }
   } by {
@@ -163,23 +162,14 @@ internal fn Program.each_iteration(self, visit: fn([Int])) -> ProofOnly<Iteratio
   var walk = Walk(@levels, box), counts = List.filled(box.size, 0)
   spec var visited = Iterations { counts: [] }
   while walk.next() {
-    invariant walk.course.levels == @levels and walk.course.box == box and counts.size == box.size
     invariant every point: Point {
       visited.counts.count_of(point.at) == walk.course.times(point.at)
-    }
-
-    invariant every j, earlier in visited.counts {
-      every later in visited.counts[..j] { not @runs_in_order(Pair { earlier, later }) }
     }
 
     decreases walk.course.pieces_left()
 
     copy_corner(walk.piece, edit counts)
     prove every point: Point { is_inside(point.at, walk.piece) == (point.at == counts) }
-    prove every later in visited.counts { not @runs_in_order(Pair { earlier: counts, later }) } by {
-      prove visited.counts.count_of(Point { at: later }.at) > 0
-      prove is_inside(Pair { earlier: counts, later }.earlier, walk.piece)
-    }
 
     visit(counts)
     spec visited = Iterations { counts: visited.counts + [counts] }

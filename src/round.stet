@@ -98,13 +98,6 @@ internal fn run_round(
             }
     }
 
-    invariant every pair: Pair {
-      if is_kept_in_bands(pair, route, bands, box)
-          and bands.band_of(pair.earlier, box) == bands.band_of(pair.later, box) {
-        not log.reverses(pair, route)
-      }
-    }
-
     spec log = log.then(logs[task])
   }
 

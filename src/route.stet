@@ -161,12 +161,6 @@ fn busy_levels(levels: [Level], clashes: Clashes) -> List<Level> {
 
   var busy = List<Level>()
   for i, level in levels {
-    invariant is_nested(busy, clashes.trips.size)
-    invariant every kept in busy { clashes.trips[kept.counter] > 1 and levels[..i].has(kept) }
-    invariant every done in 0..i {
-      clashes.trips[levels[done].counter] == 1 or busy.has(levels[done])
-    }
-
     invariant busy == levels[..i].filter(each => clashes.trips[each.counter] > 1)
 
     if clashes.trips[level.counter] > 1 { busy.push(level) }
@@ -332,12 +326,7 @@ fn plain_loops(levels: [Level]) -> List<Size> {
   }
 
   var loops = List<Size>()
-  for i, level in levels {
-    invariant lists_plain_loops(loops, levels[..i])
-    invariant if every each in levels { each.step == 1 } {
-      loops.size == i and every done in 0..i { loops[done] == levels[done].counter }
-    }
-
+  for level in levels {
     if level.step == 1 { loops.push(level.counter) }
   }
 
@@ -374,7 +363,6 @@ fn Route.add_bands(edit self, thresholds: Thresholds) {
 
   var depth: Size = 0
   loop {
-    invariant depth <= @inner.size and every i in 0..depth { @inner[i].step == 1 }
     decreases @inner.size - depth
 
     fixed = plain_loops(@inner[..depth])
@@ -428,7 +416,6 @@ fn Route.add_wavefront_bands(edit self, thresholds: Thresholds) {
 
   (@bands, @stretch, @outer) = (bands, stretch, fixed)
   @inner.clear()
-  proof outer_loops_can_be_split_off(self, old self)
 }
 
 fn Route.band_size(self, counter: Size, fixed: [Size], thresholds: Thresholds) -> Int {

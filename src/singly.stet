@@ -81,16 +81,10 @@ internal fn run_singly(program: Program, edit banks: [List<F64>]) -> ProofOnly<V
   prove stays_in_banks(program, sizes)
   var walk = program.rows()
   while walk.next() {
-    invariant sizes_of(banks) == sizes and counts.size == program.counters.size
     invariant walk.course.levels == program.outer_levels()
       and walk.course.box == whole_box(program.trips())
     invariant is_linked(body, program, sizes[0])
       and every row in walk.course.visited { is_row(program, row) }
-    invariant every pair: Pair {
-      if stays_ahead(pair, program.levels) or program.runs_in_order(pair) {
-        not is_reversed(pair, walk.course.visited)
-      }
-    }
 
     decreases walk.course.pieces_left()
 
@@ -228,12 +222,6 @@ fn move_to(
 
   copy_corner(row, edit counts)
   for i, instruction in program.body {
-    invariant is_linked(body, program, scratch) and every done in 0..i {
-      if program.body[done].operand is :cell(address) {
-        body[done].at == value_at(address.cell, counts)
-      }
-    }
-
     if instruction.operand is :cell(address) { body[i].at = address.cell.at(counts) }
   }
 }
@@ -249,12 +237,8 @@ fn run_row(body: [Linked], length: Int, edit banks: [List<F64>]) {
   claim sizes_of(banks) == sizes_of(old banks)
 
   for trip in 0..length {
-    invariant sizes_of(banks) == sizes_of(old banks)
-
     var accumulator = 0.0
     for linked in body {
-      invariant sizes_of(banks) == sizes_of(old banks)
-
       prove 0 <= linked.at + 0 * linked.stride < (old banks)[linked.bank].size
       edit operand = banks[linked.bank][linked.at + trip * linked.stride]
       match linked.operation {

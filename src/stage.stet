@@ -86,8 +86,6 @@ internal fn Block.led_by(leader: Size, addresses: [Address?], across: Int, place
   var block = Block { leader, members: [], more_lanes: 0, turns: Span { low: 0, high: 0 }, place }
   for step, slot in addresses {
     invariant block.leader == leader and block.place == place and block.is_valid()
-    invariant every member in block.members { is_offset(member, addresses, first, across) }
-    invariant every done in 0..step { block.accounts_for(done, addresses, first, across) }
 
     address = slot else continue
     if address.grid != first.grid { continue }

@@ -92,7 +92,6 @@ fn run_free_bands(
 
   spec var log = Log {}
   for time in 0..min(bands.gap, count) {
-    invariant sizes_of(grids) == sizes_of(old grids)
     invariant every point: Point {
       log.times(point.at, route)
         == if is_inside(point.at, box) and bands.band_of(point.at, box) % bands.gap < time {
@@ -100,10 +99,6 @@ fn run_free_bands(
         } else {
           0
         }
-    }
-
-    invariant every pair: Pair {
-      if is_kept_in_bands(pair, route, bands, box) { not log.reverses(pair, route) }
     }
 
     done = run_round(body, route, bands, box, bands.round(count, time), edit grids)
@@ -171,7 +166,6 @@ fn run_relay(
 
   spec var log = Log {}
   for time in 0..relay.rounds() {
-    invariant sizes_of(grids) == sizes_of(old grids)
     invariant every point: Point {
       log.times(point.at, route)
         == if is_inside(point.at, box)

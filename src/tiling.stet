@@ -81,7 +81,6 @@ internal fn choose_tiling(
   // The loops from `start` inward are tiled together, and those outside them are left alone.
   for start in reverse 0..order.size {
     invariant follows(best.levels, order) and best.is_sound(nest, cache)
-    invariant best.levels == untiled(order) or keeps_all(best.levels, dependences)
 
     tile = model.grow_tile(order[start..]) else break
     proof footprint_has_body(model.footprint, nest, tile, cache)
@@ -149,12 +148,6 @@ proof fn tiles_keep_order(
   claim follows(levels, order)
 
   prove loop_order(over_tiles).is_empty()
-  prove every i in 0..order.size {
-    at = if i < start { i } else { i + over_tiles.size }
-    levels[at].counter == order[i] and levels[at].step == 1
-  }
-
-  prove is_nested(levels, order.size)
 }
 
 proof fn footprint_has_body(footprint: Footprint, nest: Nest, tile: [Size], cache: Cache) {

@@ -48,6 +48,7 @@ internal simd fn transpose(
 
   // Where the squares don't divide the block, the last one overlaps the one before.
   for i in 0..rows by side {
+    // The source's first i rows have become the target's first i columns.
     invariant every cell in 0..to.size {
       if target.has(cell, columns, i) {
         is_copied(cell, from, source, to, target)
@@ -67,8 +68,6 @@ internal simd fn transpose(
       }
 
       column = min(j, columns - side)
-      proof square_fits(source, rows, columns, from.size, row, column)
-      proof square_fits(target, columns, rows, to.size, column, row)
       transpose_square(from, source, edit to, target, row, column)
     }
   }
@@ -129,17 +128,8 @@ inline fn transpose_square(
     }
 
     at = target.at + (column + k) * target.pitch + row
-    prove every cell in 0..to.size {
-      (at <= cell < at + side)
-        == (target.row_of(cell) == column + k and row <= target.column_of(cell) < row + side)
-    }
 
     edit cells = to[at..at + side]
     for m in 0..side { cells[m] = turned[k][m] }
   }
-}
-
-proof fn square_fits(all: Rows, count: Int, length: Int, cells: Int, row: Int, column: Int) {
-  require all.fit(count, length, cells), 0 <= row <= count - side, 0 <= column <= length - side
-  claim all.fit(row + side, column + side, cells)
 }

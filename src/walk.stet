@@ -137,7 +137,6 @@ inline fn cut_first(levels: [Level], edit wholes: List<Span>, edit piece: [Span]
     decreases levels.size - wholes.size
 
     whole = piece[level.counter]
-    proof cutting_keeps_pieces(levels, wholes, piece)
     wholes.push(whole)
     piece[level.counter] = first_part(whole, level.step)
   }
@@ -163,7 +162,6 @@ inline fn move_on(levels: [Level], edit wholes: List<Span>, edit piece: [Span]) 
     level = levels[wholes.size - 1]
     done = piece[level.counter].high
     if done < whole.high {
-      proof moving_on_keeps_pieces(levels, wholes, piece)
       piece[level.counter] = first_part(Span { low: done + 1, high: whole.high }, level.step)
       return true
     }

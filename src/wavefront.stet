@@ -72,9 +72,6 @@ internal fn Relay.rounds(self) -> Int {
   }
 
   stretches = ((@bands - 1) * @band_lag + @turns).ceil_div(@stretch)
-  prove every shift: Shift {
-    if @has(shift) { 0 <= @stretch_of(shift) < stretches }
-  }
 
   @bands + @gap * stretches
 }
@@ -171,8 +168,6 @@ proof fn due_at(relay: Relay, shift: Shift, time: Int) {
 
   prove relay.time_of(shift)
     == shift.band % relay.gap + relay.gap * (place + relay.stretch_of(shift))
-  prove (relay.time_of(shift) == time)
-    == (shift.band % relay.gap == top and place + relay.stretch_of(shift) == time / relay.gap)
 }
 
 // A lower band takes a turn after the bands above it have taken theirs, once their lag is allowed
@@ -181,6 +176,4 @@ internal proof fn relay_keeps_order(relay: Relay, first: Shift, second: Shift) {
   require first.band <= second.band
   require first.turn + first.band * relay.band_lag <= second.turn + second.band * relay.band_lag
   claim relay.time_of(first) + second.band - first.band <= relay.time_of(second)
-
-  prove relay.stretch_of(first) <= relay.stretch_of(second)
 }

@@ -90,10 +90,6 @@ proof fn step_reaches_seat(body: Body, i: Int, seat: Seat, box: [Span], room: Ro
 
   claim body.steps[i].home is :scratch
     or 0 <= body.steps[i].cell(seat) < room.size(body.steps[i].home) <= most_cells
-
-  if body.addresses[i] is some(address) {
-    seat_has_its_iteration(seat, body.counts, route, address.cell)
-  }
 }
 
 proof fn step_fits(body: Body, i: Int, patch: Patch, box: [Span], room: Room) {
@@ -103,8 +99,6 @@ proof fn step_fits(body: Body, i: Int, patch: Patch, box: [Span], room: Room) {
 
   claim is_ready(step, patch, body.scratch.size, room)
 
-  prove is_inside(Point { at: body.counts }.at, box)
-  prove step.is_modest()
   prove every seat: Seat {
     if patch.has(seat) {
       step.home is :scratch or 0 <= step.cell(seat) < room.size(step.home)
@@ -246,19 +240,6 @@ proof fn blocks_fit(body: Body, patch: Patch, box: [Span], room: Room) {
   }
 }
 
-proof fn part_can_be_staged(
-  blocks: [Block],
-  steps: [Step],
-  patch: Patch,
-  part: Patch,
-  scratch: Int,
-  room: Room,
-) {
-  require can_be_staged(blocks, steps, patch, scratch, room), part.lanes == patch.lanes
-  require patch.turns.low <= part.turns.low <= part.turns.high <= patch.turns.high
-  claim can_be_staged(blocks, steps, part, scratch, room)
-}
-
 proof fn step_can_start_over(step: Step, patch: Patch, scratch: Int, room: Room) {
   spec at = step.at + patch.turns.low * step.along
 
@@ -266,7 +247,6 @@ proof fn step_can_start_over(step: Step, patch: Patch, scratch: Int, room: Room)
 
   claim at.abs() <= 1 << 60 and Step { ..step, at }.fits(from_turn_0(patch), scratch, room)
 
-  prove patch.has(Seat { lane: 0, turn: patch.turns.low })
   prove every seat: Seat {
     if from_turn_0(patch).has(seat) {
       step.home is :scratch

@@ -135,10 +135,6 @@ proof fn grid_is_next(grids: [Grid], done: Int) {
         + grid_bytes(grids[done])
         + grids_bytes(grids[done + 1..])
   }
-
-  if done < grids.size {
-    prove grids == grids[..done] + [grids[done]] + grids[done + 1..]
-  }
 }
 
 proof fn counter_is_next(counters: [Counter], done: Int) {
@@ -150,10 +146,6 @@ proof fn counter_is_next(counters: [Counter], done: Int) {
         + counter_bytes(counters[done])
         + counters_bytes(counters[done + 1..])
   }
-
-  if done < counters.size {
-    prove counters == counters[..done] + [counters[done]] + counters[done + 1..]
-  }
 }
 
 proof fn level_is_next(levels: [Level], done: Int) {
@@ -164,10 +156,6 @@ proof fn level_is_next(levels: [Level], done: Int) {
         + [loop_opcode]
         + level_bytes(levels[done])
         + levels_bytes(levels[done + 1..])
-  }
-
-  if done < levels.size {
-    prove levels == levels[..done] + [levels[done]] + levels[done + 1..]
   }
 }
 

@@ -59,12 +59,7 @@ proof fn repeated_has(starts: [Int], step: Int, count: Int, i: Int, trip: Int) {
   require 0 <= i < starts.size, 0 <= trip < count
   claim repeated(starts, step, count).has(starts[i] + step * trip)
 
-  if trip < count - 1 {
-    repeated_has(starts, step, count - 1, i, trip)
-  } else {
-    prove repeated(starts, step, count)[repeated(starts, step, count - 1).size + i]
-      == starts[i] + step * trip
-  }
+  if trip < count - 1 { repeated_has(starts, step, count - 1, i, trip) }
 }
 
 // Where the cells `0..width` get to, as the first n of the group's loops make their trips.

@@ -21,10 +21,7 @@ proof fn rest_is_inside(
 
   decreases extents.size - n
 
-  if n < extents.size {
-    rest_is_inside(subscripts, extents, trips, point, n + 1)
-    prove 0 <= value_at(subscripts[n], point.at) < extents[n]
-  }
+  if n < extents.size { rest_is_inside(subscripts, extents, trips, point, n + 1) }
 }
 
 proof fn equal_cells_have_equal_subscripts(
@@ -91,7 +88,6 @@ internal proof fn addresses_meet(
 
   extents = nest.grids[a.grid].extents
   (earlier, later) = (Point { at: pair.earlier }, Point { at: pair.later })
-  prove a.grid == b.grid and value_at(a.cell, earlier.at) == value_at(b.cell, later.at)
   equal_cells_have_equal_subscripts(
     source.subscripts,
     sink.subscripts,

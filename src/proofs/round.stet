@@ -120,10 +120,6 @@ proof fn task_stays_in_room(
   claim setup.stays_in(part, room)
 
   prove round.task_of(round.first + task * bands.gap, bands.gap) == task
-  prove every use in route.clashes.uses {
-    room.size(home_of(use.grid, windows)) <= most_cells
-      and (not use.is_write or home_of(use.grid, windows) is not :shared(_))
-  }
 
   prove every use in route.clashes.uses {
     every point: Point {
@@ -133,7 +129,5 @@ proof fn task_stays_in_room(
           < room.size(home_of(use.grid, windows))
       }
     }
-  } by {
-    prove is_iteration(point.at, route.clashes.trips)
   }
 }

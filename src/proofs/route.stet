@@ -94,13 +94,10 @@ proof fn free_loop_can_be_recut(
 
   claim standing(pair, recut, origin(loops)) == standing(pair, levels, origin(loops))
 
-  prove every level in recut { level.counter < loops }
   if pair.distance(counter) == 0 {
     moving_alike(pair, recut, levels)
     only_moving_levels_matter(pair, recut, origin(loops), levels, origin(loops))
   } else {
-    prove levels[start - 1].counter != counter and start <= recut.size
-    prove recut[..start] == levels[..start]
     standing_follows_counts(pair, levels[..start], origin(loops))
     outer_levels_decide(pair, levels, origin(loops), start)
     outer_levels_decide(pair, recut, origin(loops), start)
@@ -123,8 +120,6 @@ proof fn innermost_loops_decide(pair: Pair, levels: [Level], count: Int, clashes
   }
 
   corner = origin(clashes.trips.size)
-  prove pins(levels, levels[levels.size - 1].counter)
-  prove levels[levels.size - 1].step == 1
   outer_levels_decide(pair, levels, corner, count)
   plain_loops_decide(pair, levels, corner, count, corner)
   standing_follows_counts(pair, levels[..count], corner)
@@ -153,14 +148,10 @@ proof fn tiles_can_go(
 
   claim is_busy(plain, clashes.trips) and orders_clashes_as(plain, levels, clashes)
 
-  prove has_no_repeat(loops)
-  prove every level in plain { level.step == 1 and pins(levels, level.counter) }
   prove every level in levels { level.step > 1 or pins(plain, level.counter) }
   prove every j in start..plain.size {
     pins(levels[start..], plain[j].counter) and loops[j - start] == plain[j].counter
   }
-
-  prove is_nested(plain, clashes.trips.size)
 
   corner = origin(clashes.trips.size)
   prove every pair: Pair {
@@ -169,7 +160,6 @@ proof fn tiles_can_go(
     outer_levels_decide(pair, levels, corner, start)
     outer_levels_decide(pair, plain, corner, start)
     standing_follows_counts(pair, levels[..start], corner)
-    prove pair.shares(fixed)
     clash_is_mutual(clashes, pair, fixed)
     prove never_zigzags(pair, loops, loops.size)
       and never_zigzags(pair.flipped(), loops, loops.size)
@@ -200,13 +190,11 @@ proof fn outer_loops_can_be_split_off(route: Route, start: Route) {
   claim every level in start.inner { route.outer.has(level.counter) or route.inner.has(level) }
 
   corner = origin(route.clashes.trips.size)
-  prove untiled(route.outer) == start.inner[..depth]
   prove every pair: Pair {
     if start.clashes.has(pair) and start.keeps(pair) { route.keeps(pair) }
   } by {
     outer_levels_decide(pair, start.inner, corner, depth)
     standing_follows_counts(pair, start.inner[..depth], corner)
-    prove standing(pair, start.inner[..depth], corner) is :together
     moving_past(pair, start.inner, depth)
     only_moving_levels_matter(pair, route.inner, corner, start.inner, corner)
   }

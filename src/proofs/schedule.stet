@@ -48,7 +48,6 @@ internal proof fn outer_levels_decide(pair: Pair, levels: [Level], corner: [Int]
   claim outer is :together or outer == standing(pair, levels, corner)
 
   if count > 0 {
-    prove levels[..count][1..] == levels[1..][..count - 1]
     outer_levels_decide(pair, levels[1..], next_corner(pair, levels[0], corner), count - 1)
   }
 }
@@ -71,8 +70,6 @@ internal proof fn plain_loops_decide(
   decreases levels.size
 
   if count > 0 {
-    prove levels[..count][1..] == levels[1..][..count - 1]
-    prove levels[1..][count - 1..] == levels[count..]
     plain_loops_decide(pair, levels[1..], next_corner(pair, levels[0], corner), count - 1, other)
   } else if levels.size > 0 {
     plain_loops_decide(
@@ -132,9 +129,6 @@ internal proof fn only_moving_levels_matter(
   } else if b.size > 0 and pair.distance(b[0].counter) == 0 {
     only_moving_levels_matter(pair, a, a_corner, b[1..], next_corner(pair, b[0], b_corner))
   } else if a.size > 0 and b.size > 0 {
-    prove a[0] == moving(pair, a)[0] and b[0] == moving(pair, b)[0]
-    prove moving(pair, a[1..]) == moving(pair, a)[1..]
-      and moving(pair, b[1..]) == moving(pair, b)[1..]
     only_moving_levels_matter(
       pair,
       a[1..],
@@ -166,8 +160,5 @@ internal proof fn moving_past(pair: Pair, levels: [Level], count: Int) {
   require 0 <= count <= levels.size, every i in 0..count { pair.distance(levels[i].counter) == 0 }
   claim moving(pair, levels[count..]) == moving(pair, levels)
 
-  if count > 0 {
-    prove levels[1..][count - 1..] == levels[count..]
-    moving_past(pair, levels[1..], count - 1)
-  }
+  if count > 0 { moving_past(pair, levels[1..], count - 1) }
 }

@@ -76,47 +76,6 @@ spec fn still_to_come(
   }
 }
 
-proof fn cutting_keeps_pieces(levels: [Level], wholes: [Span], piece: [Span]) {
-  spec level = levels[wholes.size]
-  spec whole = piece[level.counter]
-  spec cut = piece.with_item_at(level.counter, head(whole, level.step))
-
-  require is_midway(levels, wholes, piece), wholes.size < levels.size
-
-  claim pieces_from(levels, wholes, piece) == pieces_from(levels, wholes + [whole], cut)
-
-  prove cut.with_item_at(level.counter, whole) == piece
-  prove (wholes + [whole])[..wholes.size] == wholes
-  prove levels[wholes.size..][1..] == levels[wholes.size + 1..]
-  if head(whole, level.step).high < whole.high {
-    rest = Span { low: head(whole, level.step).high + 1, high: whole.high }
-    prove cut.with_item_at(level.counter, rest) == piece.with_item_at(level.counter, rest)
-  }
-}
-
-proof fn moving_on_keeps_pieces(levels: [Level], wholes: [Span], piece: [Span]) {
-  spec depth = wholes.size - 1
-  spec level = levels[depth]
-  spec rest = Span { low: piece[level.counter].high + 1, high: wholes[depth].high }
-  spec part = head(rest, level.step)
-  spec moved = piece.with_item_at(level.counter, part)
-
-  require is_midway(levels, wholes, piece), wholes.size > 0
-  require piece[level.counter].high < wholes[depth].high
-
-  claim later_pieces(levels, wholes, piece) == pieces_from(levels, wholes, moved)
-
-  left = piece.with_item_at(level.counter, rest)
-  prove moved.with_item_at(level.counter, wholes[depth])
-    == piece.with_item_at(level.counter, wholes[depth])
-  prove left.with_item_at(level.counter, part) == moved
-  prove levels[depth..][1..] == levels[depth + 1..]
-  if part.high < rest.high {
-    after = Span { low: part.high + 1, high: rest.high }
-    prove moved.with_item_at(level.counter, after) == left.with_item_at(level.counter, after)
-  }
-}
-
 // The box's first part and the rest of it, along the first level's loop.
 spec fn front(level: Level, box: [Span]) -> [Span] {
   span = box.get(level.counter) else return box
@@ -166,7 +125,6 @@ proof fn pieces_cover(point: [Int], levels: [Level], box: [Span]) {
   decreases (levels.size, length_to_cut(levels, box))
 
   if levels.first() is some(level) {
-    pieces_split(levels, box)
     pieces_cover(point, levels[1..], front(level, box))
     if has_back(level, box) { pieces_cover(point, levels, back(level, box)) }
   }
@@ -214,7 +172,6 @@ proof fn pieces_keep_order(pair: Pair, levels: [Level], box: [Span]) {
   decreases (levels.size, length_to_cut(levels, box))
 
   if levels.first() is some(level) {
-    pieces_split(levels, box)
     standing_splits(pair, levels, box)
     first = pieces(levels[1..], front(level, box))
     pieces_keep_order(pair, levels[1..], front(level, box))
