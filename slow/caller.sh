@@ -1,7 +1,7 @@
 #!/bin/sh
 # Checks what a program that adds this package is shown: no unproved guard of the package's, and a
 # proof that running bytecode ends. A caller searches for that proof afresh, with fewer assumptions
-# than the package's own proofs get, which takes over a minute. Run this from the project's top.
+# than the package's own proofs get, which can take a minute. Run this from the project's top.
 set -eu
 
 package=$PWD

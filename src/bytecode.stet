@@ -22,8 +22,8 @@ const cell_tag: u8 = 0
 const constant_tag: u8 = 1
 const register_tag: u8 = 2
 
-// The machine takes a stack frame for each level, so bytecode mustn't be able to ask for any
-// number.
+// Moving from one piece to the next may go through every level, so bytecode mustn't be able to ask
+// for any number.
 internal const max_levels = 1024
 
 // The format can say all that's in the program, and the reader's checks allow it.

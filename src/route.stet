@@ -159,13 +159,7 @@ fn busy_levels(levels: [Level], clashes: Clashes) -> List<Level> {
   proved require is_complete(levels, clashes.trips.size) and not clashes.trips.has(0)
   claim is_busy(result, clashes.trips) and orders_clashes_as(result, levels, clashes)
 
-  var busy = List<Level>()
-  for i, level in levels {
-    invariant busy == levels[..i].filter(each => clashes.trips[each.counter] > 1)
-
-    if clashes.trips[level.counter] > 1 { busy.push(level) }
-  }
-
+  busy = levels.filter(each => clashes.trips[each.counter] > 1)
   prove every pair: Pair {
     if clashes.has(pair) {
       order_of(pair, busy, clashes) == order_of(pair, levels, clashes)
@@ -325,12 +319,7 @@ fn plain_loops(levels: [Level]) -> List<Size> {
     result.size == levels.size and every i, level in levels { result[i] == level.counter }
   }
 
-  var loops = List<Size>()
-  for level in levels {
-    if level.step == 1 { loops.push(level.counter) }
-  }
-
-  loops
+  levels.filter_map(level => if level.step == 1 { level.counter } else { none })
 }
 
 // Estimates the time for a turn's reads and writes, for each lane that's in use.
