@@ -21,6 +21,12 @@ pub fn Grid.new(name: Str, extents: [Int]) -> Grid fails Problem {
   Grid { name, extents: extents.map(extent => Size(extent)), size }
 }
 
+internal spec fn has_distinct_names(grids: [Grid]) -> Bool {
+  every j, grid in grids {
+    every i in 0..j { grids[i].name != grid.name }
+  }
+}
+
 // The product of the counts from one of them on.
 internal spec fn cells_from(counts: [Int], first: Int) -> Int {
   decreases counts.size - first

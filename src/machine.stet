@@ -5,7 +5,7 @@ must only panic explicitly
 import ./batch { Log }
 import ./bytecode
 import ./clash { Clashes }
-import ./grid { Grid }
+import ./grid { Grid, has_distinct_names }
 import ./instruction { Address, Instruction, Operation }
 import ./lanes { sizes_of }
 import ./linear { Point, inside_is_modest, is_inside, is_iteration, value_at }
@@ -21,6 +21,7 @@ import ./sweep { sweep }
 // registers, so that every operand is fetched in the same way.
 pub type Machine { grids: List<Grid>, banks: List<List<F64>> } where banks.size == grids.size + 1
   claim every i, grid in @grids { @banks[i + 1].size == grid.size }
+  claim has_distinct_names(@grids)
 
 // Returns a machine in which every cell of the grids is 0.
 pub fn Machine.new(grids: [Grid]) -> Machine fails Problem {
@@ -82,6 +83,7 @@ spec fn Run.reverses(self, pair: Pair, first: Int, second: Int, program: Program
 fn Machine.run_program(edit self, take program: Program, thresholds: Thresholds) -> ProofOnly<Run>
     fails Problem {
   proved require program.is_valid()
+  claim succeeds == every grid in program.grids { @grids.has(grid) }
   claim if fails { identical(self, old self) }
 
   // Each iteration runs exactly once, and nothing else runs.
@@ -160,6 +162,7 @@ fn Machine.adopt(self, edit program: Program) fails Problem {
   spec was = old program
 
   proved require was.is_valid()
+  claim succeeds == every grid in was.grids { @grids.has(grid) }
   claim program.counters == was.counters and program.levels == was.levels
   claim if succeeds {
     program.body.size == was.body.size

@@ -3,7 +3,7 @@
 
 part proofs/nest
 
-import ./grid { Grid, cells_from, fits_in_size, size_of_product }
+import ./grid { Grid, cells_from, fits_in_size, has_distinct_names, size_of_product }
 import ./instruction { Address, Instruction, Operand, stores_to_constant }
 import ./linear { Linear, Point, combination, dot_of_combination, is_iteration, value_at }
 import ./problem { Problem }
@@ -31,12 +31,6 @@ internal data Loop { name: Text, first: Int, trips: Size }
 internal data Access { grid: Size, subscripts: List<Linear>, is_write: Bool, text: Text }
 
 internal spec fn trips_of(loops: [Loop]) -> [Size] { loops.map(each => each.trips) }
-
-spec fn has_distinct_names(grids: [Grid]) -> Bool {
-  every j, grid in grids {
-    every i in 0..j { grids[i].name != grid.name }
-  }
-}
 
 // It has a subscript for each extent of its grid, which is within that extent in every iteration.
 internal spec fn Access.is_inside(self, grids: [Grid], trips: [Size]) -> Bool {
