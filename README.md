@@ -108,16 +108,38 @@ bench/main.stet compares nests with and without the pass. Where a loop's trips a
 | Transpose, 8000 × 8000 | 60 ms | 60 ms |
 
 ## What's proved
-These hold for every nest and every call that returns.
-- If two iterations reach one cell through the nest's recorded accesses, and either writes it, a dependence is found for them, and the plan's loops and tiles never put the later one ahead.
-- The walk through the loops and tiles puts every iteration in exactly one run of the innermost loop, ragged edges included, and never starts the later iteration's run before the earlier one's. That's the walk that `each_touch` takes, and the machine when it runs one iteration at a time. Its faster ways are only tested.
-- Every order that scores better than the chosen one fails the legality test. It's kept as rejected, along with a dependence on which it fails.
+These hold for every nest, every cache and any bytes given as bytecode, in every call that returns. The rules' numbers are those in NOTES.md.
+
+**The plan** (`Plan.new`)
+- Its loops end each counter with a step of 1, and those plain loops are in the order that it reports, with the score that it reports (rule 1).
+- If two iterations reach one cell through the flat addresses in the body, and either writes it, the plan's loops and tiles run them in the order that you wrote (rule 2).
+- Every order with a better score fails the legality test, and is in `rejected` with its score and a dependence on which it fails. No other order is there, and the best comes first (rules 3 and 4).
+- If it reports a tile, its loops cut the nest into that tile, and wherever the tile lies, it touches no more lines than the cache has. That takes each grid to begin at the start of a line (rule 5).
+- No subscript leaves its extent, and no address leaves its grid (rule 6).
+
+**The bytecode**
+- For a nest of up to 512 loops, the plan's bytecode is accepted, and reads back as the same program. That of `as_written` is accepted too, and keeps rules 2 and 6.
+- No bytes make the reader panic. What it accepts has a step of 1 for each counter, and no address that ever leaves its grid.
+
+**The machine** (`Machine.run_program`, which is all of `Machine.run` after the reader)
+- Each iteration is run exactly once, ragged edges included, whether that's one at a time, in vectors, in a wavefront or in bands on several cores (rule 1).
+- Two accesses to one cell from different iterations, of which either is a write, keep the bytecode's order. That covers the test for clashes, the choice of lanes, lag and tiles, and the rounds (rule 2).
+- Each operand that's handed to the inner loops is the cell that its address gives in its iteration. No read or write lands outside its grid, or outside its core's window, and that includes the halo that the stage copies (rule 6).
+- Two operands of a staged block share a place just when they're one cell, and no other operand is that cell in those turns. Copying a block in, or an operand out, moves the right cells and overwrites no others in the grid.
+- A run ends, and a caller can prove that with `claim terminates`. It's refused only if the bytes are, or the machine lacks one of their grids, and then no cell has changed.
+- `each_touch` goes through each iteration exactly once, in the bytecode's order.
+
+**Where the proofs stop.** They're about which iterations run, in what order and on which cells, and not about the numbers in the cells. The order is proved of a log, which the proofs keep beside each call of an inner loop (`run_row` in src/singly.stet, and `run_patch`). Of those two loops, it's only proved that they stay inside their cells.
 
 ## What's only tested
-Random nests are compared with a plain model that runs the loops as written, lists every conflict and tries every order.
-- The steps around the proofs: recording your statements' accesses, building the loops from the chosen order and tile, writing and reading bytecode, and running the innermost loop and its body. End to end, every iteration runs once and the cells get the model's bits.
-- The machine's vectors, wavefronts and bands, and its test of when they're safe. On random bytecode, the cells get the bits that a plain interpreter gives them. Two scripts check large grids on real cores.
-- That the score is the one described above, and that safe orders pass the legality test. In small nests they all do. In large ones with tangled subscripts, about 3% of the dependences are assumed.
-- That the examples in an explanation are real, that a tile fits the cache, and that plans miss a simulated cache less often.
+Random nests are compared with a plain model that runs the loops as written, lists every conflict and tries every order. Random bytecode is compared with a plain interpreter, and two scripts check large grids on real cores.
+- That the cells get the model's bits. That's what checks the inner loops and their arithmetic, the constants and registers, that a register which is carried from one iteration to the next rules out vectors, that the stage copies in every block and copies out every store, and that each core is handed the cells of its own window.
+- That a nest accepts your statements, and records the subscripts and formulas that you wrote. The proofs begin with what it recorded.
+- That the score is the one described above, since the claims use the same function as the code. Also that safe orders pass the legality test. In small nests they all do. In large ones with tangled subscripts, about 3% of the dependences are assumed.
+- That the bytes are those described above, and that `each_touch` reports each iteration's reads and writes.
+- That the examples in an explanation are real, that tiles are chosen where they help, and that the machine takes its fast ways where it can.
 
-Subscripts are checked against their grids as you add them, and all of a piece of bytecode is checked before the machine runs any of it.
+## What's checked as it runs
+Outside the reader and the code that runs the iterations, most sums and indexes keep their guards, which would panic and never wrap. The tests try the largest nests for that. `stet add` counts those guards, along with some that the claims rule out, and a caller's `stet build -v` lists five loops that only the claims prove to end.
+
+slow/caller.sh adds the package to a new program, and checks that `stet check -v` lists none of the package's guards there, and that the program can prove that a run ends. The gate doesn't run it, so run it after a change to the machine.
