@@ -20,7 +20,7 @@ import ./sweep { sweep }
 // Bank i + 1 holds the cells of grid i. While iterations run singly, bank 0 holds the constants and
 // registers, so that every operand is fetched in the same way.
 pub type Machine { grids: List<Grid>, banks: List<List<F64>> } where banks.size == grids.size + 1
-  claim every i, grid in @grids { @banks[i + 1].size == grid.size }
+  claim every i, grid in @grids { @banks.get(i + 1) is some(bank) and bank.size == grid.size }
   claim has_distinct_names(@grids)
 
 // Returns a machine in which every cell of the grids is 0.
