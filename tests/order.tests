@@ -25,6 +25,16 @@ test "a sum of floats keeps its order" {
   expect Plan(nest, Cache()).order == ["x", "y"]
 }
 
+test "a read counts once in the score, however its subscripts are spelled" {
+  (a, b) = (Grid("a", [100, 200]), Grid("b", [100, 1000]))
+  var nest = Nest()
+  x = nest.add_loop("x", 0, 100)
+  y = nest.add_loop("y", 0, 100)
+  nest.assign(b, [x, y], a.at([y, x.plus(y)]).times(a.at([y, each(x.plus(y), y.plus(x))])))
+  plan = Plan(nest, Cache())
+  expect plan.order == ["x", "y"] and plan.score == 130_185
+}
+
 // Fills a grid whose subscripts are in the opposite order to its loops.
 fn backward_fill(loops: Size) -> Nest {
   var nest = Nest(), subscripts = List<Sum>()
