@@ -154,11 +154,11 @@ fn bits_of(cells: [F64]) -> List<u64> {
 
 // Loop i is named "c{i}", and grid i is named "g{i}".
 pub fn Sketch.build(self) -> Nest {
-  var nest = Nest(), counters = List<Sum>()
+  var nest = Nest(), counters = List<Sum>(), rng = random.new(1)
   for i, bounds in @loops { counters.push(nest.add_loop("c{i}", bounds.from, bounds.to)) }
   for statement in @statements {
-    value = @value(statement.formula, counters)
-    nest.assign(@grid(statement.target.grid), sums(statement.target, counters), value)
+    value = @value(statement.formula, counters, edit rng)
+    nest.assign(@grid(statement.target.grid), sums(statement.target, counters, edit rng), value)
   }
 
   nest
@@ -166,20 +166,23 @@ pub fn Sketch.build(self) -> Nest {
 
 fn Sketch.grid(self, index: Int) -> Grid { Grid("g{index}", @shapes[index]) }
 
-fn sums(place: Place, counters: [Sum]) -> List<Sum> {
+// Each subscript's terms are added in any order, so one place has several spellings.
+fn sums(place: Place, counters: [Sum], edit rng: Rng) -> List<Sum> {
   place.subscripts.map(subscript => {
+    var terms = List.filled_by(counters.size, i => counters[i].times(subscript.factors[i]))
+    rng.shuffle(edit terms)
     var sum = Sum.fixed(subscript.offset)
-    for i, factor in subscript.factors { sum = sum.plus(counters[i].times(factor)) }
+    for term in terms { sum = sum.plus(term) }
     sum
   })
 }
 
-fn Sketch.value(self, formula: Formula, counters: [Sum]) -> Value {
+fn Sketch.value(self, formula: Formula, counters: [Sum], edit rng: Rng) -> Value {
   match formula {
     :number(number) => Value.constant(number)
-    :cell(place) => @grid(place.grid).at(sums(place, counters))
+    :cell(place) => @grid(place.grid).at(sums(place, counters, edit rng))
     :unary(operator, inner) => {
-      a = @value(inner, counters)
+      a = @value(inner, counters, edit rng)
       match operator {
         :negated => a.negated()
         :abs => a.abs()
@@ -187,7 +190,7 @@ fn Sketch.value(self, formula: Formula, counters: [Sum]) -> Value {
       }
     }
     :binary(operator, left, right) => {
-      (a, b) = (@value(left, counters), @value(right, counters))
+      (a, b) = (@value(left, counters, edit rng), @value(right, counters, edit rng))
       match operator {
         :plus => a.plus(b)
         :minus => a.minus(b)

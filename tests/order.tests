@@ -57,21 +57,31 @@ test "a cache has to hold a line of whole cells" {
   expect Cache(bytes, line_bytes) fails :bad_cache(_, _)
 }
 
-// The score as the README defines it, found by taking each step in turn.
-fn plain_score(sketch: Sketch, order: [Int], line: Int) -> Int {
-  var accesses = List<(Place, Bool)>()
+// Two reads, or two writes, are the same if they touch the same cell in every iteration.
+fn different_accesses(sketch: Sketch) -> List<Place> {
+  iterations = sketch.iterations()
+  var by_cells = Map<(Int, List<Int>, Bool), Place>()
   for statement in sketch.statements {
-    accesses.push_unique((statement.target, true))
-    for place in places_in(statement.formula) { accesses.push_unique((place, false)) }
+    places = places_in(statement.formula) + [statement.target]
+    for i, place in places {
+      cells = iterations.map(counters => sketch.position(place, counters))
+      by_cells[(place.grid, cells, i == places.size - 1)] = place
+    }
   }
 
+  by_cells.values()
+}
+
+// The score as the README defines it, found by taking each step in turn.
+fn plain_score(sketch: Sketch, order: [Int], line: Int) -> Int {
+  accesses = different_accesses(sketch)
   run = sketch.iterations().sorted_by(counters => order.map(i => counters[i]))
   var total = 0
   for n in 1..run.size {
     stepped = order.first_where(i => run[n][i] != run[n - 1][i]) else panic("iterations differ")
     var moved = copy run[n - 1]
     moved[stepped] += 1
-    for (place, _) in accesses {
+    for place in accesses {
       var jump = (sketch.position(place, moved) - sketch.position(place, run[n - 1])).abs()
       while jump >= 2 * line { (jump, total) = (jump / 2, total + 1) }
       total += min(jump, line)
