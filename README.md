@@ -58,7 +58,7 @@ Every failure is a `Problem`, which prints as a sentence.
 ## How it decides
 **Dependences.** For each write and each access to the same grid, it asks in which directions the counters can differ between two iterations that touch one cell. It uses elimination, Banerjee's bounds and the GCD test, and then halves the ranges until it finds two such iterations or rules them all out. If that takes too long, it assumes that the dependence is real, and says that it's unsure.
 
-**The stride score** is the total cost of every step that a counter takes in the whole run, and lower is better. A step costs the sum of the jumps that it causes, one for each different read and write in the body. A jump of up to a cache line costs its length in cells, and a longer one costs a line, plus 1 for each doubling beyond that.
+**The stride score** is the total cost of every step that a counter takes in the whole run, and lower is better. A step costs the sum of the jumps that it causes, one for each different read and write in the body. Two reads that always touch the same cell count as one, however their subscripts are spelled, and so do two writes. A jump of up to a cache line costs its length in cells, and a longer one costs a line, plus 1 for each doubling beyond that.
 
 **Tiles.** It tries tiling the innermost two loops, then three, and so on. Each tile grows until doubling any side might overflow the cache. It keeps a legal tiling if that's expected to save a tenth of the misses. The estimate takes the cache to be fully associative, so it doesn't see conflicts between rows whose length is a power of two.
 

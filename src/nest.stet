@@ -27,8 +27,12 @@ pub type Nest {
 
 internal data Loop { name: Text, first: Int, trips: Size }
 
-// A read or a write in the body. One that's repeated is listed once.
+// A read or a write in the body. One that's repeated is listed once, with its first spelling.
 internal data Access { grid: Size, subscripts: List<Linear>, is_write: Bool, text: Text }
+
+fn Access.repeats(self, other: Access) -> Bool {
+  @grid == other.grid and @is_write == other.is_write and @subscripts == other.subscripts
+}
 
 internal spec fn trips_of(loops: [Loop]) -> [Size] { loops.map(each => each.trips) }
 
@@ -201,7 +205,7 @@ fn Nest.add_instruction(edit self, instruction: Instruction<Reference>) fails Pr
       }
 
       address = address_of(access, @grids, @loops.size)
-      @accesses.push_unique(access)
+      if not @accesses.any(known => access.repeats(known)) { @accesses.push(access) }
       :cell(address)
     }
   }
