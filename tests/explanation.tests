@@ -1,4 +1,4 @@
-import loopnest { Cache, Nest, Plan }
+import loopnest { Cache, Grid, Nest, Plan }
 import ./model { random_sketch }
 import ./samples { matrix_product, sweep }
 
@@ -14,6 +14,20 @@ test "a rejection names two iterations that would be reversed" {
       Iteration (x=1, y=2) writes sea[y][x],
       and then (x=2, y=1) reads that cell as sea[y + 1][x - 1].
       A tile's edge between two such iterations could reverse them.
+    """
+}
+
+test "tiles aren't blamed for two iterations that are too far apart to share one" {
+  sea = Grid("sea", [1001, 2000])
+  var nest = Nest()
+  x = nest.add_loop("x", 0, 1000)
+  y = nest.add_loop("y", 0, 1000)
+  nest.assign(sea, [y, x.shift(500)], sea.at([y.shift(1), x]))
+  expect Plan(nest, Cache(4096)).explanation().lines().last_items(4).join("\n") == """
+    Rejected tiles of 64 x by 2 y:
+      Iteration (x=0, y=1) writes sea[y][x + 500],
+      and then (x=500, y=0) reads that cell as sea[y + 1][x].
+      Only their directions were tested, so these tiles weren't proved to keep them in order.
     """
 }
 
