@@ -1,4 +1,4 @@
-import loopnest { Cache, Grid, Machine, Nest, Plan, as_written, each_touch }
+import loopnest { Cache, Example, Grid, Machine, Nest, Plan, as_written, each_touch }
 import lru { Lru }
 import ./model { Sketch, random_sketch }
 import ./samples { matrix_product, sweep, transpose }
@@ -104,6 +104,43 @@ test "tiles that would break a dependence are rejected" {
   plan = Plan(sweep(5000, 1, -1), Cache())
   expect plan.tile is none
   expect plan.rejected_tile?.dependence.sink == "sea[y + 1][x - 1]"
+}
+
+// Tries the tile's edges in every position, to see if any of them runs the later iteration first.
+fn can_reverse(sketch: Sketch, order: [Int], tile: [Size], example: Example) -> Bool {
+  var placings: List<List<Int>> = [[]]
+  for i, side in tile {
+    bounds = sketch.loops[order[i]]
+    shifts = if side == bounds.to - bounds.from { 1 } else { side }
+    placings = placings.flat_map(outer => List.filled_by(shifts, n => outer + [n - bounds.from]))
+  }
+
+  placings.any(shifts => {
+    time_of(example.later, order, tile, shifts) < time_of(example.earlier, order, tile, shifts)
+  })
+}
+
+// An iteration's tile, and then its place in the tile.
+fn time_of(counters: [Int], order: [Int], tile: [Size], shifts: [Int]) -> List<Int> {
+  List.filled_by(order.size, i => (counters[order[i]] + shifts[i]) / tile[i])
+    + order.map(i => counters[i])
+}
+
+test "tiles are only said to reverse two iterations that they really could" {
+  var blamed = 0, harmless = 0
+  for seed in 0..3000 {
+    sketch = random_sketch(u64(seed), 3, 12)
+    plan = Plan(sketch.build(), tiny_cache(seed))
+    rejected = plan.rejected_tile else continue
+    example = rejected.dependence.example else continue
+    is_real = can_reverse(sketch, plan.order.map(name => name[1] - '0'), rejected.tile, example)
+    is_blamed = plan.explanation().contains("could reverse them")
+    expect is_real or not is_blamed
+    blamed += Int(is_blamed)
+    harmless += Int(not is_real)
+  }
+
+  expect blamed >= 100 and harmless >= 10
 }
 
 test "a time loop stays outside the tiles of its sweep" {
