@@ -1,7 +1,7 @@
 // Puts a plan into words.
 
 import ./dependence { Dependence }
-import ./plan { Plan }
+import ./plan { Plan, RejectedTile }
 
 // `counters` names the loops in the order that they were written.
 internal fn explain(plan: Plan, counters: [Text]) -> Text {
@@ -15,7 +15,7 @@ internal fn explain(plan: Plan, counters: [Text]) -> Text {
   if plan.rejected_tile is some(rejected) {
     lines.push("Rejected tiles of {tile_text(rejected.tile, plan.order)}:")
     lines.append(reason(rejected.dependence, counters))
-    lines.push("  A tile's edge between two such iterations could reverse them.")
+    lines.push("  {tile_consequence(rejected, counters, plan.order)}")
   }
 
   lines.join("\n")
@@ -73,4 +73,24 @@ fn consequence(dependence: Dependence, counters: [Text], order: [Text]) -> Text 
   }) else panic("a dependence joins two different iterations")
 
   "The second has a lower {outermost}, so this order would run it first."
+}
+
+// The legality test ignores distances, so it also rejects some tiles that are safe.
+fn tile_consequence(rejected: RejectedTile, counters: [Text], order: [Text]) -> Text {
+  if is_a_tile_ahead(rejected, counters, order) {
+    "Only their directions were tested, so these tiles weren't proved to keep them in order."
+  } else {
+    "A tile's edge between two such iterations could reverse them."
+  }
+}
+
+// In some loop, the example's later iteration is always in a later tile.
+fn is_a_tile_ahead(rejected: RejectedTile, counters: [Text], order: [Text]) -> Bool {
+  example = rejected.dependence.example else return false
+  for i, name in order {
+    counter = counters.find(name) else panic("an order names the nest's loops")
+    if example.later[counter] - example.earlier[counter] >= rejected.tile[i] { return true }
+  }
+
+  false
 }

@@ -33,7 +33,7 @@ pub type Plan {
 // An order that would be faster, and a dependence that it would break.
 pub data RejectedOrder { order: List<Text>, score: i128, dependence: Dependence }
 
-// A tile that would save more cache misses, and a dependence that it would break.
+// A tile that would save more cache misses, and a dependence that it wasn't proved to keep.
 pub data RejectedTile { tile: List<Size>, dependence: Dependence }
 
 // The rejection has the order's names and score, and a dependence that it may break.

@@ -10,7 +10,7 @@ import ./nest { Nest, is_address_of, trips_of }
 import ./schedule { Level, is_complete, is_nested, is_order, loop_order, pins, untiled }
 
 // A tile is its number of trips in each loop. `refused` is the best tile that wasn't legal, if it
-// would have beaten the chosen schedule, along with the index of a dependence that it breaks.
+// would have beaten the chosen schedule, along with the index of a dependence that it may break.
 internal data Tiling { levels: List<Level>, tile: List<Size>?, refused: (List<Size>, Size)? }
 
 // The levels end each counter with a plain loop, and have those in the given order.
