@@ -35,6 +35,15 @@ test "factors near the size of the largest grid still give a dependence" {
   expect not Plan(nest, Cache()).dependences.is_empty()
 }
 
+test "a step's cost may be more than an Int holds" {
+  (sea, total) = (Grid("sea", [2, 1 << 53]), Grid("total", [2]))
+  var nest = Nest(), sum = Value.constant(0.0)
+  x = nest.add_loop("x", 0, 2)
+  for i in 0..1100 { sum = sum.plus(sea.at([x, Sum.fixed(i)])) }
+  nest.assign(total, [x], sum)
+  expect Plan(nest, Cache(1 << 56, 1 << 56)).score == 1100 * (i128(1) << 53) + 1
+}
+
 test "counters may be at either end of an Int" {
   sea = Grid("sea", [4, 4])
   var nest = Nest()
