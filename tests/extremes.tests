@@ -44,6 +44,31 @@ test "a step's cost may be more than an Int holds" {
   expect Plan(nest, Cache(1 << 56, 1 << 56)).score == 1100 * (i128(1) << 53) + 1
 }
 
+// Adds up neighbors along the rows of a grid of 2^56 cells, in nearly 2^56 iterations.
+fn largest_stencil(width: Int, reads: Int, rows_first: Bool) -> Nest {
+  (rows, columns) = ((1 << 56) / width, width - 3000)
+  var nest = Nest(), sum = Value.constant(0.0)
+  outer = nest.add_loop("outer", 0, if rows_first { rows } else { columns })
+  inner = nest.add_loop("inner", 0, if rows_first { columns } else { rows })
+  (y, x) = if rows_first { (outer, inner) } else { (inner, outer) }
+  for i in 0..reads {
+    sum = sum.plus(Grid("sea", [rows, width]).at([y, x.shift(i)]))
+  }
+
+  nest.assign(Grid("total", []), [], sum)
+  nest
+}
+
+test "the largest grids, caches and formulas can be planned together, and each read is scored" {
+  (width, rows_first, cache) = (1 << each(12, 28, 55), each(true, false), any_cache())
+  one = Plan(largest_stencil(width, 1, rows_first), cache)
+  many = Plan(largest_stencil(width, 1500, rows_first), cache)
+  expect many.score == 1500 * one.score and many.order == one.order
+  expect many.rejected.map(each => each.score) == one.rejected.map(each => 1500 * each.score)
+  _ = many.explanation()
+  _ = listing(many.bytecode())
+}
+
 test "counters may be at either end of an Int" {
   sea = Grid("sea", [4, 4])
   var nest = Nest()
