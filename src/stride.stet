@@ -4,7 +4,7 @@ import ./cache { Cache }
 import ./nest { Nest }
 
 // A loop's number of trips, and what one step of its counter costs.
-internal data Stride { trips: Size, cost: Int }
+internal data Stride { trips: Size, cost: i128 }
 
 internal fn strides(nest: Nest, cache: Cache) -> List<Stride> {
   addresses = nest.accesses.map(access => nest.address(access))
@@ -16,7 +16,7 @@ internal fn strides(nest: Nest, cache: Cache) -> List<Stride> {
 
 // A jump within a line costs its length. Any longer one misses the cache just once, so it costs
 // only 1 more for each doubling, which is still enough to put a grid's loops in memory order.
-fn jump_cost(cells: Int, line: Int) -> Int {
+fn jump_cost(cells: Int, line: Int) -> i128 {
   if cells <= line { cells } else { line + (cells / line).bit_width() - 1 }
 }
 
