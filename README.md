@@ -53,14 +53,14 @@ demo/main.stet is a small tsunami model, with tiles and a bytecode listing. To s
 | `Machine(grids)`, `cells(grid)`, `run(code)` | Hold the cells, which start at 0, and run bytecode on them. Several nests can share one machine. |
 | `listing(code)`, `each_touch(code, visit)` | Show bytecode as text, and visit its reads and writes in order, as for a cache simulator. |
 
-Every failure is a `Problem`, which prints as a sentence.
+Every failure is a `Problem`, which prints as a sentence. Running out of memory isn't one: a `Machine` whose grids don't fit stops the program.
 
 ## How it decides
-**Dependences.** For each write and each access to the same grid, it asks in which directions the counters can differ between two iterations that touch one cell. It uses elimination, Banerjee's bounds and the GCD test, and then halves the ranges until it finds two such iterations or rules them all out. If that takes too long, it assumes that the dependence is real, and says that it's unsure.
+**Dependences.** For each write and each access to the same grid, it asks in which directions the counters can differ between two iterations that touch one cell. It uses elimination, Banerjee's bounds and the GCD test, and then halves the ranges until it finds two such iterations or rules them all out. If that takes too long, it assumes that the dependence is real, and says that it's unsure. That can cost a safe swap in a large grid that's flattened by hand, as in `sea[6000*y + x] = sea[12000*y + 2*x]`, so give each dimension its own subscript.
 
 **The stride score** is the total cost of every step that a counter takes in the whole run, and lower is better. A step costs the sum of the jumps that it causes, one for each different read and write in the body. Two reads that always touch the same cell count as one, however their subscripts are spelled, and so do two writes. A jump of up to a cache line costs its length in cells, and a longer one costs a line, plus 1 for each doubling beyond that.
 
-**Tiles.** It tries tiling the innermost two loops, then three, and so on. Each tile grows until doubling any side might overflow the cache. It keeps a legal tiling if that's expected to save a tenth of the misses. The estimate takes the cache to be fully associative, so it doesn't see conflicts between rows whose length is a power of two.
+**Tiles.** It tries tiling the innermost two loops, then three, and so on. Each tile grows until doubling any side might overflow the cache. It keeps a legal tiling if that's expected to save a tenth of the misses. Legality goes by a dependence's directions alone, so tiles are rejected even if its iterations are too far apart for them to matter. The estimate takes the cache to be fully associative, so it doesn't see conflicts between rows whose length is a power of two.
 
 ## The bytecode
 It begins with `LOOP` and the byte 1, and has these instructions in this order. Numbers are LEB128, and a name is its length and its UTF-8.
@@ -97,7 +97,7 @@ These are from a shared server with four cores, where times vary by a third from
 | Sums of 3 × 3 blocks, 3000 × 6000 | 8 ms |
 | Transpose, 5000 × 5000 | 18 ms |
 
-bench/main.stet compares nests with and without the pass. Where a loop's trips are independent, the machine's choice of a loop for its vectors does what a swap would, so on this machine the pass gains most where they aren't. Each plan took about 0.1 ms, and a nest of 8 loops with 40,319 rejected orders took 300 ms. bench/odd.stet times tiny and awkward nests.
+bench/main.stet compares nests with and without the pass. Where a loop's trips are independent, the machine's choice of a loop for its vectors does what a swap would, so on this machine the pass gains most where they aren't. Each plan took about 0.1 ms, and a nest of 8 loops with 40,319 rejected orders took 300 ms. bench/odd.stet times tiny and awkward nests. The time to build and plan a nest grows as the square of its body: 2,500 different reads took 60 ms, 10,000 took 1 s, and 40,000 took 18 s.
 
 | Nest | As written | As planned |
 |-|-:|-:|
@@ -122,24 +122,24 @@ These hold for every nest, every cache and any bytes given as bytecode, in every
 - No bytes make the reader panic. What it accepts has a step of 1 for each counter, and no address that ever leaves its grid.
 
 **The machine** (`Machine.run_program`, which is all of `Machine.run` after the reader)
-- Each iteration is run exactly once, ragged edges included, whether that's one at a time, in vectors, in a wavefront or in bands on several cores (rule 1).
-- Two accesses to one cell from different iterations, of which either is a write, keep the bytecode's order. That covers the test for clashes, the choice of lanes, lag and tiles, and the rounds (rule 2).
+- By the log described below, each iteration is run exactly once, ragged edges included, whether that's one at a time, in vectors, in a wavefront or in bands on several cores (rule 1).
+- By the same log, two accesses to one cell from different iterations, of which either is a write, keep the bytecode's order. That covers the test for clashes, the choice of lanes, lag and tiles, and the rounds (rule 2).
 - Each operand that's handed to the inner loops is the cell that its address gives in its iteration. No read or write lands outside its grid, or outside its core's window, and that includes the halo that the stage copies (rule 6).
 - Two operands of a staged block share a place just when they're one cell, and no other operand is that cell in those turns. Copying a block in, or an operand out, moves the right cells and overwrites no others in the grid.
 - A run ends, and a caller can prove that with `claim terminates`. It's refused only if the bytes are, or the machine lacks one of their grids, and then no cell has changed.
-- `each_touch` goes through each iteration exactly once, in the bytecode's order.
+- By its own log, `each_touch` goes through each iteration exactly once, in the bytecode's order.
 
-**Where the proofs stop.** They're about which iterations run, in what order and on which cells, and not about the numbers in the cells. The order is proved of a log, which the proofs keep beside each call of an inner loop (`run_row` in src/singly.stet, and `run_patch`). Of those two loops, it's only proved that they stay inside their cells.
+**Where the proofs stop.** They're about which iterations run, in what order and on which cells, and not about the numbers in the cells. The counts and the order are proved of a log, which the proofs keep beside each call of an inner loop (`run_row` in src/singly.stet, and `run_patch`). That the calls match the log is only tested: with a call of `run_patch` doubled, every claim is still proved. Of those two loops, it's only proved that they stay inside their cells.
 
 ## What's only tested
 Random nests are compared with a plain model that runs the loops as written, lists every conflict and tries every order. Random bytecode is compared with a plain interpreter, and two scripts check large grids on real cores.
 - That the cells get the model's bits. That's what checks the inner loops and their arithmetic, the constants and registers, that a register which is carried from one iteration to the next rules out vectors, that the stage copies in every block and copies out every store, and that each core is handed the cells of its own window.
 - That a nest accepts your statements, and records the subscripts and formulas that you wrote. The proofs begin with what it recorded.
 - That the score is the one described above, since the claims use the same function as the code. Also that safe orders pass the legality test. In small nests they all do. In large ones with tangled subscripts, about 3% of the dependences are assumed.
-- That the bytes are those described above, and that `each_touch` reports each iteration's reads and writes.
-- That the examples in an explanation are real, that tiles are chosen where they help, and that the machine takes its fast ways where it can.
+- That the bytes are those described above, that `Machine.run` hands `run_program` what the reader read, and that `each_touch` reports each iteration's reads and writes.
+- That the examples in an explanation are real, that a rejected tile can reverse the example that it's blamed for, that tiles are chosen where they help, and that the machine takes its fast ways where it can.
 
 ## What's checked as it runs
-Outside the reader and the code that runs the iterations, most sums and indexes keep their guards, which would panic and never wrap. The tests try the largest nests for that. `stet add` counts those guards, along with some that the claims rule out, and a caller's `stet build -v` lists five loops that only the claims prove to end.
+Outside the reader and the code that runs the iterations, most sums and indexes keep their guards, which would panic and never wrap. The tests try the largest nests for that. A score could still outgrow its 128 bits, but only with cache lines of many terabytes and hundreds of thousands of different accesses. `stet add` counts those guards, along with some that the claims rule out, and a caller's `stet build -v` lists five loops that only the claims prove to end.
 
 slow/caller.sh adds the package to a new program, and checks that `stet check -v` lists none of the package's guards there, and that the program can prove that a run ends. The gate doesn't run it, so run it after a change to the machine.

@@ -30,7 +30,7 @@ pub type Plan {
   program: Program,
 }
 
-// An order that would be faster, and a dependence that it would break.
+// An order that would be faster, and a dependence that it would break if it's real.
 pub data RejectedOrder { order: List<Text>, score: i128, dependence: Dependence }
 
 // A tile that would save more cache misses, and a dependence that it wasn't proved to keep.
