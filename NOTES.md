@@ -1,12 +1,7 @@
 # Notes
 
 ## Open questions about the spec
-- **Which nests?** The spec doesn't say. I took perfect nests with fixed bounds: every statement is in the innermost loop, and no bound depends on a counter. A time step with several sweeps is several nests. Triangular bounds can't be written.
-- **What is the stride score?** The spec doesn't define it, so README.md does.
-- **Must every nest be tiled?** I took it that tiles are a means to fewer cache misses. A nest is left uncut when no legal tiling is expected to save any.
-- **Should a tile's legality take distances into account?** It goes by directions alone, which is safe but rejects some tiles that would do no harm, as in `sea[y][x + 500] = sea[y + 1][x]`. The explanation then says that they weren't proved safe. Using distances would allow them.
-- **How hard should it try to rule out a dependence?** The search has a fixed budget, and what it can't rule out is assumed. A larger budget or an exact test would allow more swaps, and take longer to plan.
-- **Must the machine keep the bytecode's order?** I took it that only the cells matter. It reorders iterations that don't conflict, and may lengthen or drop tiles, so rule 5 is about the plan and its bytecode. `each_touch` shows the bytecode's own order.
+- **Is a peak's cell checked against its grid in a nest with no iterations?** I took it that it isn't, like every other subscript there, since the cell is never touched. The other refusals still apply.
 
 ## Rules that must always hold
 1. Every iteration that I wrote runs exactly once, even where a tile is cut short by the edge of the grid.
@@ -15,6 +10,8 @@
 4. Every order with a better score is reported to me, with a dependence that it would break, or with one that couldn't be ruled out.
 5. A tile fits in the cache that I described.
 6. No access lands outside its grid.
+7. A peak's cell ends as exactly the highest or lowest of what it held and every iteration's value, with the same bits in any order, with any tiles and on any number of cores.
+8. An iteration sees only its own temporaries, and my grids end with the same bits as if the loops had run as written.
 
 ## Other rules
 - Of orders with equal scores, the written one wins, and then the one that's first by the loops' written positions.
@@ -25,3 +22,22 @@
 - A call that fails changes nothing, in a nest or in a machine.
 - `min` and `max` give NaN if either side is NaN.
 - So that addresses fit in 64 bits, a grid has at most 2^56 cells and a nest at most 2^56 iterations. The machine refuses bytecode whose loops are more than 1024 deep.
+
+### Temporaries and peaks
+- A temporary is worked out at its place in each iteration, and keeps its value for the later formulas of that iteration, even if the cells that it came from are overwritten.
+- Temporaries are known by name, apart from grids and counters. A nest refuses a name that it already has, and the use of one that it hasn't yet been given.
+- A peak's formula is worked out at its place in each iteration, but its cell only changes after the last. A nest with no iterations leaves the cell untouched.
+- For a peak, +0 is higher than -0, and any NaN, even in the cell, makes the cell the one NaN that README.md gives.
+- Peaks of one kind may share a cell. A nest refuses a highest and a lowest in one cell, a counter in a peak's subscripts, and any read or assignment in a grid that holds one of its peaks. Of two statements that clash, the second is refused, and the refusal names the temporary or the grid.
+- A counter is refused in a peak's subscripts even if its loop makes one trip or none. One that cancels out, as in `x - x`, leaves a fixed number.
+- The cells that these formulas read count as any reads do, even if a temporary is never used. A temporary and a peak's cell add no dependence, no score and nothing to a tile's size, and don't cost the machine its vectors, wavefronts or cores.
+- The trace shows no temporary. It ends with a read and then a write of each peak's cell, in the order that the cells were first named, and their `counts` are the loops' whole numbers of trips.
+- An explanation that shows a dependence on a grid with no extents ends with a line that suggests a temporary or a peak, once for each such grid, in the order first shown.
+
+### Settled by the owner
+- Nests are perfect, with fixed bounds: every statement is in the innermost loop, and no bound depends on a counter. A time step with several sweeps is several nests, and triangular bounds can't be written.
+- The stride score is the one that README.md defines.
+- Tiles are a means to fewer cache misses, so a nest is left uncut when no legal tiling is expected to save any.
+- A tile's legality goes by directions alone. That rejects some tiles that would do no harm, as in `sea[y][x + 500] = sea[y + 1][x]`, and the explanation then says that they weren't proved safe.
+- The search for a dependence has a fixed budget, and what it can't rule out is assumed.
+- Only the cells matter to the machine. It reorders iterations that don't conflict, and may lengthen or drop tiles, so rule 5 is about the plan and its bytecode. `each_touch` shows the bytecode's own order.
