@@ -46,6 +46,7 @@ demo/main.stet is a small tsunami model, with tiles and a bytecode listing. To s
 | `shift`, `plus`, `minus`, `times`, `Sum.fixed(n)` | Make subscripts. To count down or by twos, write `Sum.fixed(n).minus(x)` or `x.times(2)`. |
 | `grid.at(subscripts)`, `Value.constant(n)` | Start a formula. A `Value` has `plus`, `minus`, `times`, `divided_by`, `min`, `max`, `negated`, `abs` and `sqrt`. |
 | `nest.assign(grid, subscripts, value)` | Adds a statement to the innermost loop. It fails if a subscript would ever leave its grid. |
+| `nest.add_temporary(name, value)` | Adds a statement that names a value, and returns it as a `Value` for the later formulas of the same iteration. |
 | `Cache(bytes, line_bytes)` | Describes the cache. The defaults are 256 KiB and 64 bytes. |
 | `Plan(nest, cache)` | Runs the pass. It scores all n! orders, so it refuses more than 8 loops unless you raise `max_loops`. |
 | `plan.bytecode()`, `as_written(nest)` | Return the bytecode, with or without the pass. |
@@ -75,7 +76,7 @@ It begins with `LOOP` and the byte 1, and has these instructions in this order. 
 | 0x18 to 0x1a | operand | `load_negated`, `load_abs` and `load_sqrt`. |
 | 0 | | Ends all the loops. |
 
-An operand is the byte 0 and a cell (a grid, a signed start, and a signed factor for each counter), or 1 and a constant (a little-endian float), or 2 and a register's number. The accumulator is 0 at the start of each iteration, and the registers at the start of a run.
+An operand is the byte 0 and a cell (a grid, a signed start, and a signed factor for each counter), 1 and a constant (a little-endian float), 2 and a register's number, or 3 and the name of a temporary, which is a register too. The accumulator is 0 at the start of each iteration, and the registers at the start of a run.
 
 ## The machine
 The machine leaves the cells as they'd be if it had run the bytecode's iterations one at a time, in order. To get there sooner, it tests the bytecode's own addresses for iterations that touch one cell, and changes the order of the others.

@@ -5,7 +5,7 @@ part proofs/body
 import ./bands { Window }
 import ./batch { Batch, Log, iteration_at, seat_has_its_iteration }
 import ./clash { Use }
-import ./instruction { Address, Instruction }
+import ./instruction { Address, Instruction, Register }
 import ./lanes { Home, Patch, Room, Seat, Step, cells_per_line, lane_count, run_patch, sizes_of }
 import ./linear { Linear, Point, Span, is_inside, is_iteration, is_modest, most_cells, value_at }
 import ./program { Program }
@@ -105,7 +105,9 @@ fn link_steps(body: [Instruction<Address>], route: Route, edit scratch: List<F64
   claim result.size == body.size
     and every i, step in result { is_linked(step, body[i], route, scratch.size) }
 
-  var steps = List<Step>(), registers = Map<Size, Size>(), streams = Set<(Size, List<Int>, Int)>()
+  var steps = List<Step>()
+  var registers = Map<Register, Size>()
+  var streams = Set<(Size, List<Int>, Int)>()
   for i, instruction in body {
     invariant steps.size == i
       and every done, step in steps { is_linked(step, body[done], route, scratch.size) }
@@ -125,8 +127,8 @@ fn link_steps(body: [Instruction<Address>], route: Route, edit scratch: List<F64
         }
       }
       :constant(number) => scratch.grow_by(lane_count, number)
-      :register(number) => {
-        step.at = registers.get_or_insert(number, scratch.size)
+      :register(register) => {
+        step.at = registers.get_or_insert(register, scratch.size)
         if step.at == scratch.size { scratch.grow_by(lane_count, 0.0) }
       }
     }

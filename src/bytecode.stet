@@ -21,6 +21,7 @@ const loop_opcode: u8 = 3
 const cell_tag: u8 = 0
 const constant_tag: u8 = 1
 const register_tag: u8 = 2
+const temporary_tag: u8 = 3
 
 // Moving from one piece to the next may go through every level, so bytecode mustn't be able to ask
 // for any number.
@@ -115,9 +116,13 @@ fn put_operand(edit out: List<u8>, operand: Operand<Address>) {
       out.push(constant_tag)
       out.put_le64(number.bits())
     }
-    :register(number) => {
+    :register(:numbered(number)) => {
       out.push(register_tag)
       put_size(edit out, number)
+    }
+    :register(:named(name)) => {
+      out.push(temporary_tag)
+      cursor.put_length_prefixed(edit out, name)
     }
   }
 }
@@ -455,9 +460,11 @@ fn read_instruction(edit input: Cursor, program: Program) -> Instruction<Address
   } else if tag == constant_tag {
     check(operation is not :store, "it stores to a constant")
     :constant(read_constant(edit input))
+  } else if tag == temporary_tag {
+    :register(:named(read_name(edit input)))
   } else {
     check(tag == register_tag, "an operand's tag is unknown")
-    :register(input.varint_size())
+    :register(:numbered(input.varint_size()))
   }
 
   Instruction { operation, operand }

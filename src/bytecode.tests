@@ -31,6 +31,19 @@ test "a program has the bytes that the README describes, and reads back" {
   expect decode(sample_code) == sample()
 }
 
+test "a temporary has the bytes that the README describes, and reads back" {
+  var nest = Nest()
+  _ = nest.add_temporary("q", Value.constant(2.0))
+  code: List<u8> = [
+    'L', 'O', 'O', 'P', 1,
+    0x10, 1, 0, 0, 0, 0, 0, 0, 0, 0x40,  // load 2
+    0x11, 3, 1, 'q',                     // store temporary q
+    0,
+  ]
+
+  expect encode(Program(nest, [])) == code and decode(code) == Program(nest, [])
+}
+
 fn refusal(code: [u8]) -> Text {
   _ = decode(code) catch e {
     return if e is :bad_bytecode(_, reason) { reason } else { "{e}" }
@@ -56,7 +69,7 @@ test refusal_with {
   16, 1    => "a loop is inside one that already steps its counter by 1"
   19, 2    => "a counter has no loop that steps it by 1"
   20, 1    => "an opcode is unknown or out of place"
-  21, 3    => "an operand's tag is unknown"
+  21, 6    => "an operand's tag is unknown"
   22, 1    => "an address's grid isn't declared"
   28, 0x11 => "it stores to a constant"
   41, 0    => "bytes follow its end"

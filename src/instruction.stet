@@ -19,8 +19,11 @@ internal table Operation | opcode: u8 {
   load_sqrt              | 0x1a
 }
 
+// A formula keeps its own parts in numbered registers, and a temporary is a register with a name.
+internal type Register = numbered(Size) | named(Text)
+
 // A Cell is a grid's name and subscripts until the statement joins a nest, and an Address after.
-internal type Operand<Cell: Owned> = cell(Cell) | constant(F64) | register(Size)
+internal type Operand<Cell: Owned> = cell(Cell) | constant(F64) | register(Register)
 
 internal data Instruction<Cell: Owned> { operation: Operation, operand: Operand<Cell> }
 

@@ -1,7 +1,7 @@
 // Compares the machine with a plain interpreter, on bytecode that no plan need have made.
 
 import random { Rng }
-import ./instruction { Address, Instruction, Operand }
+import ./instruction { Address, Instruction, Operand, Register }
 import ./linear { Linear, Span }
 import ./program { Counter }
 import ./route { Route }
@@ -21,7 +21,7 @@ fn each_piece(levels: [Level], edit box: [Span], visit: fn([Span])) {
 
 // Runs one iteration at a time, and knows grids by name.
 fn run_plainly(program: Program, edit grids: Map<Text, List<F64>>) {
-  var box = whole_box(program.trips()), registers = Map<Size, F64>()
+  var box = whole_box(program.trips()), registers = Map<Register, F64>()
   each_piece(program.levels, edit box, point => {
     counts = point.map(span => span.low)
     var total = 0.0
@@ -29,7 +29,7 @@ fn run_plainly(program: Program, edit grids: Map<Text, List<F64>>) {
       var value = match instruction.operand {
         :cell(address) => grids[program.grids[address.grid].name][address.cell.at(counts)]
         :constant(number) => number
-        :register(number) => registers.get(number) else 0.0
+        :register(register) => registers.get(register) else 0.0
       }
 
       total = match instruction.operation {
@@ -50,7 +50,7 @@ fn run_plainly(program: Program, edit grids: Map<Text, List<F64>>) {
       match instruction.operand {
         :cell(address) => grids[program.grids[address.grid].name][address.cell.at(counts)] = total
         :constant(_) => panic("bytecode can't store to a constant")
-        :register(number) => registers[number] = total
+        :register(register) => registers[register] = total
       }
     }
   })
@@ -168,7 +168,7 @@ fn Maker.statement(edit self, sources: Int, target: Size) -> List<Instruction<Ad
     operation = if @rng.chance(0.6) { Operation.add } else { Operation.all[@rng.below(11)] }
     operand: Operand<Address> = if operation is :store or (has_register and @rng.chance(0.4)) {
       has_register = true
-      :register(7)
+      :register(:numbered(7))
     } else if @rng.chance(0.15) {
       :constant(@rng.float())
     } else {
@@ -439,7 +439,8 @@ test "every lane treats zeros, infinities and NaNs as one iteration would" {
 
 test "a register that's read before it's written keeps its value from one iteration to the next" {
   var program = shifted_copy(0, 0)
-  program.body.insert(2, Instruction { operation: :add, operand: :register(0) })
-  program.body.push(Instruction { operation: :store, operand: :register(0) })
+  register = each(Register.numbered(0), Register.named("q"))
+  program.body.insert(2, Instruction { operation: :add, operand: :register(register) })
+  program.body.push(Instruction { operation: :store, operand: :register(register) })
   expect gives_plain_bits(program)
 }

@@ -1,4 +1,4 @@
-// A nest of loops around some assignments. Everything is checked as it's added, so the rest of the
+// A nest of loops around some statements. Everything is checked as it's added, so the rest of the
 // pass can rely on every subscript being inside its grid.
 
 part proofs/nest
@@ -16,6 +16,7 @@ pub type Nest {
   internal readonly grids: List<Grid> = [],
   internal readonly accesses: List<Access> = [],
   internal readonly body: List<Instruction<Address>> = [],
+  temporaries: List<Text> = [],
 }
   // No subscript ever leaves its grid.
   claim every access in @accesses { access.is_inside(@grids, trips_of(@loops)) }
@@ -155,9 +156,29 @@ pub fn Nest.add_loop(edit self, name: Str, from: Int, to: Int) -> Sum fails Prob
 pub fn Nest.assign(edit self, grid: Grid, subscripts: [Sum], take value: Value) fails Problem {
   claim if fails { identical(self, old self) }
 
-  statement = value.stored_in(grid, subscripts)
+  @add_code(value.stored_in(grid, subscripts).code)
+}
+
+// Adds a statement that gives a value a name, and returns that temporary for the formulas that come
+// later in the same iteration. A failure changes nothing.
+pub fn Nest.add_temporary(edit self, name: Str, value: Value) -> Value fails Problem {
+  claim if fails { identical(self, old self) }
+
+  if @temporaries.has(name) { fail :duplicate_temporary(name) }
+
+  @add_code(value.code)
+  @body.push(Instruction { operation: :store, operand: :register(:named(name)) })
+  @temporaries.push(name)
+  Value.temporary(name)
+}
+
+// Adds all of the instructions, or none.
+fn Nest.add_code(edit self, code: [Instruction<Reference>]) fails Problem {
+  proved require every instruction in code { not stores_to_constant(instruction) }
+  claim if fails { identical(self, old self) }
+
   (grids, accesses, instructions) = (@grids.size, @accesses.size, @body.size)
-  for instruction in statement.code {
+  for instruction in code {
     @add_instruction(instruction) catch problem {
       @grids.truncate(grids)
       @accesses.truncate(accesses)
@@ -180,6 +201,7 @@ internal fn Nest.is_empty(self) -> Bool { @loops.any(each => each.trips == 0) }
 // It has the same loops as an earlier nest, and only adds to the rest.
 spec fn Nest.extends(self, earlier: Nest) -> Bool {
   @loops == earlier.loops
+    and @temporaries == earlier.temporaries
     and earlier.grids.is_prefix_of(@grids)
     and earlier.accesses.is_prefix_of(@accesses)
     and earlier.body.size <= @body.size
@@ -193,7 +215,10 @@ fn Nest.add_instruction(edit self, instruction: Instruction<Reference>) fails Pr
   operation = instruction.operation
   operand: Operand<Address> = match instruction.operand {
     :constant(number) => :constant(number)
-    :register(number) => :register(number)
+    :register(register) => {
+      if register is :named(name) and not @temporaries.has(name) { fail :unknown_temporary(name) }
+      :register(register)
+    }
     :cell(reference) => {
       text = "{reference}"
       subscripts = @subscripts(reference, text)

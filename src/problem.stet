@@ -8,6 +8,8 @@ pub type Problem =
   | duplicate_counter(counter: Text)
   | unknown_counter(counter: Text)
   | loop_after_statement(counter: Text)
+  | duplicate_temporary(temporary: Text)
+  | unknown_temporary(temporary: Text)
   | too_many_iterations
   | subscript_overflow
   | wrong_rank(access: Text)
@@ -26,6 +28,9 @@ pub Problem is Shown {
       :duplicate_counter(counter) => "two loops both have the counter {counter}"
       :unknown_counter(counter) => "no loop of this nest has the counter {counter}"
       :loop_after_statement(counter) => "the loop over {counter} has to come before any statement"
+      :duplicate_temporary(temporary) => "the nest already has a temporary named {temporary}"
+      :unknown_temporary(temporary) =>
+        "no earlier statement of this nest gives the temporary {temporary}"
       :too_many_iterations => "the nest has more than 2^56 iterations"
       :subscript_overflow => "a number in a subscript doesn't fit in 64 bits"
       :wrong_rank(access) => "{access} doesn't have one subscript for each extent of its grid"

@@ -247,7 +247,8 @@ fn Program.operand_text(self, operand: Operand<Address>) -> Text {
 
   match operand {
     :constant(number) => "{number}"
-    :register(number) => "r{number}"
+    :register(:numbered(number)) => "r{number}"
+    :register(:named(name)) => "temporary {name}"
     :cell(address) => {
       var terms = List<Term>()
       for i, factor in address.cell.steps {

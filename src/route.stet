@@ -6,6 +6,7 @@ part proofs/route
 
 import ./bands { Bands }
 import ./clash { Clashes, clash_is_mutual }
+import ./instruction { Register }
 import ./lanes { cells_per_line, lane_count }
 import ./linear { Linear, Span, is_iteration }
 import ./nest { Pair }
@@ -436,11 +437,11 @@ fn is_worth_routing(program: Program, thresholds: Thresholds) -> Bool {
 
 // Whether an iteration reads a register before it writes it, and so sees what the last one left.
 fn carries_register(program: Program) -> Bool {
-  var written = Set<Size>()
+  var written = Set<Register>()
   for instruction in program.body {
-    :register(number) = instruction.operand else continue
-    if instruction.operation is :store { written.add(number) }
-    if not written.has(number) { return true }
+    :register(register) = instruction.operand else continue
+    if instruction.operation is :store { written.add(register) }
+    if not written.has(register) { return true }
   }
 
   false

@@ -2,7 +2,7 @@
 
 must only panic explicitly
 
-import ./instruction { Address, Instruction, Operation }
+import ./instruction { Address, Instruction, Operation, Register }
 import ./lanes { sizes_of }
 import ./linear { Point, Span, is_inside, is_iteration, is_modest, most_cells, value_at }
 import ./nest { Pair }
@@ -170,7 +170,7 @@ fn link(program: Program, edit scratch: List<F64>) -> List<Linked> {
   proved require is_complete(program.levels, program.counters.size) and program.has_all_factors()
   claim is_linked(result, program, scratch.size)
 
-  var body = List<Linked>(), register_cells = Map<Size, Size>()
+  var body = List<Linked>(), register_cells = Map<Register, Size>()
   scratch.clear()
   for i, instruction in program.body {
     invariant body.size == i
@@ -185,8 +185,8 @@ fn link(program: Program, edit scratch: List<F64>) -> List<Linked> {
         linked.stride = program.row_stride(address)
       }
       :constant(number) => scratch.push(number)
-      :register(number) => {
-        linked.at = register_cells.get_or_insert(number, scratch.size)
+      :register(register) => {
+        linked.at = register_cells.get_or_insert(register, scratch.size)
         if linked.at == scratch.size { scratch.push(0.0) }
       }
     }

@@ -24,6 +24,8 @@ internal fn Value.cell(grid: Grid, subscripts: [Sum]) -> Value {
   Value.of(:cell(Reference { grid, subscripts }))
 }
 
+internal fn Value.temporary(name: Str) -> Value { Value.of(:register(:named(name))) }
+
 fn Value.of(take operand: Operand<Reference>) -> Value {
   Value { code: [Instruction { operation: :load, operand }], registers: 0 }
 }
@@ -56,9 +58,9 @@ fn Value.combine(take self, operation: Operation, take right: Value) -> Value {
 
   // The right side goes first, and waits in a register that the left side leaves alone.
   spare = @registers
-  right.code.push(Instruction { operation: :store, operand: :register(spare) })
+  right.code.push(Instruction { operation: :store, operand: :register(:numbered(spare)) })
   right.code.append(take @code)
-  right.code.push(Instruction { operation, operand: :register(spare) })
+  right.code.push(Instruction { operation, operand: :register(:numbered(spare)) })
   right.registers = max(right.registers, spare + 1)
   right
 }
@@ -70,13 +72,13 @@ fn Value.apply(take self, operation: Operation) -> Value {
     return Value { code: [Instruction { operation, operand }], registers: 0 }
   }
 
-  @code.push(Instruction { operation: :store, operand: :register(0) })
-  @code.push(Instruction { operation, operand: :register(0) })
+  @code.push(Instruction { operation: :store, operand: :register(:numbered(0)) })
+  @code.push(Instruction { operation, operand: :register(:numbered(0)) })
   @registers = max(@registers, 1)
   self
 }
 
-// Returns the cell or constant that this value is, if it's nothing more.
+// Returns the cell, constant or temporary that this value is, if it's nothing more.
 fn Value.lone_operand(self) -> Operand<Reference>? {
   if @code is [only] and only.operation is :load { only.operand } else { none }
 }

@@ -2,7 +2,8 @@ fn Value.lines(self) -> List<Text> {
   @code.map(instruction => match instruction.operand {
     :cell(reference) => "{instruction.operation.name} {reference}"
     :constant(number) => "{instruction.operation.name} {number}"
-    :register(number) => "{instruction.operation.name} r{number}"
+    :register(:numbered(number)) => "{instruction.operation.name} r{number}"
+    :register(:named(name)) => "{instruction.operation.name} {name}"
   })
 }
 

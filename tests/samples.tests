@@ -1,6 +1,20 @@
-// Nests that several tests use. Each has its loops in the order of its equation.
+// Helpers and nests that several tests use. Each nest has its loops in the order of its equation.
 
-import loopnest { Grid, Nest, Value }
+import loopnest { Cache, Grid, Nest, Plan, Value, as_written, each_touch }
+
+// A test that calls this runs twice: with the nest as written, and as planned.
+pub fn either_bytecode(nest: Nest) -> List<u8> {
+  if each(true, false) { as_written(nest) } else { Plan(nest, Cache()).bytecode() }
+}
+
+pub fn touches_of(code: [u8]) -> List<Text> {
+  var seen = List<Text>()
+  each_touch(code, touch => {
+    seen.push("{if touch.is_write { "write" } else { "read" }} {touch.grid} {touch.cell}")
+  })
+
+  seen
+}
 
 // sea[y][x] = sea[y + dy][x + dx] / 2
 pub fn sweep(size: Int, dy: Int, dx: Int) -> Nest {

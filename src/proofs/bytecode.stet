@@ -61,7 +61,8 @@ spec fn operand_bytes(operand: Operand<Address>) -> List<u8> {
   match operand {
     :cell(address) => [cell_tag] + address_bytes(address)
     :constant(number) => [constant_tag] + constant_bytes(number)
-    :register(number) => [register_tag] + leb128.encoding(number)
+    :register(:numbered(number)) => [register_tag] + leb128.encoding(number)
+    :register(:named(name)) => [temporary_tag] + name_bytes(name)
   }
 }
 
