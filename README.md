@@ -76,7 +76,9 @@ It begins with `LOOP` and the byte 1, and has these instructions in this order. 
 | 0x18 to 0x1a | operand | `load_negated`, `load_abs` and `load_sqrt`. |
 | 0 | | Ends all the loops. |
 
-An operand is the byte 0 and a cell (a grid, a signed start, and a signed factor for each counter), 1 and a constant (a little-endian float), 2 and a register's number, or 3 and the name of a temporary, which is a register too. The accumulator is 0 at the start of each iteration, and the registers at the start of a run.
+An operand is the byte 0 and a cell (a grid, a signed start, and a signed factor for each counter), 1 and a constant (a little-endian float), 2 and a register's number, 3 and the name of a temporary, which is a register too, or 4 (highest) or 5 (lowest) and a peak (a grid, and a position among its cells). The accumulator is 0 at the start of each iteration, and the registers at the start of a run.
+
+A peak can only be stored to, which gathers the accumulator aside. After the last iteration, each different peak reads and then writes its cell, in the order that the body first names them.
 
 ## The machine
 The machine leaves the cells as they'd be if it had run the bytecode's iterations one at a time, in order. To get there sooner, it tests the bytecode's own addresses for iterations that touch one cell, and changes the order of the others.

@@ -8,6 +8,7 @@ import ./clash { Use }
 import ./instruction { Address, Instruction, Register }
 import ./lanes { Home, Patch, Room, Seat, Step, cells_per_line, lane_count, run_patch, sizes_of }
 import ./linear { Linear, Point, Span, is_inside, is_iteration, is_modest, most_cells, value_at }
+import ./peak { Gathered, Peak }
 import ./program { Program }
 import ./route { Route }
 import ./schedule { copy_corner, corner_of }
@@ -17,12 +18,14 @@ import ./transpose { Rows, side }
 // A turn takes about as long as a read from memory does, but the processor queues its prefetches.
 const turns_ahead = 4
 
-// The scratch has a copy for each lane of each constant and register, and the stage's blocks.
-// `addresses` has those of the steps that use a cell, counted from the start of the step's home.
+// The scratch has a copy for each lane of each constant, register and peak, and the stage's blocks.
+// `addresses` has those of the steps that use a cell, counted from the start of the step's home,
+// and `peaks` has each peak's place in the scratch.
 internal type Body {
   internal readonly counts: List<Int>,
   steps: List<Step>,
   addresses: List<Address?>,
+  peaks: List<(Peak, Size)>,
   scratch: List<F64>,
   blocks: List<Block>,
   staged_steps: List<Step> = [],
@@ -32,6 +35,7 @@ internal type Body {
     and @setup.is_valid(@scratch.size)
     and @setup.has_steps(@steps)
   claim @counts.size == @setup.route.clashes.trips.size and @setup.can_stage(@blocks, @scratch.size)
+  claim every (_, at) in @peaks { at + lane_count <= @scratch.size }
 
 // What stays the same as a body moves from box to box: all but its steps' places in their homes.
 internal spec data Setup { route: Route, addresses: List<Address?>, steps: List<Step> }
@@ -84,8 +88,8 @@ internal fn Body.new(program: Program, route: Route) -> Body {
   }
 
   addresses = program.body.map(instruction => address_of(instruction))
-  var scratch = List<F64>()
-  steps = link_steps(program.body, route, edit scratch)
+  var scratch = List<F64>(), peaks = List<(Peak, Size)>()
+  steps = link_steps(program.body, route, edit scratch, edit peaks)
   blocks: List<Block> = if route.wavefront is none {
     []
   } else {
@@ -93,15 +97,28 @@ internal fn Body.new(program: Program, route: Route) -> Body {
   }
 
   setup: ProofOnly<Setup> = proof_only(Setup { route, addresses, steps })
-  Body { counts: List.filled(program.counters.size, 0), steps, addresses, scratch, blocks, setup }
+  Body {
+    counts: List.filled(program.counters.size, 0),
+    steps,
+    addresses,
+    peaks,
+    scratch,
+    blocks,
+    setup,
+  }
 }
 
 fn address_of(instruction: Instruction<Address>) -> Address? {
   if instruction.operand is :cell(address) { address } else { none }
 }
 
-// Returns a step for each instruction, and adds its constants and registers to the scratch.
-fn link_steps(body: [Instruction<Address>], route: Route, edit scratch: List<F64>) -> List<Step> {
+// Returns a step for each instruction, and adds its constants, registers and peaks to the scratch.
+fn link_steps(
+  body: [Instruction<Address>],
+  route: Route,
+  edit scratch: List<F64>,
+  edit peaks: List<(Peak, Size)>,
+) -> List<Step> {
   claim result.size == body.size
     and every i, step in result { is_linked(step, body[i], route, scratch.size) }
 
@@ -130,6 +147,11 @@ fn link_steps(body: [Instruction<Address>], route: Route, edit scratch: List<F64
       :register(register) => {
         step.at = registers.get_or_insert(register, scratch.size)
         if step.at == scratch.size { scratch.grow_by(lane_count, 0.0) }
+      }
+      :peak(peak) => {
+        step.keeps = peak.extreme
+        peaks.push((peak, scratch.size))
+        scratch.grow_by(lane_count, peak.extreme.start)
       }
     }
 
@@ -190,7 +212,15 @@ internal fn Body.for_task(self, windows: [Window], task: Int) -> Body {
 
   setup: ProofOnly<Setup> = proof_only(Setup { route: @setup.route, addresses, steps })
   proof task_keeps_blocks(setup, @setup, windows, task, @blocks, @scratch.size)
-  Body { counts: @counts, steps, addresses, scratch: @scratch, blocks: @blocks, setup }
+  Body {
+    counts: @counts,
+    steps,
+    addresses,
+    peaks: @peaks,
+    scratch: @scratch,
+    blocks: @blocks,
+    setup,
+  }
 }
 
 // A task has the grids that are written in its windows, and shares the others.
@@ -343,6 +373,17 @@ internal fn Body.run(
   }
 
   proof_only(log)
+}
+
+// Adds what the lanes have gathered for the body's peaks.
+internal fn Body.report(self, edit gathered: Gathered) {
+  claim never panics
+
+  for (peak, at) in @peaks {
+    var extreme = peak.extreme.start
+    for value in @scratch[at..at + lane_count] { extreme = peak.extreme.pick(extreme, value) }
+    gathered.add(peak, extreme)
+  }
 }
 
 fn from_turn_0(patch: Patch) -> Patch {

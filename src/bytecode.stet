@@ -5,8 +5,11 @@ part proofs/bytecode
 import cursor { Cursor }
 import leb128
 import ./grid { Grid, fits_in_size, size_of_product }
-import ./instruction { Address, Instruction, Operand, Operation, stays_inside, stores_to_constant }
+import ./instruction {
+  Address, Instruction, Operand, Operation, is_in_grid, stays_inside, misuses_operand,
+}
 import ./linear { Linear, stays_below }
+import ./peak { Extreme, Peak }
 import ./problem { Problem }
 import ./program { Counter, Program }
 import ./schedule { Level, is_complete, is_nested, pins }
@@ -23,6 +26,11 @@ const constant_tag: u8 = 1
 const register_tag: u8 = 2
 const temporary_tag: u8 = 3
 
+table peak_tag(extreme: Extreme) -> u8 {
+  :highest => 4
+  :lowest  => 5
+}
+
 // Moving from one piece to the next may go through every level, so bytecode mustn't be able to ask
 // for any number.
 internal const max_levels = 1024
@@ -32,7 +40,7 @@ internal spec fn can_be_read(program: Program) -> Bool {
   program.is_valid()
     and fits_in_size(program.trips())
     and can_read_levels(program.levels, program.counters.size)
-    and every instruction in program.body { not stores_to_constant(instruction) }
+    and every instruction in program.body { not misuses_operand(instruction) }
 }
 
 // Decoding undoes encoding.
@@ -123,6 +131,11 @@ fn put_operand(edit out: List<u8>, operand: Operand<Address>) {
     :register(:named(name)) => {
       out.push(temporary_tag)
       cursor.put_length_prefixed(edit out, name)
+    }
+    :peak(peak) => {
+      out.push(peak_tag(peak.extreme))
+      put_size(edit out, peak.grid)
+      put_size(edit out, peak.cell)
     }
   }
 }
@@ -438,10 +451,7 @@ fn read_body(edit input: Cursor, program: Program) -> List<Instruction<Address>>
 
 fn read_instruction(edit input: Cursor, program: Program) -> Instruction<Address> {
   claim input.remaining() < old input.remaining() or fails
-  claim if succeeds and result.operand is :cell(address) {
-    address.is_inside(program.trips(), program.sizes())
-  }
-
+  claim if succeeds { is_in_grid(result.operand, program.trips(), program.sizes()) }
   claim every instruction: Instruction<Address> {
     if (old input.rest).starts_with(instruction_bytes(instruction))
         and can_read(instruction, program) {
@@ -462,6 +472,11 @@ fn read_instruction(edit input: Cursor, program: Program) -> Instruction<Address
     :constant(read_constant(edit input))
   } else if tag == temporary_tag {
     :register(:named(read_name(edit input)))
+  } else if tag == peak_tag(:highest) or tag == peak_tag(:lowest) {
+    check(operation is :store, "it reads a peak")
+    :peak(
+      read_peak(edit input, if tag == peak_tag(:highest) { :highest } else { :lowest }, program)
+    )
   } else {
     check(tag == register_tag, "an operand's tag is unknown")
     :register(:numbered(input.varint_size()))
@@ -489,6 +504,25 @@ fn read_constant(edit input: Cursor) -> F64 {
   }
 
   F64.from_bits(input.le64())
+}
+
+fn read_peak(edit input: Cursor, extreme: Extreme, program: Program) -> Peak {
+  claim input.remaining() <= old input.remaining()
+  claim if succeeds { result.is_inside(program.trips(), program.sizes()) }
+  claim every peak: Peak {
+    if (old input.rest).starts_with(peak_bytes(peak))
+        and peak.extreme == extreme
+        and peak.is_inside(program.trips(), program.sizes()) {
+      succeeds and result == peak and old input.rest == peak_bytes(peak) + input.rest
+    }
+  }
+
+  grid = input.varint_size()
+  check(grid < program.grids.size, "a peak's grid isn't declared")
+
+  cell = input.varint_size()
+  check(program.trips().has(0) or cell < program.grids[grid].size, "a peak is outside its grid")
+  Peak { extreme, grid, cell }
 }
 
 fn read_address(edit input: Cursor, program: Program) -> Address {

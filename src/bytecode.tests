@@ -44,6 +44,32 @@ test "a temporary has the bytes that the README describes, and reads back" {
   expect encode(Program(nest, [])) == code and decode(code) == Program(nest, [])
 }
 
+const peak_code: List<u8> = [
+  'L', 'O', 'O', 'P', 1,
+  1, 1, 's', 1, 2,  // 5: grid s[2]
+  0x11, 4, 0, 1,    // 10: store highest s[1]
+  0x11, 5, 0, 0,    // 14: store lowest s[0]
+  0,
+]
+
+test "peaks have the bytes that the README describes, and read back" {
+  expect listing(peak_code) == "grid s[2]\nstore highest s[1]\nstore lowest s[0]\nend"
+  expect encode(decode(peak_code)) == peak_code
+  expect decode(peak_code[..each(0..peak_code.size)]) fails :bad_bytecode(_, _)
+}
+
+fn peak_refusal_with(at: Size, byte: u8) -> Text {
+  var code = peak_code
+  code[at] = byte
+  refusal(code)
+}
+
+test peak_refusal_with {
+  10, 0x10 => "it reads a peak"
+  12, 1    => "a peak's grid isn't declared"
+  13, 2    => "a peak is outside its grid"
+}
+
 fn refusal(code: [u8]) -> Text {
   _ = decode(code) catch e {
     return if e is :bad_bytecode(_, reason) { reason } else { "{e}" }

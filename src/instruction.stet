@@ -2,6 +2,7 @@
 // instruction combines it with one operand.
 
 import ./linear { Linear, Point, is_iteration, value_at }
+import ./peak { Peak }
 
 // A load sets the accumulator from the operand alone, and `store` copies it to the operand. The
 // rest have the accumulator on their left and the operand on their right.
@@ -22,8 +23,9 @@ internal table Operation | opcode: u8 {
 // A formula keeps its own parts in numbered registers, and a temporary is a register with a name.
 internal type Register = numbered(Size) | named(Text)
 
-// A Cell is a grid's name and subscripts until the statement joins a nest, and an Address after.
-internal type Operand<Cell: Owned> = cell(Cell) | constant(F64) | register(Register)
+// A Cell is a grid's name and subscripts until the statement joins a nest, and an Address after. A
+// peak can only be stored to, which gathers the accumulator for it.
+internal type Operand<Cell: Owned> = cell(Cell) | constant(F64) | register(Register) | peak(Peak)
 
 internal data Instruction<Cell: Owned> { operation: Operation, operand: Operand<Cell> }
 
@@ -37,12 +39,23 @@ internal spec fn Address.is_inside(self, trips: [Size], sizes: [Size]) -> Bool {
   }
 }
 
-internal spec fn stays_inside(body: [Instruction<Address>], trips: [Size], sizes: [Size]) -> Bool {
-  every instruction in body {
-    if instruction.operand is :cell(address) { address.is_inside(trips, sizes) }
+internal spec fn is_in_grid(operand: Operand<Address>, trips: [Size], sizes: [Size]) -> Bool {
+  match operand {
+    :cell(address) => address.is_inside(trips, sizes)
+    :peak(peak) => peak.is_inside(trips, sizes)
+    :constant(_) | :register(_) => true
   }
 }
 
-internal spec fn stores_to_constant<Cell: Owned>(instruction: Instruction<Cell>) -> Bool {
-  instruction.operation is :store and instruction.operand is :constant(_)
+internal spec fn stays_inside(body: [Instruction<Address>], trips: [Size], sizes: [Size]) -> Bool {
+  every instruction in body { is_in_grid(instruction.operand, trips, sizes) }
+}
+
+// It stores to a constant, or reads a peak.
+internal spec fn misuses_operand<Cell: Owned>(instruction: Instruction<Cell>) -> Bool {
+  if instruction.operation is :store {
+    instruction.operand is :constant(_)
+  } else {
+    instruction.operand is :peak(_)
+  }
 }

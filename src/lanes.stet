@@ -3,6 +3,7 @@
 
 import ./instruction { Operation }
 import ./linear { Span }
+import ./peak { Extreme }
 
 // With fewer, decoding takes longer than memory does. With more, they don't fit in the registers.
 internal const lane_count = 64
@@ -11,9 +12,9 @@ internal const cells_per_line = 8
 
 type Vector = [F64; lane_count]
 
-// The scratch holds constants and registers, and the stage is its copies of some cells. A core that
-// runs alone owns all the grids. One of several has a window into each that's written, and shares
-// the rest.
+// The scratch holds constants, registers and peaks, and the stage is its copies of some cells. A
+// core that runs alone owns all the grids. One of several has a window into each that's written,
+// and shares the rest.
 internal type Home =
   | scratch
   | stage
@@ -26,6 +27,7 @@ internal type Home =
 
 // An instruction whose operand, for a lane in a turn, is at `at + lane * across + turn * along`.
 // Unless `ahead` is 0, it prefetches the cells that far on. With no operation, that's all it does.
+// A store that `keeps` an extreme gathers a peak's values in the scratch, apart for each lane.
 internal data Step {
   operation: Operation?,
   home: Home,
@@ -33,6 +35,7 @@ internal data Step {
   across: Int,
   along: Int,
   ahead: Int = 0,
+  keeps: Extreme? = none,
 }
 
 // The iterations in these lanes of these turns.
@@ -143,7 +146,9 @@ internal simd fn run_patch(
       at = step.at + turn * step.along
       first = at + patch.lanes.low * step.across
       match step.home {
-        // Idle lanes do no harm here, so the scratch is always used whole.
+        :scratch if step.keeps is some(extreme) =>
+          gather(extreme, lanes, accumulator, edit spare, edit scratch[at..at + lane_count])
+        // Idle lanes do no harm to the rest of the scratch, so it's always used whole.
         :scratch => run_step(step, at, lane_count, edit accumulator, edit spare, edit scratch)
         :stage => run_step(step, first, lanes, edit accumulator, edit spare, edit scratch)
         :own(grid) => run_step(step, first, lanes, edit accumulator, edit spare, edit own[grid])
@@ -201,6 +206,21 @@ inline fn run_read(
     for lane in 0..lanes { spare[lane] = cells[at + lane * step.across] }
     combine(operation, edit accumulator, spare)
   }
+}
+
+// The accumulator's idle lanes hold values that no iteration gave, so they have to be left out.
+inline fn gather(
+  extreme: Extreme,
+  lanes: Int,
+  accumulator: Vector,
+  edit spare: Vector,
+  edit kept: [F64],
+) {
+  proved require 1 <= lanes <= lane_count and kept.size == lane_count
+  claim never panics
+
+  store(accumulator, edit spare)
+  for lane in 0..lanes { kept[lane] = extreme.pick(kept[lane], spare[lane]) }
 }
 
 inline fn fetch_ahead(step: Step, at: Int, cells: [F64]) {

@@ -10,6 +10,7 @@ import ./instruction { Address, Instruction, Operation }
 import ./lanes { sizes_of }
 import ./linear { Point, inside_is_modest, is_inside, is_iteration, value_at }
 import ./nest { Pair }
+import ./peak { Gathered }
 import ./problem { Problem }
 import ./program { Program }
 import ./route { Route, Thresholds, choose_route }
@@ -17,8 +18,8 @@ import ./schedule { Visits, is_reversed, times_visited }
 import ./singly { is_in_bank, run_singly }
 import ./sweep { sweep }
 
-// Bank i + 1 holds the cells of grid i. While iterations run singly, bank 0 holds the constants and
-// registers, so that every operand is fetched in the same way.
+// Bank i + 1 holds the cells of grid i. While iterations run singly, bank 0 holds the constants,
+// registers and peaks, so that every operand is fetched in the same way.
 pub type Machine { grids: List<Grid>, banks: List<List<F64>> } where banks.size == grids.size + 1
   claim every i, grid in @grids { @banks.get(i + 1) is some(bank) and bank.size == grid.size }
   claim has_distinct_names(@grids)
@@ -119,8 +120,10 @@ fn Machine.run_program(edit self, take program: Program, thresholds: Thresholds)
     adopted_address_is_in_bank(self, written, written.body[i], instruction)
   }
 
+  var gathered = Gathered()
   route = choose_route(adopted, thresholds) else {
-    rows = run_singly(adopted, edit @banks)
+    rows = run_singly(adopted, edit @banks, edit gathered)
+    @settle(adopted, gathered)
     return proof_only(Run.singly(rows))
   }
 
@@ -134,8 +137,17 @@ fn Machine.run_program(edit self, take program: Program, thresholds: Thresholds)
     }
   }
 
-  log = sweep(adopted, route, edit @banks)
+  log = sweep(adopted, route, edit @banks, edit gathered)
+  @settle(adopted, gathered)
   proof_only(Run.routed(route, log))
+}
+
+// Writes the peaks' cells, after the last iteration.
+fn Machine.settle(edit self, program: Program, gathered: Gathered) fails Problem {
+  for peak in program.peaks_to_settle() {
+    edit cell = @banks[@bank_of(program.grids[peak.grid])][peak.cell]
+    cell = gathered.settled(peak, cell)
+  }
 }
 
 proof fn adopted_address_is_in_bank(
@@ -157,7 +169,7 @@ proof fn adopted_address_is_in_bank(
 }
 
 // Numbers the program's grids by their banks, since bytecode may declare one grid twice. A factor
-// that never takes effect becomes 0, since no grid's extent limits it.
+// that never takes effect becomes 0, since no grid's extent limits it. Peaks keep their numbers.
 fn Machine.adopt(self, edit program: Program) fails Problem {
   spec was = old program
 

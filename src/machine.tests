@@ -3,6 +3,7 @@
 import random { Rng }
 import ./instruction { Address, Instruction, Operand, Register }
 import ./linear { Linear, Span }
+import ./peak { Extreme, Peak }
 import ./program { Counter }
 import ./route { Route }
 import ./schedule { Level, untiled, whole_box }
@@ -22,6 +23,7 @@ fn each_piece(levels: [Level], edit box: [Span], visit: fn([Span])) {
 // Runs one iteration at a time, and knows grids by name.
 fn run_plainly(program: Program, edit grids: Map<Text, List<F64>>) {
   var box = whole_box(program.trips()), registers = Map<Register, F64>()
+  var given = Map<Peak, List<F64>>()
   each_piece(program.levels, edit box, point => {
     counts = point.map(span => span.low)
     var total = 0.0
@@ -30,6 +32,7 @@ fn run_plainly(program: Program, edit grids: Map<Text, List<F64>>) {
         :cell(address) => grids[program.grids[address.grid].name][address.cell.at(counts)]
         :constant(number) => number
         :register(register) => registers.get(register) else 0.0
+        :peak(_) => 0.0
       }
 
       total = match instruction.operation {
@@ -51,9 +54,21 @@ fn run_plainly(program: Program, edit grids: Map<Text, List<F64>>) {
         :cell(address) => grids[program.grids[address.grid].name][address.cell.at(counts)] = total
         :constant(_) => panic("bytecode can't store to a constant")
         :register(register) => registers[register] = total
+        :peak(peak) => given.get_or_insert(peak, []).push(total)
       }
     }
   })
+
+  for peak, values in given {
+    edit cell = grids[program.grids[peak.grid].name][peak.cell]
+    all = values + [cell]
+    cell = if all.any(value => value.is_nan()) {
+      F64.nan()
+    } else {
+      ranks = all.map(value => value.ordered_bits()).sorted()
+      F64.from_ordered_bits(if peak.extreme is :highest { ranks[ranks.size - 1] } else { ranks[0] })
+    }
+  }
 }
 
 // With these, even the smallest nest takes any route that's safe.
@@ -443,4 +458,59 @@ test "a register that's read before it's written keeps its value from one iterat
   program.body.insert(2, Instruction { operation: :add, operand: :register(register) })
   program.body.push(Instruction { operation: :store, operand: :register(register) })
   expect gives_plain_bits(program)
+}
+
+// Has peaks gather the accumulator at some places in the body. Most are in a grid of their own, but
+// bytecode may put them anywhere.
+fn with_peaks(take program: Program, seed: u64) -> Program {
+  var rng = random.new(seed)
+  program.grids.push(Grid("peaks", [8]))
+  for _ in 0..rng.between(1, 8) {
+    grid = if rng.chance(0.8) { program.grids.size - 1 } else { rng.below(program.grids.size) }
+    cell = rng.below(program.grids[grid].size)
+    peak = Peak { extreme: Extreme.all[rng.below(2)], grid, cell }
+    at = rng.between(1, program.body.size)
+    program.body.insert(at, Instruction { operation: :store, operand: :peak(peak) })
+  }
+
+  program
+}
+
+test "peaks get the plain bits on any route, and never change the route" (seed: u64) {
+  set_time_limit(120s)
+  for program in [random_program(seed), random_sweep(seed)] {
+    expect gives_plain_bits(with_peaks(program, seed))
+    expect shape_of(route_of(with_peaks(program, seed))) == shape_of(route_of(program))
+  }
+}
+
+// All of a route but its uses, whose places in the body move.
+fn shape_of(route: Route?) -> Text {
+  way = route else return "singly"
+  "{way.outer} {way.bands?.size else 0} {way.bands?.gap else 0} {way.inner} {way.lanes}"
+    + " {way.wavefront?.lag else 0} {way.stretch else 0}"
+}
+
+test "a peak finds one high cell wherever it is, and takes nothing from an idle lane" {
+  set_time_limit(120s)
+  var program = each(shifted_copy(0, 0), shifted_copy(0, 1), chained_sweeps(1), chained_sweeps(5))
+  :cell(first) = program.body[0].operand else panic("the body begins with a read")
+  (floor, top) = (Grid("floor", program.grids[first.grid].extents), Grid("top", []))
+  program.grids.append([floor, top])
+  address = Address { ..first, grid: program.grids.size - 2 }
+  peak = Peak { extreme: :highest, grid: program.grids.size - 1, cell: 0 }
+  program.body.push(Instruction { operation: :load, operand: :cell(address) })
+  program.body.push(Instruction { operation: :store, operand: :peak(peak) })
+
+  // All the values are below 0, which is what an idle lane starts with.
+  var rng = random.new(1)
+  for _ in 0..12 {
+    counts = program.trips().map(trips => [0, trips - 1, rng.below(trips)][rng.below(3)])
+    var machine = Machine(program.grids)
+    machine.cells(floor).fill(-2.0)
+    machine.cells(floor)[address.cell.at(counts)] = -1.0
+    machine.cells(top)[0] = -3.0
+    _ = machine.run_program(program, eager)
+    expect machine.cells(top) == [-1.0]
+  }
 }

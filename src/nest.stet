@@ -4,7 +4,7 @@
 part proofs/nest
 
 import ./grid { Grid, cells_from, fits_in_size, has_distinct_names, size_of_product }
-import ./instruction { Address, Instruction, Operand, stores_to_constant }
+import ./instruction { Address, Instruction, Operand, misuses_operand }
 import ./linear { Linear, Point, combination, dot_of_combination, is_iteration, value_at }
 import ./problem { Problem }
 import ./sum { Sum, multiply_add }
@@ -24,7 +24,7 @@ pub type Nest {
   claim every instruction in @body { is_recorded(instruction, @accesses, @grids, @loops.size) }
   claim @accesses.is_empty() or not @body.is_empty()
   claim has_distinct_names(@grids) and fits_in_size(trips_of(@loops))
-  claim every instruction in @body { not stores_to_constant(instruction) }
+  claim every instruction in @body { not misuses_operand(instruction) }
 
 internal data Loop { name: Text, first: Int, trips: Size }
 
@@ -174,7 +174,7 @@ pub fn Nest.add_temporary(edit self, name: Str, value: Value) -> Value fails Pro
 
 // Adds all of the instructions, or none.
 fn Nest.add_code(edit self, code: [Instruction<Reference>]) fails Problem {
-  proved require every instruction in code { not stores_to_constant(instruction) }
+  proved require every instruction in code { not misuses_operand(instruction) }
   claim if fails { identical(self, old self) }
 
   (grids, accesses, instructions) = (@grids.size, @accesses.size, @body.size)
@@ -209,7 +209,7 @@ spec fn Nest.extends(self, earlier: Nest) -> Bool {
 }
 
 fn Nest.add_instruction(edit self, instruction: Instruction<Reference>) fails Problem {
-  proved require not stores_to_constant(instruction)
+  proved require not misuses_operand(instruction)
   claim @extends(old self)
 
   operation = instruction.operation
@@ -219,6 +219,7 @@ fn Nest.add_instruction(edit self, instruction: Instruction<Reference>) fails Pr
       if register is :named(name) and not @temporaries.has(name) { fail :unknown_temporary(name) }
       :register(register)
     }
+    :peak(_) => panic("a formula has no peaks")
     :cell(reference) => {
       text = "{reference}"
       subscripts = @subscripts(reference, text)

@@ -3,12 +3,13 @@
 must only panic explicitly
 
 import ./grid { Grid }
-import ./instruction { Address, Instruction, Operand, stays_inside }
+import ./instruction { Address, Instruction, Operand, is_in_grid, stays_inside }
 import ./linear { Point, Span, is_inside, is_iteration, value_at }
 import ./nest {
   Nest, Pair, address_is_inside, addresses_meet, is_address_of, is_conflict, is_in_order, meet,
   trips_of,
 }
+import ./peak { Peak }
 import ./schedule {
   Level, Visits, copy_corner, corner_of, origin, standing, staying_ahead_is_not_behind, is_complete,
   is_reversed, stays_ahead, stays_ahead_in_outer_levels, times_visited, whole_box,
@@ -99,6 +100,19 @@ internal spec fn Program.is_faithful_to(self, nest: Nest) -> Bool {
 }
 
 internal fn Program.trips(self) -> List<Size> { @counters.map(counter => counter.trips) }
+
+// Returns the peaks whose cells are written after the last iteration, once each and in the body's
+// order. If there are no iterations, none is.
+internal fn Program.peaks_to_settle(self) -> List<Peak> {
+  claim every peak: Peak {
+    result.has(peak)
+      == (not @trips().has(0)
+        and any each in @body { each.operand is :peak(kept) and kept == peak })
+  }
+
+  if @counters.any(counter => counter.trips == 0) { return [] }
+  Set.of(@body.filter_map(each => if each.operand is :peak(peak) { peak } else { none })).keys()
+}
 
 internal spec fn Program.sizes(self) -> [Size] { @grids.map(grid => grid.size) }
 
@@ -241,14 +255,13 @@ internal fn Program.listing(self) -> Text {
 }
 
 fn Program.operand_text(self, operand: Operand<Address>) -> Text {
-  proved require if operand is :cell(address) {
-    address.grid < @grids.size and address.cell.steps.size == @counters.size
-  }
+  proved require is_in_grid(operand, @trips(), @sizes())
 
   match operand {
     :constant(number) => "{number}"
     :register(:numbered(number)) => "r{number}"
     :register(:named(name)) => "temporary {name}"
+    :peak(peak) => "{peak.extreme.name} {@grids[peak.grid].name}[{peak.cell}]"
     :cell(address) => {
       var terms = List<Term>()
       for i, factor in address.cell.steps {

@@ -10,6 +10,7 @@ import ./body { Body, Setup, home_of, offset_of }
 import ./lanes { Room, lane_count, sizes_of }
 import ./linear { Point, Span, is_inside, is_iteration, most_cells, value_at }
 import ./nest { Pair }
+import ./peak { Gathered }
 import ./route { Route }
 import ./schedule { corner_of }
 
@@ -62,6 +63,7 @@ internal fn run_round(
   box: [Span],
   round: Round,
   edit grids: [List<F64>],
+  edit gathered: Gathered,
 ) -> ProofOnly<Log> {
   proved require is_round_of(round, route, bands, box)
   proved require can_share(body, route, sizes_of(grids))
@@ -84,7 +86,9 @@ internal fn run_round(
   }
 
   var logs = List.filled<ProofOnly<Log>>(round.count, proof_only(Log {}))
-  run_tasks(body, route, bands, box, round, windows, edit grids, edit logs)
+  var shares = List.filled(round.count, Gathered())
+  run_tasks(body, route, bands, box, round, windows, edit grids, edit shares, edit logs)
+  for share in shares { gathered.add_all(share) }
 
   spec var log = Log {}
   for task in 0..round.count {
@@ -113,13 +117,14 @@ fn run_tasks(
   round: Round,
   windows: [Window],
   edit grids: [List<F64>],
+  edit shares: [Gathered],
   edit logs: [ProofOnly<Log>],
 ) {
   spec sizes = sizes_of(old grids)
 
   proved require is_round_of(round, route, bands, box) and can_share(body, route, sizes)
   proved require are_windows_of(windows, round, route, bands, box, sizes)
-    and logs.size == round.count
+  proved require shares.size == round.count and logs.size == round.count
   claim never panics
   claim terminates
   claim sizes_of(grids) == sizes
@@ -161,6 +166,7 @@ fn run_tasks(
       edit window_1,
       edit window_2,
       edit window_3,
+      edit shares[k],
     )
   })
 
@@ -197,6 +203,7 @@ fn run_task(
   edit b: [F64],
   edit c: [F64],
   edit d: [F64],
+  edit gathered: Gathered,
 ) -> ProofOnly<Log> {
   proved require is_round_of(round, route, bands, box) and 0 <= task < round.count
   proved require can_share(whole, route, sizes)
@@ -221,7 +228,7 @@ fn run_task(
     box,
     sizes,
   )
-  if route.wavefront is some(wavefront) and round.turns_of(task) is some(turns) {
+  log = if route.wavefront is some(wavefront) and round.turns_of(task) is some(turns) {
     prove every point: Point {
       if is_inside(point.at, part) {
         turn_of(point.at, corner_of(part), route) == shift_of(point.at, route, bands, box).turn
@@ -244,4 +251,7 @@ fn run_task(
   } else {
     run_box(edit body, route, part, edit own, shared, edit a, edit b, edit c, edit d)
   }
+
+  body.report(edit gathered)
+  log
 }

@@ -6,6 +6,7 @@ import ./instruction { Address, Instruction, Operation, Register }
 import ./lanes { sizes_of }
 import ./linear { Point, Span, is_inside, is_iteration, is_modest, most_cells, value_at }
 import ./nest { Pair }
+import ./peak { Extreme, Gathered }
 import ./program { Program }
 import ./schedule {
   Visits, copy_corner, corner_of, is_complete, is_reversed, origin, outer_levels_decide, pins,
@@ -15,8 +16,8 @@ import ./schedule {
 import ./walk { is_piece }
 
 // An instruction that's tied to a machine. In trip k of a row, its operand is the cell
-// `at + k * stride` of its bank.
-type Linked { operation: Operation, bank: Size, at: Int, stride: Int }
+// `at + k * stride` of its bank. A store that `keeps` an extreme gathers a peak's values there.
+type Linked { operation: Operation, bank: Size, at: Int, stride: Int, keeps: Extreme? = none }
 
 // In every iteration, the address is a cell of a grid's bank.
 internal spec fn is_in_bank(address: Address, trips: [Size], sizes: [Int]) -> Bool {
@@ -38,7 +39,11 @@ spec fn stays_in_banks(program: Program, sizes: [Int]) -> Bool {
 }
 
 // Returns the rows that it ran.
-internal fn run_singly(program: Program, edit banks: [List<F64>]) -> ProofOnly<Visits> {
+internal fn run_singly(
+  program: Program,
+  edit banks: [List<F64>],
+  edit gathered: Gathered,
+) -> ProofOnly<Visits> {
   proved require is_complete(program.levels, program.counters.size) and banks.size >= 1
   proved require stays_in_banks(program, sizes_of(banks))
   claim terminates
@@ -98,6 +103,10 @@ internal fn run_singly(program: Program, edit banks: [List<F64>]) -> ProofOnly<V
     }
 
     run_row(body, length, edit banks)
+  }
+
+  for i, instruction in program.body {
+    if instruction.operand is :peak(peak) { gathered.add(peak, banks[0][body[i].at]) }
   }
 
   proof_only(Visits { pieces: walk.course.visited })
@@ -189,6 +198,10 @@ fn link(program: Program, edit scratch: List<F64>) -> List<Linked> {
         linked.at = register_cells.get_or_insert(register, scratch.size)
         if linked.at == scratch.size { scratch.push(0.0) }
       }
+      :peak(peak) => {
+        linked.keeps = peak.extreme
+        scratch.push(peak.extreme.start)
+      }
     }
 
     body.push(linked)
@@ -243,7 +256,8 @@ fn run_row(body: [Linked], length: Int, edit banks: [List<F64>]) {
       edit operand = banks[linked.bank][linked.at + trip * linked.stride]
       match linked.operation {
         :load => accumulator = operand
-        :store => operand = accumulator
+        :store =>
+          operand = linked.keeps.map(extreme => extreme.pick(operand, accumulator)) else accumulator
         :add => accumulator += operand
         :subtract => accumulator -= operand
         :multiply => accumulator *= operand

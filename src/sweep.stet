@@ -7,6 +7,7 @@ import ./body { Body }
 import ./lanes { lane_count, sizes_of }
 import ./linear { Point, Span, is_inside, is_iteration }
 import ./nest { Pair }
+import ./peak { Gathered }
 import ./program { Program }
 import ./round { can_share, is_kept_in_bands, run_round, shift_of }
 import ./route { Route }
@@ -14,7 +15,12 @@ import ./schedule { untiled, whole_box }
 import ./walk { Walk }
 import ./wavefront { Relay, relay_keeps_order }
 
-internal fn sweep(program: Program, route: Route, edit grids: [List<F64>]) -> ProofOnly<Log> {
+internal fn sweep(
+  program: Program,
+  route: Route,
+  edit grids: [List<F64>],
+  edit gathered: Gathered,
+) -> ProofOnly<Log> {
   proved require route.is_valid() and route.clashes.describes(program)
   proved require route.clashes.stay_inside(sizes_of(grids))
   claim terminates
@@ -33,7 +39,9 @@ internal fn sweep(program: Program, route: Route, edit grids: [List<F64>]) -> Pr
   whole = whole_box(program.trips())
   bands = route.bands else {
     var a = List<F64>(), b = List<F64>(), c = List<F64>(), d = List<F64>()
-    return run_box(edit body, route, whole, edit grids, [], edit a, edit b, edit c, edit d)
+    done = run_box(edit body, route, whole, edit grids, [], edit a, edit b, edit c, edit d)
+    body.report(edit gathered)
+    return done
   }
 
   outer = untiled(route.outer)
@@ -52,9 +60,9 @@ internal fn sweep(program: Program, route: Route, edit grids: [List<F64>]) -> Pr
     box = walk.piece
     done = if route.wavefront is some(wavefront) and route.stretch is some(stretch) {
       relay = wavefront.relay(bands.count(box), bands.gap, box[wavefront.columns].width(), stretch)
-      run_relay(body, route, bands, relay, box, edit grids)
+      run_relay(body, route, bands, relay, box, edit grids, edit gathered)
     } else {
-      run_free_bands(body, route, bands, box, edit grids)
+      run_free_bands(body, route, bands, box, edit grids, edit gathered)
     }
 
     prove every pair: Pair {
@@ -75,6 +83,7 @@ fn run_free_bands(
   bands: Bands,
   box: [Span],
   edit grids: [List<F64>],
+  edit gathered: Gathered,
 ) -> ProofOnly<Log> {
   proved require route.is_valid() and route.bands == bands and route.stretch is none
   proved require is_box(box, route, route.inner)
@@ -101,7 +110,7 @@ fn run_free_bands(
         }
     }
 
-    done = run_round(body, route, bands, box, bands.round(count, time), edit grids)
+    done = run_round(body, route, bands, box, bands.round(count, time), edit grids, edit gathered)
     spec log = log.then(done)
   }
 
@@ -134,6 +143,7 @@ fn run_relay(
   relay: Relay,
   box: [Span],
   edit grids: [List<F64>],
+  edit gathered: Gathered,
 ) -> ProofOnly<Log> {
   proved require is_relay_of(relay, route, bands, box)
   proved require can_share(body, route, sizes_of(grids))
@@ -181,7 +191,7 @@ fn run_relay(
     }
 
     round = relay.round(time) else continue
-    done = run_round(body, route, bands, box, round, edit grids)
+    done = run_round(body, route, bands, box, round, edit grids, edit gathered)
     spec log = log.then(done)
   }
 

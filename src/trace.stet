@@ -7,7 +7,8 @@ import ./linear { Linear }
 import ./problem { Problem }
 
 // One read or write. `counts` says how many trips each loop has made before this iteration, in the
-// order that the loops were added, and `cell` is a position in `Machine.cells`.
+// order that the loops were added, and `cell` is a position in `Machine.cells`. A peak's cell is
+// touched after the last iteration, when each loop has made all of its trips.
 pub data Touch { counts: [Int], grid: Str, cell: Int, is_write: Bool }
 
 // An instruction that uses a cell, with the name of its grid.
@@ -32,4 +33,11 @@ pub fn each_touch(code: [u8], visit: fn(Touch)) fails Problem {
       })
     }
   )
+
+  trips = program.counters.map(counter => Int(counter.trips))
+  for peak in program.peaks_to_settle() {
+    for is_write in [false, true] {
+      visit(Touch { counts: trips, grid: program.grids[peak.grid].name, cell: peak.cell, is_write })
+    }
+  }
 }

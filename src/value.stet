@@ -2,12 +2,12 @@
 // formula needs no tree and no recursion.
 
 import ./grid { Grid }
-import ./instruction { Instruction, Operand, Operation, stores_to_constant }
+import ./instruction { Instruction, Operand, Operation, misuses_operand }
 import ./sum { Sum }
 
 // The code leaves the value in the accumulator, and may overwrite the first `registers` registers.
 pub type Value { internal readonly code: List<Instruction<Reference>>, registers: Size }
-  claim every instruction in @code { not stores_to_constant(instruction) }
+  claim every instruction in @code { not misuses_operand(instruction) }
 
 // A cell as its author names it, such as height[y][x - 1].
 internal data Reference { grid: Grid, subscripts: List<Sum> }

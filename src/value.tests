@@ -4,6 +4,7 @@ fn Value.lines(self) -> List<Text> {
     :constant(number) => "{instruction.operation.name} {number}"
     :register(:numbered(number)) => "{instruction.operation.name} r{number}"
     :register(:named(name)) => "{instruction.operation.name} {name}"
+    :peak(_) => panic("a formula has no peaks")
   })
 }
 

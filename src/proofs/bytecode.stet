@@ -57,12 +57,17 @@ spec fn constant_bytes(number: F64) -> List<u8> {
   ]
 }
 
+spec fn peak_bytes(peak: Peak) -> List<u8> {
+  leb128.encoding(peak.grid) + leb128.encoding(peak.cell)
+}
+
 spec fn operand_bytes(operand: Operand<Address>) -> List<u8> {
   match operand {
     :cell(address) => [cell_tag] + address_bytes(address)
     :constant(number) => [constant_tag] + constant_bytes(number)
     :register(:numbered(number)) => [register_tag] + leb128.encoding(number)
     :register(:named(name)) => [temporary_tag] + name_bytes(name)
+    :peak(peak) => [peak_tag(peak.extreme)] + peak_bytes(peak)
   }
 }
 
@@ -102,10 +107,8 @@ spec fn has_levels(rest: [u8], levels: [Level], counters: Int) -> Bool {
 }
 
 spec fn can_read(instruction: Instruction<Address>, program: Program) -> Bool {
-  not stores_to_constant(instruction)
-    and if instruction.operand is :cell(address) {
-      address.is_inside(program.trips(), program.sizes())
-    }
+  not misuses_operand(instruction)
+    and is_in_grid(instruction.operand, program.trips(), program.sizes())
 }
 
 spec fn can_read_body(body: [Instruction<Address>], program: Program) -> Bool {
