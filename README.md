@@ -47,6 +47,7 @@ demo/main.stet is a small tsunami model, with tiles and a bytecode listing. To s
 | `grid.at(subscripts)`, `Value.constant(n)` | Start a formula. A `Value` has `plus`, `minus`, `times`, `divided_by`, `min`, `max`, `negated`, `abs` and `sqrt`. |
 | `nest.assign(grid, subscripts, value)` | Adds a statement to the innermost loop. It fails if a subscript would ever leave its grid. |
 | `nest.add_temporary(name, value)` | Adds a statement that names a value, and returns it as a `Value` for the later formulas of the same iteration. |
+| `nest.keep_highest(grid, subscripts, value)`, `keep_lowest` | Add a statement that keeps a value's peak in one cell, whose subscripts are fixed. |
 | `Cache(bytes, line_bytes)` | Describes the cache. The defaults are 256 KiB and 64 bytes. |
 | `Plan(nest, cache)` | Runs the pass. It scores all n! orders, so it refuses more than 8 loops unless you raise `max_loops`. |
 | `plan.bytecode()`, `as_written(nest)` | Return the bytecode, with or without the pass. |

@@ -6,6 +6,7 @@ part proofs/nest
 import ./grid { Grid, cells_from, fits_in_size, has_distinct_names, size_of_product }
 import ./instruction { Address, Instruction, Operand, misuses_operand }
 import ./linear { Linear, Point, combination, dot_of_combination, is_iteration, value_at }
+import ./peak { Extreme, Peak }
 import ./problem { Problem }
 import ./sum { Sum, multiply_add }
 import ./value { Reference, Value }
@@ -17,6 +18,7 @@ pub type Nest {
   internal readonly accesses: List<Access> = [],
   internal readonly body: List<Instruction<Address>> = [],
   temporaries: List<Text> = [],
+  peaks: List<PeakCell> = [],
 }
   // No subscript ever leaves its grid.
   claim every access in @accesses { access.is_inside(@grids, trips_of(@loops)) }
@@ -30,6 +32,9 @@ internal data Loop { name: Text, first: Int, trips: Size }
 
 // A read or a write in the body. One that's repeated is listed once, with its first spelling.
 internal data Access { grid: Size, subscripts: List<Linear>, is_write: Bool, text: Text }
+
+// A peak's cell is known by its subscripts here, since a nest with no iterations has no addresses.
+data PeakCell { extreme: Extreme, grid: Text, subscripts: List<Int> }
 
 fn Access.repeats(self, other: Access) -> Bool {
   @grid == other.grid and @is_write == other.is_write and @subscripts == other.subscripts
@@ -172,6 +177,48 @@ pub fn Nest.add_temporary(edit self, name: Str, value: Value) -> Value fails Pro
   Value.temporary(name)
 }
 
+// Adds a statement that keeps the highest of a value in one cell, whose subscripts are fixed. The
+// cell is written after the last iteration, and what it held counts too. A failure changes nothing.
+pub fn Nest.keep_highest(edit self, grid: Grid, subscripts: [Sum], value: Value) fails Problem {
+  claim if fails { identical(self, old self) }
+
+  @keep(:highest, Reference { grid, subscripts }, value)
+}
+
+// The same, for the lowest.
+pub fn Nest.keep_lowest(edit self, grid: Grid, subscripts: [Sum], value: Value) fails Problem {
+  claim if fails { identical(self, old self) }
+
+  @keep(:lowest, Reference { grid, subscripts }, value)
+}
+
+fn Nest.keep(edit self, extreme: Extreme, target: Reference, value: Value) fails Problem {
+  claim if fails { identical(self, old self) }
+
+  (name, text) = (target.grid.name, "{target}")
+  if target.subscripts.any(sum => not sum.terms.is_empty()) { fail :counter_in_peak(text) }
+
+  position = @fixed_position(target, text)
+  cell = PeakCell { extreme, grid: name, subscripts: target.subscripts.map(sum => sum.offset) }
+  if @grids.any(known => known.name == name and known != target.grid) { fail :grid_mismatch(name) }
+  if @accesses.any(access => @grids[access.grid].name == name) or value.reads(name) {
+    fail :peak_grid_used(name)
+  }
+
+  if @peaks.has(PeakCell { ..cell, extreme: extreme.opposite() }) { fail :opposite_peaks(text) }
+
+  @add_code(value.code)
+  peak = Peak { extreme, grid: add_grid(edit @grids, target.grid), cell: position }
+  @body.push(Instruction { operation: :store, operand: :peak(peak) })
+  @peaks.push_unique(cell)
+}
+
+// Returns where a reference with no counters is among its grid's cells.
+fn Nest.fixed_position(self, reference: Reference, text: Str) -> Size fails Problem {
+  access = Access { grid: 0, subscripts: @subscripts(reference, text), is_write: true, text }
+  address_of(access, [reference.grid], @loops.size).cell.start
+}
+
 // Adds all of the instructions, or none.
 fn Nest.add_code(edit self, code: [Instruction<Reference>]) fails Problem {
   proved require every instruction in code { not misuses_operand(instruction) }
@@ -202,6 +249,7 @@ internal fn Nest.is_empty(self) -> Bool { @loops.any(each => each.trips == 0) }
 spec fn Nest.extends(self, earlier: Nest) -> Bool {
   @loops == earlier.loops
     and @temporaries == earlier.temporaries
+    and @peaks == earlier.peaks
     and earlier.grids.is_prefix_of(@grids)
     and earlier.accesses.is_prefix_of(@accesses)
     and earlier.body.size <= @body.size
@@ -221,6 +269,9 @@ fn Nest.add_instruction(edit self, instruction: Instruction<Reference>) fails Pr
     }
     :peak(_) => panic("a formula has no peaks")
     :cell(reference) => {
+      name = reference.grid.name
+      if @peaks.any(peak => peak.grid == name) { fail :peak_grid_used(name) }
+
       text = "{reference}"
       subscripts = @subscripts(reference, text)
       access = Access {

@@ -16,6 +16,10 @@ internal spec fn Peak.is_inside(self, trips: [Size], sizes: [Size]) -> Bool {
   @grid < sizes.size and (trips.has(0) or @cell < sizes[@grid])
 }
 
+internal fn Extreme.opposite(self) -> Extreme {
+  if self is :highest { :lowest } else { :highest }
+}
+
 // +0 is higher than -0, and a NaN on either side gives a NaN.
 internal inline fn Extreme.pick(self, a: F64, b: F64) -> F64 {
   match self {

@@ -10,6 +10,9 @@ pub type Problem =
   | loop_after_statement(counter: Text)
   | duplicate_temporary(temporary: Text)
   | unknown_temporary(temporary: Text)
+  | counter_in_peak(cell: Text)
+  | opposite_peaks(cell: Text)
+  | peak_grid_used(grid: Text)
   | too_many_iterations
   | subscript_overflow
   | wrong_rank(access: Text)
@@ -31,6 +34,10 @@ pub Problem is Shown {
       :duplicate_temporary(temporary) => "the nest already has a temporary named {temporary}"
       :unknown_temporary(temporary) =>
         "no earlier statement of this nest gives the temporary {temporary}"
+      :counter_in_peak(cell) => "{cell} can't hold a peak, since it has a counter in a subscript"
+      :opposite_peaks(cell) => "{cell} can't hold both a highest and a lowest value"
+      :peak_grid_used(grid) =>
+        "a nest can't both keep a peak in the grid {grid} and read or assign its cells"
       :too_many_iterations => "the nest has more than 2^56 iterations"
       :subscript_overflow => "a number in a subscript doesn't fit in 64 bits"
       :wrong_rank(access) => "{access} doesn't have one subscript for each extent of its grid"

@@ -47,6 +47,11 @@ internal fn Value.stored_in(take self, grid: Grid, subscripts: [Sum]) -> Value {
   self
 }
 
+// Whether the formula reads any cell of the grid with this name.
+internal fn Value.reads(self, grid: Str) -> Bool {
+  @code.any(each => each.operand is :cell(reference) and reference.grid.name == grid)
+}
+
 // The two sides are never swapped or regrouped, since that could change a float's last bits.
 fn Value.combine(take self, operation: Operation, take right: Value) -> Value {
   proved require operation is not :store

@@ -1,6 +1,6 @@
 // Helpers and nests that several tests use. Each nest has its loops in the order of its equation.
 
-import loopnest { Cache, Grid, Nest, Plan, Value, as_written, each_touch }
+import loopnest { Cache, Grid, Nest, Plan, Problem, Value, as_written, each_touch }
 
 // A test that calls this runs twice: with the nest as written, and as planned.
 pub fn either_bytecode(nest: Nest) -> List<u8> {
@@ -23,6 +23,24 @@ pub fn sweep(size: Int, dy: Int, dx: Int) -> Nest {
   x = nest.add_loop("x", 1, size - 1)
   y = nest.add_loop("y", 1, size - 1)
   nest.assign(sea, [y, x], sea.at([y.shift(dy), x.shift(dx)]).divided_by(Value.constant(2.0)))
+  nest
+}
+
+// h[y][x] -= m[y][x + 1] - m[y][x] + n[y + 1][x] - n[y][x]. `hold` is given each
+// cell's outflow, and returns the value that stands for it.
+pub fn height_sweep(
+  extents: [Int; 2],
+  hold: fn(edit Nest, Value) -> Value fails Problem,
+  peak: Grid? = none,
+) -> Nest {
+  (h, m, n) = (Grid("h", extents), Grid("m", extents), Grid("n", extents))
+  var nest = Nest()
+  x = nest.add_loop("x", 1, extents[1] - 1)
+  y = nest.add_loop("y", 1, extents[0] - 1)
+  across = m.at([y, x.shift(1)]).minus(m.at([y, x]))
+  outflow = hold(edit nest, across.plus(n.at([y.shift(1), x])).minus(n.at([y, x])))
+  nest.assign(h, [y, x], h.at([y, x]).minus(outflow))
+  if peak is some(cell) { nest.keep_highest(cell, [], h.at([y, x])) }
   nest
 }
 
