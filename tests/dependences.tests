@@ -56,8 +56,9 @@ fn directions_between(earlier: [Int], later: [Int]) -> List<Direction> {
 }
 
 test "in small nests, the directions are exactly those of the real conflicts" {
+  has_extras = each(false, true)
   for seed in 0..400 {
-    sketch = random_sketch(u64(seed), 3, 4)
+    sketch = random_sketch(u64(seed), 3, 4, has_extras)
     conflicts = sketch.conflicts()
     found = Plan(sketch.build(), Cache()).dependences
     expect Set.of(found.map(each => each.directions))

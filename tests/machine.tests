@@ -43,15 +43,16 @@ test "the smaller or larger of a NaN and a number is a NaN" {
 }
 
 test "the machine gives the plain model's bits" (seed: u64) {
-  sketch = random_sketch(seed, 4, 4)
+  sketch = random_sketch(seed, 4, 4, has_extras: each(false, true))
   expect sketch.run_on_machine(as_written(sketch.build())) == sketch.run_plainly()
 }
 
 test "nests that are long enough for vectors give the plain model's bits" {
   set_time_limit(120s)
+  has_extras = each(false, true)
   var compared = 0
   for seed in 0..300 {
-    sketch = random_sketch(u64(seed), 2, 100)
+    sketch = random_sketch(u64(seed), 2, 100, has_extras)
     if sketch.shapes.any(shape => shape.size > 2) { continue }
 
     expect sketch.run_on_machine(Plan(sketch.build(), Cache(4096)).bytecode())

@@ -6,12 +6,15 @@ import random { Rng }
 
 pub data Sketch { loops: List<Bounds>, shapes: List<List<Int>>, statements: List<Statement> }
 pub data Bounds { from: Int, to: Int }
-pub data Statement { target: Place, formula: Formula }
+pub data Statement { target: Target, formula: Formula }
 pub data Place { grid: Int, subscripts: List<Subscript> }
 pub data Subscript { offset: Int, factors: List<Int> }
 
+pub type Target = cell(Place) | temporary(Text) | highest(Place) | lowest(Place)
+
 pub type Formula =
   | number(F64)
+  | temporary(Text)
   | cell(Place)
   | unary(Unary, Formula)
   | binary(Binary, Formula, Formula)
@@ -52,10 +55,9 @@ fn Sketch.uses_by_cell(self) -> Map<(Int, Int), List<Use>> {
   var by_cell = Map<(Int, Int), List<Use>>()
   for counters in @iterations() {
     for statement in @statements {
-      places = places_in(statement.formula) + [statement.target]
-      for i, place in places {
+      for (place, is_write) in statement.accesses() {
         cell = (place.grid, @position(place, counters))
-        by_cell.get_or_insert(cell, []).push(Use { counters, is_write: i == places.size - 1 })
+        by_cell.get_or_insert(cell, []).push(Use { counters, is_write })
       }
     }
   }
@@ -63,9 +65,16 @@ fn Sketch.uses_by_cell(self) -> Map<(Int, Int), List<Use>> {
   by_cell
 }
 
-pub fn places_in(formula: Formula) -> List<Place> {
+// Returns each place that's read or assigned, and whether it's assigned. A peak's cell is neither.
+pub fn Statement.accesses(self) -> List<(Place, Bool)> {
+  var all = places_in(@formula).map(place => (place, false))
+  if @target is :cell(place) { all.push((place, true)) }
+  all
+}
+
+fn places_in(formula: Formula) -> List<Place> {
   match formula {
-    :number(_) => []
+    :number(_) | :temporary(_) => []
     :cell(place) => [place]
     :unary(_, inner) => places_in(inner)
     :binary(_, left, right) => places_in(left) + places_in(right)
@@ -100,12 +109,19 @@ fn Sketch.starting_cells(self) -> List<List<F64>> {
   grids
 }
 
-fn Sketch.evaluate(self, formula: Formula, counters: [Int], grids: [List<F64>]) -> F64 {
+fn Sketch.evaluate(
+  self,
+  formula: Formula,
+  counters: [Int],
+  grids: [List<F64>],
+  named: Map<Text, F64>,
+) -> F64 {
   match formula {
     :number(number) => number
+    :temporary(name) => named[name]
     :cell(place) => grids[place.grid][@position(place, counters)]
     :unary(operator, inner) => {
-      a = @evaluate(inner, counters, grids)
+      a = @evaluate(inner, counters, grids, named)
       match operator {
         :negated => -a
         :abs => a.abs()
@@ -113,7 +129,7 @@ fn Sketch.evaluate(self, formula: Formula, counters: [Int], grids: [List<F64>]) 
       }
     }
     :binary(operator, left, right) => {
-      (a, b) = (@evaluate(left, counters, grids), @evaluate(right, counters, grids))
+      (a, b) = (@evaluate(left, counters, grids, named), @evaluate(right, counters, grids, named))
       match operator {
         :plus => a + b
         :minus => a - b
@@ -128,16 +144,31 @@ fn Sketch.evaluate(self, formula: Formula, counters: [Int], grids: [List<F64>]) 
 
 // Runs the loops as written, and returns the bits of every cell.
 pub fn Sketch.run_plainly(self) -> List<List<u64>> {
-  var grids = @starting_cells()
+  var grids = @starting_cells(), aside = List<(Place, Bool, F64)>()
   for counters in @iterations() {
+    var named = Map<Text, F64>()
     for statement in @statements {
-      value = @evaluate(statement.formula, counters, grids)
-      grids[statement.target.grid][@position(statement.target, counters)] = value
+      value = @evaluate(statement.formula, counters, grids, named)
+      match statement.target {
+        :cell(place) => grids[place.grid][@position(place, counters)] = value
+        :temporary(name) => named[name] = value
+        :highest(place) => aside.push((place, true, value))
+        :lowest(place) => aside.push((place, false, value))
+      }
     }
+  }
+
+  for (place, is_highest, value) in aside {
+    edit cell = grids[place.grid][@position(place, @loops.map(_ => 0))]
+    is_beyond = if is_highest { is_above(value, cell) } else { is_above(cell, value) }
+    if is_beyond or value.is_nan() { cell = value }
   }
 
   grids.map(cells => bits_of(cells))
 }
+
+// +0 is above -0, and a NaN is neither above nor below anything.
+fn is_above(a: F64, b: F64) -> Bool { a > b or (a == b and 1.0 / a > 1.0 / b) }
 
 pub fn Sketch.run_on_machine(self, code: [u8]) -> List<List<u64>> {
   grids = List.filled_by(@shapes.size, i => @grid(i))
@@ -156,9 +187,16 @@ fn bits_of(cells: [F64]) -> List<u64> {
 pub fn Sketch.build(self) -> Nest {
   var nest = Nest(), counters = List<Sum>(), rng = random.new(1)
   for i, bounds in @loops { counters.push(nest.add_loop("c{i}", bounds.from, bounds.to)) }
+  var named = Map<Text, Value>()
   for statement in @statements {
-    value = @value(statement.formula, counters, edit rng)
-    nest.assign(@grid(statement.target.grid), sums(statement.target, counters, edit rng), value)
+    value = @value(statement.formula, counters, named, edit rng)
+    match statement.target {
+      :cell(place) => nest.assign(@grid(place.grid), sums(place, counters, edit rng), value)
+      :temporary(name) => named[name] = nest.add_temporary(name, value)
+      :highest(place) =>
+        nest.keep_highest(@grid(place.grid), sums(place, counters, edit rng), value)
+      :lowest(place) => nest.keep_lowest(@grid(place.grid), sums(place, counters, edit rng), value)
+    }
   }
 
   nest
@@ -177,12 +215,19 @@ fn sums(place: Place, counters: [Sum], edit rng: Rng) -> List<Sum> {
   })
 }
 
-fn Sketch.value(self, formula: Formula, counters: [Sum], edit rng: Rng) -> Value {
+fn Sketch.value(
+  self,
+  formula: Formula,
+  counters: [Sum],
+  named: Map<Text, Value>,
+  edit rng: Rng,
+) -> Value {
   match formula {
+    :temporary(name) => named[name]
     :number(number) => Value.constant(number)
     :cell(place) => @grid(place.grid).at(sums(place, counters, edit rng))
     :unary(operator, inner) => {
-      a = @value(inner, counters, edit rng)
+      a = @value(inner, counters, named, edit rng)
       match operator {
         :negated => a.negated()
         :abs => a.abs()
@@ -190,7 +235,7 @@ fn Sketch.value(self, formula: Formula, counters: [Sum], edit rng: Rng) -> Value
       }
     }
     :binary(operator, left, right) => {
-      (a, b) = (@value(left, counters, edit rng), @value(right, counters, edit rng))
+      (a, b) = (@value(left, counters, named, edit rng), @value(right, counters, named, edit rng))
       match operator {
         :plus => a.plus(b)
         :minus => a.minus(b)
@@ -204,8 +249,14 @@ fn Sketch.value(self, formula: Formula, counters: [Sum], edit rng: Rng) -> Value
 }
 
 // Makes up a nest of at most `max_loops` loops, each of at most `max_trips` trips. Most accesses to
-// a grid are shifts of one pattern, as in a stencil, and the rest are any sums.
-pub fn random_sketch(seed: u64, max_loops: Int, max_trips: Int) -> Sketch {
+// a grid are shifts of one pattern, as in a stencil, and the rest are any sums. Its
+// statements are all assignments, unless it `has_extras`.
+pub fn random_sketch(
+  seed: u64,
+  max_loops: Int,
+  max_trips: Int,
+  has_extras: Bool = false,
+) -> Sketch {
   var maker = Maker {
     rng: random.new(seed),
     sketch: Sketch { loops: [], shapes: [], statements: [] },
@@ -225,14 +276,48 @@ pub fn random_sketch(seed: u64, max_loops: Int, max_trips: Int) -> Sketch {
   }
 
   for _ in 0..maker.rng.between(1, 2) {
-    statement = Statement { target: maker.place(), formula: maker.formula(3) }
+    if has_extras { maker.add_extras() }
+    statement = Statement { target: :cell(maker.place()), formula: maker.formula(3) }
     maker.sketch.statements.push(statement)
   }
+
+  if has_extras { maker.add_extras() }
 
   maker.sketch
 }
 
-type Maker { rng: Rng, sketch: Sketch, patterns: List<List<List<Int>>> = [] }
+type Maker {
+  rng: Rng,
+  sketch: Sketch,
+  patterns: List<List<List<Int>>> = [],
+  names: List<Text> = [],
+}
+
+// Adds some temporaries and peaks.
+fn Maker.add_extras(edit self) {
+  for _ in 0..@rng.below(3) {
+    formula = @formula(@rng.below(3))
+    target = if @rng.chance(0.5) { @temporary() } else { @peak() }
+    @sketch.statements.push(Statement { target, formula })
+  }
+}
+
+// A temporary may have the name of a grid or a counter.
+fn Maker.temporary(edit self) -> Target {
+  name = "{["t", "g", "c"][@rng.below(3)]}{@names.size}"
+  @names.push(name)
+  :temporary(name)
+}
+
+// Peaks are in two grids that come after the others, with the highest in row 0 and the lowest in 1.
+fn Maker.peak(edit self) -> Target {
+  grid = @patterns.size + @rng.below(2)
+  @sketch.shapes.grow_to(grid + 1, [2, 2])
+  cell = [@rng.below(2), @rng.below(2)]
+  factors = @sketch.loops.map(_ => 0)
+  place = Place { grid, subscripts: cell.map(offset => Subscript { offset, factors }) }
+  if cell[0] == 0 { :highest(place) } else { :lowest(place) }
+}
 
 // Returns a number from `low` to `high`, or now and then a smaller one.
 fn Maker.mostly(edit self, low: Int, high: Int) -> Int {
@@ -270,6 +355,10 @@ fn Maker.place(edit self) -> Place {
 
 fn Maker.formula(edit self, depth: Int) -> Formula {
   if depth == 0 or @rng.chance(0.3) {
+    if not @names.is_empty() and @rng.chance(0.5) {
+      return :temporary(@names[@rng.below(@names.size)])
+    }
+
     return if @rng.chance(0.2) { :number(0.5 + @rng.float()) } else { :cell(@place()) }
   }
 

@@ -1,5 +1,5 @@
 import loopnest { Cache, Grid, Nest, Plan, Sum, Value }
-import ./model { Place, Sketch, places_in, random_sketch }
+import ./model { Place, Sketch, random_sketch }
 import ./samples { matrix_product, sweep }
 
 test "loops are swapped into memory order where that's safe" {
@@ -62,10 +62,9 @@ fn different_accesses(sketch: Sketch) -> List<Place> {
   iterations = sketch.iterations()
   var by_cells = Map<(Int, List<Int>, Bool), Place>()
   for statement in sketch.statements {
-    places = places_in(statement.formula) + [statement.target]
-    for i, place in places {
+    for (place, is_write) in statement.accesses() {
       cells = iterations.map(counters => sketch.position(place, counters))
-      by_cells[(place.grid, cells, i == places.size - 1)] = place
+      by_cells[(place.grid, cells, is_write)] = place
     }
   }
 
@@ -98,9 +97,10 @@ fn all_orders(loops: Int) -> List<List<Int>> {
 }
 
 test "the best of the safe orders is chosen, and exactly the better ones are rejected" {
+  has_extras = each(false, true)
   var swaps = 0, rejections = 0
   for seed in 0..300 {
-    sketch = random_sketch(u64(seed), 4, 3)
+    sketch = random_sketch(u64(seed), 4, 3, has_extras)
     plan = Plan(sketch.build(), Cache(1 << 20, 16))
     conflicts = sketch.conflicts()
     var better = Set<List<Text>>(), is_known = false

@@ -12,18 +12,23 @@ fn tiny_cache(seed: Int) -> Cache {
 // Returns the counters' values in each iteration of the bytecode, in the order that they run.
 fn iterations_run(sketch: Sketch, code: [u8]) -> List<List<Int>> {
   var writes = List<List<Int>>()
-  each_touch(code, touch => if touch.is_write {
+  assigned = sketch.statements.filter_map(statement => {
+    if statement.target is :cell(place) { "g{place.grid}" } else { none }
+  })
+
+  each_touch(code, touch => if touch.is_write and assigned.has(touch.grid) {
     writes.push(List.filled_by(touch.counts.size, i => sketch.loops[i].from + touch.counts[i]))
   })
 
-  writes.chunks(sketch.statements.size).map(iteration => copy iteration[0])
+  writes.chunks(assigned.size).map(iteration => copy iteration[0])
 }
 
 test "a planned nest runs each iteration once, keeps conflicts in order, and gives the same bits" {
   set_time_limit(120s)
+  has_extras = each(false, true)
   var ragged = 0
   for seed in 0..6000 {
-    sketch = random_sketch(u64(seed), 3, 11)
+    sketch = random_sketch(u64(seed), 3, 11, has_extras)
     plan = Plan(sketch.build(), tiny_cache(seed))
 
     // Few random nests can be tiled, so all of those are run, and a sample of the rest.
