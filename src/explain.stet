@@ -1,10 +1,11 @@
 // Puts a plan into words.
 
 import ./dependence { Dependence }
+import ./grid { Grid }
 import ./plan { Plan, RejectedTile }
 
 // `counters` names the loops in the order that they were written.
-internal fn explain(plan: Plan, counters: [Text]) -> Text {
+internal fn explain(plan: Plan, counters: [Text], grids: [Grid]) -> Text {
   var lines: List<Text> = [order_sentence(plan, counters), tile_sentence(plan)]
   for rejected in plan.rejected {
     lines.push("Rejected the order {rejected.order.join(", ")} ({scoring(rejected.score)}):")
@@ -18,7 +19,22 @@ internal fn explain(plan: Plan, counters: [Text]) -> Text {
     lines.push("  {tile_consequence(rejected, counters, plan.order)}")
   }
 
+  for name in single_cells_shown(plan, grids) {
+    lines.push(
+      "If {name} only holds a value within an iteration, or a highest or lowest value,"
+        + " make it a temporary or a peak."
+    )
+  }
+
   lines.join("\n")
+}
+
+// Returns the grids with no extents that the rejections blame, in the order first shown. An access
+// to one has no subscripts, so it's spelled as the grid's name.
+fn single_cells_shown(plan: Plan, grids: [Grid]) -> List<Text> {
+  var shown = Set.of(plan.rejected.map(rejected => rejected.dependence.source))
+  if plan.rejected_tile is some(rejected) { shown.add(rejected.dependence.source) }
+  shown.keys().filter(access => grids.any(grid => grid.extents.is_empty() and grid.name == access))
 }
 
 fn order_sentence(plan: Plan, counters: [Text]) -> Text {

@@ -167,7 +167,7 @@ pub proof fn bytecode_is_faithful(nest: Nest, cache: Cache, max_loops: Int) {
 
 // Says what was chosen, and why each faster order was rejected.
 pub fn Plan.explanation(self) -> Text {
-  explain.explain(self, @program.counters.map(counter => counter.name))
+  explain.explain(self, @program.counters.map(counter => counter.name), @program.grids)
 }
 
 // Returns bytecode that runs the loops in the order that they were added, with no tiles.

@@ -1,6 +1,6 @@
-import loopnest { Cache, Grid, Nest, Plan }
+import loopnest { Cache, Grid, Nest, Plan, Sum, Value }
 import ./model { random_sketch }
-import ./samples { matrix_product, sweep }
+import ./samples { height_sweep, matrix_product, sweep }
 
 test "a rejection names two iterations that would be reversed" {
   expect Plan(sweep(1000, 1, -1), Cache(32 * 1024)).explanation() == """
@@ -56,4 +56,60 @@ test "every rejected order is explained, and a doubt is never given as a fact" {
 
 test "a nest with no loops has no order to explain" {
   expect Plan(Nest(), Cache()).explanation().lines()[0] == "There are no loops to order."
+}
+
+fn advice(grid: Str) -> Text {
+  "If {grid} only holds a value within an iteration, or a highest or lowest value, make it a"
+    + " temporary or a peak."
+}
+
+fn outflow_in(q: Grid, subscripts: [Sum]) -> Plan {
+  nest = height_sweep([2160, 4320], (edit nest, outflow) => {
+    nest.assign(q, subscripts, outflow)
+    q.at(subscripts)
+  })
+
+  Plan(nest, Cache())
+}
+
+test "a grid with no extents that pins the loops gets one line of advice, at the end" {
+  plan = outflow_in(Grid("q", []), [])
+  text = plan.explanation()
+  expect plan.order == ["x", "y"] and plan.rejected.map(each => each.dependence.source) == ["q"]
+  expect plan.rejected_tile is some(rejected) and rejected.dependence.source == "q"
+  expect text.ends_with("\n{advice("q")}") and text.count("If ") == 1
+}
+
+test "there's no advice for a grid that has extents, or whose dependence isn't shown" {
+  expect not outflow_in(Grid("q", [1]), [Sum.fixed(0)]).explanation().contains("If ")
+
+  var nest = sweep(1000, 1, -1)
+  nest.assign(Grid("q", []), [], Value.constant(1.0))
+  plan = Plan(nest, Cache())
+  expect plan.dependences.any(each => each.source == "q")
+  expect not plan.explanation().contains("If ")
+}
+
+// Reads the text itself, in which a grid with no extents is a "g" and a digit with no "[" after it.
+fn single_cells_in(text: Str) -> List<Text> {
+  var names = List<Text>()
+  for line in text.lines().filter(line => line.starts_with("  ")) {
+    for word in line.words().map(word => word.trim_chars(ascii_set(",."))) {
+      if word.size == 2 and word[0] == 'g' { names.push_unique(word) }
+    }
+  }
+
+  names
+}
+
+test "random nests end with advice on just the single cells that they show" {
+  var advised = 0
+  for seed in 0..600 {
+    text = Plan(random_sketch(u64(seed), 3, 300).build(), Cache(4096)).explanation()
+    expected = single_cells_in(text).map(name => advice(name))
+    expect text.ends_with(expected.join("\n")) and text.count("If ") == expected.size
+    advised += Int(not expected.is_empty())
+  }
+
+  expect advised >= 10
 }
