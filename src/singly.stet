@@ -256,8 +256,8 @@ fn run_row(body: [Linked], length: Int, edit banks: [List<F64>]) {
       edit operand = banks[linked.bank][linked.at + trip * linked.stride]
       match linked.operation {
         :load => accumulator = operand
-        :store =>
-          operand = linked.keeps.map(extreme => extreme.pick(operand, accumulator)) else accumulator
+        :store if linked.keeps is some(extreme) => operand = extreme.pick(operand, accumulator)
+        :store => operand = accumulator
         :add => accumulator += operand
         :subtract => accumulator -= operand
         :multiply => accumulator *= operand
