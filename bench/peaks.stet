@@ -36,11 +36,11 @@ fn main() {
   (h, m, n) = (Grid("h", extents), Grid("m", extents), Grid("n", extents))
   peak = Grid("peak", [])
   var machine = Machine([h, m, n, peak])
-  for (title, across, down, side) in [("heights", m, n, 1), ("wavefront", h, h, -1)] {
-    for grid in [h, m, n] {
-      for i, edit cell in machine.cells(grid) { cell = 1.0 + F64(i % 1009) / 1009.0 }
-    }
+  for grid in [h, m, n] {
+    for i, edit cell in machine.cells(grid) { cell = 1.0 + F64(i % 1009) / 1009.0 }
+  }
 
+  for (title, across, down, side) in [("heights", m, n, 1), ("wavefront", h, h, -1)] {
     plain = best_time(edit machine, sweep(h, across, down, side, none))
     named = best_time(edit machine, sweep(h, across, down, side, peak))
     Console.print("{title}: {plain.to_fixed(1)} ms inline, {named.to_fixed(1)} ms with both")

@@ -218,6 +218,10 @@ inline fn gather(
 ) {
   proved require 1 <= lanes <= lane_count and kept.size == lane_count
   claim never panics
+  claim every lane in 0..lane_count {
+    was = (old kept)[lane]
+    identical(kept[lane], if lane < lanes { extreme.pick(was, accumulator[lane]) } else { was })
+  }
 
   store(accumulator, edit spare)
   for lane in 0..lanes { kept[lane] = extreme.pick(kept[lane], spare[lane]) }

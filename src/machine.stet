@@ -144,6 +144,14 @@ fn Machine.run_program(edit self, take program: Program, thresholds: Thresholds)
 
 // Writes the peaks' cells, after the last iteration.
 fn Machine.settle(edit self, program: Program, gathered: Gathered) fails Problem {
+  proved require every grid in program.grids { @grids.has(grid) }
+  proved require every instruction in program.body {
+    if instruction.operand is :peak(peak) { peak.is_inside(program.trips(), program.sizes()) }
+  }
+
+  claim succeeds
+  claim if program.trips().has(0) { identical(self, old self) }
+
   for peak in program.peaks_to_settle() {
     edit cell = @banks[@bank_of(program.grids[peak.grid])][peak.cell]
     cell = gathered.settled(peak, cell)

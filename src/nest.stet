@@ -5,11 +5,13 @@ part proofs/nest
 
 import ./grid { Grid, cells_from, fits_in_size, has_distinct_names, size_of_product }
 import ./instruction { Address, Instruction, Operand, misuses_operand }
-import ./linear { Linear, Point, combination, dot_of_combination, is_iteration, value_at }
+import ./linear {
+  Linear, Point, combination, dot_of_combination, dot_of_zeros, is_iteration, value_at,
+}
 import ./peak { Extreme, Peak }
 import ./problem { Problem }
 import ./sum { Sum, multiply_add }
-import ./value { Reference, Value }
+import ./value { Reference, Value, can_be_in_value }
 
 // Loops are listed from the outermost in, and the rest of the pass knows one by its place there.
 pub type Nest {
@@ -27,6 +29,19 @@ pub type Nest {
   claim @accesses.is_empty() or not @body.is_empty()
   claim has_distinct_names(@grids) and fits_in_size(trips_of(@loops))
   claim every instruction in @body { not misuses_operand(instruction) }
+  // An iteration gives each temporary once, and before it uses it.
+  claim gives_before_use(@body)
+    and every name: Text { @temporaries.has(name) == gives(@body, name) }
+  // A peak's cell is in its grid, which no formula reads and no statement assigns.
+  claim every instruction in @body {
+    if instruction.operand is :peak(peak) {
+      peak.is_inside(trips_of(@loops), @grids.map(grid => grid.size))
+        and any cell in @peaks { cell.grid == @grids[peak.grid].name }
+    }
+  }
+  claim every access in @accesses {
+    @grids.get(access.grid) is some(grid) and every cell in @peaks { cell.grid != grid.name }
+  }
 
 internal data Loop { name: Text, first: Int, trips: Size }
 
@@ -87,6 +102,23 @@ internal spec fn is_recorded(
     any access in accesses {
       access.is_write == (instruction.operation is :store)
         and is_address_of(address, access, grids, loops)
+    }
+  }
+}
+
+spec fn gives(body: [Instruction<Address>], name: Text) -> Bool {
+  any instruction in body {
+    instruction.operation is :store
+      and instruction.operand is :register(:named(given))
+      and given == name
+  }
+}
+
+// The first instruction that names a temporary stores to it, and no other does.
+spec fn gives_before_use(body: [Instruction<Address>]) -> Bool {
+  every i, instruction in body {
+    if instruction.operand is :register(:named(name)) {
+      (instruction.operation is :store) == not gives(body[..i], name)
     }
   }
 }
@@ -200,29 +232,37 @@ fn Nest.keep(edit self, extreme: Extreme, target: Reference, value: Value) fails
 
   position = @fixed_position(target, text)
   cell = PeakCell { extreme, grid: name, subscripts: target.subscripts.map(sum => sum.offset) }
-  if @grids.any(known => known.name == name and known != target.grid) { fail :grid_mismatch(name) }
-  if @accesses.any(access => @grids[access.grid].name == name) or value.reads(name) {
-    fail :peak_grid_used(name)
-  }
-
+  if @accesses.any(access => @grids[access.grid].name == name) { fail :peak_grid_used(name) }
   if @peaks.has(PeakCell { ..cell, extreme: extreme.opposite() }) { fail :opposite_peaks(text) }
 
-  @add_code(value.code)
+  // The cell is recorded ahead of the formula, so that the formula can't read its grid either.
+  grids = @grids.size
   peak = Peak { extreme, grid: add_grid(edit @grids, target.grid), cell: position }
+  @peaks.push(cell)
+  @add_code(value.code) catch problem {
+    @grids.truncate(grids)
+    @peaks.pop()
+    fail problem
+  }
+
   @body.push(Instruction { operation: :store, operand: :peak(peak) })
-  @peaks.push_unique(cell)
 }
 
 // Returns where a reference with no counters is among its grid's cells.
 fn Nest.fixed_position(self, reference: Reference, text: Str) -> Size fails Problem {
+  claim if succeeds { trips_of(@loops).has(0) or result < reference.grid.size }
+
   access = Access { grid: 0, subscripts: @subscripts(reference, text), is_write: true, text }
-  address_of(access, [reference.grid], @loops.size).cell.start
+  address = address_of(access, [reference.grid], @loops.size)
+  proof start_is_inside(address, access, reference.grid, trips_of(@loops))
+  address.cell.start
 }
 
 // Adds all of the instructions, or none.
 fn Nest.add_code(edit self, code: [Instruction<Reference>]) fails Problem {
-  proved require every instruction in code { not misuses_operand(instruction) }
+  proved require every instruction in code { can_be_in_value(instruction) }
   claim if fails { identical(self, old self) }
+  claim @extends(old self)
 
   (grids, accesses, instructions) = (@grids.size, @accesses.size, @body.size)
   for instruction in code {
@@ -257,7 +297,7 @@ spec fn Nest.extends(self, earlier: Nest) -> Bool {
 }
 
 fn Nest.add_instruction(edit self, instruction: Instruction<Reference>) fails Problem {
-  proved require not misuses_operand(instruction)
+  proved require can_be_in_value(instruction)
   claim @extends(old self)
 
   operation = instruction.operation

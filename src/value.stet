@@ -7,7 +7,14 @@ import ./sum { Sum }
 
 // The code leaves the value in the accumulator, and may overwrite the first `registers` registers.
 pub type Value { internal readonly code: List<Instruction<Reference>>, registers: Size }
-  claim every instruction in @code { not misuses_operand(instruction) }
+  claim every instruction in @code { can_be_in_value(instruction) }
+
+// Only a nest adds the instructions that give a temporary, or gather a peak.
+internal spec fn can_be_in_value(instruction: Instruction<Reference>) -> Bool {
+  not misuses_operand(instruction)
+    and instruction.operand is not :peak(_)
+    and not (instruction.operation is :store and instruction.operand is :register(:named(_)))
+}
 
 // A cell as its author names it, such as height[y][x - 1].
 internal data Reference { grid: Grid, subscripts: List<Sum> }
@@ -27,6 +34,8 @@ internal fn Value.cell(grid: Grid, subscripts: [Sum]) -> Value {
 internal fn Value.temporary(name: Str) -> Value { Value.of(:register(:named(name))) }
 
 fn Value.of(take operand: Operand<Reference>) -> Value {
+  proved require operand is not :peak(_)
+
   Value { code: [Instruction { operation: :load, operand }], registers: 0 }
 }
 
@@ -45,11 +54,6 @@ pub fn Value.sqrt(take self) -> Value { @apply(:load_sqrt) }
 internal fn Value.stored_in(take self, grid: Grid, subscripts: [Sum]) -> Value {
   @code.push(Instruction { operation: :store, operand: :cell(Reference { grid, subscripts }) })
   self
-}
-
-// Whether the formula reads any cell of the grid with this name.
-internal fn Value.reads(self, grid: Str) -> Bool {
-  @code.any(each => each.operand is :cell(reference) and reference.grid.name == grid)
 }
 
 // The two sides are never swapped or regrouped, since that could change a float's last bits.

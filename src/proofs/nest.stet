@@ -98,3 +98,15 @@ internal proof fn addresses_meet(
     extents.size,
   )
 }
+
+// An address starts at its cell in the first iteration.
+proof fn start_is_inside(address: Address, access: Access, grid: Grid, trips: [Size]) {
+  require access.is_inside([grid], trips), is_address_of(address, access, [grid], trips.size)
+  claim trips.has(0) or 0 <= address.cell.start < grid.size
+
+  if not trips.has(0) {
+    first = Point { at: trips.map(_ => 0) }
+    dot_of_zeros(address.cell.steps, first.at, trips.size)
+    rest_is_inside(access.subscripts, grid.extents, trips, first, 0)
+  }
+}
