@@ -5,9 +5,7 @@ part proofs/nest
 
 import ./grid { Grid, cells_from, fits_in_size, has_distinct_names, size_of_product }
 import ./instruction { Address, Instruction, Operand, misuses_operand }
-import ./linear {
-  Linear, Point, combination, dot_of_combination, dot_of_zeros, is_iteration, value_at,
-}
+import ./linear { Linear, Point, combination, dot_of_combination, is_iteration, value_at }
 import ./peak { Extreme, Peak }
 import ./problem { Problem }
 import ./sum { Sum, multiply_add }

@@ -106,7 +106,6 @@ proof fn start_is_inside(address: Address, access: Access, grid: Grid, trips: [S
 
   if not trips.has(0) {
     first = Point { at: trips.map(_ => 0) }
-    dot_of_zeros(address.cell.steps, first.at, trips.size)
     rest_is_inside(access.subscripts, grid.extents, trips, first, 0)
   }
 }
