@@ -21,10 +21,12 @@ fn run(edit machine: Machine, code: [u8]) {
 }
 
 fn main() {
-  sea = Grid("sea", [4])
-  var nest = Nest(), machine = Machine([sea]), writes = 0
+  (sea, peak) = (Grid("sea", [4]), Grid("peak", []))
+  var nest = Nest(), machine = Machine([sea, peak]), writes = 0
   x = nest.add_loop("x", 1, 4)
-  nest.assign(sea, [x], sea.at([x.shift(-1)]).plus(Value.constant(1.0)))
+  west = nest.add_temporary("west", sea.at([x.shift(-1)]))
+  nest.assign(sea, [x], west.plus(Value.constant(1.0)))
+  nest.keep_highest(peak, [], west)
 
   code = Plan(nest, Cache()).bytecode()
   machine.cells(sea).fill(0.5)

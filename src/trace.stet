@@ -5,6 +5,7 @@ must only panic explicitly
 import ./bytecode
 import ./linear { Linear }
 import ./problem { Problem }
+import ./program { Program }
 
 // One read or write. `counts` says how many trips each loop has made before this iteration, in the
 // order that the loops were added, and `cell` is a position in `Machine.cells`. A peak's cell is
@@ -16,13 +17,7 @@ type Probe { grid: Str, cell: read Linear, is_write: Bool }
 
 pub fn each_touch(code: [u8], visit: fn(Touch)) fails Problem {
   program = bytecode.decode(code)
-  var probes = List<Probe>()
-  for instruction in program.body {
-    :cell(address) = instruction.operand else continue
-    is_write = instruction.operation is :store
-    probes.push(Probe { grid: program.grids[address.grid].name, cell: address.cell, is_write })
-  }
-
+  probes = probes_of(program)
   _ = program.each_iteration(
     counts => for probe in probes {
       visit(Touch {
@@ -35,9 +30,28 @@ pub fn each_touch(code: [u8], visit: fn(Touch)) fails Problem {
   )
 
   trips = program.counters.map(counter => Int(counter.trips))
-  for peak in program.peaks_to_settle() {
-    for is_write in [false, true] {
-      visit(Touch { counts: trips, grid: program.grids[peak.grid].name, cell: peak.cell, is_write })
-    }
+  for (grid, cell) in peak_cells(program) {
+    for is_write in [false, true] { visit(Touch { counts: trips, grid, cell, is_write }) }
   }
+}
+
+// If these two are part of `each_touch`, a caller's build can't prove their indexes, as
+// slow/caller.sh shows.
+fn probes_of(program: Program) -> List<Probe> {
+  proved require program.is_valid()
+
+  var probes = List<Probe>()
+  for instruction in program.body {
+    :cell(address) = instruction.operand else continue
+    is_write = instruction.operation is :store
+    probes.push(Probe { grid: program.grids[address.grid].name, cell: address.cell, is_write })
+  }
+
+  probes
+}
+
+fn peak_cells(program: Program) -> List<(Str, Size)> {
+  proved require program.is_valid()
+
+  program.peaks_to_settle().map(peak => (program.grids[peak.grid].name[..], peak.cell))
 }
