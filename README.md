@@ -57,6 +57,27 @@ demo/main.stet is a small tsunami model, with tiles and a bytecode listing. To s
 
 Every failure is a `Problem`, which prints as a sentence. Running out of memory isn't one: a `Machine` whose grids don't fit stops the program.
 
+## Temporaries and peaks
+A value that's kept in a one-cell grid makes every iteration depend on the last, which forbids every swap and tile. A temporary or a peak doesn't, and an explanation that blames a grid with no extents ends by saying so.
+
+```stet
+(h, m, highest) = (Grid("h", [2160, 4320]), Grid("m", [2160, 4320]), Grid("highest", []))
+var nest = Nest()
+x = nest.add_loop("x", 0, 4319)
+y = nest.add_loop("y", 0, 2160)
+outflow = nest.add_temporary("q", m.at([y, x.shift(1)]).minus(m.at([y, x])))
+nest.assign(h, [y, x], h.at([y, x]).minus(outflow))
+nest.keep_highest(highest, [], h.at([y, x]))
+```
+**A temporary** is worked out at its place in each iteration, and keeps its value for the rest of that iteration. It's known by its name, which a nest has to be given once, and before any use.
+
+**A peak's** formula is worked out at its place too, and the values are gathered aside. After the last iteration, the cell becomes the highest (or lowest) of those and of what it held. So it carries on from run to run, and since cells start at 0, you may want to set it to an infinity first. A nest with no iterations leaves it untouched.
+- +0 is higher than -0. If any of the values is NaN, the cell becomes the NaN whose bits are `0x7ff8000000000000`.
+- Peaks of one kind may share a cell, but a highest and a lowest can't. The cell's subscripts can't have a counter.
+- A nest can't read or assign any cell of a grid that holds one of its peaks.
+
+The cells that these formulas read count as any reads do. A temporary and a peak's cell add no dependence, no score and nothing to a tile's size. A listing shows them as `temporary q` and `highest s[0]`. `each_touch` shows no temporary, and ends with one read and one write of each peak's cell, whose `counts` are the loops' whole numbers of trips.
+
 ## How it decides
 **Dependences.** For each write and each access to the same grid, it asks in which directions the counters can differ between two iterations that touch one cell. It uses elimination, Banerjee's bounds and the GCD test, and then halves the ranges until it finds two such iterations or rules them all out. If that takes too long, it assumes that the dependence is real, and says that it's unsure. That can cost a safe swap in a large grid that's flattened by hand, as in `sea[6000*y + x] = sea[12000*y + 2*x]`, so give each dimension its own subscript.
 
@@ -87,6 +108,8 @@ The machine leaves the cells as they'd be if it had run the bytecode's iteration
 - **Wavefronts.** If each cell needs its neighbors' new values, it runs 64 rows at once, each a little behind the one above.
 - **Cores.** It cuts a large nest into bands for all the cores, if the nest writes at most four grids and each band has its own part of them. `STET_CORES` limits the cores, and the results are the same on any number.
 
+Temporaries and peaks get in the way of none of that. Each lane has its own copy of them, and the peaks of the lanes and cores are combined at the end. A peak's grid doesn't count among the four.
+
 A small nest runs one iteration at a time, at about 2 ns an instruction. So does one in which none of that is safe, such as a sum into a single cell.
 
 ## Speed
@@ -100,6 +123,8 @@ These are from a shared server with four cores, where times vary by a third from
 | Seven-point stencil, 60 × 700 × 900 | 26 ms |
 | Sums of 3 × 3 blocks, 3000 × 6000 | 8 ms |
 | Transpose, 5000 × 5000 | 18 ms |
+
+bench/peaks.stet times a height sweep of 2160 × 4320, which takes about 5 ms with its outflow inline, and up to a tenth longer with a temporary and a peak.
 
 bench/main.stet compares nests with and without the pass. Where a loop's trips are independent, the machine's choice of a loop for its vectors does what a swap would, so on this machine the pass gains most where they aren't. Each plan took about 0.1 ms, and a nest of 8 loops with 40,319 rejected orders took 300 ms. bench/odd.stet times tiny and awkward nests. The time to build and plan a nest grows as the square of its body: 2,500 different reads took 60 ms, 10,000 took 1 s, and 40,000 took 18 s.
 
@@ -121,6 +146,12 @@ These hold for every nest, every cache and any bytes given as bytecode, in every
 - If it reports a tile, its loops cut the nest into that tile, and wherever the tile lies, it touches no more lines than the cache has. That takes each grid to begin at the start of a line (rule 5).
 - No subscript leaves its extent, and no address leaves its grid (rule 6).
 
+**Temporaries and peaks** (`Nest`, and src/peak.stet)
+- In a nest's body, and so in its bytecode, each temporary is stored once, and before anything reads it (rule 8).
+- No read or assignment is in a grid that holds one of the nest's peaks, and a statement that's refused changes nothing.
+- If there are any iterations, a peak's cell is inside its grid, and the reader accepts no other (rule 6). If there are none, the step that writes the peaks' cells changes nothing.
+- The choice of the higher or lower of two values follows the rules for zeros and NaN, and gives the same value in any order and any grouping. A vector gathers from just its busy lanes, and adding a core's results to the rest makes that choice for each peak (rule 7). That these steps add up to the right cell is only tested.
+
 **The bytecode**
 - For a nest of up to 512 loops, the plan's bytecode is accepted, and reads back as the same program. That of `as_written` is accepted too, and keeps rules 2 and 6.
 - No bytes make the reader panic. What it accepts has a step of 1 for each counter, and no address that ever leaves its grid.
@@ -133,17 +164,19 @@ These hold for every nest, every cache and any bytes given as bytecode, in every
 - A run ends, and a caller can prove that with `claim terminates`. It's refused only if the bytes are, or the machine lacks one of their grids, and then no cell has changed.
 - By its own log, `each_touch` goes through each iteration exactly once, in the bytecode's order.
 
-**Where the proofs stop.** They're about which iterations run, in what order and on which cells, and not about the numbers in the cells. The counts and the order are proved of a log, which the proofs keep beside each call of an inner loop (`run_row` in src/singly.stet, and `run_patch`). That the calls match the log is only tested: with a call of `run_patch` doubled, every claim is still proved. Of those two loops, it's only proved that they stay inside their cells.
+**Where the proofs stop.** Apart from those on peaks, they're about which iterations run, in what order and on which cells, and not about the numbers in the cells. The counts and the order are proved of a log, which the proofs keep beside each call of an inner loop (`run_row` in src/singly.stet, and `run_patch`). That the calls match the log is only tested: with a call of `run_patch` doubled, every claim is still proved. Of those two loops, it's only proved that they stay inside their cells.
 
 ## What's only tested
-Random nests are compared with a plain model that runs the loops as written, lists every conflict and tries every order. Random bytecode is compared with a plain interpreter, and two scripts check large grids on real cores.
+Random nests are compared with a plain model that runs the loops as written, lists every conflict and tries every order. Random bytecode is compared with a plain interpreter, and three scripts check large grids on real cores.
 - That the cells get the model's bits. That's what checks the inner loops and their arithmetic, the constants and registers, that a register which is carried from one iteration to the next rules out vectors, that the stage copies in every block and copies out every store, and that each core is handed the cells of its own window.
+- That each lane and core has its own temporaries, that every iteration's value reaches its peak's cell, and that neither changes the route. Also that a nest refuses a counter in a peak's cell, and a highest and a lowest in one.
+- That a peak's NaN has the bits above. Stet and its proofs treat all NaNs as one, so test/nan_bits.sh checks that from C, and is skipped if there's no C compiler.
 - That a nest accepts your statements, and records the subscripts and formulas that you wrote. The proofs begin with what it recorded.
 - That the score is the one described above, since the claims use the same function as the code. Also that safe orders pass the legality test. In small nests they all do. In large ones with tangled subscripts, about 3% of the dependences are assumed.
-- That the bytes are those described above, that `Machine.run` hands `run_program` what the reader read, and that `each_touch` reports each iteration's reads and writes.
-- That the examples in an explanation are real, that a rejected tile can reverse the example that it's blamed for, that tiles are chosen where they help, and that the machine takes its fast ways where it can.
+- That the bytes are those described above, that `Machine.run` hands `run_program` what the reader read, and that `each_touch` reports each iteration's reads and writes, and then the peaks'.
+- That the examples in an explanation are real, that a rejected tile can reverse the example that it's blamed for, that its advice is on the right grids, that tiles are chosen where they help, and that the machine takes its fast ways where it can.
 
 ## What's checked as it runs
 Outside the reader and the code that runs the iterations, most sums and indexes keep their guards, which would panic and never wrap. The tests try the largest nests for that. A score could still outgrow its 128 bits, but only with cache lines of many terabytes and hundreds of thousands of different accesses. `stet add` counts those guards, along with some that the claims rule out, and a caller's `stet build -v` lists five loops that only the claims prove to end.
 
-slow/caller.sh adds the package to a new program, and checks that `stet check -v` lists none of the package's guards there, and that the program can prove that a run ends. The gate doesn't run it, so run it after a change to the machine.
+slow/caller.sh adds the package to a new program, and checks that `stet check -v` lists none of the package's guards there, and that the program can prove that a run ends. The gate doesn't run it, so run it after a change to the machine, the bytecode or the trace.
