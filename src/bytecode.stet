@@ -9,7 +9,7 @@ import ./instruction {
   Address, Instruction, Operand, Operation, is_in_grid, stays_inside, misuses_operand,
 }
 import ./linear { Linear, stays_below }
-import ./peak { Extreme, Peak }
+import ./peak { Extreme, Peak, Place }
 import ./problem { Problem }
 import ./program { Counter, Program }
 import ./schedule { Level, is_complete, is_nested, pins }
@@ -26,9 +26,19 @@ const constant_tag: u8 = 1
 const register_tag: u8 = 2
 const temporary_tag: u8 = 3
 
-table peak_tag(extreme: Extreme) -> u8 {
-  :highest => 4
-  :lowest  => 5
+table peak_tag(extreme: Extreme, has_place: Bool) -> u8 {
+  :highest | false => 4
+  :lowest  | false => 5
+  :highest | true  => 6
+  :lowest  | true  => 7
+}
+
+table peak_kind(tag: u8) -> (Extreme, Bool)? {
+  4    => (:highest, false)
+  5    => (:lowest, false)
+  6    => (:highest, true)
+  7    => (:lowest, true)
+  else => none
 }
 
 // Moving from one piece to the next may go through every level, so bytecode mustn't be able to ask
@@ -105,6 +115,16 @@ fn put_grid(edit out: List<u8>, grid: Grid) {
 
 fn put_size(edit out: List<u8>, size: Size) { leb128.put(edit out, u64(size)) }
 
+fn put_numbers(edit out: List<u8>, numbers: [Int]) {
+  claim out == old out + numbers_bytes(numbers)
+
+  for i, number in numbers {
+    invariant out == old out + numbers_bytes(numbers[..i])
+
+    leb128.put_signed(edit out, number)
+  }
+}
+
 fn put_operand(edit out: List<u8>, operand: Operand<Address>) {
   claim out == old out + operand_bytes(operand)
 
@@ -113,12 +133,7 @@ fn put_operand(edit out: List<u8>, operand: Operand<Address>) {
       out.push(cell_tag)
       put_size(edit out, address.grid)
       leb128.put_signed(edit out, address.cell.start)
-      spec to_steps = out
-      for i, step in address.cell.steps {
-        invariant out == to_steps + steps_bytes(address.cell.steps[..i])
-
-        leb128.put_signed(edit out, step)
-      }
+      put_numbers(edit out, address.cell.steps)
     }
     :constant(number) => {
       out.push(constant_tag)
@@ -133,9 +148,13 @@ fn put_operand(edit out: List<u8>, operand: Operand<Address>) {
       cursor.put_length_prefixed(edit out, name)
     }
     :peak(peak) => {
-      out.push(peak_tag(peak.extreme))
+      out.push(peak_tag(peak.extreme, peak.place is not none))
       put_size(edit out, peak.grid)
       put_size(edit out, peak.cell)
+      if peak.place is some(place) {
+        put_size(edit out, place.grid)
+        put_numbers(edit out, place.firsts)
+      }
     }
   }
 }
@@ -472,11 +491,9 @@ fn read_instruction(edit input: Cursor, program: Program) -> Instruction<Address
     :constant(read_constant(edit input))
   } else if tag == temporary_tag {
     :register(:named(read_name(edit input)))
-  } else if tag == peak_tag(:highest) or tag == peak_tag(:lowest) {
+  } else if peak_kind(tag) is some((extreme, has_place)) {
     check(operation is :store, "it reads a peak")
-    :peak(
-      read_peak(edit input, if tag == peak_tag(:highest) { :highest } else { :lowest }, program)
-    )
+    :peak(read_peak(edit input, extreme, has_place, program))
   } else {
     check(tag == register_tag, "an operand's tag is unknown")
     :register(:numbered(input.varint_size()))
@@ -506,12 +523,13 @@ fn read_constant(edit input: Cursor) -> F64 {
   F64.from_bits(input.le64())
 }
 
-fn read_peak(edit input: Cursor, extreme: Extreme, program: Program) -> Peak {
+fn read_peak(edit input: Cursor, extreme: Extreme, has_place: Bool, program: Program) -> Peak {
   claim input.remaining() <= old input.remaining()
   claim if succeeds { result.is_inside(program.trips(), program.sizes()) }
   claim every peak: Peak {
     if (old input.rest).starts_with(peak_bytes(peak))
         and peak.extreme == extreme
+        and (peak.place is not none) == has_place
         and peak.is_inside(program.trips(), program.sizes()) {
       succeeds and result == peak and old input.rest == peak_bytes(peak) + input.rest
     }
@@ -522,7 +540,30 @@ fn read_peak(edit input: Cursor, extreme: Extreme, program: Program) -> Peak {
 
   cell = input.varint_size()
   check(program.trips().has(0) or cell < program.grids[grid].size, "a peak is outside its grid")
-  Peak { extreme, grid, cell }
+  Peak {
+    extreme,
+    grid,
+    cell,
+    place: if has_place { read_place(edit input, program) } else { none },
+  }
+}
+
+fn read_place(edit input: Cursor, program: Program) -> Place {
+  claim input.remaining() <= old input.remaining()
+  claim if succeeds { result.fits(program.counters.size, program.sizes()) }
+  claim every place: Place {
+    if (old input.rest).starts_with(place_bytes(place))
+        and place.fits(program.counters.size, program.sizes()) {
+      succeeds and result == place and old input.rest == place_bytes(place) + input.rest
+    }
+  }
+
+  grid = input.varint_size()
+  check(grid < program.grids.size, "a place's grid isn't declared")
+
+  counters = program.counters.size
+  check(program.grids[grid].size == counters, "a place doesn't have one cell for each counter")
+  Place { grid, firsts: read_numbers(edit input, counters) }
 }
 
 fn read_address(edit input: Cursor, program: Program) -> Address {
@@ -539,7 +580,7 @@ fn read_address(edit input: Cursor, program: Program) -> Address {
   check(grid < program.grids.size, "an address's grid isn't declared")
 
   start = input.signed_varint()
-  cell = Linear { start, steps: read_steps(edit input, program.counters.size) }
+  cell = Linear { start, steps: read_numbers(edit input, program.counters.size) }
   trips = program.trips()
   is_safe = trips.has(0)
     or (cell.reach(trips) is some(reach)
@@ -549,20 +590,20 @@ fn read_address(edit input: Cursor, program: Program) -> Address {
   Address { grid, cell }
 }
 
-fn read_steps(edit input: Cursor, count: Size) -> List<Int> {
+fn read_numbers(edit input: Cursor, count: Size) -> List<Int> {
   claim input.remaining() <= old input.remaining()
   claim if succeeds { result.size == count }
-  claim every steps: List<Int> {
-    if (old input.rest).starts_with(steps_bytes(steps)) and steps.size == count {
-      succeeds and result == steps and old input.rest == steps_bytes(steps) + input.rest
+  claim every numbers: List<Int> {
+    if (old input.rest).starts_with(numbers_bytes(numbers)) and numbers.size == count {
+      succeeds and result == numbers and old input.rest == numbers_bytes(numbers) + input.rest
     }
   }
 
   var found = List<Int>()
   for i in 0..count {
-    invariant every steps: List<Int> {
-      if (old input.rest).starts_with(steps_bytes(steps)) and steps.size == count {
-        found == steps[..i] and old input.rest == steps_bytes(steps[..i]) + input.rest
+    invariant every numbers: List<Int> {
+      if (old input.rest).starts_with(numbers_bytes(numbers)) and numbers.size == count {
+        found == numbers[..i] and old input.rest == numbers_bytes(numbers[..i]) + input.rest
       }
     }
 

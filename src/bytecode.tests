@@ -1,6 +1,7 @@
 import ./nest { Nest }
 import ./schedule { untiled }
 import ./sum { Sum }
+import ./trace { each_touch }
 import ./value { Value }
 
 // h[2 - x] = 2 / sqrt(h[x]), for x in 0..3, in tiles of 2.
@@ -70,6 +71,45 @@ test peak_refusal_with {
   13, 2    => "a peak is outside its grid"
 }
 
+const place_code: List<u8> = [
+  'L', 'O', 'O', 'P', 1,
+  1, 1, 's', 1, 2,         // 5: grid s[2]
+  1, 1, 'p', 1, 1,         // 10: grid p[1]
+  1, 1, 'r', 1, 1,         // 15: grid r[1]
+  2, 1, 'x', 3,            // 20: counter x in 0..3
+  3, 0, 1,                 // 24: loop x
+  0x11, 6, 0, 1, 2, 0x7e,  // 27: store highest s[1], place r = [x - 2]
+  0x11, 7, 0, 0, 1, 0,     // 33: store lowest s[0], place p = [x]
+  0,
+]
+
+test "places have the bytes that the README describes, and read back" {
+  expect listing(place_code).lines()[5..7]
+    == ["  store highest s[1], place r = [x - 2]", "  store lowest s[0], place p = [x]"]
+  expect encode(decode(place_code)) == place_code
+  expect decode(place_code[..each(0..place_code.size)]) fails :bad_bytecode(_, _)
+}
+
+test "the trace has the places after all the peaks, in the order named" {
+  var seen = List<Text>()
+  each_touch(place_code, touch => seen.push("{touch.grid}{touch.cell} {touch.is_write}"))
+  expect seen == ["s1", "s0", "r0", "p0"].flat_map(cell => ["{cell} false", "{cell} true"])
+}
+
+fn place_refusal_with(at: Size, byte: u8) -> Text {
+  var code = place_code
+  code[at] = byte
+  refusal(code)
+}
+
+test place_refusal_with {
+  27, 0x10 => "it reads a peak"
+  30, 2    => "a peak is outside its grid"
+  31, 3    => "a place's grid isn't declared"
+  31, 0    => "a place doesn't have one cell for each counter"
+  19, 0    => "a place doesn't have one cell for each counter"
+}
+
 fn refusal(code: [u8]) -> Text {
   _ = decode(code) catch e {
     return if e is :bad_bytecode(_, reason) { reason } else { "{e}" }
@@ -95,7 +135,7 @@ test refusal_with {
   16, 1    => "a loop is inside one that already steps its counter by 1"
   19, 2    => "a counter has no loop that steps it by 1"
   20, 1    => "an opcode is unknown or out of place"
-  21, 6    => "an operand's tag is unknown"
+  21, 8    => "an operand's tag is unknown"
   22, 1    => "an address's grid isn't declared"
   28, 0x11 => "it stores to a constant"
   41, 0    => "bytes follow its end"

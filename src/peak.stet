@@ -9,11 +9,22 @@ internal table Extreme | start: F64 {
 }
 
 // A grid's number, and a position among its cells.
-internal data Peak { extreme: Extreme, grid: Size, cell: Size }
+internal data Peak { extreme: Extreme, grid: Size, cell: Size, place: Place? = none }
+
+// The number of the grid that's told where a peak was beaten, and each counter's value in the first
+// trip of its loop.
+internal data Place { grid: Size, firsts: List<Int> }
 
 // If there are any iterations, it's a cell of its grid. `sizes` has each grid's number of cells.
 internal spec fn Peak.is_inside(self, trips: [Size], sizes: [Size]) -> Bool {
-  @grid < sizes.size and (trips.has(0) or @cell < sizes[@grid])
+  @grid < sizes.size
+    and (trips.has(0) or @cell < sizes[@grid])
+    and if @place is some(place) { place.fits(trips.size, sizes) }
+}
+
+// It has a cell and a first value for each of so many loops.
+internal spec fn Place.fits(self, loops: Int, sizes: [Size]) -> Bool {
+  @grid < sizes.size and sizes[@grid] == loops and @firsts.size == loops
 }
 
 internal fn Extreme.opposite(self) -> Extreme {

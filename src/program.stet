@@ -9,7 +9,7 @@ import ./nest {
   Nest, Pair, address_is_inside, addresses_meet, is_address_of, is_conflict, is_in_order, meet,
   trips_of,
 }
-import ./peak { Peak }
+import ./peak { Peak, Place }
 import ./schedule {
   Level, Visits, copy_corner, corner_of, origin, standing, staying_ahead_is_not_behind, is_complete,
   is_reversed, stays_ahead, stays_ahead_in_outer_levels, times_visited, whole_box,
@@ -261,7 +261,10 @@ fn Program.operand_text(self, operand: Operand<Address>) -> Text {
     :constant(number) => "{number}"
     :register(:numbered(number)) => "r{number}"
     :register(:named(name)) => "temporary {name}"
-    :peak(peak) => "{peak.extreme.name} {@grids[peak.grid].name}[{peak.cell}]"
+    :peak(peak) => {
+      cell = "{peak.extreme.name} {@grids[peak.grid].name}[{peak.cell}]"
+      if peak.place is some(place) { "{cell}, {@place_text(place)}" } else { cell }
+    }
     :cell(address) => {
       var terms = List<Term>()
       for i, factor in address.cell.steps {
@@ -271,4 +274,16 @@ fn Program.operand_text(self, operand: Operand<Address>) -> Text {
       "{@grids[address.grid].name}[{Sum { terms, offset: address.cell.start }}]"
     }
   }
+}
+
+// A listing's counters start at 0, so this shows what's added to each.
+fn Program.place_text(self, place: Place) -> Text {
+  proved require place.fits(@counters.size, @sizes())
+
+  values = List.filled_by(@counters.size, i => {
+    value = Sum { terms: [Term { counter: @counters[i].name, factor: 1 }], offset: place.firsts[i] }
+    "{value}"
+  })
+
+  "place {@grids[place.grid].name} = [{values.join(", ")}]"
 }

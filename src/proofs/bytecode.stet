@@ -33,14 +33,14 @@ spec fn levels_bytes(levels: [Level]) -> List<u8> {
   levels.flat_map(level => [loop_opcode] + level_bytes(level))
 }
 
-spec fn steps_bytes(steps: [Int]) -> List<u8> {
-  steps.flat_map(step => leb128.signed_encoding(step))
+spec fn numbers_bytes(numbers: [Int]) -> List<u8> {
+  numbers.flat_map(number => leb128.signed_encoding(number))
 }
 
 spec fn address_bytes(address: Address) -> List<u8> {
   leb128.encoding(address.grid)
     + leb128.signed_encoding(address.cell.start)
-    + steps_bytes(address.cell.steps)
+    + numbers_bytes(address.cell.steps)
 }
 
 spec fn constant_bytes(number: F64) -> List<u8> {
@@ -57,8 +57,13 @@ spec fn constant_bytes(number: F64) -> List<u8> {
   ]
 }
 
+spec fn place_bytes(place: Place) -> List<u8> {
+  leb128.encoding(place.grid) + numbers_bytes(place.firsts)
+}
+
 spec fn peak_bytes(peak: Peak) -> List<u8> {
-  leb128.encoding(peak.grid) + leb128.encoding(peak.cell)
+  cell = leb128.encoding(peak.grid) + leb128.encoding(peak.cell)
+  if peak.place is some(place) { cell + place_bytes(place) } else { cell }
 }
 
 spec fn operand_bytes(operand: Operand<Address>) -> List<u8> {
@@ -67,7 +72,7 @@ spec fn operand_bytes(operand: Operand<Address>) -> List<u8> {
     :constant(number) => [constant_tag] + constant_bytes(number)
     :register(:numbered(number)) => [register_tag] + leb128.encoding(number)
     :register(:named(name)) => [temporary_tag] + name_bytes(name)
-    :peak(peak) => [peak_tag(peak.extreme)] + peak_bytes(peak)
+    :peak(peak) => [peak_tag(peak.extreme, peak.place is not none)] + peak_bytes(peak)
   }
 }
 
