@@ -8,7 +8,7 @@ import ./clash { Use }
 import ./instruction { Address, Instruction, Register }
 import ./lanes { Home, Patch, Room, Seat, Step, cells_per_line, lane_count, run_patch, sizes_of }
 import ./linear { Linear, Point, Span, is_inside, is_iteration, is_modest, most_cells, value_at }
-import ./peak { Gathered, Peak }
+import ./peak { Find, Gathered, Peak }
 import ./program { Program }
 import ./route { Route }
 import ./schedule { copy_corner, corner_of }
@@ -382,7 +382,7 @@ internal fn Body.report(self, edit gathered: Gathered) {
   for (peak, at) in @peaks {
     var extreme = peak.extreme.start
     for value in @scratch[at..at + lane_count] { extreme = peak.extreme.pick(extreme, value) }
-    gathered.add(peak, extreme)
+    gathered.add(peak, Find { value: extreme })
   }
 }
 

@@ -10,7 +10,8 @@ import ./instruction { Address, Instruction, Operation }
 import ./lanes { sizes_of }
 import ./linear { Point, inside_is_modest, is_inside, is_iteration, value_at }
 import ./nest { Pair }
-import ./peak { Gathered }
+import ./ordinal { counts_at }
+import ./peak { Gathered, Place }
 import ./problem { Problem }
 import ./program { Program }
 import ./route { Route, Thresholds, choose_route }
@@ -142,7 +143,7 @@ fn Machine.run_program(edit self, take program: Program, thresholds: Thresholds)
   proof_only(Run.routed(route, log))
 }
 
-// Writes the peaks' cells, after the last iteration.
+// Writes the peaks' cells after the last iteration, and then the places of those that were beaten.
 fn Machine.settle(edit self, program: Program, gathered: Gathered) fails Problem {
   proved require every grid in program.grids { @grids.has(grid) }
   proved require every instruction in program.body {
@@ -152,9 +153,19 @@ fn Machine.settle(edit self, program: Program, gathered: Gathered) fails Problem
   claim succeeds
   claim if program.trips().has(0) { identical(self, old self) }
 
+  var beaten = List<(Place, Size)>()
   for peak in program.peaks_to_settle() {
     edit cell = @banks[@bank_of(program.grids[peak.grid])][peak.cell]
+    if peak.place is some(place) and peak.extreme.beats(gathered.of(peak).value, cell) {
+      beaten.push((place, gathered.of(peak).ordinal))
+    }
+
     cell = gathered.settled(peak, cell)
+  }
+
+  for (place, ordinal) in beaten {
+    bank = @bank_of(program.grids[place.grid])
+    place.fill(counts_at(ordinal, program.trips()), edit @banks[bank])
   }
 }
 

@@ -23,7 +23,7 @@ fn each_piece(levels: [Level], edit box: [Span], visit: fn([Span])) {
 // Runs one iteration at a time, and knows grids by name.
 fn run_plainly(program: Program, edit grids: Map<Text, List<F64>>) {
   var box = whole_box(program.trips()), registers = Map<Register, F64>()
-  var given = Map<Peak, List<F64>>()
+  var given = Map<Peak, List<(List<Int>, F64)>>()
   each_piece(program.levels, edit box, point => {
     counts = point.map(span => span.low)
     var total = 0.0
@@ -54,19 +54,32 @@ fn run_plainly(program: Program, edit grids: Map<Text, List<F64>>) {
         :cell(address) => grids[program.grids[address.grid].name][address.cell.at(counts)] = total
         :constant(_) => panic("bytecode can't store to a constant")
         :register(register) => registers[register] = total
-        :peak(peak) => given.get_or_insert(peak, []).push(total)
+        :peak(peak) => given.get_or_insert(peak, []).push((counts, total))
       }
     }
   })
 
+  var found = List<(Place, List<Int>)>()
   for peak, values in given {
     edit cell = grids[program.grids[peak.grid].name][peak.cell]
-    all = values + [cell]
+    held = cell.bits()
+    all = values.map(((_, value)) => value) + [cell]
     cell = if all.any(value => value.is_nan()) {
       F64.nan()
     } else {
       ranks = all.map(value => value.ordered_bits()).sorted()
       F64.from_ordered_bits(if peak.extreme is :highest { ranks[ranks.size - 1] } else { ranks[0] })
+    }
+
+    if peak.place is some(place) and cell.bits() != held {
+      givers = values.filter(((_, value)) => value.bits() == cell.bits())
+      found.push((place, givers.map(((counts, _)) => counts).sorted()[0]))
+    }
+  }
+
+  for (place, counts) in found {
+    for i, count in counts {
+      grids[program.grids[place.grid].name][i] = F64(place.firsts[i] + count)
     }
   }
 }
@@ -78,9 +91,17 @@ const eager = Thresholds { iterations: 0, lanes: 2, run: 70, band: 1, stretch: 2
 fn bits_of(cells: [F64]) -> List<u64> { cells.map(cell => cell.bits()) }
 
 fn gives_plain_bits(program: Program, thresholds: Thresholds = eager) -> Bool {
+  gives_plain_bits_from(program, thresholds, (edit rng) => 0.5 + rng.float())
+}
+
+fn gives_plain_bits_from(
+  program: Program,
+  thresholds: Thresholds,
+  draw: fn(edit Rng) -> F64,
+) -> Bool {
   var machine = Machine(program.grids), plain = Map<Text, List<F64>>(), rng = random.new(1)
   for grid in program.grids {
-    plain[grid.name] = List.filled_by(grid.size, _ => 0.5 + rng.float())
+    plain[grid.name] = List.filled_by(grid.size, _ => draw(edit rng))
     machine.cells(grid).copy_from(plain[grid.name])
   }
 
@@ -513,4 +534,46 @@ test "a peak finds one high cell wherever it is, and takes nothing from an idle 
     _ = machine.run_program(program, eager)
     expect machine.cells(top) == [-1.0]
   }
+}
+
+// Gives most of the peaks places. Unlike a nest, bytecode may have them share cells and places.
+fn with_places(take program: Program, seed: u64) -> Program {
+  var rng = random.new(seed)
+  for edit instruction in program.body {
+    if edit instruction.operand is :peak(peak) and rng.chance(0.8) {
+      firsts = program.counters.map(_ => rng.between(-9, 9))
+      peak.place = Place { grid: program.grids.size, firsts }
+      program.grids.push(Grid("place{rng.below(12)}", [firsts.size]))
+    }
+  }
+
+  program
+}
+
+// Returns one of a few values, so that many iterations tie for a peak, but seldom the first.
+fn tying_value(edit rng: Rng, rare: [F64]) -> F64 {
+  if rng.chance(0.02) { rare[rng.below(rare.size)] } else { 0.0 }
+}
+
+test "places get the plain bits, even where iterations tie" (seed: u64) {
+  set_time_limit(120s)
+  program = with_places(with_peaks(random_program(seed), seed), seed)
+  expect gives_plain_bits(program)
+  for rare in [[1.0, -1.0], [-0.0, F64.nan()]] {
+    expect gives_plain_bits_from(program, eager, (edit rng) => tying_value(edit rng, rare))
+  }
+}
+
+test "bytecode may start a place's counter at the end of an Int" {
+  var program = shifted_copy(0, 0)
+  (top, at) = (Grid("top", []), Grid("at", [2]))
+  program.grids.append([top, at])
+  place = Place { grid: 2, firsts: [Int.max_value(), Int.min_value()] }
+  peak = Peak { extreme: :highest, grid: 1, cell: 0, place }
+  program.body.push(Instruction { operation: :store, operand: :peak(peak) })
+
+  var machine = Machine(program.grids)
+  machine.cells(program.grids[0])[199] = 1.0
+  machine.run(bytecode.encode(program))
+  expect machine.cells(at) == [2.0.powi(63), -(2.0.powi(63))]
 }

@@ -27,6 +27,13 @@ internal spec fn Place.fits(self, loops: Int, sizes: [Size]) -> Bool {
   @grid < sizes.size and sizes[@grid] == loops and @firsts.size == loops
 }
 
+// Writes the counters' values in an iteration. Each is added up exactly, and only then rounded.
+internal fn Place.fill(self, counts: [Int], edit cells: [F64]) {
+  proved require counts.size == @firsts.size and cells.size == @firsts.size
+
+  for i, first in @firsts { cells[i] = F64(i128(first) + counts[i]) }
+}
+
 internal fn Extreme.opposite(self) -> Extreme {
   if self is :highest { :lowest } else { :highest }
 }
@@ -55,33 +62,62 @@ internal proof fn any_order_will_do(extreme: Extreme, a: F64, b: F64, c: F64) {
   claim identical(extreme.pick(extreme.start, a), a)
 }
 
-// The extremes of the values that some iterations have given their peaks.
-internal type Gathered { extremes: Map<Peak, F64> = Map() }
+// A NaN beats every number, and nothing beats a NaN.
+internal inline fn Extreme.beats(self, a: F64, b: F64) -> Bool { @rank(a) > @rank(b) }
+
+inline fn Extreme.rank(self, value: F64) -> u64 {
+  match self {
+    :highest => value.ordered_bits()
+    :lowest => (-value).ordered_bits()
+  }
+}
+
+// This comes after every iteration's ordinal.
+internal const nowhere = Size.largest()
+
+// A value, and the ordinal of the iteration that gave it. Only a peak with a place needs that.
+internal data Find { value: F64, ordinal: Size = nowhere }
+
+// Of two finds with equal values, the better is the one that the loops as written reach first.
+internal inline fn Extreme.better(self, a: Find, b: Find) -> Find {
+  claim identical(result.value, @pick(a.value, b.value))
+
+  if @beats(b.value, a.value) or (not @beats(a.value, b.value) and b.ordinal < a.ordinal) {
+    b
+  } else {
+    a
+  }
+}
+
+// The best of what some iterations have given their peaks.
+internal type Gathered { finds: Map<Peak, Find> = Map() }
 
 internal fn Gathered.new() -> Gathered { Gathered {} }
 
-internal fn Gathered.of(self, peak: Peak) -> F64 { @extremes.get(peak) else peak.extreme.start }
+internal fn Gathered.of(self, peak: Peak) -> Find {
+  @finds.get(peak) else Find { value: peak.extreme.start }
+}
 
-internal fn Gathered.add(edit self, peak: Peak, value: F64) {
-  claim identical(@of(peak), peak.extreme.pick((old self).of(peak), value))
+internal fn Gathered.add(edit self, peak: Peak, find: Find) {
+  claim identical(@of(peak), peak.extreme.better((old self).of(peak), find))
   claim every other: Peak { other == peak or identical(@of(other), (old self).of(other)) }
 
-  @extremes[peak] = peak.extreme.pick(@of(peak), value)
+  @finds[peak] = peak.extreme.better(@of(peak), find)
 }
 
 internal fn Gathered.add_all(edit self, other: Gathered) {
   claim every peak: Peak {
-    identical(@of(peak), peak.extreme.pick((old self).of(peak), other.of(peak)))
+    identical(@of(peak), peak.extreme.better((old self).of(peak), other.of(peak)))
   }
 
-  for peak, value in other.extremes { @add(peak, value) }
+  for peak, find in other.finds { @add(peak, find) }
 }
 
 // Returns what a peak's cell becomes. Which NaN the processor picks depends on the order of its
 // operands, so they're all replaced by one.
 internal fn Gathered.settled(self, peak: Peak, held: F64) -> F64 {
-  claim identical(result, peak.extreme.pick(held, @of(peak)))
+  claim identical(result, peak.extreme.pick(held, @of(peak).value))
 
-  extreme = peak.extreme.pick(held, @of(peak))
+  extreme = peak.extreme.pick(held, @of(peak).value)
   if extreme.is_nan() { F64.nan() } else { extreme }
 }

@@ -4,7 +4,7 @@ must only panic explicitly
 
 import ./grid { Grid }
 import ./instruction { Address, Instruction, Operand, is_in_grid, stays_inside }
-import ./linear { Point, Span, is_inside, is_iteration, value_at }
+import ./linear { Linear, Point, Span, is_inside, is_iteration, value_at }
 import ./nest {
   Nest, Pair, address_is_inside, addresses_meet, is_address_of, is_conflict, is_in_order, meet,
   trips_of,
@@ -223,11 +223,11 @@ internal spec fn Program.trip_in_row(self, row: [Span], point: [Int]) -> Int {
   Pair { earlier: corner_of(row), later: point }.distance(innermost.counter)
 }
 
-// Returns how many cells an address moves with each trip of the innermost loop.
-internal fn Program.row_stride(self, address: Address) -> Int {
-  proved require is_complete(@levels, address.cell.steps.size)
+// Returns how far an address or an ordinal moves with each trip of the innermost loop.
+internal fn Program.row_stride(self, sum: Linear) -> Int {
+  proved require is_complete(@levels, sum.steps.size)
 
-  if @levels.last() is some(innermost) { address.cell.steps[innermost.counter] } else { 0 }
+  if @levels.last() is some(innermost) { sum.steps[innermost.counter] } else { 0 }
 }
 
 // Returns the program as text, with a line for each instruction of its bytecode.

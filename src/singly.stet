@@ -4,9 +4,10 @@ must only panic explicitly
 
 import ./instruction { Address, Instruction, Operation, Register }
 import ./lanes { sizes_of }
-import ./linear { Point, Span, is_inside, is_iteration, is_modest, most_cells, value_at }
+import ./linear { Linear, Point, Span, is_inside, is_iteration, is_modest, most_cells, value_at }
 import ./nest { Pair }
-import ./peak { Extreme, Gathered }
+import ./ordinal { numbering_of }
+import ./peak { Extreme, Find, Gathered, Peak }
 import ./program { Program }
 import ./schedule {
   Visits, copy_corner, corner_of, is_complete, is_reversed, origin, outer_levels_decide, pins,
@@ -18,6 +19,10 @@ import ./walk { is_piece }
 // An instruction that's tied to a machine. In trip k of a row, its operand is the cell
 // `at + k * stride` of its bank. A store that `keeps` an extreme gathers a peak's values there.
 type Linked { operation: Operation, bank: Size, at: Int, stride: Int, keeps: Extreme? = none }
+
+// A peak with a place has each iteration store its value `at` a cell of bank 0, as in a register.
+// The search looks there after each, and keeps the best.
+type Search { peak: Peak, at: Size, best: Find }
 
 // In every iteration, the address is a cell of a grid's bank.
 internal spec fn is_in_bank(address: Address, trips: [Size], sizes: [Int]) -> Bool {
@@ -81,7 +86,9 @@ internal fn run_singly(
     }
   }
 
-  var body = link(program, edit banks[0]), counts = List.filled(program.counters.size, 0)
+  var searches = List<Search>(), counts = List.filled(program.counters.size, 0)
+  var body = link(program, edit banks[0], edit searches)
+  numbering = if searches.is_empty() { none } else { numbering_of(program.trips()) }
   spec sizes = sizes_of(banks)
   prove stays_in_banks(program, sizes)
   var walk = program.rows()
@@ -102,12 +109,26 @@ internal fn run_singly(
       prove is_iteration(Point { at: program.along_row(walk.piece, trip) }.at, program.trips())
     }
 
-    run_row(body, length, edit banks)
+    if numbering is some(ordinal) {
+      (first, stride) = (ordinal.at(counts), program.row_stride(ordinal))
+      run_row(
+        body,
+        length,
+        edit banks,
+        (trip, scratch) => look(edit searches, scratch, first + trip * stride),
+      )
+    } else {
+      run_row(body, length, edit banks, (_, _) => {})
+    }
   }
 
   for i, instruction in program.body {
-    if instruction.operand is :peak(peak) { gathered.add(peak, banks[0][body[i].at]) }
+    if instruction.operand is :peak(peak) and peak.place is none {
+      gathered.add(peak, Find { value: banks[0][body[i].at] })
+    }
   }
+
+  for search in searches { gathered.add(search.peak, search.best) }
 
   proof_only(Visits { pieces: walk.course.visited })
 }
@@ -175,7 +196,7 @@ spec fn links(
 }
 
 // Finds each operand's bank, and fills bank 0 for this program.
-fn link(program: Program, edit scratch: List<F64>) -> List<Linked> {
+fn link(program: Program, edit scratch: List<F64>, edit searches: List<Search>) -> List<Linked> {
   proved require is_complete(program.levels, program.counters.size) and program.has_all_factors()
   claim is_linked(result, program, scratch.size)
 
@@ -191,12 +212,16 @@ fn link(program: Program, edit scratch: List<F64>) -> List<Linked> {
     match instruction.operand {
       :cell(address) => {
         linked.bank = address.grid
-        linked.stride = program.row_stride(address)
+        linked.stride = program.row_stride(address.cell)
       }
       :constant(number) => scratch.push(number)
       :register(register) => {
         linked.at = register_cells.get_or_insert(register, scratch.size)
         if linked.at == scratch.size { scratch.push(0.0) }
+      }
+      :peak(peak) if peak.place is not none => {
+        searches.push(Search { peak, at: scratch.size, best: Find { value: peak.extreme.start } })
+        scratch.push(0.0)
       }
       :peak(peak) => {
         linked.keeps = peak.extreme
@@ -239,7 +264,15 @@ fn move_to(
   }
 }
 
-fn run_row(body: [Linked], length: Int, edit banks: [List<F64>]) {
+fn look(edit searches: [Search], scratch: [F64], ordinal: Size) {
+  for edit search in searches {
+    search.best =
+      search.peak.extreme.better(search.best, Find { value: scratch[search.at], ordinal })
+  }
+}
+
+// `after` is given each trip and bank 0, as that trip ends.
+fn run_row(body: [Linked], length: Int, edit banks: [List<F64>], after: fn(Int, [F64])) {
   proved require every linked in body {
     linked.bank < banks.size and every trip in 0..length {
       0 <= linked.at + trip * linked.stride < banks[linked.bank].size
@@ -269,5 +302,7 @@ fn run_row(body: [Linked], length: Int, edit banks: [List<F64>]) {
         :load_sqrt => accumulator = operand.sqrt()
       }
     }
+
+    after(trip, banks[0])
   }
 }
