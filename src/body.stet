@@ -8,10 +8,12 @@ import ./clash { Use }
 import ./instruction { Address, Instruction, Register }
 import ./lanes { Home, Patch, Room, Seat, Step, cells_per_line, lane_count, run_patch, sizes_of }
 import ./linear { Linear, Point, Span, is_inside, is_iteration, is_modest, most_cells, value_at }
+import ./ordinal { numbering_of }
 import ./peak { Find, Gathered, Peak }
 import ./program { Program }
 import ./route { Route }
 import ./schedule { copy_corner, corner_of }
+import ./search { Ordinals, Search }
 import ./stage { Block, Member, block_size, max_halo, pitch, stage_turns }
 import ./transpose { Rows, side }
 
@@ -20,12 +22,15 @@ const turns_ahead = 4
 
 // The scratch has a copy for each lane of each constant, register and peak, and the stage's blocks.
 // `addresses` has those of the steps that use a cell, counted from the start of the step's home,
-// and `peaks` has each peak's place in the scratch.
+// and `peaks` has where each peak is in the scratch. A peak with a place is in `searches` instead,
+// and only those need the iterations' `numbering`.
 internal type Body {
   internal readonly counts: List<Int>,
   steps: List<Step>,
   addresses: List<Address?>,
   peaks: List<(Peak, Size)>,
+  searches: List<Search>,
+  numbering: Numbering?,
   scratch: List<F64>,
   blocks: List<Block>,
   staged_steps: List<Step> = [],
@@ -36,6 +41,15 @@ internal type Body {
     and @setup.has_steps(@steps)
   claim @counts.size == @setup.route.clashes.trips.size and @setup.can_stage(@blocks, @scratch.size)
   claim every (_, at) in @peaks { at + lane_count <= @scratch.size }
+
+// The sum that gives an iteration's ordinal, and how far it moves with each lane and each turn.
+data Numbering { sum: Linear, across: Int, along: Int }
+
+fn Numbering.new(route: Route) -> Numbering {
+  sum = numbering_of(route.clashes.trips)
+  (across, along) = route.strides(sum)
+  Numbering { sum, across, along }
+}
 
 // What stays the same as a body moves from box to box: all but its steps' places in their homes.
 internal spec data Setup { route: Route, addresses: List<Address?>, steps: List<Step> }
@@ -88,8 +102,9 @@ internal fn Body.new(program: Program, route: Route) -> Body {
   }
 
   addresses = program.body.map(instruction => address_of(instruction))
-  var scratch = List<F64>(), peaks = List<(Peak, Size)>()
-  steps = link_steps(program.body, route, edit scratch, edit peaks)
+  var scratch = List<F64>(), peaks = List<(Peak, Size)>(), searches = List<Search>()
+  steps = link_steps(program.body, route, edit scratch, edit peaks, edit searches)
+  numbering = if searches.is_empty() { none } else { Numbering(route) }
   blocks: List<Block> = if route.wavefront is none {
     []
   } else {
@@ -102,6 +117,8 @@ internal fn Body.new(program: Program, route: Route) -> Body {
     steps,
     addresses,
     peaks,
+    searches,
+    numbering,
     scratch,
     blocks,
     setup,
@@ -118,6 +135,7 @@ fn link_steps(
   route: Route,
   edit scratch: List<F64>,
   edit peaks: List<(Peak, Size)>,
+  edit searches: List<Search>,
 ) -> List<Step> {
   claim result.size == body.size
     and every i, step in result { is_linked(step, body[i], route, scratch.size) }
@@ -147,6 +165,10 @@ fn link_steps(
       :register(register) => {
         step.at = registers.get_or_insert(register, scratch.size)
         if step.at == scratch.size { scratch.grow_by(lane_count, 0.0) }
+      }
+      :peak(peak) if peak.place is not none => {
+        searches.push(Search(peak, scratch.size))
+        scratch.grow_by(lane_count, 0.0)
       }
       :peak(peak) => {
         step.keeps = peak.extreme
@@ -217,6 +239,8 @@ internal fn Body.for_task(self, windows: [Window], task: Int) -> Body {
     steps,
     addresses,
     peaks: @peaks,
+    searches: @searches,
+    numbering: @numbering,
     scratch: @scratch,
     blocks: @blocks,
     setup,
@@ -353,6 +377,8 @@ internal fn Body.run(
     run_patch(
       @staged_steps,
       from_turn_0(part),
+      ordinals_of(part, @numbering, @counts),
+      edit @searches,
       edit @scratch,
       edit own,
       shared,
@@ -368,7 +394,19 @@ internal fn Body.run(
 
   if turns.width() > 0 {
     rest = Patch { ..patch, turns }
-    run_patch(@steps, rest, edit @scratch, edit own, shared, edit a, edit b, edit c, edit d)
+    run_patch(
+      @steps,
+      rest,
+      ordinals_of(rest, @numbering, @counts),
+      edit @searches,
+      edit @scratch,
+      edit own,
+      shared,
+      edit a,
+      edit b,
+      edit c,
+      edit d,
+    )
     spec log = log.then(Log { batches: [Batch { counts: @counts, patch: rest }] })
   }
 
@@ -384,6 +422,16 @@ internal fn Body.report(self, edit gathered: Gathered) {
     for value in @scratch[at..at + lane_count] { extreme = peak.extreme.pick(extreme, value) }
     gathered.add(peak, Find { value: extreme })
   }
+
+  for search in @searches { gathered.add(search.peak, search.best()) }
+}
+
+// Returns the ordinals of a patch, if lane 0 of turn 0 is at the counts. Some lanes of that turn
+// are outside the nest, so the sum is taken in 128 bits.
+inline fn ordinals_of(patch: Patch, numbering: Numbering?, counts: [Int]) -> Ordinals? {
+  Numbering { sum, across, along } = try numbering
+  first = i128(patch.lanes.low) * across + i128(patch.turns.low) * along + sum.at(counts)
+  Ordinals { first: Int(first), across, along }
 }
 
 fn from_turn_0(patch: Patch) -> Patch {

@@ -4,6 +4,7 @@
 import ./instruction { Operation }
 import ./linear { Span }
 import ./peak { Extreme }
+import ./search { Ordinals, Search }
 
 // With fewer, decoding takes longer than memory does. With more, they don't fit in the registers.
 internal const lane_count = 64
@@ -116,9 +117,12 @@ spec fn Step.has_cells(self, at: Int, lanes: Int, cells: Int) -> Bool {
     and (@operation is none or (0 <= at < cells and 0 <= at + (lanes - 1) * @across < cells))
 }
 
+// It only needs the ordinals if there are any searches.
 internal simd fn run_patch(
   body: [Step],
   patch: Patch,
+  ordinals: Ordinals?,
+  edit searches: [Search],
   edit scratch: [F64],
   edit own: [List<F64>],
   shared: [List<F64>],
@@ -158,6 +162,10 @@ internal simd fn run_patch(
         :window_2 => run_step(step, first, lanes, edit accumulator, edit spare, edit window_2)
         :window_3 => run_step(step, first, lanes, edit accumulator, edit spare, edit window_3)
       }
+    }
+
+    if ordinals is some(known) {
+      for edit search in searches { search.look(scratch, lanes, known, turn - patch.turns.low) }
     }
   }
 }

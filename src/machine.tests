@@ -555,12 +555,59 @@ fn tying_value(edit rng: Rng, rare: [F64]) -> F64 {
   if rng.chance(0.02) { rare[rng.below(rare.size)] } else { 0.0 }
 }
 
-test "places get the plain bits, even where iterations tie" (seed: u64) {
+test "places get the plain bits on any route, even in a tie, and never change the route" (
+  seed: u64,
+) {
   set_time_limit(120s)
-  program = with_places(with_peaks(random_program(seed), seed), seed)
-  expect gives_plain_bits(program)
-  for rare in [[1.0, -1.0], [-0.0, F64.nan()]] {
-    expect gives_plain_bits_from(program, eager, (edit rng) => tying_value(edit rng, rare))
+  for bare in [random_program(seed), random_sweep(seed)] {
+    program = with_places(with_peaks(bare, seed), seed)
+    expect shape_of(route_of(program)) == shape_of(route_of(bare))
+    expect gives_plain_bits(program)
+    for rare in [[1.0, -1.0], [-0.0, F64.nan()]] {
+      expect gives_plain_bits_from(program, eager, (edit rng) => tying_value(edit rng, rare))
+    }
+  }
+}
+
+// The same program, if its loops had been written in the opposite order and then swapped back.
+fn with_counters_reversed(take program: Program) -> Program {
+  program.counters.reverse()
+  for edit level in program.levels { level.counter = program.counters.size - 1 - level.counter }
+  for edit instruction in program.body {
+    if edit instruction.operand is :cell(address) { address.cell.steps.reverse() }
+  }
+
+  program
+}
+
+test "a place names the first high cell as written, whichever lane or core finds it" {
+  set_time_limit(120s)
+  var program = each(shifted_copy(0, 0), shifted_copy(0, 1), chained_sweeps(1), chained_sweeps(5))
+  if each(false, true) { program = with_counters_reversed(program) }
+  :cell(first) = program.body[0].operand else panic("the body begins with a read")
+  (floor, top, at) =
+    (Grid("floor", program.grids[first.grid].extents), Grid("top", []), Grid("at", [2]))
+  program.grids.append([floor, top, at])
+  address = Address { ..first, grid: program.grids.size - 3 }
+  place = Place { grid: program.grids.size - 1, firsts: [0, 0] }
+  peak = Peak { extreme: :highest, grid: program.grids.size - 2, cell: 0, place }
+  program.body.push(Instruction { operation: :load, operand: :cell(address) })
+  program.body.push(Instruction { operation: :store, operand: :peak(peak) })
+
+  // All the values are below 0, which is what an idle lane starts with.
+  var rng = random.new(1)
+  for round in 0..12 {
+    highs = List.filled_by(
+      1 + round % 4,
+      _ => program.trips().map(trips => [0, trips - 1, rng.below(trips)][rng.below(3)]),
+    )
+    var machine = Machine(program.grids)
+    machine.cells(floor).fill(-2.0)
+    for counts in highs { machine.cells(floor)[address.cell.at(counts)] = -1.0 }
+    machine.cells(top)[0] = -3.0
+    _ = machine.run_program(program, eager)
+    expect machine.cells(top) == [-1.0]
+    expect machine.cells(at) == highs.sorted()[0].map(count => F64(count))
   }
 }
 

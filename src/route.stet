@@ -138,11 +138,6 @@ internal fn choose_route(program: Program, thresholds: Thresholds) -> Route? {
 
   if not is_worth_routing(program, thresholds) or carries_register(program) { return none }
 
-  // The lanes don't yet say where they found a peak.
-  if program.body.any(each => each.operand is :peak(peak) and peak.place is not none) {
-    return none
-  }
-
   clashes = Clashes(program)
   levels = busy_levels(program.levels, clashes)
   var route = choose_lanes(clashes, levels, thresholds)
