@@ -6,7 +6,7 @@ part proofs/nest
 import ./grid { Grid, cells_from, fits_in_size, has_distinct_names, size_of_product }
 import ./instruction { Address, Instruction, Operand, misuses_operand }
 import ./linear { Linear, Point, combination, dot_of_combination, is_iteration, value_at }
-import ./peak { Extreme, Peak }
+import ./peak { Extreme, Peak, Place }
 import ./problem { Problem }
 import ./sum { Sum, multiply_add }
 import ./value { Reference, Value, can_be_in_value }
@@ -19,6 +19,7 @@ pub type Nest {
   internal readonly body: List<Instruction<Address>> = [],
   temporaries: List<Text> = [],
   peaks: List<PeakCell> = [],
+  places: List<Text> = [],
 }
   // No subscript ever leaves its grid.
   claim every access in @accesses { access.is_inside(@grids, trips_of(@loops)) }
@@ -47,7 +48,7 @@ internal data Loop { name: Text, first: Int, trips: Size }
 internal data Access { grid: Size, subscripts: List<Linear>, is_write: Bool, text: Text }
 
 // A peak's cell is known by its subscripts here, since a nest with no iterations has no addresses.
-data PeakCell { extreme: Extreme, grid: Text, subscripts: List<Int> }
+data PeakCell { extreme: Extreme, grid: Text, subscripts: List<Int>, has_place: Bool }
 
 fn Access.repeats(self, other: Access) -> Bool {
   @grid == other.grid and @is_write == other.is_write and @subscripts == other.subscripts
@@ -208,42 +209,81 @@ pub fn Nest.add_temporary(edit self, name: Str, value: Value) -> Value fails Pro
 }
 
 // Adds a statement that keeps the highest of a value in one cell, whose subscripts are fixed. The
-// cell is written after the last iteration, and what it held counts too. A failure changes nothing.
-pub fn Nest.keep_highest(edit self, grid: Grid, subscripts: [Sum], value: Value) fails Problem {
+// cell is written after the last iteration, and what it held counts too. If a run beats that, any
+// `place` gets the counters of the first iteration, as written, that gave the new peak. It needs
+// one extent, with a cell for each loop. A failure changes nothing.
+pub fn Nest.keep_highest(
+  edit self,
+  grid: Grid,
+  subscripts: [Sum],
+  value: Value,
+  place: Grid? = none,
+) fails Problem {
   claim if fails { identical(self, old self) }
 
-  @keep(:highest, Reference { grid, subscripts }, value)
+  @keep(:highest, Reference { grid, subscripts }, value, place)
 }
 
 // The same, for the lowest.
-pub fn Nest.keep_lowest(edit self, grid: Grid, subscripts: [Sum], value: Value) fails Problem {
+pub fn Nest.keep_lowest(edit self, grid: Grid, subscripts: [Sum], value: Value, place: Grid? = none)
+    fails Problem {
   claim if fails { identical(self, old self) }
 
-  @keep(:lowest, Reference { grid, subscripts }, value)
+  @keep(:lowest, Reference { grid, subscripts }, value, place)
 }
 
-fn Nest.keep(edit self, extreme: Extreme, target: Reference, value: Value) fails Problem {
+fn Nest.keep(edit self, extreme: Extreme, target: Reference, value: Value, place: Grid?)
+    fails Problem {
   claim if fails { identical(self, old self) }
 
   (name, text) = (target.grid.name, "{target}")
   if target.subscripts.any(sum => not sum.terms.is_empty()) { fail :counter_in_peak(text) }
 
   position = @fixed_position(target, text)
-  cell = PeakCell { extreme, grid: name, subscripts: target.subscripts.map(sum => sum.offset) }
-  if @accesses.any(access => @grids[access.grid].name == name) { fail :peak_grid_used(name) }
-  if @peaks.has(PeakCell { ..cell, extreme: extreme.opposite() }) { fail :opposite_peaks(text) }
+  subscripts = target.subscripts.map(sum => sum.offset)
+  cell = PeakCell { extreme, grid: name, subscripts, has_place: place is not none }
+  @check_peak(cell, text)
+  if place is some(grid) { @check_place(grid, name) }
 
-  // The cell is recorded ahead of the formula, so that the formula can't read its grid either.
-  grids = @grids.size
-  peak = Peak { extreme, grid: add_grid(edit @grids, target.grid), cell: position }
+  // The cell and its place are recorded ahead of the formula, so that the formula can't read their
+  // grids either.
+  (grids, places) = (@grids.size, @places.size)
+  var peak = Peak { extreme, grid: add_grid(edit @grids, target.grid), cell: position }
   @peaks.push(cell)
+  if place is some(grid) {
+    peak.place = Place { grid: @grids.size, firsts: @loops.map(each => each.first) }
+    @grids.push(grid)
+    @places.push(grid.name)
+  }
+
   @add_code(value.code) catch problem {
     @grids.truncate(grids)
+    @places.truncate(places)
     @peaks.pop()
     fail problem
   }
 
   @body.push(Instruction { operation: :store, operand: :peak(peak) })
+}
+
+// Fails if a new peak's cell clashes with an earlier statement.
+fn Nest.check_peak(self, cell: PeakCell, text: Str) fails Problem {
+  name = cell.grid
+  if @accesses.any(access => @grids[access.grid].name == name) { fail :peak_grid_used(name) }
+  if @places.has(name) { fail :place_grid_used(name) }
+
+  for other in @peaks {
+    if other.grid != name or other.subscripts != cell.subscripts { continue }
+    if other.extreme != cell.extreme { fail :opposite_peaks(text) }
+    if other.has_place or cell.has_place { fail :peak_cell_shared(text) }
+  }
+}
+
+// Fails unless a grid can be the place of a new peak, whose cell is in `peak_grid`.
+fn Nest.check_place(self, place: Grid, peak_grid: Str) fails Problem {
+  name = place.name
+  if place.extents != [@loops.size] { fail :wrong_place_shape(name, @loops.size) }
+  if name == peak_grid or @grids.any(used => used.name == name) { fail :place_grid_used(name) }
 }
 
 // Returns where a reference with no counters is among its grid's cells.
@@ -288,6 +328,7 @@ spec fn Nest.extends(self, earlier: Nest) -> Bool {
   @loops == earlier.loops
     and @temporaries == earlier.temporaries
     and @peaks == earlier.peaks
+    and @places == earlier.places
     and earlier.grids.is_prefix_of(@grids)
     and earlier.accesses.is_prefix_of(@accesses)
     and earlier.body.size <= @body.size
@@ -309,6 +350,7 @@ fn Nest.add_instruction(edit self, instruction: Instruction<Reference>) fails Pr
     :cell(reference) => {
       name = reference.grid.name
       if @peaks.any(peak => peak.grid == name) { fail :peak_grid_used(name) }
+      if @places.has(name) { fail :place_grid_used(name) }
 
       text = "{reference}"
       subscripts = @subscripts(reference, text)

@@ -34,10 +34,6 @@ internal fn Place.fill(self, counts: [Int], edit cells: [F64]) {
   for i, first in @firsts { cells[i] = F64(i128(first) + counts[i]) }
 }
 
-internal fn Extreme.opposite(self) -> Extreme {
-  if self is :highest { :lowest } else { :highest }
-}
-
 // +0 is higher than -0, and a NaN on either side gives a NaN.
 internal inline fn Extreme.pick(self, a: F64, b: F64) -> F64 {
   claim result.is_nan() == (a.is_nan() or b.is_nan())

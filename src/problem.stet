@@ -13,6 +13,9 @@ pub type Problem =
   | counter_in_peak(cell: Text)
   | opposite_peaks(cell: Text)
   | peak_grid_used(grid: Text)
+  | peak_cell_shared(cell: Text)
+  | wrong_place_shape(grid: Text, loops: Size)
+  | place_grid_used(grid: Text)
   | too_many_iterations
   | subscript_overflow
   | wrong_rank(access: Text)
@@ -38,6 +41,11 @@ pub Problem is Shown {
       :opposite_peaks(cell) => "{cell} can't hold both a highest and a lowest value"
       :peak_grid_used(grid) =>
         "a nest can't both keep a peak in the grid {grid} and read or assign its cells"
+      :peak_cell_shared(cell) => "{cell} can't hold two peaks if either has a place"
+      :wrong_place_shape(grid, loops) =>
+        "to be a place, the grid {grid} needs one extent of {loops}, with a cell for each loop"
+      :place_grid_used(grid) =>
+        "a nest can't use the grid {grid} both as a place and in another way"
       :too_many_iterations => "the nest has more than 2^56 iterations"
       :subscript_overflow => "a number in a subscript doesn't fit in 64 bits"
       :wrong_rank(access) => "{access} doesn't have one subscript for each extent of its grid"

@@ -32,6 +32,7 @@ pub fn height_sweep(
   extents: [Int; 2],
   hold: fn(edit Nest, Value) -> Value fails Problem,
   peak: Grid? = none,
+  place: Grid? = none,
 ) -> Nest {
   (h, m, n) = (Grid("h", extents), Grid("m", extents), Grid("n", extents))
   var nest = Nest()
@@ -40,7 +41,7 @@ pub fn height_sweep(
   across = m.at([y, x.shift(1)]).minus(m.at([y, x]))
   outflow = hold(edit nest, across.plus(n.at([y.shift(1), x])).minus(n.at([y, x])))
   nest.assign(h, [y, x], h.at([y, x]).minus(outflow))
-  if peak is some(cell) { nest.keep_highest(cell, [], h.at([y, x])) }
+  if peak is some(cell) { nest.keep_highest(cell, [], h.at([y, x]), place) }
   nest
 }
 
