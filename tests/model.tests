@@ -6,9 +6,11 @@ import random { Rng }
 
 pub data Sketch { loops: List<Bounds>, shapes: List<List<Int>>, statements: List<Statement> }
 pub data Bounds { from: Int, to: Int }
-pub data Statement { target: Target, formula: Formula }
 pub data Place { grid: Int, subscripts: List<Subscript> }
 pub data Subscript { offset: Int, factors: List<Int> }
+
+// A peak may say where it was found, in the grid `found_at`.
+pub data Statement { target: Target, formula: Formula, found_at: Int? = none }
 
 pub type Target = cell(Place) | temporary(Text) | highest(Place) | lowest(Place)
 
@@ -144,7 +146,7 @@ fn Sketch.evaluate(
 
 // Runs the loops as written, and returns the bits of every cell.
 pub fn Sketch.run_plainly(self) -> List<List<u64>> {
-  var grids = @starting_cells(), aside = List<(Place, Bool, F64)>()
+  var grids = @starting_cells(), aside = List<(Place, Bool, F64, Int?, List<Int>)>()
   for counters in @iterations() {
     var named = Map<Text, F64>()
     for statement in @statements {
@@ -152,16 +154,19 @@ pub fn Sketch.run_plainly(self) -> List<List<u64>> {
       match statement.target {
         :cell(place) => grids[place.grid][@position(place, counters)] = value
         :temporary(name) => named[name] = value
-        :highest(place) => aside.push((place, true, value))
-        :lowest(place) => aside.push((place, false, value))
+        :highest(place) => aside.push((place, true, value, statement.found_at, counters))
+        :lowest(place) => aside.push((place, false, value, statement.found_at, counters))
       }
     }
   }
 
-  for (place, is_highest, value) in aside {
+  for (place, is_highest, value, found_at, counters) in aside {
     edit cell = grids[place.grid][@position(place, @loops.map(_ => 0))]
     is_beyond = if is_highest { is_above(value, cell) } else { is_above(cell, value) }
-    if is_beyond or value.is_nan() { cell = value }
+    if is_beyond or (value.is_nan() and not cell.is_nan()) {
+      cell = value
+      if found_at is some(grid) { grids[grid] = counters.map(counter => F64(counter)) }
+    }
   }
 
   grids.map(cells => bits_of(cells))
@@ -190,12 +195,14 @@ pub fn Sketch.build(self) -> Nest {
   var named = Map<Text, Value>()
   for statement in @statements {
     value = @value(statement.formula, counters, named, edit rng)
+    found_at = statement.found_at.map(grid => @grid(grid))
     match statement.target {
       :cell(place) => nest.assign(@grid(place.grid), sums(place, counters, edit rng), value)
       :temporary(name) => named[name] = nest.add_temporary(name, value)
       :highest(place) =>
-        nest.keep_highest(@grid(place.grid), sums(place, counters, edit rng), value)
-      :lowest(place) => nest.keep_lowest(@grid(place.grid), sums(place, counters, edit rng), value)
+        nest.keep_highest(@grid(place.grid), sums(place, counters, edit rng), value, found_at)
+      :lowest(place) =>
+        nest.keep_lowest(@grid(place.grid), sums(place, counters, edit rng), value, found_at)
     }
   }
 
@@ -284,6 +291,30 @@ pub fn random_sketch(
   if has_extras { maker.add_extras() }
 
   maker.sketch
+}
+
+// Adds some peaks that say where they were found, each with a cell of its own. Some are capped, so
+// that many iterations tie for them.
+pub fn Sketch.with_found_peaks(take self, seed: u64) -> Sketch {
+  var rng = random.new(seed)
+  for _ in 0..rng.between(1, 3) {
+    (at, is_highest) = (rng.below(@statements.size), rng.chance(0.5))
+    var formula = @statements[at].formula
+    if rng.chance(0.5) {
+      formula = if is_highest {
+        :binary(:min, formula, :number(1.4))
+      } else {
+        :binary(:max, formula, :number(0.6))
+      }
+    }
+
+    cell = Place { grid: @shapes.size, subscripts: [] }
+    target: Target = if is_highest { :highest(cell) } else { :lowest(cell) }
+    @statements.insert(at + rng.below(2), Statement { target, formula, found_at: cell.grid + 1 })
+    @shapes.append([[], [@loops.size]])
+  }
+
+  self
 }
 
 type Maker {

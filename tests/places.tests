@@ -1,6 +1,7 @@
 import loopnest {
   Cache, Grid, Machine, Nest, Plan, Problem, Sum, Value, as_written, each_touch, listing,
 }
+import ./model { Sketch, random_sketch }
 import ./samples { either_bytecode, height_sweep, touches_of }
 
 const one = Value.constant(1.0)
@@ -221,4 +222,39 @@ test "a place's refusal names its grid" {
     == "to be a place, the grid u needs one extent of 1, with a cell for each loop"
   expect "{Problem.place_grid_used("p")}"
     == "a nest can't use the grid p both as a place and in another way"
+}
+
+const small_cache = Cache(256, 32)
+
+fn Sketch.run_as_planned(self) -> List<List<u64>> {
+  @run_on_machine(Plan(@build(), small_cache).bytecode())
+}
+
+test "places get the plain model's bits in any order and tiles, and change no other cell" {
+  set_time_limit(120s)
+  var swapped = 0, tiled = 0
+  for seed in 0..3000 {
+    (max_loops, max_trips) = [(4, 4), (3, 11), (2, 100)][seed % 3]
+    sketch = random_sketch(u64(seed), max_loops, max_trips, true).with_found_peaks(u64(seed))
+    if max_trips == 100 and sketch.shapes.any(shape => shape.size > 2) { continue }
+
+    // Few random nests can be tiled, so all of those are run, and a sample of the rest.
+    plan = Plan(sketch.build(), small_cache)
+    if plan.tile is none and seed % 5 != 0 { continue }
+
+    cells = sketch.run_as_planned()
+    expect cells == sketch.run_plainly()
+
+    var bare = copy sketch
+    for edit statement in bare.statements { statement.found_at = none }
+    for grid, without in bare.run_as_planned() {
+      expect cells[grid] == without or sketch.statements.any(each => each.found_at == grid)
+    }
+
+    expect plan.explanation() == Plan(bare.build(), small_cache).explanation()
+    swapped += Int(not plan.order.is_sorted())
+    tiled += Int(plan.tile is not none)
+  }
+
+  expect swapped >= 30 and tiled >= 10
 }
