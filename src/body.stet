@@ -8,12 +8,12 @@ import ./clash { Use }
 import ./instruction { Address, Instruction, Register }
 import ./lanes { Home, Patch, Room, Seat, Step, cells_per_line, lane_count, run_patch, sizes_of }
 import ./linear { Linear, Point, Span, is_inside, is_iteration, is_modest, most_cells, value_at }
-import ./ordinal { numbering_of }
+import ./ordinal { is_numbering, numbering_of, ordinal_of }
 import ./peak { Find, Gathered, Peak }
 import ./program { Program }
 import ./route { Route }
 import ./schedule { copy_corner, corner_of }
-import ./search { Ordinals, Search }
+import ./search { Ordinals, Search, are_in_scratch, can_search }
 import ./stage { Block, Member, block_size, max_halo, pitch, stage_turns }
 import ./transpose { Rows, side }
 
@@ -41,11 +41,14 @@ internal type Body {
     and @setup.has_steps(@steps)
   claim @counts.size == @setup.route.clashes.trips.size and @setup.can_stage(@blocks, @scratch.size)
   claim every (_, at) in @peaks { at + lane_count <= @scratch.size }
+  claim are_in_scratch(@searches, @scratch.size) and is_numbering_of(@numbering, @setup.route)
 
 // The sum that gives an iteration's ordinal, and how far it moves with each lane and each turn.
 data Numbering { sum: Linear, across: Int, along: Int }
 
 fn Numbering.new(route: Route) -> Numbering {
+  claim is_numbering_of(result, route)
+
   sum = numbering_of(route.clashes.trips)
   (across, along) = route.strides(sum)
   Numbering { sum, across, along }
@@ -137,6 +140,8 @@ fn link_steps(
   edit peaks: List<(Peak, Size)>,
   edit searches: List<Search>,
 ) -> List<Step> {
+  proved require searches.is_empty()
+  claim are_in_scratch(searches, scratch.size)
   claim result.size == body.size
     and every i, step in result { is_linked(step, body[i], route, scratch.size) }
 
@@ -147,6 +152,7 @@ fn link_steps(
     invariant steps.size == i
       and every done, step in steps { is_linked(step, body[done], route, scratch.size) }
     invariant every _, at in registers { at + lane_count <= scratch.size }
+    invariant are_in_scratch(searches, scratch.size)
 
     operation = instruction.operation
     var step = Step { operation, home: :scratch, at: scratch.size, across: 1, along: 0 }
@@ -351,6 +357,7 @@ internal fn Body.run(
   claim @counts == old @counts and result.amounts_to(Batch { counts: @counts, patch }, @setup.route)
 
   proof steps_fit(self, patch, box, room)
+  prove has_iterations(patch, @counts, @setup.route)
 
   // A block's corners may be cells that no step uses. If the first lane is running, and is further
   // ahead of the last than a halo is wide, they at least lie between cells that are used.
@@ -369,6 +376,7 @@ internal fn Body.run(
       @setup.route,
     )
     invariant sizes_of(own) == sizes_of(old own) and @scratch.size == old @scratch.size
+    invariant are_in_scratch(@searches, @scratch.size)
 
     last = min(turns.low + stage_turns - 1, turns.high)
     part = Patch { ..patch, turns: Span { low: turns.low, high: last } }
@@ -377,7 +385,7 @@ internal fn Body.run(
     run_patch(
       @staged_steps,
       from_turn_0(part),
-      ordinals_of(part, @numbering, @counts),
+      ordinals_of(part, @numbering, @counts, proof_only(@setup.route)),
       edit @searches,
       edit @scratch,
       edit own,
@@ -397,7 +405,7 @@ internal fn Body.run(
     run_patch(
       @steps,
       rest,
-      ordinals_of(rest, @numbering, @counts),
+      ordinals_of(rest, @numbering, @counts, proof_only(@setup.route)),
       edit @searches,
       edit @scratch,
       edit own,
@@ -426,12 +434,39 @@ internal fn Body.report(self, edit gathered: Gathered) {
   for search in @searches { gathered.add(search.peak, search.best()) }
 }
 
-// Returns the ordinals of a patch, if lane 0 of turn 0 is at the counts. Some lanes of that turn
-// are outside the nest, so the sum is taken in 128 bits.
-inline fn ordinals_of(patch: Patch, numbering: Numbering?, counts: [Int]) -> Ordinals? {
-  Numbering { sum, across, along } = try numbering
-  first = i128(patch.lanes.low) * across + i128(patch.turns.low) * along + sum.at(counts)
-  Ordinals { first: Int(first), across, along }
+// Returns the ordinals of a patch, if lane 0 of turn 0 is at the counts.
+inline fn ordinals_of(
+  patch: Patch,
+  numbering: Numbering?,
+  counts: [Int],
+  route: ProofOnly<Route>,
+) -> Ordinals? {
+  proved require is_numbering_of(numbering, route) and has_iterations(patch, counts, route)
+  claim never panics
+  claim (result is none) == (numbering is none) and can_search(patch, result)
+
+  // Each lane of each turn gets the ordinal of the iteration that it runs.
+  claim every seat: Seat {
+    if result is some(ordinals) and patch.has(seat) {
+      ordinals.of(seat, patch) == ordinal_of(iteration_at(seat, counts, route), route.clashes.trips)
+    }
+  }
+
+  known = try numbering
+  spec first = Seat { lane: patch.lanes.low, turn: patch.turns.low }
+  proof seat_is_numbered(known, first, counts, route)
+  prove is_iteration(Point { at: counts }.at, route.clashes.trips)
+
+  // In turn 0, the patch's first lane may be outside the nest, so this sum is taken in 128 bits.
+  moved = i128(patch.lanes.low) * known.across + i128(patch.turns.low) * known.along
+  ordinals = Ordinals {
+    first: Size(moved + known.sum.at(counts)),
+    across: known.across,
+    along: known.along,
+  }
+
+  proof patch_is_numbered(ordinals, known, patch, counts, route)
+  ordinals
 }
 
 fn from_turn_0(patch: Patch) -> Patch {

@@ -590,7 +590,7 @@ fn read_address(edit input: Cursor, program: Program) -> Address {
   Address { grid, cell }
 }
 
-fn read_numbers(edit input: Cursor, count: Size) -> List<Int> {
+inline fn read_numbers(edit input: Cursor, count: Size) -> List<Int> {
   claim input.remaining() <= old input.remaining()
   claim if succeeds { result.size == count }
   claim every numbers: List<Int> {

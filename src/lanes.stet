@@ -4,7 +4,7 @@
 import ./instruction { Operation }
 import ./linear { Span }
 import ./peak { Extreme }
-import ./search { Ordinals, Search }
+import ./search { Ordinals, Search, are_in_scratch, can_search }
 
 // With fewer, decoding takes longer than memory does. With more, they don't fit in the registers.
 internal const lane_count = 64
@@ -134,13 +134,15 @@ internal simd fn run_patch(
   spec room = Room.of(old own, shared, old window_0, old window_1, old window_2, old window_3)
 
   proved require patch.is_valid() and every step in body { step.fits(patch, scratch.size, room) }
+  proved require can_search(patch, ordinals) and are_in_scratch(searches, scratch.size)
   claim never panics
+  claim are_in_scratch(searches, scratch.size)
   claim sizes_of(own) == sizes_of(old own)
 
   var spare: Vector = [0.0; lane_count]
   lanes = patch.lanes.width()
   for turn in patch.turns.low..=patch.turns.high {
-    invariant sizes_of(own) == sizes_of(old own)
+    invariant sizes_of(own) == sizes_of(old own) and are_in_scratch(searches, scratch.size)
 
     var accumulator: Vector = [0.0; lane_count]
     for step in body {

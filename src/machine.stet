@@ -155,18 +155,33 @@ fn Machine.settle(edit self, program: Program, gathered: Gathered) fails Problem
 
   var beaten = List<(Place, Size)>()
   for peak in program.peaks_to_settle() {
+    invariant every (place, _) in beaten { place.fits(program.counters.size, program.sizes()) }
+
+    prove peak.is_inside(program.trips(), program.sizes()) and not program.trips().has(0)
     edit cell = @banks[@bank_of(program.grids[peak.grid])][peak.cell]
-    if peak.place is some(place) and peak.extreme.beats(gathered.of(peak).value, cell) {
-      beaten.push((place, gathered.of(peak).ordinal))
+    if peak.place is some(place) and gathered.winner(peak, cell) is some(ordinal) {
+      beaten.push((place, ordinal))
     }
 
     cell = gathered.settled(peak, cell)
   }
 
   for (place, ordinal) in beaten {
-    bank = @bank_of(program.grids[place.grid])
-    place.fill(counts_at(ordinal, program.trips()), edit @banks[bank])
+    @fill_place(place, program.grids[place.grid], counts_at(ordinal, program.trips()))
   }
+}
+
+fn Machine.fill_place(edit self, place: Place, grid: Grid, counts: [Int]) fails Problem {
+  proved require @grids.has(grid) and grid.size == counts.size and place.firsts.size == counts.size
+  claim succeeds and @grids == old @grids
+
+  // No other grid changes.
+  claim every i, other in @grids {
+    other == grid or identical(@banks[i + 1], (old @banks)[i + 1])
+  }
+
+  bank = @bank_of(grid)
+  place.fill(counts, edit @banks[bank])
 }
 
 proof fn adopted_address_is_in_bank(

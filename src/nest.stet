@@ -39,7 +39,26 @@ pub type Nest {
     }
   }
   claim every access in @accesses {
-    @grids.get(access.grid) is some(grid) and every cell in @peaks { cell.grid != grid.name }
+    @grids.get(access.grid) is some(grid)
+      and not @places.has(grid.name)
+      and every cell in @peaks { cell.grid != grid.name }
+  }
+  // A place's grid has no other use, and its peak has a cell to itself.
+  claim every i, instruction in @body {
+    if instruction.operand is :peak(peak) and peak.place is some(place) {
+      @grids.get(place.grid) is some(grid)
+        and @places.has(grid.name)
+        and grid.extents.size == 1
+        and peak.grid != place.grid
+        and every j, other in @body { i == j or not uses_grid(other.operand, place.grid) }
+    }
+  }
+  claim every j, cell in @peaks {
+    every earlier in @peaks[..j] {
+      if cell.grid == earlier.grid and cell.subscripts == earlier.subscripts {
+        cell.extreme == earlier.extreme and not cell.has_place and not earlier.has_place
+      }
+    }
   }
 
 internal data Loop { name: Text, first: Int, trips: Size }
@@ -102,6 +121,14 @@ internal spec fn is_recorded(
       access.is_write == (instruction.operation is :store)
         and is_address_of(address, access, grids, loops)
     }
+  }
+}
+
+spec fn uses_grid(operand: Operand<Address>, grid: Int) -> Bool {
+  match operand {
+    :cell(address) => address.grid == grid
+    :peak(peak) => peak.grid == grid or (peak.place is some(place) and place.grid == grid)
+    :constant(_) | :register(_) => false
   }
 }
 
@@ -263,6 +290,7 @@ fn Nest.keep(edit self, extreme: Extreme, target: Reference, value: Value, place
     fail problem
   }
 
+  proof if peak.place is some(added) { place_is_unused(self, added.grid) }
   @body.push(Instruction { operation: :store, operand: :peak(peak) })
 }
 
@@ -333,6 +361,7 @@ spec fn Nest.extends(self, earlier: Nest) -> Bool {
     and earlier.accesses.is_prefix_of(@accesses)
     and earlier.body.size <= @body.size
     and identical(@body[..earlier.body.size], earlier.body[..])
+    and every i in earlier.body.size..@body.size { @body[i].operand is not :peak(_) }
 }
 
 fn Nest.add_instruction(edit self, instruction: Instruction<Reference>) fails Problem {

@@ -30,6 +30,7 @@ internal spec fn Place.fits(self, loops: Int, sizes: [Size]) -> Bool {
 // Writes the counters' values in an iteration. Each is added up exactly, and only then rounded.
 internal fn Place.fill(self, counts: [Int], edit cells: [F64]) {
   proved require counts.size == @firsts.size and cells.size == @firsts.size
+  claim every i, first in @firsts { identical(cells[i], F64(i128(first) + counts[i])) }
 
   for i, first in @firsts { cells[i] = F64(i128(first) + counts[i]) }
 }
@@ -59,7 +60,12 @@ internal proof fn any_order_will_do(extreme: Extreme, a: F64, b: F64, c: F64) {
 }
 
 // A NaN beats every number, and nothing beats a NaN.
-internal inline fn Extreme.beats(self, a: F64, b: F64) -> Bool { @rank(a) > @rank(b) }
+internal inline fn Extreme.beats(self, a: F64, b: F64) -> Bool {
+  claim result == (not b.is_nan() and (a.is_nan() or @is_beyond(a, b)))
+  claim result == not identical(@pick(b, a), b)
+
+  @rank(a) > @rank(b)
+}
 
 inline fn Extreme.rank(self, value: F64) -> u64 {
   match self {
@@ -76,6 +82,10 @@ internal data Find { value: F64, ordinal: Size = nowhere }
 
 // Of two finds with equal values, the better is the one that the loops as written reach first.
 internal inline fn Extreme.better(self, a: Find, b: Find) -> Find {
+  claim if identical(a.value, b.value) { result.ordinal == min(a.ordinal, b.ordinal) }
+
+  // A value never gets another's ordinal, and the ordinals never change which value is kept.
+  claim identical(result, a) or identical(result, b)
   claim identical(result.value, @pick(a.value, b.value))
 
   if @beats(b.value, a.value) or (not @beats(a.value, b.value) and b.ordinal < a.ordinal) {
@@ -83,6 +93,13 @@ internal inline fn Extreme.better(self, a: Find, b: Find) -> Find {
   } else {
     a
   }
+}
+
+// Finds too can be gathered in any order and in any groups.
+internal proof fn any_order_finds_the_same(extreme: Extreme, a: Find, b: Find, c: Find) {
+  claim identical(extreme.better(a, b), extreme.better(b, a))
+  claim identical(extreme.better(extreme.better(a, b), c), extreme.better(a, extreme.better(b, c)))
+  claim identical(extreme.better(Find { value: extreme.start }, a), a)
 }
 
 // The best of what some iterations have given their peaks.
@@ -107,6 +124,18 @@ internal fn Gathered.add_all(edit self, other: Gathered) {
   }
 
   for peak, find in other.finds { @add(peak, find) }
+}
+
+// Returns the ordinal of the iteration that beat what a peak's cell held, if any did.
+internal fn Gathered.winner(self, peak: Peak, held: F64) -> Size? {
+  // A place changes just when its peak does, and gets the ordinal that came with the new value.
+  claim (result is none) == identical(@settled(peak, held), held)
+  claim if result is some(ordinal) {
+    identical(@of(peak), Find { value: @settled(peak, held), ordinal })
+  }
+
+  best = @of(peak)
+  if peak.extreme.beats(best.value, held) { best.ordinal } else { none }
 }
 
 // Returns what a peak's cell becomes. Which NaN the processor picks depends on the order of its

@@ -6,7 +6,7 @@ import ./instruction { Address, Instruction, Operation, Register }
 import ./lanes { sizes_of }
 import ./linear { Linear, Point, Span, is_inside, is_iteration, is_modest, most_cells, value_at }
 import ./nest { Pair }
-import ./ordinal { numbering_of }
+import ./ordinal { is_numbering, numbering_of, ordinal_of }
 import ./peak { Extreme, Find, Gathered, Peak }
 import ./program { Program }
 import ./schedule {
@@ -23,6 +23,10 @@ type Linked { operation: Operation, bank: Size, at: Int, stride: Int, keeps: Ext
 // A peak with a place has each iteration store its value `at` a cell of bank 0, as in a register.
 // The search looks there after each, and keeps the best.
 type Search { peak: Peak, at: Size, best: Find }
+
+spec fn are_in_scratch(searches: [Search], scratch: Int) -> Bool {
+  every search in searches { search.at < scratch }
+}
 
 // In every iteration, the address is a cell of a grid's bank.
 internal spec fn is_in_bank(address: Address, trips: [Size], sizes: [Int]) -> Bool {
@@ -96,6 +100,7 @@ internal fn run_singly(
     invariant walk.course.levels == program.outer_levels()
       and walk.course.box == whole_box(program.trips())
     invariant is_linked(body, program, sizes[0])
+      and are_in_scratch(searches, sizes[0])
       and every row in walk.course.visited { is_row(program, row) }
 
     decreases walk.course.pieces_left()
@@ -109,16 +114,11 @@ internal fn run_singly(
       prove is_iteration(Point { at: program.along_row(walk.piece, trip) }.at, program.trips())
     }
 
-    if numbering is some(ordinal) {
-      (first, stride) = (ordinal.at(counts), program.row_stride(ordinal))
-      run_row(
-        body,
-        length,
-        edit banks,
-        (trip, scratch) => look(edit searches, scratch, first + trip * stride),
-      )
+    if numbering is some(sum) {
+      proof row_is_numbered(program, walk.piece, length, sum)
+      search_row(body, length, sum.at(counts), program.row_stride(sum), edit banks, edit searches)
     } else {
-      run_row(body, length, edit banks, (_, _) => {})
+      run_row(body, length, edit banks)
     }
   }
 
@@ -174,6 +174,23 @@ proof fn piece_is_row(program: Program, row: [Span]) {
   }
 }
 
+// Going along a row by the numbering's stride gives each trip its own iteration's ordinal.
+proof fn row_is_numbered(program: Program, row: [Span], length: Int, sum: Linear) {
+  require is_complete(program.levels, program.counters.size), is_numbering(sum, program.trips())
+  require is_piece(row, program.outer_levels(), whole_box(program.trips()))
+  require length == program.row_length(row)
+  claim value_at(sum, corner_of(row)) >= 0
+  claim every trip in 0..length {
+    ordinal = value_at(sum, corner_of(row)) + trip * program.row_stride(sum)
+    ordinal == ordinal_of(program.along_row(row, trip), program.trips())
+      and 0 <= ordinal < Size.largest()
+  } by {
+    prove is_iteration(Point { at: program.along_row(row, trip) }.at, program.trips())
+  }
+
+  prove is_iteration(Point { at: corner_of(row) }.at, program.trips())
+}
+
 // Each instruction has its operation, and if it uses a cell, its bank and its stride.
 spec fn is_linked(body: [Linked], program: Program, scratch: Int) -> Bool {
   body.size == program.body.size
@@ -198,7 +215,8 @@ spec fn links(
 // Finds each operand's bank, and fills bank 0 for this program.
 fn link(program: Program, edit scratch: List<F64>, edit searches: List<Search>) -> List<Linked> {
   proved require is_complete(program.levels, program.counters.size) and program.has_all_factors()
-  claim is_linked(result, program, scratch.size)
+  proved require searches.is_empty()
+  claim is_linked(result, program, scratch.size) and are_in_scratch(searches, scratch.size)
 
   var body = List<Linked>(), register_cells = Map<Register, Size>()
   scratch.clear()
@@ -207,6 +225,7 @@ fn link(program: Program, edit scratch: List<F64>, edit searches: List<Search>) 
       and every done, linked in body { links(linked, program.body[done], program, scratch.size) }
 
     invariant every _, at in register_cells { at < scratch.size }
+    invariant are_in_scratch(searches, scratch.size)
 
     var linked = Linked { operation: instruction.operation, bank: 0, at: scratch.size, stride: 0 }
     match instruction.operand {
@@ -235,7 +254,7 @@ fn link(program: Program, edit scratch: List<F64>, edit searches: List<Search>) 
   body
 }
 
-// Puts trip 0 at the start of a row. `counts` is only room to work in.
+// Puts trip 0 at the start of a row, and sets the counts to that trip's.
 fn move_to(
   edit body: [Linked],
   program: Program,
@@ -247,7 +266,7 @@ fn move_to(
     and program.has_all_factors()
     and row.size == program.counters.size
   proved require counts.size == row.size
-  claim is_linked(body, program, scratch)
+  claim is_linked(body, program, scratch) and counts == corner_of(row)
 
   // In each trip, an operand is the cell that its address gives in that iteration.
   claim every i, linked in body {
@@ -264,45 +283,72 @@ fn move_to(
   }
 }
 
-fn look(edit searches: [Search], scratch: [F64], ordinal: Size) {
-  for edit search in searches {
-    search.best =
-      search.peak.extreme.better(search.best, Find { value: scratch[search.at], ordinal })
+// In each of so many trips, every operand is inside its bank.
+spec fn can_run(body: [Linked], length: Int, sizes: [Int]) -> Bool {
+  every linked in body {
+    linked.bank < sizes.size
+      and every trip in 0..length { 0 <= linked.at + trip * linked.stride < sizes[linked.bank] }
   }
 }
 
-// `after` is given each trip and bank 0, as that trip ends.
-fn run_row(body: [Linked], length: Int, edit banks: [List<F64>], after: fn(Int, [F64])) {
-  proved require every linked in body {
-    linked.bank < banks.size and every trip in 0..length {
-      0 <= linked.at + trip * linked.stride < banks[linked.bank].size
-    }
-  }
-
+fn run_row(body: [Linked], length: Int, edit banks: [List<F64>]) {
+  proved require can_run(body, length, sizes_of(banks))
   claim never panics
   claim sizes_of(banks) == sizes_of(old banks)
 
-  for trip in 0..length {
-    var accumulator = 0.0
-    for linked in body {
-      prove 0 <= linked.at + 0 * linked.stride < (old banks)[linked.bank].size
-      edit operand = banks[linked.bank][linked.at + trip * linked.stride]
-      match linked.operation {
-        :load => accumulator = operand
-        :store if linked.keeps is some(extreme) => operand = extreme.pick(operand, accumulator)
-        :store => operand = accumulator
-        :add => accumulator += operand
-        :subtract => accumulator -= operand
-        :multiply => accumulator *= operand
-        :divide => accumulator /= operand
-        :min => accumulator = min(accumulator, operand)
-        :max => accumulator = max(accumulator, operand)
-        :load_negated => accumulator = -operand
-        :load_abs => accumulator = operand.abs()
-        :load_sqrt => accumulator = operand.sqrt()
-      }
-    }
+  for trip in 0..length { run_trip(body, trip, edit banks) }
+}
 
-    after(trip, banks[0])
+// The same, with the searches looking after each trip. Trip k has the ordinal `first + k * stride`.
+fn search_row(
+  body: [Linked],
+  length: Int,
+  first: Int,
+  stride: Int,
+  edit banks: [List<F64>],
+  edit searches: [Search],
+) {
+  proved require can_run(body, length, sizes_of(banks))
+  proved require banks.size >= 1 and are_in_scratch(searches, banks[0].size)
+  proved require first >= 0
+    and every trip in 0..length { 0 <= first + trip * stride <= Size.largest() }
+  claim never panics
+  claim sizes_of(banks) == sizes_of(old banks) and are_in_scratch(searches, banks[0].size)
+
+  for trip in 0..length {
+    invariant sizes_of(banks) == sizes_of(old banks) and are_in_scratch(searches, banks[0].size)
+
+    run_trip(body, trip, edit banks)
+    ordinal: Size = first + trip * stride
+    for edit search in searches {
+      find = Find { value: banks[0][search.at], ordinal }
+      search.best = search.peak.extreme.better(search.best, find)
+    }
+  }
+}
+
+inline fn run_trip(body: [Linked], trip: Int, edit banks: [List<F64>]) {
+  proved require trip >= 0 and can_run(body, trip + 1, sizes_of(banks))
+  claim never panics
+  claim sizes_of(banks) == sizes_of(old banks)
+
+  var accumulator = 0.0
+  for linked in body {
+    prove 0 <= linked.at + 0 * linked.stride < (old banks)[linked.bank].size
+    edit operand = banks[linked.bank][linked.at + trip * linked.stride]
+    match linked.operation {
+      :load => accumulator = operand
+      :store if linked.keeps is some(extreme) => operand = extreme.pick(operand, accumulator)
+      :store => operand = accumulator
+      :add => accumulator += operand
+      :subtract => accumulator -= operand
+      :multiply => accumulator *= operand
+      :divide => accumulator /= operand
+      :min => accumulator = min(accumulator, operand)
+      :max => accumulator = max(accumulator, operand)
+      :load_negated => accumulator = -operand
+      :load_abs => accumulator = operand.abs()
+      :load_sqrt => accumulator = operand.sqrt()
+    }
   }
 }

@@ -256,3 +256,71 @@ proof fn step_can_start_over(step: Step, patch: Patch, scratch: Int, room: Room)
     prove patch.has(Seat { lane: seat.lane, turn: seat.turn + patch.turns.low })
   }
 }
+
+spec fn is_numbering_of(numbering: Numbering?, route: Route) -> Bool {
+  if numbering is some(known) {
+    is_numbering(known.sum, route.clashes.trips)
+      and known.across == route.across(known.sum)
+      and known.along == route.along(known.sum)
+  }
+}
+
+// The counts are an iteration of the nest, and so is each seat of the patch.
+spec fn has_iterations(patch: Patch, counts: [Int], route: Route) -> Bool {
+  route.is_valid()
+    and patch.is_valid()
+    and is_iteration(counts, route.clashes.trips)
+    and every seat: Seat {
+      if patch.has(seat) {
+        is_iteration(iteration_at(seat, counts, route), route.clashes.trips)
+      }
+    }
+}
+
+spec fn Numbering.at(self, seat: Seat, counts: [Int]) -> Int {
+  value_at(@sum, counts) + seat.lane * @across + seat.turn * @along
+}
+
+// The numbering's strides lead to a seat's ordinal, as an address's lead to its cell.
+proof fn seat_is_numbered(numbering: Numbering, seat: Seat, counts: [Int], route: Route) {
+  spec point = Point { at: iteration_at(seat, counts, route) }
+
+  require is_numbering_of(numbering, route), route.is_valid(), 0 <= seat.lane < lane_count
+  require is_iteration(counts, route.clashes.trips), is_iteration(point.at, route.clashes.trips)
+
+  claim numbering.at(seat, counts) == ordinal_of(point.at, route.clashes.trips)
+  claim 0 <= numbering.at(seat, counts) < Size.largest()
+
+  seat_has_its_iteration(seat, counts, route, numbering.sum)
+}
+
+proof fn patch_is_numbered(
+  ordinals: Ordinals,
+  numbering: Numbering,
+  patch: Patch,
+  counts: [Int],
+  route: Route,
+) {
+  require is_numbering_of(numbering, route), has_iterations(patch, counts, route)
+  require ordinals.across == numbering.across, ordinals.along == numbering.along
+  require ordinals.first
+    == numbering.at(Seat { lane: patch.lanes.low, turn: patch.turns.low }, counts)
+  claim can_search(patch, ordinals)
+  claim every seat: Seat {
+    if patch.has(seat) {
+      ordinals.of(seat, patch) == ordinal_of(iteration_at(seat, counts, route), route.clashes.trips)
+    }
+  } by {
+    seat_is_numbered(numbering, seat, counts, route)
+  }
+
+  prove every seat: Seat {
+    if 0 <= seat.lane <= patch.lanes.high - patch.lanes.low
+        and 0 <= seat.turn <= patch.turns.high - patch.turns.low {
+      0 <= ordinals.at(seat.lane, seat.turn) <= Size.largest()
+    }
+  } by {
+    moved = Seat { lane: patch.lanes.low + seat.lane, turn: patch.turns.low + seat.turn }
+    seat_is_numbered(numbering, moved, counts, route)
+  }
+}

@@ -109,3 +109,13 @@ proof fn start_is_inside(address: Address, access: Access, grid: Grid, trips: [S
     rest_is_inside(access.subscripts, grid.extents, trips, first, 0)
   }
 }
+
+// No formula or assignment can use a grid that's recorded as a place, so only a peak could.
+proof fn place_is_unused(nest: Nest, place: Int) {
+  require nest.grids.get(place) is some(grid) and nest.places.has(grid.name)
+  require every each in nest.body {
+    each.operand is not :peak(_) or not uses_grid(each.operand, place)
+  }
+
+  claim every each in nest.body { not uses_grid(each.operand, place) }
+}
