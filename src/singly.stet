@@ -2,6 +2,7 @@
 
 must only panic explicitly
 
+import hint
 import ./instruction { Address, Instruction, Operation, Register }
 import ./lanes { sizes_of }
 import ./linear { Linear, Point, Span, is_inside, is_iteration, is_modest, most_cells, value_at }
@@ -315,6 +316,8 @@ fn search_row(
   claim never panics
   claim sizes_of(banks) == sizes_of(old banks) and are_in_scratch(searches, banks[0].size)
 
+  // Inlined beside `run_row`, this takes registers from it, and slows the nests with no places.
+  hint.no_inline()
   for trip in 0..length {
     invariant sizes_of(banks) == sizes_of(old banks) and are_in_scratch(searches, banks[0].size)
 
