@@ -21,12 +21,13 @@ fn run(edit machine: Machine, code: [u8]) {
 }
 
 fn main() {
-  (sea, peak) = (Grid("sea", [4]), Grid("peak", []))
-  var nest = Nest(), machine = Machine([sea, peak]), writes = 0
+  (sea, peak, low, place) = (Grid("sea", [4]), Grid("peak", []), Grid("low", []), Grid("at", [1]))
+  var nest = Nest(), machine = Machine([sea, peak, low, place]), writes = 0
   x = nest.add_loop("x", 1, 4)
   west = nest.add_temporary("west", sea.at([x.shift(-1)]))
   nest.assign(sea, [x], west.plus(Value.constant(1.0)))
   nest.keep_highest(peak, [], west)
+  nest.keep_lowest(low, [], west, place)
 
   code = Plan(nest, Cache()).bytecode()
   machine.cells(sea).fill(0.5)
