@@ -257,7 +257,10 @@ proof fn step_can_start_over(step: Step, patch: Patch, scratch: Int, room: Room)
   }
 }
 
+// Unless this is opaque, the proof of `run_tasks` takes minutes, and so does a caller's `stet add`.
 spec fn is_numbering_of(numbering: Numbering?, route: Route) -> Bool {
+  opaque
+
   if numbering is some(known) {
     is_numbering(known.sum, route.clashes.trips)
       and known.across == route.across(known.sum)
