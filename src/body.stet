@@ -376,7 +376,6 @@ internal fn Body.run(
       @setup.route,
     )
     invariant sizes_of(own) == sizes_of(old own) and @scratch.size == old @scratch.size
-    invariant are_in_scratch(@searches, @scratch.size)
 
     last = min(turns.low + stage_turns - 1, turns.high)
     part = Patch { ..patch, turns: Span { low: turns.low, high: last } }
@@ -455,7 +454,6 @@ inline fn ordinals_of(
   known = try numbering
   spec first = Seat { lane: patch.lanes.low, turn: patch.turns.low }
   proof seat_is_numbered(known, first, counts, route)
-  prove is_iteration(Point { at: counts }.at, route.clashes.trips)
 
   // In turn 0, the patch's first lane may be outside the nest, so this sum is taken in 128 bits.
   moved = i128(patch.lanes.low) * known.across + i128(patch.turns.low) * known.along

@@ -118,11 +118,7 @@ fn put_size(edit out: List<u8>, size: Size) { leb128.put(edit out, u64(size)) }
 fn put_numbers(edit out: List<u8>, numbers: [Int]) {
   claim out == old out + numbers_bytes(numbers)
 
-  for i, number in numbers {
-    invariant out == old out + numbers_bytes(numbers[..i])
-
-    leb128.put_signed(edit out, number)
-  }
+  for number in numbers { leb128.put_signed(edit out, number) }
 }
 
 fn put_operand(edit out: List<u8>, operand: Operand<Address>) {

@@ -66,10 +66,7 @@ internal simd fn Search.look(edit self, scratch: [F64], lanes: Int, ordinals: Or
     }
   }
 
-  prove every lane in 0..lanes { 0 <= ordinals.at(lane, turn) <= Size.largest() } by {
-    seat = Seat { lane, turn }
-    prove 0 <= ordinals.at(seat.lane, seat.turn) <= Size.largest()
-  }
+  prove every lane in 0..lanes { 0 <= ordinals.at(lane, turn) <= Size.largest() }
 
   prove 0 <= ordinals.at(0, turn) <= Size.largest()
   given = scratch[@at..@at + lanes]
@@ -94,7 +91,6 @@ internal fn Search.best(self) -> Find {
 
   var best = @find_of(0)
   for lane in 1..lane_count {
-    invariant any done in 0..lane { identical(best, @find_of(done)) }
     invariant every done in 0..lane { identical(@peak.extreme.better(best, @find_of(done)), best) }
 
     best = @peak.extreme.better(best, @find_of(lane))

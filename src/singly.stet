@@ -188,8 +188,6 @@ proof fn row_is_numbered(program: Program, row: [Span], length: Int, sum: Linear
   } by {
     prove is_iteration(Point { at: program.along_row(row, trip) }.at, program.trips())
   }
-
-  prove is_iteration(Point { at: corner_of(row) }.at, program.trips())
 }
 
 // Each instruction has its operation, and if it uses a cell, its bank and its stride.
@@ -226,7 +224,6 @@ fn link(program: Program, edit scratch: List<F64>, edit searches: List<Search>) 
       and every done, linked in body { links(linked, program.body[done], program, scratch.size) }
 
     invariant every _, at in register_cells { at < scratch.size }
-    invariant are_in_scratch(searches, scratch.size)
 
     var linked = Linked { operation: instruction.operation, bank: 0, at: scratch.size, stride: 0 }
     match instruction.operand {
@@ -319,8 +316,6 @@ fn search_row(
   // Inlined beside `run_row`, this takes registers from it, and slows the nests with no places.
   hint.no_inline()
   for trip in 0..length {
-    invariant sizes_of(banks) == sizes_of(old banks) and are_in_scratch(searches, banks[0].size)
-
     run_trip(body, trip, edit banks)
     ordinal: Size = first + trip * stride
     for edit search in searches {
