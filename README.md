@@ -47,7 +47,7 @@ demo/main.stet is a small tsunami model, with tiles and a bytecode listing. To s
 | `grid.at(subscripts)`, `Value.constant(n)` | Start a formula. A `Value` has `plus`, `minus`, `times`, `divided_by`, `min`, `max`, `negated`, `abs` and `sqrt`. |
 | `nest.assign(grid, subscripts, value)` | Adds a statement to the innermost loop. It fails if a subscript would ever leave its grid. |
 | `nest.add_temporary(name, value)` | Adds a statement that names a value, and returns it as a `Value` for the later formulas of the same iteration. |
-| `nest.keep_highest(grid, subscripts, value)`, `keep_lowest` | Add a statement that keeps a value's peak in one cell, whose subscripts are fixed. |
+| `nest.keep_highest(grid, subscripts, value, place)`, `keep_lowest` | Add a statement that keeps a value's peak in one cell, whose subscripts are fixed. The place is optional, and says where the peak was found. |
 | `Cache(bytes, line_bytes)` | Describes the cache. The defaults are 256 KiB and 64 bytes. |
 | `Plan(nest, cache)` | Runs the pass. It scores all n! orders, so it refuses more than 8 loops unless you raise `max_loops`. |
 | `plan.bytecode()`, `as_written(nest)` | Return the bytecode, with or without the pass. |
@@ -76,7 +76,21 @@ nest.keep_highest(highest, [], h.at([y, x]))
 - Peaks of one kind may share a cell, but a highest and a lowest can't. The cell's subscripts can't have a counter.
 - A nest can't read or assign any cell of a grid that holds one of its peaks.
 
-The cells that these formulas read count as any reads do. A temporary and a peak's cell add no dependence, no score and nothing to a tile's size. A listing shows them as `temporary q` and `highest s[0]`. `each_touch` shows no temporary, and ends with one read and one write of each peak's cell, whose `counts` are the loops' whole numbers of trips.
+The cells that these formulas read count as any reads do. A temporary and a peak's cell add no dependence, no score and nothing to a tile's size. A listing shows them as `temporary q` and `highest s[0]`. `each_touch` shows no temporary, and after the last iteration it has one read and one write of each peak's cell, whose `counts` are the loops' whole numbers of trips.
+
+### Where a peak was found
+Give a peak a **place**, which is a grid with one extent, and a cell for each of the nest's loops. With this as the last line above, `found` gets the highest wave's x and y:
+
+```stet
+found = Grid("found", [2])
+nest.keep_highest(highest, [], h.at([y, x]), place: found)
+```
+When a run beats what the peak's cell held, the place gets the counters of the iteration that gave the new peak. They're the counters' own values, as the nearest floats, in the order that the loops were added. Otherwise the place is left untouched, so it carries on from run to run.
+- Equalling isn't beating. If several iterations give the new peak, the place names the first in the loops as you wrote them, whatever the plan, the tiles or the number of cores.
+- +0 is higher than -0. A NaN beats every number, and nothing beats a NaN, so the place shows where a model blew up.
+- A nest can't use a place's grid in any other way, and a peak that has a place shares its cell with no other peak.
+
+A place adds no dependence, no score and nothing to a tile's size. A listing shows it as `highest s[0], place found = [x + 1, y]`, where 1 and 0 are the loops' `from`, since a listing's counters start at 0. After all the peaks' cells, `each_touch` shows a read and then a write of each cell of each place, in the order that the places were named.
 
 ## How it decides
 **Dependences.** For each write and each access to the same grid, it asks in which directions the counters can differ between two iterations that touch one cell. It uses elimination, Banerjee's bounds and the GCD test, and then halves the ranges until it finds two such iterations or rules them all out. If that takes too long, it assumes that the dependence is real, and says that it's unsure. That can cost a safe swap in a large grid that's flattened by hand, as in `sea[6000*y + x] = sea[12000*y + 2*x]`, so give each dimension its own subscript.
@@ -98,9 +112,9 @@ It begins with `LOOP` and the byte 1, and has these instructions in this order. 
 | 0x18 to 0x1a | operand | `load_negated`, `load_abs` and `load_sqrt`. |
 | 0 | | Ends all the loops. |
 
-An operand is the byte 0 and a cell (a grid, a signed start, and a signed factor for each counter), 1 and a constant (a little-endian float), 2 and a register's number, 3 and the name of a temporary, which is a register too, or 4 (highest) or 5 (lowest) and a peak (a grid, and a position among its cells). The accumulator is 0 at the start of each iteration, and the registers at the start of a run.
+An operand is the byte 0 and a cell (a grid, a signed start, and a signed factor for each counter), 1 and a constant (a little-endian float), 2 and a register's number, 3 and the name of a temporary, which is a register too, or 4 (highest) or 5 (lowest) and a peak (a grid, and a position among its cells). With 6 (highest) or 7 (lowest), the peak is followed by its place (a grid that has a cell for each counter, and each counter's signed `from`). The accumulator is 0 at the start of each iteration, and the registers at the start of a run.
 
-A peak can only be stored to, which gathers the accumulator aside. After the last iteration, each different peak reads and then writes its cell, in the order that the body first names them.
+A peak can only be stored to, which gathers the accumulator aside. After the last iteration, each different peak reads and then writes its cell, in the order that the body first names them. Then, in the same order, each that beat its cell fills its place, if it has one. Of the iterations that tie, it takes the one with the lowest counts, compared in the order that the counters were declared.
 
 ## The machine
 The machine leaves the cells as they'd be if it had run the bytecode's iterations one at a time, in order. To get there sooner, it tests the bytecode's own addresses for iterations that touch one cell, and changes the order of the others.
@@ -108,7 +122,7 @@ The machine leaves the cells as they'd be if it had run the bytecode's iteration
 - **Wavefronts.** If each cell needs its neighbors' new values, it runs 64 rows at once, each a little behind the one above.
 - **Cores.** It cuts a large nest into bands for all the cores, if the nest writes at most four grids and each band has its own part of them. `STET_CORES` limits the cores, and the results are the same on any number.
 
-Temporaries and peaks get in the way of none of that. Each lane has its own copy of them, and the peaks of the lanes and cores are combined at the end. A peak's grid doesn't count among the four.
+Temporaries, peaks and places get in the way of none of that. Each lane has its own copy of them, and the peaks of the lanes and cores are combined at the end. For a place, a value is kept along with its iteration's number in the written order, which settles ties. The grids of peaks and places don't count among the four.
 
 A small nest runs one iteration at a time, at about 2 ns an instruction. So does one in which none of that is safe, such as a sum into a single cell.
 
@@ -124,7 +138,7 @@ These are from a shared server with four cores, where times vary by a third from
 | Sums of 3 × 3 blocks, 3000 × 6000 | 8 ms |
 | Transpose, 5000 × 5000 | 18 ms |
 
-bench/peaks.stet times a height sweep of 2160 × 4320, which takes about 5 ms with its outflow inline, and up to a tenth longer with a temporary and a peak.
+bench/peaks.stet times a height sweep of 2160 × 4320, which takes about 5 ms with its outflow inline, and up to a tenth longer with a temporary and a peak. A place for that peak adds about 40%.
 
 bench/main.stet compares nests with and without the pass. Where a loop's trips are independent, the machine's choice of a loop for its vectors does what a swap would, so on this machine the pass gains most where they aren't. Each plan took about 0.1 ms, and a nest of 8 loops with 40,319 rejected orders took 300 ms. bench/odd.stet times tiny and awkward nests. The time to build and plan a nest grows as the square of its body: 2,500 different reads took 60 ms, 10,000 took 1 s, and 40,000 took 18 s.
 
@@ -152,6 +166,13 @@ These hold for every nest, every cache and any bytes given as bytecode, in every
 - If there are any iterations, a peak's cell is inside its grid, and the reader accepts no other (rule 6). If there are none, the step that writes the peaks' cells changes nothing.
 - The choice of the higher or lower of two values follows the rules for zeros and NaN, and gives the same value in any order and any grouping. A vector gathers from just its busy lanes, and adding a core's results to the rest makes that choice for each peak (rule 7). That these steps add up to the right cell is only tested.
 
+**Places** (`Nest`, src/peak.stet, src/ordinal.stet and src/search.stet)
+- Nothing else in a nest's body uses a place's grid. A place has a cell for each loop, and the reader accepts no other (rule 6).
+- Iterations are numbered in the written order, and an iteration's number gives back its counts. In vectors and wavefronts, the numbers that are worked out for a batch of lanes are those of its iterations, and only the busy lanes are searched.
+- The choice between two numbered values keeps a value with its own number, takes the lower number in a tie, and comes out the same in any order and any grouping (rule 9). It keeps the value that it would with no numbers (rule 10).
+- The test for beating follows the rules for zeros and NaN, and passes just when the peak's value changes. Filling a place changes no other grid (rule 10).
+- That these steps add up to rules 9 and 10 for a whole run is only tested.
+
 **The bytecode**
 - For a nest of up to 512 loops, the plan's bytecode is accepted, and reads back as the same program. That of `as_written` is accepted too, and keeps rules 2 and 6.
 - No bytes make the reader panic. What it accepts has a step of 1 for each counter, and no address that ever leaves its grid.
@@ -164,16 +185,17 @@ These hold for every nest, every cache and any bytes given as bytecode, in every
 - A run ends, and a caller can prove that with `claim terminates`. It's refused only if the bytes are, or the machine lacks one of their grids, and then no cell has changed.
 - By its own log, `each_touch` goes through each iteration exactly once, in the bytecode's order.
 
-**Where the proofs stop.** Apart from those on peaks, they're about which iterations run, in what order and on which cells, and not about the numbers in the cells. The counts and the order are proved of a log, which the proofs keep beside each call of an inner loop (`run_row` in src/singly.stet, and `run_patch`). That the calls match the log is only tested: with a call of `run_patch` doubled, every claim is still proved. Of those two loops, it's only proved that they stay inside their cells.
+**Where the proofs stop.** Apart from those on peaks and places, they're about which iterations run, in what order and on which cells, and not about the numbers in the cells. The counts and the order are proved of a log, which the proofs keep beside each call of an inner loop (`run_row` and `search_row` in src/singly.stet, and `run_patch`). That the calls match the log is only tested: with a call of `run_patch` doubled, every claim is still proved. Of those loops, it's only proved that they stay inside their cells.
 
 ## What's only tested
-Random nests are compared with a plain model that runs the loops as written, lists every conflict and tries every order. Random bytecode is compared with a plain interpreter, and three scripts check large grids on real cores.
+Random nests are compared with a plain model that runs the loops as written, lists every conflict and tries every order. Random bytecode is compared with a plain interpreter, and four scripts check large grids on real cores.
 - That the cells get the model's bits. That's what checks the inner loops and their arithmetic, the constants and registers, that a register which is carried from one iteration to the next rules out vectors, that the stage copies in every block and copies out every store, and that each core is handed the cells of its own window.
 - That each lane and core has its own temporaries, that every iteration's value reaches its peak's cell, and that neither changes the route. Also that a nest refuses a counter in a peak's cell, and a highest and a lowest in one.
+- That a place ends with the first iteration that gave its peak, and that it changes no other cell, nor the plan or the route. Also that a nest refuses to share the cell of a peak that has a place.
 - That a peak's NaN has the bits above. Stet and its proofs treat all NaNs as one, so test/nan_bits.sh checks that from C, and is skipped if there's no C compiler.
 - That a nest accepts your statements, and records the subscripts and formulas that you wrote. The proofs begin with what it recorded.
 - That the score is the one described above, since the claims use the same function as the code. Also that safe orders pass the legality test. In small nests they all do. In large ones with tangled subscripts, about 3% of the dependences are assumed.
-- That the bytes are those described above, that `Machine.run` hands `run_program` what the reader read, and that `each_touch` reports each iteration's reads and writes, and then the peaks'.
+- That the bytes are those described above, that `Machine.run` hands `run_program` what the reader read, and that `each_touch` reports each iteration's reads and writes, and then those of the peaks and places.
 - That the examples in an explanation are real, that a rejected tile can reverse the example that it's blamed for, that its advice is on the right grids, that tiles are chosen where they help, and that the machine takes its fast ways where it can.
 
 ## What's checked as it runs
