@@ -2,7 +2,6 @@
 
 must only panic explicitly
 
-import hint
 import ./instruction { Address, Instruction, Operation, Register }
 import ./lanes { sizes_of }
 import ./linear { Linear, Point, Span, is_inside, is_iteration, is_modest, most_cells, value_at }
@@ -298,7 +297,8 @@ fn run_row(body: [Linked], length: Int, edit banks: [List<F64>]) {
 }
 
 // The same, with the searches looking after each trip. Trip k has the ordinal `first + k * stride`.
-fn search_row(
+// `simd` keeps it from being inlined beside `run_row`, which would slow the nests with no places.
+simd fn search_row(
   body: [Linked],
   length: Int,
   first: Int,
@@ -313,8 +313,6 @@ fn search_row(
   claim never panics
   claim sizes_of(banks) == sizes_of(old banks) and are_in_scratch(searches, banks[0].size)
 
-  // Inlined beside `run_row`, this takes registers from it, and slows the nests with no places.
-  hint.no_inline()
   for trip in 0..length {
     run_trip(body, trip, edit banks)
     ordinal: Size = first + trip * stride
