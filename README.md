@@ -153,50 +153,55 @@ bench/main.stet compares nests with and without the pass. Where a loop's trips a
 ## What's proved
 These hold for every nest, every cache and any bytes given as bytecode, in every call that returns. The rules' numbers are those in NOTES.md.
 
+The proofs are mostly about which iterations run, in what order and on which cells. That a whole run leaves the right numbers in your grids is only tested.
+
 **The plan** (`Plan.new`)
-- Its loops end each counter with a step of 1, and those plain loops are in the order that it reports, with the score that it reports (rule 1).
-- If two iterations reach one cell through the flat addresses in the body, and either writes it, the plan's loops and tiles run them in the order that you wrote (rule 2).
-- Every order with a better score fails the legality test, and is in `rejected` with its score and a dependence on which it fails. No other order is there, and the best comes first (rules 3 and 4).
-- If it reports a tile, its loops cut the nest into that tile, and wherever the tile lies, it touches no more lines than the cache has. That takes each grid to begin at the start of a line (rule 5).
+- Each of your loops is in the plan, with a step of 1 inside any tiles. They're in the order that it reports, with the score that it reports (rule 1).
+- If two iterations touch one cell, and either writes it, the plan's loops and tiles run them in the order that you wrote (rule 2).
+- Every order with a better score is in `rejected`, with its score and one of the plan's dependences that it wasn't proved to keep. No other order is there, and the best comes first (rules 3 and 4). That those dependences are real is only tested, so it isn't proved that you get the best safe order.
+- If it reports a tile, its loops cut the nest into that tile, and wherever the tile lies, it touches no more lines than the cache has (rule 5). That takes each grid to begin at the start of a line. It's about the plan's tiles, which the machine may lengthen or drop.
 - No subscript leaves its extent, and no address leaves its grid (rule 6).
 
 **Temporaries and peaks** (`Nest`, and src/peak.stet)
-- In a nest's body, and so in its bytecode, each temporary is stored once, and before anything reads it (rule 8).
-- No read or assignment is in a grid that holds one of the nest's peaks, and a statement that's refused changes nothing.
-- If there are any iterations, a peak's cell is inside its grid, and the reader accepts no other (rule 6). If there are none, the step that writes the peaks' cells changes nothing.
-- The choice of the higher or lower of two values follows the rules for zeros and NaN, and gives the same value in any order and any grouping. A vector gathers from just its busy lanes, and adding a core's results to the rest makes that choice for each peak (rule 7). That these steps add up to the right cell is only tested.
+- A nest's bytecode sets each temporary once in an iteration, and before anything reads it (part of rule 8).
+- A nest never reads or assigns a grid that holds one of its peaks, and a statement that's refused changes nothing.
+- If there are any iterations, a peak's cell is inside its grid (rule 6). If there are none, the step that writes the peaks' cells changes nothing.
+- The choice of the higher or lower of two values follows the rules for zeros and NaN, and gives the same value in any order and any grouping. A vector's idle lanes add nothing to a peak, and a core's results are combined with the rest by that same choice (part of rule 7).
 
 **Places** (`Nest`, src/peak.stet, src/ordinal.stet and src/search.stet)
-- Nothing else in a nest's body uses a place's grid. A place has a cell for each loop, and the reader accepts no other (rule 6).
-- Iterations are numbered in the written order, and an iteration's number gives back its counts. In vectors and wavefronts, the numbers that are worked out for a batch of lanes are those of its iterations, and only the busy lanes are searched.
-- The choice between two numbered values keeps a value with its own number, takes the lower number in a tie, and comes out the same in any order and any grouping (rule 9). It keeps the value that it would with no numbers (rule 10).
-- The test for beating follows the rules for zeros and NaN, and passes just when the peak's value changes. Filling a place changes no other grid (rule 10).
-- That these steps add up to rules 9 and 10 for a whole run is only tested.
+- A place has a cell for each loop (rule 6). A nest uses a place's grid in no other way, though bytecode from elsewhere may.
+- Iterations are numbered in the written order, and a number leads back to its iteration. In vectors and wavefronts, the number that's worked out for each lane is that of its iteration, and idle lanes aren't searched.
+- The choice between two numbered values keeps a value with its own number, takes the lower number in a tie, and comes out the same in any order and any grouping (part of rule 9). It keeps the value that it would with no numbers (part of rule 10).
+- A value beats a peak just when it changes the peak, by the rules for zeros and NaN. Filling a place changes no other grid (part of rule 10).
 
 **The bytecode**
-- For a nest of up to 512 loops, the plan's bytecode is accepted, and reads back as the same program. That of `as_written` is accepted too, and keeps rules 2 and 6.
-- No bytes make the reader panic. What it accepts has a step of 1 for each counter, and no address that ever leaves its grid.
+- For a nest of up to 512 loops, the bytes from `plan.bytecode()` and `as_written` are accepted. They read back as a program that has the nest's statements and keeps rules 2 and 6. Writing such a program as bytes and reading it back changes nothing.
+- Reading bytecode never panics, whatever the bytes. In any that's accepted, each counter has a loop with a step of 1, and no address, peak or place ever leaves its grid.
 
-**The machine** (`Machine.run_program`, which is all of `Machine.run` after the reader)
-- By the log described below, each iteration is run exactly once, ragged edges included, whether that's one at a time, in vectors, in a wavefront or in bands on several cores (rule 1).
-- By the same log, two accesses to one cell from different iterations, of which either is a write, keep the bytecode's order. That covers the test for clashes, the choice of lanes, lag and tiles, and the rounds (rule 2).
-- Each operand that's handed to the inner loops is the cell that its address gives in its iteration. No read or write lands outside its grid, or outside its core's window, and that includes the halo that the stage copies (rule 6).
-- Two operands of a staged block share a place just when they're one cell, and no other operand is that cell in those turns. Copying a block in, or an operand out, moves the right cells and overwrites no others in the grid.
-- A run ends, and a caller can prove that with `claim terminates`. It's refused only if the bytes are, or the machine lacks one of their grids, and then no cell has changed.
-- By its own log, `each_touch` goes through each iteration exactly once, in the bytecode's order.
+**The machine** (`Machine.run_program`, which is all of `Machine.run` after the bytes are read)
+- Each iteration is scheduled exactly once, ragged edges included, whether that's one at a time, in vectors, in a wavefront or on several cores (rule 1).
+- If two iterations touch one cell, and either writes it, those accesses are scheduled in the bytecode's order (rule 2).
+- The cell that's worked out for each read and write is the one that its address gives in that iteration. No access lands outside its grid, or outside the part that its core was given (rule 6).
+- A wavefront may work on a copy of a small block of a grid. While it does, accesses meet in the copy just when they would in the grid, and no cell is used both in the copy and in the grid. Copying in or out moves the right cells, and overwrites no others in the grid.
+- A run never goes on forever, and a caller can prove that with `claim terminates`. That doesn't rule out a panic. A run is refused only if the bytes are, or the machine lacks one of their grids, and then no cell has changed.
+- `each_touch` schedules each iteration exactly once too, in the bytecode's order.
 
-**Where the proofs stop.** Apart from those on peaks and places, they're about which iterations run, in what order and on which cells, and not about the numbers in the cells. The counts and the order are proved of a log, which the proofs keep beside each call of an inner loop (`run_row` and `search_row` in src/singly.stet, and `run_patch`). That the calls match the log is only tested: with a call of `run_patch` doubled, every claim is still proved. Of those loops, it's only proved that they stay inside their cells.
+"Scheduled" means entered in a log, which the proofs keep beside each call that does the work: `run_row` and `search_row` in src/singly.stet, `run_patch`, and the visit in `each_iteration`. That those calls match the log, and are handed the cells that were worked out, is only tested. With one of them doubled, or `run_patch` handed no instructions, the claims still hold.
 
 ## What's only tested
 Random nests are compared with a plain model that runs the loops as written, lists every conflict and tries every order. Random bytecode is compared with a plain interpreter, and four scripts check large grids on real cores.
-- That the cells get the model's bits. That's what checks the inner loops and their arithmetic, the constants and registers, that a register which is carried from one iteration to the next rules out vectors, that the stage copies in every block and copies out every store, and that each core is handed the cells of its own window.
-- That each lane and core has its own temporaries, that every iteration's value reaches its peak's cell, and that neither changes the route. Also that a nest refuses a counter in a peak's cell, and a highest and a lowest in one.
-- That a place ends with the first iteration that gave its peak, and that it changes no other cell, nor the plan or the route. Also that a nest refuses to share the cell of a peak that has a place.
+- That the cells get the model's bits (rules 2 and 8). That checks the arithmetic, the constants and the registers, including one that's carried from one iteration to the next. It also checks that a wavefront copies every block in and every write out, and that each core is handed its own part of a grid. These tests count all NaNs as one, and a NaN's bits in an ordinary cell can differ with the plan (see REVIEWS.md).
+- That each lane and core has its own temporaries, and that a peak's cell ends as the highest or lowest of all its values (rules 7 and 8). Also that a nest refuses a counter in a peak's cell, and a highest and a lowest in one.
+- That a place ends with the first iteration that gave its peak, and changes no other cell (rules 9 and 10). Also that a nest refuses to share the cell of a peak that has a place.
+- That temporaries, peaks and places cost the machine none of its fast ways, and that a place doesn't change the plan.
 - That a peak's NaN has the bits above. Stet and its proofs treat all NaNs as one, so test/nan_bits.sh checks that from C, and is skipped if there's no C compiler.
 - That a nest accepts your statements, and records the subscripts and formulas that you wrote. The proofs begin with what it recorded.
-- That the score is the one described above, since the claims use the same function as the code. Also that safe orders pass the legality test. In small nests they all do. In large ones with tangled subscripts, about 3% of the dependences are assumed.
-- That the bytes are those described above, that `Machine.run` hands `run_program` what the reader read, and that `each_touch` reports each iteration's reads and writes, and then those of the peaks and places.
-- That the examples in an explanation are real, that a rejected tile can reverse the example that it's blamed for, that its advice is on the right grids, that tiles are chosen where they help, and that the machine takes its fast ways where it can.
+- That the score is the one described above, since the claims use the same function as the code.
+- That the dependences and their examples are real, so that safe orders aren't rejected. In small nests they all are. In large ones with tangled subscripts, about 3% of the dependences are assumed.
+- That the bytes are those described above, that `plan.bytecode()` has the plan's own order and tiles, and that `Machine.run` runs the program that it read.
+- That `each_touch` reports each iteration's reads and writes, and then those of the peaks and places.
+- That a rejected tile can reverse the example that it's blamed for, that an explanation's advice is on the right grids, and that the machine takes its fast ways where it can.
+- That tiles save misses in some sample nests. They're chosen by an estimate, which can miss tiles that would help, or choose ones that add misses (see REVIEWS.md).
 
 ## What's checked as it runs
 Outside the reader and the code that runs the iterations, most sums and indexes keep their guards, which would panic and never wrap. The tests try the largest nests for that. A score could still outgrow its 128 bits, but only with cache lines of many terabytes and hundreds of thousands of different accesses. `stet add` counts those guards, along with some that the claims rule out, and a caller's `stet build -v` lists five loops that only the claims prove to end.
