@@ -34,3 +34,29 @@ All of it went through the public calls, in optimized builds.
 - Nests of 8 loops, odd names, the demo, the benchmarks and slow/caller.sh.
 
 I didn't try the score that outgrows 128 bits, which needs cache lines of terabytes.
+
+## 2027-01-08, second review, at cee87a0
+I looked where the review above didn't, and found one small bug, in an explanation. No run gave a wrong number, peak, place or trace, or panicked. The code hasn't changed since that review, so its two bugs still stand.
+
+### Bugs
+**1. An explanation says that harmless tiles could reverse two iterations.**
+- Input: a is 4320 × 4320. For y in 0..4320, x in 0..4320: `a[y][x] = a[x][y]`, which makes a grid symmetric. Call `Plan(nest, Cache()).explanation()`.
+- Right answer: that the tiles weren't proved safe. NOTES.md says that some tiles "that would do no harm" are rejected, "and the explanation then says that they weren't proved safe". These do none. They reverse none of the 9,329,040 pairs of iterations that share a cell, and bytecode with them, made by hand, leaves the same cells.
+- What it did: it printed `Rejected tiles of 64 y by 128 x:`, showed (y=0, x=1) and (y=1, x=0), and ended with `A tile's edge between two such iterations could reverse them.` So a modeler is told of a danger that isn't there. Of 3,151 small random nests that got that sentence, 113 had harmless tiles.
+
+### For the owner to decide
+README.md or NOTES.md allows each of these, or says nothing of it, but a user could be hurt by it.
+- **The pass can make an ordinary sweep nine times slower.** The review above saw twice. v is 2160 × 4320 × 2, a velocity with two components. For c in 0..2, y in 1..2160, x in 1..4320: `v[y][x][c] = (v[y][x - 1][c] + v[y - 1][x][c]) * 0.5` takes 27 ms as written, and 260 ms in the chosen order y, x, c. On one core, it's 55 ms and 250 ms. The explanation only says that the score is better. Of 1,018 random stencils that the pass changed, ten took about 6 to 15 times as long, and all ten had a loop of 10 trips or fewer.
+- **A `Value` that's used twice is copied, so a short formula can fill the memory.** Start with `v = a[x]`, and repeat Newton's step `v = (v + a[x] / v) * 0.5` in the caller, with no temporaries. With 20 steps, building and planning took 2.4 s and 1.2 GB, and gave 30 MB of bytecode. With 22, it took 4.8 GB. README.md doesn't warn of that, or say that a temporary avoids it.
+- **Going by directions alone costs the nest in bug 1 its tiles.** It takes about 210 ms as planned, and 120 ms with the tiles that were rejected.
+
+### What I tried
+All of it went through the public calls, and most of it from C, in optimized builds.
+- 40,000 random programs written straight as bytecode, of 3,000 to 1.5 million iterations, against an interpreter that I wrote from README.md. They had tiles within tiles, loops in any order, overlapping rows, far neighbors, grids declared twice, carried registers, and shared peaks and places. The cells included signaling and negative NaNs, subnormals and both zeros. Every cell agreed on 1, 3 and 4 cores and without AVX-512, counting all NaNs as one.
+- 76,000 small nests whose whole traces, as written and as planned, matched my own model, including the peaks and places at the end and the tiles that the explanation names. All 23,000 rejected orders with an example were true to their words.
+- The ticket's promise to nests with no place, against cec8fe7. For 20,000 nests, the bytecode, listing and explanation were identical, and 16 timed sweeps were mostly within 7%.
+- Places whose counters are beyond 2^53, formulas of 14,641 terms, 5,000 peaks or temporaries in a nest, stencils blocked by hand into 7 loops, and 10 loops with `max_loops` raised.
+- 16 machines at once, in tasks and inside a parallel loop, a `--dev` build, and 300,000 runs on one machine, whose memory didn't grow.
+- README.md's first example, in a new program that adds the package.
+
+I didn't try a build for JavaScript, WebAssembly or arm64.
