@@ -1,7 +1,7 @@
 # Notes
 
 ## Open questions about the spec
-- **If several iterations of one run give the new peak, which is "the first one found"?** I took it to be the first in the loops as written, and not in the order that the plan or the machine runs them. Rules 2 and 8 need that, since a place is a grid too.
+None.
 
 ## Rules that must always hold
 1. Every iteration that I wrote runs exactly once, even where a tile is cut short by the edge of the grid.
@@ -52,3 +52,4 @@
 - The search for a dependence has a fixed budget, and what it can't rule out is assumed.
 - Only the cells matter to the machine. It reorders iterations that don't conflict, and may lengthen or drop tiles, so rule 5 is about the plan and its bytecode. `each_touch` shows the bytecode's own order.
 - In a nest with no iterations, a peak's cell isn't checked against its grid, like every other subscript there. The other refusals still apply.
+- If several iterations of one run give the new peak, "the first one found" is the first in the loops as written, and not in the order that the plan or the machine runs them.
