@@ -258,6 +258,8 @@ fn Program.operand_text(self, operand: Operand<Address>) -> Text {
   proved require is_in_grid(operand, @trips(), @sizes())
 
   match operand {
+    // Stet prints both zeros as 0.
+    :constant(number) if number.bits() == (-0.0).bits() => "-0"
     :constant(number) => "{number}"
     :register(:numbered(number)) => "r{number}"
     :register(:named(name)) => "temporary {name}"
