@@ -31,6 +31,44 @@ test "tiles aren't blamed for two iterations that are too far apart to share one
     """
 }
 
+const unproved =
+  "Only their directions were tested, so these tiles weren't proved to keep them in order."
+
+test "tiles aren't blamed for making a grid symmetric, since they reverse nothing there" {
+  a = Grid("a", [4320, 4320])
+  var nest = Nest()
+  y = nest.add_loop("y", 0, 4320)
+  x = nest.add_loop("x", 0, 4320)
+  nest.assign(a, [y, x], a.at([x, y]))
+  plan = Plan(nest, Cache())
+  text = plan.explanation()
+  expect plan.tile is none and text.contains("Rejected tiles of 64 y by 128 x:")
+  expect text.ends_with(unproved) and not text.contains("could reverse")
+}
+
+test "tiles aren't blamed for a dependence that's only assumed" {
+  s = Grid("s", [9_331_200])
+  var nest = Nest()
+  x = nest.add_loop("x", 0, 2160)
+  y = nest.add_loop("y", 0, 2160)
+  mirrored = Sum.fixed(2159).minus(y).times(4320).plus(x).shift(2160)
+  nest.assign(s, [y.times(4320).plus(x)], s.at([mirrored]))
+  text = Plan(nest, Cache()).explanation()
+  expect text.ends_with(unproved) and not text.contains("could reverse")
+}
+
+test "tiles are blamed if they'd run an iteration before the one that it needs" {
+  (a, b) = (Grid("a", [4320, 4320]), Grid("b", [4320, 4320]))
+  var nest = Nest()
+  y = nest.add_loop("y", 1, 4320)
+  x = nest.add_loop("x", 0, 4319)
+  nest.assign(a, [y, x], a.at([y.shift(-1), x.shift(1)]).plus(b.at([x, y])))
+  plan = Plan(nest, Cache())
+  text = plan.explanation()
+  expect plan.tile is none and text.contains("Rejected tiles of 128 y by 64 x:")
+  expect text.ends_with("A tile's edge between two such iterations could reverse them.")
+}
+
 test "a swap is reported with both scores, and the tile" {
   expect Plan(matrix_product(1000), Cache(32 * 1024)).explanation() == """
     Chose the order i, k, j (stride score 3,012,026,958) over i, j, k (stride score 14,988,038,958).
