@@ -84,7 +84,11 @@ test "every rejected order is explained, and a doubt is never given as a fact" {
     expect plan.rejected.all(each => text.contains("Rejected the order {each.order.join(", ")} ("))
 
     var doubts = plan.rejected.count(each => each.dependence.example is none)
-    doubts += Int(plan.rejected_tile is some(each) and each.dependence.example is none)
+    if plan.rejected_tile is some(each) and each.dependence.example is none {
+      doubts += 1
+      expect not text.contains("could reverse")
+    }
+
     expect text.count("It couldn't be proved that those are never the same cell.") == doubts
     all_doubts += doubts
   }

@@ -1,4 +1,4 @@
-import loopnest { Cache, Example, Grid, Machine, Nest, Plan, as_written, each_touch }
+import loopnest { Cache, Grid, Machine, Nest, Plan, as_written, each_touch }
 import lru { Lru }
 import ./model { Sketch, random_sketch }
 import ./samples { matrix_product, sweep, transpose }
@@ -111,34 +111,28 @@ test "tiles that would break a dependence are rejected" {
   expect plan.rejected_tile?.dependence.sink == "sea[y + 1][x - 1]"
 }
 
-// Tries the tile's edges in every position, to see if any of them runs the later iteration first.
-fn can_reverse(sketch: Sketch, order: [Int], tile: [Size], example: Example) -> Bool {
-  var placings: List<List<Int>> = [[]]
-  for i, side in tile {
-    bounds = sketch.loops[order[i]]
-    shifts = if side == bounds.to - bounds.from { 1 } else { side }
-    placings = placings.flat_map(outer => List.filled_by(shifts, n => outer + [n - bounds.from]))
-  }
-
-  placings.any(shifts => {
-    time_of(example.later, order, tile, shifts) < time_of(example.earlier, order, tile, shifts)
-  })
+// Whether the tiles, which start at the first iteration, run the later one before the earlier.
+fn reverses(sketch: Sketch, plan: Plan, tile: [Size], earlier: [Int], later: [Int]) -> Bool {
+  order = plan.order.map(name => Int(name[1] - '0'))
+  time_of(later, sketch, order, tile) < time_of(earlier, sketch, order, tile)
 }
 
 // An iteration's tile, and then its place in the tile.
-fn time_of(counters: [Int], order: [Int], tile: [Size], shifts: [Int]) -> List<Int> {
-  List.filled_by(order.size, i => (counters[order[i]] + shifts[i]) / tile[i])
-    + order.map(i => counters[i])
+fn time_of(counters: [Int], sketch: Sketch, order: [Int], tile: [Size]) -> List<Int> {
+  counts = order.map(i => counters[i] - sketch.loops[i].from)
+  List.filled_by(order.size, i => counts[i] / tile[i]) + counts
 }
 
-test "tiles are only said to reverse two iterations that they really could" {
+test "tiles are only said to reverse two iterations if they really do" {
+  set_time_limit(120s)
   var blamed = 0, harmless = 0
   for seed in 0..3000 {
     sketch = random_sketch(u64(seed), 3, 12)
     plan = Plan(sketch.build(), tiny_cache(seed))
     rejected = plan.rejected_tile else continue
-    example = rejected.dependence.example else continue
-    is_real = can_reverse(sketch, plan.order.map(name => name[1] - '0'), rejected.tile, example)
+    conflicts = sketch.conflicts()
+    is_real =
+      conflicts.any(((earlier, later)) => reverses(sketch, plan, rejected.tile, earlier, later))
     is_blamed = plan.explanation().contains("could reverse them")
     expect is_real or not is_blamed
     blamed += Int(is_blamed)
