@@ -14,6 +14,7 @@ None.
 8. An iteration sees only its own temporaries, and my grids end with the same bits as if the loops had run as written.
 9. When a run beats a peak, its place names an iteration that really gave the new value.
 10. Giving a peak a place changes no cell outside that place.
+11. When an explanation says that tiles could reverse two iterations, those tiles really do.
 
 ## Other rules
 - Of orders with equal scores, the written one wins, and then the one that's first by the loops' written positions.

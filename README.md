@@ -97,7 +97,7 @@ A place adds no dependence, no score and nothing to a tile's size. A listing sho
 
 **The stride score** is the total cost of every step that a counter takes in the whole run, and lower is better. A step costs the sum of the jumps that it causes, one for each different read and write in the body. Two reads that always touch the same cell count as one, however their subscripts are spelled, and so do two writes. A jump of up to a cache line costs its length in cells, and a longer one costs a line, plus 1 for each doubling beyond that.
 
-**Tiles.** It tries tiling the innermost two loops, then three, and so on. Each tile grows until doubling any side might overflow the cache. It keeps a legal tiling if that's expected to save a tenth of the misses. Legality goes by a dependence's directions alone, so tiles are rejected even if its iterations are too far apart for them to matter. The estimate takes the cache to be fully associative, so it doesn't see conflicts between rows whose length is a power of two.
+**Tiles.** It tries tiling the innermost two loops, then three, and so on. Each tile grows until doubling any side might overflow the cache. It keeps a legal tiling if that's expected to save a tenth of the misses. Legality goes by a dependence's directions alone, so tiles are rejected even if its iterations are too far apart for them to matter. The explanation only says that they could reverse two iterations if a search finds two that they do, and those are in `rejected_tile.reversed`. Otherwise, as when the dependence is only assumed, it says that the tiles weren't proved to keep them in order. The estimate takes the cache to be fully associative, so it doesn't see conflicts between rows whose length is a power of two.
 
 ## The bytecode
 It begins with `LOOP` and the byte 1, and has these instructions in this order. Numbers are LEB128, and a name is its length and its UTF-8.
@@ -161,6 +161,7 @@ The proofs are mostly about which iterations run, in what order and on which cel
 - Every order with a better score is in `rejected`, with its score and one of the plan's dependences that it wasn't proved to keep. No other order is there, and the best comes first (rules 3 and 4). That those dependences are real is only tested, so it isn't proved that you get the best safe order.
 - If it reports a tile, its loops cut the nest into that tile, and wherever the tile lies, it touches no more lines than the cache has (rule 5). That takes each grid to begin at the start of a line. It's about the plan's tiles, which the machine may lengthen or drop.
 - No subscript leaves its extent, and no address leaves its grid (rule 6).
+- The two iterations in `rejected_tile.reversed` touch one cell, which one of them writes, and those tiles would run the later one first (rule 11). That's checked on every call, and a wrong answer from the search would panic.
 
 **Temporaries and peaks** (`Nest`, and src/peak.stet)
 - A nest's bytecode sets each temporary once in an iteration, and before anything reads it (part of rule 8).
@@ -200,7 +201,7 @@ Random nests are compared with a plain model that runs the loops as written, lis
 - That the dependences and their examples are real, so that safe orders aren't rejected. In small nests they all are. In large ones with tangled subscripts, about 3% of the dependences are assumed.
 - That the bytes are those described above, that `plan.bytecode()` has the plan's own order and tiles, and that `Machine.run` runs the program that it read.
 - That `each_touch` reports each iteration's reads and writes, and then those of the peaks and places.
-- That a rejected tile can reverse the example that it's blamed for, that an explanation's advice is on the right grids, and that the machine takes its fast ways where it can.
+- That an explanation only warns of a reversal when the plan has one, that an explanation's advice is on the right grids, and that the machine takes its fast ways where it can.
 - That tiles save misses in some sample nests. They're chosen by an estimate, which can miss tiles that would help, or choose ones that add misses (see REVIEWS.md).
 
 ## What's checked as it runs

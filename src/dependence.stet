@@ -104,7 +104,7 @@ fn dependences_between(nest: Nest, source: Access, sink: Access) -> List<Depende
   found
 }
 
-table hazard_between(source_writes: Bool, sink_writes: Bool) -> Hazard? {
+internal table hazard_between(source_writes: Bool, sink_writes: Bool) -> Hazard? {
   true  | true  => :write_after_write
   true  | false => :read_after_write
   false | true  => :write_after_read
@@ -112,7 +112,7 @@ table hazard_between(source_writes: Bool, sink_writes: Bool) -> Hazard? {
 }
 
 // Says that the two accesses have equal subscripts, and that the later iteration exists.
-fn meeting_constraints(source: Access, sink: Access, trips: [Size]) -> List<Constraint> {
+internal fn meeting_constraints(source: Access, sink: Access, trips: [Size]) -> List<Constraint> {
   require source.subscripts.size == sink.subscripts.size
   require every subscript in source.subscripts { subscript.steps.size == trips.size }
   claim every pair: Pair {
@@ -236,7 +236,7 @@ fn extensions(
 }
 
 // Returns the range of each unknown. A loop that has no direction yet may move either way.
-fn unknowns(trips: [Size], directions: [Direction]) -> List<Span> {
+internal fn unknowns(trips: [Size], directions: [Direction]) -> List<Span> {
   claim every pair: Pair {
     if is_in_order(pair, trips) and describe(directions, pair) {
       is_inside(unknowns_of(pair), result)
@@ -255,7 +255,7 @@ fn distances(trips: Size, direction: Direction?) -> Span {
   }
 }
 
-fn example_at(nest: Nest, point: [Int]) -> Example {
+internal fn example_at(nest: Nest, point: [Int]) -> Example {
   loops = nest.loops.size
   earlier = List.filled_by(loops, i => nest.loops[i].first + point[i])
   Example { earlier, later: List.filled_by(loops, i => earlier[i] + point[loops + i]) }

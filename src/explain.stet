@@ -16,7 +16,7 @@ internal fn explain(plan: Plan, counters: [Text], grids: [Grid]) -> Text {
   if plan.rejected_tile is some(rejected) {
     lines.push("Rejected tiles of {tile_text(rejected.tile, plan.order)}:")
     lines.append(reason(rejected.dependence, counters))
-    lines.push("  {tile_consequence(rejected, counters, plan.order)}")
+    lines.push("  {tile_consequence(rejected)}")
   }
 
   for name in single_cells_shown(plan, grids) {
@@ -91,22 +91,10 @@ fn consequence(dependence: Dependence, counters: [Text], order: [Text]) -> Text 
   "The second has a lower {outermost}, so this order would run it first."
 }
 
-// The legality test ignores distances, so it also rejects some tiles that are safe.
-fn tile_consequence(rejected: RejectedTile, counters: [Text], order: [Text]) -> Text {
-  if is_a_tile_ahead(rejected, counters, order) {
+fn tile_consequence(rejected: RejectedTile) -> Text {
+  if rejected.reversed is none {
     "Only their directions were tested, so these tiles weren't proved to keep them in order."
   } else {
     "A tile's edge between two such iterations could reverse them."
   }
-}
-
-// In some loop, the example's later iteration is always in a later tile.
-fn is_a_tile_ahead(rejected: RejectedTile, counters: [Text], order: [Text]) -> Bool {
-  example = rejected.dependence.example else return false
-  for i, name in order {
-    counter = counters.find(name) else panic("an order names the nest's loops")
-    if example.later[counter] - example.earlier[counter] >= rejected.tile[i] { return true }
-  }
-
-  false
 }

@@ -2,13 +2,14 @@
 
 import ./bytecode { can_be_read, max_levels, program_bytes }
 import ./cache { Cache }
-import ./dependence { Dependence, find_dependences }
+import ./dependence { Dependence, Example, find_dependences }
 import ./explain
 import ./legality { is_legal, keeps_order }
 import ./nest { Nest, Pair, is_conflict, is_in_order, trips_of }
 import ./order { choose_order, written_order }
 import ./problem { Problem }
 import ./program { Program }
+import ./reversal { find_reversal, is_reversal }
 import ./schedule {
   Level, is_complete, loop_order, origin, pins, standing, standing_follows_counts,
   staying_ahead_is_not_behind, stays_ahead, untiled,
@@ -33,8 +34,9 @@ pub type Plan {
 // An order that would be faster, and a dependence that it would break if it's real.
 pub data RejectedOrder { order: List<Text>, score: i128, dependence: Dependence }
 
-// A tile that would save more cache misses, and a dependence that it wasn't proved to keep.
-pub data RejectedTile { tile: List<Size>, dependence: Dependence }
+// A tile that would save more cache misses, and a dependence that it wasn't proved to keep. If
+// these tiles are known to reverse two iterations that have that dependence, `reversed` has them.
+pub data RejectedTile { tile: List<Size>, dependence: Dependence, reversed: Example? = none }
 
 // The rejection has the order's names and score, and a dependence that it may break.
 spec fn reports(
@@ -107,6 +109,13 @@ pub fn Plan.new(nest: Nest, cache: Cache, max_loops: Int = 8) -> Plan fails Prob
     }
   }
 
+  // Two iterations that rejected tiles are said to reverse share a cell, and would be reversed.
+  claim if succeeds {
+    if result.rejected_tile is some(rejected) and rejected.reversed is some(example) {
+      is_reversal(example, nest, loop_order(result.program.levels), rejected.tile)
+    }
+  }
+
   // A write never changes order with another access to its cell.
   claim if succeeds {
     every pair: Pair {
@@ -135,9 +144,10 @@ pub fn Plan.new(nest: Nest, cache: Cache, max_loops: Int = 8) -> Plan fails Prob
   }
 
   tiling = choose_tiling(nest, cache, choice.order, dependences)
-  rejected_tile = tiling.refused.map(((tile, dependence)) => RejectedTile {
-    tile: choice.order.map(i => tile[i]),
-    dependence: dependences[dependence],
+  rejected_tile = tiling.refused.map(((tile, blamed)) => {
+    (sides, dependence) = (choice.order.map(i => tile[i]), dependences[blamed])
+    reversed = find_reversal(nest, dependence, choice.order, sides)
+    RejectedTile { tile: sides, dependence, reversed }
   })
 
   proof if tiling.levels == untiled(written) { written_levels_are_safe(nest, tiling.levels) }

@@ -69,6 +69,16 @@ test "tiles are blamed if they'd run an iteration before the one that it needs" 
   expect text.ends_with("A tile's edge between two such iterations could reverse them.")
 }
 
+test "tiles are blamed even if another grid's name is spelled like the access" {
+  sea = Grid("sea", [1000, 1000])
+  var nest = Nest()
+  x = nest.add_loop("x", 1, 999)
+  y = nest.add_loop("y", 1, 999)
+  twin = Grid("sea[y + 1][x - 1]", []).at([])
+  nest.assign(sea, [y, x], twin.plus(sea.at([y.shift(1), x.shift(-1)])))
+  expect Plan(nest, Cache(32 * 1024)).explanation().contains("could reverse them")
+}
+
 test "a swap is reported with both scores, and the tile" {
   expect Plan(matrix_product(1000), Cache(32 * 1024)).explanation() == """
     Chose the order i, k, j (stride score 3,012,026,958) over i, j, k (stride score 14,988,038,958).
@@ -77,9 +87,10 @@ test "a swap is reported with both scores, and the tile" {
 }
 
 test "every rejected order is explained, and a doubt is never given as a fact" {
+  cache = each(Cache(), Cache(4096))
   var all_doubts = 0
-  for seed in 0..100 {
-    plan = Plan(random_sketch(u64(seed), 3, 10_000).build(), Cache())
+  for seed in 0..300 {
+    plan = Plan(random_sketch(u64(seed), 3, 10_000).build(), cache)
     text = plan.explanation()
     expect plan.rejected.all(each => text.contains("Rejected the order {each.order.join(", ")} ("))
 

@@ -2,6 +2,7 @@
 
 import loopnest { Cache, Grid, Machine, Nest, Plan, Sum, Value, listing }
 import ./model { random_sketch }
+import ./samples { sweep }
 
 fn planned_order(nest: Nest, cache: Cache) -> List<Text> {
   plan = Plan(nest, cache)
@@ -22,6 +23,11 @@ test "2^56 iterations over 2^56 cells can be planned" {
   y = nest.add_loop("y", 0, side)
   nest.assign(turned, [y, x], sea.at([x, y]).plus(sea.at([y, x])))
   expect planned_order(nest, any_cache()) == ["y", "x"]
+}
+
+test "two iterations that tiles reverse are found among 2^56" {
+  rejected = Plan(sweep(1 << 28, 1, -1), each(Cache(), Cache(1 << 30))).rejected_tile
+  expect rejected?.reversed is not none
 }
 
 test "factors near the size of the largest grid still give a dependence" {

@@ -135,6 +135,12 @@ test "tiles are only said to reverse two iterations if they really do" {
       conflicts.any(((earlier, later)) => reverses(sketch, plan, rejected.tile, earlier, later))
     is_blamed = plan.explanation().contains("could reverse them")
     expect is_real or not is_blamed
+    expect is_blamed == (rejected.reversed is not none)
+    if rejected.reversed is some(pair) {
+      expect conflicts.has((pair.earlier, pair.later))
+      expect reverses(sketch, plan, rejected.tile, pair.earlier, pair.later)
+    }
+
     blamed += Int(is_blamed)
     harmless += Int(not is_real)
   }
