@@ -1,6 +1,6 @@
 #!/bin/sh
-# Checks that a peak's NaN always has the README's bits, and that a nest with no iterations keeps
-# any other NaN's. Stet shows every NaN as the same one, so this looks at the cells from C.
+# Checks the bits of the NaNs that nests leave in peaks and other cells. Stet shows every NaN as the
+# same one, so this looks at the cells from C.
 set -eu
 
 if ! command -v cc >/dev/null; then
@@ -10,6 +10,6 @@ fi
 
 out=$(mktemp -d)
 trap 'rm -rf "$out"' EXIT
-stet build test/nan_bits/peaks.stet --lib c -o "$out"
-cc -O2 -iquote "$out" test/nan_bits/check.c "$out/peaks_rt.c" "$out/libpeaks.a" -pthread -o "$out/check"
+stet build test/nan_bits/nests.stet --lib c -o "$out"
+cc -O2 -iquote "$out" test/nan_bits/check.c "$out/nests_rt.c" "$out/libnests.a" -pthread -o "$out/check"
 "$out/check"

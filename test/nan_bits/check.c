@@ -1,4 +1,4 @@
-#include "peaks.h"
+#include "nests.h"
 #include <stdio.h>
 #include <string.h>
 
@@ -22,7 +22,7 @@ static void check(size_t size, size_t from, uint64_t first, uint64_t last, uint6
 
   double cells[2];
   for (int i = 0; i < 2; i++) memcpy(&cells[i], &held, 8);
-  peaks_run((peaks_F64Slice){values, size}, from, (peaks_MutableF64Slice){cells, 2});
+  nests_peaks((nests_F64Slice){values, size}, from, (nests_MutableF64Slice){cells, 2});
   for (int i = 0; i < 2; i++) {
     unsigned long long bits;
     memcpy(&bits, &cells[i], 8);
@@ -33,7 +33,7 @@ static void check(size_t size, size_t from, uint64_t first, uint64_t last, uint6
   }
 }
 
-int main(void) {
+static void check_peaks(void) {
   // These run one at a time, in vectors, and on several cores.
   size_t sizes[] = {2, 1001, MOST_VALUES};
   for (int s = 0; s < 3; s++) {
@@ -44,6 +44,28 @@ int main(void) {
       check(sizes[s], sizes[s], ONE, ONE, nans[i], nans[i]);
     }
   }
+}
 
+static void check_one_nan(void) {
+  static union { uint64_t bits; double number; } cells[2][5000];
+  for (int is_planned = 0; is_planned < 2; is_planned++) {
+    for (int i = 0; i < 5000; i++) cells[is_planned][i].number = 1.1;
+    cells[is_planned][0].bits = README_NAN;
+    nests_sweep(is_planned, 5, (nests_MutableF64Slice){&cells[is_planned][0].number, 5000});
+  }
+
+  for (int i = 0; i < 5000; i++) {
+    unsigned long long written = cells[0][i].bits, planned = cells[1][i].bits;
+    bool is_nan = cells[0][i].number != cells[0][i].number;
+    if (written == planned && is_nan == (i % 1001 == 0)) continue;
+
+    printf("Cell %d ended as %llx as written, and %llx as planned\n", i, written, planned);
+    failures++;
+  }
+}
+
+int main(void) {
+  check_peaks();
+  check_one_nan();
   return failures > 0;
 }
