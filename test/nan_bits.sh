@@ -11,5 +11,6 @@ fi
 out=$(mktemp -d)
 trap 'rm -rf "$out"' EXIT
 stet build test/nan_bits/nests.stet --lib c -o "$out"
-cc -O2 -iquote "$out" test/nan_bits/check.c "$out/nests_rt.c" "$out/libnests.a" -pthread -o "$out/check"
-"$out/check"
+cc -O2 -iquote "$out" test/nan_bits/check.c "$out/nests_rt.c" "$out/libnests.a" -pthread -lm \
+  -o "$out/check"
+for cores in 1 3 64; do STET_CORES=$cores "$out/check"; done
