@@ -5,7 +5,7 @@ None.
 
 ## Rules that must always hold
 1. Every iteration that I wrote runs exactly once, even where a tile is cut short by the edge of the grid.
-2. A write never changes order with another access that might touch the same cell, so my grids end up with the same bits as if the loops had run as written.
+2. A write never changes order with another access that might touch the same cell, so my grids end up with the same bits as if the loops had run as written, NaNs included, with any tiles and on any number of cores.
 3. No order that was proved legal has a better stride score than the one I get.
 4. Every order with a better score is reported to me, with a dependence that it would break, or with one that couldn't be ruled out.
 5. A tile fits in the cache that I described.

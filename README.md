@@ -114,6 +114,8 @@ It begins with `LOOP` and the byte 1, and has these instructions in this order. 
 
 An operand is the byte 0 and a cell (a grid, a signed start, and a signed factor for each counter), 1 and a constant (a little-endian float), 2 and a register's number, 3 and the name of a temporary, which is a register too, or 4 (highest) or 5 (lowest) and a peak (a grid, and a position among its cells). With 6 (highest) or 7 (lowest), the peak is followed by its place (a grid that has a cell for each counter, and each counter's signed `from`). The accumulator is 0 at the start of each iteration, and the registers at the start of a run.
 
+Whenever an operation gives a NaN, it's the one whose bits are `0x7ff8000000000000`. That includes `load_negated` and `load_abs`. A plain copy, by `load` and `store`, keeps a cell's bits, even through a register.
+
 A peak can only be stored to, which gathers the accumulator aside. After the last iteration, each different peak reads and then writes its cell, in the order that the body first names them. Then, in the same order, each that beat its cell fills its place, if it has one. Of the iterations that tie, it takes the one with the lowest counts, compared in the order that the counters were declared.
 
 ## The machine
@@ -191,11 +193,11 @@ The proofs are mostly about which iterations run, in what order and on which cel
 
 ## What's only tested
 Random nests are compared with a plain model that runs the loops as written, lists every conflict and tries every order. Random bytecode is compared with a plain interpreter, and four scripts check large grids on real cores.
-- That the cells get the model's bits (rules 2 and 8). That checks the arithmetic, the constants and the registers, including one that's carried from one iteration to the next. It also checks that a wavefront copies every block in and every write out, and that each core is handed its own part of a grid. These tests count all NaNs as one, and a NaN's bits in an ordinary cell can differ with the plan (see REVIEWS.md).
+- That the cells get the model's bits (rules 2 and 8). That checks the arithmetic, the constants and the registers, including one that's carried from one iteration to the next. It also checks that a wavefront copies every block in and every write out, and that each core is handed its own part of a grid.
 - That each lane and core has its own temporaries, and that a peak's cell ends as the highest or lowest of all its values (rules 7 and 8). Also that a nest refuses a counter in a peak's cell, and a highest and a lowest in one.
 - That a place ends with the first iteration that gave its peak, and changes no other cell (rules 9 and 10). Also that a nest refuses to share the cell of a peak that has a place.
 - That temporaries, peaks and places cost the machine none of its fast ways, and that a place doesn't change the plan.
-- That a peak's NaN has the bits above. Stet and its proofs treat all NaNs as one, so test/nan_bits.sh checks that from C, and is skipped if there's no C compiler.
+- That the NaN of a peak or an operation has the bits above, however the nest is run, and that a copy keeps any NaN's. Stet and its proofs treat all NaNs as one, so test/nan_bits.sh checks that from C, and is skipped if there's no C compiler.
 - That a nest accepts your statements, and records the subscripts and formulas that you wrote. The proofs begin with what it recorded.
 - That the score is the one described above, since the claims use the same function as the code.
 - That the dependences and their examples are real, so that safe orders aren't rejected. In small nests they all are. In large ones with tangled subscripts, about 3% of the dependences are assumed.

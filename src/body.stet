@@ -5,7 +5,7 @@ part proofs/body
 import ./bands { Window }
 import ./batch { Batch, Log, iteration_at, seat_has_its_iteration }
 import ./clash { Use }
-import ./instruction { Address, Instruction, Register }
+import ./instruction { Address, Instruction, Register, stores_result }
 import ./lanes { Home, Patch, Room, Seat, Step, cells_per_line, lane_count, run_patch, sizes_of }
 import ./linear { Linear, Point, Span, is_inside, is_iteration, is_modest, most_cells, value_at }
 import ./ordinal { is_numbering, numbering_of, ordinal_of }
@@ -156,6 +156,7 @@ fn link_steps(
 
     operation = instruction.operation
     var step = Step { operation, home: :scratch, at: scratch.size, across: 1, along: 0 }
+    step.stores_result = stores_result(body, i)
     match instruction.operand {
       :cell(address) => {
         step.home = :own(address.grid)

@@ -1,7 +1,7 @@
 // Runs a loop's body for many iterations at once, one in each lane of a vector. An instruction is
 // then decoded once for all of them, and the accumulators stay in the processor's registers.
 
-import ./instruction { Operation }
+import ./instruction { Operation, with_standard_nan }
 import ./linear { Span }
 import ./peak { Extreme }
 import ./search { Ordinals, Search, are_in_scratch, can_search }
@@ -37,6 +37,7 @@ internal data Step {
   along: Int,
   ahead: Int = 0,
   keeps: Extreme? = none,
+  stores_result: Bool = false,
 }
 
 // The iterations in these lanes of these turns.
@@ -189,6 +190,10 @@ inline fn run_step(
   }
 
   fetch_ahead(step, at, cells)
+  if step.stores_result {
+    for lane in 0..lane_count { accumulator[lane] = with_standard_nan(accumulator[lane]) }
+  }
+
   if step.across == 1 and lanes == lane_count {
     store(accumulator, edit cells[at..at + lane_count])
   } else {

@@ -3,6 +3,8 @@
 
 must only panic explicitly
 
+import ./instruction { with_standard_nan }
+
 internal table Extreme | start: F64 {
   highest              | -F64.infinity()
   lowest               | F64.infinity()
@@ -138,11 +140,9 @@ internal fn Gathered.winner(self, peak: Peak, held: F64) -> Size? {
   if peak.extreme.beats(best.value, held) { best.ordinal } else { none }
 }
 
-// Returns what a peak's cell becomes. Which NaN the processor picks depends on the order of its
-// operands, so they're all replaced by one.
+// Returns what a peak's cell becomes.
 internal fn Gathered.settled(self, peak: Peak, held: F64) -> F64 {
   claim identical(result, peak.extreme.pick(held, @of(peak).value))
 
-  extreme = peak.extreme.pick(held, @of(peak).value)
-  if extreme.is_nan() { F64.nan() } else { extreme }
+  with_standard_nan(peak.extreme.pick(held, @of(peak).value))
 }

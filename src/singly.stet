@@ -2,7 +2,7 @@
 
 must only panic explicitly
 
-import ./instruction { Address, Instruction, Operation, Register }
+import ./instruction { Address, Instruction, Operation, Register, stores_result }
 import ./lanes { sizes_of }
 import ./linear { Linear, Point, Span, is_inside, is_iteration, is_modest, most_cells, value_at }
 import ./nest { Pair }
@@ -18,7 +18,14 @@ import ./walk { is_piece }
 
 // An instruction that's tied to a machine. In trip k of a row, its operand is the cell
 // `at + k * stride` of its bank. A store that `keeps` an extreme gathers a peak's values there.
-type Linked { operation: Operation, bank: Size, at: Int, stride: Int, keeps: Extreme? = none }
+type Linked {
+  operation: Operation,
+  bank: Size,
+  at: Int,
+  stride: Int,
+  keeps: Extreme? = none,
+  stores_result: Bool = false,
+}
 
 // A peak with a place has each iteration store its value `at` a cell of bank 0, as in a register.
 // The search looks there after each, and keeps the best.
@@ -225,6 +232,7 @@ fn link(program: Program, edit scratch: List<F64>, edit searches: List<Search>) 
     invariant every _, at in register_cells { at < scratch.size }
 
     var linked = Linked { operation: instruction.operation, bank: 0, at: scratch.size, stride: 0 }
+    linked.stores_result = stores_result(program.body, i)
     match instruction.operand {
       :cell(address) => {
         linked.bank = address.grid
@@ -335,6 +343,7 @@ inline fn run_trip(body: [Linked], trip: Int, edit banks: [List<F64>]) {
     match linked.operation {
       :load => accumulator = operand
       :store if linked.keeps is some(extreme) => operand = extreme.pick(operand, accumulator)
+      :store if accumulator.is_nan() and linked.stores_result => operand = F64.nan()
       :store => operand = accumulator
       :add => accumulator += operand
       :subtract => accumulator -= operand
