@@ -105,6 +105,17 @@ test "a nest that gains nothing from tiles isn't cut" {
   expect Plan(transpose(1000), Cache(64, 64)).tile is none
 }
 
+test "a window whose rows stay in the cache as it slides isn't cut" {
+  a = Grid("a", [216, 2000])
+  var nest = Nest()
+  y = nest.add_loop("y", 0, 200)
+  row = y.plus(nest.add_loop("j", 0, 16))
+  x = nest.add_loop("x", 0, 2000)
+  nest.assign(a, [row, x], a.at([row, x]).plus(a.at([row.shift(1), x])))
+  plan = Plan(nest, Cache())
+  expect plan.order == ["y", "j", "x"] and plan.tile is none and plan.rejected_tile is none
+}
+
 test "tiles that would break a dependence are rejected" {
   plan = Plan(sweep(5000, 1, -1), Cache())
   expect plan.tile is none
