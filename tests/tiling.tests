@@ -1,5 +1,6 @@
-import loopnest { Cache, Grid, Machine, Nest, Plan, as_written, each_touch }
+import loopnest { Cache, Grid, Machine, Nest, Plan, Sum, as_written, each_touch }
 import lru { Lru }
+import random
 import ./model { Sketch, random_sketch }
 import ./samples { matrix_product, sweep, transpose }
 
@@ -114,6 +115,45 @@ test "a window whose rows stay in the cache as it slides isn't cut" {
   nest.assign(a, [row, x], a.at([row, x]).plus(a.at([row.shift(1), x])))
   plan = Plan(nest, Cache())
   expect plan.order == ["y", "j", "x"] and plan.tile is none and plan.rejected_tile is none
+}
+
+// Makes up a window of rows that slides up or down a grid. It has from 60% to 200% of so many
+// cells.
+fn random_window(seed: u64, cells: Int) -> Nest {
+  var rng = random.new(seed), nest = Nest()
+  height = rng.between(3, 12)
+  width = cells * rng.between(60, 200) / 100 / (height + 1)
+  extents = [100, width + 16 * rng.below(2)]
+  (a, b) = (Grid("a", extents), Grid("b", extents))
+  y = nest.add_loop("y", 0, 24)
+  j = nest.add_loop("j", 0, height)
+  x = nest.add_loop("x", 0, width)
+  row = [
+    y.plus(j),
+    y.times(2).plus(j),
+    y.minus(j).shift(12),
+    Sum.fixed(40).minus(y).minus(j),
+  ][rng.below(4)]
+  (target, at) = [(a, row), (a, y), (b, row), (b, y), (b, j)][rng.below(5)]
+  nest.assign(target, [at, x], target.at([at, x]).plus(a.at([row.shift(rng.below(3)), x])))
+  nest
+}
+
+test "tiles never add to a sliding window's misses, and are kept where they save some" {
+  set_time_limit(120s)
+  cache = Cache(16 * 1024)
+  var saved = 0
+  for seed in 0..400 {
+    nest = random_window(u64(seed), cache.lines * cache.cells_per_line)
+    plan = Plan(nest, cache)
+    if plan.order != ["y", "j", "x"] or plan.tile is none { continue }
+
+    (cut, uncut) = (misses(plan.bytecode(), cache), misses(as_written(nest), cache))
+    expect cut <= uncut
+    saved += Int(10 * cut <= 9 * uncut)
+  }
+
+  expect saved >= 89
 }
 
 test "tiles that would break a dependence are rejected" {
