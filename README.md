@@ -97,7 +97,12 @@ A place adds no dependence, no score and nothing to a tile's size. A listing sho
 
 **The stride score** is the total cost of every step that a counter takes in the whole run, and lower is better. A step costs the sum of the jumps that it causes, one for each different read and write in the body. Two reads that always touch the same cell count as one, however their subscripts are spelled, and so do two writes. A jump of up to a cache line costs its length in cells, and a longer one costs a line, plus 1 for each doubling beyond that.
 
-**Tiles.** It tries tiling the innermost two loops, then three, and so on. Each tile grows until doubling any side might overflow the cache. It keeps a legal tiling if that's expected to save a tenth of the misses. Legality goes by a dependence's directions alone, so tiles are rejected even if its iterations are too far apart for them to matter. The explanation only says that they could reverse two iterations if a search finds two that they do, and those are in `rejected_tile.reversed`. Otherwise, as when the dependence is only assumed, it says that the tiles weren't proved to keep them in order. The estimate takes the cache to be fully associative, so it doesn't see conflicts between rows whose length is a power of two.
+**Tiles.** It tries tiling the innermost two loops, then three, and so on. Each tile grows until doubling any side might overflow the cache. It keeps a legal tiling if that's expected to save a tenth of the misses. Legality goes by a dependence's directions alone, so tiles are rejected even if its iterations are too far apart for them to matter. The explanation only says that they could reverse two iterations if a search finds two that they do, and those are in `rejected_tile.reversed`. Otherwise, as when the dependence is only assumed, it says that the tiles weren't proved to keep them in order.
+
+**Misses** are estimated from the lines that each trip of a loop touches. If a trip overflows the cache, but at most threefold, the next may still find the rows that it needs, as in a window that slides down a grid. So a few trips are then tried in a simulated cache, and tiles that save nothing there are dropped. Tiles can still add misses, or be left out where they'd help:
+- The cache is taken to be fully associative, and to drop its least recently used line. So conflicts between rows whose length is a power of two aren't seen.
+- A line may be counted many times if two loops move along one subscript, as in `a[x + y][x]`, or if accesses that move differently overlap. A nest can then seem too large to try, and good tiles can seem useless.
+- A trial sees only a few trips, a third of the way in, and they may not be like the rest. It's skipped if two trips would take over 128 touches for each line of the cache, or 8 million in all, as with a very long formula or a cache of many tens of megabytes.
 
 ## The bytecode
 It begins with `LOOP` and the byte 1, and has these instructions in this order. Numbers are LEB128, and a name is its length and its UTF-8.
@@ -204,7 +209,7 @@ Random nests are compared with a plain model that runs the loops as written, lis
 - That the bytes are those described above, that `plan.bytecode()` has the plan's own order and tiles, and that `Machine.run` runs the program that it read.
 - That `each_touch` reports each iteration's reads and writes, and then those of the peaks and places.
 - That an explanation only warns of a reversal when the plan has one, that an explanation's advice is on the right grids, and that the machine takes its fast ways where it can.
-- That tiles save misses in some sample nests. They're chosen by an estimate, which can miss tiles that would help, or choose ones that add misses (see REVIEWS.md).
+- That tiles save misses in some sample nests, and add none in 400 sliding windows. "How it decides" says where the estimate can be wrong.
 
 ## What's checked as it runs
 Outside the reader and the code that runs the iterations, most sums and indexes keep their guards, which would panic and never wrap. The tests try the largest nests for that. A score could still outgrow its 128 bits, but only with cache lines of many terabytes and hundreds of thousands of different accesses. `stet add` counts those guards, along with some that the claims rule out, and a caller's `stet build -v` lists five loops that only the claims prove to end.

@@ -62,7 +62,7 @@ test "every cell is reached, whatever is left over at the edges" {
 
 test "no tile touches more lines than the cache has" {
   var tiled = 0
-  for seed in 0..4000 {
+  for seed in 0..5000 {
     cache = tiny_cache(seed)
     plan = Plan(random_sketch(u64(seed), 3, 12).build(), cache)
     tile = plan.tile else continue
