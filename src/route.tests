@@ -41,3 +41,38 @@ test "smoothing a velocity fills the lanes and the cores, though its plan ends i
   expect pace_of(as_written(nest)) == Pace { lanes: 64, row: 64, has_cores: true }
   expect pace_of(plan.bytecode()) == pace_of(as_written(nest))
 }
+
+// Makes up a sweep in place, with one or two short loops around up to three long ones. In the grid,
+// the short extents come last, or just before the last.
+fn random_field(seed: u64) -> Nest {
+  var rng = random.new(seed), nest = Nest()
+  short = List.filled_by(rng.between(1, 2), _ => rng.between(2, 3))
+  long = List.filled_by(rng.between(1, 3), _ => rng.between(3000, 4000))
+  components = List.filled_by(short.size, i => nest.add_loop("c{i}", 0, short[i]))
+  cell = List.filled_by(long.size, i => nest.add_loop("x{i}", 1, long[i] - 1))
+
+  at = long.size - Int(rng.chance(0.2))
+  v = Grid("v", long[..at] + short + long[at..])
+  var sum = Value.constant(0.0)
+  for _ in 0..rng.between(1, 4) {
+    near = cell.map(counter => counter.shift([-1, 0, 0, 1][rng.below(4)]))
+    sum = sum.plus(v.at(near[..at] + (copy components) + near[at..]))
+  }
+
+  nest.assign(v, cell[..at] + components + cell[at..], sum)
+  nest
+}
+
+test "no sweep with short loops loses lanes, cores or long rows by its plan" {
+  set_time_limit(120s)
+  var kinds = Set<Int>()
+  for seed in 0..300 {
+    nest = random_field(u64(seed))
+    (written, planned) = (pace_of(as_written(nest)), pace_of(Plan(nest, Cache()).bytecode()))
+    expect planned.lanes >= written.lanes and planned.row >= written.row
+    expect planned.has_cores or not written.has_cores
+    kinds.add(written.lanes)
+  }
+
+  expect kinds == Set.of([1, lane_count])
+}
