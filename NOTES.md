@@ -24,6 +24,8 @@ None.
 - A loop whose `to` isn't above its `from` makes no trips. Its nest does nothing, and its subscripts aren't checked against their grids.
 - A call that fails changes nothing, in a nest or in a machine.
 - `min` and `max` give NaN if either side is NaN.
+- A listing shows the constant -0 as `-0`, and never shows two different numbers alike.
+- A sweep whose chosen order ends in a short loop should run about as fast as it does as written, or faster.
 - So that addresses fit in 64 bits, a grid has at most 2^56 cells and a nest at most 2^56 iterations. The machine refuses bytecode whose loops are more than 1024 deep.
 
 ### Temporaries and peaks

@@ -127,6 +127,7 @@ A peak can only be stored to, which gathers the accumulator aside. After the las
 The machine leaves the cells as they'd be if it had run the bytecode's iterations one at a time, in order. To get there sooner, it tests the bytecode's own addresses for iterations that touch one cell, and changes the order of the others.
 - **Vectors.** It runs each instruction for 64 trips of a loop at once. If several loops allow that, it takes the one that's cheapest to read, and lengthens that loop's tiles to at least 1024 trips.
 - **Wavefronts.** If each cell needs its neighbors' new values, it runs 64 rows at once, each a little behind the one above.
+- **Short loops.** If either of the last two loops makes 32 trips or fewer, as over a velocity's components, it tries the longer loops inside, and the order that you wrote. It takes one of those if that's safe, and is expected to save a fifth of the time.
 - **Cores.** It cuts a large nest into bands for all the cores, if the nest writes at most four grids and each band has its own part of them. `STET_CORES` limits the cores, and the results are the same on any number.
 
 Temporaries, peaks and places get in the way of none of that. Each lane has its own copy of them, and the peaks of the lanes and cores are combined at the end. For a place, a value is kept along with its iteration's number in the written order, which settles ties. The grids of peaks and places don't count among the four.
@@ -146,6 +147,8 @@ These are from a shared server with four cores, where times vary by a third from
 | Transpose, 5000 × 5000 | 18 ms |
 
 bench/peaks.stet times a height sweep of 2160 × 4320, which takes about 5 ms with its outflow inline, and up to a tenth longer with a temporary and a peak. A place for that peak adds about 40%.
+
+bench/velocity.stet smooths a velocity of 2160 × 4320 in place, whose plan ends in the loop over its components. With two, three or eight of them, it takes the same time as planned as it does as written. The machine's choice is an estimate that doesn't know the number of cores, so some sweeps with 8 to 32 components are still up to twice as slow in one order as in another.
 
 bench/main.stet compares nests with and without the pass. Where a loop's trips are independent, the machine's choice of a loop for its vectors does what a swap would, so on this machine the pass gains most where they aren't. Each plan took about 0.1 ms, and a nest of 8 loops with 40,319 rejected orders took 300 ms. bench/odd.stet times tiny and awkward nests. The time to build and plan a nest grows as the square of its body: 2,500 different reads took 60 ms, 10,000 took 1 s, and 40,000 took 18 s.
 
@@ -197,10 +200,11 @@ The proofs are mostly about which iterations run, in what order and on which cel
 "Scheduled" means entered in a log, which the proofs keep beside each call that does the work: `run_row` and `search_row` in src/singly.stet, `run_patch`, and the visit in `each_iteration`. That those calls match the log, and are handed the cells that were worked out, is only tested. With one of them doubled, or `run_patch` handed no instructions, the claims still hold.
 
 ## What's only tested
-Random nests are compared with a plain model that runs the loops as written, lists every conflict and tries every order. Random bytecode is compared with a plain interpreter, and four scripts check large grids on real cores.
+Random nests are compared with a plain model that runs the loops as written, lists every conflict and tries every order. Random bytecode is compared with a plain interpreter, and five scripts check large grids on real cores.
 - That the cells get the model's bits (rules 2 and 8). That checks the arithmetic, the constants and the registers, including one that's carried from one iteration to the next. It also checks that a wavefront copies every block in and every write out, and that each core is handed its own part of a grid.
 - That each lane and core has its own temporaries, and that a peak's cell ends as the highest or lowest of all its values (rules 7 and 8). Also that a nest refuses a counter in a peak's cell, and a highest and a lowest in one.
 - That a place ends with the first iteration that gave its peak, and changes no other cell (rules 9 and 10). Also that a nest refuses to share the cell of a peak that has a place.
+- That a plan which ends in a short loop doesn't cost a sweep its lanes, its cores or its long rows.
 - That temporaries, peaks and places cost the machine none of its fast ways, and that a place doesn't change the plan.
 - That the NaN of a peak or an operation has the bits above, however the nest is run, and that a copy keeps any NaN's. Stet and its proofs treat all NaNs as one, so test/nan_bits.sh checks that from C, and is skipped if there's no C compiler.
 - That a nest accepts your statements, and records the subscripts and formulas that you wrote. The proofs begin with what it recorded.

@@ -58,20 +58,21 @@ pub fn Machine.run(edit self, code: [u8]) fails Problem {
   _ = @run_program(bytecode.decode(code), Thresholds {})
 }
 
-// What a run did, as the proofs see it: some rows one at a time, or some batches along a route.
-spec type Run = singly(Visits) | routed(Route, Log)
+// What a run did, as the proofs see it: a program's rows one at a time, or some batches along a
+// route.
+spec type Run = singly(Program, Visits) | routed(Route, Log)
 
 spec fn Run.times(self, point: [Int]) -> Int {
   match self {
-    :singly(rows) => times_visited(point, rows.pieces)
+    :singly(_, rows) => times_visited(point, rows.pieces)
     :routed(route, log) => log.times(point, route)
   }
 }
 
 // An instruction of the earlier iteration didn't run until after one of the later iteration had.
-spec fn Run.reverses(self, pair: Pair, first: Int, second: Int, program: Program) -> Bool {
+spec fn Run.reverses(self, pair: Pair, first: Int, second: Int) -> Bool {
   match self {
-    :singly(rows) => is_reversed(pair, rows.pieces) or any row in rows.pieces {
+    :singly(program, rows) => is_reversed(pair, rows.pieces) or any row in rows.pieces {
       is_inside(pair.earlier, row)
         and is_inside(pair.later, row)
         and program.trip_in_row(row, pair.later) <= program.trip_in_row(row, pair.earlier)
@@ -101,9 +102,7 @@ fn Machine.run_program(edit self, take program: Program, thresholds: Thresholds)
       if program.runs_in_order(pair) {
         every first in 0..program.body.size {
           every second in 0..program.body.size {
-            if program.collides(pair, first, second) {
-              not result.reverses(pair, first, second, program)
-            }
+            if program.collides(pair, first, second) { not result.reverses(pair, first, second) }
           }
         }
       }
@@ -122,10 +121,10 @@ fn Machine.run_program(edit self, take program: Program, thresholds: Thresholds)
   }
 
   var gathered = Gathered()
-  route = choose_route(adopted, thresholds) else {
+  route = choose_route(edit adopted, thresholds) else {
     rows = run_singly(adopted, edit @banks, edit gathered)
     @settle(adopted, gathered)
-    return proof_only(Run.singly(rows))
+    return proof_only(Run.singly(adopted, rows))
   }
 
   prove every pair: Pair {

@@ -112,7 +112,7 @@ fn gives_plain_bits_from(
 
 fn route_of(take program: Program) -> Route? {
   Machine(program.grids).adopt(edit program)
-  choose_route(program, eager)
+  choose_route(edit program, eager)
 }
 
 // Makes up a program. Most of its addresses are small shifts of their grid's layout, as in a
@@ -333,6 +333,42 @@ test "many sweeps in place run as wavefronts, and give the plain bits" {
   }
 
   expect lags.has(1) and lags.has(2) and lags.has(3) and on_cores >= 3
+}
+
+// Gives each of a program's cells some components, and has a last loop go through them. An access
+// may be to the next component, which can forbid moving that loop out.
+fn with_components(take program: Program, seed: u64) -> Program {
+  var rng = random.new(seed)
+  components = Size(rng.between(2, 3))
+  program.levels.push(Level { counter: program.counters.size, step: 1 })
+  program.counters.push(Counter { name: "c", trips: components })
+  for edit instruction in program.body {
+    if edit instruction.operand is :cell(address) {
+      address.cell = Linear {
+        start: address.cell.start * (components + 1) + Int(rng.chance(0.2)),
+        steps: address.cell.steps.map(step => step * (components + 1)) + [1],
+      }
+    }
+  }
+
+  program.grids = program.grids.map(grid => Grid(grid.name, [grid.size * (components + 1)]))
+  program
+}
+
+test "a short loop is only moved out if that gives the plain bits, places included" {
+  set_time_limit(120s)
+  thresholds = Thresholds { ..eager, lanes: 4 }
+  var moved = 0, kept = 0
+  for seed in u64(0)..60 {
+    program = with_places(with_peaks(with_components(random_sweep(seed), seed), seed), seed)
+    expect gives_plain_bits(program, thresholds)
+
+    var routed = copy program
+    _ = choose_route(edit routed, thresholds)
+    if routed.levels == program.levels { kept += 1 } else { moved += 1 }
+  }
+
+  expect moved >= 20 and kept >= 3
 }
 
 // sea[y][x] = (sea[y][x - 1] + sea[y - 1][x] + sea[y - up][x + right]) * 0.3

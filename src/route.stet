@@ -2,19 +2,20 @@
 // changes the order of iterations that don't clash, so the cells get the bits that the bytecode
 // asks for.
 
-part proofs/route
+part detour, proofs/route
 
 import ./bands { Bands }
 import ./clash { Clashes, clash_is_mutual }
 import ./instruction { Register }
 import ./lanes { cells_per_line, lane_count }
-import ./linear { Linear, Span, is_iteration }
+import ./linear { Linear, Span, is_iteration, value_at }
 import ./nest { Pair }
+import ./order { written_order }
 import ./program { Program }
 import ./schedule {
   Level, is_complete, is_nested, moving, moving_alike, moving_past, only_moving_levels_matter,
   Standing, origin, outer_levels_decide, pins, plain_loops_decide, standing,
-  standing_follows_counts, untiled,
+  standing_follows_counts, untiled, is_first_to_move, one_level_decides,
 }
 import ./wavefront { Wavefront, longest_lag }
 
@@ -127,19 +128,16 @@ const fewest_bands = 12
 // More stretches would keep more cores busy, but each begins with none of its cells in the cache.
 const stretches_in_row = 6
 
-// Returns none if the iterations have to run one at a time, or that would be as fast.
-internal fn choose_route(program: Program, thresholds: Thresholds) -> Route? {
-  proved require program.has_all_factors() and is_complete(program.levels, program.counters.size)
+// Returns none if the levels' iterations have to run one at a time, or that would be as fast.
+fn direct_route(clashes: Clashes, all_levels: [Level], thresholds: Thresholds) -> Route? {
+  proved require is_complete(all_levels, clashes.trips.size) and not clashes.trips.has(0)
   claim terminates
-  claim if result is some(route) { route.is_valid() and route.clashes.describes(program) }
+  claim if result is some(route) { route.is_valid() and route.clashes == clashes }
 
-  // Two iterations that clash keep the order that the program gives them.
-  claim if result is some(route) { keeps_clashes(route, program.levels) }
+  // Two iterations that clash keep the order that the levels give them.
+  claim if result is some(route) { keeps_clashes(route, all_levels) }
 
-  if not is_worth_routing(program, thresholds) or carries_register(program) { return none }
-
-  clashes = Clashes(program)
-  levels = busy_levels(program.levels, clashes)
+  levels = busy_levels(all_levels, clashes)
   var route = choose_lanes(clashes, levels, thresholds)
     else (try choose_wavefront(clashes, levels, thresholds))
 
@@ -421,7 +419,8 @@ fn Route.band_size(self, counter: Size, fixed: [Size], thresholds: Thresholds) -
   if counter == @lanes { size.round_up(lane_count) } else { size }
 }
 
-fn is_worth_routing(program: Program, thresholds: Thresholds) -> Bool {
+// Whether the iterations take at least as long as finding so many routes would.
+fn is_worth_routing(program: Program, thresholds: Thresholds, routes: F64 = 1.0) -> Bool {
   claim if result { not program.trips().has(0) }
 
   stores = program.body.count(each => each.operation is :store and each.operand is :cell(_))
@@ -432,7 +431,8 @@ fn is_worth_routing(program: Program, thresholds: Thresholds) -> Bool {
     iterations *= counter.trips
   }
 
-  iterations > 0 and iterations >= i128(stores) * program.counters.size * thresholds.iterations
+  search = i128(stores) * program.counters.size * thresholds.iterations
+  iterations > 0 and F64(iterations) >= routes * F64(search)
 }
 
 // Whether an iteration reads a register before it writes it, and so sees what the last one left.

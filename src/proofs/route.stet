@@ -199,3 +199,62 @@ proof fn outer_loops_can_be_split_off(route: Route, start: Route) {
     only_moving_levels_matter(pair, route.inner, corner, start.inner, corner)
   }
 }
+
+// The levels keep the order that the program gives any two iterations that meet in a cell.
+internal spec fn keeps_meetings(levels: [Level], program: Program) -> Bool {
+  every pair: Pair {
+    if program.runs_in_order(pair) and has_meeting(pair, program) {
+      standing(pair, levels, origin(program.counters.size)) is :ahead
+    }
+  }
+}
+
+internal spec fn has_meeting(pair: Pair, program: Program) -> Bool {
+  any earlier in program.body {
+    any later in program.body {
+      earlier.operand is :cell(a)
+        and later.operand is :cell(b)
+        and (earlier.operation is :store or later.operation is :store)
+        and a.grid == b.grid
+        and value_at(a.cell, pair.earlier) == value_at(b.cell, pair.later)
+    }
+  }
+}
+
+// No clash is put in order by the one level, and reversed by the other.
+spec fn never_cross(levels: [Level], i: Int, others: [Level], j: Int, clashes: Clashes) -> Bool {
+  level = levels.get(i) else return true
+  other = others.get(j) else return true
+  every pair: Pair {
+    if clashes.has(pair)
+        and is_first_to_move(pair, levels, i)
+        and is_first_to_move(pair, others, j) {
+      pair.distance(level.counter) <= 0 or pair.distance(other.counter) >= 0
+    }
+  }
+}
+
+proof fn uncrossed_levels_agree(levels: [Level], others: [Level], clashes: Clashes) {
+  require is_complete(levels, clashes.trips.size), is_complete(others, clashes.trips.size)
+  require every i in 0..levels.size {
+    every j in 0..others.size { never_cross(levels, i, others, j, clashes) }
+  }
+
+  claim orders_clashes_as(others, levels, clashes)
+
+  corner = origin(clashes.trips.size)
+  prove every pair: Pair {
+    if must_lead(pair, levels, clashes) { must_lead(pair, others, clashes) }
+  } by {
+    prove standing(pair, others, corner) is not :together by {
+      standing_follows_counts(pair, levels, corner)
+      standing_follows_counts(pair, others, corner)
+      prove every level in levels { pins(others, level.counter) }
+    }
+
+    prove standing(pair, others, corner) is not :behind by {
+      one_level_decides(pair, levels, corner)
+      one_level_decides(pair, others, corner)
+    }
+  }
+}

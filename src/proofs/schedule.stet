@@ -162,3 +162,29 @@ internal proof fn moving_past(pair: Pair, levels: [Level], count: Int) {
 
   if count > 0 { moving_past(pair, levels[1..], count - 1) }
 }
+
+// The two iterations share each plain loop outside the level at this depth.
+internal spec fn is_first_to_move(pair: Pair, levels: [Level], depth: Int) -> Bool {
+  every i, level in levels {
+    i >= depth or level.step > 1 or pair.distance(level.counter) == 0
+  }
+}
+
+// The level that parts two iterations does so the way that its counter goes.
+internal proof fn one_level_decides(pair: Pair, levels: [Level], corner: [Int]) {
+  spec order = standing(pair, levels, corner)
+
+  require can_compare(pair, levels, corner)
+
+  claim order is :together or any depth in 0..levels.size {
+    distance = pair.distance(levels[depth].counter)
+    is_first_to_move(pair, levels, depth)
+      and if order is :ahead { distance > 0 } else { distance < 0 }
+  }
+
+  decreases levels.size
+
+  if levels.size > 0 {
+    one_level_decides(pair, levels[1..], next_corner(pair, levels[0], corner))
+  }
+}

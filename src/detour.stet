@@ -1,0 +1,156 @@
+// A short loop at the end of an order, such as one over a velocity's components, suits the cache.
+// But it leaves lanes idle and rows short, so the machine looks for a *detour*: other levels that
+// end in long loops, and keep every clash in order.
+
+part of route
+
+// A loop is short if it can't fill more than half of the lanes.
+const short_trips = lane_count / 2
+
+// Looking for a detour takes about as long as finding four routes, and may gain nothing. So a run
+// has to take twice that.
+const detour_effort = 8.0
+
+// Times are only estimated, so a detour has to get below this share of the direct route's.
+const detour_share = 0.8
+
+// The times to start a row of single iterations, and to decode a turn. These and the other times
+// here are measured in iterations that run singly.
+const row_time = 3.0
+const turn_time = 7.0
+
+// A lane takes this long for each cell that it steps over, up to so many cells.
+const cell_time = 1.0 / 24.0
+const far_step = 12
+
+// May give the program other levels. Returns none if its iterations then have to run one at a time,
+// or that would be as fast.
+internal fn choose_route(edit program: Program, thresholds: Thresholds) -> Route? {
+  spec was = old program
+
+  proved require program.has_all_factors() and is_complete(program.levels, program.counters.size)
+  claim terminates
+  claim identical(program, Program { ..was, levels: program.levels })
+  claim is_complete(program.levels, program.counters.size)
+  claim if result is some(route) { route.is_valid() and route.clashes.describes(program) }
+
+  // Two iterations that clash keep the order that the program gave them.
+  claim keeps_meetings(program.levels, was)
+  claim if result is some(route) { keeps_clashes(route, program.levels) }
+
+  if not is_worth_routing(program, thresholds) or carries_register(program) { return none }
+
+  clashes = Clashes(program)
+  var route = direct_route(clashes, program.levels, thresholds)
+  if program.levels.last_items(2).all(level => clashes.trips[level.counter] > short_trips) {
+    return route
+  }
+
+  time = time_of(route, program.levels, clashes)
+  if not is_worth_routing(program, thresholds, detour_effort / time) { return route }
+
+  var best = copy program.levels, time_to_beat = detour_share * time
+  for levels in detours(program.levels, clashes.trips, thresholds.run) {
+    invariant is_complete(best, clashes.trips.size)
+    invariant orders_clashes_as(best, program.levels, clashes)
+    invariant if route is some(known) {
+      known.is_valid() and known.clashes == clashes and keeps_clashes(known, best)
+    }
+
+    other = direct_route(clashes, levels, thresholds)
+    other_time = time_of(other, levels, clashes)
+    if other_time < time_to_beat and can_replace(program.levels, levels, clashes) {
+      (best, route, time_to_beat) = (levels, other, other_time)
+    }
+  }
+
+  program.levels = best
+  route
+}
+
+// Returns levels that end in runs of the longest loop, in the two longest as a wavefront needs, and
+// in the order that the counters were declared, which is how a nest was written. Of loops that fill
+// the lanes, the innermost counts as the longest.
+fn detours(levels: [Level], trips: [Size], run: Int) -> List<List<Level>> {
+  proved require is_complete(levels, trips.size)
+  claim every each in result { is_complete(each, trips.size) }
+
+  loops = plain_loops(levels)
+  [.., second, longest] = loops.sorted_by(counter => min(trips[counter], lane_count)) else return []
+  var both = copy levels
+  for counter in loops {
+    invariant is_complete(both, trips.size)
+
+    if counter == second or counter == longest { both = moved_in(both, counter, run) }
+  }
+
+  [moved_in(uncut(levels), longest, run), uncut(both), untiled(written_order(trips.size))]
+}
+
+// Has a loop hand out a run of trips at a time, and go through those inside all the other loops.
+fn moved_in(levels: [Level], counter: Size, run: Int) -> List<Level> {
+  claim every loops: Size {
+    if is_complete(levels, loops) and counter < loops { is_complete(result, loops) }
+  }
+
+  (plain, runs) = (Level { counter, step: 1 }, Level { counter, step: max(run, 2) })
+  levels.map(level => if level == plain { runs } else { level }) + [plain]
+}
+
+fn uncut(levels: [Level]) -> List<Level> {
+  claim every loops: Size {
+    if is_complete(levels, loops) { is_complete(result, loops) }
+  }
+
+  untiled(plain_loops(levels))
+}
+
+// Whether no clash goes forward in the loop that settles its order in the levels, and backward in
+// the one that settles it in the others.
+fn can_replace(levels: [Level], others: [Level], clashes: Clashes) -> Bool {
+  proved require is_complete(levels, clashes.trips.size) and is_complete(others, clashes.trips.size)
+  proved require not clashes.trips.has(0)
+  claim if result { orders_clashes_as(others, levels, clashes) }
+
+  for i, level in levels {
+    invariant every done in 0..i {
+      every j in 0..others.size { never_cross(levels, done, others, j, clashes) }
+    }
+
+    for j, other in others {
+      invariant every done in 0..j { never_cross(levels, i, others, done, clashes) }
+
+      (forward, backward) = (level.counter, other.counter)
+      if forward == backward or min(clashes.trips[forward], clashes.trips[backward]) == 1 {
+        continue
+      }
+
+      fixed = plain_loops(levels[..i]) + plain_loops(others[..j])
+      if fixed.has(forward) or fixed.has(backward) { continue }
+      if not clashes.never_goes_back(forward, backward, 1, fixed) { return false }
+    }
+  }
+
+  proof uncrossed_levels_agree(levels, others, clashes)
+  true
+}
+
+// Estimates the time for each iteration, on a route or else singly along the levels.
+fn time_of(route: read Route?, levels: [Level], clashes: Clashes) -> F64 {
+  way = route else {
+    last = levels.size - 1
+    row = longest_run(levels[last].counter, levels[..last], clashes.trips)
+    return 1.0 + row_time / F64(min(row, lane_count))
+  }
+
+  lanes = min(longest_run(way.lanes, way.inner, clashes.trips), lane_count)
+  var decoding = turn_time / F64(lanes)
+  if way.wavefront is some(wavefront) {
+    columns = longest_run(wavefront.columns, way.inner, clashes.trips)
+    decoding *= F64(wavefront.turns(lanes, columns)) / F64(columns)
+  }
+
+  along = way.wavefront?.columns else way.lanes
+  cells = clashes.uses.sum(use => min(use.cell.steps[along].abs(), far_step))
+  decoding + cell_time * F64(cells) / F64(max(clashes.uses.size, 1))
+}
