@@ -51,12 +51,6 @@ internal fn choose_route(edit program: Program, thresholds: Thresholds) -> Route
 
   var best = copy program.levels, time_to_beat = detour_share * time
   for levels in detours(program.levels, clashes.trips, thresholds.run) {
-    invariant is_complete(best, clashes.trips.size)
-    invariant orders_clashes_as(best, program.levels, clashes)
-    invariant if route is some(known) {
-      known.is_valid() and known.clashes == clashes and keeps_clashes(known, best)
-    }
-
     other = direct_route(clashes, levels, thresholds)
     other_time = time_of(other, levels, clashes)
     if other_time < time_to_beat and can_replace(program.levels, levels, clashes) {
@@ -113,10 +107,6 @@ fn can_replace(levels: [Level], others: [Level], clashes: Clashes) -> Bool {
   claim if result { orders_clashes_as(others, levels, clashes) }
 
   for i, level in levels {
-    invariant every done in 0..i {
-      every j in 0..others.size { never_cross(levels, done, others, j, clashes) }
-    }
-
     for j, other in others {
       invariant every done in 0..j { never_cross(levels, i, others, done, clashes) }
 

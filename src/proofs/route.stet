@@ -252,6 +252,7 @@ proof fn uncrossed_levels_agree(levels: [Level], others: [Level], clashes: Clash
       prove every level in levels { pins(others, level.counter) }
     }
 
+    // Otherwise, the level that decides in each would cross the one that decides in the other.
     prove standing(pair, others, corner) is not :behind by {
       one_level_decides(pair, levels, corner)
       one_level_decides(pair, others, corner)
