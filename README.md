@@ -150,7 +150,7 @@ bench/peaks.stet times a height sweep of 2160 × 4320, which takes about 5 ms wi
 
 bench/velocity.stet smooths a velocity of 2160 × 4320 in place, whose plan ends in the loop over its components. With two, three or eight of them, it takes the same time as planned as it does as written. The machine's choice is an estimate that doesn't know the number of cores, so some sweeps with 8 to 32 components are still up to twice as slow in one order as in another.
 
-bench/main.stet compares nests with and without the pass. Where a loop's trips are independent, the machine's choice of a loop for its vectors does what a swap would, so on this machine the pass gains most where they aren't. Each plan took about 0.1 ms, and a nest of 8 loops with 40,319 rejected orders took 300 ms. bench/odd.stet times tiny and awkward nests. The time to build and plan a nest grows as the square of its body: 2,500 different reads took 60 ms, 10,000 took 1 s, and 40,000 took 18 s.
+bench/main.stet compares nests with and without the pass. Where a loop's trips are independent, the machine's choice of a loop for its vectors does what a swap would, so on this machine the pass gains most where they aren't. Each plan took about 0.1 ms, or 1 ms if the nest was tried in the simulated cache, or 10 ms if its tiles were too. A nest of 8 loops with 40,319 rejected orders took 300 ms. bench/odd.stet times tiny and awkward nests. The time to build and plan a nest grows as the square of its body: 2,500 different reads took 60 ms, 10,000 took 1 s, and 40,000 took 18 s.
 
 | Nest | As written | As planned |
 |-|-:|-:|
