@@ -69,17 +69,17 @@ outflow = nest.add_temporary("q", m.at([y, x.shift(1)]).minus(m.at([y, x])))
 nest.assign(h, [y, x], h.at([y, x]).minus(outflow))
 nest.keep_highest(highest, [], h.at([y, x]))
 ```
-**A temporary** is worked out at its place in each iteration, and keeps its value for the rest of that iteration. It's known by its name, which a nest has to be given once, and before any use.
+**A temporary** is worked out at its place in each iteration, and keeps its value for the rest of that iteration, even if the cells that it came from are overwritten. It's known by its name, which a nest has to be given once, and before any use.
 
 **A peak's** formula is worked out at its place too, and the values are gathered aside. After the last iteration, the cell becomes the highest (or lowest) of those and of what it held. So it carries on from run to run, and since cells start at 0, you may want to set it to an infinity first. A nest with no iterations leaves it untouched.
 - +0 is higher than -0. If any of the values is NaN, the cell becomes the NaN whose bits are `0x7ff8000000000000`.
 - Peaks of one kind may share a cell, but a highest and a lowest can't. The cell's subscripts can't have a counter.
 - A nest can't read or assign any cell of a grid that holds one of its peaks.
 
-The cells that these formulas read count as any reads do. A temporary and a peak's cell add no dependence, no score and nothing to a tile's size. A listing shows them as `temporary q` and `highest s[0]`. `each_touch` shows no temporary, and after the last iteration it has one read and one write of each peak's cell, whose `counts` are the loops' whole numbers of trips.
+The cells that these formulas read count as any reads do, even if a temporary is never used. A temporary and a peak's cell add no dependence, no score and nothing to a tile's size. A listing shows them as `temporary q` and `highest s[0]`. `each_touch` shows no temporary, and after the last iteration it has a read and then a write of each peak's cell, in the order that the cells were first named. Their `counts` are the loops' whole numbers of trips.
 
 ### Where a peak was found
-Give a peak a **place**, which is a grid with one extent, and a cell for each of the nest's loops. With this as the last line above, `found` gets the highest wave's x and y:
+Give a peak a **place**, which is a grid with one extent, and a cell for each of the nest's loops. With no loops, that extent is 0. With this as the last line above, `found` gets the highest wave's x and y:
 
 ```stet
 found = Grid("found", [2])
@@ -90,7 +90,13 @@ When a run beats what the peak's cell held, the place gets the counters of the i
 - +0 is higher than -0. A NaN beats every number, and nothing beats a NaN, so the place shows where a model blew up.
 - A nest can't use a place's grid in any other way, and a peak that has a place shares its cell with no other peak.
 
-A place adds no dependence, no score and nothing to a tile's size. A listing shows it as `highest s[0], place found = [x + 1, y]`, where 1 and 0 are the loops' `from`, since a listing's counters start at 0. After all the peaks' cells, `each_touch` shows a read and then a write of each cell of each place, in the order that the places were named.
+A place adds no dependence, no score and nothing to a tile's size. A listing shows it as `highest s[0], place found = [x + 1, y]`, where 1 and 0 are the loops' `from`, since a listing's counters start at 0. After all the peaks' cells, `each_touch` shows a read and then a write of each cell of each place, in the order that the places were named, and with the same `counts`. It doesn't run the nest, so it shows them whether or not the peak would be beaten.
+
+## Limits
+- Every statement is in the innermost loop, and no bound depends on a counter. So a time step with several sweeps is several nests, and triangular bounds can't be written.
+- So that addresses fit in 64 bits, a grid has at most 2^56 cells and a nest at most 2^56 iterations. The machine refuses bytecode whose loops are more than 1024 deep.
+- A `Value` that's used twice is copied, so a formula that builds on itself can fill the memory: 20 of Newton's steps took 1.2 GB. Giving each step a temporary avoids that.
+- Many assignments to one grid are slow to plan: 441 took about a second, and 2,601 took 44 s and 2.1 GB.
 
 ## How it decides
 **Dependences.** For each write and each access to the same grid, it asks in which directions the counters can differ between two iterations that touch one cell. It uses elimination, Banerjee's bounds and the GCD test, and then halves the ranges until it finds two such iterations or rules them all out. If that takes too long, it assumes that the dependence is real, and says that it's unsure. That can cost a safe swap in a large grid that's flattened by hand, as in `sea[6000*y + x] = sea[12000*y + 2*x]`, so give each dimension its own subscript.
@@ -171,10 +177,10 @@ The proofs are mostly about which iterations run, in what order and on which cel
 - Every order with a better score is in `rejected`, with its score and one of the plan's dependences that it wasn't proved to keep. No other order is there, and the best comes first (rules 3 and 4). That those dependences are real is only tested, so it isn't proved that you get the best safe order.
 - If it reports a tile, its loops cut the nest into that tile, and wherever the tile lies, it touches no more lines than the cache has (rule 5). That takes each grid to begin at the start of a line. It's about the plan's tiles, which the machine may lengthen or drop.
 - No subscript leaves its extent, and no address leaves its grid (rule 6).
-- The two iterations in `rejected_tile.reversed` touch one cell, which one of them writes, and those tiles would run the later one first (rule 11). That's checked on every call, and a wrong answer from the search would panic.
+- The two iterations in `rejected_tile.reversed` touch one cell, which one of them writes, and those tiles would run the later one first (rule 9). That's checked on every call, and a wrong answer from the search would panic.
 
 **Temporaries and peaks** (`Nest`, and src/peak.stet)
-- A nest's bytecode sets each temporary once in an iteration, and before anything reads it (part of rule 8).
+- A nest's bytecode sets each temporary once in an iteration, and before anything reads it (part of rule 2).
 - A nest never reads or assigns a grid that holds one of its peaks, and a statement that's refused changes nothing.
 - If there are any iterations, a peak's cell is inside its grid (rule 6). If there are none, the step that writes the peaks' cells changes nothing.
 - The choice of the higher or lower of two values follows the rules for zeros and NaN, and gives the same value in any order and any grouping. A vector's idle lanes add nothing to a peak, and a core's results are combined with the rest by that same choice (part of rule 7).
@@ -182,8 +188,8 @@ The proofs are mostly about which iterations run, in what order and on which cel
 **Places** (`Nest`, src/peak.stet, src/ordinal.stet and src/search.stet)
 - A place has a cell for each loop (rule 6). A nest uses a place's grid in no other way, though bytecode from elsewhere may.
 - Iterations are numbered in the written order, and a number leads back to its iteration. In vectors and wavefronts, the number that's worked out for each lane is that of its iteration, and idle lanes aren't searched.
-- The choice between two numbered values keeps a value with its own number, takes the lower number in a tie, and comes out the same in any order and any grouping (part of rule 9). It keeps the value that it would with no numbers (part of rule 10).
-- A value beats a peak just when it changes the peak, by the rules for zeros and NaN. Filling a place changes no other grid (part of rule 10).
+- The choice between two numbered values keeps a value with its own number, takes the lower number in a tie, and comes out the same in any order and any grouping (part of rule 8). It keeps the value that it would with no numbers (part of rule 8).
+- A value beats a peak just when it changes the peak, by the rules for zeros and NaN. Filling a place changes no other grid (part of rule 8).
 
 **The bytecode**
 - For a nest of up to 512 loops, the bytes from `plan.bytecode()` and `as_written` are accepted. They read back as a program that has the nest's statements and keeps rules 2 and 6. Writing such a program as bytes and reading it back changes nothing.
@@ -201,9 +207,9 @@ The proofs are mostly about which iterations run, in what order and on which cel
 
 ## What's only tested
 Random nests are compared with a plain model that runs the loops as written, lists every conflict and tries every order. Random bytecode is compared with a plain interpreter, and five scripts check large grids on real cores.
-- That the cells get the model's bits (rules 2 and 8). That checks the arithmetic, the constants and the registers, including one that's carried from one iteration to the next. It also checks that a wavefront copies every block in and every write out, and that each core is handed its own part of a grid.
-- That each lane and core has its own temporaries, and that a peak's cell ends as the highest or lowest of all its values (rules 7 and 8). Also that a nest refuses a counter in a peak's cell, and a highest and a lowest in one.
-- That a place ends with the first iteration that gave its peak, and changes no other cell (rules 9 and 10). Also that a nest refuses to share the cell of a peak that has a place.
+- That the cells get the model's bits (rule 2). That checks the arithmetic, the constants and the registers, including one that's carried from one iteration to the next. It also checks that a wavefront copies every block in and every write out, and that each core is handed its own part of a grid.
+- That each lane and core has its own temporaries, and that a peak's cell ends as the highest or lowest of all its values (rules 2 and 7). Also that a nest refuses a counter in a peak's cell, and a highest and a lowest in one.
+- That a place ends with the first iteration that gave its peak, and changes no other cell (rule 8). Also that a nest refuses to share the cell of a peak that has a place.
 - That a plan which ends in a short loop doesn't cost a sweep its lanes, its cores or its long rows.
 - That temporaries, peaks and places cost the machine none of its fast ways, and that a place doesn't change the plan.
 - That the NaN of a peak or an operation has the bits above, however the nest is run, and that a copy keeps any NaN's. Stet and its proofs treat all NaNs as one, so test/nan_bits.sh checks that from C, and is skipped if there's no C compiler.
