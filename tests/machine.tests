@@ -1,5 +1,6 @@
-import loopnest { Cache, Grid, Machine, Nest, Plan, Value, as_written, each_touch }
+import loopnest { Cache, Grid, Machine, Nest, Plan, Sum, Value, as_written, each_touch, listing }
 import ./model { random_sketch }
+import ./samples { refusal_of }
 
 // sums[x] = sums[x - 1] + rain[x]
 fn running_sum(sums: Grid, rain: Grid) -> List<u8> {
@@ -27,6 +28,35 @@ test "bytecode for other grids is refused before it changes anything" {
   expect machine.run(running_sum(sums, Grid("rain", [5]))) fails :grid_mismatch("rain")
   expect machine.cells(sums) == [1.0, 0.0, 0.0, 0.0]
   expect Machine([rain, Grid("rain", [2, 2])]) fails :grid_mismatch("rain")
+}
+
+// a[3 - x] += a[4 - x]
+fn sums_from_end(a: Grid) -> List<u8> {
+  var nest = Nest()
+  back = Sum.fixed(3).minus(nest.add_loop("x", 0, 4))
+  nest.assign(a, [back], a.at([back]).plus(a.at([back.shift(1)])))
+  Plan(nest, Cache()).bytecode()
+}
+
+test "a subscript may count down" {
+  a = Grid("a", [5])
+  var machine = Machine([a])
+  machine.cells(a).copy_from([1.0, 2.0, 3.0, 4.0, 5.0])
+  machine.run(sums_from_end(a))
+  expect machine.cells(a) == [15.0, 14.0, 12.0, 9.0, 5.0]
+  expect listing(sums_from_end(a)).lines()[3..]
+    == ["  load a[-x + 3]", "  add a[-x + 4]", "  store a[-x + 3]", "end"]
+}
+
+test "bytecode that lacks its last byte is refused before it changes anything" {
+  a = Grid("a", [5])
+  code = sums_from_end(a)
+  var machine = Machine([a])
+  machine.cells(a).copy_from([1.0, 2.0, 3.0, 4.0, 5.0])
+  expect code.size == 33
+  expect refusal_of(() => machine.run(code[..32]))
+    == "the bytecode is refused at byte 32: it ends too soon"
+  expect machine.cells(a) == [1.0, 2.0, 3.0, 4.0, 5.0]
 }
 
 fn result_of(value: Value) -> F64 {

@@ -16,6 +16,19 @@ test "a swap that would read a cell too early is rejected" {
   expect plan.rejected[0].dependence.sink == "sea[y + 1][x - 1]"
 }
 
+test "of two orders that tie, the one whose outer loop was written first is chosen" {
+  (a, b) = (Grid("a", [100, 100, 100]), Grid("b", [100, 100, 100]))
+  var nest = Nest()
+  x = nest.add_loop("x", 0, 100)
+  z = nest.add_loop("z", 0, 100)
+  y = nest.add_loop("y", 0, 100)
+  nest.assign(b, [y, z, x], a.at([z, y, x]))
+  plan = Plan(nest, Cache())
+  expect plan.rejected.is_empty()
+  expect plan.explanation().lines()[0]
+    == "Chose the order z, y, x (stride score 2,269,971) over x, z, y (stride score 28,997,298)."
+}
+
 test "a sum of floats keeps its order" {
   (total, sea) = (Grid("total", []), Grid("sea", [100, 100]))
   var nest = Nest()
@@ -50,6 +63,18 @@ test "even the outer loops of a deep nest are put in memory order" {
 test "the limit on depth is the caller's to change" {
   expect Plan(backward_fill(9), Cache()) fails :too_many_loops(8)
   expect Plan(backward_fill(3), Cache(), max_loops: 2) fails :too_many_loops(2)
+}
+
+test "a cache's lines needn't be a power of two, or fill it exactly" {
+  cache = Cache(1000, 24)
+  expect cache.lines == 41 and cache.cells_per_line == 3
+
+  var nest = Nest()
+  x = nest.add_loop("x", 0, 100)
+  y = nest.add_loop("y", 0, 10)
+  nest.assign(Grid("a", [10, 100]), [y, x], Value.constant(1.0))
+  plan = Plan(nest, cache)
+  expect plan.order == ["y", "x"] and plan.score == 1062 and plan.written_score == 7299
 }
 
 test "a cache has to hold a line of whole cells" {

@@ -7,6 +7,11 @@ pub fn either_bytecode(nest: Nest) -> List<u8> {
   if each(true, false) { as_written(nest) } else { Plan(nest, Cache()).bytecode() }
 }
 
+pub fn refusal_of(call: fn() fails Problem) -> Text {
+  call() catch problem { return "{problem}" }
+  "accepted"
+}
+
 pub fn touches_of(code: [u8]) -> List<Text> {
   var seen = List<Text>()
   each_touch(code, touch => {
