@@ -2,10 +2,11 @@
 
 part proofs/body
 
+import ./action { Action }
 import ./bands { Window }
 import ./batch { Batch, Log, iteration_at, seat_has_its_iteration }
 import ./clash { Use }
-import ./instruction { Address, Instruction, Register, stores_result }
+import ./instruction { Address, Instruction, Register }
 import ./lanes { Home, Patch, Room, Seat, Step, cells_per_line, lane_count, run_patch, sizes_of }
 import ./linear { Linear, Point, Span, is_inside, is_iteration, is_modest, most_cells, value_at }
 import ./ordinal { is_numbering, numbering_of, ordinal_of }
@@ -62,7 +63,7 @@ internal spec fn Setup.stays_in(self, box: [Span], room: Room) -> Bool {
   every i, step in @steps {
     if @addresses.get(i) is some(some(address)) {
       room.size(step.home) <= most_cells
-        and (step.operation is not some(:store) or step.home is not :shared(_))
+        and (not step.is_store() or step.home is not :shared(_))
         and every point: Point {
           if is_inside(point.at, box) {
             0 <= value_at(address.cell, point.at) < room.size(step.home)
@@ -77,9 +78,7 @@ internal spec fn Setup.owns_all(self) -> Bool {
   every i, step in @steps {
     if @addresses.get(i) is some(some(address)) {
       step.home == :own(address.grid) and any use in @route.clashes.uses {
-        use.grid == address.grid
-          and use.cell == address.cell
-          and use.is_write == (step.operation is some(:store))
+        use.grid == address.grid and use.cell == address.cell and use.is_write == step.is_store()
       }
     }
   }
@@ -100,7 +99,7 @@ internal fn Body.new(program: Program, route: Route) -> Body {
 
   // It has the program's instructions.
   claim result.setup.steps.size == program.body.size and every i, instruction in program.body {
-    result.setup.steps[i].operation == instruction.operation
+    result.setup.steps[i].action.operation() == instruction.operation
       and result.setup.addresses.get(i) == some(address_of(instruction))
   }
 
@@ -154,9 +153,8 @@ fn link_steps(
     invariant every _, at in registers { at + lane_count <= scratch.size }
     invariant are_in_scratch(searches, scratch.size)
 
-    operation = instruction.operation
-    var step = Step { operation, home: :scratch, at: scratch.size, across: 1, along: 0 }
-    step.stores_result = stores_result(body, i)
+    action = Action.of(body, i)
+    var step = Step { action, home: :scratch, at: scratch.size, across: 1, along: 0 }
     match instruction.operand {
       :cell(address) => {
         step.home = :own(address.grid)
@@ -178,7 +176,6 @@ fn link_steps(
         scratch.grow_by(lane_count, 0.0)
       }
       :peak(peak) => {
-        step.keeps = peak.extreme
         peaks.push((peak, scratch.size))
         scratch.grow_by(lane_count, peak.extreme.start)
       }
@@ -535,7 +532,7 @@ fn save_blocks(
       step = steps[member.step]
       prove patch.has(Seat { lane: 0, turn: patch.turns.low })
         and patch.has(Seat { lane: patch.lanes.high, turn: patch.turns.high })
-      if step.operation is not some(:store) { continue }
+      if not step.is_store() { continue }
 
       edit cells = match step.home {
         :own(grid) => own[grid][..]
@@ -571,13 +568,13 @@ fn restage(
   claim never panics
   claim every step in staged { step.fits(from_turn_0(patch), scratch, room) }
 
-  // Each step keeps its operation, and its operand or that operand's place in a block. The steps
+  // Each step keeps its action, and its operand or that operand's place in a block. The steps
   // that follow them only prefetch.
   claim staged.size >= steps.size and every i, step in staged {
     if i < steps.size {
       stands_for(step, i, steps, blocks, patch.turns.low)
     } else {
-      step.operation is none
+      step.action is :nothing
     }
   }
 
@@ -610,7 +607,7 @@ fn restage(
 
     step = steps[block.leader]
     staged.push(Step {
-      operation: none,
+      action: :nothing,
       home: step.home,
       at: step.at + turn + block.turns.low + (first_row + block.more_lanes / 2) * step.across,
       across: 1,
@@ -622,7 +619,7 @@ fn restage(
 
 spec fn stands_for(staged: Step, i: Int, steps: [Step], blocks: [Block], turn: Int) -> Bool {
   step = steps.get(i) else return false
-  staged.operation == step.operation
+  staged.action == step.action
     and if staged.home is :stage {
       any block in blocks {
         any member in block.members {

@@ -29,16 +29,6 @@ internal type Operand<Cell: Owned> = cell(Cell) | constant(F64) | register(Regis
 
 internal data Instruction<Cell: Owned> { operation: Operation, operand: Operand<Cell> }
 
-// Whether the instruction at a place in the body stores what an operation worked out, and not a
-// plain copy.
-internal fn stores_result(body: [Instruction<Address>], at: Size) -> Bool {
-  proved require at < body.size
-
-  body[at].operation is :store
-    and body[..at].last_where(each => each.operation is not :store) is some(last)
-    and last.operation is not :load
-}
-
 // Which NaN an operation gives depends on the processor's instructions and on the order of their
 // operands, so they're all replaced by one before a result is stored.
 internal inline fn with_standard_nan(number: F64) -> F64 {

@@ -1,7 +1,8 @@
 // Runs a loop's body for many iterations at once, one in each lane of a vector. An instruction is
 // then decoded once for all of them, and the accumulators stay in the processor's registers.
 
-import ./instruction { Operation, with_standard_nan }
+import ./action { Action }
+import ./instruction { with_standard_nan }
 import ./linear { Span }
 import ./peak { Extreme }
 import ./search { Ordinals, Search, are_in_scratch, can_search }
@@ -27,17 +28,11 @@ internal type Home =
   | window_3
 
 // An instruction whose operand, for a lane in a turn, is at `at + lane * across + turn * along`.
-// Unless `ahead` is 0, it prefetches the cells that far on. With no operation, that's all it does.
-// A store that `keeps` an extreme gathers a peak's values in the scratch, apart for each lane.
-internal data Step {
-  operation: Operation?,
-  home: Home,
-  at: Int,
-  across: Int,
-  along: Int,
-  ahead: Int = 0,
-  keeps: Extreme? = none,
-  stores_result: Bool = false,
+// Unless `ahead` is 0, it prefetches the cells that far on.
+internal data Step { action: Action, home: Home, at: Int, across: Int, along: Int, ahead: Int = 0 }
+
+internal inline fn Step.is_store(self) -> Bool {
+  @action is :store_copy | :store_result | :gather(_)
 }
 
 // The iterations in these lanes of these turns.
@@ -101,10 +96,10 @@ internal spec fn Step.fits(self, patch: Patch, scratch: Int, room: Room) -> Bool
   @is_modest()
     and if @home is :scratch {
       @across == 1 and @along == 0 and 0 <= @at <= scratch - lane_count
-    } else if @operation is none {
+    } else if @action is :nothing {
       size >= 0 and patch.turns.high < lane_count
     } else {
-      (@operation is not some(:store) or @home is not :shared(_)) and every seat: Seat {
+      (not @is_store() or @home is not :shared(_)) and every seat: Seat {
         if patch.has(seat) { 0 <= @cell(seat) < size }
       }
     }
@@ -115,7 +110,7 @@ spec fn Step.has_cells(self, at: Int, lanes: Int, cells: Int) -> Bool {
   @is_modest()
     and at.abs() <= 1 << 62
     and 1 <= lanes <= lane_count
-    and (@operation is none or (0 <= at < cells and 0 <= at + (lanes - 1) * @across < cells))
+    and (@action is :nothing or (0 <= at < cells and 0 <= at + (lanes - 1) * @across < cells))
 }
 
 // It only needs the ordinals if there are any searches.
@@ -153,7 +148,7 @@ internal simd fn run_patch(
       at = step.at + turn * step.along
       first = at + patch.lanes.low * step.across
       match step.home {
-        :scratch if step.keeps is some(extreme) =>
+        :scratch if step.action is :gather(extreme) =>
           gather(extreme, lanes, accumulator, edit spare, edit scratch[at..at + lane_count])
         // Idle lanes do no harm to the rest of the scratch, so it's always used whole.
         :scratch => run_step(step, at, lane_count, edit accumulator, edit spare, edit scratch)
@@ -184,13 +179,13 @@ inline fn run_step(
   proved require step.has_cells(at, lanes, cells.size)
   claim never panics
 
-  if step.operation is not some(:store) {
+  if not step.is_store() {
     run_read(step, at, lanes, edit accumulator, edit spare, cells)
     return
   }
 
   fetch_ahead(step, at, cells)
-  if step.stores_result {
+  if step.action is :store_result {
     for lane in 0..lane_count { accumulator[lane] = with_standard_nan(accumulator[lane]) }
   }
 
@@ -210,16 +205,17 @@ inline fn run_read(
   edit spare: Vector,
   cells: [F64],
 ) {
-  proved require step.has_cells(at, lanes, cells.size) and step.operation is not some(:store)
+  proved require step.has_cells(at, lanes, cells.size) and not step.is_store()
   claim never panics
 
   fetch_ahead(step, at, cells)
-  operation = step.operation else return
+  if step.action is :nothing { return }
+
   if step.across == 1 and lanes == lane_count {
-    combine(operation, edit accumulator, cells[at..at + lane_count])
+    combine(step.action, edit accumulator, cells[at..at + lane_count])
   } else {
     for lane in 0..lanes { spare[lane] = cells[at + lane * step.across] }
-    combine(operation, edit accumulator, spare)
+    combine(step.action, edit accumulator, spare)
   }
 }
 
@@ -259,12 +255,12 @@ inline fn store(accumulator: Vector, edit operand: [F64]) {
   for lane in 0..lane_count { operand[lane] = accumulator[lane] }
 }
 
-inline fn combine(operation: Operation, edit accumulator: Vector, operand: [F64]) {
+inline fn combine(action: Action, edit accumulator: Vector, operand: [F64]) {
   require operand.size == lane_count
 
-  match operation {
+  match action {
     :load => each_lane(edit accumulator, operand, (_, b) => b)
-    :store => panic("a store doesn't change the accumulator")
+    :store_copy | :store_result | :gather(_) | :nothing => panic("only a read is combined")
     :add => each_lane(edit accumulator, operand, (a, b) => a + b)
     :subtract => each_lane(edit accumulator, operand, (a, b) => a - b)
     :multiply => each_lane(edit accumulator, operand, (a, b) => a * b)

@@ -2,12 +2,13 @@
 
 must only panic explicitly
 
-import ./instruction { Address, Instruction, Operation, Register, stores_result }
+import ./action { Action }
+import ./instruction { Address, Instruction, Register }
 import ./lanes { sizes_of }
 import ./linear { Linear, Point, Span, is_inside, is_iteration, is_modest, most_cells, value_at }
 import ./nest { Pair }
 import ./ordinal { is_numbering, numbering_of, ordinal_of }
-import ./peak { Extreme, Find, Gathered, Peak }
+import ./peak { Find, Gathered, Peak }
 import ./program { Program }
 import ./schedule {
   Visits, copy_corner, corner_of, is_complete, is_reversed, origin, outer_levels_decide, pins,
@@ -17,15 +18,8 @@ import ./schedule {
 import ./walk { is_piece }
 
 // An instruction that's tied to a machine. In trip k of a row, its operand is the cell
-// `at + k * stride` of its bank. A store that `keeps` an extreme gathers a peak's values there.
-type Linked {
-  operation: Operation,
-  bank: Size,
-  at: Int,
-  stride: Int,
-  keeps: Extreme? = none,
-  stores_result: Bool = false,
-}
+// `at + k * stride` of its bank.
+type Linked { action: Action, bank: Size, at: Int, stride: Int }
 
 // A peak with a place has each iteration store its value `at` a cell of bank 0, as in a register.
 // The search looks there after each, and keeps the best.
@@ -209,7 +203,7 @@ spec fn links(
   scratch: Int,
 ) -> Bool {
   innermost = if program.levels.last() is some(level) { Int(level.counter) } else { -1 }
-  linked.operation == instruction.operation
+  linked.action.operation() == instruction.operation
     and if instruction.operand is :cell(address) {
       linked.bank == address.grid and linked.stride == (address.cell.steps.get(innermost) else 0)
     } else {
@@ -231,8 +225,7 @@ fn link(program: Program, edit scratch: List<F64>, edit searches: List<Search>) 
 
     invariant every _, at in register_cells { at < scratch.size }
 
-    var linked = Linked { operation: instruction.operation, bank: 0, at: scratch.size, stride: 0 }
-    linked.stores_result = stores_result(program.body, i)
+    var linked = Linked { action: Action.of(program.body, i), bank: 0, at: scratch.size, stride: 0 }
     match instruction.operand {
       :cell(address) => {
         linked.bank = address.grid
@@ -247,10 +240,7 @@ fn link(program: Program, edit scratch: List<F64>, edit searches: List<Search>) 
         searches.push(Search { peak, at: scratch.size, best: Find { value: peak.extreme.start } })
         scratch.push(0.0)
       }
-      :peak(peak) => {
-        linked.keeps = peak.extreme
-        scratch.push(peak.extreme.start)
-      }
+      :peak(peak) => scratch.push(peak.extreme.start)
     }
 
     body.push(linked)
@@ -340,11 +330,8 @@ inline fn run_trip(body: [Linked], trip: Int, edit banks: [List<F64>]) {
   for linked in body {
     prove 0 <= linked.at + 0 * linked.stride < (old banks)[linked.bank].size
     edit operand = banks[linked.bank][linked.at + trip * linked.stride]
-    match linked.operation {
+    match linked.action {
       :load => accumulator = operand
-      :store if linked.keeps is some(extreme) => operand = extreme.pick(operand, accumulator)
-      :store if accumulator.is_nan() and linked.stores_result => operand = F64.nan()
-      :store => operand = accumulator
       :add => accumulator += operand
       :subtract => accumulator -= operand
       :multiply => accumulator *= operand
@@ -354,6 +341,12 @@ inline fn run_trip(body: [Linked], trip: Int, edit banks: [List<F64>]) {
       :load_negated => accumulator = -operand
       :load_abs => accumulator = operand.abs()
       :load_sqrt => accumulator = operand.sqrt()
+      // This is `with_standard_nan` as a branch, so that the store needn't wait for the test. With
+      // the call, a sum into one cell takes a fifth longer.
+      :store_result if accumulator.is_nan() => operand = F64.nan()
+      :store_copy | :store_result => operand = accumulator
+      :gather(extreme) => operand = extreme.pick(operand, accumulator)
+      :nothing => {}
     }
   }
 }

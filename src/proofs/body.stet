@@ -4,7 +4,7 @@ part of body
 
 // The step is in the scratch, or moves as the route moves its address.
 spec fn is_step_of(step: Step, address: Address?, route: Route, scratch: Int) -> Bool {
-  step.operation is not none
+  step.action is not :nothing
     and (step.ahead == 0 or step.ahead == turns_ahead * step.along)
     and if address is some(place) {
       step.home is not :scratch
@@ -25,7 +25,7 @@ spec fn is_linked(
   route: Route,
   scratch: Int,
 ) -> Bool {
-  step.operation == instruction.operation
+  step.action.operation() == instruction.operation
     and is_step_of(step, address_of(instruction), route, scratch)
     and if instruction.operand is :cell(address) { step.home == :own(address.grid) }
 }
@@ -110,7 +110,7 @@ proof fn step_fits(body: Body, i: Int, patch: Patch, box: [Span], room: Room) {
 
 // The step is one of the body's own, and fits the patch.
 spec fn is_ready(step: Step, patch: Patch, scratch: Int, room: Room) -> Bool {
-  step.operation is not none
+  step.action is not :nothing
     and step.home is not :stage
     and room.size(step.home) <= most_cells
     and step.fits(patch, scratch, room)
