@@ -2,6 +2,7 @@
 
 must only panic explicitly
 
+import hint
 import ./action { Action }
 import ./instruction { Address, Instruction, Register }
 import ./lanes { sizes_of }
@@ -295,8 +296,7 @@ fn run_row(body: [Linked], length: Int, edit banks: [List<F64>]) {
 }
 
 // The same, with the searches looking after each trip. Trip k has the ordinal `first + k * stride`.
-// `simd` keeps it from being inlined beside `run_row`, which would slow the nests with no places.
-simd fn search_row(
+fn search_row(
   body: [Linked],
   length: Int,
   first: Int,
@@ -311,6 +311,8 @@ simd fn search_row(
   claim never panics
   claim sizes_of(banks) == sizes_of(old banks) and are_in_scratch(searches, banks[0].size)
 
+  // Inlined beside `run_row`, this would slow the nests that have no places.
+  hint.no_inline()
   for trip in 0..length {
     run_trip(body, trip, edit banks)
     ordinal: Size = first + trip * stride
