@@ -6,31 +6,30 @@ import ./action { Action }
 import ./bands { Window }
 import ./batch { Batch, Log, iteration_at, seat_has_its_iteration }
 import ./clash { Use }
-import ./instruction { Address, Instruction, Register }
+import ./instruction { Address, Instruction }
 import ./lanes { Home, Patch, Room, Seat, Step, cells_per_line, lane_count, run_patch, sizes_of }
+import ./layout { Layout }
 import ./linear { Linear, Point, Span, is_inside, is_iteration, is_modest, most_cells, value_at }
 import ./ordinal { is_numbering, numbering_of, ordinal_of }
-import ./peak { Find, Gathered, Peak }
+import ./peak { Gathered }
 import ./program { Program }
 import ./route { Route }
 import ./schedule { copy_corner, corner_of }
-import ./search { Ordinals, Search, are_in_scratch, can_search }
+import ./search { Ordinals, can_search }
 import ./stage { Block, Member, block_size, max_halo, pitch, stage_turns }
 import ./transpose { Rows, side }
 
 // A turn takes about as long as a read from memory does, but the processor queues its prefetches.
 const turns_ahead = 4
 
-// The scratch has a copy for each lane of each constant, register and peak, and the stage's blocks.
-// `addresses` has those of the steps that use a cell, counted from the start of the step's home,
-// and `peaks` has where each peak is in the scratch. A peak with a place is in `searches` instead,
-// and only those need the iterations' `numbering`.
+// `addresses` has those of the steps that use a cell, counted from the start of the step's home.
+// The scratch has the layout's slots, and then the stage's blocks. Only the layout's searches need
+// the iterations' `numbering`.
 internal type Body {
   internal readonly counts: List<Int>,
   steps: List<Step>,
   addresses: List<Address?>,
-  peaks: List<(Peak, Size)>,
-  searches: List<Search>,
+  layout: Layout<lane_count>,
   numbering: Numbering?,
   scratch: List<F64>,
   blocks: List<Block>,
@@ -41,8 +40,7 @@ internal type Body {
     and @setup.is_valid(@scratch.size)
     and @setup.has_steps(@steps)
   claim @counts.size == @setup.route.clashes.trips.size and @setup.can_stage(@blocks, @scratch.size)
-  claim every (_, at) in @peaks { at + lane_count <= @scratch.size }
-  claim are_in_scratch(@searches, @scratch.size) and is_numbering_of(@numbering, @setup.route)
+  claim @layout.fits(@scratch.size) and is_numbering_of(@numbering, @setup.route)
 
 // The sum that gives an iteration's ordinal, and how far it moves with each lane and each turn.
 data Numbering { sum: Linear, across: Int, along: Int }
@@ -104,9 +102,9 @@ internal fn Body.new(program: Program, route: Route) -> Body {
   }
 
   addresses = program.body.map(instruction => address_of(instruction))
-  var scratch = List<F64>(), peaks = List<(Peak, Size)>(), searches = List<Search>()
-  steps = link_steps(program.body, route, edit scratch, edit peaks, edit searches)
-  numbering = if searches.is_empty() { none } else { Numbering(route) }
+  var layout = Layout<lane_count> {}, scratch = List<F64>()
+  steps = link_steps(program.body, route, edit layout, edit scratch)
+  numbering = if layout.searches.is_empty() { none } else { Numbering(route) }
   blocks: List<Block> = if route.wavefront is none {
     []
   } else {
@@ -118,8 +116,7 @@ internal fn Body.new(program: Program, route: Route) -> Body {
     counts: List.filled(program.counters.size, 0),
     steps,
     addresses,
-    peaks,
-    searches,
+    layout,
     numbering,
     scratch,
     blocks,
@@ -131,57 +128,37 @@ fn address_of(instruction: Instruction<Address>) -> Address? {
   if instruction.operand is :cell(address) { address } else { none }
 }
 
-// Returns a step for each instruction, and adds its constants, registers and peaks to the scratch.
+// Returns a step for each instruction.
 fn link_steps(
   body: [Instruction<Address>],
   route: Route,
+  edit layout: Layout<lane_count>,
   edit scratch: List<F64>,
-  edit peaks: List<(Peak, Size)>,
-  edit searches: List<Search>,
 ) -> List<Step> {
-  proved require searches.is_empty()
-  claim are_in_scratch(searches, scratch.size)
+  proved require layout.fits(scratch.size)
+  claim layout.fits(scratch.size)
   claim result.size == body.size
     and every i, step in result { is_linked(step, body[i], route, scratch.size) }
 
-  var steps = List<Step>()
-  var registers = Map<Register, Size>()
-  var streams = Set<(Size, List<Int>, Int)>()
+  var steps = List<Step>(), streams = Set<(Size, List<Int>, Int)>()
   for i, instruction in body {
     invariant steps.size == i
       and every done, step in steps { is_linked(step, body[done], route, scratch.size) }
-    invariant every _, at in registers { at + lane_count <= scratch.size }
-    invariant are_in_scratch(searches, scratch.size)
+    invariant layout.fits(scratch.size)
 
     action = Action.of(body, i)
-    var step = Step { action, home: :scratch, at: scratch.size, across: 1, along: 0 }
-    match instruction.operand {
-      :cell(address) => {
-        step.home = :own(address.grid)
-        (step.across, step.along) = route.strides(address.cell)
+    if instruction.operand is :cell(address) {
+      (across, along) = route.strides(address.cell)
 
-        // Neighbors in a row come in the same lines, so only the first of them is fetched ahead.
-        stream = (address.grid, address.cell.steps, address.cell.start / lane_count)
-        if 0 < step.across <= cells_per_line and streams.add(stream) {
-          step.ahead = turns_ahead * step.along
-        }
-      }
-      :constant(number) => scratch.grow_by(lane_count, number)
-      :register(register) => {
-        step.at = registers.get_or_insert(register, scratch.size)
-        if step.at == scratch.size { scratch.grow_by(lane_count, 0.0) }
-      }
-      :peak(peak) if peak.place is not none => {
-        searches.push(Search(peak, scratch.size))
-        scratch.grow_by(lane_count, 0.0)
-      }
-      :peak(peak) => {
-        peaks.push((peak, scratch.size))
-        scratch.grow_by(lane_count, peak.extreme.start)
-      }
+      // Neighbors in a row come in the same lines, so only the first of them is fetched ahead.
+      stream = (address.grid, address.cell.steps, address.cell.start / lane_count)
+      is_fetched = 0 < across <= cells_per_line and streams.add(stream)
+      ahead = if is_fetched { turns_ahead * along } else { 0 }
+      steps.push(Step { action, home: :own(address.grid), at: 0, across, along, ahead })
+    } else {
+      at = layout.add(instruction.operand, edit scratch)
+      steps.push(Step { action, home: :scratch, at, across: 1, along: 0 })
     }
-
-    steps.push(step)
   }
 
   steps
@@ -242,8 +219,7 @@ internal fn Body.for_task(self, windows: [Window], task: Int) -> Body {
     counts: @counts,
     steps,
     addresses,
-    peaks: @peaks,
-    searches: @searches,
+    layout: @layout,
     numbering: @numbering,
     scratch: @scratch,
     blocks: @blocks,
@@ -383,7 +359,7 @@ internal fn Body.run(
       @staged_steps,
       from_turn_0(part),
       ordinals_of(part, @numbering, @counts, proof_only(@setup.route)),
-      edit @searches,
+      edit @layout.searches,
       edit @scratch,
       edit own,
       shared,
@@ -403,7 +379,7 @@ internal fn Body.run(
       @steps,
       rest,
       ordinals_of(rest, @numbering, @counts, proof_only(@setup.route)),
-      edit @searches,
+      edit @layout.searches,
       edit @scratch,
       edit own,
       shared,
@@ -422,13 +398,7 @@ internal fn Body.run(
 internal fn Body.report(self, edit gathered: Gathered) {
   claim never panics
 
-  for (peak, at) in @peaks {
-    var extreme = peak.extreme.start
-    for value in @scratch[at..at + lane_count] { extreme = peak.extreme.pick(extreme, value) }
-    gathered.add(peak, Find { value: extreme })
-  }
-
-  for search in @searches { gathered.add(search.peak, search.best()) }
+  @layout.report(@scratch, edit gathered)
 }
 
 // Returns the ordinals of a patch, if lane 0 of turn 0 is at the counts.

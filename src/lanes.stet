@@ -118,7 +118,7 @@ internal simd fn run_patch(
   body: [Step],
   patch: Patch,
   ordinals: Ordinals?,
-  edit searches: [Search],
+  edit searches: [Search<lane_count>],
   edit scratch: [F64],
   edit own: [List<F64>],
   shared: [List<F64>],

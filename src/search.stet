@@ -1,4 +1,4 @@
-// Finds which of a vector's iterations gives a peak its best value, for the peak's place.
+// Finds which iteration gives a peak its best value, for the peak's place.
 
 import ./lanes { Patch, Seat, lane_count }
 import ./peak { Extreme, Find, Peak, nowhere }
@@ -30,30 +30,25 @@ internal spec fn can_search(patch: Patch, ordinals: Ordinals?) -> Bool {
   }
 }
 
-// A peak with a place has each turn store its values `at` a vector of the scratch, as in a
-// register. The search looks there after each, and keeps the best find of each lane.
-internal data Search {
-  peak: Peak,
-  at: Size,
-  values: [F64; lane_count],
-  ordinals: [Size; lane_count],
+// A peak with a place has each turn store its values `at` a slot of the scratch, as in a register.
+// The search looks there after each, and keeps the best find of each of `width` lanes.
+internal data Search<width> { peak: Peak, at: Size, values: [F64; width], ordinals: [Size; width] }
+
+internal spec fn are_in_scratch<width>(searches: [Search<width>], scratch: Int) -> Bool {
+  every search in searches { search.at + width <= scratch }
 }
 
-internal spec fn are_in_scratch(searches: [Search], scratch: Int) -> Bool {
-  every search in searches { search.at + lane_count <= scratch }
-}
-
-internal fn Search.new(take peak: Peak, at: Size) -> Search {
-  Search { at, values: [peak.extreme.start; lane_count], ordinals: [nowhere; lane_count], peak }
+internal fn Search.new(take peak: Peak, at: Size) -> Search<width> {
+  Search { at, values: [peak.extreme.start; width], ordinals: [nowhere; width], peak }
 }
 
 // Looks at the values that so many lanes gave in one turn of a patch. The other lanes were idle.
 internal simd fn Search.look(edit self, scratch: [F64], lanes: Int, ordinals: Ordinals, turn: Int) {
-  proved require 1 <= lanes <= lane_count and @at + lane_count <= scratch.size
+  proved require 1 <= lanes <= width and @at + width <= scratch.size
   proved require turn >= 0 and ordinals.fit(lanes, turn + 1)
   claim never panics
   claim @peak == old @peak and @at == old @at
-  claim every lane in 0..lane_count {
+  claim every lane in 0..width {
     was = (old self).find_of(lane)
     if lane < lanes {
       every find: Find {
@@ -79,18 +74,24 @@ internal simd fn Search.look(edit self, scratch: [F64], lanes: Int, ordinals: Or
   }
 }
 
+// The same, for an iteration that ran singly. `look` is `simd`, so it can't be inlined.
+internal inline fn Search.look_at_one(edit self, scratch: [F64], ordinal: Size) {
+  best = @peak.extreme.better(@find_of(0), Find { value: scratch[@at], ordinal })
+  (@values[0], @ordinals[0]) = (best.value, best.ordinal)
+}
+
 inline fn Search.find_of(self, lane: Int) -> Find {
   Find { value: @values[lane], ordinal: @ordinals[lane] }
 }
 
 internal fn Search.best(self) -> Find {
-  claim any lane in 0..lane_count { identical(result, @find_of(lane)) }
-  claim every lane in 0..lane_count {
+  claim any lane in 0..width { identical(result, @find_of(lane)) }
+  claim every lane in 0..width {
     identical(@peak.extreme.better(result, @find_of(lane)), result)
   }
 
   var best = @find_of(0)
-  for lane in 1..lane_count {
+  for lane in 1..width {
     invariant every done in 0..lane { identical(@peak.extreme.better(best, @find_of(done)), best) }
 
     best = @peak.extreme.better(best, @find_of(lane))

@@ -4,31 +4,25 @@ must only panic explicitly
 
 import hint
 import ./action { Action }
-import ./instruction { Address, Instruction, Register }
+import ./instruction { Address, Instruction }
 import ./lanes { sizes_of }
+import ./layout { Layout }
 import ./linear { Linear, Point, Span, is_inside, is_iteration, is_modest, most_cells, value_at }
 import ./nest { Pair }
 import ./ordinal { is_numbering, numbering_of, ordinal_of }
-import ./peak { Find, Gathered, Peak }
+import ./peak { Gathered }
 import ./program { Program }
 import ./schedule {
   Visits, copy_corner, corner_of, is_complete, is_reversed, origin, outer_levels_decide, pins,
   plain_loops_decide, standing, standing_follows_counts, stays_ahead, stays_ahead_in_outer_levels,
   staying_ahead_is_not_behind, times_visited, whole_box,
 }
+import ./search { Search, are_in_scratch }
 import ./walk { is_piece }
 
 // An instruction that's tied to a machine. In trip k of a row, its operand is the cell
 // `at + k * stride` of its bank.
 type Linked { action: Action, bank: Size, at: Int, stride: Int }
-
-// A peak with a place has each iteration store its value `at` a cell of bank 0, as in a register.
-// The search looks there after each, and keeps the best.
-type Search { peak: Peak, at: Size, best: Find }
-
-spec fn are_in_scratch(searches: [Search], scratch: Int) -> Bool {
-  every search in searches { search.at < scratch }
-}
 
 // In every iteration, the address is a cell of a grid's bank.
 internal spec fn is_in_bank(address: Address, trips: [Size], sizes: [Int]) -> Bool {
@@ -92,9 +86,9 @@ internal fn run_singly(
     }
   }
 
-  var searches = List<Search>(), counts = List.filled(program.counters.size, 0)
-  var body = link(program, edit banks[0], edit searches)
-  numbering = if searches.is_empty() { none } else { numbering_of(program.trips()) }
+  var layout = Layout<1> {}, counts = List.filled(program.counters.size, 0)
+  var body = link(program, edit layout, edit banks[0])
+  numbering = if layout.searches.is_empty() { none } else { numbering_of(program.trips()) }
   spec sizes = sizes_of(banks)
   prove stays_in_banks(program, sizes)
   var walk = program.rows()
@@ -102,7 +96,7 @@ internal fn run_singly(
     invariant walk.course.levels == program.outer_levels()
       and walk.course.box == whole_box(program.trips())
     invariant is_linked(body, program, sizes[0])
-      and are_in_scratch(searches, sizes[0])
+      and layout.fits(sizes[0])
       and every row in walk.course.visited { is_row(program, row) }
 
     decreases walk.course.pieces_left()
@@ -118,20 +112,14 @@ internal fn run_singly(
 
     if numbering is some(sum) {
       proof row_is_numbered(program, walk.piece, length, sum)
-      search_row(body, length, sum.at(counts), program.row_stride(sum), edit banks, edit searches)
+      (first, stride) = (sum.at(counts), program.row_stride(sum))
+      search_row(body, length, first, stride, edit banks, edit layout.searches)
     } else {
       run_row(body, length, edit banks)
     }
   }
 
-  for i, instruction in program.body {
-    if instruction.operand is :peak(peak) and peak.place is none {
-      gathered.add(peak, Find { value: banks[0][body[i].at] })
-    }
-  }
-
-  for search in searches { gathered.add(search.peak, search.best) }
-
+  layout.report(banks[0], edit gathered)
   proof_only(Visits { pieces: walk.course.visited })
 }
 
@@ -213,38 +201,26 @@ spec fn links(
 }
 
 // Finds each operand's bank, and fills bank 0 for this program.
-fn link(program: Program, edit scratch: List<F64>, edit searches: List<Search>) -> List<Linked> {
+fn link(program: Program, edit layout: Layout<1>, edit scratch: List<F64>) -> List<Linked> {
   proved require is_complete(program.levels, program.counters.size) and program.has_all_factors()
-  proved require searches.is_empty()
-  claim is_linked(result, program, scratch.size) and are_in_scratch(searches, scratch.size)
+  proved require layout.fits(0)
+  claim is_linked(result, program, scratch.size) and layout.fits(scratch.size)
 
-  var body = List<Linked>(), register_cells = Map<Register, Size>()
+  var body = List<Linked>()
   scratch.clear()
   for i, instruction in program.body {
     invariant body.size == i
       and every done, linked in body { links(linked, program.body[done], program, scratch.size) }
+    invariant layout.fits(scratch.size)
 
-    invariant every _, at in register_cells { at < scratch.size }
-
-    var linked = Linked { action: Action.of(program.body, i), bank: 0, at: scratch.size, stride: 0 }
-    match instruction.operand {
-      :cell(address) => {
-        linked.bank = address.grid
-        linked.stride = program.row_stride(address.cell)
+    action = Action.of(program.body, i)
+    body.push(
+      if instruction.operand is :cell(address) {
+        Linked { action, bank: address.grid, at: 0, stride: program.row_stride(address.cell) }
+      } else {
+        Linked { action, bank: 0, at: layout.add(instruction.operand, edit scratch), stride: 0 }
       }
-      :constant(number) => scratch.push(number)
-      :register(register) => {
-        linked.at = register_cells.get_or_insert(register, scratch.size)
-        if linked.at == scratch.size { scratch.push(0.0) }
-      }
-      :peak(peak) if peak.place is not none => {
-        searches.push(Search { peak, at: scratch.size, best: Find { value: peak.extreme.start } })
-        scratch.push(0.0)
-      }
-      :peak(peak) => scratch.push(peak.extreme.start)
-    }
-
-    body.push(linked)
+    )
   }
 
   body
@@ -302,7 +278,7 @@ fn search_row(
   first: Int,
   stride: Int,
   edit banks: [List<F64>],
-  edit searches: [Search],
+  edit searches: [Search<1>],
 ) {
   proved require can_run(body, length, sizes_of(banks))
   proved require banks.size >= 1 and are_in_scratch(searches, banks[0].size)
@@ -316,10 +292,7 @@ fn search_row(
   for trip in 0..length {
     run_trip(body, trip, edit banks)
     ordinal: Size = first + trip * stride
-    for edit search in searches {
-      find = Find { value: banks[0][search.at], ordinal }
-      search.best = search.peak.extreme.better(search.best, find)
-    }
+    for edit search in searches { search.look_at_one(banks[0], ordinal) }
   }
 }
 
