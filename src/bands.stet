@@ -6,7 +6,8 @@ import ./linear { Point, Span, fit_together, is_inside, is_iteration, lowest, va
 import ./nest { Pair }
 import ./schedule { whole_box }
 
-// A core's windows are passed to it one by one. A program that writes more grids gets one core.
+// A record or a list can't hold slices that are edited, so a core's windows are passed one by one,
+// as `window_0` to `window_3`. A program that writes more grids gets one core.
 internal const max_windows = 4
 
 // Bands of `size` trips of a loop. Those that are `gap` or more apart have no window in common, in

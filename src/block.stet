@@ -31,12 +31,12 @@ internal fn run_box(
   box: [Span],
   edit own: [List<F64>],
   shared: [List<F64>],
-  edit a: [F64],
-  edit b: [F64],
-  edit c: [F64],
-  edit d: [F64],
+  edit window_0: [F64],
+  edit window_1: [F64],
+  edit window_2: [F64],
+  edit window_3: [F64],
 ) -> ProofOnly<Log> {
-  spec room = Room.of(old own, shared, old a, old b, old c, old d)
+  spec room = Room.of(old own, shared, old window_0, old window_1, old window_2, old window_3)
 
   proved require route.is_valid() and is_box(box, route, route.inner)
   proved require body.setup.route == route and body.setup.stays_in(box, room)
@@ -75,13 +75,23 @@ internal fn run_box(
         walk.piece,
         edit own,
         shared,
-        edit a,
-        edit b,
-        edit c,
-        edit d,
+        edit window_0,
+        edit window_1,
+        edit window_2,
+        edit window_3,
       )
     } else {
-      run_row(edit body, route, walk.piece, edit own, shared, edit a, edit b, edit c, edit d)
+      run_row(
+        edit body,
+        route,
+        walk.piece,
+        edit own,
+        shared,
+        edit window_0,
+        edit window_1,
+        edit window_2,
+        edit window_3,
+      )
     }
 
     spec log = log.then(done)
@@ -97,12 +107,12 @@ fn run_row(
   block: [Span],
   edit own: [List<F64>],
   shared: [List<F64>],
-  edit a: [F64],
-  edit b: [F64],
-  edit c: [F64],
-  edit d: [F64],
+  edit window_0: [F64],
+  edit window_1: [F64],
+  edit window_2: [F64],
+  edit window_3: [F64],
 ) -> ProofOnly<Log> {
-  spec room = Room.of(old own, shared, old a, old b, old c, old d)
+  spec room = Room.of(old own, shared, old window_0, old window_1, old window_2, old window_3)
 
   proved require route.is_valid() and route.wavefront is none and is_box(block, route, [])
   proved require body.setup.route == route and body.setup.stays_in(block, room)
@@ -119,13 +129,31 @@ fn run_row(
   spec var log = Log {}
   if full > 0 {
     patch = Patch { lanes: first(lane_count), turns: first(full) }
-    done = body.run(patch, proof_only(block), edit own, shared, edit a, edit b, edit c, edit d)
+    done = body.run(
+      patch,
+      proof_only(block),
+      edit own,
+      shared,
+      edit window_0,
+      edit window_1,
+      edit window_2,
+      edit window_3,
+    )
     spec log = log.then(done)
   }
 
   if rest > 0 {
     patch = Patch { lanes: first(rest), turns: Span { low: full, high: full } }
-    done = body.run(patch, proof_only(block), edit own, shared, edit a, edit b, edit c, edit d)
+    done = body.run(
+      patch,
+      proof_only(block),
+      edit own,
+      shared,
+      edit window_0,
+      edit window_1,
+      edit window_2,
+      edit window_3,
+    )
     spec log = log.then(done)
   }
 
@@ -142,12 +170,12 @@ fn run_wavefront(
   block: [Span],
   edit own: [List<F64>],
   shared: [List<F64>],
-  edit a: [F64],
-  edit b: [F64],
-  edit c: [F64],
-  edit d: [F64],
+  edit window_0: [F64],
+  edit window_1: [F64],
+  edit window_2: [F64],
+  edit window_3: [F64],
 ) -> ProofOnly<Log> {
-  spec room = Room.of(old own, shared, old a, old b, old c, old d)
+  spec room = Room.of(old own, shared, old window_0, old window_1, old window_2, old window_3)
 
   proved require route.is_valid() and route.wavefront == wavefront and is_box(block, route, [])
   proved require body.setup.route == route and body.setup.stays_in(block, room)
@@ -181,10 +209,10 @@ fn run_wavefront(
       none,
       edit own,
       shared,
-      edit a,
-      edit b,
-      edit c,
-      edit d,
+      edit window_0,
+      edit window_1,
+      edit window_2,
+      edit window_3,
     )
     spec log = log.then(done)
     top += lane_count
@@ -208,12 +236,12 @@ internal fn run_strip(
   within: Span?,
   edit own: [List<F64>],
   shared: [List<F64>],
-  edit a: [F64],
-  edit b: [F64],
-  edit c: [F64],
-  edit d: [F64],
+  edit window_0: [F64],
+  edit window_1: [F64],
+  edit window_2: [F64],
+  edit window_3: [F64],
 ) -> ProofOnly<Log> {
-  spec room = Room.of(old own, shared, old a, old b, old c, old d)
+  spec room = Room.of(old own, shared, old window_0, old window_1, old window_2, old window_3)
 
   proved require route.is_valid() and route.wavefront == wavefront and is_box(strip, route, [])
   proved require strip[route.lanes].high - strip[route.lanes].low < lane_count
@@ -264,7 +292,16 @@ internal fn run_strip(
     // Where rows are shorter than the lag, some turns have no lanes.
     if patch.lanes.low > patch.lanes.high { continue }
 
-    done = body.run(patch, proof_only(strip), edit own, shared, edit a, edit b, edit c, edit d)
+    done = body.run(
+      patch,
+      proof_only(strip),
+      edit own,
+      shared,
+      edit window_0,
+      edit window_1,
+      edit window_2,
+      edit window_3,
+    )
     prove every point: Point {
       done.times(point.at, route) == if is_due(point.at, strip, patch.turns, route) { 1 } else { 0 }
     }

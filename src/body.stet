@@ -318,12 +318,12 @@ internal fn Body.run(
   box: ProofOnly<List<Span>>,
   edit own: [List<F64>],
   shared: [List<F64>],
-  edit a: [F64],
-  edit b: [F64],
-  edit c: [F64],
-  edit d: [F64],
+  edit window_0: [F64],
+  edit window_1: [F64],
+  edit window_2: [F64],
+  edit window_3: [F64],
 ) -> ProofOnly<Log> {
-  spec room = Room.of(old own, shared, old a, old b, old c, old d)
+  spec room = Room.of(old own, shared, old window_0, old window_1, old window_2, old window_3)
 
   proved require @can_run(patch, box, room)
   claim never panics
@@ -353,7 +353,18 @@ internal fn Body.run(
 
     last = min(turns.low + stage_turns - 1, turns.high)
     part = Patch { ..patch, turns: Span { low: turns.low, high: last } }
-    load_blocks(@blocks, @steps, part, edit @scratch, own, shared, a, b, c, d)
+    load_blocks(
+      @blocks,
+      @steps,
+      part,
+      edit @scratch,
+      own,
+      shared,
+      window_0,
+      window_1,
+      window_2,
+      window_3,
+    )
     restage(@blocks, @steps, part, edit @staged_steps, proof_only(@scratch.size), proof_only(room))
     run_patch(
       @staged_steps,
@@ -363,12 +374,23 @@ internal fn Body.run(
       edit @scratch,
       edit own,
       shared,
-      edit a,
-      edit b,
-      edit c,
-      edit d,
+      edit window_0,
+      edit window_1,
+      edit window_2,
+      edit window_3,
     )
-    save_blocks(@blocks, @steps, part, @scratch, edit own, shared, edit a, edit b, edit c, edit d)
+    save_blocks(
+      @blocks,
+      @steps,
+      part,
+      @scratch,
+      edit own,
+      shared,
+      edit window_0,
+      edit window_1,
+      edit window_2,
+      edit window_3,
+    )
     spec log = log.then(Log { batches: [Batch { counts: @counts, patch: part }] })
     turns.low = last + 1
   }
@@ -383,10 +405,10 @@ internal fn Body.run(
       edit @scratch,
       edit own,
       shared,
-      edit a,
-      edit b,
-      edit c,
-      edit d,
+      edit window_0,
+      edit window_1,
+      edit window_2,
+      edit window_3,
     )
     spec log = log.then(Log { batches: [Batch { counts: @counts, patch: rest }] })
   }
@@ -449,13 +471,19 @@ fn load_blocks(
   edit scratch: [F64],
   own: [List<F64>],
   shared: [List<F64>],
-  a: [F64],
-  b: [F64],
-  c: [F64],
-  d: [F64],
+  window_0: [F64],
+  window_1: [F64],
+  window_2: [F64],
+  window_3: [F64],
 ) {
   proved require is_one_copy(patch)
-    and can_be_staged(blocks, steps, patch, scratch.size, Room.of(own, shared, a, b, c, d))
+    and can_be_staged(
+      blocks,
+      steps,
+      patch,
+      scratch.size,
+      Room.of(own, shared, window_0, window_1, window_2, window_3),
+    )
   claim never panics
 
   for block in blocks {
@@ -463,10 +491,10 @@ fn load_blocks(
     cells: [F64] = match step.home {
       :own(grid) => own[grid][..]
       :shared(grid) => shared[grid][..]
-      :window_0 => a[..]
-      :window_1 => b[..]
-      :window_2 => c[..]
-      :window_3 => d[..]
+      :window_0 => window_0[..]
+      :window_1 => window_1[..]
+      :window_2 => window_2[..]
+      :window_3 => window_3[..]
       :scratch | :stage => panic("only grids are staged")
     }
 
@@ -487,13 +515,19 @@ fn save_blocks(
   scratch: [F64],
   edit own: [List<F64>],
   _shared: [List<F64>],
-  edit a: [F64],
-  edit b: [F64],
-  edit c: [F64],
-  edit d: [F64],
+  edit window_0: [F64],
+  edit window_1: [F64],
+  edit window_2: [F64],
+  edit window_3: [F64],
 ) {
   proved require is_one_copy(patch)
-    and can_be_staged(blocks, steps, patch, scratch.size, Room.of(own, _shared, a, b, c, d))
+    and can_be_staged(
+      blocks,
+      steps,
+      patch,
+      scratch.size,
+      Room.of(own, _shared, window_0, window_1, window_2, window_3),
+    )
   claim never panics
   claim sizes_of(own) == sizes_of(old own)
 
@@ -506,10 +540,10 @@ fn save_blocks(
 
       edit cells = match step.home {
         :own(grid) => own[grid][..]
-        :window_0 => a[..]
-        :window_1 => b[..]
-        :window_2 => c[..]
-        :window_3 => d[..]
+        :window_0 => window_0[..]
+        :window_1 => window_1[..]
+        :window_2 => window_2[..]
+        :window_3 => window_3[..]
         :scratch | :stage | :shared(_) => panic("only grids that are written are saved")
       }
 
@@ -525,7 +559,7 @@ fn save_blocks(
   }
 }
 
-// Sets up the steps for the blocks that hold a patch, whose first turn becomes their turn 0.
+// Sets up the steps for the blocks that hold window_0 patch, whose first turn becomes their turn 0.
 fn restage(
   blocks: [Block],
   steps: [Step],

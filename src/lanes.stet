@@ -54,19 +54,33 @@ internal spec fn Step.cell(self, seat: Seat) -> Int {
 }
 
 // How many cells each of a core's grids and windows has.
-internal spec data Room { own: List<Int>, shared: List<Int>, a: Int, b: Int, c: Int, d: Int }
+internal spec data Room {
+  own: List<Int>,
+  shared: List<Int>,
+  window_0: Int,
+  window_1: Int,
+  window_2: Int,
+  window_3: Int,
+}
 
 internal spec fn sizes_of(grids: [List<F64>]) -> [Int] { grids.map(cells => Int(cells.size)) }
 
 internal spec fn Room.of(
   own: [List<F64>],
   shared: [List<F64>],
-  a: [F64],
-  b: [F64],
-  c: [F64],
-  d: [F64],
+  window_0: [F64],
+  window_1: [F64],
+  window_2: [F64],
+  window_3: [F64],
 ) -> Room {
-  Room { own: sizes_of(own), shared: sizes_of(shared), a: a.size, b: b.size, c: c.size, d: d.size }
+  Room {
+    own: sizes_of(own),
+    shared: sizes_of(shared),
+    window_0: window_0.size,
+    window_1: window_1.size,
+    window_2: window_2.size,
+    window_3: window_3.size,
+  }
 }
 
 // Returns how many cells a grid or a window has, or -1 if the core has no such thing.
@@ -75,10 +89,10 @@ internal spec fn Room.size(self, home: Home) -> Int {
     :scratch | :stage => -1
     :own(grid) => @own.get(grid) else -1
     :shared(grid) => @shared.get(grid) else -1
-    :window_0 => @a
-    :window_1 => @b
-    :window_2 => @c
-    :window_3 => @d
+    :window_0 => @window_0
+    :window_1 => @window_1
+    :window_2 => @window_2
+    :window_3 => @window_3
   }
 }
 

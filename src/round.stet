@@ -131,27 +131,29 @@ fn run_tasks(
   claim every task, log in logs { is_task_log(log, task, round, route, bands, box) }
 
   whole_sizes: ProofOnly<List<Int>> = proof_only(sizes)
-  var a = lend(windows, 0, round.count, edit grids), b = lend(windows, 1, round.count, edit grids)
-  var c = lend(windows, 2, round.count, edit grids), d = lend(windows, 3, round.count, edit grids)
+  var grid_0 = lend(windows, 0, round.count, edit grids)
+  var grid_1 = lend(windows, 1, round.count, edit grids)
+  var grid_2 = lend(windows, 2, round.count, edit grids)
+  var grid_3 = lend(windows, 3, round.count, edit grids)
   all = List.filled_by(max_windows, i => window_at(windows, i))
-  edit first = a[all[0].start..]
-  edit second = b[all[1].start..]
-  edit third = c[all[2].start..]
-  edit fourth = d[all[3].start..]
+  edit cells_0 = grid_0[all[0].start..]
+  edit cells_1 = grid_1[all[1].start..]
+  edit cells_2 = grid_2[all[2].start..]
+  edit cells_3 = grid_3[all[3].start..]
   (size_0, size_1, size_2, size_3) = (all[0].size, all[1].size, all[2].size, all[3].size)
 
   // A caller's proof that a run ends is searched for afresh, and these steps keep it short.
-  prove has_chunks(first.size, size_0, round.count)
-  prove has_chunks(second.size, size_1, round.count)
-  prove has_chunks(third.size, size_2, round.count)
-  prove has_chunks(fourth.size, size_3, round.count)
+  prove has_chunks(cells_0.size, size_0, round.count)
+  prove has_chunks(cells_1.size, size_1, round.count)
+  prove has_chunks(cells_2.size, size_2, round.count)
+  prove has_chunks(cells_3.size, size_3, round.count)
   parallel.each_index(round.count, k => {
     invariant every task in 0..k { is_task_log(logs[task], task, round, route, bands, box) }
 
-    edit window_0 = first.chunk_up_to(k, size_0)
-    edit window_1 = second.chunk_up_to(k, size_1)
-    edit window_2 = third.chunk_up_to(k, size_2)
-    edit window_3 = fourth.chunk_up_to(k, size_3)
+    edit window_0 = cells_0.chunk_up_to(k, size_0)
+    edit window_1 = cells_1.chunk_up_to(k, size_1)
+    edit window_2 = cells_2.chunk_up_to(k, size_2)
+    edit window_3 = cells_3.chunk_up_to(k, size_3)
     logs[k] = run_task(
       body,
       route,
@@ -170,10 +172,10 @@ fn run_tasks(
     )
   })
 
-  give_back(windows, 0, a, edit grids)
-  give_back(windows, 1, b, edit grids)
-  give_back(windows, 2, c, edit grids)
-  give_back(windows, 3, d, edit grids)
+  give_back(windows, 0, grid_0, edit grids)
+  give_back(windows, 1, grid_1, edit grids)
+  give_back(windows, 2, grid_2, edit grids)
+  give_back(windows, 3, grid_3, edit grids)
 }
 
 // Where there are fewer windows than four, the rest are empty ones into a stand-in.
@@ -199,16 +201,21 @@ fn run_task(
   task: Int,
   sizes: ProofOnly<List<Int>>,
   shared: [List<F64>],
-  edit a: [F64],
-  edit b: [F64],
-  edit c: [F64],
-  edit d: [F64],
+  edit window_0: [F64],
+  edit window_1: [F64],
+  edit window_2: [F64],
+  edit window_3: [F64],
   edit gathered: Gathered,
 ) -> ProofOnly<Log> {
   proved require is_round_of(round, route, bands, box) and 0 <= task < round.count
   proved require can_share(whole, route, sizes)
     and are_windows_of(windows, round, route, bands, box, sizes)
-  proved require is_room_of(Room.of([], shared, a, b, c, d), task, windows, sizes)
+  proved require is_room_of(
+    Room.of([], shared, window_0, window_1, window_2, window_3),
+    task,
+    windows,
+    sizes,
+  )
   claim never panics
   claim is_task_log(result, task, round, route, bands, box)
 
@@ -221,7 +228,7 @@ fn run_task(
     whole.setup,
     task,
     part,
-    Room.of(own, shared, a, b, c, d),
+    Room.of(own, shared, window_0, window_1, window_2, window_3),
     windows,
     round,
     bands,
@@ -243,13 +250,23 @@ fn run_task(
       turns,
       edit own,
       shared,
-      edit a,
-      edit b,
-      edit c,
-      edit d,
+      edit window_0,
+      edit window_1,
+      edit window_2,
+      edit window_3,
     )
   } else {
-    run_box(edit body, route, part, edit own, shared, edit a, edit b, edit c, edit d)
+    run_box(
+      edit body,
+      route,
+      part,
+      edit own,
+      shared,
+      edit window_0,
+      edit window_1,
+      edit window_2,
+      edit window_3,
+    )
   }
 
   body.report(edit gathered)

@@ -38,8 +38,20 @@ internal fn sweep(
   var body = Body(program, route)
   whole = whole_box(program.trips())
   bands = route.bands else {
-    var a = List<F64>(), b = List<F64>(), c = List<F64>(), d = List<F64>()
-    done = run_box(edit body, route, whole, edit grids, [], edit a, edit b, edit c, edit d)
+    // A core that runs alone owns every grid, so its windows are empty.
+    var window_0 = List<F64>(), window_1 = List<F64>()
+    var window_2 = List<F64>(), window_3 = List<F64>()
+    done = run_box(
+      edit body,
+      route,
+      whole,
+      edit grids,
+      [],
+      edit window_0,
+      edit window_1,
+      edit window_2,
+      edit window_3,
+    )
     body.report(edit gathered)
     return done
   }

@@ -65,7 +65,7 @@ spec fn is_room_of(room: Room, task: Int, windows: [Window], sizes: [Int]) -> Bo
       room.shared[grid] == size or any window in windows { window.grid == grid }
     })
     and every i, window in windows {
-      [room.a, room.b, room.c, room.d].get(i)
+      [room.window_0, room.window_1, room.window_2, room.window_3].get(i)
         == min(window.size, (sizes.get(window.grid) else 0) - window.start - task * window.size)
     }
 }
