@@ -266,7 +266,7 @@ internal fn run_strip(
   spec var log = Log {}
   while turn <= last_turn {
     invariant sizes_of(own) == sizes_of(old own) and body.setup == old body.setup
-    invariant body.is_placed()
+    invariant body.is_at_counts()
       and body.counts == corner_of(strip)
       and turn >= 0
       and if within is some(span) { turn >= span.low }

@@ -16,14 +16,14 @@ import ./program { Program }
 import ./route { Route }
 import ./schedule { copy_corner, corner_of }
 import ./search { Ordinals, can_search }
-import ./stage { Block, Member, block_size, max_halo, pitch, stage_turns }
+import ./stage { Panel, Member, panel_size, max_halo, pitch, stage_turns }
 import ./transpose { Rows, side }
 
 // A turn takes about as long as a read from memory does, but the processor queues its prefetches.
 const turns_ahead = 4
 
 // `addresses` has those of the steps that use a cell, counted from the start of the step's home.
-// The scratch has the layout's slots, and then the stage's blocks. Only the layout's searches need
+// The scratch has the layout's slots, and then the stage's panels. Only the layout's searches need
 // the iterations' `numbering`.
 internal type Body {
   internal readonly counts: List<Int>,
@@ -32,14 +32,14 @@ internal type Body {
   layout: Layout<lane_count>,
   numbering: Numbering?,
   scratch: List<F64>,
-  blocks: List<Block>,
+  panels: List<Panel>,
   staged_steps: List<Step> = [],
   internal readonly setup: ProofOnly<Setup>,
 }
   claim @setup.addresses == @addresses
     and @setup.is_valid(@scratch.size)
     and @setup.has_steps(@steps)
-  claim @counts.size == @setup.route.clashes.trips.size and @setup.can_stage(@blocks, @scratch.size)
+  claim @counts.size == @setup.route.clashes.trips.size and @setup.can_stage(@panels, @scratch.size)
   claim @layout.fits(@scratch.size) and is_numbering_of(@numbering, @setup.route)
 
 // The sum that gives an iteration's ordinal, and how far it moves with each lane and each turn.
@@ -53,7 +53,7 @@ fn Numbering.new(route: Route) -> Numbering {
   Numbering { sum, across, along }
 }
 
-// What stays the same as a body moves from box to box: all but its steps' places in their homes.
+// What stays the same as a body moves from box to box: all but where its steps are in their homes.
 internal spec data Setup { route: Route, addresses: List<Address?>, steps: List<Step> }
 
 // In each of the box's iterations, every operand is inside its home, and no shared one is written.
@@ -83,7 +83,7 @@ internal spec fn Setup.owns_all(self) -> Bool {
 }
 
 // Each step is at its operand for the iteration with the body's counts.
-internal spec fn Body.is_placed(self) -> Bool {
+internal spec fn Body.is_at_counts(self) -> Bool {
   every i, step in @steps {
     if @addresses.get(i) is some(some(address)) { step.at == value_at(address.cell, @counts) }
   }
@@ -105,10 +105,10 @@ internal fn Body.new(program: Program, route: Route) -> Body {
   var layout = Layout<lane_count> {}, scratch = List<F64>()
   steps = link_steps(program.body, route, edit layout, edit scratch)
   numbering = if layout.searches.is_empty() { none } else { Numbering(route) }
-  blocks: List<Block> = if route.wavefront is none {
+  panels: List<Panel> = if route.wavefront is none {
     []
   } else {
-    stage_blocks(addresses, steps, edit scratch)
+    stage_panels(addresses, steps, edit scratch)
   }
 
   setup: ProofOnly<Setup> = proof_only(Setup { route, addresses, steps })
@@ -119,7 +119,7 @@ internal fn Body.new(program: Program, route: Route) -> Body {
     layout,
     numbering,
     scratch,
-    blocks,
+    panels,
     setup,
   }
 }
@@ -164,24 +164,24 @@ fn link_steps(
   steps
 }
 
-// Stages each step whose rows allow it, and adds room for the blocks to the scratch.
-fn stage_blocks(addresses: [Address?], steps: [Step], edit scratch: List<F64>) -> List<Block> {
-  claim scratch.size == old scratch.size + result.size * block_size
+// Stages each step whose rows allow it, and adds room for the panels to the scratch.
+fn stage_panels(addresses: [Address?], steps: [Step], edit scratch: List<F64>) -> List<Panel> {
+  claim scratch.size == old scratch.size + result.size * panel_size
 
-  // Each block has a part of the scratch to itself.
-  claim every i, block in result {
-    block.place == old scratch.size + i * block_size and is_block_of(block, addresses, steps)
+  // Each panel has a part of the scratch to itself.
+  claim every i, panel in result {
+    panel.start == old scratch.size + i * panel_size and is_panel_of(panel, addresses, steps)
   }
 
-  var blocks = List<Block>()
+  var panels = List<Panel>()
   for leader, step in steps {
     if step.along != 1 { continue }
 
-    blocks.push(Block.led_by(leader, addresses, step.across, scratch.size) else continue)
-    scratch.grow_by(block_size, 0.0)
+    panels.push(Panel.led_by(leader, addresses, step.across, scratch.size) else continue)
+    scratch.grow_by(panel_size, 0.0)
   }
 
-  blocks
+  panels
 }
 
 // Returns the body for one of several tasks that run side by side.
@@ -214,7 +214,7 @@ internal fn Body.for_task(self, windows: [Window], task: Int) -> Body {
   }
 
   setup: ProofOnly<Setup> = proof_only(Setup { route: @setup.route, addresses, steps })
-  proof task_keeps_blocks(setup, @setup, windows, task, @blocks, @scratch.size)
+  proof task_keeps_panels(setup, @setup, windows, task, @panels, @scratch.size)
   Body {
     counts: @counts,
     steps,
@@ -222,7 +222,7 @@ internal fn Body.for_task(self, windows: [Window], task: Int) -> Body {
     layout: @layout,
     numbering: @numbering,
     scratch: @scratch,
-    blocks: @blocks,
+    panels: @panels,
     setup,
   }
 }
@@ -284,7 +284,7 @@ internal spec fn offset_of(grid: Int, windows: [Window], task: Int) -> Int {
 internal fn Body.move_to(edit self, box: [Span], room: ProofOnly<Room>) {
   proved require @setup.route.has_box(box) and @setup.stays_in(box, room)
   claim never panics
-  claim @counts == corner_of(box) and @is_placed()
+  claim @counts == corner_of(box) and @is_at_counts()
 
   copy_corner(box, edit @counts)
   prove is_inside(Point { at: @counts }.at, box)
@@ -300,7 +300,7 @@ internal fn Body.move_to(edit self, box: [Span], room: ProofOnly<Room>) {
 
 // The body is at the start of a box that it stays in, and the patch has only that box's iterations.
 internal spec fn Body.can_run(self, patch: Patch, box: [Span], room: Room) -> Bool {
-  @is_placed()
+  @is_at_counts()
     and @counts == corner_of(box)
     and @setup.route.has_box(box)
     and @setup.stays_in(box, room)
@@ -327,16 +327,16 @@ internal fn Body.run(
 
   proved require @can_run(patch, box, room)
   claim never panics
-  claim sizes_of(own) == sizes_of(old own) and @is_placed()
+  claim sizes_of(own) == sizes_of(old own) and @is_at_counts()
   claim @counts == old @counts and result.amounts_to(Batch { counts: @counts, patch }, @setup.route)
 
   proof steps_fit(self, patch, box, room)
   prove has_iterations(patch, @counts, @setup.route)
 
-  // A block's corners may be cells that no step uses. If the first lane is running, and is further
+  // A panel's corners may be cells that no step uses. If the first lane is running, and is further
   // ahead of the last than a halo is wide, they at least lie between cells that are used.
-  can_stage = not @blocks.is_empty() and patch.lanes.low == 0 and patch.lanes.high >= max_halo
-  proof if can_stage { blocks_fit(self, patch, box, room) }
+  can_stage = not @panels.is_empty() and patch.lanes.low == 0 and patch.lanes.high >= max_halo
+  proof if can_stage { panels_fit(self, patch, box, room) }
 
   var turns = patch.turns
   spec var log = Log {}
@@ -353,8 +353,8 @@ internal fn Body.run(
 
     last = min(turns.low + stage_turns - 1, turns.high)
     part = Patch { ..patch, turns: Span { low: turns.low, high: last } }
-    load_blocks(
-      @blocks,
+    load_panels(
+      @panels,
       @steps,
       part,
       edit @scratch,
@@ -365,7 +365,7 @@ internal fn Body.run(
       window_2,
       window_3,
     )
-    restage(@blocks, @steps, part, edit @staged_steps, proof_only(@scratch.size), proof_only(room))
+    restage(@panels, @steps, part, edit @staged_steps, proof_only(@scratch.size), proof_only(room))
     run_patch(
       @staged_steps,
       from_turn_0(part),
@@ -379,8 +379,8 @@ internal fn Body.run(
       edit window_2,
       edit window_3,
     )
-    save_blocks(
-      @blocks,
+    save_panels(
+      @panels,
       @steps,
       part,
       @scratch,
@@ -464,8 +464,8 @@ fn from_turn_0(patch: Patch) -> Patch {
 // Where a step's cells are in its grid, from the first lane of a turn.
 fn rows_of(step: Step, turn: Int) -> Rows { Rows { at: step.at + turn, pitch: step.across } }
 
-fn load_blocks(
-  blocks: [Block],
+fn load_panels(
+  panels: [Panel],
   steps: [Step],
   patch: Patch,
   edit scratch: [F64],
@@ -478,7 +478,7 @@ fn load_blocks(
 ) {
   proved require is_one_copy(patch)
     and can_be_staged(
-      blocks,
+      panels,
       steps,
       patch,
       scratch.size,
@@ -486,8 +486,8 @@ fn load_blocks(
     )
   claim never panics
 
-  for block in blocks {
-    step = steps[block.leader]
+  for panel in panels {
+    step = steps[panel.leader]
     cells: [F64] = match step.home {
       :own(grid) => own[grid][..]
       :shared(grid) => shared[grid][..]
@@ -498,7 +498,7 @@ fn load_blocks(
       :scratch | :stage => panic("only grids are staged")
     }
 
-    block.load(
+    panel.load(
       rows_of(step, patch.turns.low),
       patch.lanes.width(),
       patch.turns.width(),
@@ -508,8 +508,8 @@ fn load_blocks(
   }
 }
 
-fn save_blocks(
-  blocks: [Block],
+fn save_panels(
+  panels: [Panel],
   steps: [Step],
   patch: Patch,
   scratch: [F64],
@@ -522,7 +522,7 @@ fn save_blocks(
 ) {
   proved require is_one_copy(patch)
     and can_be_staged(
-      blocks,
+      panels,
       steps,
       patch,
       scratch.size,
@@ -531,8 +531,8 @@ fn save_blocks(
   claim never panics
   claim sizes_of(own) == sizes_of(old own)
 
-  for block in blocks {
-    for member in block.members {
+  for panel in panels {
+    for member in panel.members {
       step = steps[member.step]
       prove patch.has(Seat { lane: 0, turn: patch.turns.low })
         and patch.has(Seat { lane: patch.lanes.high, turn: patch.turns.high })
@@ -547,7 +547,7 @@ fn save_blocks(
         :scratch | :stage | :shared(_) => panic("only grids that are written are saved")
       }
 
-      block.save(
+      panel.save(
         member,
         rows_of(step, patch.turns.low),
         patch.lanes.width(),
@@ -559,24 +559,24 @@ fn save_blocks(
   }
 }
 
-// Sets up the steps for the blocks that hold window_0 patch, whose first turn becomes their turn 0.
+// Sets up the steps for the panels that hold window_0 patch, whose first turn becomes their turn 0.
 fn restage(
-  blocks: [Block],
+  panels: [Panel],
   steps: [Step],
   patch: Patch,
   edit staged: List<Step>,
   scratch: ProofOnly<Size>,
   room: ProofOnly<Room>,
 ) {
-  proved require is_one_copy(patch) and can_be_staged(blocks, steps, patch, scratch, room)
+  proved require is_one_copy(patch) and can_be_staged(panels, steps, patch, scratch, room)
   claim never panics
   claim every step in staged { step.fits(from_turn_0(patch), scratch, room) }
 
-  // Each step keeps its action, and its operand or that operand's place in a block. The steps
+  // Each step keeps its action, and its operand or that operand's slot in a panel. The steps
   // that follow them only prefetch.
   claim staged.size >= steps.size and every i, step in staged {
     if i < steps.size {
-      stands_for(step, i, steps, blocks, patch.turns.low)
+      stands_for(step, i, steps, panels, patch.turns.low)
     } else {
       step.action is :nothing
     }
@@ -592,12 +592,12 @@ fn restage(
     staged.push(Step { ..step, at: step.at + turn * step.along })
   }
 
-  for block in blocks {
-    for member in block.members {
+  for panel in panels {
+    for member in panel.members {
       staged[member.step] = Step {
         ..steps[member.step],
         home: :stage,
-        at: block.place_of(member),
+        at: panel.slot_of(member),
         across: 1,
         along: pitch,
       }
@@ -606,14 +606,14 @@ fn restage(
 
   // There are too many rows for the processor to follow, so each turn prefetches one of them.
   first_row = turn / stage_turns * stage_turns % lane_count
-  for block in blocks {
+  for panel in panels {
     invariant every step in staged { step.fits(from_turn_0(patch), scratch, room) }
 
-    step = steps[block.leader]
+    step = steps[panel.leader]
     staged.push(Step {
       action: :nothing,
       home: step.home,
-      at: step.at + turn + block.turns.low + (first_row + block.more_lanes / 2) * step.across,
+      at: step.at + turn + panel.turns.low + (first_row + panel.more_lanes / 2) * step.across,
       across: 1,
       along: step.across,
       ahead: stage_turns + side,
@@ -621,14 +621,13 @@ fn restage(
   }
 }
 
-spec fn stands_for(staged: Step, i: Int, steps: [Step], blocks: [Block], turn: Int) -> Bool {
+spec fn stands_for(staged: Step, i: Int, steps: [Step], panels: [Panel], turn: Int) -> Bool {
   step = steps.get(i) else return false
   staged.action == step.action
     and if staged.home is :stage {
-      any block in blocks {
-        any member in block.members {
-          member.step == i
-            and every seat: Seat { staged.cell(seat) == block.place_at(member, seat) }
+      any panel in panels {
+        any member in panel.members {
+          member.step == i and every seat: Seat { staged.cell(seat) == panel.slot_at(member, seat) }
         }
       }
     } else {

@@ -391,7 +391,7 @@ fn far_reaching_sweep(trips: [Size; 2], up: Int, right: Int) -> Program {
   }
 }
 
-test "a sweep may reach further than a block's halo, or than a band" {
+test "a sweep may reach further than a panel's halo, or than a band" {
   set_time_limit(120s)
   (up, right) = (each(-9, 1, 3, 8, 9, 63, 64, 70), each(-12, 0, 7))
   expect gives_plain_bits(far_reaching_sweep([135, 170], up, right))

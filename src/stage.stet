@@ -1,51 +1,51 @@
 // A wavefront's lanes are in different rows, so each operand would be gathered a cell at a time.
-// It's several times faster to copy a block of the grid to the scratch, transposed so that a turn's
-// lanes lie side by side, run some turns there, and copy back what they wrote.
+// It's several times faster to copy a *panel* of the grid to the scratch, transposed so that a
+// turn's lanes lie side by side, run some turns there, and copy back what they wrote.
 
 import ./instruction { Address }
 import ./lanes { Patch, Seat, Step, lane_count }
 import ./linear { Span, nearest_quotient }
 import ./transpose { Rows, is_copied, side, transpose }
 
-// The most turns that are run on one copy. The block, the lines that it came from and the next ones
+// The most turns that are run on one copy. The panel, the lines that it came from and the next ones
 // all have to fit the first-level cache.
 internal const stage_turns = 16
 
-// The most lanes or turns that a block has beyond those that are run, for their neighbors.
+// The most lanes or turns that a panel has beyond those that are run, for their neighbors.
 internal const max_halo = 8
 
-// How far apart a block's turns are in the scratch.
+// How far apart a panel's turns are in the scratch.
 internal const pitch = lane_count + max_halo
 
-internal const block_size = pitch * (stage_turns + max_halo)
+internal const panel_size = pitch * (stage_turns + max_halo)
 
-// A step whose operand is this many rows from a block's leader has none of the block's cells.
+// A step whose operand is this many rows from a panel's leader has none of the panel's cells.
 const far_rows = lane_count + max_halo + 1
 
-// The cells of some steps that are near each other, as they're kept at `place` in the scratch. The
-// leader has the lowest address, and the others are up to `more_lanes` and `turns` from it.
-internal data Block {
+// The cells of some steps that are near each other, as they're kept from `start` in the scratch.
+// The leader has the lowest address, and the others are up to `more_lanes` and `turns` from it.
+internal data Panel {
   leader: Size,
   members: List<Member>,
   more_lanes: Int,
   turns: Span,
-  place: Size,
+  start: Size,
 }
 
 // A step, and how many lanes and turns its operand is from the leader's.
 internal data Member { step: Size, lane: Int, turn: Int }
 
 // The halo has each member, is no wider than it may be, and goes no lower than it has to.
-internal spec fn Block.is_valid(self) -> Bool {
+internal spec fn Panel.is_valid(self) -> Bool {
   0 <= @more_lanes <= max_halo
     and @turns.low <= 0 <= @turns.high <= @turns.low + max_halo
     and (every member in @members { 0 <= member.lane <= @more_lanes and @turns.has(member.turn) })
     and (@more_lanes == 0 or any member in @members { member.lane == @more_lanes })
 }
 
-// The members are where the block says, if rows are `across` apart. Any other step that uses their
+// The members are where the panel says, if rows are `across` apart. Any other step that uses their
 // grid moves with them, and is far away.
-internal spec fn Block.describes(self, addresses: [Address?], across: Int) -> Bool {
+internal spec fn Panel.describes(self, addresses: [Address?], across: Int) -> Bool {
   @is_valid()
     and across >= stage_turns + max_halo
     and addresses.get(@leader) is some(some(first))
@@ -60,7 +60,7 @@ spec fn is_offset(member: Member, addresses: [Address?], first: Address, across:
     and address.cell.start == first.cell.start + member.lane * across + member.turn
 }
 
-spec fn Block.accounts_for(
+spec fn Panel.accounts_for(
   self,
   step: Int,
   addresses: [Address?],
@@ -74,18 +74,18 @@ spec fn Block.accounts_for(
   }
 }
 
-// Returns the block of the steps near one, unless another should lead it or they can't be staged.
-internal fn Block.led_by(leader: Size, addresses: [Address?], across: Int, place: Size) -> Block? {
-  claim if result is some(block) {
-    block.leader == leader and block.place == place and block.describes(addresses, across)
+// Returns the panel of the steps near one, unless another should lead it or they can't be staged.
+internal fn Panel.led_by(leader: Size, addresses: [Address?], across: Int, start: Size) -> Panel? {
+  claim if result is some(panel) {
+    panel.leader == leader and panel.start == start and panel.describes(addresses, across)
   }
 
   first = try addresses[leader]
   if across < stage_turns + max_halo { return none }
 
-  var block = Block { leader, members: [], more_lanes: 0, turns: Span { low: 0, high: 0 }, place }
+  var panel = Panel { leader, members: [], more_lanes: 0, turns: Span { low: 0, high: 0 }, start }
   for step, slot in addresses {
-    invariant block.leader == leader and block.place == place and block.is_valid()
+    invariant panel.leader == leader and panel.start == start and panel.is_valid()
 
     address = slot else continue
     if address.grid != first.grid { continue }
@@ -99,50 +99,50 @@ internal fn Block.led_by(leader: Size, addresses: [Address?], across: Int, place
 
     lane = nearest_quotient(distance, across)
     member = Member { step, lane, turn: distance - lane * across }
-    block.members.push(member)
-    block.more_lanes = max(block.more_lanes, lane)
-    block.turns = block.turns.including(member.turn)
-    if max(block.more_lanes, block.turns.width() - 1) > max_halo { return none }
+    panel.members.push(member)
+    panel.more_lanes = max(panel.more_lanes, lane)
+    panel.turns = panel.turns.including(member.turn)
+    if max(panel.more_lanes, panel.turns.width() - 1) > max_halo { return none }
   }
 
-  block
+  panel
 }
 
 // Where a member's operand is in the scratch, for the first lane and turn.
-internal fn Block.place_of(self, member: Member) -> Int {
-  @place + (member.turn - @turns.low) * pitch + member.lane
+internal fn Panel.slot_of(self, member: Member) -> Int {
+  @start + (member.turn - @turns.low) * pitch + member.lane
 }
 
 // Where it is for any lane and turn of those that are run on one copy.
-internal spec fn Block.place_at(self, member: Member, seat: Seat) -> Int {
-  @place + (member.turn - @turns.low + seat.turn) * pitch + member.lane + seat.lane
+internal spec fn Panel.slot_at(self, member: Member, seat: Seat) -> Int {
+  @start + (member.turn - @turns.low + seat.turn) * pitch + member.lane + seat.lane
 }
 
 internal spec fn is_staged(seat: Seat, lanes: Int, turns: Int) -> Bool {
   0 <= seat.lane < lanes and 0 <= seat.turn < turns
 }
 
-// Two members' operands have one place in the scratch just when they're one cell in the grid, and
+// Two members' operands are one cell in the scratch just when they're one cell in the grid, and
 // no other step's operand is that cell. So the stage keeps every clash as it is.
 internal proof fn stage_mirrors_grid(
-  block: Block,
+  panel: Panel,
   addresses: [Address?],
   across: Int,
   member: Member,
   seat: Seat,
   other_seat: Seat,
 ) {
-  require block.describes(addresses, across), block.members.has(member)
+  require panel.describes(addresses, across), panel.members.has(member)
   require is_staged(seat, lane_count, stage_turns), is_staged(other_seat, lane_count, stage_turns)
-  claim block.place <= block.place_at(member, seat) < block.place + block_size
-  claim every other in block.members {
-    (block.place_at(member, seat) == block.place_at(other, other_seat))
+  claim panel.start <= panel.slot_at(member, seat) < panel.start + panel_size
+  claim every other in panel.members {
+    (panel.slot_at(member, seat) == panel.slot_at(other, other_seat))
       == is_same_cell(addresses, across, member.step, seat, other.step, other_seat)
   }
 
   claim every step in 0..addresses.size {
     if is_same_cell(addresses, across, member.step, seat, step, other_seat) {
-      any other in block.members { other.step == step }
+      any other in panel.members { other.step == step }
     }
   }
 }
@@ -164,7 +164,7 @@ spec fn is_same_cell(
 }
 
 // Copies in the cells for so many lanes and turns. `rows` has the leader's, from the first of them.
-internal fn Block.load(
+internal fn Panel.load(
   self,
   rows: Rows,
   lanes: Int,
@@ -174,33 +174,33 @@ internal fn Block.load(
 ) {
   proved require @is_valid()
     and can_copy(lanes, turns, rows)
-    and @place + block_size <= scratch.size
+    and @start + panel_size <= scratch.size
   proved require rows.at + @turns.low >= 0
   proved require rows.at + (lanes - 1 + @more_lanes) * rows.pitch + turns + @turns.high
     <= cells.size
   claim never panics
   claim every cell in 0..scratch.size {
-    @place <= cell < @place + block_size or identical(scratch[cell], (old scratch)[cell])
+    @start <= cell < @start + panel_size or identical(scratch[cell], (old scratch)[cell])
   }
 
-  // Each member's place gets its cell.
+  // Each member's slot gets its cell.
   claim every member in @members {
     every seat: Seat {
       if is_staged(seat, lanes, turns) {
         identical(
-          scratch.get(@place_at(member, seat)),
+          scratch.get(@slot_at(member, seat)),
           cells.get(rows.at + (member.lane + seat.lane) * rows.pitch + member.turn + seat.turn),
         )
       }
     }
   }
 
-  (source, target) = (Rows { ..rows, at: rows.at + @turns.low }, Rows { at: @place, pitch })
+  (source, target) = (Rows { ..rows, at: rows.at + @turns.low }, Rows { at: @start, pitch })
   transpose(cells, source, edit scratch, target, lanes + @more_lanes, turns + @turns.width() - 1)
 }
 
 // Copies a member's cells back. `rows` has where they are, from the first lane and turn.
-internal fn Block.save(
+internal fn Panel.save(
   self,
   member: Member,
   rows: Rows,
@@ -210,20 +210,20 @@ internal fn Block.save(
   edit cells: [F64],
 ) {
   proved require @is_valid() and @members.has(member) and can_copy(lanes, turns, rows)
-  proved require @place + block_size <= scratch.size and rows.fit(lanes, turns, cells.size)
+  proved require @start + panel_size <= scratch.size and rows.fit(lanes, turns, cells.size)
   claim never panics
 
-  // The member's own cells get what's in their places, and no others change.
+  // The member's own cells get what's in their slots, and no others change.
   claim every cell in 0..cells.size {
     seat = Seat { lane: rows.row_of(cell), turn: rows.column_of(cell) }
     if rows.has(cell, lanes, turns) {
-      identical(cells.get(cell), scratch.get(@place_at(member, seat)))
+      identical(cells.get(cell), scratch.get(@slot_at(member, seat)))
     } else {
       identical(cells[cell], (old cells)[cell])
     }
   }
 
-  transpose(scratch, Rows { at: @place_of(member), pitch }, edit cells, rows, turns, lanes)
+  transpose(scratch, Rows { at: @slot_of(member), pitch }, edit cells, rows, turns, lanes)
 }
 
 internal spec fn can_copy(lanes: Int, turns: Int, rows: Rows) -> Bool {

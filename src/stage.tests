@@ -13,14 +13,14 @@ fn addresses_at(offsets: [(Int, Int)]) -> List<Address?> {
 fn leaders(addresses: [Address?]) -> List<Size> {
   List
     .filled_by(addresses.size, i => Size(i))
-    .filter(i => Block.led_by(i, addresses, 100, 0) is not none)
+    .filter(i => Panel.led_by(i, addresses, 100, 0) is not none)
 }
 
-test "a stencil is one block, which the first use of its lowest address leads" {
+test "a stencil is one panel, which the first use of its lowest address leads" {
   addresses = addresses_at([(0, 0), (-1, 0), (0, -1), (0, 1), (1, 0), (-1, 0)])
   expect leaders(addresses) == [1]
-  block = Block.led_by(1, addresses, 100, 0) else panic("it leads")
-  expect block.members.map(member => (member.lane, member.turn))
+  panel = Panel.led_by(1, addresses, 100, 0) else panic("it leads")
+  expect panel.members.map(member => (member.lane, member.turn))
     == [(1, 0), (0, 0), (1, -1), (1, 1), (2, 0), (0, 0)]
 }
 

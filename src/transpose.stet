@@ -1,4 +1,4 @@
-// Copies a block of cells, with its rows as columns.
+// Copies a rectangle of cells, with its rows as columns.
 
 internal const side = 8
 
@@ -46,7 +46,7 @@ internal simd fn transpose(
     }
   }
 
-  // Where the squares don't divide the block, the last one overlaps the one before.
+  // Where the squares don't divide the rectangle, the last one overlaps the one before.
   for i in 0..rows by side {
     // The source's first i rows have become the target's first i columns.
     invariant every cell in 0..to.size {

@@ -6,11 +6,11 @@ part of body
 spec fn is_step_of(step: Step, address: Address?, route: Route, scratch: Int) -> Bool {
   step.action is not :nothing
     and (step.ahead == 0 or step.ahead == turns_ahead * step.along)
-    and if address is some(place) {
+    and if address is some(known) {
       step.home is not :scratch
         and step.home is not :stage
-        and step.across == route.across(place.cell)
-        and step.along == route.along(place.cell)
+        and step.across == route.across(known.cell)
+        and step.along == route.along(known.cell)
     } else {
       step.home is :scratch
         and step.across == 1
@@ -53,39 +53,39 @@ spec fn Setup.has_steps(self, steps: [Step]) -> Bool {
   }
 }
 
-spec fn is_block_of(block: Block, addresses: [Address?], steps: [Step]) -> Bool {
-  steps.get(block.leader) is some(leader)
+spec fn is_panel_of(panel: Panel, addresses: [Address?], steps: [Step]) -> Bool {
+  steps.get(panel.leader) is some(leader)
     and leader.along == 1
-    and block.describes(addresses, leader.across)
+    and panel.describes(addresses, leader.across)
 }
 
-spec fn Setup.can_stage(self, blocks: [Block], scratch: Int) -> Bool {
-  every block in blocks {
+spec fn Setup.can_stage(self, panels: [Panel], scratch: Int) -> Bool {
+  every panel in panels {
     @route.wavefront is not none
-      and is_block_of(block, @addresses, @steps)
-      and block.place + block_size <= scratch
+      and is_panel_of(panel, @addresses, @steps)
+      and panel.start + panel_size <= scratch
   }
 }
 
 // A grid's addresses all move by the same amount, so they stay as far apart as they were.
-proof fn task_keeps_blocks(
+proof fn task_keeps_panels(
   setup: Setup,
   whole: Setup,
   windows: [Window],
   task: Int,
-  blocks: [Block],
+  panels: [Panel],
   scratch: Int,
 ) {
-  require whole.is_valid(scratch), whole.can_stage(blocks, scratch)
+  require whole.is_valid(scratch), whole.can_stage(panels, scratch)
   require setup.route == whole.route, setup.is_task_of(whole, windows, task)
-  claim setup.is_valid(scratch) and setup.can_stage(blocks, scratch)
+  claim setup.is_valid(scratch) and setup.can_stage(panels, scratch)
 }
 
 proof fn step_reaches_seat(body: Body, i: Int, seat: Seat, box: [Span], room: Room) {
   spec route = body.setup.route
   spec point = Point { at: iteration_at(seat, body.counts, route) }
 
-  require body.is_placed(), body.setup.stays_in(box, room), 0 <= i < body.steps.size
+  require body.is_at_counts(), body.setup.stays_in(box, room), 0 <= i < body.steps.size
   require 0 <= seat.lane < lane_count, is_inside(point.at, box)
 
   claim body.steps[i].home is :scratch
@@ -130,20 +130,20 @@ proof fn steps_fit(body: Body, patch: Patch, box: [Span], room: Room) {
   prove patch.has(Seat { lane: patch.lanes.low, turn: patch.turns.high })
 }
 
-// The block's cells for the patch, halo and all, are inside the leader's home.
-spec fn holds_patch(block: Block, steps: [Step], patch: Patch, scratch: Int, room: Room) -> Bool {
-  block.is_valid()
-    and block.place + block_size <= scratch
-    and steps.get(block.leader) is some(leader)
+// The panel's cells for the patch, halo and all, are inside the leader's home.
+spec fn holds_patch(panel: Panel, steps: [Step], patch: Patch, scratch: Int, room: Room) -> Bool {
+  panel.is_valid()
+    and panel.start + panel_size <= scratch
+    and steps.get(panel.leader) is some(leader)
     and leader.along == 1
     and leader.across >= stage_turns + max_halo
-    and leader.at + patch.turns.low + block.turns.low >= 0
+    and leader.at + patch.turns.low + panel.turns.low >= 0
     and leader.at
-        + (patch.lanes.high + block.more_lanes) * leader.across
+        + (patch.lanes.high + panel.more_lanes) * leader.across
         + patch.turns.high
-        + block.turns.high
+        + panel.turns.high
       < room.size(leader.home)
-    and every member in block.members {
+    and every member in panel.members {
       steps.get(member.step) is some(step)
         and step.home == leader.home
         and step.along == 1
@@ -152,7 +152,7 @@ spec fn holds_patch(block: Block, steps: [Step], patch: Patch, scratch: Int, roo
 }
 
 spec fn can_be_staged(
-  blocks: [Block],
+  panels: [Panel],
   steps: [Step],
   patch: Patch,
   scratch: Int,
@@ -163,7 +163,7 @@ spec fn can_be_staged(
     and patch.lanes.high >= max_halo
     and patch.turns.high <= 1 << 57
     and (every step in steps { is_ready(step, patch, scratch, room) })
-    and every block in blocks { holds_patch(block, steps, patch, scratch, room) }
+    and every panel in panels { holds_patch(panel, steps, patch, scratch, room) }
 }
 
 spec fn is_one_copy(patch: Patch) -> Bool {
@@ -198,13 +198,13 @@ proof fn halo_is_in_box(body: Body, patch: Patch, box: [Span], room: Room) {
   )
 }
 
-proof fn block_fits(body: Body, block: Block, patch: Patch, box: [Span], room: Room) {
-  require body.can_run(patch, box, room), body.blocks.has(block)
+proof fn panel_fits(body: Body, panel: Panel, patch: Patch, box: [Span], room: Room) {
+  require body.can_run(patch, box, room), body.panels.has(panel)
   require patch.lanes.low == 0, patch.lanes.high >= max_halo
-  claim holds_patch(block, body.steps, patch, body.scratch.size, room)
+  claim holds_patch(panel, body.steps, patch, body.scratch.size, room)
 
-  leader = body.steps[block.leader]
-  prove every member in block.members {
+  leader = body.steps[panel.leader]
+  prove every member in panel.members {
     body.steps.get(member.step) is some(step)
       and step.home == leader.home
       and step.along == 1
@@ -216,27 +216,27 @@ proof fn block_fits(body: Body, block: Block, patch: Patch, box: [Span], room: R
   last = Seat { lane: patch.lanes.high, turn: patch.turns.high + max_halo }
   step_reaches_seat(
     body,
-    block.leader,
+    panel.leader,
     Seat { lane: 0, turn: patch.turns.low - max_halo },
     box,
     room,
   )
-  step_reaches_seat(body, block.leader, last, box, room)
-  if block.members.first_where(member => member.lane == block.more_lanes) is some(lowest) {
+  step_reaches_seat(body, panel.leader, last, box, room)
+  if panel.members.first_where(member => member.lane == panel.more_lanes) is some(lowest) {
     step_reaches_seat(body, lowest.step, last, box, room)
   }
 }
 
-proof fn blocks_fit(body: Body, patch: Patch, box: [Span], room: Room) {
+proof fn panels_fit(body: Body, patch: Patch, box: [Span], room: Room) {
   require body.can_run(patch, box, room), patch.lanes.low == 0, patch.lanes.high >= max_halo
-  claim every block in body.blocks {
-    holds_patch(block, body.steps, patch, body.scratch.size, room)
+  claim every panel in body.panels {
+    holds_patch(panel, body.steps, patch, body.scratch.size, room)
   }
 
-  prove every block in body.blocks {
-    holds_patch(block, body.steps, patch, body.scratch.size, room)
+  prove every panel in body.panels {
+    holds_patch(panel, body.steps, patch, body.scratch.size, room)
   } by {
-    block_fits(body, block, patch, box, room)
+    panel_fits(body, panel, patch, box, room)
   }
 }
 
