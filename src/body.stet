@@ -2,25 +2,20 @@
 
 part proofs/body
 
-import ./action { Action }
 import ./bands { Window }
-import ./batch { Batch, Log, iteration_at, seat_has_its_iteration }
-import ./clash { Use }
-import ./instruction { Address, Instruction }
-import ./lanes { Home, Patch, Room, Seat, Step, cells_per_line, lane_count, run_patch, sizes_of }
+import ./batch { Batch, Log, iteration_at }
+import ./instruction { Address }
+import ./lanes { Home, Patch, Room, Seat, Step, lane_count, run_patch, sizes_of }
 import ./layout { Layout }
-import ./linear { Linear, Point, Span, is_inside, is_iteration, is_modest, most_cells, value_at }
-import ./ordinal { is_numbering, numbering_of, ordinal_of }
+import ./linear { Point, Span, is_inside, is_iteration, is_modest, most_cells, value_at }
+import ./link { address_of, is_step_of, link_steps }
+import ./numbering { Numbering, has_iterations, is_numbering_of, ordinals_of }
 import ./peak { Gathered }
 import ./program { Program }
 import ./route { Route }
 import ./schedule { copy_corner, corner_of }
-import ./search { Ordinals, can_search }
-import ./stage { Panel, Member, panel_size, max_halo, pitch, stage_turns }
+import ./stage { Panel, panel_size, max_halo, pitch, stage_turns }
 import ./transpose { Rows, side }
-
-// A turn takes about as long as a read from memory does, but the processor queues its prefetches.
-const turns_ahead = 4
 
 // `addresses` has those of the steps that use a cell, counted from the start of the step's home.
 // The scratch has the layout's slots, and then the stage's panels. Only the layout's searches need
@@ -41,17 +36,6 @@ internal type Body {
     and @setup.has_steps(@steps)
   claim @counts.size == @setup.route.clashes.trips.size and @setup.can_stage(@panels, @scratch.size)
   claim @layout.fits(@scratch.size) and is_numbering_of(@numbering, @setup.route)
-
-// The sum that gives an iteration's ordinal, and how far it moves with each lane and each turn.
-data Numbering { sum: Linear, across: Int, along: Int }
-
-fn Numbering.new(route: Route) -> Numbering {
-  claim is_numbering_of(result, route)
-
-  sum = numbering_of(route.clashes.trips)
-  (across, along) = route.strides(sum)
-  Numbering { sum, across, along }
-}
 
 // What stays the same as a body moves from box to box: all but where its steps are in their homes.
 internal spec data Setup { route: Route, addresses: List<Address?>, steps: List<Step> }
@@ -122,46 +106,6 @@ internal fn Body.new(program: Program, route: Route) -> Body {
     panels,
     setup,
   }
-}
-
-fn address_of(instruction: Instruction<Address>) -> Address? {
-  if instruction.operand is :cell(address) { address } else { none }
-}
-
-// Returns a step for each instruction.
-fn link_steps(
-  body: [Instruction<Address>],
-  route: Route,
-  edit layout: Layout<lane_count>,
-  edit scratch: List<F64>,
-) -> List<Step> {
-  proved require layout.fits(scratch.size)
-  claim layout.fits(scratch.size)
-  claim result.size == body.size
-    and every i, step in result { is_linked(step, body[i], route, scratch.size) }
-
-  var steps = List<Step>(), streams = Set<(Size, List<Int>, Int)>()
-  for i, instruction in body {
-    invariant steps.size == i
-      and every done, step in steps { is_linked(step, body[done], route, scratch.size) }
-    invariant layout.fits(scratch.size)
-
-    action = Action.of(body, i)
-    if instruction.operand is :cell(address) {
-      (across, along) = route.strides(address.cell)
-
-      // Neighbors in a row come in the same lines, so only the first of them is fetched ahead.
-      stream = (address.grid, address.cell.steps, address.cell.start / lane_count)
-      is_fetched = 0 < across <= cells_per_line and streams.add(stream)
-      ahead = if is_fetched { turns_ahead * along } else { 0 }
-      steps.push(Step { action, home: :own(address.grid), at: 0, across, along, ahead })
-    } else {
-      at = layout.add(instruction.operand, edit scratch)
-      steps.push(Step { action, home: :scratch, at, across: 1, along: 0 })
-    }
-  }
-
-  steps
 }
 
 // Stages each step whose rows allow it, and adds room for the panels to the scratch.
@@ -421,40 +365,6 @@ internal fn Body.report(self, edit gathered: Gathered) {
   claim never panics
 
   @layout.report(@scratch, edit gathered)
-}
-
-// Returns the ordinals of a patch, if lane 0 of turn 0 is at the counts.
-inline fn ordinals_of(
-  patch: Patch,
-  numbering: Numbering?,
-  counts: [Int],
-  route: ProofOnly<Route>,
-) -> Ordinals? {
-  proved require is_numbering_of(numbering, route) and has_iterations(patch, counts, route)
-  claim never panics
-  claim (result is none) == (numbering is none) and can_search(patch, result)
-
-  // Each lane of each turn gets the ordinal of the iteration that it runs.
-  claim every seat: Seat {
-    if result is some(ordinals) and patch.has(seat) {
-      ordinals.of(seat, patch) == ordinal_of(iteration_at(seat, counts, route), route.clashes.trips)
-    }
-  }
-
-  known = try numbering
-  spec first = Seat { lane: patch.lanes.low, turn: patch.turns.low }
-  proof seat_is_numbered(known, first, counts, route)
-
-  // In turn 0, the patch's first lane may be outside the nest, so this sum is taken in 128 bits.
-  moved = i128(patch.lanes.low) * known.across + i128(patch.turns.low) * known.along
-  ordinals = Ordinals {
-    first: Size(moved + known.sum.at(counts)),
-    across: known.across,
-    along: known.along,
-  }
-
-  proof patch_is_numbered(ordinals, known, patch, counts, route)
-  ordinals
 }
 
 fn from_turn_0(patch: Patch) -> Patch {

@@ -2,34 +2,6 @@
 
 part of body
 
-// The step is in the scratch, or moves as the route moves its address.
-spec fn is_step_of(step: Step, address: Address?, route: Route, scratch: Int) -> Bool {
-  step.action is not :nothing
-    and (step.ahead == 0 or step.ahead == turns_ahead * step.along)
-    and if address is some(known) {
-      step.home is not :scratch
-        and step.home is not :stage
-        and step.across == route.across(known.cell)
-        and step.along == route.along(known.cell)
-    } else {
-      step.home is :scratch
-        and step.across == 1
-        and step.along == 0
-        and 0 <= step.at <= scratch - lane_count
-    }
-}
-
-spec fn is_linked(
-  step: Step,
-  instruction: Instruction<Address>,
-  route: Route,
-  scratch: Int,
-) -> Bool {
-  step.action.operation() == instruction.operation
-    and is_step_of(step, address_of(instruction), route, scratch)
-    and if instruction.operand is :cell(address) { step.home == :own(address.grid) }
-}
-
 spec fn Setup.is_valid(self, scratch: Int) -> Bool {
   @route.is_valid()
     and @addresses.size == @steps.size
@@ -254,76 +226,5 @@ proof fn step_can_start_over(step: Step, patch: Patch, scratch: Int, room: Room)
     }
   } by {
     prove patch.has(Seat { lane: seat.lane, turn: seat.turn + patch.turns.low })
-  }
-}
-
-// Unless this is opaque, the proof of `run_tasks` takes minutes, and so does a caller's `stet add`.
-spec fn is_numbering_of(numbering: Numbering?, route: Route) -> Bool {
-  opaque
-
-  if numbering is some(known) {
-    is_numbering(known.sum, route.clashes.trips)
-      and known.across == route.across(known.sum)
-      and known.along == route.along(known.sum)
-  }
-}
-
-// The counts are an iteration of the nest, and so is each seat of the patch.
-spec fn has_iterations(patch: Patch, counts: [Int], route: Route) -> Bool {
-  route.is_valid()
-    and patch.is_valid()
-    and is_iteration(counts, route.clashes.trips)
-    and every seat: Seat {
-      if patch.has(seat) {
-        is_iteration(iteration_at(seat, counts, route), route.clashes.trips)
-      }
-    }
-}
-
-spec fn Numbering.at(self, seat: Seat, counts: [Int]) -> Int {
-  value_at(@sum, counts) + seat.lane * @across + seat.turn * @along
-}
-
-// The numbering's strides lead to a seat's ordinal, as an address's lead to its cell.
-proof fn seat_is_numbered(numbering: Numbering, seat: Seat, counts: [Int], route: Route) {
-  spec point = Point { at: iteration_at(seat, counts, route) }
-
-  require is_numbering_of(numbering, route), route.is_valid(), 0 <= seat.lane < lane_count
-  require is_iteration(counts, route.clashes.trips), is_iteration(point.at, route.clashes.trips)
-
-  claim numbering.at(seat, counts) == ordinal_of(point.at, route.clashes.trips)
-  claim 0 <= numbering.at(seat, counts) < Size.largest()
-
-  seat_has_its_iteration(seat, counts, route, numbering.sum)
-}
-
-proof fn patch_is_numbered(
-  ordinals: Ordinals,
-  numbering: Numbering,
-  patch: Patch,
-  counts: [Int],
-  route: Route,
-) {
-  require is_numbering_of(numbering, route), has_iterations(patch, counts, route)
-  require ordinals.across == numbering.across, ordinals.along == numbering.along
-  require ordinals.first
-    == numbering.at(Seat { lane: patch.lanes.low, turn: patch.turns.low }, counts)
-  claim can_search(patch, ordinals)
-  claim every seat: Seat {
-    if patch.has(seat) {
-      ordinals.of(seat, patch) == ordinal_of(iteration_at(seat, counts, route), route.clashes.trips)
-    }
-  } by {
-    seat_is_numbered(numbering, seat, counts, route)
-  }
-
-  prove every seat: Seat {
-    if 0 <= seat.lane <= patch.lanes.high - patch.lanes.low
-        and 0 <= seat.turn <= patch.turns.high - patch.turns.low {
-      0 <= ordinals.at(seat.lane, seat.turn) <= Size.largest()
-    }
-  } by {
-    moved = Seat { lane: patch.lanes.low + seat.lane, turn: patch.turns.low + seat.turn }
-    seat_is_numbered(numbering, moved, counts, route)
   }
 }
