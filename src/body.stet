@@ -10,11 +10,11 @@ import ./layout { Layout }
 import ./linear { Point, Span, is_inside, is_iteration, is_modest, most_cells, value_at }
 import ./link { address_of, is_step_of, link_steps }
 import ./numbering { Numbering, has_iterations, is_numbering_of, ordinals_of }
+import ./panel { Panel, panel_size, max_halo, pitch, stage_turns }
 import ./peak { Gathered }
 import ./program { Program }
 import ./route { Route }
 import ./schedule { copy_corner, corner_of }
-import ./stage { Panel, panel_size, max_halo, pitch, stage_turns }
 import ./transpose { Rows, side }
 
 // `addresses` has those of the steps that use a cell, counted from the start of the step's home.

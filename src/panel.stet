@@ -3,9 +3,9 @@
 // turn's lanes lie side by side, run some turns there, and copy back what they wrote.
 
 import ./instruction { Address }
-import ./lanes { Patch, Seat, Step, lane_count }
+import ./lanes { Seat, lane_count }
 import ./linear { Span, nearest_quotient }
-import ./transpose { Rows, is_copied, side, transpose }
+import ./transpose { Rows, side, transpose }
 
 // The most turns that are run on one copy. The panel, the lines that it came from and the next ones
 // all have to fit the first-level cache.
