@@ -10,12 +10,15 @@ import ./layout { Layout }
 import ./linear { Point, Span, is_inside, is_iteration, is_modest, most_cells, value_at }
 import ./link { address_of, is_step_of, link_steps }
 import ./numbering { Numbering, has_iterations, is_numbering_of, ordinals_of }
-import ./panel { Panel, panel_size, max_halo, pitch, stage_turns }
+import ./panel { Panel, panel_size, max_halo, stage_turns }
 import ./peak { Gathered }
 import ./program { Program }
 import ./route { Route }
 import ./schedule { copy_corner, corner_of }
-import ./transpose { Rows, side }
+import ./stage {
+  from_turn_0, holds_patch, is_panel_of, is_ready, load_panels, restage, save_panels, stage_panels,
+}
+import ./transpose { side }
 
 // `addresses` has those of the steps that use a cell, counted from the start of the step's home.
 // The scratch has the layout's slots, and then the stage's panels. Only the layout's searches need
@@ -106,26 +109,6 @@ internal fn Body.new(program: Program, route: Route) -> Body {
     panels,
     setup,
   }
-}
-
-// Stages each step whose rows allow it, and adds room for the panels to the scratch.
-fn stage_panels(addresses: [Address?], steps: [Step], edit scratch: List<F64>) -> List<Panel> {
-  claim scratch.size == old scratch.size + result.size * panel_size
-
-  // Each panel has a part of the scratch to itself.
-  claim every i, panel in result {
-    panel.start == old scratch.size + i * panel_size and is_panel_of(panel, addresses, steps)
-  }
-
-  var panels = List<Panel>()
-  for leader, step in steps {
-    if step.along != 1 { continue }
-
-    panels.push(Panel.led_by(leader, addresses, step.across, scratch.size) else continue)
-    scratch.grow_by(panel_size, 0.0)
-  }
-
-  panels
 }
 
 // Returns the body for one of several tasks that run side by side.
@@ -329,7 +312,6 @@ internal fn Body.run(
       part,
       @scratch,
       edit own,
-      shared,
       edit window_0,
       edit window_1,
       edit window_2,
@@ -365,184 +347,4 @@ internal fn Body.report(self, edit gathered: Gathered) {
   claim never panics
 
   @layout.report(@scratch, edit gathered)
-}
-
-fn from_turn_0(patch: Patch) -> Patch {
-  Patch { ..patch, turns: Span { low: 0, high: patch.turns.high - patch.turns.low } }
-}
-
-// Where a step's cells are in its grid, from the first lane of a turn.
-fn rows_of(step: Step, turn: Int) -> Rows { Rows { at: step.at + turn, pitch: step.across } }
-
-fn load_panels(
-  panels: [Panel],
-  steps: [Step],
-  patch: Patch,
-  edit scratch: [F64],
-  own: [List<F64>],
-  shared: [List<F64>],
-  window_0: [F64],
-  window_1: [F64],
-  window_2: [F64],
-  window_3: [F64],
-) {
-  proved require is_one_copy(patch)
-    and can_be_staged(
-      panels,
-      steps,
-      patch,
-      scratch.size,
-      Room.of(own, shared, window_0, window_1, window_2, window_3),
-    )
-  claim never panics
-
-  for panel in panels {
-    step = steps[panel.leader]
-    cells: [F64] = match step.home {
-      :own(grid) => own[grid][..]
-      :shared(grid) => shared[grid][..]
-      :window_0 => window_0[..]
-      :window_1 => window_1[..]
-      :window_2 => window_2[..]
-      :window_3 => window_3[..]
-      :scratch | :stage => panic("only grids are staged")
-    }
-
-    panel.load(
-      rows_of(step, patch.turns.low),
-      patch.lanes.width(),
-      patch.turns.width(),
-      cells,
-      edit scratch,
-    )
-  }
-}
-
-fn save_panels(
-  panels: [Panel],
-  steps: [Step],
-  patch: Patch,
-  scratch: [F64],
-  edit own: [List<F64>],
-  _shared: [List<F64>],
-  edit window_0: [F64],
-  edit window_1: [F64],
-  edit window_2: [F64],
-  edit window_3: [F64],
-) {
-  proved require is_one_copy(patch)
-    and can_be_staged(
-      panels,
-      steps,
-      patch,
-      scratch.size,
-      Room.of(own, _shared, window_0, window_1, window_2, window_3),
-    )
-  claim never panics
-  claim sizes_of(own) == sizes_of(old own)
-
-  for panel in panels {
-    for member in panel.members {
-      step = steps[member.step]
-      prove patch.has(Seat { lane: 0, turn: patch.turns.low })
-        and patch.has(Seat { lane: patch.lanes.high, turn: patch.turns.high })
-      if not step.is_store() { continue }
-
-      edit cells = match step.home {
-        :own(grid) => own[grid][..]
-        :window_0 => window_0[..]
-        :window_1 => window_1[..]
-        :window_2 => window_2[..]
-        :window_3 => window_3[..]
-        :scratch | :stage | :shared(_) => panic("only grids that are written are saved")
-      }
-
-      panel.save(
-        member,
-        rows_of(step, patch.turns.low),
-        patch.lanes.width(),
-        patch.turns.width(),
-        scratch,
-        edit cells,
-      )
-    }
-  }
-}
-
-// Sets up the steps for the panels that hold window_0 patch, whose first turn becomes their turn 0.
-fn restage(
-  panels: [Panel],
-  steps: [Step],
-  patch: Patch,
-  edit staged: List<Step>,
-  scratch: ProofOnly<Size>,
-  room: ProofOnly<Room>,
-) {
-  proved require is_one_copy(patch) and can_be_staged(panels, steps, patch, scratch, room)
-  claim never panics
-  claim every step in staged { step.fits(from_turn_0(patch), scratch, room) }
-
-  // Each step keeps its action, and its operand or that operand's slot in a panel. The steps
-  // that follow them only prefetch.
-  claim staged.size >= steps.size and every i, step in staged {
-    if i < steps.size {
-      stands_for(step, i, steps, panels, patch.turns.low)
-    } else {
-      step.action is :nothing
-    }
-  }
-
-  turn = patch.turns.low
-  staged.clear()
-  for i, step in steps {
-    invariant staged.size == i
-      and every done in staged { done.fits(from_turn_0(patch), scratch, room) }
-
-    proof step_can_start_over(step, patch, scratch, room)
-    staged.push(Step { ..step, at: step.at + turn * step.along })
-  }
-
-  for panel in panels {
-    for member in panel.members {
-      staged[member.step] = Step {
-        ..steps[member.step],
-        home: :stage,
-        at: panel.slot_of(member),
-        across: 1,
-        along: pitch,
-      }
-    }
-  }
-
-  // There are too many rows for the processor to follow, so each turn prefetches one of them.
-  first_row = turn / stage_turns * stage_turns % lane_count
-  for panel in panels {
-    invariant every step in staged { step.fits(from_turn_0(patch), scratch, room) }
-
-    step = steps[panel.leader]
-    staged.push(Step {
-      action: :nothing,
-      home: step.home,
-      at: step.at + turn + panel.turns.low + (first_row + panel.more_lanes / 2) * step.across,
-      across: 1,
-      along: step.across,
-      ahead: stage_turns + side,
-    })
-  }
-}
-
-spec fn stands_for(staged: Step, i: Int, steps: [Step], panels: [Panel], turn: Int) -> Bool {
-  step = steps.get(i) else return false
-  staged.action == step.action
-    and if staged.home is :stage {
-      any panel in panels {
-        any member in panel.members {
-          member.step == i and every seat: Seat { staged.cell(seat) == panel.slot_at(member, seat) }
-        }
-      }
-    } else {
-      staged.home == step.home and every seat: Seat {
-        staged.cell(seat) == step.cell(Seat { ..seat, turn: turn + seat.turn })
-      }
-    }
 }

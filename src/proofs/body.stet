@@ -25,12 +25,6 @@ spec fn Setup.has_steps(self, steps: [Step]) -> Bool {
   }
 }
 
-spec fn is_panel_of(panel: Panel, addresses: [Address?], steps: [Step]) -> Bool {
-  steps.get(panel.leader) is some(leader)
-    and leader.along == 1
-    and panel.describes(addresses, leader.across)
-}
-
 spec fn Setup.can_stage(self, panels: [Panel], scratch: Int) -> Bool {
   every panel in panels {
     @route.wavefront is not none
@@ -80,14 +74,6 @@ proof fn step_fits(body: Body, i: Int, patch: Patch, box: [Span], room: Room) {
   }
 }
 
-// The step is one of the body's own, and fits the patch.
-spec fn is_ready(step: Step, patch: Patch, scratch: Int, room: Room) -> Bool {
-  step.action is not :nothing
-    and step.home is not :stage
-    and room.size(step.home) <= most_cells
-    and step.fits(patch, scratch, room)
-}
-
 proof fn steps_fit(body: Body, patch: Patch, box: [Span], room: Room) {
   require body.can_run(patch, box, room), body.scratch.size <= most_cells
   claim every step in body.steps { is_ready(step, patch, body.scratch.size, room) }
@@ -100,46 +86,6 @@ proof fn steps_fit(body: Body, patch: Patch, box: [Span], room: Room) {
   }
 
   prove patch.has(Seat { lane: patch.lanes.low, turn: patch.turns.high })
-}
-
-// The panel's cells for the patch, halo and all, are inside the leader's home.
-spec fn holds_patch(panel: Panel, steps: [Step], patch: Patch, scratch: Int, room: Room) -> Bool {
-  panel.is_valid()
-    and panel.start + panel_size <= scratch
-    and steps.get(panel.leader) is some(leader)
-    and leader.along == 1
-    and leader.across >= stage_turns + max_halo
-    and leader.at + patch.turns.low + panel.turns.low >= 0
-    and leader.at
-        + (patch.lanes.high + panel.more_lanes) * leader.across
-        + patch.turns.high
-        + panel.turns.high
-      < room.size(leader.home)
-    and every member in panel.members {
-      steps.get(member.step) is some(step)
-        and step.home == leader.home
-        and step.along == 1
-        and step.across == leader.across
-    }
-}
-
-spec fn can_be_staged(
-  panels: [Panel],
-  steps: [Step],
-  patch: Patch,
-  scratch: Int,
-  room: Room,
-) -> Bool {
-  patch.is_valid()
-    and patch.lanes.low == 0
-    and patch.lanes.high >= max_halo
-    and patch.turns.high <= 1 << 57
-    and (every step in steps { is_ready(step, patch, scratch, room) })
-    and every panel in panels { holds_patch(panel, steps, patch, scratch, room) }
-}
-
-spec fn is_one_copy(patch: Patch) -> Bool {
-  side <= patch.turns.high - patch.turns.low + 1 <= stage_turns
 }
 
 // The first lane was in the box a halo's width of turns ago, and the last still will be as many
@@ -209,22 +155,5 @@ proof fn panels_fit(body: Body, patch: Patch, box: [Span], room: Room) {
     holds_patch(panel, body.steps, patch, body.scratch.size, room)
   } by {
     panel_fits(body, panel, patch, box, room)
-  }
-}
-
-proof fn step_can_start_over(step: Step, patch: Patch, scratch: Int, room: Room) {
-  spec at = step.at + patch.turns.low * step.along
-
-  require patch.is_valid(), patch.lanes.low == 0, is_ready(step, patch, scratch, room)
-
-  claim at.abs() <= 1 << 60 and Step { ..step, at }.fits(from_turn_0(patch), scratch, room)
-
-  prove every seat: Seat {
-    if from_turn_0(patch).has(seat) {
-      step.home is :scratch
-        or 0 <= at + seat.lane * step.across + seat.turn * step.along < room.size(step.home)
-    }
-  } by {
-    prove patch.has(Seat { lane: seat.lane, turn: seat.turn + patch.turns.low })
   }
 }
