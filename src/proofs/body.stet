@@ -33,20 +33,6 @@ spec fn Setup.can_stage(self, panels: [Panel], scratch: Int) -> Bool {
   }
 }
 
-// A grid's addresses all move by the same amount, so they stay as far apart as they were.
-proof fn task_keeps_panels(
-  setup: Setup,
-  whole: Setup,
-  windows: [Window],
-  task: Int,
-  panels: [Panel],
-  scratch: Int,
-) {
-  require whole.is_valid(scratch), whole.can_stage(panels, scratch)
-  require setup.route == whole.route, setup.is_task_of(whole, windows, task)
-  claim setup.is_valid(scratch) and setup.can_stage(panels, scratch)
-}
-
 proof fn step_reaches_seat(body: Body, i: Int, seat: Seat, box: [Span], room: Room) {
   spec route = body.setup.route
   spec point = Point { at: iteration_at(seat, body.counts, route) }
