@@ -120,12 +120,12 @@ internal fn Body.move_to(edit self, box: [Span], room: ProofOnly<Room>) {
   copy_corner(box, edit @counts)
   prove is_inside(Point { at: @counts }.at, box)
     and is_iteration(Point { at: @counts }.at, @setup.route.clashes.trips)
-  for i, slot in @addresses {
+  for i, entry in @addresses {
     invariant @setup.has_steps(@steps) and every done in 0..i {
       if @addresses[done] is some(address) { @steps[done].at == value_at(address.cell, @counts) }
     }
 
-    if slot is some(address) { @steps[i].at = address.cell.at(@counts) }
+    if entry is some(address) { @steps[i].at = address.cell.at(@counts) }
   }
 }
 

@@ -84,10 +84,10 @@ internal fn Panel.led_by(leader: Size, addresses: [Address?], across: Int, start
   if across < stage_turns + max_halo { return none }
 
   var panel = Panel { leader, members: [], more_lanes: 0, turns: Span { low: 0, high: 0 }, start }
-  for step, slot in addresses {
+  for step, entry in addresses {
     invariant panel.leader == leader and panel.start == start and panel.is_valid()
 
-    address = slot else continue
+    address = entry else continue
     if address.grid != first.grid { continue }
 
     // A cell mustn't be in the scratch twice, or there for one step and in the grid for another.

@@ -12,7 +12,7 @@ internal fn Body.for_task(self, windows: [Window], task: Int) -> Body {
   claim result.setup.route == @setup.route and result.setup.is_task_of(@setup, windows, task)
 
   var steps = @steps, addresses = @addresses
-  for i, slot in @addresses {
+  for i, entry in @addresses {
     invariant steps.size == @steps.size and addresses.size == @steps.size
     invariant every j in 0..steps.size {
       if j < i and @addresses[j] is some(was) {
@@ -24,7 +24,7 @@ internal fn Body.for_task(self, windows: [Window], task: Int) -> Body {
       }
     }
 
-    address = slot else continue
+    address = entry else continue
     steps[i].home = find_home(address.grid, windows)
     if windows.find_where(window => window.grid == address.grid) is some(at)
         and edit addresses[i] is some(moved) {

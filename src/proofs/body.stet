@@ -6,8 +6,8 @@ spec fn Setup.is_valid(self, scratch: Int) -> Bool {
   @route.is_valid()
     and @addresses.size == @steps.size
     and (every i, step in @steps { is_step_of(step, @addresses[i], @route, scratch) })
-    and (every slot in @addresses {
-      if slot is some(address) { is_modest(address.cell.steps, @route.clashes.trips) }
+    and (every entry in @addresses {
+      if entry is some(address) { is_modest(address.cell.steps, @route.clashes.trips) }
     })
     and every i, one in @steps {
       every j, other in @steps {
