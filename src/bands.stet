@@ -3,7 +3,7 @@
 
 import ./clash { Clashes, Use }
 import ./linear { Point, Span, fit_together, is_inside, is_iteration, lowest, value_at }
-import ./nest { Pair }
+import ./pair { Pair }
 import ./schedule { whole_box }
 
 // A record or a list can't hold slices that are edited, so a core's windows are passed one by one,

@@ -2,7 +2,7 @@
 
 import ./lanes { Patch, Seat, lane_count }
 import ./linear { Linear, Point, Span, is_inside, value_at }
-import ./nest { Pair }
+import ./pair { Pair }
 import ./route { Route }
 
 // A patch that was run with its first lane's first turn at these counts.

@@ -4,7 +4,7 @@ import ./batch { Log, lane_of, turn_of }
 import ./body { Body }
 import ./lanes { Patch, Room, Seat, lane_count, sizes_of }
 import ./linear { Point, Span, is_inside }
-import ./nest { Pair }
+import ./pair { Pair }
 import ./route { Route }
 import ./schedule { Level, corner_of, only_moving_levels_matter, origin, pins, standing }
 import ./walk { Walk }

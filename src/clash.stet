@@ -9,7 +9,7 @@ import ./instruction { Address, Instruction }
 import ./linear {
   Linear, Point, Span, dot, is_inside, is_iteration, is_modest, most_cells, value_at,
 }
-import ./nest { Pair }
+import ./pair { Pair }
 import ./program { Program }
 import ./schedule { whole_box }
 import ./solver { Constraint, satisfies, solve, solves }

@@ -8,7 +8,8 @@ part proofs/dependence
 
 import ./elimination { with_consequences }
 import ./linear { Linear, Point, Span, dot, is_inside, is_iteration, value_at }
-import ./nest { Access, Nest, Pair, is_conflict, is_in_order, meet }
+import ./nest { Access, Nest, is_conflict, meet }
+import ./pair { Pair, is_in_order }
 import ./schedule { whole_box }
 import ./solver { Constraint, has_no_solution, satisfies, solves }
 

@@ -1,7 +1,7 @@
 // Decides whether a schedule keeps the order that a dependence needs.
 
 import ./dependence { Dependence, Direction, covers, describe }
-import ./nest { Pair }
+import ./pair { Pair }
 import ./schedule { Level, stays_ahead }
 
 // Returns true if two iterations that differ in these directions are sure to stay in order.

@@ -9,8 +9,8 @@ import ./grid { Grid, has_distinct_names }
 import ./instruction { Address, Instruction, Operation }
 import ./lanes { sizes_of }
 import ./linear { Point, inside_is_modest, is_inside, is_iteration, value_at }
-import ./nest { Pair }
 import ./ordinal { counts_at }
+import ./pair { Pair }
 import ./peak { Gathered, Place }
 import ./problem { Problem }
 import ./program { Program }

@@ -3,7 +3,7 @@
 
 import ./grid { cells_from }
 import ./linear { Linear, Point, dot, is_iteration, value_at }
-import ./nest { Pair, is_in_order }
+import ./pair { Pair, is_in_order }
 
 // How many iterations there are in one trip of each loop.
 spec fn weights(trips: [Size]) -> [Int] {

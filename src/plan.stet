@@ -5,8 +5,9 @@ import ./cache { Cache }
 import ./dependence { Dependence, Example, find_dependences }
 import ./explain
 import ./legality { is_legal, keeps_order }
-import ./nest { Nest, Pair, is_conflict, is_in_order, trips_of }
+import ./nest { Nest, is_conflict, trips_of }
 import ./order { choose_order, written_order }
+import ./pair { Pair, is_in_order }
 import ./problem { Problem }
 import ./program { Program }
 import ./reversal { find_reversal, is_reversal }

@@ -6,9 +6,9 @@ import ./grid { Grid }
 import ./instruction { Address, Instruction, Operand, is_in_grid, stays_inside }
 import ./linear { Linear, Point, Span, is_inside, is_iteration, value_at }
 import ./nest {
-  Nest, Pair, address_is_inside, addresses_meet, is_address_of, is_conflict, is_in_order, meet,
-  trips_of,
+  Nest, address_is_inside, addresses_meet, is_address_of, is_conflict, meet, trips_of,
 }
+import ./pair { Pair, is_in_order }
 import ./peak { Peak, Place }
 import ./schedule {
   Level, Visits, copy_corner, corner_of, origin, standing, staying_ahead_is_not_behind, is_complete,

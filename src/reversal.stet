@@ -9,7 +9,8 @@ import ./dependence {
 }
 import ./elimination { with_consequences }
 import ./linear { Linear, Span }
-import ./nest { Access, Nest, Pair, is_conflict, trips_of }
+import ./nest { Access, Nest, is_conflict, trips_of }
+import ./pair { Pair }
 import ./schedule { whole_box }
 import ./solver { Constraint, solve }
 

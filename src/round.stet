@@ -9,7 +9,7 @@ import ./block { is_aligned, is_box, run_box, run_strip }
 import ./body { Body, Setup, home_of, offset_of }
 import ./lanes { Room, lane_count, sizes_of }
 import ./linear { Point, Span, is_inside, is_iteration, most_cells, value_at }
-import ./nest { Pair }
+import ./pair { Pair }
 import ./peak { Gathered }
 import ./route { Route }
 import ./schedule { corner_of }

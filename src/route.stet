@@ -9,8 +9,8 @@ import ./clash { Clashes, clash_is_mutual }
 import ./instruction { Register }
 import ./lanes { cells_per_line, lane_count }
 import ./linear { Linear, Span, is_iteration, value_at }
-import ./nest { Pair }
 import ./order { written_order }
+import ./pair { Pair }
 import ./program { Program }
 import ./schedule {
   Level, is_complete, is_nested, moving, moving_alike, moving_past, only_moving_levels_matter,

@@ -9,7 +9,7 @@ must only panic explicitly
 part proofs/schedule
 
 import ./linear { Span, is_inside }
-import ./nest { Pair }
+import ./pair { Pair }
 
 internal data Level { counter: Size, step: Int } where step >= 1
 

@@ -8,8 +8,8 @@ import ./instruction { Address, Instruction }
 import ./lanes { sizes_of }
 import ./layout { Layout }
 import ./linear { Linear, Point, Span, is_inside, is_iteration, is_modest, most_cells, value_at }
-import ./nest { Pair }
 import ./ordinal { is_numbering, numbering_of, ordinal_of }
+import ./pair { Pair }
 import ./peak { Gathered }
 import ./program { Program }
 import ./schedule {

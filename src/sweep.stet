@@ -6,7 +6,7 @@ import ./block { is_box, run_box }
 import ./body { Body }
 import ./lanes { lane_count, sizes_of }
 import ./linear { Point, Span, is_inside, is_iteration }
-import ./nest { Pair }
+import ./pair { Pair }
 import ./peak { Gathered }
 import ./program { Program }
 import ./round { can_share, is_kept_in_bands, run_round, shift_of }

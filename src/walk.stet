@@ -5,7 +5,7 @@ must only panic explicitly
 part proofs/walk
 
 import ./linear { Point, Span, is_inside }
-import ./nest { Pair }
+import ./pair { Pair }
 import ./schedule {
   Level, corner_of, is_reversed, pins, piece_start, standing, times_visited, reversal_in_join,
   reversal_needs_both,
