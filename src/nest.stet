@@ -95,6 +95,12 @@ spec fn position(subscripts: [Linear], extents: [Size], point: [Int], n: Int) ->
   position(subscripts, extents, point, n - 1) + value_at(subscript, point) * cells_from(extents, n)
 }
 
+spec fn is_position_of(cell: Linear, subscripts: [Linear], grid: Grid) -> Bool {
+  every point: Point {
+    value_at(cell, point.at) == position(subscripts, grid.extents, point.at, subscripts.size)
+  }
+}
+
 // In every iteration, the address is the cell that the access's subscripts name.
 internal spec fn is_address_of(
   address: Address,
@@ -105,10 +111,7 @@ internal spec fn is_address_of(
   address.grid == access.grid
     and address.cell.steps.size == loops
     and grids.get(access.grid) is some(grid)
-    and every point: Point {
-      value_at(address.cell, point.at)
-        == position(access.subscripts, grid.extents, point.at, access.subscripts.size)
-    }
+    and is_position_of(address.cell, access.subscripts, grid)
 }
 
 internal spec fn is_recorded(
@@ -292,10 +295,10 @@ fn Nest.check_place(self, place: Grid, peak_grid: Str) fails Problem {
 fn Nest.fixed_position(self, reference: Reference, text: Str) -> Size fails Problem {
   claim if succeeds { trips_of(@loops).has(0) or result < reference.grid.size }
 
-  access = Access { grid: 0, subscripts: @subscripts(reference, text), is_write: true, text }
-  address = address_of(access, [reference.grid], @loops.size)
-  proof start_is_inside(address, access, reference.grid, trips_of(@loops))
-  address.cell.start
+  subscripts = @subscripts(reference, text)
+  cell = flattened(subscripts, reference.grid, @loops.size)
+  proof start_is_inside(cell, subscripts, reference.grid, trips_of(@loops))
+  cell.start
 }
 
 // Adds all of the instructions, or none.
@@ -433,16 +436,22 @@ internal fn Nest.address(self, access: Access) -> Address {
 fn address_of(access: Access, grids: [Grid], loops: Size) -> Address {
   claim is_address_of(result, access, grids, loops)
 
-  grid = grids[access.grid]
+  Address { grid: access.grid, cell: flattened(access.subscripts, grids[access.grid], loops) }
+}
+
+// Returns the position that some subscripts name among a grid's cells, as one sum.
+fn flattened(subscripts: [Linear], grid: Grid, loops: Size) -> Linear {
+  claim result.steps.size == loops and is_position_of(result, subscripts, grid)
+
   var cell = Linear { start: 0, steps: List.filled(loops, 0) }
-  for dimension, subscript in access.subscripts {
-    // The address so far leads to the cell that the earlier subscripts name.
+  for dimension, subscript in subscripts {
+    // The sum so far leads to the cell that the earlier subscripts name.
     invariant every point: Point {
-      value_at(cell, point.at) == position(access.subscripts, grid.extents, point.at, dimension)
+      value_at(cell, point.at) == position(subscripts, grid.extents, point.at, dimension)
     }
 
     cell = combination(1, cell, grid.stride(dimension), subscript)
   }
 
-  Address { grid: access.grid, cell }
+  cell
 }

@@ -100,13 +100,13 @@ internal proof fn addresses_meet(
 }
 
 // An address starts at its cell in the first iteration.
-proof fn start_is_inside(address: Address, access: Access, grid: Grid, trips: [Size]) {
-  require access.is_inside([grid], trips), is_address_of(address, access, [grid], trips.size)
-  claim trips.has(0) or 0 <= address.cell.start < grid.size
+proof fn start_is_inside(cell: Linear, subscripts: [Linear], grid: Grid, trips: [Size]) {
+  require are_inside(subscripts, grid.extents, trips), is_position_of(cell, subscripts, grid)
+  claim trips.has(0) or 0 <= cell.start < grid.size
 
   if not trips.has(0) {
     first = Point { at: trips.map(_ => 0) }
-    rest_is_inside(access.subscripts, grid.extents, trips, first, 0)
+    rest_is_inside(subscripts, grid.extents, trips, first, 0)
   }
 }
 
