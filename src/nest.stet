@@ -19,8 +19,7 @@ pub type Nest {
   internal readonly accesses: List<Access> = [],
   internal readonly body: List<Instruction<Address>> = [],
   temporaries: List<Text> = [],
-  peaks: List<PeakCell> = [],
-  places: List<Text> = [],
+  peaks: List<KeptPeak> = [],
 }
   // No subscript ever leaves its grid.
   claim every access in @accesses { access.is_inside(@grids, trips_of(@loops)) }
@@ -32,32 +31,32 @@ pub type Nest {
   // An iteration gives each temporary once, and before it uses it.
   claim gives_before_use(@body)
     and every name: Text { @temporaries.has(name) == gives(@body, name) }
-  // A peak's cell is in its grid, which no formula reads and no statement assigns.
+  // Each peak in the body is recorded, and its cell is in its grid.
   claim every instruction in @body {
     if instruction.operand is :peak(peak) {
       peak.is_inside(trips_of(@loops), @grids.map(grid => grid.size))
-        and any cell in @peaks { cell.grid == @grids[peak.grid].name }
+        and any kept in @peaks { kept.peak == peak }
     }
   }
+  // No formula reads and no statement assigns the grid of a peak or a place.
   claim every access in @accesses {
-    @grids.get(access.grid) is some(grid)
-      and not @places.has(grid.name)
-      and every cell in @peaks { cell.grid != grid.name }
+    every kept in @peaks { not kept.peak.uses_grid(access.grid) }
   }
   // A place's grid has no other use, and its peak has a cell to itself.
   claim every i, instruction in @body {
     if instruction.operand is :peak(peak) and peak.place is some(place) {
       @grids.get(place.grid) is some(grid)
-        and @places.has(grid.name)
         and grid.extents.size == 1
         and peak.grid != place.grid
         and every j, other in @body { i == j or not uses_grid(other.operand, place.grid) }
     }
   }
-  claim every j, cell in @peaks {
+  claim every j, kept in @peaks {
     every earlier in @peaks[..j] {
-      if cell.grid == earlier.grid and cell.subscripts == earlier.subscripts {
-        cell.extreme == earlier.extreme and not cell.has_place and not earlier.has_place
+      if kept.peak.grid == earlier.peak.grid and kept.subscripts == earlier.subscripts {
+        kept.peak.extreme == earlier.peak.extreme
+          and kept.peak.place is none
+          and earlier.peak.place is none
       }
     }
   }
@@ -67,8 +66,8 @@ internal data Loop { name: Text, first: Int, trips: Size }
 // A read or a write in the body. One that's repeated is listed once, with its first spelling.
 internal data Access { grid: Size, subscripts: List<Linear>, is_write: Bool, text: Text }
 
-// A peak's cell is known by its subscripts here, since a nest with no iterations has no addresses.
-data PeakCell { extreme: Extreme, grid: Text, subscripts: List<Int>, has_place: Bool }
+// In a nest with no iterations every position is 0, so only the subscripts tell two cells apart.
+data KeptPeak { peak: Peak, subscripts: List<Int> }
 
 fn Access.repeats(self, other: Access) -> Bool {
   @grid == other.grid and @is_write == other.is_write and @subscripts == other.subscripts
@@ -131,7 +130,7 @@ internal spec fn is_recorded(
 spec fn uses_grid(operand: Operand<Address>, grid: Int) -> Bool {
   match operand {
     :cell(address) => address.grid == grid
-    :peak(peak) => peak.grid == grid or (peak.place is some(place) and place.grid == grid)
+    :peak(peak) => peak.uses_grid(grid)
     :constant(_) | :register(_) => false
   }
 }
@@ -196,7 +195,7 @@ pub fn Nest.add_loop(edit self, name: Str, from: Int, to: Int) -> Sum fails Prob
 pub fn Nest.assign(edit self, grid: Grid, subscripts: [Sum], take value: Value) fails Problem {
   claim if fails { identical(self, old self) }
 
-  @add_code(value.stored_in(grid, subscripts).code)
+  @add_code(value.stored_in(grid, subscripts).code, @mark())
 }
 
 // Adds a statement that gives a value a name, and returns that temporary for the formulas that come
@@ -206,7 +205,7 @@ pub fn Nest.add_temporary(edit self, name: Str, value: Value) -> Value fails Pro
 
   if @temporaries.has(name) { fail :duplicate_temporary(name) }
 
-  @add_code(value.code)
+  @add_code(value.code, @mark())
   @body.push(Instruction { operation: :store, operand: :register(:named(name)) })
   @temporaries.push(name)
   Value.temporary(name)
@@ -240,47 +239,43 @@ fn Nest.keep(edit self, extreme: Extreme, target: Reference, value: Value, place
     fails Problem {
   claim if fails { identical(self, old self) }
 
-  (name, text) = (target.grid.name, "{target}")
+  text = "{target}"
   if target.subscripts.any(sum => not sum.terms.is_empty()) { fail :counter_in_peak(text) }
 
-  position = @fixed_position(target, text)
-  subscripts = target.subscripts.map(sum => sum.offset)
-  cell = PeakCell { extreme, grid: name, subscripts, has_place: place is not none }
-  @check_peak(cell, text)
-  if place is some(grid) { @check_place(grid, name) }
-
-  // The cell and its place are recorded ahead of the formula, so that the formula can't read their
-  // grids either.
-  (grids, places) = (@grids.size, @places.size)
-  var peak = Peak { extreme, grid: add_grid(edit @grids, target.grid), cell: position }
-  @peaks.push(cell)
-  if place is some(grid) {
-    peak.place = Place { grid: @grids.size, firsts: @loops.map(each => each.first) }
-    @grids.push(grid)
-    @places.push(grid.name)
+  number = number_of(@grids, target.grid.name)
+  var peak = Peak { extreme, grid: number, cell: @fixed_position(target, text) }
+  if place is not none {
+    // A place's grid is always new, and comes after its peak's.
+    peak.place = Place {
+      grid: max(@grids.size, number + 1),
+      firsts: @loops.map(each => each.first),
+    }
   }
 
-  @add_code(value.code) catch problem {
-    @grids.truncate(grids)
-    @places.truncate(places)
-    @peaks.pop()
-    fail problem
-  }
+  kept = KeptPeak { peak, subscripts: target.subscripts.map(sum => sum.offset) }
+  @check_peak(kept, target.grid.name, text)
+  if place is some(grid) { @check_place(grid, target.grid.name) }
 
+  // The peak is recorded ahead of the formula, so that the formula can't read its grids either.
+  start = @mark()
+  add_grid(edit @grids, number, target.grid)
+  if place is some(grid) { @grids.push(grid) }
+  @peaks.push(kept)
+  @add_code(value.code, start)
   proof if peak.place is some(added) { place_is_unused(self, added.grid) }
   @body.push(Instruction { operation: :store, operand: :peak(peak) })
 }
 
-// Fails if a new peak's cell clashes with an earlier statement.
-fn Nest.check_peak(self, cell: PeakCell, text: Str) fails Problem {
-  name = cell.grid
-  if @accesses.any(access => @grids[access.grid].name == name) { fail :peak_grid_used(name) }
-  if @places.has(name) { fail :place_grid_used(name) }
+// Fails if a new peak's cell, in the grid with this name, clashes with an earlier statement.
+fn Nest.check_peak(self, new: KeptPeak, name: Str, text: Str) fails Problem {
+  grid = new.peak.grid
+  if @accesses.any(access => access.grid == grid) { fail :peak_grid_used(name) }
 
   for other in @peaks {
-    if other.grid != name or other.subscripts != cell.subscripts { continue }
-    if other.extreme != cell.extreme { fail :opposite_peaks(text) }
-    if other.has_place or cell.has_place { fail :peak_cell_shared(text) }
+    if other.peak.place?.grid == grid { fail :place_grid_used(name) }
+    if other.peak.grid != grid or other.subscripts != new.subscripts { continue }
+    if other.peak.extreme != new.peak.extreme { fail :opposite_peaks(text) }
+    if other.peak.place is not none or new.peak.place is not none { fail :peak_cell_shared(text) }
   }
 }
 
@@ -301,18 +296,60 @@ fn Nest.fixed_position(self, reference: Reference, text: Str) -> Size fails Prob
   cell.start
 }
 
-// Adds all of the instructions, or none.
-fn Nest.add_code(edit self, code: [Instruction<Reference>]) fails Problem {
-  proved require every instruction in code { can_be_in_value(instruction) }
-  claim if fails { identical(self, old self) }
-  claim @extends(old self)
+// How long a nest's lists were before a statement, so that a refusal can undo it.
+data Mark { grids: Size, accesses: Size, body: Size, peaks: Size, nest: ProofOnly<Nest> }
 
-  (grids, accesses, instructions) = (@grids.size, @accesses.size, @body.size)
+spec fn Mark.is_exact(self) -> Bool {
+  @grids == @nest.grids.size
+    and @accesses == @nest.accesses.size
+    and @body == @nest.body.size
+    and @peaks == @nest.peaks.size
+}
+
+// It has the same loops as an earlier nest, and only adds to the rest.
+spec fn Nest.extends(self, earlier: Nest) -> Bool {
+  @loops == earlier.loops
+    and @temporaries == earlier.temporaries
+    and earlier.grids.is_prefix_of(@grids)
+    and earlier.accesses.is_prefix_of(@accesses)
+    and earlier.peaks.is_prefix_of(@peaks)
+    and earlier.body.size <= @body.size
+    and identical(@body[..earlier.body.size], earlier.body[..])
+    and every i in earlier.body.size..@body.size { @body[i].operand is not :peak(_) }
+}
+
+fn Nest.mark(self) -> Mark {
+  claim result.is_exact() and identical(result.nest, self)
+
+  Mark {
+    grids: @grids.size,
+    accesses: @accesses.size,
+    body: @body.size,
+    peaks: @peaks.size,
+    nest: proof_only(self),
+  }
+}
+
+fn Nest.go_back(edit self, mark: Mark) {
+  proved require mark.is_exact() and @extends(mark.nest)
+  claim identical(self, mark.nest)
+
+  @grids.truncate(mark.grids)
+  @accesses.truncate(mark.accesses)
+  @body.truncate(mark.body)
+  @peaks.truncate(mark.peaks)
+}
+
+// Adds all of a statement's instructions, or else goes back to where the statement started.
+fn Nest.add_code(edit self, code: [Instruction<Reference>], start: Mark) fails Problem {
+  proved require every instruction in code { can_be_in_value(instruction) }
+  proved require start.is_exact() and @extends(start.nest)
+  claim if fails { identical(self, start.nest) }
+  claim if succeeds { @extends(old self) and @peaks == old @peaks }
+
   for instruction in code {
     @add_instruction(instruction) catch problem {
-      @grids.truncate(grids)
-      @accesses.truncate(accesses)
-      @body.truncate(instructions)
+      @go_back(start)
       fail problem
     }
   }
@@ -328,22 +365,9 @@ internal fn Nest.names(self, order: [Size]) -> List<Text> { order.map(i => @loop
 
 internal fn Nest.is_empty(self) -> Bool { @loops.any(each => each.trips == 0) }
 
-// It has the same loops as an earlier nest, and only adds to the rest.
-spec fn Nest.extends(self, earlier: Nest) -> Bool {
-  @loops == earlier.loops
-    and @temporaries == earlier.temporaries
-    and @peaks == earlier.peaks
-    and @places == earlier.places
-    and earlier.grids.is_prefix_of(@grids)
-    and earlier.accesses.is_prefix_of(@accesses)
-    and earlier.body.size <= @body.size
-    and identical(@body[..earlier.body.size], earlier.body[..])
-    and every i in earlier.body.size..@body.size { @body[i].operand is not :peak(_) }
-}
-
 fn Nest.add_instruction(edit self, instruction: Instruction<Reference>) fails Problem {
   proved require can_be_in_value(instruction)
-  claim @extends(old self)
+  claim @extends(old self) and @peaks == old @peaks
 
   operation = instruction.operation
   operand: Operand<Address> = match instruction.operand {
@@ -355,18 +379,16 @@ fn Nest.add_instruction(edit self, instruction: Instruction<Reference>) fails Pr
     :peak(_) => panic("a formula has no peaks")
     :cell(reference) => {
       name = reference.grid.name
-      if @peaks.any(peak => peak.grid == name) { fail :peak_grid_used(name) }
-      if @places.has(name) { fail :place_grid_used(name) }
+      grid = number_of(@grids, name)
+      for kept in @peaks {
+        if kept.peak.grid == grid { fail :peak_grid_used(name) }
+        if kept.peak.place?.grid == grid { fail :place_grid_used(name) }
+      }
 
       text = "{reference}"
       subscripts = @subscripts(reference, text)
-      access = Access {
-        grid: add_grid(edit @grids, reference.grid),
-        subscripts,
-        is_write: operation is :store,
-        text,
-      }
-
+      add_grid(edit @grids, grid, reference.grid)
+      access = Access { grid, subscripts, is_write: operation is :store, text }
       address = address_of(access, @grids, @loops.size)
       if not @accesses.any(known => access.repeats(known)) { @accesses.push(access) }
       :cell(address)
@@ -395,22 +417,26 @@ fn Nest.subscripts(self, reference: Reference, text: Str) -> List<Linear> fails 
   subscripts
 }
 
+// Returns the number of the grid with this name, or the one that it would get if it's new.
+fn number_of(grids: [Grid], name: Str) -> Size {
+  grids.find_where(known => known.name == name) else grids.size
+}
+
 // Grids are told apart by name, so two with one name have to be the same grid.
-fn add_grid(edit grids: List<Grid>, grid: Grid) -> Size fails Problem {
+fn add_grid(edit grids: List<Grid>, number: Size, grid: Grid) fails Problem {
+  proved require number == number_of(grids, grid.name)
   claim if has_distinct_names(old grids) { has_distinct_names(grids) }
   claim if succeeds {
-    (old grids).is_prefix_of(grids) and grids.get(result) == grid
+    (old grids).is_prefix_of(grids) and grids.get(number) == grid
   } else {
     grids == old grids
   }
 
-  if grids.find_where(known => known.name == grid.name) is some(index) {
-    if grids[index] != grid { fail :grid_mismatch(grid.name) }
-    return index
+  if number == grids.size {
+    grids.push(grid)
+  } else if grids[number] != grid {
+    fail :grid_mismatch(grid.name)
   }
-
-  grids.push(grid)
-  grids.size - 1
 }
 
 // Rewrites a sum of counters in terms of trips. A factor that never takes effect becomes 0, since

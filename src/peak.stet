@@ -24,6 +24,10 @@ internal spec fn Peak.is_inside(self, trips: [Size], sizes: [Size]) -> Bool {
     and if @place is some(place) { place.fits(trips.size, sizes) }
 }
 
+internal spec fn Peak.uses_grid(self, grid: Int) -> Bool {
+  @grid == grid or (@place is some(place) and place.grid == grid)
+}
+
 // It has a cell and a first value for each of so many loops.
 internal spec fn Place.fits(self, loops: Int, sizes: [Size]) -> Bool {
   @grid < sizes.size and sizes[@grid] == loops and @firsts.size == loops

@@ -112,7 +112,7 @@ proof fn start_is_inside(cell: Linear, subscripts: [Linear], grid: Grid, trips: 
 
 // No formula or assignment can use a grid that's recorded as a place, so only a peak could.
 proof fn place_is_unused(nest: Nest, place: Int) {
-  require nest.grids.get(place) is some(grid) and nest.places.has(grid.name)
+  require any kept in nest.peaks { kept.peak.uses_grid(place) }
   require every each in nest.body {
     each.operand is not :peak(_) or not uses_grid(each.operand, place)
   }
