@@ -23,43 +23,39 @@ const turn_time = 7.0
 const cell_time = 1.0 / 24.0
 const far_step = 12
 
-// May give the program other levels. Returns none if its iterations then have to run one at a time,
-// or that would be as fast.
-internal fn choose_route(edit program: Program, thresholds: Thresholds) -> Route? {
-  spec was = old program
+// With no route, the levels' iterations run one at a time.
+data Detour { levels: List<Level>, route: Route? }
 
-  proved require program.has_all_factors() and is_complete(program.levels, program.counters.size)
+// Returns the fastest safe detour, if any is expected to beat the program's direct route.
+fn find_detour(
+  program: Program,
+  clashes: Clashes,
+  direct: read Route?,
+  thresholds: Thresholds,
+) -> Detour? {
+  proved require is_complete(program.levels, clashes.trips.size) and not clashes.trips.has(0)
   claim terminates
-  claim identical(program, Program { ..was, levels: program.levels })
-  claim is_complete(program.levels, program.counters.size)
-  claim if result is some(route) { route.is_valid() and route.clashes.describes(program) }
+  claim if result is some(detour) { detour.is_sound(program.levels, clashes) }
 
-  // Two iterations that clash keep the order that the program gave them.
-  claim keeps_meetings(program.levels, was)
-  claim if result is some(route) { keeps_clashes(route, program.levels) }
-
-  if not is_worth_routing(program, thresholds) or carries_register(program) { return none }
-
-  clashes = Clashes(program)
-  var route = direct_route(clashes, program.levels, thresholds)
   if program.levels.last_items(2).all(level => clashes.trips[level.counter] > short_trips) {
-    return route
+    return none
   }
 
-  time = time_of(route, program.levels, clashes)
-  if not is_worth_routing(program, thresholds, detour_effort / time) { return route }
+  direct_time = time_of(direct, program.levels, clashes)
+  if not is_worth_routing(program, thresholds, detour_effort / direct_time) { return none }
 
-  var best = copy program.levels, time_to_beat = detour_share * time
+  var best: Detour? = none, time_to_beat = detour_share * direct_time
   for levels in detours(program.levels, clashes.trips, thresholds.run) {
-    other = direct_route(clashes, levels, thresholds)
-    other_time = time_of(other, levels, clashes)
-    if other_time < time_to_beat and can_replace(program.levels, levels, clashes) {
-      (best, route, time_to_beat) = (levels, other, other_time)
+    invariant if best is some(detour) { detour.is_sound(program.levels, clashes) }
+
+    route = direct_route(clashes, levels, thresholds)
+    time = time_of(route, levels, clashes)
+    if time < time_to_beat and can_replace(program.levels, levels, clashes) {
+      (best, time_to_beat) = (Detour { levels, route }, time)
     }
   }
 
-  program.levels = best
-  route
+  best
 }
 
 // Returns levels that end in runs of the longest loop, in the two longest as a wavefront needs, and

@@ -14,7 +14,7 @@ import ./pair { Pair }
 import ./peak { Gathered, Place }
 import ./problem { Problem }
 import ./program { Program }
-import ./route { Route, Thresholds, choose_route }
+import ./route { Route, Thresholds, reorder_and_route }
 import ./schedule { Visits, is_reversed, times_visited }
 import ./singly { is_in_bank, run_singly }
 import ./sweep { sweep }
@@ -121,7 +121,7 @@ fn Machine.run_program(edit self, take program: Program, thresholds: Thresholds)
   }
 
   var gathered = Gathered()
-  route = choose_route(edit adopted, thresholds) else {
+  route = reorder_and_route(edit adopted, thresholds) else {
     rows = run_singly(adopted, edit @banks, edit gathered)
     @settle(adopted, gathered)
     return proof_only(Run.singly(adopted, rows))

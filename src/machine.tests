@@ -112,7 +112,7 @@ fn gives_plain_bits_from(
 
 fn route_of(take program: Program) -> Route? {
   Machine(program.grids).adopt(edit program)
-  choose_route(edit program, eager)
+  reorder_and_route(edit program, eager)
 }
 
 // Makes up a program. Most of its addresses are small shifts of their grid's layout, as in a
@@ -364,7 +364,7 @@ test "a short loop is only moved out if that gives the plain bits, places includ
     expect gives_plain_bits(program, thresholds)
 
     var routed = copy program
-    _ = choose_route(edit routed, thresholds)
+    _ = reorder_and_route(edit routed, thresholds)
     if routed.levels == program.levels { kept += 1 } else { moved += 1 }
   }
 

@@ -8,7 +8,7 @@ import ./bands { Bands }
 import ./clash { Clashes, clash_is_mutual }
 import ./instruction { Register }
 import ./lanes { cells_per_line, lane_count }
-import ./linear { Linear, Span, is_iteration, value_at }
+import ./linear { Linear, Span, is_iteration }
 import ./order { written_order }
 import ./pair { Pair }
 import ./program { Program }
@@ -115,6 +115,12 @@ internal spec fn must_lead(pair: Pair, levels: [Level], clashes: Clashes) -> Boo
   clashes.has(pair) and standing(pair, levels, origin(clashes.trips.size)) is :ahead
 }
 
+internal spec fn orders_clashes_as(levels: [Level], others: [Level], clashes: Clashes) -> Bool {
+  every pair: Pair {
+    if must_lead(pair, others, clashes) { must_lead(pair, levels, clashes) }
+  }
+}
+
 internal spec fn keeps_clashes(route: Route, levels: [Level]) -> Bool {
   every pair: Pair {
     if must_lead(pair, levels, route.clashes) { route.keeps(pair) }
@@ -127,6 +133,33 @@ const fewest_bands = 12
 
 // More stretches would keep more cores busy, but each begins with none of its cells in the cache.
 const stretches_in_row = 6
+
+// Gives the program a detour's levels if there is one, and returns a route for the levels that it
+// then has. Returns none if its iterations have to run one at a time, or that would be as fast.
+internal fn reorder_and_route(edit program: Program, thresholds: Thresholds) -> Route? {
+  spec was = old program
+
+  proved require program.has_all_factors() and is_complete(program.levels, program.counters.size)
+  claim terminates
+  claim identical(program, Program { ..was, levels: program.levels })
+  claim is_complete(program.levels, program.counters.size)
+  claim if result is some(route) { route.is_valid() and route.clashes.describes(program) }
+
+  // Two iterations that clash keep the order that the program gave them.
+  claim program.levels == was.levels or any clashes: Clashes {
+    clashes.describes(was) and orders_clashes_as(program.levels, was.levels, clashes)
+  }
+
+  claim if result is some(route) { keeps_clashes(route, program.levels) }
+
+  if not is_worth_routing(program, thresholds) or carries_register(program) { return none }
+
+  clashes = Clashes(program)
+  direct = direct_route(clashes, program.levels, thresholds)
+  Detour { levels, route } = find_detour(program, clashes, direct, thresholds) else return direct
+  program.levels = levels
+  route
+}
 
 // Returns none if the levels' iterations have to run one at a time, or that would be as fast.
 fn direct_route(clashes: Clashes, all_levels: [Level], thresholds: Thresholds) -> Route? {

@@ -15,7 +15,7 @@ data Pace { lanes: Int, row: Int, has_cores: Bool }
 
 fn pace_of(code: [u8]) -> Pace {
   var program = bytecode.decode(code)
-  route = choose_route(edit program, Thresholds {}) else {
+  route = reorder_and_route(edit program, Thresholds {}) else {
     (last, trips) = (program.levels.size - 1, program.trips())
     row = longest_run(program.levels[last].counter, program.levels[..last], trips)
     return Pace { lanes: 1, row: min(row, lane_count), has_cores: false }

@@ -6,12 +6,6 @@ spec fn order_of(pair: Pair, levels: [Level], clashes: Clashes) -> Standing {
   standing(pair, levels, origin(clashes.trips.size))
 }
 
-spec fn orders_clashes_as(levels: [Level], others: [Level], clashes: Clashes) -> Bool {
-  every pair: Pair {
-    if must_lead(pair, others, clashes) { must_lead(pair, levels, clashes) }
-  }
-}
-
 // The levels cut and pin just those loops that make more than one trip, and none makes none.
 spec fn is_busy(levels: [Level], trips: [Size]) -> Bool {
   is_nested(levels, trips.size)
@@ -200,25 +194,13 @@ proof fn outer_loops_can_be_split_off(route: Route, start: Route) {
   }
 }
 
-// The levels keep the order that the program gives any two iterations that meet in a cell.
-internal spec fn keeps_meetings(levels: [Level], program: Program) -> Bool {
-  every pair: Pair {
-    if program.runs_in_order(pair) and has_meeting(pair, program) {
-      standing(pair, levels, origin(program.counters.size)) is :ahead
+// Its levels keep the clashes in the order that the others give them, and so does any route.
+spec fn Detour.is_sound(self, others: [Level], clashes: Clashes) -> Bool {
+  is_complete(@levels, clashes.trips.size)
+    and orders_clashes_as(@levels, others, clashes)
+    and if @route is some(route) {
+      route.is_valid() and route.clashes == clashes and keeps_clashes(route, @levels)
     }
-  }
-}
-
-internal spec fn has_meeting(pair: Pair, program: Program) -> Bool {
-  any earlier in program.body {
-    any later in program.body {
-      earlier.operand is :cell(a)
-        and later.operand is :cell(b)
-        and (earlier.operation is :store or later.operation is :store)
-        and a.grid == b.grid
-        and value_at(a.cell, pair.earlier) == value_at(b.cell, pair.later)
-    }
-  }
 }
 
 // No clash is put in order by the one level, and reversed by the other.
