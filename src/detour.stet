@@ -14,15 +14,6 @@ const detour_effort = 8.0
 // Times are only estimated, so a detour has to get below this share of the direct route's.
 const detour_share = 0.8
 
-// The times to start a row of single iterations, and to decode a turn. These and the other times
-// here are measured in iterations that run singly.
-const row_time = 3.0
-const turn_time = 7.0
-
-// A lane takes this long for each cell that it steps over, up to so many cells.
-const cell_time = 1.0 / 24.0
-const far_step = 12
-
 // With no route, the levels' iterations run one at a time.
 data Detour { levels: List<Level>, route: Route? }
 
@@ -119,24 +110,4 @@ fn can_replace(levels: [Level], others: [Level], clashes: Clashes) -> Bool {
 
   proof uncrossed_levels_agree(levels, others, clashes)
   true
-}
-
-// Estimates the time for each iteration, on a route or else singly along the levels.
-fn time_of(route: read Route?, levels: [Level], clashes: Clashes) -> F64 {
-  way = route else {
-    last = levels.size - 1
-    row = longest_run(levels[last].counter, levels[..last], clashes.trips)
-    return 1.0 + row_time / F64(min(row, lane_count))
-  }
-
-  lanes = min(longest_run(way.lanes, way.inner, clashes.trips), lane_count)
-  var decoding = turn_time / F64(lanes)
-  if way.wavefront is some(wavefront) {
-    columns = longest_run(wavefront.columns, way.inner, clashes.trips)
-    decoding *= F64(wavefront.turns(lanes, columns)) / F64(columns)
-  }
-
-  along = way.wavefront?.columns else way.lanes
-  cells = clashes.uses.sum(use => min(use.cell.steps[along].abs(), far_step))
-  decoding + cell_time * F64(cells) / F64(max(clashes.uses.size, 1))
 }

@@ -2,7 +2,7 @@
 // changes the order of iterations that don't clash, so the cells get the bits that the bytecode
 // asks for.
 
-part detour, proofs/route
+part detour, estimate, proofs/route
 
 import ./bands { Bands }
 import ./clash { Clashes, clash_is_mutual }
@@ -134,6 +134,9 @@ const fewest_bands = 12
 // More stretches would keep more cores busy, but each begins with none of its cells in the cache.
 const stretches_in_row = 6
 
+// Staging a loop's cells costs about this many times as much as giving it the lanes would.
+const staging_cost = 3
+
 // Gives the program a detour's levels if there is one, and returns a route for the levels that it
 // then has. Returns none if its iterations have to run one at a time, or that would be as fast.
 internal fn reorder_and_route(edit program: Program, thresholds: Thresholds) -> Route? {
@@ -177,7 +180,7 @@ fn direct_route(clashes: Clashes, all_levels: [Level], thresholds: Thresholds) -
   // Even where it needs no lag, a wavefront's staging beats gathering every operand.
   innermost = levels[levels.size - 1].counter
   if route.wavefront is none
-      and lane_cost(clashes, route.lanes) > 3 * lane_cost(clashes, innermost) {
+      and lane_cost(clashes, route.lanes) > staging_cost * lane_cost(clashes, innermost) {
     if choose_wavefront(clashes, levels, thresholds) is some(staged) { route = staged }
   }
 
@@ -352,17 +355,6 @@ fn plain_loops(levels: [Level]) -> List<Size> {
   }
 
   levels.filter_map(level => if level.step == 1 { level.counter } else { none })
-}
-
-// Estimates the time for a turn's reads and writes, for each lane that's in use.
-fn lane_cost(clashes: Clashes, counter: Size) -> Int {
-  cost = clashes.uses.sum(use => {
-    across = use.cell.steps[counter]
-    reach = if across == 1 { 1 } else if across.abs() <= cells_per_line { 2 } else { 4 }
-    if use.is_write { 2 * reach } else { reach }
-  })
-
-  cost * lane_count / min(clashes.trips[counter], lane_count)
 }
 
 // Has a free loop's own level hand out a run of trips at a time, and lengthens its tiles to match.
