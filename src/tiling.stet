@@ -7,8 +7,8 @@ import ./instruction { Address }
 import ./legality { find_broken, keeps_all }
 import ./linear { Point }
 import ./nest { Nest, is_address_of, trips_of }
-import ./schedule { Level, is_complete, is_nested, is_order, loop_order, pins, untiled }
-import ./trial { tried_misses }
+import ./schedule { Level, is_complete, is_order, loop_order, untiled }
+import ./trial { try_uncut }
 
 // A tile is its number of trips in each loop. `refused` is the best tile that wasn't legal, if it
 // would have beaten the chosen schedule, along with the index of a dependence that it may break.
@@ -62,13 +62,7 @@ spec fn holds_body(lines: Lines, nest: Nest, tile: [Size], corner: [Int], cache:
 // get the misses below this share of the best so far.
 const worthwhile_share = 0.9
 
-// A trip that touches more than this many caches' worth of lines is taken to leave none for the
-// next.
-const hopeless_overflow = 3
-
-// Many nests get a trial uncut, so that has to be quick. One of tiles covers more, but is rare.
-const uncut_effort = 128
-const tiled_effort = 2048
+fn is_worthwhile(misses: F64, rival: F64) -> Bool { misses < worthwhile_share * rival }
 
 internal fn choose_tiling(
   nest: Nest,
@@ -86,7 +80,7 @@ internal fn choose_tiling(
 
   model = Model { trips: nest.trips(), footprint: Footprint(nest, cache.cells_per_line), cache }
   var best_misses = model.misses(best.levels), refused_misses = best_misses
-  tried = model.tried_uncut(nest, best.levels)
+  trial = try_uncut(nest, cache, model.footprint, best.levels)
 
   // The loops from `start` inward are tiled together, and those outside them are left alone.
   for start in reverse 0..order.size {
@@ -96,8 +90,10 @@ internal fn choose_tiling(
     proof footprint_has_body(model.footprint, nest, tile, cache)
     levels = tiled(order, start, tile, model.trips)
     misses = model.misses(levels)
-    if misses >= worthwhile_share * best_misses { continue }
-    if tried is some(uncut) and uncut.beats(levels, misses, nest, cache) { continue }
+    if not is_worthwhile(misses, best_misses) { continue }
+    if trial is some(uncut) and not is_worthwhile(misses, uncut.misses) {
+      if uncut.beats(levels, misses, nest, cache) { continue }
+    }
 
     if find_broken(levels, dependences) is some(dependence) {
       if misses < refused_misses {
@@ -108,7 +104,7 @@ internal fn choose_tiling(
     }
   }
 
-  if refused_misses >= worthwhile_share * best_misses { best.refused = none }
+  if not is_worthwhile(refused_misses, best_misses) { best.refused = none }
   best
 }
 
@@ -199,40 +195,6 @@ fn Model.misses(self, levels: [Level]) -> F64 {
   }
 
   @lines_per_iteration(box)
-}
-
-// The misses per iteration in a trial of the uncut loop at a depth.
-type Tried { depth: Size, misses: F64 }
-
-// The estimate has a trip that overflows the cache leave nothing for the next, which may be far
-// from true if it nearly fits. So this tries the outermost such loop, if there is one.
-fn Model.tried_uncut(self, nest: Nest, levels: [Level]) -> Tried? {
-  proved require is_nested(levels, nest.loops.size)
-
-  var trip = @trips
-  for depth, level in levels {
-    if trip[level.counter] == 1 { continue }
-
-    trip[level.counter] = 1
-    if @fits(trip) { break }
-    if @footprint.lines(trip) > hopeless_overflow * @cache.lines { continue }
-    if tried_misses(nest, @cache, levels, depth, uncut_effort) is some(misses) {
-      return Tried { depth, misses }
-    }
-  }
-
-  none
-}
-
-// Whether some tiles would save nothing. Their estimate errs on the high side, so they only lose
-// after a trial of their own, if they can have one.
-fn Tried.beats(self, levels: [Level], estimate: F64, nest: Nest, cache: Cache) -> Bool {
-  proved require is_nested(levels, nest.loops.size)
-
-  if estimate < worthwhile_share * @misses { return false }
-
-  depth = levels[..@depth].find_where(level => level.step > 1) else @depth
-  (tried_misses(nest, cache, levels, depth, tiled_effort) else estimate) >= @misses
 }
 
 // Starts with two trips of each of the loops, and keeps doubling the side that saves the most, or
