@@ -145,8 +145,8 @@ pub fn Plan.new(nest: Nest, cache: Cache, max_loops: Int = 8) -> Plan fails Prob
   }
 
   tiling = choose_tiling(nest, cache, choice.order, dependences)
-  rejected_tile = tiling.refused.map(((tile, blamed)) => {
-    (sides, dependence) = (choice.order.map(i => tile[i]), dependences[blamed])
+  rejected_tile = tiling.refused.map(refusal => {
+    (sides, dependence) = (choice.order.map(i => refusal.tile[i]), dependences[refusal.dependence])
     reversed = find_reversal(nest, dependence, choice.order, sides)
     RejectedTile { tile: sides, dependence, reversed }
   })

@@ -10,9 +10,12 @@ import ./nest { Nest, is_address_of, trips_of }
 import ./schedule { Level, is_complete, is_order, loop_order, untiled }
 import ./trial { try_uncut }
 
-// A tile is its number of trips in each loop. `refused` is the best tile that wasn't legal, if it
-// would have beaten the chosen schedule, along with the index of a dependence that it may break.
-internal data Tiling { levels: List<Level>, tile: List<Size>?, refused: (List<Size>, Size)? }
+// A tile is its number of trips in each loop, and `misses` is the estimate for each iteration.
+// `refused` is the best tile that wasn't legal, if it would have beaten the chosen schedule.
+internal data Tiling { levels: List<Level>, tile: List<Size>?, misses: F64, refused: TileRefusal? }
+
+// A tile that would save misses, and the index of a dependence that it may break.
+internal data TileRefusal { tile: List<Size>, misses: F64, dependence: Size }
 
 // The levels end each counter with a plain loop, and have those in the given order.
 internal spec fn follows(levels: [Level], order: [Size]) -> Bool {
@@ -75,11 +78,11 @@ internal fn choose_tiling(
   claim follows(result.levels, order)
   claim result.is_sound(nest, cache)
 
-  var best = Tiling { levels: untiled(order), tile: none, refused: none }
+  var best = Tiling { levels: untiled(order), tile: none, misses: 0.0, refused: none }
   if nest.is_empty() { return best }
 
   model = Model { trips: nest.trips(), footprint: Footprint(nest, cache.cells_per_line), cache }
-  var best_misses = model.misses(best.levels), refused_misses = best_misses
+  best.misses = model.misses(best.levels)
   trial = try_uncut(nest, cache, model.footprint, best.levels)
 
   // The loops from `start` inward are tiled together, and those outside them are left alone.
@@ -90,21 +93,23 @@ internal fn choose_tiling(
     proof footprint_has_body(model.footprint, nest, tile, cache)
     levels = tiled(order, start, tile, model.trips)
     misses = model.misses(levels)
-    if not is_worthwhile(misses, best_misses) { continue }
+    if not is_worthwhile(misses, best.misses) { continue }
     if trial is some(uncut) and not is_worthwhile(misses, uncut.misses) {
       if uncut.beats(levels, misses, nest, cache) { continue }
     }
 
     if find_broken(levels, dependences) is some(dependence) {
-      if misses < refused_misses {
-        (best.refused, refused_misses) = ((tile, dependence), misses)
-      }
+      if best.refused is some(earlier) and earlier.misses <= misses { continue }
+      best.refused = TileRefusal { tile, misses, dependence }
     } else {
-      (best.levels, best.tile, best_misses) = (levels, tile, misses)
+      (best.levels, best.tile, best.misses) = (levels, tile, misses)
     }
   }
 
-  if not is_worthwhile(refused_misses, best_misses) { best.refused = none }
+  if best.refused is some(refusal) and not is_worthwhile(refusal.misses, best.misses) {
+    best.refused = none
+  }
+
   best
 }
 
