@@ -8,10 +8,46 @@ import ./peak { Extreme, Peak, Place }
 import ./program { Counter, Program }
 import ./schedule { Level, untiled }
 
-// Makes up a program. Most of its addresses are small shifts of their grid's layout, as in a
-// stencil.
+fn on_cell(operation: Operation, grid: Size, start: Int, steps: [Int]) -> Instruction<Address> {
+  Instruction { operation, operand: :cell(Address { grid, cell: Linear { start, steps } }) }
+}
+
+fn multiply_by(factor: F64) -> Instruction<Address> {
+  Instruction { operation: :multiply, operand: :constant(factor) }
+}
+
+// Returns a program that runs the body in loops as written, on so many grids that just fit it.
+fn assembled(trips: [Size], grid_count: Size, take body: List<Instruction<Address>>) -> Program {
+  grids = List.filled_by(grid_count, i => fitted_grid(i, trips, edit body))
+  counters = trips.map(count => Counter { name: "c", trips: count })
+  Program { grids, counters, levels: untiled(List.filled_by(trips.size, i => Size(i))), body }
+}
+
+// Returns a grid with not a cell to spare, and moves its addresses into it.
+fn fitted_grid(grid: Size, trips: [Size], edit body: [Instruction<Address>]) -> Grid {
+  reaches = body.filter_map(instruction => {
+    if instruction.operand is :cell(address) and address.grid == grid {
+      address.cell.reach(trips)
+    } else {
+      none
+    }
+  })
+
+  low = reaches.map(reach => reach.low).min() else 0
+  high = reaches.map(reach => reach.high).max() else 0
+  for edit instruction in body {
+    if edit instruction.operand is :cell(address) and address.grid == grid {
+      address.cell.start -= low
+    }
+  }
+
+  Grid("g{grid}", [high - low + 1])
+}
+
 type Maker { rng: Rng, trips: List<Size> = [], layouts: List<List<Int>> = [] }
 
+// Makes up a program. Most of its addresses are small shifts of their grid's layout, as in a
+// stencil.
 internal fn random_program(seed: u64) -> Program {
   var maker = Maker { rng: random.new(seed) }
   maker.trips = maker.random_trips()
@@ -29,16 +65,17 @@ internal fn random_program(seed: u64) -> Program {
     }
   }
 
-  var grids = List.filled_by(layouts, i => fitted_grid(i, maker.trips, edit body))
+  var program = assembled(maker.trips, layouts, body)
 
   // Bytecode may declare one grid twice.
-  if grids.size > 1 and maker.rng.chance(0.1) {
+  if layouts > 1 and maker.rng.chance(0.1) {
+    edit grids = program.grids
     grids[0] = Grid("g0", [max(grids[0].size, grids[1].size)])
     grids[1] = grids[0]
   }
 
-  counters = maker.trips.map(trips => Counter { name: "c", trips })
-  Program { grids, counters, levels: maker.levels(), body }
+  program.levels = maker.levels()
+  program
 }
 
 // Up to two loops are long enough to fill the lanes.
@@ -108,30 +145,9 @@ fn Maker.statement(edit self, sources: Int, target: Size) -> List<Instruction<Ad
   }
 
   // This keeps a long chain of sums from reaching infinity.
-  code.push(Instruction { operation: :multiply, operand: :constant(0.25) })
+  code.push(multiply_by(0.25))
   code.push(Instruction { operation: :store, operand: @cell(target) })
   code
-}
-
-// Returns a grid with not a cell to spare, and moves its addresses into it.
-fn fitted_grid(grid: Size, trips: [Size], edit body: [Instruction<Address>]) -> Grid {
-  reaches = body.filter_map(instruction => {
-    if instruction.operand is :cell(address) and address.grid == grid {
-      address.cell.reach(trips)
-    } else {
-      none
-    }
-  })
-
-  low = reaches.map(reach => reach.low).min() else 0
-  high = reaches.map(reach => reach.high).max() else 0
-  for edit instruction in body {
-    if edit instruction.operand is :cell(address) and address.grid == grid {
-      address.cell.start -= low
-    }
-  }
-
-  Grid("g{grid}", [high - low + 1])
 }
 
 // Makes up a sweep over rows and columns, and perhaps layers, that updates a grid in place from
@@ -155,91 +171,54 @@ internal fn random_sweep(seed: u64) -> Program {
 
   // Needing the cells to the west and north leaves neither loop free.
   steps = copy maker.layouts[0]
-  var body = [0, -steps[steps.size - 1], -steps[steps.size - 2]].map(start => {
-    Instruction {
-      operation: :add,
-      operand: :cell(Address { grid: 0, cell: Linear { start, steps } }),
-    }
-  })
-
-  body.push(Instruction { operation: :multiply, operand: :constant(0.3) })
-  body.push(Instruction { operation: :store, operand: body[0].operand })
+  starts = [0, -steps[steps.size - 1], -steps[steps.size - 2]]
+  var body = starts.map(start => on_cell(:add, 0, start, steps))
+  body.append([multiply_by(0.3), on_cell(:store, 0, 0, steps)])
   if maker.rng.chance(0.7) {
     body.append(maker.statement(maker.layouts.size, maker.rng.below(maker.layouts.size)))
   }
 
-  grids = List.filled_by(maker.layouts.size, i => fitted_grid(i, maker.trips, edit body))
-  in_order = untiled(List.filled_by(steps.size, i => Size(i)))
-  levels = if maker.rng.chance(0.3) { maker.levels() } else { in_order }
-  Program { grids, counters: maker.trips.map(trips => Counter { name: "c", trips }), levels, body }
+  var program = assembled(maker.trips, maker.layouts.size, body)
+  if maker.rng.chance(0.3) { program.levels = maker.levels() }
+  program
 }
 
 // sea[y][x] = (sea[y][x - 1] + sea[y - 1][x] + sea[y - up][x + right]) * 0.3
 internal fn far_reaching_sweep(trips: [Size; 2], up: Int, right: Int) -> Program {
   steps: List<Int> = [trips[1] + 20, 1]
-  var body = [-1, -steps[0], right - up * steps[0], 0].map(start => {
-    Instruction {
-      operation: :add,
-      operand: :cell(Address { grid: 0, cell: Linear { start, steps } }),
-    }
-  })
-
-  body[3].operation = :store
-  body.insert(3, Instruction { operation: :multiply, operand: :constant(0.3) })
-  Program {
-    grids: [fitted_grid(0, trips, edit body)],
-    counters: trips.map(count => Counter { name: "c", trips: count }),
-    levels: untiled([0, 1]),
-    body,
-  }
+  sum = [-1, -steps[0], right - up * steps[0]].map(start => on_cell(:add, 0, start, steps))
+  assembled(trips, 1, sum + [multiply_by(0.3), on_cell(:store, 0, 0, steps)])
 }
 
 // Updates each of some grids in place, from its own new cells and those of the grid before it.
 // Grid 0 is only read.
 internal fn chained_sweeps(written: Size) -> Program {
-  (trips, steps): (List<Size>, List<Int>) = ([200, 300], [310, 1])
+  steps = [310, 1]
   var body = List<Instruction<Address>>()
   for grid in 1..=written {
-    for (operation, source, start) in [
-      (Operation.load, grid - 1, -1),
-      (Operation.add, grid, -1),
-      (Operation.add, grid, -310),
-      (Operation.store, grid, 0),
-    ] {
-      if operation is :store {
-        body.push(Instruction { operation: :multiply, operand: :constant(0.3) })
-      }
-
-      body.push(Instruction {
-        operation,
-        operand: :cell(Address { grid: source, cell: Linear { start, steps } }),
-      })
-    }
+    body.append([
+      on_cell(:load, grid - 1, -1, steps),
+      on_cell(:add, grid, -1, steps),
+      on_cell(:add, grid, -310, steps),
+      multiply_by(0.3),
+      on_cell(:store, grid, 0, steps),
+    ])
   }
 
-  grids = List.filled_by(written + 1, i => fitted_grid(i, trips, edit body))
-  Program {
-    grids,
-    counters: trips.map(count => Counter { name: "c", trips: count }),
-    levels: untiled([0, 1]),
-    body,
-  }
+  assembled([200, 300], written + 1, body)
 }
 
 // line[x + to] = line[x + from] / 2, in which each trip has an idle loop with a huge factor.
 internal fn shifted_copy(from: Int, to: Int) -> Program {
-  at: List<Operand<Address>> = [from, to].map(start => {
-    Operand<Address>.cell(Address { grid: 0, cell: Linear { start, steps: [1, Int.min_value()] } })
-  })
-
+  steps = [1, Int.min_value()]
   Program {
     grids: [Grid("line", [300])],
     counters: [Counter { name: "x", trips: 200 }, Counter { name: "idle", trips: 1 }],
     levels: untiled([0, 1]),
     body: [
-      Instruction { operation: :load, operand: at[0] },
+      on_cell(:load, 0, from, steps),
       Instruction { operation: :divide, operand: :constant(2.0) },
-      Instruction { operation: :store, operand: at[1] },
+      on_cell(:store, 0, to, steps),
     ],
   }
 }
@@ -264,7 +243,7 @@ internal fn with_components(take program: Program, seed: u64) -> Program {
   program
 }
 
-// Has peaks gather the accumulator at some places in the body. Most are in a grid of their own, but
+// Has peaks gather the accumulator at some points in the body. Most are in a grid of their own, but
 // bytecode may put them anywhere.
 internal fn with_peaks(take program: Program, seed: u64) -> Program {
   var rng = random.new(seed)

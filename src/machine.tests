@@ -203,30 +203,6 @@ fn shape_of(route: Route?) -> Text {
     + " {way.wavefront?.lag else 0} {way.stretch else 0}"
 }
 
-test "a peak finds one high cell wherever it is, and takes nothing from an idle lane" {
-  set_time_limit(120s)
-  var program = each(shifted_copy(0, 0), shifted_copy(0, 1), chained_sweeps(1), chained_sweeps(5))
-  :cell(first) = program.body[0].operand else panic("the body begins with a read")
-  (floor, top) = (Grid("floor", program.grids[first.grid].extents), Grid("top", []))
-  program.grids.append([floor, top])
-  address = Address { ..first, grid: program.grids.size - 2 }
-  peak = Peak { extreme: :highest, grid: program.grids.size - 1, cell: 0 }
-  program.body.push(Instruction { operation: :load, operand: :cell(address) })
-  program.body.push(Instruction { operation: :store, operand: :peak(peak) })
-
-  // All the values are below 0, which is what an idle lane starts with.
-  var rng = random.new(1)
-  for _ in 0..12 {
-    counts = program.trips().map(trips => [0, trips - 1, rng.below(trips)][rng.below(3)])
-    var machine = Machine(program.grids)
-    machine.cells(floor).fill(-2.0)
-    machine.cells(floor)[address.cell.at(counts)] = -1.0
-    machine.cells(top)[0] = -3.0
-    _ = machine.run_program(program, eager)
-    expect machine.cells(top) == [-1.0]
-  }
-}
-
 // Returns one of a few values, so that many iterations tie for a peak, but seldom the first.
 fn tying_value(edit rng: Rng, rare: [F64]) -> F64 {
   if rng.chance(0.02) { rare[rng.below(rare.size)] } else { 0.0 }
@@ -246,41 +222,68 @@ test "places get the plain bits on any route, even in a tie, and never change th
   }
 }
 
-test "a place names the first high cell as written, whichever lane or core finds it" {
-  set_time_limit(120s)
-  var program = each(shifted_copy(0, 0), shifted_copy(0, 1), chained_sweeps(1), chained_sweeps(5))
-  if each(false, true) { program = with_counters_reversed(program) }
+// A test that calls this runs in rows, singly, and in a wavefront on several cores and on one.
+fn each_way_to_run() -> Program {
+  each(shifted_copy(0, 0), shifted_copy(0, 1), chained_sweeps(1), chained_sweeps(5))
+}
+
+// Returns an iteration's counts, each of which is likely to be at an end of its loop.
+fn random_counts(program: Program, edit rng: Rng) -> List<Int> {
+  program.trips().map(trips => [0, trips - 1, rng.below(trips)][rng.below(3)])
+}
+
+const top = Grid("top", [])
+const top_place = Grid("at", [2])
+
+// Has the program keep the highest cell of a new grid in `top`, and runs it with cells of -1 for
+// some iterations and -2 for the rest. Those are below 0, which is what an idle lane starts with.
+fn run_with_high_cells(take program: Program, highs: [List<Int>], has_place: Bool) -> Machine {
   :cell(first) = program.body[0].operand else panic("the body begins with a read")
-  (floor, top, at) =
-    (Grid("floor", program.grids[first.grid].extents), Grid("top", []), Grid("at", [2]))
-  program.grids.append([floor, top, at])
-  address = Address { ..first, grid: program.grids.size - 3 }
-  place = Place { grid: program.grids.size - 1, firsts: [0, 0] }
-  peak = Peak { extreme: :highest, grid: program.grids.size - 2, cell: 0, place }
+  floor = Grid("floor", program.grids[first.grid].extents)
+  address = Address { ..first, grid: program.grids.size }
+  var peak = Peak { extreme: :highest, grid: address.grid + 1, cell: 0 }
+  program.grids.append([floor, top])
+  if has_place {
+    peak.place = Place { grid: program.grids.size, firsts: [0, 0] }
+    program.grids.push(top_place)
+  }
+
   program.body.push(Instruction { operation: :load, operand: :cell(address) })
   program.body.push(Instruction { operation: :store, operand: :peak(peak) })
 
-  // All the values are below 0, which is what an idle lane starts with.
+  var machine = Machine(program.grids)
+  machine.cells(floor).fill(-2.0)
+  for counts in highs { machine.cells(floor)[address.cell.at(counts)] = -1.0 }
+  machine.cells(top)[0] = -3.0
+  _ = machine.run_program(program, eager)
+  machine
+}
+
+test "a peak finds one high cell wherever it is, and takes nothing from an idle lane" {
+  set_time_limit(120s)
+  program = each_way_to_run()
   var rng = random.new(1)
-  for round in 0..12 {
-    highs = List.filled_by(
-      1 + round % 4,
-      _ => program.trips().map(trips => [0, trips - 1, rng.below(trips)][rng.below(3)]),
-    )
-    var machine = Machine(program.grids)
-    machine.cells(floor).fill(-2.0)
-    for counts in highs { machine.cells(floor)[address.cell.at(counts)] = -1.0 }
-    machine.cells(top)[0] = -3.0
-    _ = machine.run_program(program, eager)
+  for _ in 0..12 {
+    machine = run_with_high_cells(program, [random_counts(program, edit rng)], has_place: false)
     expect machine.cells(top) == [-1.0]
-    expect machine.cells(at) == highs.sorted()[0].map(count => F64(count))
+  }
+}
+
+test "a place names the first high cell as written, whichever lane or core finds it" {
+  set_time_limit(120s)
+  var program = each_way_to_run(), rng = random.new(1)
+  if each(false, true) { program = with_counters_reversed(program) }
+  for round in 0..12 {
+    highs = List.filled_by(1 + round % 4, _ => random_counts(program, edit rng))
+    machine = run_with_high_cells(program, highs, has_place: true)
+    expect machine.cells(top) == [-1.0]
+    expect machine.cells(top_place) == highs.sorted()[0].map(count => F64(count))
   }
 }
 
 test "bytecode may start a place's counter at the end of an Int" {
   var program = shifted_copy(0, 0)
-  (top, at) = (Grid("top", []), Grid("at", [2]))
-  program.grids.append([top, at])
+  program.grids.append([top, top_place])
   place = Place { grid: 2, firsts: [Int.max_value(), Int.min_value()] }
   peak = Peak { extreme: :highest, grid: 1, cell: 0, place }
   program.body.push(Instruction { operation: :store, operand: :peak(peak) })
@@ -288,5 +291,5 @@ test "bytecode may start a place's counter at the end of an Int" {
   var machine = Machine(program.grids)
   machine.cells(program.grids[0])[199] = 1.0
   machine.run(bytecode.encode(program))
-  expect machine.cells(at) == [2.0.powi(63), -(2.0.powi(63))]
+  expect machine.cells(top_place) == [2.0.powi(63), -(2.0.powi(63))]
 }
