@@ -13,6 +13,20 @@ fn sample() -> Program {
   Program(nest, [Level { counter: 0, step: 2 }] + untiled([0]))
 }
 
+fn refusal(code: [u8]) -> Text {
+  _ = decode(code) catch e {
+    return if e is :bad_bytecode(_, reason) { reason } else { "{e}" }
+  }
+
+  "accepted"
+}
+
+fn refusal_with(code: [u8], at: Size, byte: u8) -> Text {
+  var changed = copy code
+  changed[at] = byte
+  refusal(changed)
+}
+
 const sample_code: List<u8> = [
   'L', 'O', 'O', 'P', 1,
   1, 1, 'h', 1, 3,                     // 5: grid h[3]
@@ -59,18 +73,6 @@ test "peaks have the bytes that the README describes, and read back" {
   expect decode(peak_code[..each(0..peak_code.size)]) fails :bad_bytecode(_, _)
 }
 
-fn peak_refusal_with(at: Size, byte: u8) -> Text {
-  var code = peak_code
-  code[at] = byte
-  refusal(code)
-}
-
-test peak_refusal_with {
-  10, 0x10 => "it reads a peak"
-  12, 1    => "a peak's grid isn't declared"
-  13, 2    => "a peak is outside its grid"
-}
-
 const place_code: List<u8> = [
   'L', 'O', 'O', 'P', 1,
   1, 1, 's', 1, 2,         // 5: grid s[2]
@@ -96,49 +98,29 @@ test "the trace has the places after all the peaks, in the order named" {
   expect seen == ["s1", "s0", "r0", "p0"].flat_map(cell => ["{cell} false", "{cell} true"])
 }
 
-fn place_refusal_with(at: Size, byte: u8) -> Text {
-  var code = place_code
-  code[at] = byte
-  refusal(code)
-}
-
-test place_refusal_with {
-  27, 0x10 => "it reads a peak"
-  30, 2    => "a peak is outside its grid"
-  31, 3    => "a place's grid isn't declared"
-  31, 0    => "a place doesn't have one cell for each counter"
-  19, 0    => "a place doesn't have one cell for each counter"
-}
-
-fn refusal(code: [u8]) -> Text {
-  _ = decode(code) catch e {
-    return if e is :bad_bytecode(_, reason) { reason } else { "{e}" }
-  }
-
-  "accepted"
-}
-
-fn refusal_with(at: Size, byte: u8) -> Text {
-  var code = sample_code
-  code[at] = byte
-  refusal(code)
-}
-
 test refusal_with {
-  4, 2     => "it doesn't begin with LOOP and version 1"
-  7, 0xff  => "a name isn't UTF-8"
-  9, 2     => "an address leaves its grid"
-  13, 4    => "an address leaves its grid"
-  44, 1    => "an address leaves its grid"
-  15, 1    => "a loop's counter isn't declared"
-  16, 0    => "a loop's step is 0"
-  16, 1    => "a loop is inside one that already steps its counter by 1"
-  19, 2    => "a counter has no loop that steps it by 1"
-  20, 1    => "an opcode is unknown or out of place"
-  21, 8    => "an operand's tag is unknown"
-  22, 1    => "an address's grid isn't declared"
-  28, 0x11 => "it stores to a constant"
-  41, 0    => "bytes follow its end"
+  sample_code, 4, 2     => "it doesn't begin with LOOP and version 1"
+  sample_code, 7, 0xff  => "a name isn't UTF-8"
+  sample_code, 9, 2     => "an address leaves its grid"
+  sample_code, 13, 4    => "an address leaves its grid"
+  sample_code, 44, 1    => "an address leaves its grid"
+  sample_code, 15, 1    => "a loop's counter isn't declared"
+  sample_code, 16, 0    => "a loop's step is 0"
+  sample_code, 16, 1    => "a loop is inside one that already steps its counter by 1"
+  sample_code, 19, 2    => "a counter has no loop that steps it by 1"
+  sample_code, 20, 1    => "an opcode is unknown or out of place"
+  sample_code, 21, 8    => "an operand's tag is unknown"
+  sample_code, 22, 1    => "an address's grid isn't declared"
+  sample_code, 28, 0x11 => "it stores to a constant"
+  sample_code, 41, 0    => "bytes follow its end"
+  peak_code, 10, 0x10   => "it reads a peak"
+  peak_code, 12, 1      => "a peak's grid isn't declared"
+  peak_code, 13, 2      => "a peak is outside its grid"
+  place_code, 27, 0x10  => "it reads a peak"
+  place_code, 30, 2     => "a peak is outside its grid"
+  place_code, 31, 3     => "a place's grid isn't declared"
+  place_code, 31, 0     => "a place doesn't have one cell for each counter"
+  place_code, 19, 0     => "a place doesn't have one cell for each counter"
 }
 
 test "a number or a grid that's too large is refused" {
@@ -154,7 +136,9 @@ test "bytecode that's cut short is refused" {
 
 test "no change to one byte makes the reader panic" {
   for at in 0..sample_code.size {
-    for byte in 0..256 { expect not refusal_with(at, u8(byte)).is_empty() }
+    for byte in 0..256 {
+      expect not refusal_with(sample_code, at, u8(byte)).is_empty()
+    }
   }
 }
 
