@@ -6,18 +6,20 @@ import random { Rng }
 
 pub data Sketch { loops: List<Bounds>, shapes: List<List<Int>>, statements: List<Statement> }
 pub data Bounds { from: Int, to: Int }
-pub data Place { grid: Int, subscripts: List<Subscript> }
+
+// A cell as a statement names it, which may be another in each iteration.
+pub data Cell { grid: Int, subscripts: List<Subscript> }
 pub data Subscript { offset: Int, factors: List<Int> }
 
-// A peak may say where it was found, in the grid `found_at`.
-pub data Statement { target: Target, formula: Formula, found_at: Int? = none }
+// A peak's `place` is the grid that says where it was found.
+pub data Statement { target: Target, formula: Formula, place: Int? = none }
 
-pub type Target = cell(Place) | temporary(Text) | highest(Place) | lowest(Place)
+pub type Target = cell(Cell) | temporary(Text) | highest(Cell) | lowest(Cell)
 
 pub type Formula =
   | number(F64)
   | temporary(Text)
-  | cell(Place)
+  | cell(Cell)
   | unary(Unary, Formula)
   | binary(Binary, Formula, Formula)
 
@@ -39,10 +41,10 @@ pub fn Sketch.iterations(self) -> List<List<Int>> {
   all
 }
 
-pub fn Sketch.position(self, place: Place, counters: [Int]) -> Int {
+pub fn Sketch.position(self, cell: Cell, counters: [Int]) -> Int {
   var position = 0
-  for dimension, subscript in place.subscripts {
-    position = position * @shapes[place.grid][dimension] + subscript.offset
+  for dimension, subscript in cell.subscripts {
+    position = position * @shapes[cell.grid][dimension] + subscript.offset
     for i, factor in subscript.factors { position += factor * counters[i] }
   }
 
@@ -57,9 +59,9 @@ fn Sketch.uses_by_cell(self) -> Map<(Int, Int), List<Use>> {
   var by_cell = Map<(Int, Int), List<Use>>()
   for counters in @iterations() {
     for statement in @statements {
-      for (place, is_write) in statement.accesses() {
-        cell = (place.grid, @position(place, counters))
-        by_cell.get_or_insert(cell, []).push(Use { counters, is_write })
+      for (cell, is_write) in statement.accesses() {
+        key = (cell.grid, @position(cell, counters))
+        by_cell.get_or_insert(key, []).push(Use { counters, is_write })
       }
     }
   }
@@ -67,19 +69,19 @@ fn Sketch.uses_by_cell(self) -> Map<(Int, Int), List<Use>> {
   by_cell
 }
 
-// Returns each place that's read or assigned, and whether it's assigned. A peak's cell is neither.
-pub fn Statement.accesses(self) -> List<(Place, Bool)> {
-  var all = places_in(@formula).map(place => (place, false))
-  if @target is :cell(place) { all.push((place, true)) }
+// Returns each cell that's read or assigned, and whether it's assigned. A peak's cell is neither.
+pub fn Statement.accesses(self) -> List<(Cell, Bool)> {
+  var all = cells_in(@formula).map(cell => (cell, false))
+  if @target is :cell(cell) { all.push((cell, true)) }
   all
 }
 
-fn places_in(formula: Formula) -> List<Place> {
+fn cells_in(formula: Formula) -> List<Cell> {
   match formula {
     :number(_) | :temporary(_) => []
-    :cell(place) => [place]
-    :unary(_, inner) => places_in(inner)
-    :binary(_, left, right) => places_in(left) + places_in(right)
+    :cell(cell) => [cell]
+    :unary(_, inner) => cells_in(inner)
+    :binary(_, left, right) => cells_in(left) + cells_in(right)
   }
 }
 
@@ -121,7 +123,7 @@ fn Sketch.evaluate(
   match formula {
     :number(number) => number
     :temporary(name) => named[name]
-    :cell(place) => grids[place.grid][@position(place, counters)]
+    :cell(cell) => grids[cell.grid][@position(cell, counters)]
     :unary(operator, inner) => {
       a = @evaluate(inner, counters, grids, named)
       match operator {
@@ -144,28 +146,31 @@ fn Sketch.evaluate(
   }
 }
 
+// A value that the iteration with these counters gave a peak.
+data Candidate { cell: Cell, is_highest: Bool, place: Int?, value: F64, counters: List<Int> }
+
 // Runs the loops as written, and returns the bits of every cell.
 pub fn Sketch.run_plainly(self) -> List<List<u64>> {
-  var grids = @starting_cells(), aside = List<(Place, Bool, F64, Int?, List<Int>)>()
+  var grids = @starting_cells(), aside = List<Candidate>()
   for counters in @iterations() {
     var named = Map<Text, F64>()
     for statement in @statements {
-      value = @evaluate(statement.formula, counters, grids, named)
+      (value, place) = (@evaluate(statement.formula, counters, grids, named), statement.place)
       match statement.target {
-        :cell(place) => grids[place.grid][@position(place, counters)] = value
+        :cell(cell) => grids[cell.grid][@position(cell, counters)] = value
         :temporary(name) => named[name] = value
-        :highest(place) => aside.push((place, true, value, statement.found_at, counters))
-        :lowest(place) => aside.push((place, false, value, statement.found_at, counters))
+        :highest(cell) => aside.push(Candidate { cell, is_highest: true, place, value, counters })
+        :lowest(cell) => aside.push(Candidate { cell, is_highest: false, place, value, counters })
       }
     }
   }
 
-  for (place, is_highest, value, found_at, counters) in aside {
-    edit cell = grids[place.grid][@position(place, @loops.map(_ => 0))]
-    is_beyond = if is_highest { is_above(value, cell) } else { is_above(cell, value) }
-    if is_beyond or (value.is_nan() and not cell.is_nan()) {
-      cell = value
-      if found_at is some(grid) { grids[grid] = counters.map(counter => F64(counter)) }
+  for Candidate { cell, is_highest, place, value, counters } in aside {
+    edit peak = grids[cell.grid][@position(cell, @loops.map(_ => 0))]
+    is_beyond = if is_highest { is_above(value, peak) } else { is_above(peak, value) }
+    if is_beyond or (value.is_nan() and not peak.is_nan()) {
+      peak = value
+      if place is some(grid) { grids[grid] = counters.map(counter => F64(counter)) }
     }
   }
 
@@ -183,10 +188,8 @@ pub fn Sketch.run_on_machine(self, code: [u8]) -> List<List<u64>> {
   grids.map(grid => bits_of(machine.cells(grid)))
 }
 
-// A processor may give a NaN either sign, so all of them count as one.
-fn bits_of(cells: [F64]) -> List<u64> {
-  cells.map(cell => if cell.is_nan() { F64.nan().bits() } else { cell.bits() })
-}
+// Stet gives every NaN the same `bits`, so test/nan_bits.sh checks the real ones from C.
+fn bits_of(cells: [F64]) -> List<u64> { cells.map(cell => cell.bits()) }
 
 // Loop i is named "c{i}", and grid i is named "g{i}".
 pub fn Sketch.build(self) -> Nest {
@@ -195,14 +198,14 @@ pub fn Sketch.build(self) -> Nest {
   var named = Map<Text, Value>()
   for statement in @statements {
     value = @value(statement.formula, counters, named, edit rng)
-    found_at = statement.found_at.map(grid => @grid(grid))
+    place = statement.place.map(grid => @grid(grid))
     match statement.target {
-      :cell(place) => nest.assign(@grid(place.grid), sums(place, counters, edit rng), value)
+      :cell(cell) => nest.assign(@grid(cell.grid), sums(cell, counters, edit rng), value)
       :temporary(name) => named[name] = nest.add_temporary(name, value)
-      :highest(place) =>
-        nest.keep_highest(@grid(place.grid), sums(place, counters, edit rng), value, found_at)
-      :lowest(place) =>
-        nest.keep_lowest(@grid(place.grid), sums(place, counters, edit rng), value, found_at)
+      :highest(cell) =>
+        nest.keep_highest(@grid(cell.grid), sums(cell, counters, edit rng), value, place)
+      :lowest(cell) =>
+        nest.keep_lowest(@grid(cell.grid), sums(cell, counters, edit rng), value, place)
     }
   }
 
@@ -211,9 +214,9 @@ pub fn Sketch.build(self) -> Nest {
 
 fn Sketch.grid(self, index: Int) -> Grid { Grid("g{index}", @shapes[index]) }
 
-// Each subscript's terms are added in any order, so one place has several spellings.
-fn sums(place: Place, counters: [Sum], edit rng: Rng) -> List<Sum> {
-  place.subscripts.map(subscript => {
+// Each subscript's terms are added in any order, so one cell has several spellings.
+fn sums(cell: Cell, counters: [Sum], edit rng: Rng) -> List<Sum> {
+  cell.subscripts.map(subscript => {
     var terms = List.filled_by(counters.size, i => counters[i].times(subscript.factors[i]))
     rng.shuffle(edit terms)
     var sum = Sum.fixed(subscript.offset)
@@ -232,7 +235,7 @@ fn Sketch.value(
   match formula {
     :temporary(name) => named[name]
     :number(number) => Value.constant(number)
-    :cell(place) => @grid(place.grid).at(sums(place, counters, edit rng))
+    :cell(cell) => @grid(cell.grid).at(sums(cell, counters, edit rng))
     :unary(operator, inner) => {
       a = @value(inner, counters, named, edit rng)
       match operator {
@@ -284,7 +287,7 @@ pub fn random_sketch(
 
   for _ in 0..maker.rng.between(1, 2) {
     if has_extras { maker.add_extras() }
-    statement = Statement { target: :cell(maker.place()), formula: maker.formula(3) }
+    statement = Statement { target: :cell(maker.cell()), formula: maker.formula(3) }
     maker.sketch.statements.push(statement)
   }
 
@@ -293,9 +296,9 @@ pub fn random_sketch(
   maker.sketch
 }
 
-// Adds some peaks that say where they were found, each with a cell of its own. Some are capped, so
-// that many iterations tie for them.
-pub fn Sketch.with_found_peaks(take self, seed: u64) -> Sketch {
+// Adds some peaks that have places, each with a cell of its own. Some are capped, so that many
+// iterations tie for them.
+pub fn Sketch.with_places(take self, seed: u64) -> Sketch {
   var rng = random.new(seed)
   for _ in 0..rng.between(1, 3) {
     (at, is_highest) = (rng.below(@statements.size), rng.chance(0.5))
@@ -308,9 +311,9 @@ pub fn Sketch.with_found_peaks(take self, seed: u64) -> Sketch {
       }
     }
 
-    cell = Place { grid: @shapes.size, subscripts: [] }
+    cell = Cell { grid: @shapes.size, subscripts: [] }
     target: Target = if is_highest { :highest(cell) } else { :lowest(cell) }
-    @statements.insert(at + rng.below(2), Statement { target, formula, found_at: cell.grid + 1 })
+    @statements.insert(at + rng.below(2), Statement { target, formula, place: cell.grid + 1 })
     @shapes.append([[], [@loops.size]])
   }
 
@@ -344,10 +347,10 @@ fn Maker.temporary(edit self) -> Target {
 fn Maker.peak(edit self) -> Target {
   grid = @patterns.size + @rng.below(2)
   @sketch.shapes.grow_to(grid + 1, [2, 2])
-  cell = [@rng.below(2), @rng.below(2)]
+  offsets = [@rng.below(2), @rng.below(2)]
   factors = @sketch.loops.map(_ => 0)
-  place = Place { grid, subscripts: cell.map(offset => Subscript { offset, factors }) }
-  if cell[0] == 0 { :highest(place) } else { :lowest(place) }
+  cell = Cell { grid, subscripts: offsets.map(offset => Subscript { offset, factors }) }
+  if offsets[0] == 0 { :highest(cell) } else { :lowest(cell) }
 }
 
 // Returns a number from `low` to `high`, or now and then a smaller one.
@@ -363,8 +366,8 @@ fn Maker.factors(edit self) -> List<Int> {
   List.filled_by(loops, i => Int(i == chosen))
 }
 
-// Returns a place near the low corner of a grid, and grows the grid to hold it.
-fn Maker.place(edit self) -> Place {
+// Returns a cell near the low corner of a grid, and grows the grid to hold it.
+fn Maker.cell(edit self) -> Cell {
   grid = @rng.below(@patterns.size)
   is_regular = @rng.chance(0.85)
   var subscripts = List<Subscript>()
@@ -381,7 +384,7 @@ fn Maker.place(edit self) -> Place {
     subscripts.push(Subscript { offset, factors })
   }
 
-  Place { grid, subscripts }
+  Cell { grid, subscripts }
 }
 
 fn Maker.formula(edit self, depth: Int) -> Formula {
@@ -390,7 +393,7 @@ fn Maker.formula(edit self, depth: Int) -> Formula {
       return :temporary(@names[@rng.below(@names.size)])
     }
 
-    return if @rng.chance(0.2) { :number(0.5 + @rng.float()) } else { :cell(@place()) }
+    return if @rng.chance(0.2) { :number(0.5 + @rng.float()) } else { :cell(@cell()) }
   }
 
   first = @formula(depth - 1)

@@ -1,5 +1,5 @@
 import loopnest { Cache, Grid, Nest, Plan, Sum, Value }
-import ./model { Place, Sketch, random_sketch }
+import ./model { Cell, Sketch, random_sketch }
 import ./samples { matrix_product, sweep }
 
 test "loops are swapped into memory order where that's safe" {
@@ -83,13 +83,13 @@ test "a cache has to hold a line of whole cells" {
 }
 
 // Two reads, or two writes, are the same if they touch the same cell in every iteration.
-fn different_accesses(sketch: Sketch) -> List<Place> {
+fn different_accesses(sketch: Sketch) -> List<Cell> {
   iterations = sketch.iterations()
-  var by_cells = Map<(Int, List<Int>, Bool), Place>()
+  var by_cells = Map<(Int, List<Int>, Bool), Cell>()
   for statement in sketch.statements {
-    for (place, is_write) in statement.accesses() {
-      cells = iterations.map(counters => sketch.position(place, counters))
-      by_cells[(place.grid, cells, is_write)] = place
+    for (cell, is_write) in statement.accesses() {
+      positions = iterations.map(counters => sketch.position(cell, counters))
+      by_cells[(cell.grid, positions, is_write)] = cell
     }
   }
 
@@ -105,8 +105,8 @@ fn plain_score(sketch: Sketch, order: [Int], line: Int) -> Int {
     stepped = order.first_where(i => run[n][i] != run[n - 1][i]) else panic("iterations differ")
     var moved = copy run[n - 1]
     moved[stepped] += 1
-    for place in accesses {
-      var jump = (sketch.position(place, moved) - sketch.position(place, run[n - 1])).abs()
+    for cell in accesses {
+      var jump = (sketch.position(cell, moved) - sketch.position(cell, run[n - 1])).abs()
       while jump >= 2 * line { (jump, total) = (jump / 2, total + 1) }
       total += min(jump, line)
     }

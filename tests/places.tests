@@ -235,7 +235,7 @@ test "places get the plain model's bits in any order and tiles, and change no ot
   var swapped = 0, tiled = 0
   for seed in 0..3000 {
     (max_loops, max_trips) = [(4, 4), (3, 11), (2, 100)][seed % 3]
-    sketch = random_sketch(u64(seed), max_loops, max_trips, true).with_found_peaks(u64(seed))
+    sketch = random_sketch(u64(seed), max_loops, max_trips, true).with_places(u64(seed))
     if max_trips == 100 and sketch.shapes.any(shape => shape.size > 2) { continue }
 
     // Few random nests can be tiled, so all of those are run, and a sample of the rest.
@@ -246,9 +246,9 @@ test "places get the plain model's bits in any order and tiles, and change no ot
     expect cells == sketch.run_plainly()
 
     var bare = copy sketch
-    for edit statement in bare.statements { statement.found_at = none }
+    for edit statement in bare.statements { statement.place = none }
     for grid, without in bare.run_as_planned() {
-      expect cells[grid] == without or sketch.statements.any(each => each.found_at == grid)
+      expect cells[grid] == without or sketch.statements.any(each => each.place == grid)
     }
 
     expect plan.explanation() == Plan(bare.build(), small_cache).explanation()
