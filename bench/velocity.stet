@@ -1,6 +1,7 @@
 // Times the smoothing of a velocity, whose plan ends in a short loop over its components.
 
 import loopnest { Cache, Grid, Machine, Nest, Plan, Value, as_written }
+import /test/support/checks { best_times }
 
 fn smoothing(v: Grid) -> Nest {
   var nest = Nest()
@@ -15,18 +16,11 @@ fn smoothing(v: Grid) -> Nest {
 fn main() {
   for components in [2, 3, 8] {
     v = Grid("v", [2160, 4320, components])
-    var machine = Machine([v]), best = [1h, 1h]
+    var machine = Machine([v])
     for i, edit cell in machine.cells(v) { cell = 1.0 + F64(i % 1009) / 1009.0 }
 
     codes = [as_written(smoothing(v)), Plan(smoothing(v), Cache()).bytecode()]
-    for _ in 0..5 {
-      for i, code in codes {
-        start = Clock.monotonic()
-        machine.run(code)
-        best[i] = min(best[i], Clock.monotonic() - start)
-      }
-    }
-
+    best = best_times(edit machine, codes, 5)
     Console.print(
       "{components} components: {best[0].ms()} ms as written, {best[1].ms()} ms as planned"
     )

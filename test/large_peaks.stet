@@ -2,28 +2,13 @@
 // cores, in free bands and in a wavefront, and compares them with the same loops written by hand.
 
 import loopnest { Cache, Grid, Machine, Nest, Plan, Sum, as_written }
+import ./support/checks { best_times, report }
+import ./support/heights { columns, h, height_sweep, in_formula, in_temporary, m, n, rows }
 
-const rows = 2160
-const columns = 4320
-
-fn sea_grid(name: Str) -> Grid { Grid(name, [rows, columns]) }
-
-// h[y][x] -= the cell's outflow. If there's a peak, the outflow is a temporary.
-fn heights(h: Grid, m: Grid, n: Grid, peak: Grid?) -> Nest {
-  var nest = Nest()
-  x = nest.add_loop("x", 1, columns - 1)
-  y = nest.add_loop("y", 1, rows - 1)
-  across = m.at([y, x.shift(1)]).minus(m.at([y, x]))
-  var outflow = across.plus(n.at([y.shift(1), x])).minus(n.at([y, x]))
-  if peak is not none { outflow = nest.add_temporary("q", outflow) }
-  nest.assign(h, [y, x], h.at([y, x]).minus(outflow))
-  if peak is some(cell) { nest.keep_highest(cell, [], h.at([y, x])) }
-  nest
-}
+const peak = Grid("peak", [])
 
 fn finds_last_wave(is_planned: Bool) -> Bool {
-  (h, m, n, peak) = (sea_grid("h"), sea_grid("m"), sea_grid("n"), Grid("peak", []))
-  nest = heights(h, m, n, peak)
+  nest = height_sweep(in_temporary, peak)
   var machine = Machine([h, m, n, peak])
   machine.cells(m)[2158 * columns + 4319] = -3.0
   machine.run(if is_planned { Plan(nest, Cache()).bytecode() } else { as_written(nest) })
@@ -32,28 +17,19 @@ fn finds_last_wave(is_planned: Bool) -> Bool {
     and machine.cells(h).count(cell => cell != 0.0) == 1
 }
 
-// The two sweeps take turns, and each keeps its best time, so that other work slows them alike.
 fn is_at_most_twice_as_slow() -> Bool {
-  (h, m, n, peak) = (sea_grid("h"), sea_grid("m"), sea_grid("n"), Grid("peak", []))
-  codes =
-    [heights(h, m, n, none), heights(h, m, n, peak)].map(nest => Plan(nest, Cache()).bytecode())
-  var machine = Machine([h, m, n, peak]), best = [1h; 2]
+  nests = [height_sweep(in_formula), height_sweep(in_temporary, peak)]
+  codes = nests.map(nest => Plan(nest, Cache()).bytecode())
+  var machine = Machine([h, m, n, peak])
   for grid in [h, m, n] { machine.cells(grid).fill(1.0) }
-  for _ in 0..50 {
-    for i, code in codes {
-      start = Clock.monotonic()
-      machine.run(code)
-      best[i] = min(best[i], Clock.monotonic() - start)
-    }
-  }
-
+  best = best_times(edit machine, codes, 50)
   Console.print("{best[0]} inline, and {best[1]} with a temporary and a peak")
   best[1] <= best[0] * 2
 }
 
 // Blends each cell with its new neighbors, and keeps the highest and lowest change.
 fn wavefront_matches_hand() -> Bool {
-  (sea, changes) = (sea_grid("sea"), Grid("changes", [2]))
+  (sea, changes) = (Grid("sea", [rows, columns]), Grid("changes", [2]))
   var nest = Nest()
   x = nest.add_loop("x", 1, columns)
   y = nest.add_loop("y", 1, rows)
@@ -81,16 +57,10 @@ fn wavefront_matches_hand() -> Bool {
 }
 
 fn main() -> u8 {
-  checks = [
+  report([
     ("the last wave, as written", finds_last_wave(false)),
     ("the last wave, as planned", finds_last_wave(true)),
     ("the time", is_at_most_twice_as_slow()),
     ("the wavefront", wavefront_matches_hand()),
-  ]
-
-  for (title, is_right) in checks {
-    if not is_right { Console.print("Wrong: {title}") }
-  }
-
-  if checks.all(((_, is_right)) => is_right) { 0 } else { 1 }
+  ])
 }

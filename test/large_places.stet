@@ -2,27 +2,11 @@
 // bands and in a wavefront.
 
 import loopnest { Cache, Grid, Machine, Nest, Plan, Value, as_written }
+import ./support/checks { best_times, report }
+import ./support/heights { columns, h, height_sweep, in_temporary, m, n, rows }
 
-const rows = 2160
-const columns = 4320
-
-const h = Grid("h", [rows, columns])
-const m = Grid("m", [rows, columns])
-const n = Grid("n", [rows, columns])
 const peak = Grid("peak", [])
 const place = Grid("place", [2])
-
-// h[y][x] -= the cell's outflow, and the highest result is kept.
-fn heights(found_at: Grid?) -> Nest {
-  var nest = Nest()
-  x = nest.add_loop("x", 1, columns - 1)
-  y = nest.add_loop("y", 1, rows - 1)
-  across = m.at([y, x.shift(1)]).minus(m.at([y, x]))
-  outflow = nest.add_temporary("q", across.plus(n.at([y.shift(1), x])).minus(n.at([y, x])))
-  nest.assign(h, [y, x], h.at([y, x]).minus(outflow))
-  nest.keep_highest(peak, [], h.at([y, x]), found_at)
-  nest
-}
 
 fn finds_last_wave(code: [u8]) -> Bool {
   var machine = Machine([h, m, n, peak, place])
@@ -56,38 +40,26 @@ fn wavefront_shows_where_it_blew_up() -> Bool {
   machine.cells(peak)[0].is_nan() and machine.cells(place) == [700.0, 1500.0]
 }
 
-// The two sweeps take turns, and each keeps its best time, so that other work slows them alike.
 // Without its vectors, the machine would take over ten times as long.
 fn keeps_fast_ways() -> Bool {
-  codes = [heights(none), heights(place)].map(nest => Plan(nest, Cache()).bytecode())
-  var machine = Machine([h, m, n, peak, place]), best = [1h; 2]
+  nests = [height_sweep(in_temporary, peak), height_sweep(in_temporary, peak, place)]
+  codes = nests.map(nest => Plan(nest, Cache()).bytecode())
+  var machine = Machine([h, m, n, peak, place])
   for grid in [h, m, n] { machine.cells(grid).fill(1.0) }
-  for _ in 0..50 {
-    for i, code in codes {
-      start = Clock.monotonic()
-      machine.run(code)
-      best[i] = min(best[i], Clock.monotonic() - start)
-    }
-  }
-
+  best = best_times(edit machine, codes, 50)
   Console.print("{best[0]} with a peak, and {best[1]} with its place too")
   best[1] <= best[0] * 3
 }
 
 fn main() -> u8 {
-  (written, planned) = (as_written(heights(place)), Plan(heights(place), Cache()).bytecode())
-  checks = [
+  nest = height_sweep(in_temporary, peak, place)
+  (written, planned) = (as_written(nest), Plan(nest, Cache()).bytecode())
+  report([
     ("the last wave, as written", finds_last_wave(written)),
     ("the last wave, as planned", finds_last_wave(planned)),
     ("the equal waves, as written", finds_first_of_equal_waves(written)),
     ("the equal waves, as planned", finds_first_of_equal_waves(planned)),
     ("the wavefront", wavefront_shows_where_it_blew_up()),
     ("the time", keeps_fast_ways()),
-  ]
-
-  for (title, is_right) in checks {
-    if not is_right { Console.print("Wrong: {title}") }
-  }
-
-  if checks.all(((_, is_right)) => is_right) { 0 } else { 1 }
+  ])
 }

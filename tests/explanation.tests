@@ -1,6 +1,7 @@
 import loopnest { Cache, Grid, Nest, Plan, Sum, Value }
 import ./model { random_sketch }
-import ./samples { height_sweep, matrix_product, sweep }
+import ./samples { matrix_product, sweep }
+import /test/support/heights { height_sweep }
 
 test "a rejection names two iterations that would be reversed" {
   expect Plan(sweep(1000, 1, -1), Cache(32 * 1024)).explanation() == """
@@ -117,7 +118,7 @@ fn advice(grid: Str) -> Text {
 }
 
 fn outflow_in(q: Grid, subscripts: [Sum]) -> Plan {
-  nest = height_sweep([2160, 4320], (edit nest, outflow) => {
+  nest = height_sweep((edit nest, outflow) => {
     nest.assign(q, subscripts, outflow)
     q.at(subscripts)
   })

@@ -1,19 +1,19 @@
 import loopnest {
   Cache, Grid, Machine, Nest, Plan, Problem, Sum, Value, as_written, each_touch, listing,
 }
-import ./samples { either_bytecode, height_sweep, touches_of }
+import ./samples { either_bytecode, touches_of }
+import /test/support/heights { height_sweep, in_formula, in_temporary }
 
 const one = Value.constant(1.0)
 
 fn at(subscript: Int) -> List<Sum> { [Sum.fixed(subscript)] }
 
 test "a temporary and a peak leave a sweep with the plan that it had without them" {
-  named = height_sweep([2160, 4320], (edit nest, q) => nest.add_temporary("q", q), Grid("peak", []))
+  named = height_sweep(in_temporary, Grid("peak", []))
   plan = Plan(named, Cache())
   expect plan.order == ["y", "x"] and plan.score == 56_116_530 and plan.written_score == 950_046_354
   expect plan.dependences.is_empty() and plan.rejected.is_empty() and plan.rejected_tile is none
-  expect plan.explanation()
-    == Plan(height_sweep([2160, 4320], (edit _, q) => q), Cache()).explanation()
+  expect plan.explanation() == Plan(height_sweep(in_formula), Cache()).explanation()
 }
 
 // Keeps the highest h[y][x] in s[0] and the lowest in s[1], and perhaps the highest abs in s[0].

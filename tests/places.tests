@@ -2,7 +2,8 @@ import loopnest {
   Cache, Grid, Machine, Nest, Plan, Problem, Sum, Value, as_written, each_touch, listing,
 }
 import ./model { Sketch, random_sketch }
-import ./samples { either_bytecode, height_sweep, touches_of }
+import ./samples { either_bytecode, touches_of }
+import /test/support/heights { height_sweep, in_formula, in_temporary }
 
 const one = Value.constant(1.0)
 
@@ -130,15 +131,13 @@ test "a counter that no float holds is given as the nearest one" {
 }
 
 test "a place leaves a sweep with the plan that it had without it" {
-  (extents, peak) = ([2160, 4320], Grid("peak", []))
-  nest = height_sweep(extents, (edit sweep, q) => sweep.add_temporary("q", q), peak, pair("at"))
+  nest = height_sweep(in_temporary, Grid("peak", []), pair("at"))
   plan = Plan(nest, Cache())
   expect plan.order == ["y", "x"] and plan.score == 56_116_530
   expect plan.dependences.is_empty() and plan.rejected.is_empty() and plan.rejected_tile is none
 
   cache = each(Cache(), Cache(4096))
-  expect Plan(nest, cache).explanation()
-    == Plan(height_sweep(extents, (edit _, q) => q), cache).explanation()
+  expect Plan(nest, cache).explanation() == Plan(height_sweep(in_formula), cache).explanation()
 }
 
 test "a place is in the listing, with its counters' own values" {

@@ -31,25 +31,6 @@ pub fn sweep(size: Int, dy: Int, dx: Int) -> Nest {
   nest
 }
 
-// h[y][x] -= m[y][x + 1] - m[y][x] + n[y + 1][x] - n[y][x]. `hold` is given each
-// cell's outflow, and returns the value that stands for it.
-pub fn height_sweep(
-  extents: [Int; 2],
-  hold: fn(edit Nest, Value) -> Value fails Problem,
-  peak: Grid? = none,
-  place: Grid? = none,
-) -> Nest {
-  (h, m, n) = (Grid("h", extents), Grid("m", extents), Grid("n", extents))
-  var nest = Nest()
-  x = nest.add_loop("x", 1, extents[1] - 1)
-  y = nest.add_loop("y", 1, extents[0] - 1)
-  across = m.at([y, x.shift(1)]).minus(m.at([y, x]))
-  outflow = hold(edit nest, across.plus(n.at([y.shift(1), x])).minus(n.at([y, x])))
-  nest.assign(h, [y, x], h.at([y, x]).minus(outflow))
-  if peak is some(cell) { nest.keep_highest(cell, [], h.at([y, x]), place) }
-  nest
-}
-
 // c[i][j] += a[i][k] * b[k][j]
 pub fn matrix_product(size: Int) -> Nest {
   (a, b, c) = (Grid("a", [size, size]), Grid("b", [size, size]), Grid("c", [size, size]))
