@@ -1,4 +1,4 @@
-// Writes and reads programs as bytes. README.md describes the format.
+// Writes and reads programs as bytes. docs/bytecode.md describes the format.
 
 part proofs/bytecode
 

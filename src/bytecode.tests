@@ -41,12 +41,12 @@ const sample_code: List<u8> = [
   0,
 ]
 
-test "a program has the bytes that the README describes, and reads back" {
+test "a program has the bytes that docs/bytecode.md describes, and reads back" {
   expect encode(sample()) == sample_code
   expect decode(sample_code) == sample()
 }
 
-test "a temporary has the bytes that the README describes, and reads back" {
+test "a temporary has the bytes that docs/bytecode.md describes, and reads back" {
   var nest = Nest()
   _ = nest.add_temporary("q", Value.constant(2.0))
   code: List<u8> = [
@@ -67,7 +67,7 @@ const peak_code: List<u8> = [
   0,
 ]
 
-test "peaks have the bytes that the README describes, and read back" {
+test "peaks have the bytes that docs/bytecode.md describes, and read back" {
   expect listing(peak_code) == "grid s[2]\nstore highest s[1]\nstore lowest s[0]\nend"
   expect encode(decode(peak_code)) == peak_code
   expect decode(peak_code[..each(0..peak_code.size)]) fails :bad_bytecode(_, _)
@@ -85,7 +85,7 @@ const place_code: List<u8> = [
   0,
 ]
 
-test "places have the bytes that the README describes, and read back" {
+test "places have the bytes that docs/bytecode.md describes, and read back" {
   expect listing(place_code).lines()[5..7]
     == ["  store highest s[1], place r = [x - 2]", "  store lowest s[0], place p = [x]"]
   expect encode(decode(place_code)) == place_code

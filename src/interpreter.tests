@@ -6,7 +6,7 @@ import ./peak { Peak, Place }
 import ./program { Program }
 import ./schedule { Level, whole_box }
 
-// Cuts a box as README.md says that bytecode does, without the machine's own walk.
+// Cuts a box as docs/bytecode.md says that bytecode does, without the machine's own walk.
 fn each_piece(levels: [Level], edit box: [Span], visit: fn([Span])) {
   [level, ..] = levels else return visit(box)
   whole = box[level.counter]

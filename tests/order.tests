@@ -96,7 +96,7 @@ fn different_accesses(sketch: Sketch) -> List<Cell> {
   by_cells.values()
 }
 
-// The score as the README defines it, found by taking each step in turn.
+// The score as docs/reference.md defines it, found by taking each step in turn.
 fn plain_score(sketch: Sketch, order: [Int], line: Int) -> Int {
   accesses = different_accesses(sketch)
   run = sketch.iterations().sorted_by(counters => order.map(i => counters[i]))

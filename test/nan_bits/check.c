@@ -4,7 +4,7 @@
 #include <stdlib.h>
 #include <string.h>
 
-#define README_NAN 0x7ff8000000000000
+#define STANDARD_NAN 0x7ff8000000000000
 #define ONE 0x3ff0000000000000
 #define MOST_VALUES 300007
 
@@ -40,9 +40,9 @@ static void check_peaks(void) {
   size_t sizes[] = {2, 1001, MOST_VALUES};
   for (int s = 0; s < 3; s++) {
     for (int i = 0; i < 4; i++) {
-      for (int j = 0; j < 4; j++) check(sizes[s], 0, nans[i], nans[j], ONE, README_NAN);
-      check(sizes[s], 0, ONE, nans[i], ONE, README_NAN);
-      check(sizes[s], 0, ONE, ONE, nans[i], README_NAN);
+      for (int j = 0; j < 4; j++) check(sizes[s], 0, nans[i], nans[j], ONE, STANDARD_NAN);
+      check(sizes[s], 0, ONE, nans[i], ONE, STANDARD_NAN);
+      check(sizes[s], 0, ONE, ONE, nans[i], STANDARD_NAN);
       check(sizes[s], sizes[s], ONE, ONE, nans[i], nans[i]);
     }
   }
@@ -63,7 +63,7 @@ static void check_one_nan(void) {
   nests_Sweep shape = {.rows = 5, .columns = 1000, .second_up = 1};
   for (int is_planned = 0; is_planned < 2; is_planned++) {
     for (int i = 0; i < 5000; i++) cells[is_planned][i].number = 1.1;
-    cells[is_planned][0].bits = README_NAN;
+    cells[is_planned][0].bits = STANDARD_NAN;
     nests_Way way = is_planned ? nests_Way_planned : nests_Way_written;
     run_sweep(shape, nests_Formula_max, way, cells[is_planned]);
   }
@@ -78,7 +78,7 @@ static void check_one_nan(void) {
   }
 }
 
-// A copy keeps its bits, and any NaN that an operation gives is the README's.
+// A copy keeps its bits, and any NaN that an operation gives is the one in docs/bytecode.md.
 static Cell value_of(nests_Formula formula, Cell first, Cell second) {
   double a = first.number, b = second.number, result;
   bool is_lower = a < b || (a == b && signbit(a));
@@ -96,7 +96,7 @@ static Cell value_of(nests_Formula formula, Cell first, Cell second) {
     default: return second;
   }
 
-  return isnan(result) ? (Cell){.bits = README_NAN} : (Cell){.number = result};
+  return isnan(result) ? (Cell){.bits = STANDARD_NAN} : (Cell){.number = result};
 }
 
 // One cell in `rarity` is a NaN, an infinity or a zero.
