@@ -28,17 +28,17 @@ internal fn Layout.add(edit self, operand: Operand<Address>, edit scratch: List<
 
   at = scratch.size
   var start = 0.0
-  match operand {
-    :cell(_) => panic("a cell stays in its grid")
-    :constant(number) => start = number
-    :register(register) => {
-      slot = @registers.get_or_insert(register, at)
-      if slot != at { return slot }
-    }
-    :peak(peak) if peak.place is not none => @searches.push(Search<width>.new(peak, at))
-    :peak(peak) => {
+  if operand is :constant(number) {
+    start = number
+  } else if operand is :register(register) {
+    slot = @registers.get_or_insert(register, at)
+    if slot != at { return slot }
+  } else if operand is :peak(peak) {
+    if peak.place is none {
       @peaks.push((peak, at))
       start = peak.extreme.start
+    } else {
+      @searches.push(Search<width>.new(peak, at))
     }
   }
 
