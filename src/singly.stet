@@ -207,6 +207,7 @@ fn link(program: Program, edit layout: Layout<1>, edit scratch: List<F64>) -> Li
   claim is_linked(result, program, scratch.size) and layout.fits(scratch.size)
 
   var body = List<Linked>()
+  body.reserve(program.body.size)
   scratch.clear()
   for i, instruction in program.body {
     invariant body.size == i
@@ -318,8 +319,11 @@ inline fn run_trip(body: [Linked], trip: Int, edit banks: [List<F64>]) {
       :load_sqrt => accumulator = operand.sqrt()
       // This is `with_standard_nan` as a branch, so that the store needn't wait for the test. With
       // the call, a sum into one cell takes a fifth longer.
-      :store_result if accumulator.is_nan() => operand = F64.nan()
-      :store_copy | :store_result => operand = accumulator
+      :store_result => {
+        operand = accumulator
+        if accumulator.is_nan() { operand = F64.nan() }
+      }
+      :store_copy => operand = accumulator
       :gather(extreme) => operand = extreme.pick(operand, accumulator)
       :nothing => {}
     }
