@@ -33,7 +33,7 @@ Chose the order y, x (stride score 8,051,970) over x, y (stride score 119,884,02
 No legal tiles were found that would save cache misses.
 The first row ends with 1999.5.
 ```
-The *stride score* measures how much an order jumps around in memory, so lower is better. A *tile* is a small box of iterations that's finished before the next begins, so that its cells stay in the cache.
+Each loop stops before its upper bound, and `Cache()` describes a cache of 256 KiB, which is filled in *lines* of 64 bytes. The *stride score* measures how much an order jumps around in memory, so lower is better. A *tile* is a small box of iterations that's finished before the next begins, so that its cells stay in the cache.
 
 If two iterations touch one cell and either writes it, they have to keep their order. That's a *dependence*, and an order or a tile is *legal* if it keeps every one. If y stopped at 1999 and the statement read `sea[y + 1][x - 1]`, the swap wouldn't be legal, and you'd be told:
 ```text
@@ -72,7 +72,7 @@ Rule 9 is checked on every call. Before a plan names two iterations that some ti
 - Reading bytecode never panics, whatever the bytes. In any that's accepted, each counter has a loop with a step of 1, and no access, peak or place leaves its grid.
 
 ### The machine
-Where it's safe, the machine uses several cores, and runs up to 64 iterations side by side on each. The share of that work which belongs to one iteration is a *lane*.
+Where it's safe, the machine uses several cores, and runs up to 64 iterations side by side on each. Each of those 64 positions is a *lane*.
 - Each iteration is scheduled exactly once, even where a tile is cut short by an edge, and however lanes and cores are used (rule 1).
 - If two iterations touch one cell, and either writes it, those accesses are scheduled in the bytecode's order (rule 2).
 - The cell that's worked out for each read and write is the one that the bytecode names. It's inside its grid, and inside the part that its core was given (rule 6).
@@ -97,7 +97,7 @@ Random nests are compared with a plain model that runs the loops as written and 
 - Every NaN from a peak or an operation has the same bits, and a plain copy keeps any NaN's. Stet treats all NaNs as one, so that's checked from C, if there's a C compiler.
 - The machine uses its lanes and cores where it can, even with temporaries, peaks and places, or a plan that ends in a short loop. A place doesn't change the plan.
 
-Outside the bytecode's reader and the code that runs the iterations, most sums and indexes are checked as they run. One that went wrong would panic, and never wrap around. The tests try the largest nests for that. `stet add` counts those checks as "unproved guards", along with some that the proofs rule out. It also counts a few loops that "may not terminate", which only the proofs show to end.
+Outside the bytecode's reader and the code that runs the iterations, most sums and indexes are checked as they run. One that went wrong would panic, and never wrap around. The tests try the largest nests for that. `stet add` counts those checks as "unproved guards", along with some that the proofs rule out. Your program's `stet build -v` also lists five of the package's loops, which only the proofs show to end.
 
 ## Limits
 - Every statement is in the innermost loop, and no bound depends on a counter. So a time step with several sweeps is several nests, and triangular bounds can't be written.
@@ -114,4 +114,4 @@ Outside the bytecode's reader and the code that runs the iterations, most sums a
 - [docs/machine.md](docs/machine.md) says how the machine works, how fast it is, and where its code is.
 
 ## Changing the package
-A change has to pass `stet prove --thorough`, and then `stet test --thorough --scripts`. After a change to the machine, the bytecode or `each_touch`, run slow/caller.sh too. It adds the package to a new program, and checks that the program is shown none of the package's unproved guards, and can prove that a run ends.
+A change has to pass `stet prove --thorough`, and then `stet test --thorough --scripts`. After a change to the machine, the bytecode or `each_touch`, run slow/caller.sh too. It adds the package to a new program, and checks that `stet check -v` lists none of the package's guards there, and that the program can prove that a run ends.
