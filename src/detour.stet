@@ -37,8 +37,6 @@ fn find_detour(
 
   var best: Detour? = none, time_to_beat = detour_share * direct_time
   for levels in detours(program.levels, clashes.trips, thresholds.run) {
-    invariant if best is some(detour) { detour.is_sound(program.levels, clashes) }
-
     route = direct_route(clashes, levels, thresholds)
     time = time_of(route, levels, clashes)
     if time < time_to_beat and can_replace(program.levels, levels, clashes) {

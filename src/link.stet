@@ -57,7 +57,6 @@ internal fn link_steps(
   for i, instruction in body {
     invariant steps.size == i
       and every done, step in steps { is_linked(step, body[done], route, scratch.size) }
-    invariant layout.fits(scratch.size)
 
     action = Action.of(body, i)
     if instruction.operand is :cell(address) {

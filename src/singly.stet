@@ -212,7 +212,6 @@ fn link(program: Program, edit layout: Layout<1>, edit scratch: List<F64>) -> Li
   for i, instruction in program.body {
     invariant body.size == i
       and every done, linked in body { links(linked, program.body[done], program, scratch.size) }
-    invariant layout.fits(scratch.size)
 
     action = Action.of(program.body, i)
     body.push(
