@@ -2,7 +2,6 @@
 
 must only panic explicitly
 
-import hint
 import ./action { Action }
 import ./instruction { Address, Instruction }
 import ./lanes { sizes_of }
@@ -287,8 +286,6 @@ fn search_row(
   claim never panics
   claim sizes_of(banks) == sizes_of(old banks) and are_in_scratch(searches, banks[0].size)
 
-  // Inlined beside `run_row`, this would slow the nests that have no places.
-  hint.no_inline()
   for trip in 0..length {
     run_trip(body, trip, edit banks)
     ordinal: Size = first + trip * stride
