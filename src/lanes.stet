@@ -203,7 +203,7 @@ inline fn run_step(
     for lane in 0..lane_count { accumulator[lane] = with_standard_nan(accumulator[lane]) }
   }
 
-  if step.across == 1 and lanes == lane_count {
+  if is_whole_vector(step, lanes) {
     store(accumulator, edit cells[at..at + lane_count])
   } else {
     store(accumulator, edit spare)
@@ -225,12 +225,18 @@ inline fn run_read(
   fetch_ahead(step, at, cells)
   if step.action is :nothing { return }
 
-  if step.across == 1 and lanes == lane_count {
+  if is_whole_vector(step, lanes) {
     combine(step.action, edit accumulator, cells[at..at + lane_count])
   } else {
     for lane in 0..lanes { spare[lane] = cells[at + lane * step.across] }
     combine(step.action, edit accumulator, spare)
   }
+}
+
+// `&` takes one branch where `and` takes two. It also moves the loop that gathers cells, which is
+// sensitive to that: with `and`, bench/velocity.stet took 30% longer for three components.
+inline fn is_whole_vector(step: Step, lanes: Int) -> Bool {
+  (lanes == lane_count) & (step.across == 1)
 }
 
 // The accumulator's idle lanes hold values that no iteration gave, so they have to be left out.

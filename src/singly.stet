@@ -200,7 +200,7 @@ spec fn links(
 }
 
 // Finds each operand's bank, and fills bank 0 for this program.
-fn link(program: Program, edit layout: Layout<1>, edit scratch: List<F64>) -> List<Linked> {
+inline fn link(program: Program, edit layout: Layout<1>, edit scratch: List<F64>) -> List<Linked> {
   proved require is_complete(program.levels, program.counters.size) and program.has_all_factors()
   proved require layout.fits(0)
   claim is_linked(result, program, scratch.size) and layout.fits(scratch.size)
